@@ -32,6 +32,37 @@ test "staff set a retirement date, which survives a crash" with scenarios {
   })
 }
 
+test "customers see the retirement dates, a page at a time, until one is canceled" with scenarios {
+  with_server(() => {
+    (boss, ann) = (log_in("boss"), sign_up("ann"))
+    for last in 1..=3 { _ = boss.put("/retirements/192.0.2.{last}", noon) }
+    first = ann.get("/retirements?limit=2")
+    expect first.int_at("retirements.size") == 2
+    rest = ann.get("/retirements?from={first.text_at("next")}")
+    expect rest.text_at("retirements.0.address") == "192.0.2.3" and rest.json_at("next") == "null"
+
+    expect ann.delete("/retirements/192.0.2.1").status() == 403
+    expect boss.delete("/retirements/192.0.2.1").status() == 204
+    expect boss.delete("/retirements/192.0.2.1").status() == 404
+    expect ann.get("/retirements").int_at("retirements.size") == 2
+    expect anonymous().get("/retirements").status() == 401
+  })
+}
+
+test "only an admin appoints and dismisses staff" with scenarios {
+  with_server(() => {
+    (boss, sam, ann) = (log_in("boss"), sign_up("sam"), sign_up("ann"))
+    expect ann.put("/staff/ann", "").status() == 403
+    expect boss.put("/staff/nobody", "").status() == 404
+    expect boss.put("/staff/sam", "").status() == 204
+    expect sam.put("/retirements/192.0.2.1", noon).status() == 201
+    expect sam.put("/staff/ann", "").status() == 403
+
+    expect boss.delete("/staff/sam").status() == 204
+    expect sam.put("/retirements/192.0.2.1", noon).status() == 403
+  })
+}
+
 test "an old session needs the password to delete the account" with scenarios {
   with_server(() => {
     ann = sign_up("ann")
@@ -43,9 +74,14 @@ test "an old session needs the password to delete the account" with scenarios {
 
 // The tests below find each route by themselves, starting from the requests that are sent here.
 fn set_up_customer(name: Str) -> Customer {
-  (owner, boss) = (sign_up(name), log_in("boss"))
+  (owner, spare, boss) = (sign_up(name), log_in(name), log_in("boss"))
   _ = boss.put("/retirements/192.0.2.1", noon)
-  Customer { people: [owner], staff: [boss], staff_only: ["PUT /retirements/:address"] }
+  Customer {
+    people: [owner],
+    staff: [boss],
+    staff_only: ["PUT DELETE /retirements/:address", "/staff/:name"],
+    leavers: [(spare, spare.new_request("POST", "/logout", ""))],
+  }
 }
 
 test "each route keeps customers apart" with scenarios {

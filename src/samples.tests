@@ -1,0 +1,18 @@
+// Short ways to write test data.
+import ./addresses { Address }
+import ./names { Name }
+import ./records { Record, Target, Ttl }
+
+pub fn name_of(text: Str) -> Name { Name.read(text) else panic("not a name") }
+
+pub fn address_of(text: Str) -> Address { Address.read(text) else panic("not an address") }
+
+// `to` is an alias's target, or addresses with spaces between them.
+pub fn record_of(name: Str, ttl: Ttl, to: Str) -> Record {
+  target: Target = match Name.read(to) {
+    some(alias) => :alias(alias)
+    none => :addresses(to.words().map(address_of))
+  }
+
+  Record { name: name_of(name), ttl, target }
+}

@@ -16,3 +16,6 @@ pub fn record_of(name: Str, ttl: Ttl, to: Str) -> Record {
 
   Record { name: name_of(name), ttl, target }
 }
+
+// Returns the time that's this many seconds into a test.
+pub fn at(seconds: Int) -> Moment { Moment.epoch() + seconds * 1s }

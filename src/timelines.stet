@@ -1,0 +1,60 @@
+// Spans of time, and values that change over time.
+import server/store
+
+pub const dawn = Moment.checked_from_micros(-(1 << 59)) else panic("that's the first Moment")
+pub const end_of_time = Moment.checked_from_micros(1 << 59) else panic("that's the last Moment")
+
+// It includes `from`, and stops just short of `until`.
+pub data Span { from: Moment, until: Moment = end_of_time }
+
+pub spec fn Span.covers(self, time: Moment) -> Bool { @from <= time < @until }
+
+pub fn Span.overlap(self, other: Span) -> Span? {
+  both = Span { from: max(@from, other.from), until: min(@until, other.until) }
+  if both.from < both.until { both } else { none }
+}
+
+// Returns none if it never ends.
+pub fn Span.end(self) -> Moment? {
+  if @until == end_of_time { none } else { @until }
+}
+
+pub data Step<T> { since: Moment, value: T }
+
+// The steps are in order of time, and the first is at dawn.
+pub type Timeline<T> { pub readonly steps: List<Step<T>> }
+pub Timeline<T: store.Row> is store.Row
+pub Timeline is Equal
+
+pub fn Timeline.new<T>(take value: T) -> Timeline<T> {
+  Timeline { steps: [Step { since: dawn, value }] }
+}
+
+pub fn Timeline.at<T>(self, time: Moment) -> read T { @steps[@position(time)].value }
+
+pub fn Timeline.latest<T>(self) -> read T { @steps[@steps.size - 1].value }
+
+fn Timeline.position<T>(self, time: Moment) -> Int {
+  @steps.partition_point(step => step.since <= time) - 1
+}
+
+// Changes have to be made in order of time. Of several at one time, the last stands.
+pub fn Timeline.set<T: Equal>(edit self, time: Moment, take value: T) {
+  require @steps[@steps.size - 1].since <= time
+
+  if @steps[@steps.size - 1].since == time { _ = @steps.pop() }
+  if @steps.is_empty() or @latest() != value { @steps.push(Step { since: time, value }) }
+}
+
+// Afterward, the value at `time` seems to have always been there.
+pub fn Timeline.forget_before<T>(edit self, time: Moment) {
+  @steps.remove_range(0, @position(time))
+  @steps[0].since = dawn
+}
+
+// Returns dawn, and then each time that the value changes.
+pub fn Timeline.times<T>(self) -> List<Moment> { @steps.map(step => step.since) }
+
+pub fn Timeline.always<T>(self, test: fn(T) -> Bool) -> Bool {
+  @steps.all(step => test(step.value))
+}

@@ -1,7 +1,8 @@
 // A service that rehearses changes to domain records. NOTES.md has the rules that must always hold.
 //
 // What must never happen, and what stops it:
-// - A customer changes a retirement date. `State.rules` refuses that, whichever route tries.
+// - A customer reads another's domain. The claim below and those in access.stet rule that out.
+// - A customer changes a record or a retirement date. `State.rules` refuses that in any route.
 
 import cores
 import settings
@@ -10,13 +11,20 @@ import server/auth
 import server/config
 import server/http
 import server/members
+import server/private_rows
 import server/saved_state
+import ./access
 import ./accounts
+import ./domain_routes
 import ./retirement_routes
 import ./state { admin_role, database, staff_role }
 
+// These are the only ways to look inside a stored zone.
+claim never uses private_rows.read_as except [access.read_zone, state.State.rules]
+
 fn add_routes(edit router: http.Router<Text>) {
   accounts.add_routes(edit router)
+  domain_routes.add_routes(edit router)
   retirement_routes.add_routes(edit router)
   router.health("/healthz", () => true)
 }

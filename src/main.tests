@@ -1,8 +1,13 @@
 // These tests run the real server on a simulated network, disk and clock, which starts just after
 // 09:00 UTC on 2027-03-01.
+import json
+import tasks
 import server/access_test { Customer }
 import server/request_search
-import server/scenarios { TestClient, anonymous, as_user, day, kill, start, wait }
+import server/scenarios { Reply, TestClient, anonymous, as_user, day, kill, start, wait }
+import server/two_worlds
+import ./records { Record }
+import ./samples { record_of }
 
 fn with_server(scenario: fn()) {
   scenarios.run(main, settings: ["ADMIN_NAME=boss", "ADMIN_PASSWORD=boss password"], scenario)
@@ -63,6 +68,91 @@ test "only an admin appoints and dismisses staff" with scenarios {
   })
 }
 
+fn store(staff: TestClient, domain: Str, owner: Str?, records: List<Record>) -> Reply {
+  body = json.object().put("owner", owner).put("missing_ttl", 300).put("records", records)
+  staff.put("/domains/{domain}", body.finish())
+}
+
+// Stores NAME.test for the customer NAME, with one record, which is remembered for an hour.
+fn store_site(staff: TestClient, name: Str, to: Str = "192.0.2.1") -> Reply {
+  store(staff, "{name}.test", name, [record_of("www.{name}.test", 3600, to)])
+}
+
+test "a domain is shown to its owner and to staff, and survives a crash" with scenarios {
+  with_server(() => {
+    (boss, ann, bo) = (log_in("boss"), sign_up("ann"), sign_up("bo"))
+    expect store_site(ann, "ann").status() == 403
+    expect store_site(boss, "ann").status() == 201
+    expect store_site(boss, "ann", "192.0.2.2").status() == 200
+    expect store(boss, "host.test", none, []).status() == 201
+
+    kill()
+    start([])
+    expect ann.get("/domains/ANN.test.").body
+      == `{"domain":"ann.test","owner":"ann",`
+        + `"missing_ttl":300,"records":[{"name":"www.ann.test","ttl":3600,"addresses":["192.0.2.2"]}]}`
+    expect boss.get("/domains/ann.test").status() == 200
+    expect bo.get("/domains/ann.test").status() == 404
+    expect bo.get("/domains/host.test").status() == 404
+    expect ann.get("/domains").json_at("domains") == `["ann.test"]`
+    expect bo.get("/domains").json_at("domains") == "[]"
+    expect boss.get("/domains").json_at("domains") == `["ann.test","host.test"]`
+
+    expect ann.delete("/domains/ann.test").status() == 403
+    expect boss.delete("/domains/ann.test").status() == 204
+    expect ann.get("/domains/ann.test").status() == 404
+  })
+}
+
+test "a domain that makes no sense is refused" with scenarios {
+  with_server(() => {
+    (boss, www) = (log_in("boss"), record_of("www.a.test", 60, "192.0.2.1"))
+    expect store(boss, "a.test", "nobody", []).text_at("field") == "owner"
+    expect store(boss, "b.test", none, [www]).text_at("field") == "records[0].name"
+    expect store(boss, "a.test", none, [www, www]).text_at("field") == "records[1].name"
+    expect store(boss, "*.test", none, []).status() == 404
+    expect boss.get("/domains").json_at("domains") == "[]"
+  })
+}
+
+test "of two domains that would nest, only the first is stored" with scenarios {
+  with_server(() => {
+    (boss, domains) = (log_in("boss"), ["a.test", "shop.eu.a.test"])
+    statuses =
+      simulate(only: [], () => tasks.map_index(2, i => store(boss, domains[i], none, []).status()))
+    expect statuses.sorted() == [201, 409]
+  })
+}
+
+test "whatever fails, a domain that was acknowledged is kept" with scenarios {
+  with_server(() => {
+    boss = log_in("boss")
+    replies = simulate(() => tasks.map_index(2, i => store(boss, "site{i}.test", none, [])))
+    for i, reply in replies {
+      if reply.end is :status(201) { expect boss.get("/domains/site{i}.test").status() == 200 }
+    }
+  })
+}
+
+test "a customer who leaves loses their domain, and its records stay" with scenarios {
+  with_server(() => {
+    (boss, ann) = (log_in("boss"), sign_up("ann"))
+    _ = store_site(boss, "ann")
+    expect ann.delete("/me").status() == 204
+    wait(1m)
+    expect sign_up("ann").get("/domains/ann.test").status() == 404
+    kept = boss.get("/domains/ann.test")
+    expect kept.int_at("records.size") == 1 and not kept.contains("owner")
+  })
+}
+
+test "nobody else can tell that Ann has a domain" with scenarios {
+  two_worlds.run(with_server, worlds => {
+    (boss, ann, bo) = (log_in("boss"), sign_up("ann"), set_up_customer("bo").people[0])
+    _ = worlds.secretly(owner: ann, outsiders: [bo, anonymous()], () => store_site(boss, "ann"))
+  })
+}
+
 test "an old session needs the password to delete the account" with scenarios {
   with_server(() => {
     ann = sign_up("ann")
@@ -76,17 +166,19 @@ test "an old session needs the password to delete the account" with scenarios {
 fn set_up_customer(name: Str) -> Customer {
   (owner, spare, boss) = (sign_up(name), log_in(name), log_in("boss"))
   _ = boss.put("/retirements/192.0.2.1", noon)
+  _ = store_site(boss, name)
+  _ = owner.get("/domains/{name}.test")
   Customer {
     people: [owner],
     staff: [boss],
-    staff_only: ["PUT DELETE /retirements/:address", "/staff/:name"],
+    staff_only: ["PUT DELETE /retirements/:address", "PUT DELETE /domains/:domain", "/staff/:name"],
     leavers: [(spare, spare.new_request("POST", "/logout", ""))],
   }
 }
 
 test "each route keeps customers apart" with scenarios {
   set_time_limit(5m)
-  access_test.run(with_server, set_up_customer)
+  access_test.run(with_server, set_up_customer, [:shared("GET /retirements")])
 }
 
 test "no sequence of requests breaks a rule" (seed: request_search.Seed) with scenarios {

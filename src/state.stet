@@ -1,11 +1,30 @@
 // The stored data, and the rules that every change to it follows.
+import server/private_rows { Private }
 import server/saved_state { Tx }
 import server/store
+import ./names { Name }
+import ./zones { Zone }
 
 pub const staff_role = 1
 pub const admin_role = 2
 
+// The owner of a domain that no customer has, such as the host's own. No account has this id.
+pub const no_owner = "(none)"
+
+pub data DomainIndexes { owner: store.Index<Text>, ancestor: store.Index<Text> }
+
+pub DomainIndexes is store.Indexes<Text, Private<Zone>> {
+  fn add_keys(edit self, domain: Text, stored: Private<Zone>) {
+    @owner.add(stored.owner)
+    name = Name.read(domain) else panic("a domain's key is its name")
+    for ancestor in name.ancestors() { @ancestor.add(ancestor.text()) }
+  }
+}
+
 pub type State {
+  // By the text of each domain's Name. Only access.stet can look inside a row.
+  pub domains: store.Table<Text, Private<Zone>, store.InMemory, DomainIndexes> = store.Table(),
+
   // When each old server stops serving, by the text of its Address.
   pub retirements: store.Table<Text, Moment> = store.Table(),
 }
@@ -18,10 +37,22 @@ pub State is saved_state.Stored {
   keeps_members = true
 
   fn rules(before: State, after: State, edit tx: Tx) {
-    State { retirements } = after  // A new table won't compile until it's listed here.
+    State { domains, retirements } = after  // A new table won't compile until it's listed here.
     is_staff = tx.role >= staff_role
+
+    domains_by_staff = domains.all_changes(before.domains, (_, old_row, new_row) => {
+      is_staff
+        or (old_row is some(was) and new_row is some(now) and is_released(was, now, tx.user_id))
+    })
+
+    tx.guard_rule("only staff change domains", domains_by_staff)
 
     dates_by_staff = retirements.all_changes(before.retirements, (_, _, _) => is_staff)
     tx.guard_rule("only staff change retirement dates", dates_by_staff)
   }
+}
+
+// Returns whether `member` has given up a domain of theirs, and left its records as they were.
+fn is_released(before: Private<Zone>, after: Private<Zone>, member: Str) -> Bool {
+  before.read(private_rows.read_as(member)) is some(zone) and after == Private<Zone>(no_owner, zone)
 }

@@ -1,0 +1,127 @@
+// The routes for each domain's owner and current records.
+import error
+import json { Json }
+import server/http { Request, Response, SignedIn, Staff }
+import server/members
+import server/private_rows { Private }
+import server/verbs { Verbs }
+import ./access
+import ./names { Name }
+import ./paging { Wanted }
+import ./records { PlainName, Record, Ttl }
+import ./state { State, database, no_owner }
+import ./zones { Zone }
+
+const max_records = 1_000
+const max_zone_size = 20_000
+
+pub fn add_routes(edit router: http.Router<Text>) {
+  router.read("GET /domains", list)
+  router.read("GET /domains/:domain", show)
+  router.write("DELETE /domains/:domain", delete)
+  router.with(http.Options { max_body: 2 << 20, cpu: 1s }, group => {
+    group.write("PUT /domains/:domain", set)
+  })
+
+  members.on_removed(edit router, database, access.release_domains)
+}
+
+data DomainPage { domains: List<Text>, next: Text? }
+DomainPage is Json { writes_null = true }
+
+fn list(caller: SignedIn<Text>, request: Request, wanted: Wanted) -> DomainPage {
+  database.read(request, state => {
+    page = match access.viewer_for(caller).customer() {
+      some(id) => state.domains.all_with_key(it => it.owner, id).page<Text>(
+        wanted.from,
+        wanted.limit,
+        (domain, _) => domain,
+      )
+      none => state.domains.all().page<Text>(wanted.from, wanted.limit, (domain, _) => domain)
+    }
+
+    DomainPage { domains: page.items, next: page.next }
+  })
+}
+
+// `owner` is the name of a customer's account.
+data DomainView is Json { domain: Name, owner: Text?, missing_ttl: Ttl, records: List<Record> }
+
+fn view(zone: Zone, owner: Text?) -> DomainView {
+  DomainView {
+    domain: zone.domain,
+    owner,
+    missing_ttl: zone.latest_missing_ttl(),
+    records: zone.latest_records(),
+  }
+}
+
+fn show(caller: SignedIn<Text>, request: Request, domain: PlainName) -> DomainView {
+  (zone, owner_id) = database.read(request, state => {
+    found = access.zone(state, access.viewer_for(caller), domain)
+    (found, error.found(state.domains.get(domain.text())).owner)
+  })
+
+  view(zone, database.members().get(owner_id)?.name)
+}
+
+type Records = List<Record> where it.size <= max_records, "can have at most 1,000 records"
+
+data NewDomain is Json { owner: Text?, missing_ttl: Ttl, records: Records }
+
+fn set(caller: Staff<Text>, request: Request, domain: PlainName, new: NewDomain) -> Response {
+  check_records(domain, new.records)
+
+  database.write(request, caller, (state, tx) => {
+    owner =
+      new.owner.map(name => error.check_field("owner", tx.members.by_name(name), "has no account"))
+    is_new = not state.domains.has(domain.text())
+    var zone = if is_new {
+      check_not_nested(state, domain)
+      Zone(domain, new.missing_ttl, new.records)
+    } else {
+      access.zone(state, access.writer_for(tx), domain)
+    }
+
+    if not is_new { zone.replace(tx.now, new.missing_ttl, new.records) }
+    if zone.size() > max_zone_size {
+      fail error.conflict("the domain has too many names and recent changes", code: "too_large")
+    }
+
+    response = http.json_of(if is_new { 201 } else { 200 }, view(zone, owner?.name))
+    state.domains.put(domain.text(), Private(owner?.id else no_owner, zone))
+    response
+  })
+}
+
+fn check_records(domain: Name, records: [Record]) {
+  var seen = Set<Name>()
+  for i, record in records {
+    field = "records[{i}].name"
+    if not record.name.is_within(domain) {
+      fail error.with_field(error.bad_request("the name isn't in this domain"), field)
+    }
+
+    if seen.has(record.name) {
+      fail error.with_field(error.bad_request("the name already has a record"), field)
+    }
+
+    seen.add(record.name)
+  }
+}
+
+// With one domain inside another, a name would have two owners.
+fn check_not_nested(state: State, domain: Name) {
+  is_inside = domain.ancestors().any(ancestor => state.domains.has(ancestor.text()))
+  if is_inside or state.domains.count_by(it => it.ancestor, domain.text()) > 0 {
+    fail error.conflict("a stored domain is above or below this one", code: "nested")
+  }
+}
+
+fn delete(caller: Staff<Text>, request: Request, domain: PlainName) -> Response {
+  database.write(request, caller, (state, _) => {
+    if not state.domains.has(domain.text()) { fail error.not_found() }
+    state.domains.remove(domain.text())
+    http.empty(204)
+  })
+}

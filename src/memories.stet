@@ -1,0 +1,106 @@
+// Which answers a visitor could have for one name, and when.
+import ./addresses { Address }
+import ./names { Name }
+import ./records { lifetime }
+import ./timelines { Span, dawn }
+import ./zones { Era }
+
+// `outside` stands for whatever a name that isn't stored here may answer.
+pub type Answer = address(Address) | alias(Name) | no_record | outside
+
+pub type Memory { pub readonly spans: Map<Answer, List<Span>> = Map() }
+
+pub spec fn Memory.holds(self, answer: Answer, time: Moment) -> Bool {
+  @spans.get(answer) is some(spans) and any span in spans { span.covers(time) }
+}
+
+pub spec fn gives(era: Era, answer: Answer) -> Bool {
+  match answer {
+    :address(address) => era.record?.target is some(:addresses(all)) and all.has(address)
+    :alias(name) => era.record?.target is some(:alias(target)) and target == name
+    :no_record => era.record is none
+    :outside => false
+  }
+}
+
+// An answer is possible from when it's first given until its full lifetime has passed after it's
+// last given.
+pub spec fn lingers(era: Era, answer: Answer, time: Moment) -> Bool {
+  gives(era, answer) and era.span.from <= time < era.span.until + era.ttl * 1s
+}
+
+pub fn remember(eras: [Era]) -> Memory {
+  claim every answer: Answer {
+    every time: Moment {
+      result.holds(answer, time) == any era in eras { lingers(era, answer, time) }
+    }
+  }
+
+  var memory = Memory {}
+  for done, era in eras {
+    invariant every answer: Answer {
+      every time: Moment {
+        memory.holds(answer, time) == any i in 0..done { lingers(eras[i], answer, time) }
+      }
+    }
+
+    memory.add_era(era)
+  }
+
+  memory
+}
+
+fn Memory.add_era(edit self, era: Era) {
+  claim every answer: Answer {
+    every time: Moment {
+      @holds(answer, time) == ((old self).holds(answer, time) or lingers(era, answer, time))
+    }
+  }
+
+  span = Span { from: era.span.from, until: era.span.until + lifetime(era.ttl) }
+  answers = answers_in(era)
+  for done, given in answers {
+    invariant every answer: Answer {
+      every time: Moment {
+        @holds(answer, time)
+          == ((old self).holds(answer, time) or (answers[..done].has(answer) and span.covers(time)))
+      }
+    }
+
+    @add(given, span)
+  }
+}
+
+pub fn outside() -> Memory {
+  var memory = Memory {}
+  memory.add(:outside, Span { from: dawn })
+  memory
+}
+
+fn answers_in(era: Era) -> List<Answer> {
+  claim every answer: Answer { result.has(answer) == gives(era, answer) }
+
+  match era.record?.target {
+    some(:addresses(addresses)) => addresses.map(address => Answer.address(address))
+    some(:alias(name)) => [:alias(name)]
+    none => [:no_record]
+  }
+}
+
+// Joins `span` to the answer's last one if they meet, so that an edit that keeps an answer, such as
+// one that only shortens its lifetime, doesn't show it twice.
+fn Memory.add(edit self, answer: Answer, span: Span) {
+  claim every other: Answer {
+    every time: Moment {
+      @holds(other, time)
+        == ((old self).holds(other, time) or (other == answer and span.covers(time)))
+    }
+  }
+
+  edit spans = @spans.get_or_insert(answer, [])
+  if spans.last() is some(last) and last.from <= span.from <= last.until {
+    spans[spans.size - 1] = Span { from: last.from, until: max(last.until, span.until) }
+  } else {
+    spans.push(span)
+  }
+}

@@ -45,3 +45,11 @@ pub Record is StandIn {
     Record { name: written.name, ttl: written.ttl, target }
   }
 }
+
+// Counts the answers that it gives.
+pub fn Record.size(self) -> Int {
+  match @target {
+    :addresses(addresses) => addresses.size
+    :alias(_) => 1
+  }
+}

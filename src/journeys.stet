@@ -1,0 +1,175 @@
+// Follows aliases, to find everywhere that a name could lead.
+//
+// Each name in a chain is remembered by itself, so a visitor can have an old answer for one and a
+// new answer for the next.
+import ./addresses { Address }
+import ./effort { Effort }
+import ./memories { Answer, Memory }
+import ./names { Name }
+import ./timelines { Span }
+import ./zones { Era }
+
+// Resolvers give up well before this.
+pub const max_aliases = 32
+
+// A journey is kept and sent, which costs this many steps for each name in it.
+const steps_per_name = 10
+
+// What could be remembered of some names, and of every name that their aliases lead to.
+pub type World = Map<Name, Memory>
+
+// `eras_of` returns none for a name that's outside the stored domains.
+pub fn gather(names: [Name], edit effort: Effort, eras_of: fn(Name) -> List<Era>?) -> World {
+  var world = World(), waiting = copy names
+  while waiting.pop() is some(name) {
+    if world.has(name) { continue }
+    eras = eras_of(name) else {
+      world[name] = memories.outside()
+      continue
+    }
+
+    depth = name.ancestors().size
+    effort.spend(eras.sum(era => depth + (era.record?.size() else 1)))
+    memory = memories.remember(eras)
+    for answer, _ in memory.spans {
+      if answer is :alias(target) { waiting.push(target) }
+    }
+
+    world[name] = memory
+  }
+
+  world
+}
+
+pub type End = address(Address) | no_record | outside | circle | too_far
+
+// During `span`, a visitor could be sent through the aliases' targets in `via`, and come to `end`.
+pub data Journey { via: List<Name>, end: End, span: Span }
+
+// A visit at `time` that comes to `address`, by at most `aliases` aliases.
+pub data Visit { time: Moment, address: Address, aliases: Int }
+
+// Says whether a visitor who looks up `name` could make this visit.
+pub spec fn leads_to(
+  world: World,
+  name: Name,
+  address: Address,
+  time: Moment,
+  aliases: Int,
+) -> Bool {
+  decreases aliases
+
+  memory = world.get(name) else return false
+  if memory.holds(:address(address), time) { return true }
+  aliases > 0 and any next: Name {
+    memory.holds(:alias(next), time) and leads_to(world, next, address, time, aliases - 1)
+  }
+}
+
+spec fn answer_leads_to(world: World, answer: Answer, visit: Visit) -> Bool {
+  match answer {
+    :address(address) => address == visit.address
+    :alias(next) =>
+      visit.aliases > 0 and leads_to(world, next, visit.address, visit.time, visit.aliases - 1)
+    :no_record | :outside => false
+  }
+}
+
+// A journey that's cut short could have gone on to any address.
+pub spec fn accounts_for(journeys: [Journey], address: Address, time: Moment) -> Bool {
+  any journey in journeys {
+    journey.span.covers(time)
+      and (journey.end == :address(address) or journey.end is :circle | :too_far)
+  }
+}
+
+// Returns the journeys that go on from `name` during `span`, for a visitor who has already looked
+// up the names in `passed`.
+pub fn follow(
+  world: World,
+  passed: [Name],
+  name: Name,
+  span: Span,
+  edit effort: Effort,
+) -> List<Journey> {
+  // No address that the name could lead to is missed.
+  claim if succeeds {
+    every visit: Visit {
+      if span.covers(visit.time)
+          and leads_to(world, name, visit.address, visit.time, visit.aliases) {
+        accounts_for(result, visit.address, visit.time)
+      }
+    }
+  }
+
+  path = passed + [name]
+  if passed.has(name) { return [finish(path, :circle, span, edit effort)] }
+  if passed.size > max_aliases { return [finish(path, :too_far, span, edit effort)] }
+
+  memory = world.get(name) else panic("every alias's target is gathered")
+  var found = List<Journey>()
+  for answer, spans in memory.spans {
+    invariant every visit: Visit {
+      every earlier: Answer {
+        if not _rest.has(earlier)
+            and span.covers(visit.time)
+            and memory.holds(earlier, visit.time)
+            and answer_leads_to(world, earlier, visit) {
+          accounts_for(found, visit.address, visit.time)
+        }
+      }
+    }
+
+    found.append(follow_answer(world, path, answer, spans, span, edit effort))
+  }
+
+  found
+}
+
+fn follow_answer(
+  world: World,
+  path: [Name],
+  answer: Answer,
+  remembered: [Span],
+  span: Span,
+  edit effort: Effort,
+) -> List<Journey> {
+  claim if succeeds {
+    every visit: Visit {
+      if span.covers(visit.time)
+          and remembered.any(each => each.covers(visit.time))
+          and answer_leads_to(world, answer, visit) {
+        accounts_for(result, visit.address, visit.time)
+      }
+    }
+  }
+
+  effort.spend(remembered.size)
+  var found = List<Journey>()
+  for done, known in remembered {
+    invariant every visit: Visit {
+      every i in 0..done {
+        if span.covers(visit.time)
+            and remembered[i].covers(visit.time)
+            and answer_leads_to(world, answer, visit) {
+          accounts_for(found, visit.address, visit.time)
+        }
+      }
+    }
+
+    during = span.overlap(known) else continue
+    found.append(match answer {
+      :alias(next) => follow(world, path, next, during, edit effort)
+      :address(address) => [finish(path, :address(address), during, edit effort)]
+      :no_record => [finish(path, :no_record, during, edit effort)]
+      :outside => [finish(path, :outside, during, edit effort)]
+    })
+  }
+
+  found
+}
+
+fn finish(path: [Name], end: End, span: Span, edit effort: Effort) -> Journey {
+  effort.spend(path.size * steps_per_name)
+  Journey { via: path[1..], end, span }
+}

@@ -1,6 +1,7 @@
 // Short ways to write test data.
 import ./addresses { Address }
 import ./names { Name }
+import ./plans { Edit }
 import ./records { Record, Target, Ttl }
 
 pub fn name_of(text: Str) -> Name { Name.read(text) else panic("not a name") }
@@ -19,3 +20,11 @@ pub fn record_of(name: Str, ttl: Ttl, to: Str) -> Record {
 
 // Returns the time that's this many seconds into a test.
 pub fn at(seconds: Int) -> Moment { Moment.epoch() + seconds * 1s }
+
+pub fn set(seconds: Int, name: Str, ttl: Ttl, to: Str) -> Edit {
+  Edit { at: at(seconds), change: :set(record_of(name, ttl, to)) }
+}
+
+pub fn remove(seconds: Int, name: Str) -> Edit {
+  Edit { at: at(seconds), change: :remove(name_of(name)) }
+}

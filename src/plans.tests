@@ -1,0 +1,31 @@
+import ./samples { at, name_of, record_of, remove, set }
+
+fn plan_of(edits: [Edit]) -> Plan {
+  Plan(Zone(name_of("a.test"), 30, [record_of("a.test", 60, "192.0.2.1")]), at(0), edits)
+}
+
+test "edits are made in order of time" {
+  (first, second) = (set(0, "www.a.test", 60, "a.test"), remove(10, "www.a.test"))
+  plan = plan_of([second, first])
+  expect plan.edits == [first, second]
+  expect plan.zone.answering(name_of("www.a.test"), at(9)) == first.change.record()
+  expect plan.zone.answering(name_of("www.a.test"), at(10)) is none
+}
+
+test "an edit that can't be made is named by its place in the request" {
+  (bad, mistake) = each(
+    (set(5, "b.test", 60, "a.test"), Mistake.other_domain),
+    (set(5, "bada.test", 60, "a.test"), Mistake.other_domain),
+    (remove(-1, "a.test"), Mistake.in_the_past),
+    (set(10, "A.test.", 60, "192.0.2.2"), Mistake.same_time),
+    (remove(5, "www.a.test"), Mistake.nothing_to_remove),
+    (remove(20, "a.test"), Mistake.nothing_to_remove),
+  )
+  expect plan_of([remove(10, "a.test"), bad]) fails BadEdit { index: 1, mistake }
+}
+
+test "a plan has at most 500 edits" {
+  edits = List.filled_by(501, i => set(i, "a.test", 60, "192.0.2.2"))
+  expect plan_of(edits[..500]).edits.size == 500
+  expect plan_of(edits) fails BadEdit { mistake: :too_many, .. }
+}

@@ -1,0 +1,34 @@
+// What can be wrong with a plan, and the verdict that follows.
+import ./addresses { Address }
+import ./names { Name }
+import ./timelines { Span }
+
+pub type Verdict = safe | unverified | unsafe
+
+// `verdict` is the best that a plan with such a problem can get.
+pub table Kind     | verdict: Verdict | message: Str {
+  retired_server   | :unsafe          | "Visitors could be sent to a server that has retired."
+  alias_loop       | :unsafe          | "The aliases could go round in a circle."
+  dead_end         | :unsafe          | "An alias could lead to a name that has no record."
+  gap              | :unsafe          | "The name could have no answer between its old record and its new one."
+  too_many_aliases | :unsafe          | "There could be more aliases in a row than the host allows."
+  outside          | :unverified      | "An alias leads outside the stored domains, where it can't be followed."
+  goes_missing     | :safe            | "The name stops having an answer."
+}
+
+// `via` is the aliases' targets on the way from `name`, and `address` is a retired server's.
+pub data Problem {
+  kind: Kind,
+  name: Name,
+  span: Span,
+  via: List<Name> = [],
+  address: Address? = none,
+}
+
+pub fn verdict_for(problems: [Problem]) -> Verdict {
+  claim (result is :safe) == problems.all(problem => problem.kind.verdict is :safe)
+  claim (result is :unsafe) == problems.any(problem => problem.kind.verdict is :unsafe)
+
+  if problems.any(problem => problem.kind.verdict is :unsafe) { return :unsafe }
+  if problems.any(problem => problem.kind.verdict is :unverified) { :unverified } else { :safe }
+}

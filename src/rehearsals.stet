@@ -1,0 +1,140 @@
+// Rehearses a plan: where each name could lead from now on, and whether that's safe.
+import ./addresses { Address }
+import ./effort { Effort }
+import ./journeys { Journey, Visit, World, accounts_for, leads_to }
+import ./names { Name }
+import ./plans { Plan }
+import ./problems { Kind, Problem, Verdict, verdict_for }
+import ./records { lifetime }
+import ./timelines { Span }
+import ./zones { Era }
+
+pub data Host { retirements: Map<Address, Moment> }
+
+pub spec fn Host.has_retired(self, address: Address, time: Moment) -> Bool {
+  @retirements.get(address) is some(retires_at) and retires_at <= time
+}
+
+pub data Outlook { name: Name, journeys: List<Journey> }
+
+// Only `judge` makes one, so every verdict has its claim behind it.
+pub type Rehearsal {
+  pub readonly verdict: Verdict,
+  pub readonly outlooks: List<Outlook>,
+  pub readonly problems: List<Problem>,
+}
+
+// `elsewhere` returns the eras of a name in another stored domain, or none for any other name.
+pub fn rehearse(plan: Plan, host: Host, elsewhere: fn(Name) -> List<Era>?) -> Rehearsal {
+  var effort = Effort()
+  names = plan.zone.distinct_names()
+  world = journeys.gather(names, edit effort, name => {
+    if name.is_within(plan.zone.domain) { plan.zone.eras(name) } else { elsewhere(name) }
+  })
+
+  judge(world, names, plan.start, host, names.flat_map(name => absences(plan, name)), edit effort)
+}
+
+// `known` is the problems that were found without following any alias.
+fn judge(
+  world: World,
+  names: [Name],
+  start: Moment,
+  host: Host,
+  known: [Problem],
+  edit effort: Effort,
+) -> Rehearsal {
+  // Unless it's called unsafe, no name could ever lead to a retired server, by any number of
+  // aliases.
+  claim if succeeds and result.verdict is not :unsafe {
+    every name in names { avoids_retired(world, name, start, host) }
+  }
+
+  var outlooks = List<Outlook>(), problems = List<Problem>()
+  for done, name in names {
+    invariant has_danger(problems)
+      or every i in 0..done { avoids_retired(world, names[i], start, host) }
+
+    found = journeys.follow(world, [], name, Span { from: start }, edit effort)
+    problems.append(problems_on(name, found, host))
+    if not is_unused_wildcard(name, found) { outlooks.push(Outlook { name, journeys: found }) }
+  }
+
+  problems.extend(known)
+  Rehearsal { verdict: verdict_for(problems), outlooks, problems }
+}
+
+// There's a wildcard among the names for each place where one could be, and most never answer.
+fn is_unused_wildcard(name: Name, found: [Journey]) -> Bool {
+  name.is_wildcard() and found.all(journey => journey.via.is_empty() and journey.end is :no_record)
+}
+
+spec fn avoids_retired(world: World, name: Name, start: Moment, host: Host) -> Bool {
+  every visit: Visit {
+    if start <= visit.time < timelines.end_of_time
+        and leads_to(world, name, visit.address, visit.time, visit.aliases) {
+      not host.has_retired(visit.address, visit.time)
+    }
+  }
+}
+
+spec fn has_danger(problems: [Problem]) -> Bool {
+  any problem in problems { problem.kind.verdict is :unsafe }
+}
+
+fn problems_on(name: Name, found: [Journey], host: Host) -> List<Problem> {
+  claim has_danger(result) or every visit: Visit {
+    not (accounts_for(found, visit.address, visit.time)
+      and host.has_retired(visit.address, visit.time))
+  }
+
+  found.filter_map(journey => problem_at_end(name, journey, host))
+}
+
+fn problem_at_end(name: Name, journey: Journey, host: Host) -> Problem? {
+  Journey { via, end, span } = journey
+  kind: Kind = match end {
+    :address(address) => {
+      retired = Span { from: try host.retirements.get(address) }
+      return Problem { kind: :retired_server, name, span: try span.overlap(retired), via, address }
+    }
+    :no_record if via.is_empty() => return none  // See `absences`.
+    :no_record => :dead_end
+    :outside => :outside
+    :circle => :alias_loop
+    :too_far => :too_many_aliases
+  }
+
+  Problem { kind, name, span, via }
+}
+
+// Returns the spans in which the plan takes a name's own answer away. That may be just what the
+// customer wants, unless they go on to give the name another.
+fn absences(plan: Plan, name: Name) -> List<Problem> {
+  eras = plan.zone.eras(name)
+  var found = List<Problem>(), lost_at: Moment? = none
+  for i in 1..eras.size {
+    (before, era) = (eras[i - 1], eras[i])
+    if era.record is none {
+      if before.record is not none and era.span.from >= plan.start { lost_at = era.span.from }
+    } else if lost_at.take() is some(from) {
+      kind: Kind = if plan.edits.any(made => made.change.name() == name) {
+        :gap
+      } else {
+        :goes_missing
+      }
+
+      found.push(Problem {
+        kind,
+        name,
+        span: Span { from, until: era.span.from + lifetime(before.ttl) },
+      })
+    }
+  }
+
+  if lost_at is some(from) {
+    found.push(Problem { kind: :goes_missing, name, span: Span { from } })
+  }
+
+  found
+}

@@ -1,0 +1,75 @@
+import ./plans { Edit }
+import ./records { Record }
+import ./samples { address_of, at, name_of, record_of, remove, set }
+import ./zones { Zone }
+
+// 192.0.2.1 retires at 5,000 s, and old.host.test is another name for it.
+fn rehearsed(records: [Record], edits: [Edit]) -> Rehearsal {
+  host = Host { retirements: Map.of_pairs([(address_of("192.0.2.1"), at(5000))]) }
+  hosts_zone = Zone(name_of("host.test"), 30, [record_of("old.host.test", 60, "192.0.2.1")])
+  rehearse(Plan(Zone(name_of("a.test"), 30, records), at(0), edits), host, name => {
+    if name.is_within(hosts_zone.domain) { hosts_zone.eras(name) } else { none }
+  })
+}
+
+fn Rehearsal.summary(self) -> Text {
+  lines = @problems.map(problem => {
+    until = problem.span.end().map(end => "{end.seconds()}") else ""
+    "{problem.kind.name} {problem.name} {problem.span.from.seconds()}..{until}"
+  })
+
+  "{@verdict.name}: {lines.join(", ")}"
+}
+
+test "a move is safe only if the old answer is forgotten by the time its server retires" {
+  records = [record_of("a.test", 3600, "192.0.2.1")]
+  expect rehearsed(records, [set(1400, "a.test", 60, "192.0.2.2")]).summary() == "safe: "
+  expect rehearsed(records, [set(1401, "a.test", 60, "192.0.2.2")]).summary()
+    == "unsafe: retired_server a.test 5000..5001"
+}
+
+test "a name that the plan forgets is found, even behind a wildcard and another domain" {
+  records = [record_of("a.test", 60, "192.0.2.1"), record_of("*.a.test", 60, "old.host.test")]
+  expect rehearsed(records, [set(0, "a.test", 60, "192.0.2.2")]).summary()
+    == "unsafe: retired_server *.a.test 5000.."
+}
+
+test "a name that loses its record can fall to a wildcard on a retired server" {
+  records = [record_of("www.a.test", 60, "192.0.2.2"), record_of("*.a.test", 60, "192.0.2.1")]
+  expect rehearsed(records, [remove(6000, "www.a.test")])
+    .summary()
+    .contains("retired_server www.a.test 6000..")
+}
+
+test "an alias to a new name is a dead end until that name's absence is forgotten" {
+  target = set(100, "new.a.test", 60, "192.0.2.2")
+  expect rehearsed([], [target, set(100, "www.a.test", 60, "new.a.test")]).summary()
+    == "unsafe: dead_end www.a.test 100..130"
+  expect rehearsed([], [target, set(130, "www.a.test", 60, "new.a.test")]).summary() == "safe: "
+}
+
+test "a loop is unsafe, and an alias to the outside is never called safe" {
+  expect rehearsed([], [set(9, "www.a.test", 60, "www.a.test")]).summary()
+    == "unsafe: alias_loop www.a.test 9.."
+  expect rehearsed([], [set(9, "www.a.test", 60, "cdn.example")]).summary()
+    == "unverified: outside www.a.test 9.."
+}
+
+test "removing a name is noted, and a gap before its new record is unsafe" {
+  (records, removal) = ([record_of("a.test", 60, "192.0.2.2")], remove(0, "a.test"))
+  expect rehearsed(records, [removal]).summary() == "safe: goes_missing a.test 0.."
+  expect rehearsed(records, [removal, set(10, "a.test", 60, "192.0.2.3")]).summary()
+    == "unsafe: gap a.test 0..40"
+}
+
+test "the names that a new record hides from a wildcard are noted" {
+  records = [record_of("*.a.test", 60, "192.0.2.2")]
+  expect rehearsed(records, [set(9, "app.eu.a.test", 60, "192.0.2.3")]).summary()
+    == "safe: goes_missing *.app.eu.a.test 9.., goes_missing *.eu.a.test 9.., goes_missing eu.a.test 9.."
+}
+
+test "an empty domain with no edits shows just its own name" {
+  rehearsal = rehearsed([], [])
+  expect rehearsal.summary() == "safe: "
+  expect rehearsal.outlooks.map(outlook => outlook.name) == [name_of("a.test")]
+}

@@ -7,7 +7,7 @@ import ./effort { Effort }
 import ./memories { Answer, Memory }
 import ./names { Name }
 import ./timelines { Span }
-import ./zones { Era }
+import ./zones { Era, Zone }
 
 // Resolvers give up well before this.
 pub const max_aliases = 32
@@ -18,12 +18,19 @@ const steps_per_name = 10
 // What could be remembered of some names, and of every name that their aliases lead to.
 pub type World = Map<Name, Memory>
 
-// `eras_of` returns none for a name that's outside the stored domains.
-pub fn gather(names: [Name], edit effort: Effort, eras_of: fn(Name) -> List<Era>?) -> World {
-  var world = World(), waiting = copy names
+// Gathers names that between them stand for every name in the zone's domain. Any other name there
+// leads to the same places as the wildcard below its nearest gathered ancestor.
+//
+// `elsewhere` returns the eras of a name in another stored domain, or none for any other name.
+pub fn gather(zone: Zone, edit effort: Effort, elsewhere: fn(Name) -> List<Era>?) -> World {
+  var world = World(), waiting = zone.names()
   while waiting.pop() is some(name) {
     if world.has(name) { continue }
-    eras = eras_of(name) else {
+
+    is_own = name.is_within(zone.domain)
+    if is_own and name.wildcard() is some(wildcard) { waiting.push(wildcard) }
+    known: List<Era>? = if is_own { zone.eras(name) } else { elsewhere(name) }
+    eras = known else {
       world[name] = memories.outside()
       continue
     }

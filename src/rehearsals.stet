@@ -27,11 +27,8 @@ pub type Rehearsal {
 // `elsewhere` returns the eras of a name in another stored domain, or none for any other name.
 pub fn rehearse(plan: Plan, host: Host, elsewhere: fn(Name) -> List<Era>?) -> Rehearsal {
   var effort = Effort()
-  names = plan.zone.distinct_names()
-  world = journeys.gather(names, edit effort, name => {
-    if name.is_within(plan.zone.domain) { plan.zone.eras(name) } else { elsewhere(name) }
-  })
-
+  world = journeys.gather(plan.zone, edit effort, elsewhere)
+  names = world.keys().filter(name => name.is_within(plan.zone.domain)).sorted()
   judge(world, names, plan.start, host, names.flat_map(name => absences(plan, name)), edit effort)
 }
 

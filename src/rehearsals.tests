@@ -73,3 +73,9 @@ test "an empty domain with no edits shows just its own name" {
   expect rehearsal.summary() == "safe: "
   expect rehearsal.outlooks.map(outlook => outlook.name) == [name_of("a.test")]
 }
+
+test "a name that a wildcard points back to is shown by itself" {
+  outlooks = rehearsed([], [set(0, "*.a.test", 0, "w.a.test")]).outlooks
+  own = outlooks.first_where(outlook => outlook.name == name_of("w.a.test")) else panic("not shown")
+  expect own.journeys.map(journey => journey.end is :circle) == [false, true]
+}

@@ -158,10 +158,5 @@ fn Zone.times_that_affect(self, name: Name) -> List<Moment> {
   times
 }
 
-// Returns names that between them stand for every name in the domain. Any name that isn't listed
-// always gets the same reply as the wildcard below its nearest listed ancestor.
-pub fn Zone.distinct_names(self) -> List<Name> {
-  var found = Set.of([@domain] + @nodes.keys())
-  found.extend(found.filter_map(name => name.wildcard()))
-  found.keys().sorted()
-}
+// Returns the domain, and each name in it that exists at any time.
+pub fn Zone.names(self) -> List<Name> { Set.of([@domain] + @nodes.keys()).keys() }

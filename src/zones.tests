@@ -53,9 +53,3 @@ test "no version is lost if the clock stands still or goes back" {
 
   expect zone.eras(name_of("a.test")).count(era => era.record is not none) == 3
 }
-
-test "the distinct names include parents, and a wildcard below each" {
-  names = zone_of([record_of("app.eu.a.test", 60, "192.0.2.3")]).distinct_names()
-  expect names.map(name => name.text()).join(" ")
-    == "*.a.test *.app.eu.a.test *.eu.a.test a.test app.eu.a.test eu.a.test"
-}

@@ -34,9 +34,10 @@ const targets: [Str; 12] = [
   "cdn.example",
 ]
 
-const looked_up: [Str; 9] = [
+// Every name above, and one that nothing mentions below each.
+const looked_up: [Str; 11] = [
   "a.test", "w.a.test", "y.a.test", "x.w.a.test", "z.a.test", "z.z.a.test", "z.w.a.test",
-  "z.y.a.test", "z.x.w.a.test",
+  "q.w.a.test", "z.z.w.a.test", "z.y.a.test", "z.x.w.a.test",
 ]
 
 pub data Row { owner: Pick, ttl: Short, to: To }

@@ -14,3 +14,8 @@ pub Address is FromText {
   // ::ffff:192.0.2.1 reaches the same server as 192.0.2.1.
   fn read(text: Str) -> Address? { Address { spelling: "{(try addr.parse(text)).unmapped()}" } }
 }
+
+pub fn Address.is_in(self, networks: [addr.Net]) -> Bool {
+  parsed = addr.parse(@spelling) else panic("an Address is made from one that was parsed")
+  networks.any(network => network.contains(parsed))
+}

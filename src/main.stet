@@ -2,7 +2,7 @@
 //
 // What must never happen, and what stops it:
 // - A customer reads another's domain. The claim below and those in access.stet rule that out.
-// - A customer changes a record or a retirement date. `State.rules` refuses that in any route.
+// - A customer changes a record, a rule or a retirement date. `State.rules` refuses that.
 
 import cores
 import settings
@@ -16,6 +16,7 @@ import server/saved_state
 import ./access
 import ./accounts
 import ./domain_routes
+import ./house_rule_routes
 import ./retirement_routes
 import ./state { admin_role, database, staff_role }
 
@@ -25,6 +26,7 @@ claim never uses private_rows.read_as except [access.read_zone, state.State.rule
 fn add_routes(edit router: http.Router<Text>) {
   accounts.add_routes(edit router)
   domain_routes.add_routes(edit router)
+  house_rule_routes.add_routes(edit router)
   retirement_routes.add_routes(edit router)
   router.health("/healthz", () => true)
 }

@@ -146,6 +146,24 @@ test "a customer who leaves loses their domain, and its records stay" with scena
   })
 }
 
+const strict_rules = `{"min_ttl":300,"max_ttl":3600,"max_aliases":2,"allows_wildcards":false,`
+  + `"allows_apex_alias":false,"forbidden_networks":["10.0.0.0/8"]}`
+
+test "staff set the house rules, which customers can read after a crash" with scenarios {
+  with_server(() => {
+    (boss, ann) = (log_in("boss"), sign_up("ann"))
+    expect ann.get("/rules").int_at("min_ttl") == 60
+    expect ann.put("/rules", strict_rules).status() == 403
+    expect boss.put("/rules", `{"min_ttl":5}`).status() == 400
+    expect boss.put("/rules", strict_rules.replace("3600", "299")).status() == 400
+    expect boss.put("/rules", strict_rules).status() == 200
+
+    kill()
+    start([])
+    expect ann.get("/rules").body == strict_rules
+  })
+}
+
 test "nobody else can tell that Ann has a domain" with scenarios {
   two_worlds.run(with_server, worlds => {
     (boss, ann, bo) = (log_in("boss"), sign_up("ann"), set_up_customer("bo").people[0])
@@ -166,19 +184,28 @@ test "an old session needs the password to delete the account" with scenarios {
 fn set_up_customer(name: Str) -> Customer {
   (owner, spare, boss) = (sign_up(name), log_in(name), log_in("boss"))
   _ = boss.put("/retirements/192.0.2.1", noon)
+  _ = boss.put("/rules", strict_rules)
   _ = store_site(boss, name)
   _ = owner.get("/domains/{name}.test")
   Customer {
     people: [owner],
     staff: [boss],
-    staff_only: ["PUT DELETE /retirements/:address", "PUT DELETE /domains/:domain", "/staff/:name"],
+    staff_only: [
+      "PUT DELETE /retirements/:address",
+      "PUT DELETE /domains/:domain",
+      "PUT /rules",
+      "/staff/:name",
+    ],
     leavers: [(spare, spare.new_request("POST", "/logout", ""))],
   }
 }
 
 test "each route keeps customers apart" with scenarios {
   set_time_limit(5m)
-  access_test.run(with_server, set_up_customer, [:shared("GET /retirements")])
+  access_test.run(with_server, set_up_customer, [
+    :shared("GET /retirements"),
+    :shared("GET /rules"),
+  ])
 }
 
 test "no sequence of requests breaks a rule" (seed: request_search.Seed) with scenarios {

@@ -1,5 +1,6 @@
 // Compares rehearsals with a slow model, which tries each second and each name in a small world.
 // The model is written from the spec and RFC 4592, on plain text and numbers, and shares no code.
+import ./house_rules { HouseRules }
 import ./plans { Edit, Plan }
 import ./problems { Verdict }
 import ./rehearsals { Host, Rehearsal }
@@ -130,7 +131,8 @@ pub fn Case.plan(self) -> Plan {
 }
 
 pub fn Case.host(self) -> Host {
-  Host { retirements: Map.of_pairs([(address_of("192.0.2.1"), at(@retires + 4))]) }
+  rules = HouseRules { ..house_rules.usual, min_ttl: 0, allows_apex_alias: true }
+  Host { rules, retirements: Map.of_pairs([(address_of("192.0.2.1"), at(@retires + 4))]) }
 }
 
 pub fn Case.rehearse(self, plan: Plan) -> Rehearsal {

@@ -32,6 +32,7 @@ pub data BadEdit { index: Int, mistake: Mistake }
 pub type Plan {
   pub readonly start: Moment,      // when the rehearsal begins
   pub readonly edits: List<Edit>,  // in order of time
+  pub readonly current: Zone,      // before the edits
   pub readonly zone: Zone,         // with the edits made
 }
 
@@ -56,5 +57,5 @@ pub fn Plan.new(current: Zone, now: Moment, edits: [Edit]) -> Plan {
     edited_at[name] = at
   }
 
-  Plan { start, edits: order.map(index => edits[index]), zone }
+  Plan { start, edits: order.map(index => edits[index]), current, zone }
 }

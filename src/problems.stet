@@ -6,17 +6,21 @@ import ./timelines { Span }
 pub type Verdict = safe | unverified | unsafe
 
 // `verdict` is the best that a plan with such a problem can get.
-pub table Kind     | verdict: Verdict | message: Str {
-  retired_server   | :unsafe          | "Visitors could be sent to a server that has retired."
-  alias_loop       | :unsafe          | "The aliases could go round in a circle."
-  dead_end         | :unsafe          | "An alias could lead to a name that has no record."
-  gap              | :unsafe          | "The name could have no answer between its old record and its new one."
-  too_many_aliases | :unsafe          | "There could be more aliases in a row than the host allows."
-  outside          | :unverified      | "An alias leads outside the stored domains, where it can't be followed."
-  goes_missing     | :safe            | "The name stops having an answer."
+pub table Kind         | verdict: Verdict | message: Str {
+  retired_server       | :unsafe          | "Visitors could be sent to a server that has retired."
+  alias_loop           | :unsafe          | "The aliases could go round in a circle."
+  dead_end             | :unsafe          | "An alias could lead to a name that has no record."
+  gap                  | :unsafe          | "The name could have no answer between its old record and its new one."
+  too_many_aliases     | :unsafe          | "There could be more aliases in a row than the host allows."
+  ttl_out_of_range     | :unsafe          | "The record's lifetime is outside the host's limits."
+  wildcard_forbidden   | :unsafe          | "The host doesn't allow wildcards."
+  apex_alias_forbidden | :unsafe          | "The host doesn't allow an alias at the domain's own name."
+  address_forbidden    | :unsafe          | "The host doesn't allow addresses in this network."
+  outside              | :unverified      | "An alias leads outside the stored domains, where it can't be followed."
+  goes_missing         | :safe            | "The name stops having an answer."
 }
 
-// `via` is the aliases' targets on the way from `name`, and `address` is a retired server's.
+// `via` is the aliases' targets on the way from `name`, and `address` is the one at fault.
 pub data Problem {
   kind: Kind,
   name: Name,

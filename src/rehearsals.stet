@@ -1,6 +1,7 @@
 // Rehearses a plan: where each name could lead from now on, and whether that's safe.
 import ./addresses { Address }
 import ./effort { Effort }
+import ./house_rules { HouseRules }
 import ./journeys { Journey, Visit, World, accounts_for, leads_to }
 import ./names { Name }
 import ./plans { Plan }
@@ -9,7 +10,7 @@ import ./records { lifetime }
 import ./timelines { Span }
 import ./zones { Era }
 
-pub data Host { retirements: Map<Address, Moment> }
+pub data Host { rules: HouseRules, retirements: Map<Address, Moment> }
 
 pub spec fn Host.has_retired(self, address: Address, time: Moment) -> Bool {
   @retirements.get(address) is some(retires_at) and retires_at <= time
@@ -29,7 +30,8 @@ pub fn rehearse(plan: Plan, host: Host, elsewhere: fn(Name) -> List<Era>?) -> Re
   var effort = Effort()
   world = journeys.gather(plan.zone, edit effort, elsewhere)
   names = world.keys().filter(name => name.is_within(plan.zone.domain)).sorted()
-  judge(world, names, plan.start, host, names.flat_map(name => absences(plan, name)), edit effort)
+  known = names.flat_map(name => absences(plan, name)) + host.rules.broken_by(plan)
+  judge(world, names, plan.start, host, known, edit effort)
 }
 
 // `known` is the problems that were found without following any alias.
@@ -54,6 +56,7 @@ fn judge(
 
     found = journeys.follow(world, [], name, Span { from: start }, edit effort)
     problems.append(problems_on(name, found, host))
+    problems.append(long_chains(name, found, host.rules))
     if not is_unused_wildcard(name, found) { outlooks.push(Outlook { name, journeys: found }) }
   }
 
@@ -103,6 +106,14 @@ fn problem_at_end(name: Name, journey: Journey, host: Host) -> Problem? {
   }
 
   Problem { kind, name, span, via }
+}
+
+fn long_chains(name: Name, found: [Journey], rules: HouseRules) -> List<Problem> {
+  found
+    .filter(
+      journey => journey.via.size > rules.max_aliases and journey.end is not :circle | :too_far
+    )
+    .map(journey => Problem { kind: :too_many_aliases, name, span: journey.span, via: journey.via })
 }
 
 // Returns the spans in which the plan takes a name's own answer away. That may be just what the

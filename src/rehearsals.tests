@@ -5,7 +5,11 @@ import ./zones { Zone }
 
 // 192.0.2.1 retires at 5,000 s, and old.host.test is another name for it.
 fn rehearsed(records: [Record], edits: [Edit]) -> Rehearsal {
-  host = Host { retirements: Map.of_pairs([(address_of("192.0.2.1"), at(5000))]) }
+  host = Host {
+    rules: house_rules.usual,
+    retirements: Map.of_pairs([(address_of("192.0.2.1"), at(5000))]),
+  }
+
   hosts_zone = Zone(name_of("host.test"), 30, [record_of("old.host.test", 60, "192.0.2.1")])
   rehearse(Plan(Zone(name_of("a.test"), 30, records), at(0), edits), host, name => {
     if name.is_within(hosts_zone.domain) { hosts_zone.eras(name) } else { none }
@@ -75,7 +79,18 @@ test "an empty domain with no edits shows just its own name" {
 }
 
 test "a name that a wildcard points back to is shown by itself" {
-  outlooks = rehearsed([], [set(0, "*.a.test", 0, "w.a.test")]).outlooks
+  outlooks = rehearsed([], [set(0, "*.a.test", 60, "w.a.test")]).outlooks
   own = outlooks.first_where(outlook => outlook.name == name_of("w.a.test")) else panic("not shown")
   expect own.journeys.map(journey => journey.end is :circle) == [false, true]
+}
+
+test "a plan that breaks a house rule is unsafe" {
+  expect rehearsed([], [set(9, "a.test", 5, "192.0.2.2")]).summary()
+    == "unsafe: ttl_out_of_range a.test 9.."
+
+  chain = List.filled_by(8, i => record_of("n{i}.a.test", 60, "n{i + 1}.a.test"))
+    + [record_of("n8.a.test", 60, "192.0.2.2")]
+  expect rehearsed(chain, []).summary() == "safe: "
+  expect rehearsed(chain, [set(9, "www.a.test", 60, "n0.a.test")]).summary()
+    == "unsafe: too_many_aliases www.a.test 9.."
 }

@@ -2,6 +2,7 @@
 import server/private_rows { Private }
 import server/saved_state { Tx }
 import server/store
+import ./house_rules { HouseRules }
 import ./names { Name }
 import ./zones { Zone }
 
@@ -27,6 +28,8 @@ pub type State {
 
   // When each old server stops serving, by the text of its Address.
   pub retirements: store.Table<Text, Moment> = store.Table(),
+
+  pub house_rules: HouseRules = house_rules.usual,
 }
 
 pub State is store.Tables
@@ -37,7 +40,8 @@ pub State is saved_state.Stored {
   keeps_members = true
 
   fn rules(before: State, after: State, edit tx: Tx) {
-    State { domains, retirements } = after  // A new table won't compile until it's listed here.
+    // A new table won't compile until it's listed here.
+    State { domains, retirements, house_rules: rules } = after
     is_staff = tx.role >= staff_role
 
     domains_by_staff = domains.all_changes(before.domains, (_, old_row, new_row) => {
@@ -49,6 +53,7 @@ pub State is saved_state.Stored {
 
     dates_by_staff = retirements.all_changes(before.retirements, (_, _, _) => is_staff)
     tx.guard_rule("only staff change retirement dates", dates_by_staff)
+    tx.guard_rule("only staff change the house rules", is_staff or rules == before.house_rules)
   }
 }
 

@@ -37,3 +37,7 @@ test "a customer can give up their own domain, with its records as they are" {
   expect not is_allowed("bo", 0, state => state.domains.put("ann.test", owned_by(no_owner)))
   expect is_only_for_staff(state => state.domains.put("ann.test", owned_by(no_owner, "192.0.2.2")))
 }
+
+test "only staff change the house rules" {
+  expect is_only_for_staff(state => state.house_rules.allows_apex_alias = true)
+}

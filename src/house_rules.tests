@@ -1,0 +1,42 @@
+import ./plans { Edit }
+import ./samples { at, name_of, record_of, remove, set }
+import ./zones { Zone }
+
+fn broken(planned: Edit, rules: HouseRules = usual) -> List<Kind> {
+  zone = Zone(name_of("a.test"), 30, [record_of("*.a.test", 3600, "10.0.0.1")])
+  rules.broken_by(Plan(zone, at(0), [planned])).map(problem => problem.kind)
+}
+
+fn strict() -> HouseRules {
+  HouseRules {
+    ..usual,
+    allows_wildcards: false,
+    forbidden_networks: addr.parse_nets("10.0.0.0/8 fc00::/7"),
+  }
+}
+
+test "a lifetime has to be within the limits" {
+  expect broken(set(0, "a.test", each(60, 86_400), "192.0.2.1")).is_empty()
+  expect broken(set(0, "a.test", each(59, 86_401), "192.0.2.1")) == [Kind.ttl_out_of_range]
+}
+
+test "an alias at the domain's own name has to be allowed" {
+  alias = set(0, "a.test", 60, "www.a.test")
+  expect broken(alias) == [Kind.apex_alias_forbidden]
+  expect broken(alias, HouseRules { ..usual, allows_apex_alias: true }).is_empty()
+  expect broken(set(0, "www.a.test", 60, "a.test")).is_empty()
+}
+
+test "wildcards and networks can be forbidden" {
+  wildcard = set(0, "*.a.test", 60, "192.0.2.1")
+  expect broken(wildcard).is_empty() and broken(wildcard, strict()) == [Kind.wildcard_forbidden]
+
+  to = each("192.0.2.1 10.9.9.9", "::ffff:10.0.0.2", "fd00::1")
+  expect broken(set(0, "a.test", 60, to), strict()) == [Kind.address_forbidden]
+}
+
+test "a record that's older than a rule can be removed, or given another lifetime" {
+  expect broken(each(remove(0, "*.a.test"), set(0, "*.a.test", 60, "10.0.0.1")), strict())
+    .is_empty()
+  expect broken(set(0, "*.a.test", 5, "10.0.0.1"), strict()) == [Kind.ttl_out_of_range]
+}

@@ -6,6 +6,8 @@ import ./state { database }
 
 pub fn add_routes(edit router: http.Router<Text>) {
   router.read("GET /rules", show)
+
+  // allow(mass-assignment): staff are meant to set every rule.
   router.write("PUT /rules", set)
 }
 

@@ -1,6 +1,8 @@
 // A service that rehearses changes to domain records. NOTES.md has the rules that must always hold.
 //
 // What must never happen, and what stops it:
+// - A plan that could lead to a retired server is called safe. See the claim on `rehearsals.judge`.
+// - An old answer is dropped too soon. See the claim on `memories.remember`.
 // - A customer reads another's domain. The claim below and those in access.stet rule that out.
 // - A customer changes a record, a rule or a retirement date. `State.rules` refuses that.
 
@@ -17,16 +19,22 @@ import ./access
 import ./accounts
 import ./domain_routes
 import ./house_rule_routes
+import ./rehearsal_routes
 import ./retirement_routes
 import ./state { admin_role, database, staff_role }
 
 // These are the only ways to look inside a stored zone.
-claim never uses private_rows.read_as except [access.read_zone, state.State.rules]
+claim never uses private_rows.read_as except [
+  access.read_zone,
+  access.public_eras,
+  state.State.rules,
+]
 
 fn add_routes(edit router: http.Router<Text>) {
   accounts.add_routes(edit router)
   domain_routes.add_routes(edit router)
   house_rule_routes.add_routes(edit router)
+  rehearsal_routes.add_routes(edit router)
   retirement_routes.add_routes(edit router)
   router.health("/healthz", () => true)
 }
@@ -40,7 +48,8 @@ fn main() {
   host = settings.host("HOST") else "127.0.0.1"
   port = settings.port("PORT") else 8080
 
-  http_config = http.Config { max_body: 65_536, staff_role }
+  // A rehearsal can be heavy, so one account gets only a few requests at once.
+  http_config = http.Config { max_body: 65_536, staff_role, calls_per_tenant: 8 }
 
   // Check the settings first, since opening the data may upgrade it, and that can't be undone.
   http_config.validate(host)

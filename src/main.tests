@@ -164,6 +164,119 @@ test "staff set the house rules, which customers can read after a crash" with sc
   })
 }
 
+fn rehearse(client: TestClient, domain: Str, edits: [Str]) -> Reply {
+  client.post("/domains/{domain}/rehearse", `{"edits":[` + edits.join(",") + "]}")
+}
+
+// An edit that points www.NAME.test at the new server, at this time today.
+fn move(name: Str, time: Str) -> Text {
+  record = record_of("www.{name}.test", 3600, "192.0.2.2")
+  json.object().put("at", "2027-03-01T{time}:00Z").put("set", record).finish()
+}
+
+test "a rehearsal shows old and new answers, and changes nothing" with scenarios {
+  with_server(() => {
+    (boss, ann) = (log_in("boss"), sign_up("ann"))
+    before = store_site(boss, "ann").body
+    _ = boss.put("/retirements/192.0.2.1", noon)
+
+    report = rehearse(ann, "ann.test", [move("ann", "11:00")])
+    expect report.text_at("verdict") == "safe" and report.json_at("problems") == "[]"
+    expect report.text_at("settled_at") == "2027-03-01T12:00:00.000Z"
+    expect report.text_at("names.1.name") == "www.ann.test"
+    expect report.text_at("names.1.destinations.0.address") == "192.0.2.1"
+    expect report.text_at("names.1.destinations.0.until") == "2027-03-01T12:00:00.000Z"
+    expect report.json_at("names.1.destinations.1")
+      == `{"kind":"address","address":"192.0.2.2","via":[],"from":"2027-03-01T11:00:00.000Z"}`
+
+    late = rehearse(ann, "ann.test", [move("ann", "11:30")])
+    expect late.text_at("verdict") == "unsafe"
+    expect late.text_at("problems.0.kind") == "retired_server"
+    expect late.text_at("problems.0.from") == "2027-03-01T12:00:00.000Z"
+    expect late.text_at("problems.0.until") == "2027-03-01T12:30:00.000Z"
+    expect ann.get("/domains/ann.test").body == before
+  })
+}
+
+test "customers rehearse only their own domains, and only while they're theirs" with scenarios {
+  with_server(() => {
+    (boss, ann, bo) = (log_in("boss"), sign_up("ann"), sign_up("bo"))
+    _ = (store_site(boss, "ann"), store_site(boss, "bo"))
+    edits = [move("ann", "11:00")[..]]
+    expect rehearse(anonymous(), "ann.test", edits).status() == 401
+    expect rehearse(bo, "ann.test", edits).status() == 404
+    expect rehearse(bo, "ann.test", edits).body == rehearse(bo, "unknown.test", edits).body
+    expect rehearse(bo, "bo.test", edits).text_at("error") == "other_domain"
+    expect rehearse(boss, "ann.test", edits).status() == 200
+
+    _ = store(boss, "ann.test", "bo", [])
+    expect rehearse(ann, "ann.test", edits).status() == 404
+    expect rehearse(bo, "ann.test", edits).status() == 200
+  })
+}
+
+test "an answer that staff replaced in another domain still counts, even after a crash"
+    with scenarios {
+  with_server(() => {
+    (boss, ann, _) = (log_in("boss"), sign_up("ann"), sign_up("bo"))
+    _ = (store_site(boss, "ann", "www.bo.test"), store_site(boss, "bo"))
+    _ = boss.put("/retirements/192.0.2.1", `{"retires_at":"2027-03-01T09:30:00Z"}`)
+    _ = store_site(boss, "bo", "192.0.2.2")
+
+    kill()
+    start([])
+    wait(55m)
+    report = rehearse(ann, "ann.test", [])
+    expect report.text_at("verdict") == "unsafe"
+    expect report.json_at("problems.0.via") == `["www.bo.test"]`
+
+    wait(5m)
+    expect rehearse(ann, "ann.test", []).text_at("verdict") == "safe"
+  })
+}
+
+test "a rehearsal uses the stored house rules" with scenarios {
+  with_server(() => {
+    (boss, ann) = (log_in("boss"), sign_up("ann"))
+    _ = store_site(boss, "ann")
+    edits = [`{"set":{"name":"ann.test","ttl":300,"addresses":["10.0.0.1"]}}`]
+    expect rehearse(ann, "ann.test", edits).text_at("verdict") == "safe"
+    _ = boss.put("/rules", strict_rules)
+    expect rehearse(ann, "ann.test", edits).text_at("problems.0.kind") == "address_forbidden"
+  })
+}
+
+test "a bad edit is refused, with its place and the reason" with scenarios {
+  with_server(() => {
+    (boss, ann) = (log_in("boss"), sign_up("ann"))
+    _ = store_site(boss, "ann")
+    for (bad, code) in [
+      ("\{}", "no_change"),
+      (move("ann", "08:00")[..], "in_the_past"),
+      (move("ann", "11:00")[..], "same_time"),
+      (`{"remove":"shop.ann.test"}`, "nothing_to_remove"),
+    ] {
+      refused = rehearse(ann, "ann.test", [move("ann", "11:00"), bad])
+      expect refused.status() == 400 and refused.text_at("error") == code
+      expect refused.text_at("field") == "edits[1]"
+    }
+  })
+}
+
+test "a rehearsal sees all of a change that staff make at the same time, or none" with scenarios {
+  with_server(() => {
+    (boss, ann) = (log_in("boss"), sign_up("ann"))
+    _ = store(boss, "ann.test", "ann", [])
+    records = ["ann.test", "www.ann.test"].map(name => record_of(name, 60, "192.0.2.2"))
+    replies = simulate(only: [], () => tasks.map_index(2, i => {
+      if i == 0 { rehearse(ann, "ann.test", []) } else { store(boss, "ann.test", "ann", records) }
+    }))
+
+    expect replies.all(reply => reply.status() == 200)
+    expect replies[0].body.count("192.0.2.2") is 0 | 2
+  })
+}
+
 test "nobody else can tell that Ann has a domain" with scenarios {
   two_worlds.run(with_server, worlds => {
     (boss, ann, bo) = (log_in("boss"), sign_up("ann"), set_up_customer("bo").people[0])
@@ -187,6 +300,7 @@ fn set_up_customer(name: Str) -> Customer {
   _ = boss.put("/rules", strict_rules)
   _ = store_site(boss, name)
   _ = owner.get("/domains/{name}.test")
+  _ = rehearse(owner, "{name}.test", [move(name, "11:00")])
   Customer {
     people: [owner],
     staff: [boss],

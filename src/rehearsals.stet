@@ -25,6 +25,16 @@ pub type Rehearsal {
   pub readonly problems: List<Problem>,
 }
 
+// Returns the time from which nothing changes any more.
+pub fn Rehearsal.settled_at(self, plan: Plan) -> Moment {
+  var last = plan.edits.last()?.at else plan.start
+  for outlook in @outlooks {
+    for journey in outlook.journeys { last = max(last, journey.span.end() else journey.span.from) }
+  }
+
+  last
+}
+
 // `elsewhere` returns the eras of a name in another stored domain, or none for any other name.
 pub fn rehearse(plan: Plan, host: Host, elsewhere: fn(Name) -> List<Era>?) -> Rehearsal {
   var effort = Effort()

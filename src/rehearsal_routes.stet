@@ -1,0 +1,89 @@
+// The route that rehearses a plan. It saves nothing.
+import error
+import json { Json }
+import server/http { Request, SignedIn }
+import server/verbs { Verbs }
+import ./access
+import ./addresses { Address }
+import ./effort { TooTangled }
+import ./names { Name }
+import ./plans { BadEdit, Change, Edit, Mistake, Plan }
+import ./records { PlainName, Record }
+import ./rehearsals { Host }
+import ./reports { Report }
+import ./state { State, database }
+import ./zones { Zone }
+
+pub fn add_routes(edit router: http.Router<Text>) {
+  router.with(http.Options { max_body: 1 << 20, cpu: 1s }, group => {
+    group.read("POST /domains/:domain/rehearse", rehearse)
+  })
+}
+
+// An edit with no time is made at once.
+data SentEdit { at: Moment?, set: Record?, remove: Name? }
+data SentPlan is Json { edits: List<SentEdit> }
+
+fn rehearse(caller: SignedIn<Text>, request: Request, domain: PlainName, sent: SentPlan) -> Report {
+  now = Clock.now()
+  database.read(request, state => {
+    plan = read_plan(access.zone(state, access.viewer_for(caller), domain), now, sent)
+    host = host_in(state)
+    rehearsal = rehearsals.rehearse(
+      plan,
+      host,
+      name => access.public_eras(state, name),
+    ) catch TooTangled(_) {
+      fail error.new(
+        422,
+        "the names could lead too many ways to check them all",
+        code: "too_tangled",
+      )
+    }
+
+    reports.report(plan, rehearsal)
+  })
+}
+
+fn host_in(state: State) -> Host {
+  var retirements = Map<Address, Moment>()
+  for row in state.retirements.all() {
+    address = Address.read(row.key()) else panic("a retirement's key is its address")
+    retirements[address] = row.value()
+  }
+
+  Host { rules: state.house_rules, retirements }
+}
+
+fn read_plan(zone: Zone, now: Moment, sent: SentPlan) -> Plan {
+  var edits = List<Edit>()
+  for index, given in sent.edits {
+    change: Change = match (given.set, given.remove) {
+      (some(record), none) => :set(record)
+      (none, some(name)) => :remove(name)
+      else => fail at_edit(
+        index,
+        error.bad_request("an edit needs either set or remove", code: "no_change"),
+      )
+    }
+
+    edits.push(Edit { at: given.at else zone.next_change(now), change })
+  }
+
+  Plan(zone, now, edits) catch BadEdit(bad) { fail at_edit(bad.index, refusal(bad.mistake)) }
+}
+
+fn at_edit(index: Int, take refused: error.Error) -> error.Error {
+  error.with_field(refused, "edits[{index}]")
+}
+
+fn refusal(mistake: Mistake) -> error.Error {
+  match mistake {
+    :too_many => error.bad_request("a plan can have at most 500 edits", code: "too_many")
+    :other_domain => error.bad_request("the name isn't in this domain", code: "other_domain")
+    :in_the_past => error.bad_request("the time has passed", code: "in_the_past")
+    :same_time => error.bad_request("the name has another edit at that time", code: "same_time")
+    :nothing_to_remove =>
+      error.bad_request("the name has no record then", code: "nothing_to_remove")
+  }
+}

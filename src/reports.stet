@@ -1,0 +1,86 @@
+// A rehearsal as it's sent to the customer. An `until` that's left out means for good.
+import json { Json }
+import ./addresses { Address }
+import ./journeys { Journey }
+import ./names { Name }
+import ./plans { Plan }
+import ./problems { Kind, Problem, Verdict }
+import ./rehearsals { Outlook, Rehearsal }
+
+pub data Report is Json {
+  domain: Name,
+  verdict: Verdict,
+  from: Moment,
+  settled_at: Moment,
+  names: List<NameReport>,
+  problems: List<ProblemReport>,
+}
+
+pub data NameReport { name: Name, destinations: List<Destination> }
+
+pub type DestinationKind = address | no_record | dead_end | alias_loop | too_many_aliases | outside
+
+pub data Destination {
+  kind: DestinationKind,
+  address: Address?,
+  via: List<Name>,
+  from: Moment,
+  until: Moment?,
+}
+
+pub data ProblemReport {
+  kind: Kind,
+  verdict: Verdict,
+  message: Text,
+  name: Name,
+  address: Address?,
+  via: List<Name>,
+  from: Moment,
+  until: Moment?,
+}
+
+pub fn report(plan: Plan, rehearsal: Rehearsal) -> Report {
+  claim result.verdict == rehearsal.verdict
+
+  Report {
+    domain: plan.zone.domain,
+    verdict: rehearsal.verdict,
+    from: plan.start,
+    settled_at: rehearsal.settled_at(plan),
+    names: rehearsal.outlooks.map(name_report),
+    problems: rehearsal.problems.map(problem_report),
+  }
+}
+
+fn name_report(outlook: Outlook) -> NameReport {
+  destinations = outlook.journeys.map(destination).sorted_by(each => each.from)
+  NameReport { name: outlook.name, destinations }
+}
+
+fn destination(journey: Journey) -> Destination {
+  Journey { via, end, span } = journey
+  kind: DestinationKind = match end {
+    :address(_) => :address
+    :no_record => if via.is_empty() { :no_record } else { :dead_end }
+    :circle => :alias_loop
+    :too_far => :too_many_aliases
+    :outside => :outside
+  }
+
+  address = if end is :address(found) { some(found) } else { none }
+  Destination { kind, address, via, from: span.from, until: span.end() }
+}
+
+fn problem_report(problem: Problem) -> ProblemReport {
+  Problem { kind, name, span, via, address } = problem
+  ProblemReport {
+    kind,
+    verdict: kind.verdict,
+    message: kind.message,
+    name,
+    address,
+    via,
+    from: span.from,
+    until: span.end(),
+  }
+}

@@ -301,6 +301,7 @@ fn set_up_customer(name: Str) -> Customer {
   _ = store_site(boss, name)
   _ = owner.get("/domains/{name}.test")
   _ = rehearse(owner, "{name}.test", [move(name, "11:00")])
+  _ = rehearse(owner, "{name}.test", [json.object().put("remove", "www.{name}.test").finish()])
   Customer {
     people: [owner],
     staff: [boss],

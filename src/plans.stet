@@ -1,4 +1,5 @@
 // A customer's timed edits to one domain.
+import time
 import ./names { Name }
 import ./records { Record }
 import ./zones { Zone }
@@ -24,7 +25,7 @@ pub fn Change.record(self) -> Record? {
 
 pub data Edit { at: Moment, change: Change }
 
-pub type Mistake = too_many | other_domain | in_the_past | same_time | nothing_to_remove
+pub type Mistake = too_many | other_domain | in_the_past | too_late | same_time | nothing_to_remove
 
 // `index` is the edit's place in the list that was given.
 pub data BadEdit { index: Int, mistake: Mistake }
@@ -48,6 +49,7 @@ pub fn Plan.new(current: Zone, now: Moment, edits: [Edit]) -> Plan {
     name = change.name()
     if not name.is_within(zone.domain) { fail BadEdit { index, mistake: :other_domain } }
     if at < start { fail BadEdit { index, mistake: :in_the_past } }
+    if at > Moment.from_ms(time.max_millis) { fail BadEdit { index, mistake: :too_late } }
     if edited_at.get(name) == at { fail BadEdit { index, mistake: :same_time } }
     if change is :remove(_) and zone.latest_record(name) is none {
       fail BadEdit { index, mistake: :nothing_to_remove }

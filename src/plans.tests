@@ -17,6 +17,7 @@ test "an edit that can't be made is named by its place in the request" {
     (set(5, "b.test", 60, "a.test"), Mistake.other_domain),
     (set(5, "bada.test", 60, "a.test"), Mistake.other_domain),
     (remove(-1, "a.test"), Mistake.in_the_past),
+    (remove(253_402_300_800, "a.test"), Mistake.too_late),
     (set(10, "A.test.", 60, "192.0.2.2"), Mistake.same_time),
     (remove(5, "www.a.test"), Mistake.nothing_to_remove),
     (remove(20, "a.test"), Mistake.nothing_to_remove),

@@ -82,6 +82,7 @@ fn refusal(mistake: Mistake) -> error.Error {
     :too_many => error.bad_request("a plan can have at most 500 edits", code: "too_many")
     :other_domain => error.bad_request("the name isn't in this domain", code: "other_domain")
     :in_the_past => error.bad_request("the time has passed", code: "in_the_past")
+    :too_late => error.bad_request("the time is after the year 9999", code: "too_late")
     :same_time => error.bad_request("the name has another edit at that time", code: "same_time")
     :nothing_to_remove =>
       error.bad_request("the name has no record then", code: "nothing_to_remove")

@@ -1,0 +1,131 @@
+// Ways to change when a plan's edits are made. Each only proposes, and safer_timings.stet checks.
+// Each returns none if the result would have too many edits or end too late to be a plan.
+import ./journeys { max_aliases }
+import ./names { Name }
+import ./plans { BadEdit, Edit, Plan }
+import ./records { Record, Ttl, lifetime }
+
+fn with_edits(plan: Plan, edits: [Edit]) -> Plan? {
+  Plan(plan.current, plan.start, edits) catch BadEdit(bad) {
+    if bad.mistake is :too_many | :too_late { return none }
+    panic("retiming keeps each name's edits in order")
+  }
+}
+
+// Moves every edit by `shift`. Those that would come before `earliest` bunch up there.
+pub fn shifted(plan: Plan, shift: Duration, earliest: Moment) -> Plan? {
+  var edits = List<Edit>(), free_at = Map<Name, Moment>()
+  for planned in plan.edits {
+    name = planned.change.name()
+    at = max(planned.at + shift, free_at.get(name) else earliest)
+    free_at[name] = at + 1s
+    edits.push(Edit { at, change: planned.change })
+  }
+
+  with_edits(plan, edits)
+}
+
+// Adds edits that cut the lifetimes of these names' current records to `ttl`, early enough for the
+// long lifetimes to have run out when the names change, or else at `earliest`.
+pub fn shortened(plan: Plan, names: Set<Name>, ttl: Ttl, earliest: Moment) -> Plan? {
+  var edits = copy plan.edits, touched = Set<Name>()
+  for planned in plan.edits {
+    name = planned.change.name()
+    if names.has(name)
+        and planned.at > earliest
+        and plan.current.answering(name, plan.start) is some(record)
+        and record.ttl > ttl
+        and not touched.has(record.name) {
+      at = max(planned.at - lifetime(record.ttl), earliest)
+      edits.push(Edit { at, change: :set(Record { ..record, ttl }) })
+      touched.add(record.name)
+    }
+
+    touched.add(name)
+  }
+
+  with_edits(plan, edits)
+}
+
+// Delays each new alias until the names that it leads through have settled, and each removal until
+// the old aliases that led through it are forgotten.
+pub fn ordered(plan: Plan) -> Plan? {
+  var edits = List<Edit>()
+  var delays = Map<Name, Duration>()
+  var settled_at = Map<Name, Moment>()
+  var needed_until = Map<Name, Moment>()
+  for round in rounds(plan.edits) {
+    (before, after) = (just_before(round[0].at), round[round.size - 1].at)
+
+    // An edit comes after those that it may have to wait for.
+    for planned in round.sorted_by(each => match each.change {
+      :set(record) => (0, chain(plan, record.name, after).size)
+      :remove(name) => (1, -chain(plan, name, before).size)
+    }) {
+      name = planned.change.name()
+      var at = planned.at + (delays.get(name) else 0s)
+      match planned.change {
+        :set(_) => for next in chain(plan, name, after) {
+          at = max(at, settled_at.get(next) else forgotten_at(plan, next, just_before(plan.start)))
+        }
+        :remove(_) => at = max(at, needed_until.get(name) else at)
+      }
+
+      delays[name] = at - planned.at
+      settled = forgotten_at(plan, name, planned.at) + delays[name]
+      settled_at[name] = max(at, settled)
+      for next in chain(plan, name, before) {
+        needed_until[next] = max(settled, needed_until.get(next) else settled)
+      }
+
+      edits.push(Edit { at, change: planned.change })
+    }
+  }
+
+  with_edits(plan, edits)
+}
+
+fn just_before(time: Moment) -> Moment { time - 1us }
+
+// Splits the edits into runs in which no name comes twice. It works from the end, so that the edits
+// that make the final records are together, and any that prepare for them come earlier.
+fn rounds(edits: [Edit]) -> List<List<Edit>> {
+  var found = List<List<Edit>>(), end = edits.size, seen = Set<Name>()
+  for i, planned in reverse edits {
+    if seen.has(planned.change.name()) {
+      found.push(edits[i + 1..end])
+      end = i + 1
+      seen.clear()
+    }
+
+    seen.add(planned.change.name())
+  }
+
+  if end > 0 { found.push(edits[..end]) }
+  found.reversed()
+}
+
+// Returns the names in the domain that `name` leads through at `time`, and the wildcards that
+// answer for them.
+fn chain(plan: Plan, name: Name, time: Moment) -> List<Name> {
+  var found = List<Name>(), record = plan.zone.answering(name, time)
+  for _ in 0..max_aliases {
+    some(:alias(next)) = record?.target else break
+    if next == name or not next.is_within(plan.zone.domain) { break }
+    record = plan.zone.answering(next, time)
+    found.push_unique(next)
+    if record is some(answering) and answering.name != name { found.push_unique(answering.name) }
+  }
+
+  found
+}
+
+// Returns when the answers for `name` that were withdrawn by `time` are all forgotten.
+fn forgotten_at(plan: Plan, name: Name, time: Moment) -> Moment {
+  var last = plan.start
+  for era in plan.zone.eras(name) {
+    if era.span.until <= time { last = max(last, era.span.until + lifetime(era.ttl)) }
+  }
+
+  last
+}

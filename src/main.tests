@@ -198,6 +198,22 @@ test "a rehearsal shows old and new answers, and changes nothing" with scenarios
   })
 }
 
+test "safer timings can be sent back as a plan" with scenarios {
+  with_server(() => {
+    (boss, ann) = (log_in("boss"), sign_up("ann"))
+    _ = (store_site(boss, "ann"), boss.put("/retirements/192.0.2.1", noon))
+    late = rehearse(ann, "ann.test", [move("ann", "11:30")])
+    expect late.text_at("safer_timings.edits.0.at") == "2027-03-01T10:30:00.000Z"
+    expect late.text_at("safer_timings.settled_at") == "2027-03-01T11:31:00.000Z"
+
+    again = ann.post(
+      "/domains/ann.test/rehearse",
+      `{"edits":` + late.json_at("safer_timings.edits") + "}",
+    )
+    expect again.text_at("verdict") == "safe" and not again.contains("safer_timings")
+  })
+}
+
 test "customers rehearse only their own domains, and only while they're theirs" with scenarios {
   with_server(() => {
     (boss, ann, bo) = (log_in("boss"), sign_up("ann"), sign_up("bo"))

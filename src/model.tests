@@ -1,11 +1,12 @@
 // Compares rehearsals with a slow model, which tries each second and each name in a small world.
 // The model is written from the spec and RFC 4592, on plain text and numbers, and shares no code.
 import ./house_rules { HouseRules }
+import ./names { Name }
 import ./plans { Edit, Plan }
 import ./problems { Verdict }
 import ./rehearsals { Host, Rehearsal }
 import ./samples { address_of, at, name_of, record_of }
-import ./zones { Zone }
+import ./zones { Era, Zone }
 
 // Staff have made the changes before second 0, and the plan has the rest.
 type Second = Int where -6 <= it <= 8
@@ -135,13 +136,8 @@ pub fn Case.host(self) -> Host {
   Host { rules, retirements: Map.of_pairs([(address_of("192.0.2.1"), at(@retires + 4))]) }
 }
 
-pub fn Case.rehearse(self, plan: Plan) -> Rehearsal {
-  other = @zone("h.test")
-  rehearsals.rehearse(plan, @host(), name => if name == other.domain {
-    other.eras(name)
-  } else {
-    none
-  })
+pub fn eras_in(other: Zone, name: Name) -> List<Era>? {
+  if name == other.domain { other.eras(name) } else { none }
 }
 
 // Reads a rehearsal as README.md tells a customer to.
@@ -165,7 +161,8 @@ fn shown_ends(rehearsal: Rehearsal, name: Str, second: Int) -> Set<Text> {
 
 test "a rehearsal shows just what visitors could meet, and judges by that" (case: Case) {
   set_time_limit(120s)
-  rehearsal = case.rehearse(case.plan())
+  other = case.zone("h.test")
+  rehearsal = rehearsals.rehearse(case.plan(), case.host(), name => eras_in(other, name))
   var met = Set<Text>()
   for second in 0..=last_second {
     history = List.filled_by(5, age => case.records_at(second - age))

@@ -11,6 +11,7 @@ import ./plans { BadEdit, Change, Edit, Mistake, Plan }
 import ./records { PlainName, Record }
 import ./rehearsals { Host }
 import ./reports { Report }
+import ./safer_timings
 import ./state { State, database }
 import ./zones { Zone }
 
@@ -41,7 +42,9 @@ fn rehearse(caller: SignedIn<Text>, request: Request, domain: PlainName, sent: S
       )
     }
 
-    reports.report(plan, rehearsal)
+    suggestion =
+      safer_timings.suggest(plan, rehearsal, host, name => access.public_eras(state, name))
+    reports.report(plan, rehearsal, suggestion)
   })
 }
 

@@ -5,7 +5,9 @@ import ./journeys { Journey }
 import ./names { Name }
 import ./plans { Plan }
 import ./problems { Kind, Problem, Verdict }
+import ./records { Record }
 import ./rehearsals { Outlook, Rehearsal }
+import ./safer_timings { Suggestion }
 
 pub data Report is Json {
   domain: Name,
@@ -14,7 +16,12 @@ pub data Report is Json {
   settled_at: Moment,
   names: List<NameReport>,
   problems: List<ProblemReport>,
+  safer_timings: SaferTimings?,
 }
+
+// Its edits can be sent back as a plan.
+pub data SaferTimings { verdict: Verdict, settled_at: Moment, edits: List<EditReport> }
+pub data EditReport { at: Moment, set: Record? = none, remove: Name? = none }
 
 pub data NameReport { name: Name, destinations: List<Destination> }
 
@@ -39,7 +46,7 @@ pub data ProblemReport {
   until: Moment?,
 }
 
-pub fn report(plan: Plan, rehearsal: Rehearsal) -> Report {
+pub fn report(plan: Plan, rehearsal: Rehearsal, suggestion: Suggestion?) -> Report {
   claim result.verdict == rehearsal.verdict
 
   Report {
@@ -49,7 +56,18 @@ pub fn report(plan: Plan, rehearsal: Rehearsal) -> Report {
     settled_at: rehearsal.settled_at(plan),
     names: rehearsal.outlooks.map(name_report),
     problems: rehearsal.problems.map(problem_report),
+    safer_timings: suggestion.map(timings_report),
   }
+}
+
+fn timings_report(suggestion: Suggestion) -> SaferTimings {
+  Suggestion { plan, rehearsal } = suggestion
+  edits = plan.edits.map(planned => match planned.change {
+    :set(record) => EditReport { at: planned.at, set: record }
+    :remove(name) => EditReport { at: planned.at, remove: name }
+  })
+
+  SaferTimings { verdict: rehearsal.verdict, settled_at: rehearsal.settled_at(plan), edits }
 }
 
 fn name_report(outlook: Outlook) -> NameReport {

@@ -1,0 +1,109 @@
+// Looks for times at which an unsafe plan's edits would do no harm. It tries a few arrangements,
+// the ones that keep closest to the customer's times first, and rehearses each.
+import ./effort { TooTangled }
+import ./names { Name }
+import ./plans { Edit, Plan }
+import ./rehearsals { Host, Rehearsal }
+import ./retiming
+import ./zones { Era }
+
+// The customer needs a moment to read the reply and act on it.
+const lead_time = 5m
+
+pub data Suggestion { plan: Plan, rehearsal: Rehearsal }
+
+table Remedy | shortens: Bool | orders: Bool {
+  neither    | false          | false
+  ordering   | false          | true
+  shortening | true           | false
+  both       | true           | true
+}
+
+// Returns none if the plan isn't unsafe, or if no timings were found that mend all of it.
+pub fn suggest(
+  plan: Plan,
+  rehearsal: Rehearsal,
+  host: Host,
+  elsewhere: fn(Name) -> List<Era>?,
+) -> Suggestion? {
+  claim if result is some(offered) { offered.rehearsal.verdict is not :unsafe }
+
+  // A problem that never ends is in the final records or in a house rule, whatever the times are.
+  dangers = rehearsal.problems.filter(problem => problem.kind.verdict is :unsafe)
+  if dangers.is_empty() or dangers.any(problem => problem.span.end() is none) { return none }
+
+  var search = Search { earliest: (plan.start + lead_time).round_up(1m) }
+  for problem in dangers { search.involved.extend([problem.name] + problem.via) }
+  search.overruns[plan.edits] = overrun(rehearsal, host)
+
+  delay = max(search.earliest - (try plan.edits.first()).at, 0s)
+  var earlier = List<(Remedy, Duration)>()
+  for remedy in Remedy.all {
+    match search.attempt(plan, remedy, delay, host, elsewhere) {
+      :works(suggestion) => return suggestion
+      :overruns(by_how_much) => earlier.push((remedy, delay - by_how_much))
+      :unusable => {}
+    }
+  }
+
+  // The last resort is to make every edit as soon as it can be made.
+  earlier.push((:ordering, search.earliest - (try plan.edits.last()).at))
+  for (remedy, shift) in earlier {
+    if search.attempt(plan, remedy, shift, host, elsewhere) is :works(suggestion) {
+      return suggestion
+    }
+  }
+
+  none
+}
+
+type Search {
+  earliest: Moment,
+  involved: Set<Name> = Set(),                  // the names that have a part in the plan's problems
+  overruns: Map<List<Edit>, Duration> = Map(),  // for the edits that have been rehearsed
+}
+
+type Outcome = works(Suggestion) | overruns(Duration) | unusable
+
+fn Search.attempt(
+  edit self,
+  plan: Plan,
+  remedy: Remedy,
+  shift: Duration,
+  host: Host,
+  elsewhere: fn(Name) -> List<Era>?,
+) -> Outcome {
+  candidate = @arrange(plan, remedy, shift, host) else return :unusable
+  if @overruns.get(candidate.edits) is some(known) { return :overruns(known) }
+
+  rehearsal = rehearsals.rehearse(candidate, host, elsewhere) catch TooTangled(_) {
+    return :unusable
+  }
+
+  if rehearsal.verdict is not :unsafe { return :works(Suggestion { plan: candidate, rehearsal }) }
+
+  late = overrun(rehearsal, host)
+  @overruns[candidate.edits] = late
+  :overruns(late)
+}
+
+fn Search.arrange(self, plan: Plan, remedy: Remedy, shift: Duration, host: Host) -> Plan? {
+  var arranged = try retiming.shifted(plan, shift, @earliest)
+  if remedy.shortens {
+    arranged = try retiming.shortened(arranged, @involved, host.rules.min_ttl, @earliest)
+  }
+
+  if remedy.orders { retiming.ordered(arranged) } else { arranged }
+}
+
+// Returns the longest that any server is still in use after it has retired.
+fn overrun(rehearsal: Rehearsal, host: Host) -> Duration {
+  var longest = 0s
+  for problem in rehearsal.problems {
+    if problem.kind is :retired_server and problem.address is some(address) {
+      longest = max(longest, problem.span.until - host.retirements[address])
+    }
+  }
+
+  longest
+}

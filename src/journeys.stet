@@ -92,6 +92,7 @@ pub spec fn accounts_for(journeys: [Journey], address: Address, time: Moment) ->
 
 // Returns the journeys that go on from `name` during `span`, for a visitor who has already looked
 // up the names in `passed`.
+// allow(may-not-terminate): each call adds a name to `passed`, and it stops at `max_aliases`.
 pub fn follow(
   world: World,
   passed: [Name],

@@ -42,8 +42,8 @@ const looked_up: [Str; 11] = [
   "q.w.a.test", "z.z.w.a.test", "z.y.a.test", "z.x.w.a.test",
 ]
 
-pub data Row { owner: Pick, ttl: Short, to: To }
-pub data Case { rows: [Row; 5], changes: List<(Second, Row)>, missing_ttl: Short, retires: Second }
+data Row { owner: Pick, ttl: Short, to: To }
+data Case { rows: [Row; 5], changes: List<(Second, Row)>, missing_ttl: Short, retires: Second }
 
 fn Case.records_at(self, second: Int) -> Map<Text, (Int, Text)> {
   var records = Map<Text, (Int, Text)>()
@@ -98,7 +98,7 @@ fn Case.visit(self, history: [Map<Text, (Int, Text)>], path: List<Text>, edit en
 }
 
 // Returns the real zone, as staff have left it by second 0.
-pub fn Case.zone(self, domain: Str) -> Zone {
+fn Case.zone(self, domain: Str) -> Zone {
   var zone: Zone? = none
   for second in -7..0 {
     records = @records_at(second).filter_map((name, (ttl, to)) => {
@@ -115,7 +115,7 @@ pub fn Case.zone(self, domain: Str) -> Zone {
   zone else panic("the loop ran")
 }
 
-pub fn Case.plan(self) -> Plan {
+fn Case.plan(self) -> Plan {
   var edits = List<Edit>()
   for second in 0..=8 {
     (before, after) = (@records_at(second - 1), @records_at(second))
@@ -131,12 +131,12 @@ pub fn Case.plan(self) -> Plan {
   Plan(@zone("a.test"), at(0), edits)
 }
 
-pub fn Case.host(self) -> Host {
+fn Case.host(self) -> Host {
   rules = HouseRules { ..house_rules.usual, min_ttl: 0, allows_apex_alias: true }
   Host { rules, retirements: Map.of_pairs([(address_of("192.0.2.1"), at(@retires + 4))]) }
 }
 
-pub fn eras_in(other: Zone, name: Name) -> List<Era>? {
+fn eras_in(other: Zone, name: Name) -> List<Era>? {
   if name == other.domain { other.eras(name) } else { none }
 }
 

@@ -38,7 +38,7 @@ pub type Plan {
 }
 
 // The edits may be in any order.
-pub fn Plan.new(current: Zone, now: Moment, edits: [Edit]) -> Plan {
+pub fn Plan.new(take current: Zone, now: Moment, edits: [Edit]) -> Plan {
   if edits.size > max_edits { fail BadEdit { index: max_edits, mistake: :too_many } }
 
   start = current.next_change(now)

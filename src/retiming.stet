@@ -6,7 +6,7 @@ import ./plans { BadEdit, Edit, Plan }
 import ./records { Record, Ttl, lifetime }
 
 fn with_edits(plan: Plan, edits: [Edit]) -> Plan? {
-  Plan(plan.current, plan.start, edits) catch BadEdit(bad) {
+  Plan(copy plan.current, plan.start, edits) catch BadEdit(bad) {
     if bad.mistake is :too_many | :too_late { return none }
     panic("retiming keeps each name's edits in order")
   }

@@ -1,17 +1,20 @@
-import ./model { Case }
 import ./records { Record }
 import ./samples { address_of, at, name_of, record_of, remove, set }
 import ./zones { Zone }
 import ./house_rules
 
-// 192.0.2.1 retires at 9,000 s, and nothing is suggested before 300 s.
-fn suggested(records: [Record], edits: [Edit]) -> List<Edit>? {
-  host = Host {
-    rules: house_rules.usual,
-    retirements: Map.of_pairs([(address_of("192.0.2.1"), at(9000))]),
-  }
+fn retiring_host() -> Host {
+  retirements = Map.of_pairs([(address_of("192.0.2.1"), at(9000))])
+  Host { rules: house_rules.usual, retirements }
+}
 
-  plan = Plan(Zone(name_of("a.test"), 30, records), at(0), edits)
+fn plan_of(records: [Record], edits: [Edit]) -> Plan {
+  Plan(Zone(name_of("a.test"), 30, records), at(0), edits)
+}
+
+// Nothing is suggested before 300 s.
+fn suggested(records: [Record], edits: [Edit]) -> List<Edit>? {
+  (plan, host) = (plan_of(records, edits), retiring_host())
   suggest(plan, rehearsals.rehearse(plan, host, _ => none), host, _ => none)?.plan.edits
 }
 
@@ -48,20 +51,43 @@ test "nothing is suggested if the plan is safe, or no timing can help" {
   expect suggested([old_site], [remove(0, "a.test"), move(10, "a.test")]) is none
 }
 
-test "a suggestion makes the same edits, and passes when it's sent back" (case: Case, retires: u8) {
-  set_time_limit(120s)
-  host = Host {
-    ..case.host(),
-    retirements: Map.of_pairs([(address_of("192.0.2.1"), at(295 + retires % 40))]),
+type Pick = Int where 0 <= it < 6
+type Layout { first: Pick, choices: [(Pick, Pick); 4] }
+
+// Returns records for some of four names, each of which leads to `address`.
+fn Layout.records(self, address: Str) -> List<Record> {
+  var made = List<Record>()
+  for i, (to, ttl) in @choices {
+    if to == 5 { continue }
+    target = made.get(to).map(record => record.name.text()) else address
+    made.push(record_of("n{(@first + i) % 4}.a.test", 60 + ttl * 300, target))
   }
 
-  (plan, other) = (case.plan(), case.zone("h.test"))
-  original = rehearsals.rehearse(plan, host, name => model.eras_in(other, name))
-  offered = suggest(plan, original, host, name => model.eras_in(other, name)) else return
+  made
+}
 
-  sent_back = Plan(plan.current, at(300), offered.plan.edits)
-  expect rehearsals.rehearse(sent_back, host, name => model.eras_in(other, name)).verdict
-    is not :unsafe
+test "a move between working layouts can be timed safely, with the same edits" (
+  before: Layout,
+  after: Layout,
+  times: [Pick; 4],
+) {
+  (old_records, new_records) = (before.records("192.0.2.1"), after.records("192.0.2.2"))
+  var edits = List<Edit>()
+  for i, time in times {
+    name = name_of("n{i}.a.test")
+    if new_records.first_where(record => record.name == name) is some(record) {
+      edits.push(Edit { at: at(time * time * 400), change: :set(record) })
+    } else if old_records.any(record => record.name == name) {
+      edits.push(remove(time * time * 400, name.text()))
+    }
+  }
+
+  (plan, host) = (plan_of(old_records, edits), retiring_host())
+  if rehearsals.rehearse(plan, host, _ => none).verdict is :safe { return }
+
+  offered = suggested(old_records, edits) else panic("nothing was suggested")
+  sent_back = Plan(plan.current, at(300), offered)
+  expect rehearsals.rehearse(sent_back, host, _ => none).verdict is :safe
 
   for name in (plan.edits + sent_back.edits).map(each => each.change.name()) {
     wanted = plan.edits.map(each => each.change).filter(change => change.name() == name)

@@ -51,6 +51,9 @@ test "nothing is suggested if the plan is safe, or no timing can help" {
   expect suggested([old_site], [remove(0, "a.test"), move(10, "a.test")]) is none
 }
 
+// Some of these are just before the retirement, where only a shorter lifetime keeps the time.
+const edit_times: [Int; 6] = [8900, 8500, 10_000, 0, 400, 1600]
+
 type Pick = Int where 0 <= it < 6
 type Layout { first: Pick, choices: [(Pick, Pick); 4] }
 
@@ -76,9 +79,9 @@ test "a move between working layouts can be timed safely, with the same edits" (
   for i, time in times {
     name = name_of("n{i}.a.test")
     if new_records.first_where(record => record.name == name) is some(record) {
-      edits.push(Edit { at: at(time * time * 400), change: :set(record) })
+      edits.push(Edit { at: at(edit_times[time]), change: :set(record) })
     } else if old_records.any(record => record.name == name) {
-      edits.push(remove(time * time * 400, name.text()))
+      edits.push(remove(edit_times[time], name.text()))
     }
   }
 

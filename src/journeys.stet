@@ -12,9 +12,6 @@ import ./zones { Era, Zone }
 // Resolvers give up well before this.
 pub const max_aliases = 32
 
-// A journey is kept and sent, which costs this many steps for each name in it.
-const steps_per_name = 10
-
 // What could be remembered of some names, and of every name that their aliases lead to.
 pub type World = Map<Name, Memory>
 
@@ -178,6 +175,7 @@ fn follow_answer(
 }
 
 fn finish(path: [Name], end: End, span: Span, edit effort: Effort) -> Journey {
-  effort.spend(path.size * steps_per_name)
+  // A journey is kept and sent, so charging for its size keeps a reply within a request's memory.
+  effort.spend(path.sum(name => 10 + name.size() / 16))
   Journey { via: path[1..], end, span }
 }

@@ -30,6 +30,8 @@ fn is_label(label: Str) -> Bool {
     and label.bytes.all(byte => byte is 'a'..='z' | '0'..='9' | '-' | '_')
 }
 
+pub fn Name.size(self) -> Size { @spelling.size }
+
 pub fn Name.is_wildcard(self) -> Bool { @spelling.starts_with("*.") }
 
 pub fn Name.parent(self) -> Name? { Name { spelling: try @spelling.cut('.').1 } }

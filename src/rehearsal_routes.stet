@@ -1,7 +1,7 @@
 // The route that rehearses a plan. It saves nothing.
 import error
 import json { Json }
-import server/http { Request, SignedIn }
+import server/http { Request, Response, SignedIn }
 import server/verbs { Verbs }
 import ./access
 import ./addresses { Address }
@@ -10,7 +10,7 @@ import ./names { Name }
 import ./plans { BadEdit, Change, Edit, Mistake, Plan }
 import ./records { PlainName, Record }
 import ./rehearsals { Host }
-import ./reports { Report }
+import ./reports
 import ./safer_timings
 import ./state { State, database }
 import ./zones { Zone }
@@ -25,7 +25,12 @@ pub fn add_routes(edit router: http.Router<Text>) {
 data SentEdit { at: Moment?, set: Record?, remove: Name? }
 data SentPlan is Json { edits: List<SentEdit> }
 
-fn rehearse(caller: SignedIn<Text>, request: Request, domain: PlainName, sent: SentPlan) -> Report {
+fn rehearse(
+  caller: SignedIn<Text>,
+  request: Request,
+  domain: PlainName,
+  sent: SentPlan,
+) -> Response {
   now = Clock.now()
   database.read(request, state => {
     plan = read_plan(access.zone(state, access.viewer_for(caller), domain), now, sent)
@@ -44,7 +49,9 @@ fn rehearse(caller: SignedIn<Text>, request: Request, domain: PlainName, sent: S
 
     suggestion =
       safer_timings.suggest(plan, rehearsal, host, name => access.public_eras(state, name))
-    reports.report(plan, rehearsal, suggestion)
+
+    // A large report is encoded here, where that doesn't hold up other requests.
+    http.json_of(200, reports.report(plan, rehearsal, suggestion))
   })
 }
 

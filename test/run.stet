@@ -1,31 +1,117 @@
-// Checks the built server, for what a simulation can't show: real sockets and files, and speed.
+// Sends the built server the largest domains and plans that it takes, and kills it in between.
 import exec
 import json { Json }
 import settings
 import web
 
 data Login is Json { name: Text, password: Text }
-data Joined is Json { token: Text }
+data Session is Json { token: Text }
+data Retirement is Json { retires_at: Moment }
+
+data Record is Json {
+  name: Text,
+  ttl: Int = 3600,
+  addresses: List<Text>? = none,
+  alias: Text? = none,
+}
+
+data Domain is Json { missing_ttl: Int = 300, records: List<Record> }
+data Edit is Json { at: Moment, set: Record }
+data Plan is Json { edits: List<Edit> }
+data Report is Json { verdict: Text, safer_timings: Plan? }
+
+// With "n999." before it, this is nearly as long as a name can be.
+const domain = "{"x".repeat(59)}.".repeat(4) + "test"
 
 // Starts the server, and waits until it says that it's ready.
 fn start() -> exec.Child {
   program = settings.program("PROGRAM") else panic("PROGRAM isn't set")
-  options = exec.Start { output: :pipe, error: :inherit, overrides: exec.any_environment() }
+  options = exec.Start {
+    output: :pipe,
+    error: :inherit,
+    overrides: exec.any_environment(),
+    settings: [
+      exec.EnvVar { name: "ADMIN_NAME", value: "boss" },
+      exec.EnvVar { name: "ADMIN_PASSWORD", value: "a long password" },
+    ],
+  }
+
   :started(server) = exec.start(program, options) else panic("the server didn't start")
   if Exec.stream(server, :output)?.next() is none { panic("the server didn't start") }
   server
 }
 
+fn addresses(network: Str) -> List<Text> {
+  List.filled_by(16, i => "2001:db8:{network}:bbbb:cccc:dddd:eeee:{1000 + i}")
+}
+
+fn name(i: Int) -> Text { "n{i}.{domain}" }
+
+fn store(api: web.Client, records: List<Record>) {
+  body = json.encode(Domain { records })
+  _ = api.request("/domains/{domain}", web.Request { method: "PUT", body: :json(body) })
+}
+
+fn send_plan(api: web.Client, plan: Plan) -> web.Response {
+  body = json.encode(plan)
+  request = web.Request { method: "POST", body: :json(body), max_body: 200 << 20 }
+  :response(response) = api.send("/domains/{domain}/rehearse", request) else panic("no response")
+  response
+}
+
+fn rehearse(api: web.Client, plan: Plan) -> Report {
+  json.decode<Report>(send_plan(api, plan).body)
+}
+
+// Half of 1,000 names move too late, and the timings that come back are safe.
+fn try_largest_move(api: web.Client, retires_at: Moment) {
+  edits = List.filled_by(500, i => {
+    Edit { at: retires_at + i * 1m, set: Record { name: name(i), addresses: addresses("ffff") } }
+  })
+
+  late = rehearse(api, Plan { edits })
+  if late.verdict != "unsafe" { panic("a late move wasn't called unsafe") }
+  safer = late.safer_timings else panic("no timings were offered")
+  if rehearse(api, safer).verdict != "safe" { panic("the timings that were offered aren't safe") }
+}
+
+// Chains of 30 long names make the largest replies. They're sent whole, or else refused with 422.
+fn try_largest_reply(api: web.Client, chains: Int, expected_status: u16) {
+  _ = api.request("/domains/{domain}", web.Request { method: "DELETE" })
+  store(api, List.filled_by(chains * 30, i => {
+    if i % 30 == 29 {
+      Record { name: name(i), addresses: addresses("aaaa") }
+    } else {
+      Record { name: name(i), alias: name(i + 1) }
+    }
+  }))
+
+  status = send_plan(api, Plan { edits: [] }).status
+  if status != expected_status { panic("the chains got {status}") }
+}
+
 fn main() {
   url = settings.url("URL") else panic("URL isn't set")
   var api = web.Client { site: web.site(url) }, server = start()
-  login = Login { name: "ann", password: "a long password" }
-  _ = api.post_json<Joined>("/join", json.encode(login))
+  login = json.encode(Login { name: "boss", password: "a long password" })
+  api.auth = web.bearer_from_secret(api.post_json<Session>("/login", login).token, url)
 
-  // The account is really on the disk.
+  retires_at = Clock.now() + 24h
+  body = json.encode(Retirement { retires_at })
+  for address in addresses("aaaa") {
+    _ = api.request("/retirements/{address}", web.Request { method: "PUT", body: :json(body) })
+  }
+
+  store(api, List.filled_by(1000, i => {
+    Record { name: name(i), addresses: addresses(if i < 500 { "aaaa" } else { "ffff" }) }
+  }))
+
+  // The records and the dates are really on the disk.
   _ = exec.stop(server, :kill, 0s)
   server = start()
-  _ = api.post_json<Joined>("/login", json.encode(login))
+  try_largest_move(api, retires_at)
+  try_largest_reply(api, 10, 200)
+  try_largest_reply(api, 22, 422)
 
   if exec.stop(server, :term, 10s) is not :exited(0) { panic("the server didn't stop cleanly") }
 }

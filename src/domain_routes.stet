@@ -4,12 +4,13 @@ import json { Json }
 import server/http { Request, Response, SignedIn, Staff }
 import server/members
 import server/private_rows { Private }
+import server/saved_state { Tx }
 import server/verbs { Verbs }
 import ./access
 import ./names { Name }
 import ./paging { Wanted }
 import ./records { PlainName, Record, Ttl }
-import ./state { State, database, no_owner }
+import ./state { DeletedDomain, State, database, no_owner }
 import ./zones { Zone }
 
 const max_records = 1_000
@@ -76,22 +77,35 @@ fn set(caller: Staff<Text>, request: Request, domain: PlainName, new: NewDomain)
     owner =
       new.owner.map(name => error.check_field("owner", tx.members.by_name(name), "has no account"))
     is_new = not state.domains.has(domain.text())
-    var zone = if is_new {
-      check_not_nested(state, domain)
-      Zone(domain, new.missing_ttl, new.records)
-    } else {
-      access.zone(state, access.writer_for(tx), domain)
+    if is_new { check_not_nested(state, domain) }
+
+    zone = match earlier_zone(state, tx, domain) {
+      some(earlier) => {
+        var changed = copy earlier
+        changed.replace(tx.now, new.missing_ttl, new.records)
+        changed
+      }
+      none => Zone(domain, new.missing_ttl, new.records)
     }
 
-    if not is_new { zone.replace(tx.now, new.missing_ttl, new.records) }
     if zone.size() > max_zone_size {
       fail error.conflict("the domain has too many names and recent changes", code: "too_large")
     }
 
     response = http.json_of(if is_new { 201 } else { 200 }, view(zone, owner?.name))
     state.domains.put(domain.text(), Private(owner?.id else no_owner, zone))
+    state.deleted_domains.remove(domain.text())
     response
   })
+}
+
+// Returns the zone whose answers visitors may still have, if there is one.
+fn earlier_zone(state: State, tx: Tx, domain: Name) -> Zone? {
+  viewer = access.writer_for(tx)
+  if state.domains.has(domain.text()) { return access.zone(state, viewer, domain) }
+
+  deleted = try state.deleted_domains.get(domain.text())
+  if tx.now < deleted.forgotten_at { access.read_zone(viewer, deleted.zone) } else { none }
 }
 
 fn check_records(domain: Name, records: [Record]) {
@@ -119,9 +133,22 @@ fn check_not_nested(state: State, domain: Name) {
 }
 
 fn delete(caller: Staff<Text>, request: Request, domain: PlainName) -> Response {
-  database.write(request, caller, (state, _) => {
-    if not state.domains.has(domain.text()) { fail error.not_found() }
+  database.write(request, caller, (state, tx) => {
+    zone = access.zone(state, access.writer_for(tx), domain)
+    forgotten_at = zone.forgotten_at(tx.now)
     state.domains.remove(domain.text())
+
+    for key in state.deleted_domains.all().keys() {
+      if state.deleted_domains.read(key, earlier => earlier.forgotten_at <= tx.now) == true {
+        state.deleted_domains.remove(key)
+      }
+    }
+
+    state.deleted_domains.put(domain.text(), DeletedDomain {
+      zone: Private(no_owner, zone),
+      forgotten_at,
+    })
+
     http.empty(204)
   })
 }

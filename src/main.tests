@@ -251,6 +251,21 @@ test "an answer that staff replaced in another domain still counts, even after a
   })
 }
 
+test "deleting a domain and storing it again doesn't hide its old answers" with scenarios {
+  (pause, verdict) = each((59m, "unsafe"), (61m, "safe"))
+  with_server(() => {
+    (boss, ann) = (log_in("boss"), sign_up("ann"))
+    _ = (store_site(boss, "ann"), store(boss, "other.test", none, []))
+    _ = boss.put("/retirements/192.0.2.1", `{"retires_at":"2027-03-01T09:00:00Z"}`)
+    expect boss.delete("/domains/ann.test").status() == 204
+
+    wait(pause)
+    expect boss.delete("/domains/other.test").status() == 204
+    expect store_site(boss, "ann", "192.0.2.2").status() == 201
+    expect rehearse(ann, "ann.test", []).text_at("verdict") == verdict
+  })
+}
+
 test "a rehearsal uses the stored house rules" with scenarios {
   with_server(() => {
     (boss, ann) = (log_in("boss"), sign_up("ann"))

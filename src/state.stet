@@ -22,9 +22,14 @@ pub DomainIndexes is store.Indexes<Text, Private<Zone>> {
   }
 }
 
+// A domain that staff have deleted, kept until its answers are forgotten, in case it's stored
+// again.
+pub data DeletedDomain { zone: Private<Zone>, forgotten_at: Moment }
+
 pub type State {
   // By the text of each domain's Name. Only access.stet can look inside a row.
   pub domains: store.Table<Text, Private<Zone>, store.InMemory, DomainIndexes> = store.Table(),
+  pub deleted_domains: store.Table<Text, DeletedDomain> = store.Table(),
 
   // When each old server stops serving, by the text of its Address.
   pub retirements: store.Table<Text, Moment> = store.Table(),
@@ -41,7 +46,7 @@ pub State is saved_state.Stored {
 
   fn rules(before: State, after: State, edit tx: Tx) {
     // A new table won't compile until it's listed here.
-    State { domains, retirements, house_rules: rules } = after
+    State { domains, deleted_domains, retirements, house_rules: rules } = after
     is_staff = tx.role >= staff_role
 
     domains_by_staff = domains.all_changes(before.domains, (_, old_row, new_row) => {
@@ -50,6 +55,9 @@ pub State is saved_state.Stored {
     })
 
     tx.guard_rule("only staff change domains", domains_by_staff)
+
+    deleted_by_staff = deleted_domains.all_changes(before.deleted_domains, (_, _, _) => is_staff)
+    tx.guard_rule("only staff change deleted domains", deleted_by_staff)
 
     dates_by_staff = retirements.all_changes(before.retirements, (_, _, _) => is_staff)
     tx.guard_rule("only staff change retirement dates", dates_by_staff)

@@ -41,3 +41,8 @@ test "a customer can give up their own domain, with its records as they are" {
 test "only staff change the house rules" {
   expect is_only_for_staff(state => state.house_rules.allows_apex_alias = true)
 }
+
+test "only staff change what's kept of deleted domains" {
+  deleted = DeletedDomain { zone: owned_by("ann"), forgotten_at: Moment.epoch() }
+  expect is_only_for_staff(state => state.deleted_domains.put("ann.test", deleted))
+}

@@ -84,6 +84,11 @@ pub fn Zone.replace(edit self, now: Moment, missing_ttl: Ttl, records: [Record])
   @forget_before(now - lifetime(@longest_ttl()))
 }
 
+// Returns when every answer that the zone has given by `now` is sure to be forgotten.
+pub fn Zone.forgotten_at(self, now: Moment) -> Moment {
+  @next_change(now) + lifetime(@longest_ttl())
+}
+
 fn Zone.longest_ttl(self) -> Ttl {
   var longest: Ttl = 0
   for step in @missing_ttl.steps { longest = max(longest, step.value) }

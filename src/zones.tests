@@ -53,3 +53,9 @@ test "no version is lost if the clock stands still or goes back" {
 
   expect zone.eras(name_of("a.test")).count(era => era.record is not none) == 3
 }
+
+test "an absence keeps the lifetime that it was given with" {
+  var zone = zone_of([])
+  zone.replace(at(10), 5, [])
+  expect zone.eras(name_of("www.a.test")).map(era => Int(era.ttl)) == [30, 5]
+}

@@ -21,7 +21,7 @@ data Plan is Json { edits: List<Edit> }
 data Report is Json { verdict: Text, safer_timings: Plan? }
 
 // With "n999." before it, this is nearly as long as a name can be.
-const domain = "{"x".repeat(59)}.".repeat(4) + "test"
+fn long_domain(ending: Str) -> Text { "{"x".repeat(59)}.".repeat(4) + ending }
 
 // Starts the server, and waits until it says that it's ready.
 fn start() -> exec.Child {
@@ -45,48 +45,53 @@ fn addresses(network: Str) -> List<Text> {
   List.filled_by(16, i => "2001:db8:{network}:bbbb:cccc:dddd:eeee:{1000 + i}")
 }
 
-fn name(i: Int) -> Text { "n{i}.{domain}" }
+fn name(domain: Str, i: Int) -> Text { "n{i}.{domain}" }
 
-fn store(api: web.Client, records: List<Record>) {
+fn store(api: web.Client, domain: Str, records: List<Record>) {
   body = json.encode(Domain { records })
   _ = api.request("/domains/{domain}", web.Request { method: "PUT", body: :json(body) })
 }
 
-fn send_plan(api: web.Client, plan: Plan) -> web.Response {
+fn send_plan(api: web.Client, domain: Str, plan: Plan) -> web.Response {
   body = json.encode(plan)
   request = web.Request { method: "POST", body: :json(body), max_body: 200 << 20 }
   :response(response) = api.send("/domains/{domain}/rehearse", request) else panic("no response")
   response
 }
 
-fn rehearse(api: web.Client, plan: Plan) -> Report {
-  json.decode<Report>(send_plan(api, plan).body)
+fn rehearse(api: web.Client, domain: Str, plan: Plan) -> Report {
+  json.decode<Report>(send_plan(api, domain, plan).body)
 }
 
 // Half of 1,000 names move too late, and the timings that come back are safe.
-fn try_largest_move(api: web.Client, retires_at: Moment) {
+fn try_largest_move(api: web.Client, domain: Str, retires_at: Moment) {
   edits = List.filled_by(500, i => {
-    Edit { at: retires_at + i * 1m, set: Record { name: name(i), addresses: addresses("ffff") } }
+    Edit {
+      at: retires_at + i * 1m,
+      set: Record { name: name(domain, i), addresses: addresses("ffff") },
+    }
   })
 
-  late = rehearse(api, Plan { edits })
+  late = rehearse(api, domain, Plan { edits })
   if late.verdict != "unsafe" { panic("a late move wasn't called unsafe") }
   safer = late.safer_timings else panic("no timings were offered")
-  if rehearse(api, safer).verdict != "safe" { panic("the timings that were offered aren't safe") }
+  if rehearse(api, domain, safer).verdict != "safe" {
+    panic("the timings that were offered aren't safe")
+  }
 }
 
 // Chains of 30 long names make the largest replies. They're sent whole, or else refused with 422.
 fn try_largest_reply(api: web.Client, chains: Int, expected_status: u16) {
-  _ = api.request("/domains/{domain}", web.Request { method: "DELETE" })
-  store(api, List.filled_by(chains * 30, i => {
+  domain = long_domain("c{chains}")
+  store(api, domain, List.filled_by(chains * 30, i => {
     if i % 30 == 29 {
-      Record { name: name(i), addresses: addresses("aaaa") }
+      Record { name: name(domain, i), addresses: addresses("aaaa") }
     } else {
-      Record { name: name(i), alias: name(i + 1) }
+      Record { name: name(domain, i), alias: name(domain, i + 1) }
     }
   }))
 
-  status = send_plan(api, Plan { edits: [] }).status
+  status = send_plan(api, domain, Plan { edits: [] }).status
   if status != expected_status { panic("the chains got {status}") }
 }
 
@@ -96,20 +101,20 @@ fn main() {
   login = json.encode(Login { name: "boss", password: "a long password" })
   api.auth = web.bearer_from_secret(api.post_json<Session>("/login", login).token, url)
 
-  retires_at = Clock.now() + 24h
+  (domain, retires_at) = (long_domain("test"), Clock.now() + 24h)
   body = json.encode(Retirement { retires_at })
   for address in addresses("aaaa") {
     _ = api.request("/retirements/{address}", web.Request { method: "PUT", body: :json(body) })
   }
 
-  store(api, List.filled_by(1000, i => {
-    Record { name: name(i), addresses: addresses(if i < 500 { "aaaa" } else { "ffff" }) }
+  store(api, domain, List.filled_by(1000, i => {
+    Record { name: name(domain, i), addresses: addresses(if i < 500 { "aaaa" } else { "ffff" }) }
   }))
 
   // The records and the dates are really on the disk.
   _ = exec.stop(server, :kill, 0s)
   server = start()
-  try_largest_move(api, retires_at)
+  try_largest_move(api, domain, retires_at)
   try_largest_reply(api, 10, 200)
   try_largest_reply(api, 22, 422)
 

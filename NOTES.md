@@ -19,3 +19,30 @@
 4. Timings that are offered as safer make the same edits as my plan, and pass the same rehearsal.
 5. No other customer can rehearse changes to my domains, or list their records.
 6. Only staff change records, house rules and retirement dates. A rehearsal changes nothing.
+
+## Other rules
+- Names ignore case and a final dot, and have to be ASCII, so send others in their xn-- form. An
+  IPv4-mapped IPv6 address is the same server as its IPv4 address.
+- A name has one record, so its IPv4 and IPv6 addresses share a lifetime.
+- Wildcards follow RFC 4592: one doesn't answer for a name that has a record below it.
+- Each name in a chain is remembered by itself. A chain is followed for up to 32 aliases.
+- A server counts as retired from the very moment of its date. An old answer that runs out at that
+  moment is in time.
+- A rehearsal covers its own domain's names. It doesn't report other domains' aliases to them.
+- Staff's changes take effect when they're stored. A domain's first records are taken to have always
+  been there, unless the same domain was deleted too recently for its answers to be forgotten.
+- Staff's records needn't follow the house rules. A plan's records must, but one that keeps its current
+  target is checked only for its lifetime. `max_aliases` applies to every name.
+- A plan is refused with 400 if it edits another domain, has a time that's past or after the year 9999,
+  edits one name twice at one time, or removes a record that isn't there.
+- Safer timings begin at least five minutes from now. They may add edits that cut a current record's
+  lifetime to `min_ttl`. The search tries only a few arrangements, so it may miss one that works, and
+  it offers none while the plan has a problem that no timing could mend.
+- Someone else's domain gets 404, as an unknown one does. One stored domain can't be inside another (409).
+- Anyone may sign up, but has no domains until staff give them one. If they leave, their domains stay,
+  with no owner.
+- Limits: 16 addresses in a record, 1,000 records in a domain, 500 edits in a plan, 100 forbidden
+  networks, and 8 requests at once for an account (429). A domain keeps at most 20,000 versions of its
+  names, counting parents and replaced records that may still be remembered (409).
+- A plan whose names could lead too many ways, which takes some 100,000 destinations or fewer with long
+  chains, gets 422 and no verdict.

@@ -1,4 +1,98 @@
 # Domain Change Rehearsal
 
 An HTTP service that checks proposed domain records against a host's rules, and works out which old
-and new answers visitors could see during a move.
+and new answers visitors could see during a move. Staff store the current records, the house rules
+and the dates when servers retire. A customer sends timed edits, and gets each name's possible
+destinations over time, what could go wrong, and safer timings.
+
+## Running it
+
+    stet build
+    ADMIN_NAME=boss ADMIN_PASSWORD='a long password' tmp/main
+
+It listens on `HOST` and `PORT` (127.0.0.1:8080), and keeps its data in `DATA` (data/). In another shell:
+
+    api=127.0.0.1:8080
+    token() { sed 's/.*"token":"\([^"]*\)".*/\1/'; }
+    boss=$(curl -s $api/login --json '{"name": "boss", "password": "a long password"}' | token)
+    ann=$(curl -s $api/join --json '{"name": "ann", "password": "another password"}' | token)
+
+    curl -X PUT $api/domains/ann.example --oauth2-bearer $boss --json '{
+      "owner": "ann", "missing_ttl": 300, "records": [
+        {"name": "ann.example", "ttl": 3600, "addresses": ["192.0.2.1"]},
+        {"name": "www.ann.example", "ttl": 3600, "alias": "ann.example"}]}'
+    curl -X PUT $api/retirements/192.0.2.1 --oauth2-bearer $boss --json '{
+      "retires_at": "2040-06-01T12:00:00Z"}'
+
+    curl $api/domains/ann.example/rehearse --oauth2-bearer $ann --json '{"edits": [
+      {"at": "2040-06-01T11:30:00Z",
+       "set": {"name": "ann.example", "ttl": 3600, "addresses": ["192.0.2.2"]}}]}'
+
+That plan is `unsafe`, since both names could lead to the retired server from 12:00 to 12:30. Its
+`safer_timings` cut the old record's lifetime to a minute at 10:30, and still move at 11:30.
+
+## Routes
+
+| Route | Who | What |
+|-|-|-|
+| `POST /join`, `POST /login` | anyone | Take a `name` and a `password`, and return a bearer `token` |
+| `POST /logout`, `DELETE /me` | signed in | End the session, or the account |
+| `PUT`, `DELETE /staff/NAME` | the admin | Appoint or dismiss a member of staff |
+| `PUT`, `DELETE /domains/DOMAIN` | staff | Store or delete a domain's owner and all of its records |
+| `GET /domains`, `GET /domains/DOMAIN` | its owner, staff | List domains, or show one |
+| `POST /domains/DOMAIN/rehearse` | its owner, staff | Rehearse a plan. Nothing is saved |
+| `PUT /rules` | staff | Replace all of the house rules |
+| `PUT`, `DELETE /retirements/ADDRESS` | staff | Set or cancel the time when a server retires |
+| `GET /rules`, `GET /retirements` | signed in | Show them |
+| `GET /healthz` | anyone | Says that the server is up |
+
+A list takes `?limit=` and `?from=`, which is the last page's `next`. An error has an `error` code, a
+`message` and often a `field`. Times are RFC 3339.
+
+**A record** has a full `name`, which may begin with `*.`, a `ttl` in seconds, and either `addresses`
+(IPv4 or IPv6) or an `alias`. A domain's `missing_ttl` is how long "no such name" may be remembered.
+Leave out `owner` for a domain that only aliases lead to, such as the host's own.
+
+**An edit** has a record to `set` or a name to `remove`, and is made `at` a time, or else at once.
+
+**The house rules** begin as `min_ttl` 60, `max_ttl` 86400, `max_aliases` 8 (in a row),
+`allows_wildcards` true, `allows_apex_alias` false, and no `forbidden_networks` (such as "10.0.0.0/8").
+
+## Reading a rehearsal
+
+- `verdict` is `safe`, `unsafe` or `unverified`: the worst of its problems' verdicts.
+- `names` lists each name's `destinations`: a `kind`, an `address` if it has one, the aliases' targets
+  on the way (`via`), and when it's possible. That's `from` a time up to but not including `until`,
+  or for good if there's no `until`. A name that isn't listed behaves as the wildcard just below its
+  nearest listed ancestor, and has no record if that isn't listed either.
+- `settled_at` is when nothing changes any more.
+- `problems` each have a `kind`, a `verdict`, a `message`, a `name`, and times as above.
+- `safer_timings`, if any were found for an unsafe plan, has `edits` that can be sent back as a plan.
+
+| Problem | Verdict |
+|-|-|
+| `retired_server`, `alias_loop`, `dead_end` (an alias to nothing), `gap` (removed, and set again later) | unsafe |
+| `too_many_aliases`, `ttl_out_of_range`, `wildcard_forbidden`, `apex_alias_forbidden`, `address_forbidden` | unsafe |
+| `outside` (an alias to a domain that isn't stored here) | unverified |
+| `goes_missing` (removed, or hidden from a wildcard by a new name) | safe |
+
+## What's proved, and what's only tested
+
+Proved:
+- Given what the name server says about a name over time, an answer counts as possible from when it's
+  first given until its full lifetime has passed after it's last given, and at no other time.
+- Given those possible answers, if a name that's checked could lead to a retired server, at any time
+  from now on and by any number of aliases, the verdict is `unsafe`.
+- Only staff and its owner can open a stored domain. The two other ways to look inside one, which
+  are following an alias and the store's own rule on changes, are only tested.
+
+Checked on every call:
+- Safer timings are rehearsed, and are offered only if they aren't unsafe.
+- The store refuses a customer's change to records, house rules or retirement dates.
+
+Only tested:
+- What the name server says (edits, wildcards and staff's recent changes), which names are checked,
+  and that no destination, loop or dead end is missed or made up. These are compared with a slow
+  model, second by second, on generated plans.
+- House rules, gaps, loading the stored dates, the JSON, and surviving crashes and disk faults.
+- That safer timings make the same edits, and are found for ordinary moves.

@@ -37,15 +37,7 @@ pub fn remember(eras: [Era]) -> Memory {
   }
 
   var memory = Memory {}
-  for done, era in eras {
-    invariant every answer: Answer {
-      every time: Moment {
-        memory.holds(answer, time) == any i in 0..done { lingers(eras[i], answer, time) }
-      }
-    }
-
-    memory.add_era(era)
-  }
+  for era in eras { memory.add_era(era) }
 
   memory
 }

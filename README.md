@@ -82,7 +82,7 @@ Proved:
 - Given what the name server says about a name over time, an answer counts as possible from when it's
   first given until its full lifetime has passed after it's last given, and at no other time.
 - Given those possible answers, if a name that's checked could lead to a retired server, at any time
-  from now on and by any number of aliases, the verdict is `unsafe`.
+  from now on and by any number of aliases, no verdict but `unsafe` is given.
 - Only staff and its owner can open a stored domain. The two other ways to look inside one, which
   are following an alias and the store's own rule on changes, are only tested.
 
@@ -92,7 +92,7 @@ Checked on every call:
 
 Only tested:
 - What the name server says (edits, wildcards and staff's recent changes), which names are checked,
-  and that no destination, loop or dead end is missed or made up. These are compared with a slow
-  model, second by second, on generated plans.
+  that no destination, loop or dead end is missed or made up, and that a harmless plan is called
+  safe. These are compared with a slow model, second by second, on generated plans.
 - House rules, gaps, loading the stored dates, the JSON, and surviving crashes and disk faults.
 - That safer timings make the same edits, and are found for ordinary moves.

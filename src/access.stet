@@ -1,11 +1,11 @@
-// Who may see which domain. Handlers look inside a stored zone only through these functions.
+// Who may see which domain. Handlers open a whole stored zone only through these functions.
 import error
 import server/http
 import server/private_rows { Private }
 import server/saved_state { Tx }
 import ./names { Name }
 import ./state { State, no_owner, staff_role }
-import ./zones { Era, Zone }
+import ./zones { Zone }
 
 // Who is asking. The fields are private, so that handlers can't make one up.
 pub check Viewer { id: Text, is_staff: Bool }
@@ -37,16 +37,6 @@ pub fn read_zone(viewer: Viewer, stored: Private<Zone>) -> Zone? {
 // Someone else's domain gets 404, as if it weren't stored.
 pub fn zone(state: State, viewer: Viewer, domain: Name) -> Zone {
   error.found(read_zone(viewer, error.found(state.domains.get(domain.text()))))
-}
-
-// Returns what anyone in the world would be told about one name, whoever owns it, or none if it's
-// in no stored domain. An alias can lead to a retired server through any of them.
-pub fn public_eras(state: State, name: Name) -> List<Era>? {
-  domain = try ([name] + name.ancestors()).first_where(level => state.domains.has(level.text()))
-  state.domains.read(domain.text(), stored => {
-    zone = stored.read(private_rows.read_as(stored.owner)) else panic("an owner can read their row")
-    zone.eras(name)
-  })
 }
 
 // A customer who leaves loses their domains, but the records stay, since visitors still get them.

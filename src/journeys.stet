@@ -4,6 +4,7 @@
 // new answer for the next.
 import ./addresses { Address }
 import ./effort { Effort }
+import ./hosts { Host }
 import ./memories { Answer, Memory }
 import ./names { Name }
 import ./timelines { Span }
@@ -17,16 +18,14 @@ pub type World = Map<Name, Memory>
 
 // Gathers names that between them stand for every name in the zone's domain. Any other name there
 // leads to the same places as the wildcard below its nearest gathered ancestor.
-//
-// `elsewhere` returns the eras of a name in another stored domain, or none for any other name.
-pub fn gather(zone: Zone, edit effort: Effort, elsewhere: fn(Name) -> List<Era>?) -> World {
+pub fn gather(zone: Zone, host: Host, edit effort: Effort) -> World {
   var world = World(), waiting = zone.names()
   while waiting.pop() is some(name) {
     if world.has(name) { continue }
 
     is_own = name.is_within(zone.domain)
     if is_own and name.wildcard() is some(wildcard) { waiting.push(wildcard) }
-    known: List<Era>? = if is_own { zone.eras(name) } else { elsewhere(name) }
+    known: List<Era>? = if is_own { zone.eras(name) } else { host.public_eras(name) }
     eras = known else {
       world[name] = memories.outside()
       continue

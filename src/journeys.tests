@@ -1,13 +1,13 @@
 import ./effort { TooTangled }
 import ./records { Record }
-import ./samples { address_of, at, name_of, record_of }
+import ./samples { address_of, at, name_of, record_of, state_with }
 
 // Returns where a.test could lead, from time 0 on.
 fn journeys_in(records: [Record], changes: [(Int, Record)] = []) -> List<Journey> {
   domain = name_of("a.test")
   var zone = Zone(domain, 30, records), effort = Effort()
   for (time, record) in changes { zone.put(at(time), record.name, record) }
-  world = gather(zone, edit effort, _ => none)
+  world = gather(zone, Host(state_with([])), edit effort)
   follow(world, [], domain, Span { from: at(0) }, edit effort)
 }
 
@@ -70,6 +70,10 @@ test "aliases that combine in too many ways are refused" {
 test "parents and aliases' targets are gathered, with a wildcard below each" {
   var effort = Effort()
   zone = Zone(name_of("a.test"), 30, [alias("app.eu.a.test", "x.a.test")])
-  expect gather(zone, edit effort, _ => none).keys().sorted().map(name => name.text()).join(" ")
+  expect gather(zone, Host(state_with([])), edit effort)
+      .keys()
+      .sorted()
+      .map(name => name.text())
+      .join(" ")
     == "*.a.test *.app.eu.a.test *.eu.a.test *.x.a.test a.test app.eu.a.test eu.a.test x.a.test"
 }

@@ -18,6 +18,7 @@ import server/saved_state
 import ./access
 import ./accounts
 import ./domain_routes
+import ./hosts
 import ./house_rule_routes
 import ./rehearsal_routes
 import ./retirement_routes
@@ -26,7 +27,7 @@ import ./state { admin_role, database, staff_role }
 // These are the only ways to look inside a stored zone.
 claim never uses private_rows.read_as except [
   access.read_zone,
-  access.public_eras,
+  hosts.Host.public_eras,
   state.State.rules,
 ]
 

@@ -198,6 +198,23 @@ test "a rehearsal shows old and new answers, and changes nothing" with scenarios
   })
 }
 
+test "every retirement date counts, each for its own server" with scenarios {
+  with_server(() => {
+    (boss, ann) = (log_in("boss"), sign_up("ann"))
+    _ = store_site(boss, "ann", "192.0.2.1 192.0.2.2 192.0.2.3 2001:db8::1")
+    for (address, hour) in [("192.0.2.1", 13), ("::ffff:192.0.2.3", 11), ("2001:DB8:0::1", 12)] {
+      _ = boss.put("/retirements/{address}", noon.replace("T12", "T{hour}"))
+    }
+
+    report = rehearse(ann, "ann.test", [])
+    found = List.filled_by(report.int_at("problems.size"), i => {
+      "{report.text_at("problems.{i}.address")} {report.text_at("problems.{i}.from")[11..16]}"
+    })
+
+    expect found.join(", ") == "192.0.2.1 13:00, 192.0.2.3 11:00, 2001:db8::1 12:00"
+  })
+}
+
 test "safer timings can be sent back as a plan" with scenarios {
   with_server(() => {
     (boss, ann) = (log_in("boss"), sign_up("ann"))

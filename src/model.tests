@@ -1,12 +1,13 @@
 // Compares rehearsals with a slow model, which tries each second and each name in a small world.
 // The model is written from the spec and RFC 4592, on plain text and numbers, and shares no code.
+import ./hosts { Host }
 import ./house_rules { HouseRules }
-import ./names { Name }
 import ./plans { Edit, Plan }
 import ./problems { Verdict }
-import ./rehearsals { Host, Rehearsal }
-import ./samples { address_of, at, name_of, record_of }
-import ./zones { Era, Zone }
+import ./rehearsals { Rehearsal }
+import ./samples { at, name_of, record_of }
+import ./state { State }
+import ./zones { Zone }
 
 // Staff have made the changes before second 0, and the plan has the rest.
 type Second = Int where -6 <= it <= 8
@@ -131,13 +132,10 @@ fn Case.plan(self) -> Plan {
   Plan(@zone("a.test"), at(0), edits)
 }
 
-fn Case.host(self) -> Host {
-  rules = HouseRules { ..house_rules.usual, min_ttl: 0, allows_apex_alias: true }
-  Host { rules, retirements: Map.of_pairs([(address_of("192.0.2.1"), at(@retires + 4))]) }
-}
-
-fn eras_in(other: Zone, name: Name) -> List<Era>? {
-  if name == other.domain { other.eras(name) } else { none }
+fn Case.state(self) -> State {
+  var state = samples.state_with([("192.0.2.1", @retires + 4)], [@zone("h.test")])
+  state.house_rules = HouseRules { ..house_rules.usual, min_ttl: 0, allows_apex_alias: true }
+  state
 }
 
 // Reads a rehearsal as README.md tells a customer to.
@@ -161,8 +159,7 @@ fn shown_ends(rehearsal: Rehearsal, name: Str, second: Int) -> Set<Text> {
 
 test "a rehearsal shows just what visitors could meet, and judges by that" (case: Case) {
   set_time_limit(120s)
-  other = case.zone("h.test")
-  rehearsal = rehearsals.rehearse(case.plan(), case.host(), name => eras_in(other, name))
+  rehearsal = rehearsals.rehearse(case.plan(), Host(case.state()))
   var met = Set<Text>()
   for second in 0..=last_second {
     history = List.filled_by(5, age => case.records_at(second - age))

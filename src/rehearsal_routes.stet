@@ -3,14 +3,14 @@ import error
 import json { Json }
 import server/http { Request, Response, SignedIn }
 import server/verbs { Verbs }
-import ./access
-import ./addresses { Address }
+import ./access { Viewer }
 import ./effort { TooTangled }
+import ./hosts { Host }
 import ./names { Name }
 import ./plans { BadEdit, Change, Edit, Mistake, Plan }
 import ./records { PlainName, Record }
-import ./rehearsals { Host }
-import ./reports
+import ./rehearsals
+import ./reports { Report }
 import ./safer_timings
 import ./state { State, database }
 import ./zones { Zone }
@@ -22,8 +22,8 @@ pub fn add_routes(edit router: http.Router<Text>) {
 }
 
 // An edit with no time is made at once.
-data SentEdit { at: Moment?, set: Record?, remove: Name? }
-data SentPlan is Json { edits: List<SentEdit> }
+pub data SentEdit { at: Moment?, set: Record?, remove: Name? }
+pub data SentPlan is Json { edits: List<SentEdit> }
 
 fn rehearse(
   caller: SignedIn<Text>,
@@ -33,36 +33,25 @@ fn rehearse(
 ) -> Response {
   now = Clock.now()
   database.read(request, state => {
-    plan = read_plan(access.zone(state, access.viewer_for(caller), domain), now, sent)
-    host = host_in(state)
-    rehearsal = rehearsals.rehearse(
-      plan,
-      host,
-      name => access.public_eras(state, name),
-    ) catch TooTangled(_) {
-      fail error.new(
-        422,
-        "the names could lead too many ways to check them all",
-        code: "too_tangled",
-      )
-    }
-
-    suggestion =
-      safer_timings.suggest(plan, rehearsal, host, name => access.public_eras(state, name))
-
     // A large report is encoded here, where that doesn't hold up other requests.
-    http.json_of(200, reports.report(plan, rehearsal, suggestion))
+    http.json_of(200, report_on(state, access.viewer_for(caller), domain, now, sent))
   })
 }
 
-fn host_in(state: State) -> Host {
-  var retirements = Map<Address, Moment>()
-  for row in state.retirements.all() {
-    address = Address.read(row.key()) else panic("a retirement's key is its address")
-    retirements[address] = row.value()
+pub fn report_on(
+  state: State,
+  viewer: Viewer,
+  domain: Name,
+  now: Moment,
+  sent: SentPlan,
+) -> Report {
+  plan = read_plan(access.zone(state, viewer, domain), now, sent)
+  host = Host(state)
+  rehearsal = rehearsals.rehearse(plan, host) catch TooTangled(_) {
+    fail error.new(422, "the names could lead too many ways to check them all", code: "too_tangled")
   }
 
-  Host { rules: state.house_rules, retirements }
+  reports.report(plan, rehearsal, safer_timings.suggest(plan, rehearsal, host))
 }
 
 fn read_plan(zone: Zone, now: Moment, sent: SentPlan) -> Plan {

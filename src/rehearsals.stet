@@ -1,6 +1,6 @@
 // Rehearses a plan: where each name could lead from now on, and whether that's safe.
-import ./addresses { Address }
 import ./effort { Effort }
+import ./hosts { Host }
 import ./house_rules { HouseRules }
 import ./journeys { Journey, Visit, World, accounts_for, leads_to }
 import ./names { Name }
@@ -8,13 +8,6 @@ import ./plans { Plan }
 import ./problems { Kind, Problem, Verdict, verdict_for }
 import ./records { lifetime }
 import ./timelines { Span }
-import ./zones { Era }
-
-pub data Host { rules: HouseRules, retirements: Map<Address, Moment> }
-
-pub spec fn Host.has_retired(self, address: Address, time: Moment) -> Bool {
-  @retirements.get(address) is some(retires_at) and retires_at <= time
-}
 
 pub data Outlook { name: Name, journeys: List<Journey> }
 
@@ -35,12 +28,11 @@ pub fn Rehearsal.settled_at(self, plan: Plan) -> Moment {
   last
 }
 
-// `elsewhere` returns the eras of a name in another stored domain, or none for any other name.
-pub fn rehearse(plan: Plan, host: Host, elsewhere: fn(Name) -> List<Era>?) -> Rehearsal {
+pub fn rehearse(plan: Plan, host: Host) -> Rehearsal {
   var effort = Effort()
-  world = journeys.gather(plan.zone, edit effort, elsewhere)
+  world = journeys.gather(plan.zone, host, edit effort)
   names = world.keys().filter(name => name.is_within(plan.zone.domain)).sorted()
-  known = names.flat_map(name => absences(plan, name)) + host.rules.broken_by(plan)
+  known = names.flat_map(name => absences(plan, name)) + host.rules().broken_by(plan)
   judge(world, names, plan.start, host, known, edit effort)
 }
 
@@ -66,7 +58,7 @@ fn judge(
 
     found = journeys.follow(world, [], name, Span { from: start }, edit effort)
     problems.append(problems_on(name, found, host))
-    problems.append(long_chains(name, found, host.rules))
+    problems.append(long_chains(name, found, host.rules()))
     if not is_unused_wildcard(name, found) { outlooks.push(Outlook { name, journeys: found }) }
   }
 
@@ -105,7 +97,7 @@ fn problem_at_end(name: Name, journey: Journey, host: Host) -> Problem? {
   Journey { via, end, span } = journey
   kind: Kind = match end {
     :address(address) => {
-      retired = Span { from: try host.retirements.get(address) }
+      retired = Span { from: try host.retires_at(address) }
       return Problem { kind: :retired_server, name, span: try span.overlap(retired), via, address }
     }
     :no_record if via.is_empty() => return none  // See `absences`.

@@ -1,19 +1,13 @@
 import ./plans { Edit }
 import ./records { Record }
-import ./samples { address_of, at, name_of, record_of, remove, set }
+import ./samples { at, name_of, record_of, remove, set, state_with }
 import ./zones { Zone }
 
 // 192.0.2.1 retires at 5,000 s, and old.host.test is another name for it.
 fn rehearsed(records: [Record], edits: [Edit]) -> Rehearsal {
-  host = Host {
-    rules: house_rules.usual,
-    retirements: Map.of_pairs([(address_of("192.0.2.1"), at(5000))]),
-  }
-
   hosts_zone = Zone(name_of("host.test"), 30, [record_of("old.host.test", 60, "192.0.2.1")])
-  rehearse(Plan(Zone(name_of("a.test"), 30, records), at(0), edits), host, name => {
-    if name.is_within(hosts_zone.domain) { hosts_zone.eras(name) } else { none }
-  })
+  state = state_with([("192.0.2.1", 5000)], [hosts_zone])
+  rehearse(Plan(Zone(name_of("a.test"), 30, records), at(0), edits), Host(state))
 }
 
 fn Rehearsal.summary(self) -> Text {

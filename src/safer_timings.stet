@@ -1,11 +1,11 @@
 // Looks for times at which an unsafe plan's edits would do no harm. It tries a few arrangements,
 // the ones that keep closest to the customer's times first, and rehearses each.
 import ./effort { TooTangled }
+import ./hosts { Host }
 import ./names { Name }
 import ./plans { Edit, Plan }
-import ./rehearsals { Host, Rehearsal }
+import ./rehearsals { Rehearsal }
 import ./retiming
-import ./zones { Era }
 
 // The customer needs a moment to read the reply and act on it.
 const lead_time = 5m
@@ -20,12 +20,7 @@ table Remedy | shortens: Bool | orders: Bool {
 }
 
 // Returns none if the plan isn't unsafe, or if no timings were found that mend all of it.
-pub fn suggest(
-  plan: Plan,
-  rehearsal: Rehearsal,
-  host: Host,
-  elsewhere: fn(Name) -> List<Era>?,
-) -> Suggestion? {
+pub fn suggest(plan: Plan, rehearsal: Rehearsal, host: Host) -> Suggestion? {
   claim if result is some(offered) { offered.rehearsal.verdict is not :unsafe }
 
   // A problem that never ends is in the final records or in a house rule, whatever the times are.
@@ -39,7 +34,7 @@ pub fn suggest(
   delay = max(search.earliest - (try plan.edits.first()).at, 0s)
   var earlier = List<(Remedy, Duration)>()
   for remedy in Remedy.all {
-    match search.attempt(plan, remedy, delay, host, elsewhere) {
+    match search.attempt(plan, remedy, delay, host) {
       :works(suggestion) => return suggestion
       :overruns(by_how_much) => earlier.push((remedy, delay - by_how_much))
       :unusable => {}
@@ -49,9 +44,7 @@ pub fn suggest(
   // The last resort is to make every edit as soon as it can be made.
   earlier.push((:ordering, search.earliest - (try plan.edits.last()).at))
   for (remedy, shift) in earlier {
-    if search.attempt(plan, remedy, shift, host, elsewhere) is :works(suggestion) {
-      return suggestion
-    }
+    if search.attempt(plan, remedy, shift, host) is :works(suggestion) { return suggestion }
   }
 
   none
@@ -65,20 +58,11 @@ type Search {
 
 type Outcome = works(Suggestion) | overruns(Duration) | unusable
 
-fn Search.attempt(
-  edit self,
-  plan: Plan,
-  remedy: Remedy,
-  shift: Duration,
-  host: Host,
-  elsewhere: fn(Name) -> List<Era>?,
-) -> Outcome {
+fn Search.attempt(edit self, plan: Plan, remedy: Remedy, shift: Duration, host: Host) -> Outcome {
   candidate = @arrange(plan, remedy, shift, host) else return :unusable
   if @overruns.get(candidate.edits) is some(known) { return :overruns(known) }
 
-  rehearsal = rehearsals.rehearse(candidate, host, elsewhere) catch TooTangled(_) {
-    return :unusable
-  }
+  rehearsal = rehearsals.rehearse(candidate, host) catch TooTangled(_) { return :unusable }
 
   if rehearsal.verdict is not :unsafe { return :works(Suggestion { plan: candidate, rehearsal }) }
 
@@ -90,7 +74,7 @@ fn Search.attempt(
 fn Search.arrange(self, plan: Plan, remedy: Remedy, shift: Duration, host: Host) -> Plan? {
   var arranged = try retiming.shifted(plan, shift, @earliest)
   if remedy.shortens {
-    arranged = try retiming.shortened(arranged, @involved, host.rules.min_ttl, @earliest)
+    arranged = try retiming.shortened(arranged, @involved, host.rules().min_ttl, @earliest)
   }
 
   if remedy.orders { retiming.ordered(arranged) } else { arranged }
@@ -101,7 +85,8 @@ fn overrun(rehearsal: Rehearsal, host: Host) -> Duration {
   var longest = 0s
   for problem in rehearsal.problems {
     if problem.kind is :retired_server and problem.address is some(address) {
-      longest = max(longest, problem.span.until - host.retirements[address])
+      retires_at = host.retires_at(address) else panic("a retired server has a date")
+      longest = max(longest, problem.span.until - retires_at)
     }
   }
 

@@ -1,12 +1,9 @@
 import ./records { Record }
-import ./samples { address_of, at, name_of, record_of, remove, set }
+import ./samples { at, name_of, record_of, remove, set, state_with }
+import ./state { State }
 import ./zones { Zone }
-import ./house_rules
 
-fn retiring_host() -> Host {
-  retirements = Map.of_pairs([(address_of("192.0.2.1"), at(9000))])
-  Host { rules: house_rules.usual, retirements }
-}
+fn retiring() -> State { state_with([("192.0.2.1", 9000)]) }
 
 fn plan_of(records: [Record], edits: [Edit]) -> Plan {
   Plan(Zone(name_of("a.test"), 30, records), at(0), edits)
@@ -14,8 +11,9 @@ fn plan_of(records: [Record], edits: [Edit]) -> Plan {
 
 // Nothing is suggested before 300 s.
 fn suggested(records: [Record], edits: [Edit]) -> List<Edit>? {
-  (plan, host) = (plan_of(records, edits), retiring_host())
-  suggest(plan, rehearsals.rehearse(plan, host, _ => none), host, _ => none)?.plan.edits
+  state = retiring()
+  (plan, host) = (plan_of(records, edits), Host(state))
+  suggest(plan, rehearsals.rehearse(plan, host), host)?.plan.edits
 }
 
 fn on_old_server(name: Str) -> Record { record_of(name, 3600, "192.0.2.1") }
@@ -85,12 +83,13 @@ test "a move between working layouts can be timed safely, with the same edits" (
     }
   }
 
-  (plan, host) = (plan_of(old_records, edits), retiring_host())
-  if rehearsals.rehearse(plan, host, _ => none).verdict is :safe { return }
+  state = retiring()
+  (plan, host) = (plan_of(old_records, edits), Host(state))
+  if rehearsals.rehearse(plan, host).verdict is :safe { return }
 
   offered = suggested(old_records, edits) else panic("nothing was suggested")
   sent_back = Plan(plan.current, at(300), offered)
-  expect rehearsals.rehearse(sent_back, host, _ => none).verdict is :safe
+  expect rehearsals.rehearse(sent_back, host).verdict is :safe
 
   for name in (plan.edits + sent_back.edits).map(each => each.change.name()) {
     wanted = plan.edits.map(each => each.change).filter(change => change.name() == name)
@@ -98,6 +97,6 @@ test "a move between working layouts can be timed safely, with the same edits" (
     if made == wanted { continue }
 
     current = plan.current.latest_record(name) else panic("an edit was added or lost")
-    expect made[0] == :set(Record { ..current, ttl: host.rules.min_ttl }) and made[1..] == wanted
+    expect made[0] == :set(Record { ..current, ttl: host.rules().min_ttl }) and made[1..] == wanted
   }
 }

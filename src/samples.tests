@@ -1,8 +1,11 @@
 // Short ways to write test data.
+import server/private_rows { Private }
 import ./addresses { Address }
 import ./names { Name }
 import ./plans { Edit }
 import ./records { Record, Target, Ttl }
+import ./state { State, no_owner }
+import ./zones { Zone }
 
 pub fn name_of(text: Str) -> Name { Name.read(text) else panic("not a name") }
 
@@ -27,4 +30,15 @@ pub fn set(seconds: Int, name: Str, ttl: Ttl, to: Str) -> Edit {
 
 pub fn remove(seconds: Int, name: Str) -> Edit {
   Edit { at: at(seconds), change: :remove(name_of(name)) }
+}
+
+// Each retirement is an address and a time in seconds.
+pub fn state_with(retirements: [(Str, Int)], zones: [Zone] = []) -> State {
+  var state = State {}
+  for (address, seconds) in retirements { state.retirements.put(address, at(seconds)) }
+  for zone in zones {
+    state.domains.put(zone.domain.text(), Private(no_owner, zone))
+  }
+
+  state
 }

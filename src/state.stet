@@ -27,7 +27,7 @@ pub DomainIndexes is store.Indexes<Text, Private<Zone>> {
 pub data DeletedDomain { zone: Private<Zone>, forgotten_at: Moment }
 
 pub type State {
-  // By the text of each domain's Name. Only access.stet can look inside a row.
+  // By the text of each domain's Name. Only access.stet and hosts.stet can look inside a row.
   pub domains: store.Table<Text, Private<Zone>, store.InMemory, DomainIndexes> = store.Table(),
   pub deleted_domains: store.Table<Text, DeletedDomain> = store.Table(),
 

@@ -5,6 +5,9 @@
   it could be a retired server. Such a plan is called `unverified`, and never `safe`.
 - **May a rehearsal follow an alias into another customer's domain?** It has to, to find a retired
   server there. It shows only what anyone could learn by looking that one name up.
+- **May a domain's owner see what a deleted domain said about the same names?** It may have been
+  another customer's, but visitors still have its answers. So a rehearsal shows those for the names
+  within the owner's domain, until they're all forgotten.
 - **Does a name that the plan doesn't touch count?** Yes. The spec says "a name", so a forgotten name
   on a retiring server makes the plan unsafe, however far off the retirement is.
 - **Which house rules are there?** The spec names none. README.md lists the ones that were chosen.
@@ -29,8 +32,10 @@
 - A server counts as retired from the very moment of its date. An old answer that runs out at that
   moment is in time.
 - A rehearsal covers its own domain's names. It doesn't report other domains' aliases to them.
-- Staff's changes take effect when they're stored. A domain's first records are taken to have always
-  been there, unless the same domain was deleted too recently for its answers to be forgotten.
+- Staff's changes take effect when they're stored. Nothing is known of a name's answers from before
+  the host first stored it, so none are counted.
+- A deleted domain stops answering at once. Its answers count for their lifetimes in any domain that
+  takes over its names, above it or below it, and for aliases that lead to it.
 - Staff's records needn't follow the house rules. A plan's records must, but one that keeps its current
   target is checked only for its lifetime. `max_aliases` applies to every name.
 - A plan is refused with 400 if it edits another domain, has a time that's past or after the year 9999,

@@ -80,9 +80,9 @@ fn set(caller: Staff<Text>, request: Request, domain: PlainName, new: NewDomain)
     if is_new { check_not_nested(state, domain) }
 
     zone = match earlier_zone(state, tx, domain) {
-      some(earlier) => {
+      some((earlier, until)) => {
         var changed = copy earlier
-        changed.replace(tx.now, new.missing_ttl, new.records)
+        changed.replace(until, new.missing_ttl, new.records)
         changed
       }
       none => Zone(domain, new.missing_ttl, new.records)
@@ -99,13 +99,15 @@ fn set(caller: Staff<Text>, request: Request, domain: PlainName, new: NewDomain)
   })
 }
 
-// Returns the zone whose answers visitors may still have, if there is one.
-fn earlier_zone(state: State, tx: Tx, domain: Name) -> Zone? {
+// Returns the zone whose answers visitors may still have, if there is one, and when it stops giving
+// them.
+fn earlier_zone(state: State, tx: Tx, domain: Name) -> (Zone, Moment)? {
   viewer = access.writer_for(tx)
-  if state.domains.has(domain.text()) { return access.zone(state, viewer, domain) }
+  if state.domains.has(domain.text()) { return (access.zone(state, viewer, domain), tx.now) }
 
   deleted = try state.deleted_domains.get(domain.text())
-  if tx.now < deleted.forgotten_at { access.read_zone(viewer, deleted.zone) } else { none }
+  if deleted.forgotten_at <= tx.now { return none }
+  (try access.read_zone(viewer, deleted.zone), deleted.silent_since(tx.now))
 }
 
 fn check_records(domain: Name, records: [Record]) {
@@ -147,6 +149,7 @@ fn delete(caller: Staff<Text>, request: Request, domain: PlainName) -> Response 
     state.deleted_domains.put(domain.text(), DeletedDomain {
       zone: Private(no_owner, zone),
       forgotten_at,
+      deleted_at: zone.next_change(tx.now),
     })
 
     http.empty(204)

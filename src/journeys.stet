@@ -19,21 +19,12 @@ pub type World = Map<Name, Memory>
 // Gathers names that between them stand for every name in the zone's domain. Any other name there
 // leads to the same places as the wildcard below its nearest gathered ancestor.
 pub fn gather(zone: Zone, host: Host, edit effort: Effort) -> World {
-  var world = World(), waiting = zone.names()
+  var world = World(), waiting = zone.names() + host.former_names(zone.domain)
   while waiting.pop() is some(name) {
     if world.has(name) { continue }
 
-    is_own = name.is_within(zone.domain)
-    if is_own and name.wildcard() is some(wildcard) { waiting.push(wildcard) }
-    known: List<Era>? = if is_own { zone.eras(name) } else { host.public_eras(name) }
-    eras = known else {
-      world[name] = memories.outside()
-      continue
-    }
-
-    depth = name.ancestors().size
-    effort.spend(eras.sum(era => depth + (era.record?.size() else 1)))
-    memory = memories.remember(eras)
+    if name.is_within(zone.domain) and name.wildcard() is some(wildcard) { waiting.push(wildcard) }
+    memory = recall(zone, host, name, edit effort)
     for answer, _ in memory.spans {
       if answer is :alias(target) { waiting.push(target) }
     }
@@ -42,6 +33,20 @@ pub fn gather(zone: Zone, host: Host, edit effort: Effort) -> World {
   }
 
   world
+}
+
+fn recall(zone: Zone, host: Host, name: Name, edit effort: Effort) -> Memory {
+  stored: List<Era>? = if name.is_within(zone.domain) {
+    zone.eras(name)
+  } else {
+    host.public_eras(name)
+  }
+
+  // In order of time, the spans of an answer that two zones gave are joined.
+  eras = (host.former_eras(name) + (stored else [])).sorted_by(era => era.span.from)
+  depth = name.ancestors().size
+  effort.spend(eras.sum(era => depth + (era.record?.size() else 1)))
+  if stored is none { memories.outside(eras) } else { memories.remember(eras) }
 }
 
 pub type End = address(Address) | no_record | outside | circle | too_far

@@ -28,6 +28,8 @@ import ./state { admin_role, database, staff_role }
 claim never uses private_rows.read_as except [
   access.read_zone,
   hosts.Host.public_eras,
+  hosts.Host.former_eras,
+  hosts.Host.former_names,
   state.State.rules,
 ]
 

@@ -283,6 +283,66 @@ test "deleting a domain and storing it again doesn't hide its old answers" with 
   })
 }
 
+// Stores a domain with one record on a server that retires at 09:01, and deletes it just after
+// 09:00.
+fn store_and_delete(boss: TestClient, domain: Str, name: Str) {
+  _ = boss.put("/retirements/192.0.2.1", `{"retires_at":"2027-03-01T09:01:00Z"}`)
+  expect store(boss, domain, none, [record_of(name, 3600, "192.0.2.1")]).status() == 201
+  expect boss.delete("/domains/{domain}").status() == 204
+}
+
+test "a deleted domain's answers count for one lifetime, in any domain that takes its names"
+    with scenarios {
+  (deleted, old_name, stored, shown_as) = each(
+    ("a.test", "shop.a.test", "shop.a.test", "shop.a.test"),
+    ("a.test", "old.shop.a.test", "shop.a.test", "old.shop.a.test"),
+    ("a.test", "*.a.test", "shop.a.test", "*.shop.a.test"),
+    ("shop.a.test", "shop.a.test", "a.test", "shop.a.test"),
+    ("x.eu.a.test", "*.x.eu.a.test", "a.test", "*.x.eu.a.test"),
+    ("a.test", "shop.a.test", "a.test", "shop.a.test"),
+  )
+  with_server(() => {
+    (boss, ann) = (log_in("boss"), sign_up("ann"))
+    store_and_delete(boss, deleted, old_name)
+    wait(30m)
+    _ = store(boss, stored, "ann", [record_of("shop.a.test", 3600, "192.0.2.2")])
+
+    kill()
+    start([])
+    report = rehearse(ann, stored, [])
+    expect report.text_at("verdict") == "unsafe"
+    expect report.text_at("problems.0.name") == shown_as
+    expect report.text_at("problems.0.until").starts_with("2027-03-01T10:00:")
+
+    wait(31m)
+    expect rehearse(ann, stored, []).text_at("verdict") == "safe"
+  })
+}
+
+test "an alias into a deleted domain can still meet its old answers" with scenarios {
+  with_server(() => {
+    (boss, ann) = (log_in("boss"), sign_up("ann"))
+    _ = store_site(boss, "ann", "www.gone.test")
+    store_and_delete(boss, "gone.test", "www.gone.test")
+    expect rehearse(ann, "ann.test", []).text_at("verdict") == "unsafe"
+
+    wait(61m)
+    expect rehearse(ann, "ann.test", []).text_at("verdict") == "unverified"
+  })
+}
+
+test "a deleted domain's names aren't shown once its answers are forgotten" with scenarios {
+  with_server(() => {
+    (boss, ann) = (log_in("boss"), sign_up("ann"))
+    store_and_delete(boss, "a.test", "old.shop.a.test")
+    _ = store(boss, "shop.a.test", "ann", [])
+    expect rehearse(ann, "shop.a.test", []).contains("old.shop")
+
+    wait(61m)
+    expect not rehearse(ann, "shop.a.test", []).contains("old.shop")
+  })
+}
+
 test "a rehearsal uses the stored house rules" with scenarios {
   with_server(() => {
     (boss, ann) = (log_in("boss"), sign_up("ann"))

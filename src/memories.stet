@@ -63,8 +63,9 @@ fn Memory.add_era(edit self, era: Era) {
   }
 }
 
-pub fn outside() -> Memory {
-  var memory = Memory {}
+// For a name that isn't stored here now, and had these eras when it was.
+pub fn outside(eras: [Era]) -> Memory {
+  var memory = remember(eras)
   memory.add(:outside, Span { from: dawn })
   memory
 }

@@ -159,7 +159,7 @@ fn shown_ends(rehearsal: Rehearsal, name: Str, second: Int) -> Set<Text> {
 
 test "a rehearsal shows just what visitors could meet, and judges by that" (case: Case) {
   set_time_limit(120s)
-  rehearsal = rehearsals.rehearse(case.plan(), Host(case.state()))
+  rehearsal = rehearsals.rehearse(case.plan(), Host(case.state(), at(0)))
   var met = Set<Text>()
   for second in 0..=last_second {
     history = List.filled_by(5, age => case.records_at(second - age))

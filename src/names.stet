@@ -47,6 +47,9 @@ pub fn Name.ancestors(self) -> List<Name> {
   found
 }
 
+// Returns this name, and then those above it.
+pub fn Name.levels(self) -> List<Name> { [self] + @ancestors() }
+
 // Returns the wildcard just below this name, or none if no name can be below it.
 pub fn Name.wildcard(self) -> Name? {
   if @is_wildcard() or @spelling.size + 2 > max_name_bytes { return none }

@@ -46,7 +46,7 @@ pub fn report_on(
   sent: SentPlan,
 ) -> Report {
   plan = read_plan(access.zone(state, viewer, domain), now, sent)
-  host = Host(state)
+  host = Host(state, now)
   rehearsal = rehearsals.rehearse(plan, host) catch TooTangled(_) {
     fail error.new(422, "the names could lead too many ways to check them all", code: "too_tangled")
   }

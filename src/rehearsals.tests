@@ -7,7 +7,7 @@ import ./zones { Zone }
 fn rehearsed(records: [Record], edits: [Edit]) -> Rehearsal {
   hosts_zone = Zone(name_of("host.test"), 30, [record_of("old.host.test", 60, "192.0.2.1")])
   state = state_with([("192.0.2.1", 5000)], [hosts_zone])
-  rehearse(Plan(Zone(name_of("a.test"), 30, records), at(0), edits), Host(state))
+  rehearse(Plan(Zone(name_of("a.test"), 30, records), at(0), edits), Host(state, at(0)))
 }
 
 fn Rehearsal.summary(self) -> Text {

@@ -12,7 +12,7 @@ fn plan_of(records: [Record], edits: [Edit]) -> Plan {
 // Nothing is suggested before 300 s.
 fn suggested(records: [Record], edits: [Edit]) -> List<Edit>? {
   state = retiring()
-  (plan, host) = (plan_of(records, edits), Host(state))
+  (plan, host) = (plan_of(records, edits), Host(state, at(0)))
   suggest(plan, rehearsals.rehearse(plan, host), host)?.plan.edits
 }
 
@@ -84,7 +84,7 @@ test "a move between working layouts can be timed safely, with the same edits" (
   }
 
   state = retiring()
-  (plan, host) = (plan_of(old_records, edits), Host(state))
+  (plan, host) = (plan_of(old_records, edits), Host(state, at(0)))
   if rehearsals.rehearse(plan, host).verdict is :safe { return }
 
   offered = suggested(old_records, edits) else panic("nothing was suggested")

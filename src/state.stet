@@ -22,9 +22,12 @@ pub DomainIndexes is store.Indexes<Text, Private<Zone>> {
   }
 }
 
-// A domain that staff have deleted, kept until its answers are forgotten, in case it's stored
-// again.
-pub data DeletedDomain { zone: Private<Zone>, forgotten_at: Moment }
+// A domain that staff have deleted, kept until its answers are forgotten.
+pub data DeletedDomain { zone: Private<Zone>, forgotten_at: Moment, deleted_at: Moment? = none }
+
+// Returns when it stopped answering. If an early release didn't save that, it may have been just
+// now.
+pub fn DeletedDomain.silent_since(self, now: Moment) -> Moment { @deleted_at else now }
 
 pub type State {
   // By the text of each domain's Name. Only access.stet and hosts.stet can look inside a row.

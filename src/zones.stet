@@ -143,9 +143,15 @@ pub fn Zone.eras(self, name: Name) -> List<Era> {
   })
 }
 
+// Returns the eras of `name` in a zone that stopped answering at `end`.
+pub fn Zone.eras_before(self, name: Name, end: Moment) -> List<Era> {
+  @eras(name)
+    .filter_map(era => Era { ..era, span: try era.span.overlap(Span { from: dawn, until: end }) })
+}
+
 fn Zone.times_that_affect(self, name: Name) -> List<Moment> {
   var times = @missing_ttl.times()
-  for level in [name] + name.ancestors() {
+  for level in name.levels() {
     node = @nodes.get(level) else continue
     if level != name
         and level.wildcard() is some(wildcard)

@@ -77,26 +77,37 @@ fn set(caller: Staff<Text>, request: Request, domain: PlainName, new: NewDomain)
     owner =
       new.owner.map(name => error.check_field("owner", tx.members.by_name(name), "has no account"))
     is_new = not state.domains.has(domain.text())
-    if is_new { check_not_nested(state, domain) }
-
-    zone = match earlier_zone(state, tx, domain) {
-      some((earlier, until)) => {
-        var changed = copy earlier
-        changed.replace(until, new.missing_ttl, new.records)
-        changed
-      }
-      none => Zone(domain, new.missing_ttl, new.records)
-    }
-
-    if zone.size() > max_zone_size {
-      fail error.conflict("the domain has too many names and recent changes", code: "too_large")
-    }
-
-    response = http.json_of(if is_new { 201 } else { 200 }, view(zone, owner?.name))
-    state.domains.put(domain.text(), Private(owner?.id else no_owner, zone))
-    state.deleted_domains.remove(domain.text())
-    response
+    put_domain(edit state, tx, domain, owner?.id else no_owner, new.missing_ttl, new.records)
+    zone = access.zone(state, access.writer_for(tx), domain)
+    http.json_of(if is_new { 201 } else { 200 }, view(zone, owner?.name))
   })
+}
+
+pub fn put_domain(
+  edit state: State,
+  tx: Tx,
+  domain: Name,
+  owner_id: Str,
+  missing_ttl: Ttl,
+  records: [Record],
+) {
+  if not state.domains.has(domain.text()) { check_not_nested(state, domain) }
+
+  zone = match earlier_zone(state, tx, domain) {
+    some((earlier, until)) => {
+      var changed = copy earlier
+      changed.replace(until, missing_ttl, records)
+      changed
+    }
+    none => Zone(domain, missing_ttl, records)
+  }
+
+  if zone.size() > max_zone_size {
+    fail error.conflict("the domain has too many names and recent changes", code: "too_large")
+  }
+
+  state.domains.put(domain.text(), Private(owner_id, zone))
+  state.deleted_domains.remove(domain.text())
 }
 
 // Returns the zone whose answers visitors may still have, if there is one, and when it stops giving
@@ -136,22 +147,24 @@ fn check_not_nested(state: State, domain: Name) {
 
 fn delete(caller: Staff<Text>, request: Request, domain: PlainName) -> Response {
   database.write(request, caller, (state, tx) => {
-    zone = access.zone(state, access.writer_for(tx), domain)
-    forgotten_at = zone.forgotten_at(tx.now)
-    state.domains.remove(domain.text())
-
-    for key in state.deleted_domains.all().keys() {
-      if state.deleted_domains.read(key, earlier => earlier.forgotten_at <= tx.now) == true {
-        state.deleted_domains.remove(key)
-      }
-    }
-
-    state.deleted_domains.put(domain.text(), DeletedDomain {
-      zone: Private(no_owner, zone),
-      forgotten_at,
-      deleted_at: zone.next_change(tx.now),
-    })
-
+    remove_domain(edit state, tx, domain)
     http.empty(204)
+  })
+}
+
+pub fn remove_domain(edit state: State, tx: Tx, domain: Name) {
+  zone = access.zone(state, access.writer_for(tx), domain)
+  state.domains.remove(domain.text())
+
+  for key in state.deleted_domains.all().keys() {
+    if state.deleted_domains.read(key, earlier => earlier.forgotten_at <= tx.now) == true {
+      state.deleted_domains.remove(key)
+    }
+  }
+
+  state.deleted_domains.put(domain.text(), DeletedDomain {
+    zone: Private(no_owner, zone),
+    forgotten_at: zone.forgotten_at(tx.now),
+    deleted_at: zone.next_change(tx.now),
   })
 }

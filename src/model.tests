@@ -1,13 +1,12 @@
-// Compares rehearsals with a slow model, which tries each second and each name in a small world.
-// The model is written from the spec and RFC 4592, on plain text and numbers, and shares no code.
-import ./hosts { Host }
+// Compares the customer's reply with a slow model, which tries each second and each name in a small
+// world. The model is written from the spec and RFC 4592, on plain text and numbers, and shares no
+// code.
+import server/saved_state
+import ./domain_routes
 import ./house_rules { HouseRules }
-import ./plans { Edit, Plan }
-import ./problems { Verdict }
-import ./rehearsals { Rehearsal }
-import ./samples { at, name_of, record_of }
-import ./state { State }
-import ./zones { Zone }
+import ./replies { Edit, Reply, edit_of, reply_to }
+import ./samples { at, name_of, record_of, state_with }
+import ./state { State, staff_role }
 
 // Staff have made the changes before second 0, and the plan has the rest.
 type Second = Int where -6 <= it <= 8
@@ -37,14 +36,29 @@ const targets: [Str; 12] = [
   "cdn.example",
 ]
 
+const servers: [Str; 3] = ["192.0.2.1", "192.0.2.2", "192.0.2.3"]
+
 // Every name above, and one that nothing mentions below each.
-const looked_up: [Str; 11] = [
+const looked_up: [Str; 13] = [
   "a.test", "w.a.test", "y.a.test", "x.w.a.test", "z.a.test", "z.z.a.test", "z.w.a.test",
-  "q.w.a.test", "z.z.w.a.test", "z.y.a.test", "z.x.w.a.test",
+  "q.w.a.test", "z.z.w.a.test", "z.y.a.test", "z.x.w.a.test", "*.a.test", "*.w.a.test",
 ]
 
 data Row { owner: Pick, ttl: Short, to: To }
-data Case { rows: [Row; 5], changes: List<(Second, Row)>, missing_ttl: Short, retires: Second }
+
+data Case {
+  rows: [Row; 5],
+  changes: List<(Second, Row)>,
+  missing_ttls: [Short; 7],  // in each second before 0
+  retires: [Second?; 3],     // for each server, less 4
+  spare_aliases: Short,      // how far the host's limit is below 4
+}
+
+fn Case.missing_ttl_at(self, second: Int) -> Short { @missing_ttls[second.clamp(-7, -1) + 7] }
+
+fn Case.has_retired(self, server: Str, second: Int) -> Bool {
+  servers.find(server) is some(i) and @retires[i] is some(early) and second >= early + 4
+}
 
 fn Case.records_at(self, second: Int) -> Map<Text, (Int, Text)> {
   var records = Map<Text, (Int, Text)>()
@@ -58,7 +72,7 @@ fn Case.records_at(self, second: Int) -> Map<Text, (Int, Text)> {
   records
 }
 
-fn reply(records: Map<Text, (Int, Text)>, name: Str) -> (Int, Text)? {
+fn answer(records: Map<Text, (Int, Text)>, name: Str) -> (Int, Text)? {
   var nearest: Text = name
   while not records.any((owner, _) => owner == nearest or owner.ends_with(".{nearest}")) {
     nearest = try nearest.cut('.').1
@@ -67,124 +81,174 @@ fn reply(records: Map<Text, (Int, Text)>, name: Str) -> (Int, Text)? {
   records.get(if nearest == name { nearest } else { "*.{nearest}" })
 }
 
+// One way that a lookup could end.
+data Way { kind: Text, address: Text? = none, via: List<Text> }
+
 // Adds each way that a lookup of the last name in `path` could end. `history` has the records in
-// each of the last five seconds, latest first, and a visitor may have asked at the very end of one.
-fn Case.visit(self, history: [Map<Text, (Int, Text)>], path: List<Text>, edit ends: Set<Text>) {
-  name = path[path.size - 1]
-  if name == "cdn.example" {
-    _ = ends.add("outside")
+// `second` and the four before it, latest first, and a visitor may have asked at the very end of
+// one.
+fn Case.visit(
+  self,
+  second: Int,
+  history: [Map<Text, (Int, Text)>],
+  path: List<Text>,
+  edit ways: Set<Way>,
+) {
+  (name, via) = (path[path.size - 1], path[1..])
+  if path.count(each => each == name) > 1 {
+    ways.add(Way { kind: "alias_loop", via })
     return
   }
 
-  if path.count(each => each == name) > 1 {
-    _ = ends.add("circle")
+  if name == "cdn.example" {
+    ways.add(Way { kind: "outside", via })
     return
   }
 
   var answers = Set<Text>()
   for age, records in history {
-    (ttl, to) = reply(records, name) else (Int(@missing_ttl), "none")
+    (ttl, to) = answer(records, name) else (Int(@missing_ttl_at(second - age)), "none")
     if age <= ttl { answers.extend(to.words().map<Text>(word => word)) }
   }
 
-  for answer in answers {
-    if answer == "none" {
-      ends.add(if path.size > 1 { "dead_end" } else { "none" })
-    } else if answer.starts_with("192") {
-      ends.add(answer)
+  for given in answers {
+    if given == "none" {
+      ways.add(Way { kind: if via.is_empty() { "no_record" } else { "dead_end" }, via })
+    } else if given.starts_with("192") {
+      ways.add(Way { kind: "address", address: given, via })
     } else {
-      @visit(history, path + [answer], edit ends)
+      @visit(second, history, path + [given], edit ways)
     }
   }
 }
 
-// Returns the real zone, as staff have left it by second 0.
-fn Case.zone(self, domain: Str) -> Zone {
-  var zone: Zone? = none
+fn Case.problems_with(self, way: Way, second: Int) -> List<Way> {
+  var found = List<Way>()
+  if way.kind is "alias_loop" | "dead_end" | "outside" { found.push(way) }
+  if way.address is some(server) and @has_retired(server, second) {
+    found.push(Way { ..way, kind: "retired_server" })
+  }
+
+  if way.kind != "alias_loop" and way.via.size > 4 - @spare_aliases {
+    found.push(Way { kind: "too_many_aliases", via: way.via })
+  }
+
+  found
+}
+
+// Says whether a name that the plan edits loses its answer, and gets one again later.
+fn Case.has_gap(self) -> Bool {
+  seconds = List.filled_by(10, i => @records_at(i - 1))
+  @edits().any(planned => {
+    name = planned.set?.name else (planned.remove else panic("an edit has a name"))
+    answered = seconds.map(records => if answer(records, name) is none { "-" } else { "+" })
+    answered.join("").trim_chars("-").contains("-")
+  })
+}
+
+// Returns what's really stored, as staff have left it by second 0.
+fn Case.state(self) -> State {
+  var state = state_with([])
+  for i, server in servers {
+    if @retires[i] is some(early) { state.retirements.put(server, at(early + 4)) }
+  }
+
+  state.house_rules = HouseRules {
+    ..house_rules.usual,
+    min_ttl: 0,
+    max_aliases: 4 - @spare_aliases,
+    allows_apex_alias: true,
+  }
+
   for second in -7..0 {
-    records = @records_at(second).filter_map((name, (ttl, to)) => {
-      if name.ends_with(domain) { record_of(name, ttl, to) } else { none }
-    })
+    tx = saved_state.fake_tx("sam", at(second), role: staff_role)
+    for (domain, owner) in [("a.test", "ann"), ("h.test", "bo")] {
+      records = @records_at(second).filter_map((name, (ttl, to)) => {
+        if name.ends_with(domain) { record_of(name, ttl, to) } else { none }
+      })
 
-    if edit zone is some(stored) {
-      stored.replace(at(second), @missing_ttl, records)
-    } else {
-      zone = Zone(name_of(domain), @missing_ttl, records)
+      domain_routes.put_domain(
+        edit state,
+        tx,
+        name_of(domain),
+        owner,
+        @missing_ttl_at(second),
+        records,
+      )
     }
   }
 
-  zone else panic("the loop ran")
+  state
 }
 
-fn Case.plan(self) -> Plan {
+fn Case.edits(self) -> List<Edit> {
   var edits = List<Edit>()
   for second in 0..=8 {
     (before, after) = (@records_at(second - 1), @records_at(second))
     for name, (ttl, to) in after {
-      if before.get(name) != (ttl, to) { edits.push(samples.set(second, name, ttl, to)) }
+      if before.get(name) != (ttl, to) { edits.push(edit_of(at(second), name, ttl, to)) }
     }
 
     for name, _ in before {
-      if not after.has(name) { edits.push(samples.remove(second, name)) }
+      if not after.has(name) { edits.push(edit_of(at(second), name, 0, "")) }
     }
   }
 
-  Plan(@zone("a.test"), at(0), edits)
+  edits
 }
 
-fn Case.state(self) -> State {
-  var state = samples.state_with([("192.0.2.1", @retires + 4)], [@zone("h.test")])
-  state.house_rules = HouseRules { ..house_rules.usual, min_ttl: 0, allows_apex_alias: true }
-  state
+fn is_during(second: Int, from: Moment, until: Moment?) -> Bool {
+  from <= at(second) and not (until is some(end) and end <= at(second))
 }
 
-// Reads a rehearsal as README.md tells a customer to.
-fn shown_ends(rehearsal: Rehearsal, name: Str, second: Int) -> Set<Text> {
-  outlooks = Map.of(rehearsal.outlooks, outlook => (outlook.name.text(), outlook.journeys))
-  var nearest: Text = name
-  while not outlooks.has(nearest) { nearest = nearest.cut('.').1 else panic("a.test is listed") }
-  journeys = outlooks.get(if nearest == name { nearest } else { "*.{nearest}" })
-    else return Set<Text>.of(["none"])
-
-  Set.of(journeys.filter(it => it.span.from <= at(second) < it.span.until).map<Text>(journey => {
-    match journey.end {
-      :address(address) => address.text()
-      :no_record => if journey.via.is_empty() { "none" } else { "dead_end" }
-      :outside => "outside"
-      :circle => "circle"
-      :too_far => "too_far"
-    }
-  }))
+// It's a list, so that a destination that's shown twice is noticed.
+fn shown_ways(reply: Reply, name: Str, second: Int) -> List<Way> {
+  listed = reply.listing_for(name) else return [Way { kind: "no_record", via: [] }]
+  listed.destinations
+    .filter(it => is_during(second, it.from, it.until))
+    .map(it => Way { kind: it.kind, address: it.address, via: it.via })
 }
 
-test "a rehearsal shows just what visitors could meet, and judges by that" (case: Case) {
+fn shown_problems(reply: Reply, name: Str, second: Int) -> Set<Way> {
+  listed = reply.listing_for(name) else return Set()
+  found = reply.problems.filter(it => {
+    it.name == listed.name
+      and it.kind is not "gap" | "goes_missing"
+      and is_during(second, it.from, it.until)
+  })
+
+  Set.of(found.map(it => Way { kind: it.kind, address: it.address, via: it.via }))
+}
+
+test "a reply shows just what visitors could meet, and judges by that" (case: Case) {
   set_time_limit(120s)
-  rehearsal = rehearsals.rehearse(case.plan(), Host(case.state(), at(0)))
-  var met = Set<Text>()
+  reply = reply_to(case.state(), "a.test", at(0), case.edits())
+  var met = Set<Text>(), latest = Map<Text, Set<Way>>()
+  var settled_at = case.edits().last()?.at else at(0)
   for second in 0..=last_second {
     history = List.filled_by(5, age => case.records_at(second - age))
     for name in looked_up {
-      var ends = Set<Text>()
-      case.visit(history, [name], edit ends)
-      expect shown_ends(rehearsal, name, second) == ends
-      if ends.has("192.0.2.1") and second >= case.retires + 4 { met.add("retired") }
-      met.add_all(ends)
+      var ways = Set<Way>()
+      case.visit(second, history, [name], edit ways)
+      shown = shown_ways(reply, name, second)
+      expect Set.of(shown) == ways and shown.size == ways.size
+
+      problems = ways.keys().flat_map(way => case.problems_with(way, second))
+      expect shown_problems(reply, name, second) == Set.of(problems)
+      met.extend(problems.map(problem => problem.kind))
+      if latest.put(name, ways) != ways { settled_at = max(settled_at, at(second)) }
     }
   }
 
-  kinds = rehearsal.problems.map(problem => problem.kind)
-  expect kinds.has(:retired_server) == met.has("retired")
-  expect kinds.has(:alias_loop) == met.has("circle")
-  expect kinds.has(:dead_end) == met.has("dead_end")
+  expect reply.problems.any(problem => problem.kind == "gap") == case.has_gap()
+  expect reply.verdict
+    == if case.has_gap() or met.any(kind => kind != "outside") {
+      "unsafe"
+    } else if met.has("outside") {
+      "unverified"
+    } else {
+      "safe"
+    }
 
-  is_broken = met.has("retired") or met.has("circle") or met.has("dead_end") or kinds.has(:gap)
-  expected: Verdict = if is_broken {
-    :unsafe
-  } else if met.has("outside") {
-    :unverified
-  } else {
-    :safe
-  }
-
-  expect rehearsal.verdict == expected
+  expect (reply.domain, reply.from, reply.settled_at) == ("a.test", at(0), settled_at)
 }

@@ -1,0 +1,62 @@
+// A rehearsal as a customer sees it. These types are written from README.md, on plain text, and are
+// read from the JSON that the route sends.
+import json { Json }
+import server/saved_state
+import ./access
+import ./rehearsal_routes { SentPlan }
+import ./samples { name_of }
+import ./state { State }
+
+pub data Reply is Json {
+  domain: Text,
+  verdict: Text,
+  from: Moment,
+  settled_at: Moment,
+  names: List<Listed>,
+  problems: List<Problem>,
+  safer_timings: Offer?,
+}
+
+pub data Listed { name: Text, destinations: List<Destination> }
+pub data Destination { kind: Text, address: Text?, via: List<Text>, from: Moment, until: Moment? }
+
+pub data Problem {
+  kind: Text,
+  verdict: Text,
+  name: Text,
+  address: Text?,
+  via: List<Text>,
+  from: Moment,
+  until: Moment?,
+}
+
+pub data Offer { verdict: Text, settled_at: Moment, edits: List<Edit> }
+pub data Edit is Json { at: Moment, set: Record? = none, remove: Text? = none }
+pub data Record { name: Text, ttl: Int, addresses: List<Text>? = none, alias: Text? = none }
+
+// `to` is an alias's target, or IPv4 addresses with spaces between them, or "" to remove the name.
+pub fn edit_of(at: Moment, name: Str, ttl: Int, to: Str) -> Edit {
+  if to == "" { return Edit { at, remove: name } }
+  if not to.starts_with("192") { return Edit { at, set: Record { name, ttl, alias: to } } }
+  Edit { at, set: Record { name, ttl, addresses: to.words().map<Text>(word => word) } }
+}
+
+// Has Ann send these edits.
+pub fn reply_to(state: State, domain: Str, now: Moment, edits: List<Edit>) -> Reply {
+  ann = access.writer_for(saved_state.fake_tx("ann", now))
+  sent = json.decode<SentPlan>(json.object().put("edits", edits).finish())
+  json.decode<Reply>(
+    json.encode(rehearsal_routes.report_on(state, ann, name_of(domain), now, sent))
+  )
+}
+
+// Returns the listed name that `name` behaves as, or none if it has no record.
+pub fn Reply.listing_for(self, name: Str) -> Listed? {
+  var nearest: Text = name
+  while not @names.any(listed => listed.name == nearest) {
+    nearest = nearest.cut('.').1 else panic("the domain is listed")
+  }
+
+  wanted = if nearest == name { nearest } else { "*.{nearest}" }
+  @names.first_where(listed => listed.name == wanted)
+}

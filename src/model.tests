@@ -46,12 +46,41 @@ const looked_up: [Str; 13] = [
 
 data Row { owner: Pick, ttl: Short, to: To }
 
+// Which of Ann's names staff have stored.
+type Layout = all_of_it | w_alone | neither
+type Past = Int where -7 <= it < 0
+
 data Case {
   rows: [Row; 5],
   changes: List<(Second, Row)>,
-  missing_ttls: [Short; 7],  // in each second before 0
-  retires: [Second?; 3],     // for each server, less 4
-  spare_aliases: Short,      // how far the host's limit is below 4
+  layouts: List<(Past, Layout)>,  // from which second on
+  without_h: List<Past>,          // the seconds in which h.test isn't stored
+  missing_ttls: [Short; 7],       // in each second before 0
+  retires: [Second?; 3],          // for each server, less 4
+  spare_aliases: Short,           // how far the host's limit is below 4
+}
+
+fn is_in(name: Str, domain: Str) -> Bool { name == domain or name.ends_with(".{domain}") }
+
+// Ann always has a domain in the end.
+fn Case.anns_domain(self, second: Int) -> Text? {
+  chosen = @layouts.filter(((from, _)) => from <= second).max_by(((from, _)) => from)
+  match chosen?.1 else :all_of_it {
+    :all_of_it => "a.test"
+    :w_alone => "w.a.test"
+    :neither => if second < -1 { none } else { "a.test" }
+  }
+}
+
+fn Case.domains_at(self, second: Int) -> List<Text> {
+  var domains = List<Text>()
+  if @anns_domain(second) is some(domain) { domains.push(domain) }
+  if not @without_h.any(gone => gone == min(second, -1)) { domains.push("h.test") }
+  domains
+}
+
+fn Case.is_stored(self, name: Str, second: Int) -> Bool {
+  @domains_at(second).any(domain => is_in(name, domain))
 }
 
 fn Case.missing_ttl_at(self, second: Int) -> Short { @missing_ttls[second.clamp(-7, -1) + 7] }
@@ -68,15 +97,13 @@ fn Case.records_at(self, second: Int) -> Map<Text, (Int, Text)> {
     records[owners[row.owner]] = (row.ttl, targets[row.to])
   }
 
-  records.retain((_, (_, to)) => to != "")
+  records.retain((name, (_, to)) => to != "" and @is_stored(name, second))
   records
 }
 
 fn answer(records: Map<Text, (Int, Text)>, name: Str) -> (Int, Text)? {
   var nearest: Text = name
-  while not records.any((owner, _) => owner == nearest or owner.ends_with(".{nearest}")) {
-    nearest = try nearest.cut('.').1
-  }
+  while not records.any((owner, _) => is_in(owner, nearest)) { nearest = try nearest.cut('.').1 }
 
   records.get(if nearest == name { nearest } else { "*.{nearest}" })
 }
@@ -100,13 +127,11 @@ fn Case.visit(
     return
   }
 
-  if name == "cdn.example" {
-    ways.add(Way { kind: "outside", via })
-    return
-  }
+  if not @is_stored(name, second) { ways.add(Way { kind: "outside", via }) }
 
   var answers = Set<Text>()
   for age, records in history {
+    if not @is_stored(name, second - age) { continue }
     (ttl, to) = answer(records, name) else (Int(@missing_ttl_at(second - age)), "none")
     if age <= ttl { answers.extend(to.words().map<Text>(word => word)) }
   }
@@ -162,9 +187,16 @@ fn Case.state(self) -> State {
 
   for second in -7..0 {
     tx = saved_state.fake_tx("sam", at(second), role: staff_role)
-    for (domain, owner) in [("a.test", "ann"), ("h.test", "bo")] {
+    for domain in state.domains.all().keys() {
+      if not @domains_at(second).has(domain) {
+        domain_routes.remove_domain(edit state, tx, name_of(domain))
+      }
+    }
+
+    for domain in @domains_at(second) {
+      owner = if domain == "h.test" { "bo" } else { "ann" }
       records = @records_at(second).filter_map((name, (ttl, to)) => {
-        if name.ends_with(domain) { record_of(name, ttl, to) } else { none }
+        if is_in(name, domain) { record_of(name, ttl, to) } else { none }
       })
 
       domain_routes.put_domain(
@@ -222,12 +254,13 @@ fn shown_problems(reply: Reply, name: Str, second: Int) -> Set<Way> {
 
 test "a reply shows just what visitors could meet, and judges by that" (case: Case) {
   set_time_limit(120s)
-  reply = reply_to(case.state(), "a.test", at(0), case.edits())
+  domain = case.anns_domain(0) else panic("Ann has a domain")
+  reply = reply_to(case.state(), domain, at(0), case.edits())
   var met = Set<Text>(), latest = Map<Text, Set<Way>>()
   var settled_at = case.edits().last()?.at else at(0)
   for second in 0..=last_second {
     history = List.filled_by(5, age => case.records_at(second - age))
-    for name in looked_up {
+    for name in looked_up.filter(it => is_in(it, domain)) {
       var ways = Set<Way>()
       case.visit(second, history, [name], edit ways)
       shown = shown_ways(reply, name, second)
@@ -250,5 +283,5 @@ test "a reply shows just what visitors could meet, and judges by that" (case: Ca
       "safe"
     }
 
-  expect (reply.domain, reply.from, reply.settled_at) == ("a.test", at(0), settled_at)
+  expect (reply.domain, reply.from, reply.settled_at) == (domain, at(0), settled_at)
 }

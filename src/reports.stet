@@ -48,6 +48,10 @@ pub data ProblemReport {
 
 pub fn report(plan: Plan, rehearsal: Rehearsal, suggestion: Suggestion?) -> Report {
   claim result.verdict == rehearsal.verdict
+  claim match suggestion {
+    some(offered) => result.safer_timings is some(sent) and sent.is_just(offered)
+    none => result.safer_timings is none
+  }
 
   Report {
     domain: plan.zone.domain,
@@ -58,6 +62,18 @@ pub fn report(plan: Plan, rehearsal: Rehearsal, suggestion: Suggestion?) -> Repo
     problems: rehearsal.problems.map(problem_report),
     safer_timings: suggestion.map(timings_report),
   }
+}
+
+// Says whether these are the edits that were rehearsed, at their times, with the verdict they got.
+pub spec fn SaferTimings.is_just(self, offered: Suggestion) -> Bool {
+  @verdict == offered.rehearsal.verdict
+    and @edits.size == offered.plan.edits.size
+    and every i, planned in offered.plan.edits {
+      @edits[i].at == planned.at and match planned.change {
+        :set(record) => @edits[i].set == record and @edits[i].remove is none
+        :remove(name) => @edits[i].remove == name and @edits[i].set is none
+      }
+    }
 }
 
 fn timings_report(suggestion: Suggestion) -> SaferTimings {

@@ -55,3 +55,48 @@ test "edits that would be delayed past the year 9999 aren't proposed" {
   edits = List.filled_by(299, i => set(0, names[i + 1], 60, names[i]))
   expect ordered(plan_of(records, edits)) is none
 }
+
+type Pick = Int where 0 <= it < 5
+data Row { name: Pick, ttl: Pick, to: Pick }
+
+const some_names: [Str; 5] = ["a.test", "w.a.test", "*.a.test", "x.w.a.test", "y.a.test"]
+const some_targets: [Str; 5] = ["192.0.2.1", "w.a.test", "y.a.test", "z.a.test", "a.test"]
+
+fn Row.record(self) -> Record { record_of(some_names[@name], @ttl * 100, some_targets[@to]) }
+
+fn changes_to(plan: Plan, name: Name) -> List<plans.Change> {
+  plan.edits.map(each => each.change).filter(change => change.name() == name)
+}
+
+test "however a plan is retimed, each name gets the same edits in the same order" (
+  rows: [Row; 3],
+  steps: List<(Pick, Row, Bool)>,
+  shift: Pick,
+) {
+  records = rows.map(row => row.record())
+  var edits = List<Edit>()
+  for i, (pause, row, removes) in steps.first_items(20) {
+    (time, record) = ((edits.last()?.at else at(0)) + pause * 50s + i * 1us, row.record())
+    has_record = plan_of(records, edits).zone.latest_record(record.name) is not none
+    edits.push(Edit {
+      at: time,
+      change: if removes and has_record { :remove(record.name) } else { :set(record) },
+    })
+  }
+
+  (plan, names) = (plan_of(records, edits), some_names.map(name_of))
+  moved = shifted(plan, (shift - 2) * 150s, at(10)) else panic("it wasn't shifted")
+  cut = shortened(moved, Set.of(names), 60, at(10)) else panic("it wasn't shortened")
+  retimed = ordered(cut) else panic("it wasn't ordered")
+  expect retimed.current == plan.current and retimed.edits.all(each => each.at >= at(10))
+  for name in names {
+    (wanted, made) = (changes_to(plan, name), changes_to(retimed, name))
+    expect changes_to(moved, name) == wanted and changes_to(cut, name) == made
+    if made == wanted { continue }
+
+    current = plan.current.latest_record(name) else panic("an edit was added or lost")
+    expect current.ttl > 60
+      and made[0] == :set(Record { ..current, ttl: 60 })
+      and made[1..] == wanted
+  }
+}

@@ -21,7 +21,10 @@ table Remedy | shortens: Bool | orders: Bool {
 
 // Returns none if the plan isn't unsafe, or if no timings were found that mend all of it.
 pub fn suggest(plan: Plan, rehearsal: Rehearsal, host: Host) -> Suggestion? {
-  claim if result is some(offered) { offered.rehearsal.verdict is not :unsafe }
+  claim if result is some(offered) {
+    offered.rehearsal.verdict is not :unsafe
+      and identical(offered.rehearsal, rehearsals.rehearse(offered.plan, host))
+  }
 
   // A problem that never ends is in the final records or in a house rule, whatever the times are.
   dangers = rehearsal.problems.filter(problem => problem.kind.verdict is :unsafe)
@@ -59,6 +62,11 @@ type Search {
 type Outcome = works(Suggestion) | overruns(Duration) | unusable
 
 fn Search.attempt(edit self, plan: Plan, remedy: Remedy, shift: Duration, host: Host) -> Outcome {
+  claim if result is :works(offered) {
+    offered.rehearsal.verdict is not :unsafe
+      and identical(offered.rehearsal, rehearsals.rehearse(offered.plan, host))
+  }
+
   candidate = @arrange(plan, remedy, shift, host) else return :unusable
   if @overruns.get(candidate.edits) is some(known) { return :overruns(known) }
 

@@ -1,4 +1,5 @@
 import ./records { Record }
+import ./replies { reply_to }
 import ./samples { at, name_of, record_of, remove, set, state_with }
 import ./state { State }
 import ./zones { Zone }
@@ -67,12 +68,7 @@ fn Layout.records(self, address: Str) -> List<Record> {
   made
 }
 
-test "a move between working layouts can be timed safely, with the same edits" (
-  before: Layout,
-  after: Layout,
-  times: [Pick; 4],
-) {
-  (old_records, new_records) = (before.records("192.0.2.1"), after.records("192.0.2.2"))
+fn edits_between(old_records: [Record], new_records: [Record], times: [Pick; 4]) -> List<Edit> {
   var edits = List<Edit>()
   for i, time in times {
     name = name_of("n{i}.a.test")
@@ -83,6 +79,16 @@ test "a move between working layouts can be timed safely, with the same edits" (
     }
   }
 
+  edits
+}
+
+test "a move between working layouts can be timed safely, with the same edits" (
+  before: Layout,
+  after: Layout,
+  times: [Pick; 4],
+) {
+  old_records = before.records("192.0.2.1")
+  edits = edits_between(old_records, after.records("192.0.2.2"), times)
   state = retiring()
   (plan, host) = (plan_of(old_records, edits), Host(state, at(0)))
   if rehearsals.rehearse(plan, host).verdict is :safe { return }
@@ -99,4 +105,41 @@ test "a move between working layouts can be timed safely, with the same edits" (
     current = plan.current.latest_record(name) else panic("an edit was added or lost")
     expect made[0] == :set(Record { ..current, ttl: host.rules().min_ttl }) and made[1..] == wanted
   }
+}
+
+fn as_sent(planned: Edit) -> replies.Edit {
+  match planned.change {
+    :remove(name) => replies.edit_of(planned.at, name.text(), 0, "")
+    :set(record) => replies.edit_of(
+      planned.at,
+      record.name.text(),
+      record.ttl,
+      match record.target {
+        :addresses(all) => all.map(address => address.text()).join(" ")
+        :alias(name) => name.text()
+      },
+    )
+  }
+}
+
+test "the offer that's sent is the one that was rehearsed" (
+  before: Layout,
+  after: Layout,
+  times: [Pick; 4],
+  ends_outside: Bool,
+) {
+  old_records = before.records("192.0.2.1")
+  new_records = after.records(if ends_outside { "cdn.example" } else { "192.0.2.2" })
+
+  // A time that the JSON rounded wouldn't be the one that was rehearsed.
+  edits = edits_between(old_records, new_records, times).map(it => Edit { ..it, at: it.at + 7us })
+  state = state_with([("192.0.2.1", 9000)], [Zone(name_of("a.test"), 30, old_records)])
+  offer = reply_to(state, "a.test", at(0), edits.map(as_sent)).safer_timings
+  expect offer?.edits == suggested(old_records, edits).map(found => found.map(as_sent))
+
+  sent = offer else return
+  again = reply_to(state, "a.test", at(300), sent.edits)
+  expect sent.verdict
+    == if ends_outside and not new_records.is_empty() { "unverified" } else { "safe" }
+  expect (again.verdict, again.settled_at) == (sent.verdict, sent.settled_at)
 }

@@ -4,7 +4,7 @@ import ./addresses { Address }
 import ./names { Name }
 import ./plans { Edit }
 import ./records { Record, Target, Ttl }
-import ./state { State, no_owner }
+import ./state { State }
 import ./zones { Zone }
 
 pub fn name_of(text: Str) -> Name { Name.read(text) else panic("not a name") }
@@ -32,13 +32,11 @@ pub fn remove(seconds: Int, name: Str) -> Edit {
   Edit { at: at(seconds), change: :remove(name_of(name)) }
 }
 
-// Each retirement is an address and a time in seconds.
+// Each retirement is an address and a time in seconds. The zones are Ann's.
 pub fn state_with(retirements: [(Str, Int)], zones: [Zone] = []) -> State {
   var state = State {}
   for (address, seconds) in retirements { state.retirements.put(address, at(seconds)) }
-  for zone in zones {
-    state.domains.put(zone.domain.text(), Private(no_owner, zone))
-  }
+  for zone in zones { state.domains.put(zone.domain.text(), Private("ann", zone)) }
 
   state
 }

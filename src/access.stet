@@ -42,8 +42,9 @@ pub fn zone(state: State, viewer: Viewer, domain: Name) -> Zone {
 // A customer who leaves loses their domains, but the records stay, since visitors still get them.
 pub fn release_domains(edit state: State, edit tx: Tx, _member_id: Str) {
   viewer = writer_for(tx)
-  for key in state.domains.all_with_key(it => it.owner, tx.user_id).keys() {
-    stored = state.domains.get(key) else panic("the index lists a domain that isn't stored")
+  before = copy state.domains
+  for key in before.all_with_key(it => it.owner, tx.user_id).keys() {
+    stored = before.get(key) else panic("the index lists a domain that isn't stored")
     released = read_zone(viewer, stored) else panic("the index lists someone else's domain")
     state.domains.put(key, Private(no_owner, released))
   }

@@ -4,7 +4,8 @@
 // - A plan that could lead to a retired server is called safe. See the claim on `rehearsals.judge`.
 // - An old answer is dropped too soon. See the claim on `memories.remember`.
 // - A customer reads another's domain. The claim below and those in access.stet rule that out.
-// - A customer changes a record, a rule or a retirement date. `State.rules` refuses that.
+// - A customer changes a record, a rule or a retirement date. `State.rules` is proved for every
+//   route.
 
 import cores
 import settings

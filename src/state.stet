@@ -57,14 +57,20 @@ pub State is saved_state.Stored {
         or (old_row is some(was) and new_row is some(now) and is_released(was, now, tx.user_id))
     })
 
-    tx.guard_rule("only staff change domains", domains_by_staff)
+    kept_domains = tx.keeps_rule("only staff change domains", domains_by_staff)
+    proved require kept_domains
 
     deleted_by_staff = deleted_domains.all_changes(before.deleted_domains, (_, _, _) => is_staff)
-    tx.guard_rule("only staff change deleted domains", deleted_by_staff)
+    kept_deleted = tx.keeps_rule("only staff change deleted domains", deleted_by_staff)
+    proved require kept_deleted
 
     dates_by_staff = retirements.all_changes(before.retirements, (_, _, _) => is_staff)
-    tx.guard_rule("only staff change retirement dates", dates_by_staff)
-    tx.guard_rule("only staff change the house rules", is_staff or rules == before.house_rules)
+    kept_dates = tx.keeps_rule("only staff change retirement dates", dates_by_staff)
+    proved require kept_dates
+
+    rules_by_staff = is_staff or rules == before.house_rules
+    kept_rules = tx.keeps_rule("only staff change the house rules", rules_by_staff)
+    proved require kept_rules
   }
 }
 

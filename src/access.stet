@@ -34,8 +34,14 @@ pub fn read_zone(viewer: Viewer, stored: Private<Zone>) -> Zone? {
   stored.read(private_rows.read_as(if viewer.is_staff { stored.owner } else { viewer.id }))
 }
 
+pub spec fn Viewer.may_open(self, state: State, domain: Name) -> Bool {
+  state.domains.row(domain.text()) is some(stored) and (@is_staff or stored.owner == @id)
+}
+
 // Someone else's domain gets 404, as if it weren't stored.
 pub fn zone(state: State, viewer: Viewer, domain: Name) -> Zone {
+  claim succeeds == viewer.may_open(state, domain)
+
   error.found(read_zone(viewer, error.found(state.domains.get(domain.text()))))
 }
 

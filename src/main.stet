@@ -21,6 +21,7 @@ import ./accounts
 import ./domain_routes
 import ./hosts
 import ./house_rule_routes
+import ./journeys
 import ./rehearsal_routes
 import ./retirement_routes
 import ./state { admin_role, database, staff_role }
@@ -33,6 +34,11 @@ claim never uses private_rows.read_as except [
   hosts.Host.former_names,
   state.State.rules,
 ]
+
+// Only a rehearsal looks into other domains, and only to follow its own domain's names.
+claim never uses hosts.Host.public_eras except [journeys.gather]
+claim never uses hosts.Host.former_eras except [journeys.gather]
+claim never uses hosts.Host.former_names except [journeys.gather]
 
 fn add_routes(edit router: http.Router<Text>) {
   accounts.add_routes(edit router)

@@ -392,6 +392,50 @@ test "nobody else can tell that Ann has a domain" with scenarios {
   })
 }
 
+test "an alias into Ann's domain shows nothing of her other names" with scenarios {
+  two_worlds.run(with_server, worlds => {
+    (boss, ann, bo) = (log_in("boss"), sign_up("ann"), sign_up("bo"))
+    _ = store_site(boss, "bo", "www.ann.test")
+    www = record_of("www.ann.test", 3600, "192.0.2.1")
+    _ = worlds.secretly_either(
+      owner: ann,
+      outsiders: [bo, anonymous()],
+      () => store(boss, "ann.test", "ann", [www]),
+      () => store(boss, "ann.test", "ann", [www, record_of("secret.ann.test", 60, "192.0.2.9")]),
+    )
+
+    expect rehearse(bo, "bo.test", []).contains("192.0.2.1")
+  })
+}
+
+test "part of a deleted domain shows nothing of the rest of it" with scenarios {
+  two_worlds.run(with_server, worlds => {
+    (boss, ann, bo) = (log_in("boss"), sign_up("ann"), sign_up("bo"))
+    shop = record_of("shop.ann.test", 3600, "192.0.2.1")
+    _ = worlds.secretly_either(
+      owner: ann,
+      outsiders: [bo, anonymous()],
+      () => store(boss, "ann.test", "ann", [shop]),
+      () => store(boss, "ann.test", "ann", [shop, record_of("secret.ann.test", 60, "192.0.2.9")]),
+    )
+
+    expect ann.get("/domains/ann.test").status() == 200
+    _ = (boss.delete("/domains/ann.test"), store(boss, "shop.ann.test", "bo", []))
+    expect rehearse(bo, "shop.ann.test", []).contains("192.0.2.1")
+  })
+}
+
+test "a session that has ended can't open a domain" with scenarios {
+  with_server(() => {
+    (boss, ann) = (log_in("boss"), sign_up("ann"))
+    _ = store_site(boss, "ann")
+    expect rehearse(ann, "ann.test", []).status() == 200
+    _ = ann.post("/logout", "")
+    expect rehearse(ann, "ann.test", []).status() == 401
+    expect ann.get("/domains/ann.test").status() == 401
+  })
+}
+
 test "an old session needs the password to delete the account" with scenarios {
   with_server(() => {
     ann = sign_up("ann")

@@ -45,6 +45,8 @@ pub fn report_on(
   now: Moment,
   sent: SentPlan,
 ) -> Report {
+  claim if succeeds { viewer.may_open(state, domain) }
+
   plan = read_plan(access.zone(state, viewer, domain), now, sent)
   host = Host(state, now)
   rehearsal = rehearsals.rehearse(plan, host) catch TooTangled(_) {

@@ -21,26 +21,40 @@ pub fn Span.end(self) -> Moment? {
 
 pub data Step<T> { since: Moment, value: T }
 
-// The steps are in order of time, and the first is at dawn.
 pub type Timeline<T> { pub readonly steps: List<Step<T>> }
+  claim @steps.size > 0 and @steps[0].since == dawn
+  claim every i in 1..@steps.size { @steps[i - 1].since < @steps[i].since }
+
 pub Timeline<T: store.Row> is store.Row
 pub Timeline is Equal
 
 pub fn Timeline.new<T>(take value: T) -> Timeline<T> {
+  claim every time: Moment { identical(result.at(time), old value) }
+
   Timeline { steps: [Step { since: dawn, value }] }
 }
 
 pub fn Timeline.at<T>(self, time: Moment) -> read T { @steps[@position(time)].value }
 
-pub fn Timeline.latest<T>(self) -> read T { @steps[@steps.size - 1].value }
+pub fn Timeline.latest<T>(self) -> read T {
+  claim identical(result, @at(end_of_time))
+
+  @steps[@steps.size - 1].value
+}
 
 fn Timeline.position<T>(self, time: Moment) -> Int {
+  claim 0 <= result < @steps.size
+  claim every i, step in @steps { (step.since <= time) == (i <= result) }
+
   @steps.partition_point(step => step.since <= time) - 1
 }
 
 // Changes have to be made in order of time. Of several at one time, the last stands.
 pub fn Timeline.set<T: Equal>(edit self, time: Moment, take value: T) {
   require @steps[@steps.size - 1].since <= time
+  claim every other: Moment {
+    @at(other) == if other < time { (old self).at(other) } else { old value }
+  }
 
   if @steps[@steps.size - 1].since == time { _ = @steps.pop() }
   if @steps.is_empty() or @latest() != value { @steps.push(Step { since: time, value }) }
@@ -48,13 +62,33 @@ pub fn Timeline.set<T: Equal>(edit self, time: Moment, take value: T) {
 
 // Afterward, the value at `time` seems to have always been there.
 pub fn Timeline.forget_before<T>(edit self, time: Moment) {
+  claim every other: Moment { identical(@at(other), (old self).at(max(other, time))) }
+
   @steps.remove_range(0, @position(time))
   @steps[0].since = dawn
 }
 
 // Returns dawn, and then each time that the value changes.
-pub fn Timeline.times<T>(self) -> List<Moment> { @steps.map(step => step.since) }
+pub fn Timeline.times<T>(self) -> List<Moment> {
+  claim result.has(dawn)
+  claim every from: Moment {
+    every to: Moment {
+      if none_between(result, from, to) { identical(@at(from), @at(to)) }
+    }
+  }
+
+  @steps.map(step => step.since)
+}
+
+// Says whether `to` is at or after `from`, and comes before the next of these times.
+pub spec fn none_between(times: [Moment], from: Moment, to: Moment) -> Bool {
+  from <= to and every time in times { time <= from or to < time }
+}
 
 pub fn Timeline.always<T>(self, test: fn(T) -> Bool) -> Bool {
+  claim if result {
+    every time: Moment { test(@at(time)) }
+  }
+
   @steps.all(step => test(step.value))
 }

@@ -2,10 +2,12 @@
 //
 // A zone keeps the records that staff have replaced for as long as visitors may remember them, so a
 // rehearsal treats those changes just as it does a plan's edits.
+part lemmas/zones
+
 import server/store
 import ./names { Name }
 import ./records { Record, Ttl, lifetime }
-import ./timelines { Span, Timeline, dawn, end_of_time }
+import ./timelines { Span, Timeline, dawn, end_of_time, none_between }
 
 // A name that has a record, or has one somewhere below it, at some time.
 data Node {
@@ -36,10 +38,76 @@ pub type Zone {
 pub Zone is store.Row
 pub Zone is Equal
 
+// Returns the record that `name` itself has at `time`.
+pub spec fn Zone.record_at(self, name: Name, time: Moment) -> Record? {
+  (try @nodes.get(name)).record.at(time)
+}
+
+pub spec fn Zone.missing_ttl_at(self, time: Moment) -> Ttl { @missing_ttl.at(time) }
+
+// Says whether these are the zone's records at `time`, and it has no others.
+pub spec fn Zone.has_just(self, missing_ttl: Ttl, records: [Record], time: Moment) -> Bool {
+  @missing_ttl_at(time) == missing_ttl
+    and (every record in records { @record_at(record.name, time) is not none })
+    and every name: Name {
+      if @record_at(name, time) is some(record) { record.name == name and records.has(record) }
+    }
+}
+
+// Says whether all that the zone keeps about parents agrees with its records. That would be slow to
+// test as a zone is read, so it isn't a claim on the type.
+pub spec fn Zone.is_sound(self) -> Bool {
+  opaque
+
+  (every name, _ in @nodes { name.is_within(@domain) })
+    and (every name: Name {
+      every time: Moment {
+        if @record_at(name, time) is some(record) { record.name == name }
+      }
+    })
+    and (every name: Name {
+      every time: Moment {
+        if time >= @changed_at { @record_at(name, time) == @record_at(name, end_of_time) }
+      }
+    })
+    and (every name: Name {
+      if name.is_within(@domain) { @noted_below(name) == count_below(@nodes, name) }
+    })
+    and (every name: Name {
+      every time: Moment {
+        if name.is_within(@domain) { @is_parent_at(name, time) == @has_record_below(name, time) }
+      }
+    })
+}
+
+spec fn Zone.has_record_below(self, name: Name, time: Moment) -> Bool {
+  any other: Name { other.is_below(name) and @record_at(other, time) is not none }
+}
+
+spec fn Zone.is_parent_at(self, name: Name, time: Moment) -> Bool {
+  @nodes.get(name) is some(node) and node.is_parent.at(time)
+}
+
+spec fn Zone.noted_below(self, name: Name) -> Int { @nodes.get(name)?.records_below else 0 }
+
+spec fn count_below(nodes: Map<Name, Node>, name: Name) -> Int {
+  nodes.entry_list()
+    .count(entry => entry.key.is_below(name) and entry.value.record.at(end_of_time) is not none)
+}
+
 // Nothing is known of a new zone's past, so its records are taken to have always been there.
 pub fn Zone.new(domain: Name, missing_ttl: Ttl, records: [Record]) -> Zone {
+  claim result.is_sound() and result.domain == domain
+  claim every time: Moment { result.has_just(missing_ttl, records, time) }
+
   var zone = Zone { domain, missing_ttl: Timeline<Ttl>.new(missing_ttl) }
-  for record in records { zone.put(dawn, record.name, record) }
+  for done, record in records {
+    invariant zone.is_sound() and zone.domain == domain
+    invariant every time: Moment { zone.has_just(missing_ttl, records[..done], time) }
+
+    zone.put(dawn, record.name, record)
+  }
+
   zone
 }
 
@@ -58,16 +126,53 @@ pub fn Zone.next_change(self, now: Moment) -> Moment { max(now, @changed_at + 1m
 // Gives `name` this record, or none, from `time` on.
 pub fn Zone.put(edit self, time: Moment, name: Name, record: Record?) {
   require name.is_within(@domain) and time >= @changed_at
+  require (record?.name else name) == name
+  claim @domain == old @domain and @changed_at == time and identical(@missing_ttl, old @missing_ttl)
+  claim every other: Name {
+    every when: Moment {
+      @record_at(other, when)
+        == if other == name and when >= time { record } else { (old self).record_at(other, when) }
+    }
+  }
+
+  claim if (old self).is_sound() { @is_sound() }
 
   added = Int(record is not none) - Int(@latest_record(name) is not none)
   @changed_at = time
-  @nodes.get_or_insert(name, Node {}).record.set(time, record)
-  for ancestor in name.ancestors() {
-    if not ancestor.is_within(@domain) { break }
-    edit node = @nodes.get_or_insert(ancestor, Node {})
-    node.records_below += added
-    node.is_parent.set(time, node.records_below > 0)
+  @set_record(time, name, record)
+  spec changed = self
+  ancestors = name.ancestors()
+  for done, ancestor in ancestors {
+    invariant @has_records_of(changed)
+    invariant every other: Name {
+      if ancestors[..done].has(other) and other.is_within(@domain) {
+        @has_counted(changed, other, added, time)
+      } else {
+        @has_notes_of(changed, other)
+      }
+    }
+
+    if ancestor.is_within(@domain) { @count_in(ancestor, added, time) }
   }
+
+  proof put_keeps_sound(old self, changed, self, time, name, record)
+}
+
+fn Zone.set_record(edit self, time: Moment, name: Name, record: Record?) {
+  claim @has_set(old self, time, name, record)
+
+  @nodes.get_or_insert(name, Node {}).record.set(time, record)
+}
+
+// Notes that `added` more names below `parent` have records from `time` on.
+fn Zone.count_in(edit self, parent: Name, added: Int, time: Moment) {
+  proved require parent.is_within(@domain)
+  claim @has_records_of(old self) and @has_counted(old self, parent, added, time)
+  claim every other: Name { other == parent or @has_notes_of(old self, other) }
+
+  edit node = @nodes.get_or_insert(parent, Node {})
+  node.records_below += added
+  node.is_parent.set(time, node.records_below > 0)
 }
 
 // Makes these the zone's only records from now on.
@@ -90,25 +195,94 @@ pub fn Zone.forgotten_at(self, now: Moment) -> Moment {
 }
 
 fn Zone.longest_ttl(self) -> Ttl {
-  var longest: Ttl = 0
-  for step in @missing_ttl.steps { longest = max(longest, step.value) }
-  for _, node in @nodes {
-    for step in node.record.steps {
-      if step.value is some(record) { longest = max(longest, record.ttl) }
+  claim every time: Moment {
+    @missing_ttl_at(time) <= result and every name: Name {
+      if @record_at(name, time) is some(record) { record.ttl <= result }
     }
+  }
+
+  var longest: Ttl = 0
+  for done, step in @missing_ttl.steps {
+    invariant every i in 0..done { @missing_ttl.steps[i].value <= longest }
+
+    longest = max(longest, step.value)
+  }
+
+  spec longest_missing = longest
+  for _, node in @nodes {
+    invariant longest >= longest_missing
+    invariant every name, earlier in @nodes { _rest.has(name) or earlier.lasts_at_most(longest) }
+
+    longest = max(longest, node.longest_ttl())
+  }
+
+  longest
+}
+
+spec fn Node.lasts_at_most(self, ttl: Int) -> Bool {
+  every step in @record.steps { (step.value?.ttl else 0) <= ttl }
+}
+
+fn Node.longest_ttl(self) -> Ttl {
+  claim @lasts_at_most(result)
+
+  var longest: Ttl = 0
+  for done, step in @record.steps {
+    invariant every i in 0..done { (@record.steps[i].value?.ttl else 0) <= longest }
+
+    if step.value is some(record) { longest = max(longest, record.ttl) }
   }
 
   longest
 }
 
 fn Zone.forget_before(edit self, time: Moment) {
-  @missing_ttl.forget_before(time)
-  for _, edit node in @nodes {
-    node.record.forget_before(time)
-    node.is_parent.forget_before(time)
+  claim @domain == old @domain and @changed_at == old @changed_at
+  claim every when: Moment {
+    @missing_ttl_at(when) == (old self).missing_ttl_at(max(when, time)) and every name: Name {
+      @record_at(name, when) == (old self).record_at(name, max(when, time))
+    }
   }
 
+  claim if (old self).is_sound() { @is_sound() }
+
+  @missing_ttl.forget_before(time)
+  for _, edit node in @nodes { node.forget_before(time) }
+
+  spec trimmed = self
+  prove every name: Name { @nodes.has(name) == (old @nodes).has(name) }
+  prove every name, node in @nodes { node.is_trimmed((old @nodes)[name], time) }
+  prove every name: Name { count_below(@nodes, name) == count_below(old @nodes, name) }
   @nodes.retain((_, node) => node.ever_exists())
+  prove every name: Name {
+    count_below(@nodes, name) == count_below(trimmed.nodes, name)
+  }
+
+  prove every name: Name {
+    every when: Moment {
+      @record_at(name, when) == (old self).record_at(name, max(when, time))
+    }
+  }
+
+  prove every name: Name {
+    every when: Moment {
+      @is_parent_at(name, when) == (old self).is_parent_at(name, max(when, time))
+    }
+  }
+
+  prove every name: Name {
+    @noted_below(name) == (old self).noted_below(name)
+      or (not (old self).is_parent_at(name, end_of_time) and @noted_below(name) == 0)
+  }
+
+  proof forgetting_keeps_sound(old self, self, time)
+}
+
+fn Node.forget_before(edit self, time: Moment) {
+  claim @is_trimmed(old self, time)
+
+  @record.forget_before(time)
+  @is_parent.forget_before(time)
 }
 
 // Counts the versions of its names that the zone keeps.

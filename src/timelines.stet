@@ -92,3 +92,35 @@ pub fn Timeline.always<T>(self, test: fn(T) -> Bool) -> Bool {
 
   @steps.all(step => test(step.value))
 }
+
+// Returns the span from each of these times to the next, and from the last one on.
+pub fn spans_between(times: [Moment]) -> List<Span> {
+  proved require times.first() == dawn and every i in 1..times.size { times[i - 1] < times[i] }
+  claim every time: Moment {
+    time == end_of_time or any span in result { span.covers(time) }
+  }
+
+  claim every span in result {
+    (span.from < span.until or span.from == end_of_time) and every time: Moment {
+      if span.covers(time) { none_between(times, span.from, time) }
+    }
+  }
+
+  prove every j in 0..times.size {
+    every i in 0..j { times[i] < times[j] }
+  }
+
+  spans = List.filled_by(times.size, i => Span {
+    from: times[i],
+    until: times.get(i + 1) else end_of_time,
+  })
+
+  prove every time: Moment {
+    time == end_of_time or any span in spans { span.covers(time) }
+  } by {
+    spec next = times.find_where(start => start > time) else times.size
+    prove next > 0 and (time == end_of_time or spans[next - 1].covers(time))
+  }
+
+  spans
+}

@@ -290,12 +290,48 @@ pub fn Zone.size(self) -> Int {
   @nodes.map((_, node) => node.record.steps.size).sum() + @missing_ttl.steps.size
 }
 
-// Returns the record that answers for `name` at `time`. As in RFC 4592, a wildcard answers only for
+// What the name server says, from the records alone. As in RFC 4592, a wildcard answers only for
 // names that don't exist, and only the one below the nearest name that does.
+pub spec fn Zone.reply(self, name: Name, time: Moment) -> Record? {
+  if @exists(name, time) { @record_at(name, time) } else { @wildcard_reply(name, time) }
+}
+
+spec fn Zone.wildcard_reply(self, name: Name, time: Moment) -> Record? {
+  decreases name.size()
+
+  above = try name.parent()
+  if @exists(above, time) {
+    @record_at(try above.wildcard(), time)
+  } else {
+    @wildcard_reply(above, time)
+  }
+}
+
+spec fn Zone.exists(self, name: Name, time: Moment) -> Bool {
+  opaque
+
+  name.is_within(@domain) and (@record_at(name, time) is not none or @has_record_below(name, time))
+}
+
+// How long the reply may be remembered.
+pub spec fn Zone.reply_ttl(self, name: Name, time: Moment) -> Ttl {
+  @reply(name, time)?.ttl else @missing_ttl_at(time)
+}
+
+// Returns the record that answers for `name` at `time`.
 pub fn Zone.answering(self, name: Name, time: Moment) -> Record? {
+  claim if @is_sound() { result == @reply(name, time) }
+
+  proof nodes_show_what_exists(self)
   if @nodes.get(name) is some(node) and node.exists_at(time) { return node.record.at(time) }
 
-  for ancestor in name.ancestors() {
+  ancestors = name.ancestors()
+  for done, ancestor in ancestors {
+    invariant if @is_sound() {
+      @reply(name, time)
+        == @wildcard_reply(if done == 0 { name } else { ancestors[done - 1] }, time)
+    }
+
     if @nodes.get(ancestor) is some(node) and node.exists_at(time) {
       return (try @nodes.get(try ancestor.wildcard())).record.at(time)
     }
@@ -307,25 +343,79 @@ pub fn Zone.answering(self, name: Name, time: Moment) -> Record? {
 // A span in which the name server gives one reply for a name, to be remembered for `ttl`.
 pub data Era { span: Span, record: Record?, ttl: Ttl }
 
+// Says whether these eras cover all the time before `end`, each with the reply that's given in it.
+pub spec fn Zone.is_told_by(self, name: Name, eras: [Era], end: Moment) -> Bool {
+  (every time: Moment {
+    (time < end) == any era in eras { era.span.covers(time) }
+  })
+    and every era in eras {
+      (era.span.from < era.span.until or era.span.from == end_of_time) and every time: Moment {
+        if era.span.covers(time) {
+          era.record == @reply(name, time) and era.ttl == @reply_ttl(name, time)
+        }
+      }
+    }
+}
+
 // Returns the eras of `name`, in order and from dawn to the end of time.
 pub fn Zone.eras(self, name: Name) -> List<Era> {
-  times = @times_that_affect(name)
-  List.filled_by(times.size, i => {
-    span = Span { from: times[i], until: times.get(i + 1) else end_of_time }
-    record = @answering(name, span.from)
-    Era { span, record, ttl: record?.ttl else @missing_ttl.at(span.from) }
-  })
+  claim if @is_sound() { @is_told_by(name, result, end_of_time) }
+
+  spans = timelines.spans_between(@times_that_affect(name))
+  spans.map(span => @era(name, span))
+}
+
+fn Zone.era(self, name: Name, span: Span) -> Era {
+  claim result.span == span
+  claim if @is_sound() {
+    result.record == @reply(name, span.from) and result.ttl == @reply_ttl(name, span.from)
+  }
+
+  record = @answering(name, span.from)
+  Era { span, record, ttl: record?.ttl else @missing_ttl.at(span.from) }
 }
 
 // Returns the eras of `name` in a zone that stopped answering at `end`.
 pub fn Zone.eras_before(self, name: Name, end: Moment) -> List<Era> {
+  claim if @is_sound() { @is_told_by(name, result, end) }
+
   @eras(name)
     .filter_map(era => Era { ..era, span: try era.span.overlap(Span { from: dawn, until: end }) })
 }
 
+spec fn Zone.changes_only_at(self, name: Name, times: [Moment]) -> Bool {
+  every from: Moment {
+    every to: Moment {
+      if none_between(times, from, to) {
+        @reply(name, from) == @reply(name, to) and @missing_ttl_at(from) == @missing_ttl_at(to)
+      }
+    }
+  }
+}
+
 fn Zone.times_that_affect(self, name: Name) -> List<Moment> {
+  claim result.first() == dawn and every i in 1..result.size { result[i - 1] < result[i] }
+  claim if @is_sound() { @changes_only_at(name, result) }
+
+  proof nodes_show_what_exists(self)
   var times = @missing_ttl.times()
-  for level in name.levels() {
+  levels = name.levels()
+  for done, level in levels {
+    invariant times.has(dawn)
+    invariant if @is_sound() {
+      every from: Moment {
+        every to: Moment {
+          if none_between(times, from, to) {
+            @missing_ttl_at(from) == @missing_ttl_at(to)
+              and (done == 0
+                or @reply(name, from) == @reply(name, to)
+                or (@reply(name, from) == @wildcard_reply(levels[done - 1], from)
+                  and @reply(name, to) == @wildcard_reply(levels[done - 1], to)))
+          }
+        }
+      }
+    }
+
     node = @nodes.get(level) else continue
     if level != name
         and level.wildcard() is some(wildcard)
@@ -338,10 +428,25 @@ fn Zone.times_that_affect(self, name: Name) -> List<Moment> {
     times.append(node.record.times() + node.is_parent.times())
   }
 
+  prove if @is_sound() { @changes_only_at(name, times) }
+  spec unsorted = times
   times.sort()
   times.dedup()
+  prove every time in unsorted { times.has(time) }
+  prove every from: Moment {
+    every to: Moment {
+      if none_between(times, from, to) { none_between(unsorted, from, to) }
+    }
+  }
+
   times
 }
 
 // Returns the domain, and each name in it that exists at any time.
-pub fn Zone.names(self) -> List<Name> { Set.of([@domain] + @nodes.keys()).keys() }
+pub fn Zone.names(self) -> List<Name> {
+  claim every name: Name { result.has(name) == @mentions(name) }
+
+  Set.of([@domain] + @nodes.keys()).keys()
+}
+
+pub spec fn Zone.mentions(self, name: Name) -> Bool { name == @domain or @nodes.has(name) }

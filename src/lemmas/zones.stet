@@ -174,3 +174,13 @@ proof fn forgetting_keeps_sound(before: Zone, after: Zone, time: Moment) {
     count_finds_records(before, name)
   }
 }
+
+proof fn nodes_show_what_exists(zone: Zone) {
+  claim if zone.is_sound() {
+    every name: Name {
+      every time: Moment {
+        zone.exists(name, time) == (zone.nodes.get(name) is some(node) and node.exists_at(time))
+      }
+    }
+  }
+}

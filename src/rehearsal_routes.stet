@@ -56,9 +56,30 @@ pub fn report_on(
   reports.report(plan, rehearsal, safer_timings.suggest(plan, rehearsal, host))
 }
 
+spec fn SentEdit.asks_for(self, planned: Edit, start: Moment) -> Bool {
+  planned.at == (@at else start) and match planned.change {
+    :set(record) => @set == record and @remove is none
+    :remove(name) => @remove == name and @set is none
+  }
+}
+
 fn read_plan(zone: Zone, now: Moment, sent: SentPlan) -> Plan {
+  claim if succeeds {
+    identical(result.current, zone)
+      and result.start == zone.next_change(now)
+      and (every given in sent.edits {
+        any planned in result.edits { given.asks_for(planned, result.start) }
+      })
+      and every planned in result.edits {
+        any given in sent.edits { given.asks_for(planned, result.start) }
+      }
+  }
+
   var edits = List<Edit>()
   for index, given in sent.edits {
+    invariant edits.size == index
+    invariant every i in 0..index { sent.edits[i].asks_for(edits[i], zone.next_change(now)) }
+
     change: Change = match (given.set, given.remove) {
       (some(record), none) => :set(record)
       (none, some(name)) => :remove(name)

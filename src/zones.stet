@@ -111,9 +111,17 @@ pub fn Zone.new(domain: Name, missing_ttl: Ttl, records: [Record]) -> Zone {
   zone
 }
 
-pub fn Zone.latest_record(self, name: Name) -> Record? { (try @nodes.get(name)).record.latest() }
+pub fn Zone.latest_record(self, name: Name) -> Record? {
+  claim result == @record_at(name, end_of_time)
+
+  (try @nodes.get(name)).record.latest()
+}
 
 pub fn Zone.latest_records(self) -> List<Record> {
+  claim every name: Name {
+    if @record_at(name, end_of_time) is some(record) { result.has(record) }
+  }
+
   @nodes.filter_map((_, node) => node.record.latest()).sorted_by(record => record.name)
 }
 
@@ -177,20 +185,98 @@ fn Zone.count_in(edit self, parent: Name, added: Int, time: Moment) {
 
 // Makes these the zone's only records from now on.
 pub fn Zone.replace(edit self, now: Moment, missing_ttl: Ttl, records: [Record]) {
-  time = @next_change(now)
+  spec change = (old self).next_change(now)
+  claim @domain == old @domain
+  claim if (old self).is_sound() { @is_sound() }
+  claim if (old self).is_sound() {
+    every time: Moment {
+      if time >= change { @has_just(missing_ttl, records, time) }
+    }
+  }
+
+  // No earlier reply is lost while a visitor may still remember it.
+  claim every name: Name {
+    every asked: Moment {
+      if asked < change and now <= asked + (old self).reply_ttl(name, asked) * 1s {
+        @reply(name, asked) == (old self).reply(name, asked)
+          and @reply_ttl(name, asked) == (old self).reply_ttl(name, asked)
+      }
+    }
+  }
+
+  @switch_to(@next_change(now), missing_ttl, records)
+  spec switched = self
+  @forget_before(now - lifetime(@longest_ttl()))
+  prove every name: Name {
+    every asked: Moment {
+      if asked < change and now <= asked + (old self).reply_ttl(name, asked) * 1s {
+        @reply(name, asked) == (old self).reply(name, asked)
+          and @reply_ttl(name, asked) == (old self).reply_ttl(name, asked)
+      }
+    }
+  } by {
+    same_records_same_reply(switched, old self, name, asked)
+    reply_is_a_record(switched, name, asked)
+    same_records_same_reply(self, switched, name, asked)
+  }
+}
+
+fn Zone.switch_to(edit self, time: Moment, missing_ttl: Ttl, records: [Record]) {
+  proved require time >= @changed_at
+  claim @has_past_of(old self, time)
+  claim if (old self).is_sound() {
+    @is_sound() and every when: Moment {
+      if when >= time { @has_just(missing_ttl, records, when) }
+    }
+  }
+
   kept = Set.of(records.map(record => record.name))
-  for record in @latest_records() {
+  earlier = @latest_records()
+  for done, record in earlier {
+    invariant @has_past_of(old self, time) and @changed_at <= time
+    invariant if (old self).is_sound() {
+      @is_sound() and every name: Name {
+        if @record_at(name, end_of_time) is some(left) {
+          kept.has(name) or earlier[done..].has(left)
+        }
+      }
+    }
+
     if not kept.has(record.name) { @put(time, record.name, none) }
   }
 
-  for record in records { @put(time, record.name, record) }
+  for done, record in records {
+    invariant @has_past_of(old self, time) and @changed_at <= time
+    invariant every i in 0..done { @record_at(records[i].name, end_of_time) is not none }
+    invariant if (old self).is_sound() {
+      @is_sound() and every name: Name {
+        if @record_at(name, end_of_time) is some(left) {
+          records[..done].has(left) or any i in done..records.size { records[i].name == name }
+        }
+      }
+    }
+
+    @put(time, record.name, record)
+  }
+
+  spec filled = self
   @missing_ttl.set(time, missing_ttl)
   @changed_at = time
-  @forget_before(now - lifetime(@longest_ttl()))
+  proof later_change_keeps_sound(filled, self)
 }
 
 // Returns when every answer that the zone has given by `now` is sure to be forgotten.
 pub fn Zone.forgotten_at(self, now: Moment) -> Moment {
+  claim every name: Name {
+    every asked: Moment {
+      if asked < @next_change(now) {
+        asked + @reply_ttl(name, asked) * 1s < result or result == end_of_time
+      }
+    }
+  } by {
+    reply_is_a_record(self, name, asked)
+  }
+
   @next_change(now) + lifetime(@longest_ttl())
 }
 

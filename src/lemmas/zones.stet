@@ -184,3 +184,51 @@ proof fn nodes_show_what_exists(zone: Zone) {
     }
   }
 }
+
+spec fn Zone.agrees_at(self, other: Zone, time: Moment) -> Bool {
+  @missing_ttl_at(time) == other.missing_ttl_at(time)
+    and every name: Name { @record_at(name, time) == other.record_at(name, time) }
+}
+
+spec fn Zone.has_past_of(self, before: Zone, time: Moment) -> Bool {
+  @domain == before.domain and every when: Moment {
+    if when < time { @agrees_at(before, when) }
+  }
+}
+
+proof fn later_change_keeps_sound(before: Zone, after: Zone) {
+  require after.domain == before.domain and identical(after.nodes, before.nodes)
+  require after.changed_at >= before.changed_at
+  claim if before.is_sound() { after.is_sound() }
+
+  prove every name: Name {
+    every time: Moment {
+      after.has_record_below(name, time) == before.has_record_below(name, time)
+    }
+  } by {
+    same_records_below(after, time, before, time, name)
+  }
+}
+
+proof fn same_records_same_reply(one: Zone, other: Zone, name: Name, time: Moment) {
+  require one.domain == other.domain and one.agrees_at(other, time)
+  claim one.wildcard_reply(name, time) == other.wildcard_reply(name, time)
+  claim one.reply(name, time) == other.reply(name, time)
+  decreases name.size()
+
+  same_records_below(one, time, other, time, name)
+  if name.parent() is some(above) {
+    same_records_below(one, time, other, time, above)
+    same_records_same_reply(one, other, above, time)
+  }
+}
+
+proof fn reply_is_a_record(zone: Zone, name: Name, time: Moment) {
+  claim if zone.wildcard_reply(name, time) is some(record) {
+    any owner: Name { zone.record_at(owner, time) == record }
+  }
+
+  decreases name.size()
+
+  if name.parent() is some(above) { reply_is_a_record(zone, above, time) }
+}

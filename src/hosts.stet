@@ -2,8 +2,10 @@
 import server/private_rows { Private }
 import ./addresses { Address }
 import ./house_rules { HouseRules }
+import ./memories { Answer, could_remember, eras_tell_what_is_remembered, lingers_from }
+import ./timelines { end_of_time }
 import ./names { Name }
-import ./state { State }
+import ./state { State, zone_in }
 import ./zones { Era, Zone }
 
 // It reads the tables themselves, so there's no copy to leave anything out of.
@@ -19,40 +21,141 @@ pub spec fn Host.has_retired(self, address: Address, time: Moment) -> Bool {
   @state.retirements.row(address.text()) is some(retires_at) and retires_at <= time
 }
 
+pub spec fn Host.is_sound(self) -> Bool { @state.is_sound() }
+
+// Returns the stored zone that `name` is in.
+pub spec fn Host.zone_for(self, name: Name) -> Zone? {
+  decreases name.size()
+
+  if @state.domains.row(name.text()) is some(stored) {
+    zone_in(stored)
+  } else {
+    @zone_for(try name.parent())
+  }
+}
+
+// Says whether a visitor could still have `answer` from `domain`, which has been deleted.
+pub spec fn Host.has_left(self, domain: Name, name: Name, answer: Answer, time: Moment) -> Bool {
+  @state.deleted_domains.row(domain.text()) is some(deleted)
+    and @now < deleted.forgotten_at
+    and zone_in(deleted.zone) is some(zone)
+    and could_remember(zone, name, answer, time, deleted.silent_since(@now))
+}
+
 // Returns what anyone in the world would be told about one name, whoever owns it, or none if it's
 // in no stored domain. An alias can lead to a retired server through any of them.
 pub fn Host.public_eras(self, name: Name) -> List<Era>? {
-  domain = try name.levels().first_where(level => @state.domains.has(level.text()))
-  @state.domains.read(domain.text(), stored => open(stored).eras(name))
+  claim if @is_sound() {
+    match @zone_for(name) {
+      some(zone) => result is some(eras) and zone.is_told_by(name, eras, end_of_time)
+      none => result is none
+    }
+  }
+
+  levels = name.levels()
+  for done, level in levels {
+    invariant identical(
+      @zone_for(name),
+      if done < levels.size { @zone_for(levels[done]) } else { none },
+    )
+
+    if @state.domains.read(level.text(), stored => open(stored).eras(name)) is some(eras) {
+      return eras
+    }
+  }
+
+  none
 }
 
 // Returns what deleted domains used to say about one name. Visitors may still have those answers,
 // whichever domain the name is in now.
 pub fn Host.former_eras(self, name: Name) -> List<Era> {
+  claim every answer: Answer {
+    every time: Moment {
+      if @is_sound() and time < end_of_time {
+        lingers_from(result, answer, time) == any domain: Name {
+          name.is_within(domain) and @has_left(domain, name, answer, time)
+        }
+      }
+    }
+  }
+
+  if @state.deleted_domains.size() == 0 { return [] }
+
   var found = List<Era>()
-  if @state.deleted_domains.size() == 0 { return found }
+  levels = name.levels()
+  for done, level in levels {
+    invariant every answer: Answer {
+      every time: Moment {
+        if @is_sound() and time < end_of_time {
+          lingers_from(found, answer, time)
+            == any i in 0..done { @has_left(levels[i], name, answer, time) }
+        }
+      }
+    }
 
-  for level in name.levels() {
-    eras = @state.deleted_domains.read(level.text(), deleted => {
-      if deleted.forgotten_at <= @now { return List<Era>() }
-      open(deleted.zone).eras_before(name, deleted.silent_since(@now))
-    })
-
-    found.append(eras else [])
+    found.append(@eras_left_by(level, name))
   }
 
   found
 }
 
+fn Host.eras_left_by(self, domain: Name, name: Name) -> List<Era> {
+  claim every answer: Answer {
+    every time: Moment {
+      if @is_sound() and time < end_of_time {
+        lingers_from(result, answer, time) == @has_left(domain, name, answer, time)
+      }
+    }
+  } by {
+    if @state.deleted_domains.row(domain.text()) is some(deleted)
+        and @now < deleted.forgotten_at
+        and zone_in(deleted.zone) is some(zone) {
+      eras_tell_what_is_remembered(zone, name, result, deleted.silent_since(@now), answer, time)
+    }
+  }
+
+  eras = @state.deleted_domains.read(domain.text(), deleted => {
+    if deleted.forgotten_at <= @now { return List<Era>() }
+    open(deleted.zone).eras_before(name, deleted.silent_since(@now))
+  })
+
+  eras else []
+}
+
+// Says whether `name` is in a deleted domain that's kept under `key`, and isn't yet forgotten.
+pub spec fn Host.once_had(self, key: Text, name: Name) -> Bool {
+  @state.deleted_domains.row(key) is some(deleted)
+    and @now < deleted.forgotten_at
+    and zone_in(deleted.zone) is some(zone)
+    and zone.mentions(name)
+}
+
 // Returns the names that deleted domains had within `domain`.
 pub fn Host.former_names(self, domain: Name) -> List<Name> {
+  claim every name in result { name.is_within(domain) }
+  claim every key: Text {
+    every name: Name {
+      if @is_sound() and name.is_within(domain) and @once_had(key, name) { result.has(name) }
+    }
+  }
+
   var found = List<Name>()
-  for key in @state.deleted_domains.all().keys() {
+  keys = @state.deleted_domains.all().keys()
+  for done, key in keys {
+    invariant every name in found { name.is_within(domain) }
+    invariant every i in 0..done {
+      every name: Name {
+        if @is_sound() and name.is_within(domain) and @once_had(keys[i], name) { found.has(name) }
+      }
+    }
+
     names = @state.deleted_domains.read(key, deleted => {
-      zone = open(deleted.zone)
-      is_related = zone.domain.is_within(domain) or domain.is_within(zone.domain)
-      if deleted.forgotten_at <= @now or not is_related { return List<Name>() }
-      zone.names().filter(name => name.is_within(domain))
+      if deleted.forgotten_at <= @now {
+        List<Name>()
+      } else {
+        open(deleted.zone).names_within(domain)
+      }
     })
 
     found.append(names else [])

@@ -1,9 +1,9 @@
 // Which answers a visitor could have for one name, and when.
 import ./addresses { Address }
 import ./names { Name }
-import ./records { lifetime }
-import ./timelines { Span, dawn }
-import ./zones { Era }
+import ./records { Record, lifetime }
+import ./timelines { Span, dawn, end_of_time }
+import ./zones { Era, Zone }
 
 // `outside` stands for whatever a name that isn't stored here may answer.
 pub type Answer = address(Address) | alias(Name) | no_record | outside
@@ -14,11 +14,11 @@ pub spec fn Memory.holds(self, answer: Answer, time: Moment) -> Bool {
   @spans.get(answer) is some(spans) and any span in spans { span.covers(time) }
 }
 
-pub spec fn gives(era: Era, answer: Answer) -> Bool {
+pub spec fn gives(record: Record?, answer: Answer) -> Bool {
   match answer {
-    :address(address) => era.record?.target is some(:addresses(all)) and all.has(address)
-    :alias(name) => era.record?.target is some(:alias(target)) and target == name
-    :no_record => era.record is none
+    :address(address) => record?.target is some(:addresses(all)) and all.has(address)
+    :alias(name) => record?.target is some(:alias(target)) and target == name
+    :no_record => record is none
     :outside => false
   }
 }
@@ -26,13 +26,52 @@ pub spec fn gives(era: Era, answer: Answer) -> Bool {
 // An answer is possible from when it's first given until its full lifetime has passed after it's
 // last given.
 pub spec fn lingers(era: Era, answer: Answer, time: Moment) -> Bool {
-  gives(era, answer) and era.span.from <= time < era.span.until + era.ttl * 1s
+  gives(era.record, answer) and era.span.from <= time < era.span.until + era.ttl * 1s
+}
+
+// Says whether a visitor could have `answer` at `time`, having asked the zone before `end`.
+pub spec fn could_remember(
+  zone: Zone,
+  name: Name,
+  answer: Answer,
+  time: Moment,
+  end: Moment,
+) -> Bool {
+  opaque
+
+  any asked: Moment {
+    asked < end
+      and asked <= time <= asked + zone.reply_ttl(name, asked) * 1s
+      and gives(zone.reply(name, asked), answer)
+  }
+}
+
+pub spec fn lingers_from(eras: [Era], answer: Answer, time: Moment) -> Bool {
+  any era in eras { lingers(era, answer, time) }
+}
+
+pub proof fn eras_tell_what_is_remembered(
+  zone: Zone,
+  name: Name,
+  eras: [Era],
+  end: Moment,
+  answer: Answer,
+  time: Moment,
+) {
+  require zone.is_told_by(name, eras, end) and time < end_of_time
+  claim lingers_from(eras, answer, time) == could_remember(zone, name, answer, time, end)
+
+  // A visitor who asks as late as they can remembers the longest.
+  if eras.first_where(era => lingers(era, answer, time)) is some(era) {
+    spec asked = min(time, era.span.until - 1us)
+    prove era.span.covers(asked) and time <= asked + zone.reply_ttl(name, asked) * 1s
+  }
 }
 
 pub fn remember(eras: [Era]) -> Memory {
   claim every answer: Answer {
     every time: Moment {
-      result.holds(answer, time) == any era in eras { lingers(era, answer, time) }
+      result.holds(answer, time) == lingers_from(eras, answer, time)
     }
   }
 
@@ -65,13 +104,20 @@ fn Memory.add_era(edit self, era: Era) {
 
 // For a name that isn't stored here now, and had these eras when it was.
 pub fn outside(eras: [Era]) -> Memory {
+  claim every answer: Answer {
+    every time: Moment {
+      result.holds(answer, time)
+        == (lingers_from(eras, answer, time) or (answer is :outside and time < end_of_time))
+    }
+  }
+
   var memory = remember(eras)
   memory.add(:outside, Span { from: dawn })
   memory
 }
 
 fn answers_in(era: Era) -> List<Answer> {
-  claim every answer: Answer { result.has(answer) == gives(era, answer) }
+  claim every answer: Answer { result.has(answer) == gives(era.record, answer) }
 
   match era.record?.target {
     some(:addresses(addresses)) => addresses.map(address => Answer.address(address))

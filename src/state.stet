@@ -42,6 +42,26 @@ pub type State {
 
 pub State is store.Tables
 
+pub spec fn zone_in(stored: Private<Zone>) -> Zone? {
+  stored.read(private_rows.read_as(stored.owner))
+}
+
+// Says whether each zone is sound, and is kept under its own domain, among the stored or the
+// deleted.
+pub spec fn State.is_sound(self) -> Bool {
+  every key: Text {
+    (if @domains.row(key) is some(stored) {
+      is_zone_for(stored, key) and @deleted_domains.row(key) is none
+    }) and if @deleted_domains.row(key) is some(deleted) { is_zone_for(deleted.zone, key) }
+  }
+}
+
+spec fn is_zone_for(stored: Private<Zone>, key: Text) -> Bool {
+  zone_in(stored) is some(zone) and zone.is_sound() and zone.domain.text() == key
+}
+
+pub proof fn new_state_is_sound() { claim State {}.is_sound() }
+
 pub const database = saved_state.Database<State>.new()
 
 pub State is saved_state.Stored {
@@ -71,6 +91,11 @@ pub State is saved_state.Stored {
     rules_by_staff = is_staff or rules == before.house_rules
     kept_rules = tx.keeps_rule("only staff change the house rules", rules_by_staff)
     proved require kept_rules
+
+    // The proofs about rehearsals rest on this.
+    if not tx.skips_proof {
+      proved require if before.is_sound() { after.is_sound() }
+    }
   }
 }
 

@@ -535,4 +535,16 @@ pub fn Zone.names(self) -> List<Name> {
   Set.of([@domain] + @nodes.keys()).keys()
 }
 
+pub fn Zone.names_within(self, domain: Name) -> List<Name> {
+  claim every name in result { name.is_within(domain) }
+  claim every name: Name {
+    if @is_sound() and @mentions(name) and name.is_within(domain) { result.has(name) }
+  } by {
+    names.domains_of_a_name_nest(name, @domain, domain)
+  }
+
+  if not @domain.is_within(domain) and not domain.is_within(@domain) { return [] }
+  @names().filter(name => name.is_within(domain))
+}
+
 pub spec fn Zone.mentions(self, name: Name) -> Bool { name == @domain or @nodes.has(name) }

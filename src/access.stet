@@ -4,7 +4,7 @@ import server/http
 import server/private_rows { Private }
 import server/saved_state { Tx }
 import ./names { Name }
-import ./state { State, no_owner, staff_role }
+import ./state { State, no_owner, staff_role, zone_in }
 import ./zones { Zone }
 
 // Who is asking. The fields are private, so that handlers can't make one up.
@@ -41,6 +41,9 @@ pub spec fn Viewer.may_open(self, state: State, domain: Name) -> Bool {
 // Someone else's domain gets 404, as if it weren't stored.
 pub fn zone(state: State, viewer: Viewer, domain: Name) -> Zone {
   claim succeeds == viewer.may_open(state, domain)
+  claim if succeeds {
+    state.domains.row(domain.text()) is some(stored) and identical(zone_in(stored), some(result))
+  }
 
   error.found(read_zone(viewer, error.found(state.domains.get(domain.text()))))
 }

@@ -86,7 +86,7 @@ fn set(caller: Staff<Text>, request: Request, domain: PlainName, new: NewDomain)
 pub fn put_domain(
   edit state: State,
   tx: Tx,
-  domain: Name,
+  domain: PlainName,
   owner_id: Str,
   missing_ttl: Ttl,
   records: [Record],

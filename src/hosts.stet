@@ -111,7 +111,7 @@ fn Host.eras_left_by(self, domain: Name, name: Name) -> List<Era> {
     if @state.deleted_domains.row(domain.text()) is some(deleted)
         and @now < deleted.forgotten_at
         and zone_in(deleted.zone) is some(zone) {
-      eras_tell_what_is_remembered(zone, name, result, deleted.silent_since(@now), answer, time)
+      eras_tell_what_is_remembered(zone, name, result, deleted.silent_since(@now))
     }
   }
 
@@ -166,4 +166,31 @@ pub fn Host.former_names(self, domain: Name) -> List<Name> {
 
 fn open(stored: Private<Zone>) -> read Zone {
   stored.read(private_rows.read_as(stored.owner)) else panic("an owner can read their row")
+}
+
+pub proof fn unmentioned_name_has_like_past(
+  host: Host,
+  deleted: Name,
+  name: Name,
+  above: Name,
+  other: Name,
+  answer: Answer,
+  time: Moment,
+) {
+  require host.is_sound() and name.parent() == above and not host.once_had(deleted.text(), name)
+  require above.wildcard() == other or (other == above and not host.once_had(deleted.text(), above))
+  claim (name.is_within(deleted) and host.has_left(deleted, name, answer, time))
+    == (other.is_within(deleted) and host.has_left(deleted, other, answer, time))
+
+  names.within_by_parent(name, deleted)
+  names.within_by_parent(other, deleted)
+  if host.state.deleted_domains.row(deleted.text()) is some(row)
+      and host.now < row.forgotten_at
+      and zone_in(row.zone) is some(zone) {
+    prove zone.domain == deleted and name.is_within(deleted) == other.is_within(deleted)
+    if name.is_within(deleted) {
+      zones.unmentioned_name_is_like(zone, name, above, other)
+      memories.same_replies_same_memory(zone, name, other)
+    }
+  }
 }

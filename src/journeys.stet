@@ -2,12 +2,15 @@
 //
 // Each name in a chain is remembered by itself, so a visitor can have an old answer for one and a
 // new answer for the next.
+part lemmas/journeys
+
 import ./addresses { Address }
 import ./effort { Effort }
 import ./hosts { Host }
 import ./memories { Answer, Memory }
 import ./names { Name }
-import ./timelines { Span }
+import ./timelines { Span, end_of_time }
+import ./visitors { Visit, could_have, could_reach }
 import ./zones { Era, Zone }
 
 // Resolvers give up well before this.
@@ -16,19 +19,53 @@ pub const max_aliases = 32
 // What could be remembered of some names, and of every name that their aliases lead to.
 pub type World = Map<Name, Memory>
 
+spec fn is_mentioned(zone: Zone, host: Host, name: Name) -> Bool {
+  zone.mentions(name) or any key: Text { host.once_had(key, name) }
+}
+
+spec fn is_memory_of(memory: Memory, zone: Zone, host: Host, name: Name) -> Bool {
+  every answer: Answer {
+    every time: Moment {
+      time == end_of_time
+        or memory.holds(answer, time) == could_have(zone, host, name, answer, time)
+    }
+  }
+}
+
+// Says whether `world` is right about the names that it has, and lacks none but those in `waiting`.
+pub spec fn is_gathered(world: World, zone: Zone, host: Host, waiting: [Name]) -> Bool {
+  (every name: Name {
+    if name.is_within(zone.domain) and is_mentioned(zone, host, name) {
+      world.has(name) or waiting.has(name)
+    }
+  })
+    and (every name, memory in world { is_memory_of(memory, zone, host, name) })
+    and (every name, _ in world {
+      if name.is_within(zone.domain) and name.wildcard() is some(wildcard) {
+        world.has(wildcard) or waiting.has(wildcard)
+      }
+    })
+    and every _, memory in world {
+      every target: Name {
+        if memory.spans.has(:alias(target)) { world.has(target) or waiting.has(target) }
+      }
+    }
+}
+
 // Gathers names that between them stand for every name in the zone's domain. Any other name there
 // leads to the same places as the wildcard below its nearest gathered ancestor.
 pub fn gather(zone: Zone, host: Host, edit effort: Effort) -> World {
+  claim if succeeds and zone.is_sound() and host.is_sound() { is_gathered(result, zone, host, []) }
+
   var world = World(), waiting = zone.names() + host.former_names(zone.domain)
   while waiting.pop() is some(name) {
+    invariant if zone.is_sound() and host.is_sound() { is_gathered(world, zone, host, waiting) }
+
     if world.has(name) { continue }
 
     if name.is_within(zone.domain) and name.wildcard() is some(wildcard) { waiting.push(wildcard) }
     memory = recall(zone, host, name, edit effort)
-    for answer, _ in memory.spans {
-      if answer is :alias(target) { waiting.push(target) }
-    }
-
+    waiting.append(memory.alias_targets())
     world[name] = memory
   }
 
@@ -36,14 +73,25 @@ pub fn gather(zone: Zone, host: Host, edit effort: Effort) -> World {
 }
 
 fn recall(zone: Zone, host: Host, name: Name, edit effort: Effort) -> Memory {
+  claim if succeeds and zone.is_sound() and host.is_sound() {
+    is_memory_of(result, zone, host, name)
+  }
+
   stored: List<Era>? = if name.is_within(zone.domain) {
     zone.eras(name)
   } else {
     host.public_eras(name)
   }
 
-  // In order of time, the spans of an answer that two zones gave are joined.
-  eras = (host.former_eras(name) + (stored else [])).sorted_by(era => era.span.from)
+  eras = memories.merged(host.former_eras(name), stored else [])
+  spec answering = if name.is_within(zone.domain) { some(zone) } else { host.zone_for(name) }
+  proof memories.eras_tell_what_is_remembered(
+    answering else zone,
+    name,
+    stored else [],
+    end_of_time,
+  )
+
   depth = name.ancestors().size
   effort.spend(eras.sum(era => depth + (era.record?.size() else 1)))
   if stored is none { memories.outside(eras) } else { memories.remember(eras) }
@@ -53,9 +101,6 @@ pub type End = address(Address) | no_record | outside | circle | too_far
 
 // During `span`, a visitor could be sent through the aliases' targets in `via`, and come to `end`.
 pub data Journey { via: List<Name>, end: End, span: Span }
-
-// A visit at `time` that comes to `address`, by at most `aliases` aliases.
-pub data Visit { time: Moment, address: Address, aliases: Int }
 
 // Says whether a visitor who looks up `name` could make this visit.
 pub spec fn leads_to(

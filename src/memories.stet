@@ -14,6 +14,12 @@ pub spec fn Memory.holds(self, answer: Answer, time: Moment) -> Bool {
   @spans.get(answer) is some(spans) and any span in spans { span.covers(time) }
 }
 
+pub fn Memory.alias_targets(self) -> List<Name> {
+  claim every target: Name { result.has(target) == @spans.has(:alias(target)) }
+
+  @spans.filter_map((answer, _) => if answer is :alias(target) { target } else { none })
+}
+
 pub spec fn gives(record: Record?, answer: Answer) -> Bool {
   match answer {
     :address(address) => record?.target is some(:addresses(all)) and all.has(address)
@@ -50,22 +56,32 @@ pub spec fn lingers_from(eras: [Era], answer: Answer, time: Moment) -> Bool {
   any era in eras { lingers(era, answer, time) }
 }
 
-pub proof fn eras_tell_what_is_remembered(
-  zone: Zone,
-  name: Name,
-  eras: [Era],
-  end: Moment,
-  answer: Answer,
-  time: Moment,
-) {
-  require zone.is_told_by(name, eras, end) and time < end_of_time
-  claim lingers_from(eras, answer, time) == could_remember(zone, name, answer, time, end)
-
-  // A visitor who asks as late as they can remembers the longest.
-  if eras.first_where(era => lingers(era, answer, time)) is some(era) {
-    spec asked = min(time, era.span.until - 1us)
-    prove era.span.covers(asked) and time <= asked + zone.reply_ttl(name, asked) * 1s
+pub proof fn eras_tell_what_is_remembered(zone: Zone, name: Name, eras: [Era], end: Moment) {
+  claim every answer: Answer {
+    every time: Moment {
+      if zone.is_told_by(name, eras, end) and time < end_of_time {
+        lingers_from(eras, answer, time) == could_remember(zone, name, answer, time, end)
+      }
+    }
+  } by {
+    // A visitor who asks as late as they can remembers the longest.
+    if eras.first_where(era => lingers(era, answer, time)) is some(era) {
+      spec asked = min(time, era.span.until - 1us)
+      prove era.span.covers(asked) and time <= asked + zone.reply_ttl(name, asked) * 1s
+    }
   }
+}
+
+// Puts two zones' eras in order of time, so that the spans of an answer that both gave are joined.
+pub fn merged(first: [Era], second: [Era]) -> List<Era> {
+  claim every answer: Answer {
+    every time: Moment {
+      lingers_from(result, answer, time)
+        == (lingers_from(first, answer, time) or lingers_from(second, answer, time))
+    }
+  }
+
+  (first + second).sorted_by(era => era.span.from)
 }
 
 pub fn remember(eras: [Era]) -> Memory {
@@ -141,5 +157,17 @@ fn Memory.add(edit self, answer: Answer, span: Span) {
     spans[spans.size - 1] = Span { from: last.from, until: max(last.until, span.until) }
   } else {
     spans.push(span)
+  }
+}
+
+pub proof fn same_replies_same_memory(zone: Zone, one: Name, other: Name) {
+  require every time: Moment { zone.reply(one, time) == zone.reply(other, time) }
+  claim every answer: Answer {
+    every time: Moment {
+      every end: Moment {
+        could_remember(zone, one, answer, time, end)
+          == could_remember(zone, other, answer, time, end)
+      }
+    }
   }
 }

@@ -119,6 +119,11 @@ pub spec fn Name.is_below(self, other: Name) -> Bool {
   @parent() is some(above) and above.is_within(other)
 }
 
+// Says whether this is `name`, or a wildcard whose parent is above `name`.
+pub spec fn Name.stands_for(self, name: Name) -> Bool {
+  self == name or (@is_wildcard() and @parent() is some(above) and name.is_below(above))
+}
+
 // This is true of any name that DNS allows, whether or not `read` would take it.
 pub spec fn Name.is_well_formed(self) -> Bool {
   @spelling.size <= max_name_bytes

@@ -13,6 +13,7 @@ import ./rehearsals
 import ./reports { Report }
 import ./safer_timings
 import ./state { State, database }
+import ./visitors { is_clear_of_retired }
 import ./zones { Zone }
 
 pub fn add_routes(edit router: http.Router<Text>) {
@@ -46,6 +47,12 @@ pub fn report_on(
   sent: SentPlan,
 ) -> Report {
   claim if succeeds { viewer.may_open(state, domain) }
+
+  // Unless the customer is told that it's unsafe, no name could ever lead to a retired server.
+  claim if succeeds and state.is_sound() and result.verdict is not :unsafe {
+    plan = read_plan(access.zone(state, viewer, domain), now, sent)
+    plan.zone.domain == domain and is_clear_of_retired(plan.zone, Host(state, now), plan.start)
+  }
 
   plan = read_plan(access.zone(state, viewer, domain), now, sent)
   host = Host(state, now)

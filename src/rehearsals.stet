@@ -2,12 +2,13 @@
 import ./effort { Effort }
 import ./hosts { Host }
 import ./house_rules { HouseRules }
-import ./journeys { Journey, Visit, World, accounts_for, leads_to }
+import ./journeys { Journey, World, accounts_for, leads_to }
 import ./names { Name }
 import ./plans { Plan }
 import ./problems { Kind, Problem, Verdict, verdict_for }
 import ./records { lifetime }
 import ./timelines { Span }
+import ./visitors { Visit, could_visit, is_clear_of_retired }
 
 pub data Outlook { name: Name, journeys: List<Journey> }
 
@@ -29,10 +30,30 @@ pub fn Rehearsal.settled_at(self, plan: Plan) -> Moment {
 }
 
 pub fn rehearse(plan: Plan, host: Host) -> Rehearsal {
+  claim if succeeds and plan.current.is_sound() and host.is_sound() {
+    result.verdict is :unsafe or is_clear_of_retired(plan.zone, host, plan.start)
+  }
+
   var effort = Effort()
   world = journeys.gather(plan.zone, host, edit effort)
   names = world.keys().filter(name => name.is_within(plan.zone.domain)).sorted()
   known = names.flat_map(name => absences(plan, name)) + host.rules().broken_by(plan)
+  prove every name: Name {
+    every visit: Visit {
+      if plan.current.is_sound()
+          and host.is_sound()
+          and could_visit(plan.zone, host, plan.start, name, visit) {
+        any gathered in names {
+          gathered.stands_for(name)
+            and leads_to(world, gathered, visit.address, visit.time, visit.aliases)
+        }
+      }
+    }
+  } by {
+    journeys.visit_is_in_world(world, plan.zone, host, plan.start, name, visit)
+    prove journeys.stand_in(world, name) is some(gathered) and names.has(gathered)
+  }
+
   judge(world, names, plan.start, host, known, edit effort)
 }
 

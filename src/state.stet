@@ -57,7 +57,10 @@ pub spec fn State.is_sound(self) -> Bool {
 }
 
 spec fn is_zone_for(stored: Private<Zone>, key: Text) -> Bool {
-  zone_in(stored) is some(zone) and zone.is_sound() and zone.domain.text() == key
+  zone_in(stored) is some(zone)
+    and zone.is_sound()
+    and zone.domain.text() == key
+    and not zone.domain.is_wildcard()
 }
 
 pub proof fn new_state_is_sound() { claim State {}.is_sound() }

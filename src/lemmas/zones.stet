@@ -232,3 +232,27 @@ proof fn reply_is_a_record(zone: Zone, name: Name, time: Moment) {
 
   if name.parent() is some(above) { reply_is_a_record(zone, above, time) }
 }
+
+pub proof fn unmentioned_name_is_like(zone: Zone, name: Name, above: Name, other: Name) {
+  require zone.is_sound() and name.is_within(zone.domain)
+  require name.parent() == above and not zone.mentions(name)
+  require above.wildcard() == other or (other == above and not zone.mentions(above))
+  claim other.is_within(zone.domain)
+  claim every time: Moment { zone.reply(name, time) == zone.reply(other, time) }
+
+  nodes_show_what_exists(zone)
+  names.within_by_parent(name, zone.domain)
+  names.within_by_parent(other, zone.domain)
+  if other == above { return }
+  names.within_by_parent(above, above)
+  names.within_by_parent(other, above)
+  prove every lower: Name {
+    if lower.is_below(other) { lower.is_below(above) }
+  } by {
+    if lower.parent() is some(middle) { names.within_is_transitive(middle, other, above) }
+  }
+
+  prove every time: Moment {
+    if zone.exists(other, time) { zone.exists(above, time) }
+  }
+}

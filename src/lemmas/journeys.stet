@@ -1,0 +1,122 @@
+// Why the names that are gathered stand for every name in the domain.
+part of journeys
+
+// Returns the name itself if it's gathered, or else the wildcard below its nearest gathered
+// ancestor.
+pub spec fn stand_in(world: World, name: Name) -> Name? {
+  decreases name.size()
+
+  if world.has(name) { return name }
+  above = try name.parent()
+  if world.has(above) { above.wildcard() } else { stand_in(world, above) }
+}
+
+pub proof fn visit_is_in_world(
+  world: World,
+  zone: Zone,
+  host: Host,
+  start: Moment,
+  name: Name,
+  visit: Visit,
+) {
+  require zone.is_sound() and host.is_sound() and is_gathered(world, zone, host, [])
+  require visitors.could_visit(zone, host, start, name, visit)
+  claim stand_in(world, name) is some(gathered)
+    and world.has(gathered)
+    and gathered.is_within(zone.domain)
+    and gathered.stands_for(name)
+    and leads_to(world, gathered, visit.address, visit.time, visit.aliases)
+
+  stand_in_has_same_answers(world, zone, host, name)
+  if stand_in(world, name) is some(gathered) {
+    prove could_reach(zone, host, gathered, visit.address, visit.time, visit.aliases)
+    world_has_every_way(world, zone, host, gathered, visit.address, visit.time, visit.aliases)
+  }
+}
+
+proof fn world_has_every_way(
+  world: World,
+  zone: Zone,
+  host: Host,
+  name: Name,
+  address: Address,
+  time: Moment,
+  aliases: Int,
+) {
+  require is_gathered(world, zone, host, []) and world.has(name) and time < end_of_time
+  claim if could_reach(zone, host, name, address, time, aliases) {
+    leads_to(world, name, address, time, aliases)
+  }
+
+  decreases aliases
+
+  if aliases <= 0 { return }
+  prove every next: Name {
+    if could_have(zone, host, name, :alias(next), time)
+        and could_reach(zone, host, next, address, time, aliases - 1) {
+      leads_to(world, next, address, time, aliases - 1)
+    }
+  } by {
+    world_has_every_way(world, zone, host, next, address, time, aliases - 1)
+  }
+}
+
+spec fn have_same_answers(zone: Zone, host: Host, one: Name, other: Name) -> Bool {
+  every answer: Answer {
+    every time: Moment {
+      could_have(zone, host, one, answer, time) == could_have(zone, host, other, answer, time)
+    }
+  }
+}
+
+proof fn stand_in_has_same_answers(world: World, zone: Zone, host: Host, name: Name) {
+  require zone.is_sound() and host.is_sound() and is_gathered(world, zone, host, [])
+  require name.is_well_formed() and name.is_within(zone.domain)
+  claim stand_in(world, name) is some(gathered)
+    and world.has(gathered)
+    and gathered.is_within(zone.domain)
+    and gathered.stands_for(name)
+    and have_same_answers(zone, host, name, gathered)
+  decreases name.size()
+
+  if world.has(name) { return }
+  names.within_by_parent(name, zone.domain)
+  names.parent_has_a_wildcard(name)
+  if name.parent() is some(above) and above.wildcard() is some(wildcard) {
+    if world.has(above) {
+      names.within_by_parent(wildcard, zone.domain)
+      names.within_by_parent(above, above)
+      unknown_name_is_like(zone, host, name, above, wildcard)
+    } else {
+      unknown_name_is_like(zone, host, name, above, above)
+      stand_in_has_same_answers(world, zone, host, above)
+      if stand_in(world, above)?.parent() is some(nearest) {
+        names.within_by_parent(above, nearest)
+      }
+    }
+  }
+}
+
+// A name that no zone mentions is like the wildcard beside it, and like its parent if no zone
+// mentions that either.
+proof fn unknown_name_is_like(zone: Zone, host: Host, name: Name, above: Name, other: Name) {
+  require zone.is_sound() and host.is_sound()
+  require name.is_within(zone.domain)
+    and name.parent() == above
+    and not is_mentioned(zone, host, name)
+  require above.wildcard() == other or (other == above and not is_mentioned(zone, host, above))
+  claim have_same_answers(zone, host, name, other)
+
+  zones.unmentioned_name_is_like(zone, name, above, other)
+  memories.same_replies_same_memory(zone, name, other)
+  prove every deleted: Name {
+    every answer: Answer {
+      every time: Moment {
+        (name.is_within(deleted) and host.has_left(deleted, name, answer, time))
+          == (other.is_within(deleted) and host.has_left(deleted, other, answer, time))
+      }
+    }
+  } by {
+    hosts.unmentioned_name_has_like_past(host, deleted, name, above, other, answer, time)
+  }
+}

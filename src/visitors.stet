@@ -1,0 +1,64 @@
+// Where a visitor could be sent, in terms of the records alone. Only claims use this, and it's what
+// they mean by "could".
+import ./addresses { Address }
+import ./hosts { Host }
+import ./memories { Answer, could_remember }
+import ./names { Name }
+import ./timelines { end_of_time }
+import ./zones { Zone }
+
+// A visit at `time` that comes to `address`, by at most `aliases` aliases.
+pub data Visit { time: Moment, address: Address, aliases: Int }
+
+// Says whether a visitor could have `answer` for `name` at `time`. `zone` takes the place of the
+// stored one.
+pub spec fn could_have(zone: Zone, host: Host, name: Name, answer: Answer, time: Moment) -> Bool {
+  opaque
+
+  answering = if name.is_within(zone.domain) { some(zone) } else { host.zone_for(name) }
+  is_current = match answering {
+    some(stored) => could_remember(stored, name, answer, time, end_of_time)
+    none => answer is :outside
+  }
+
+  is_current or any deleted: Name {
+    name.is_within(deleted) and host.has_left(deleted, name, answer, time)
+  }
+}
+
+pub spec fn could_reach(
+  zone: Zone,
+  host: Host,
+  name: Name,
+  address: Address,
+  time: Moment,
+  aliases: Int,
+) -> Bool {
+  decreases aliases
+
+  if could_have(zone, host, name, :address(address), time) { return true }
+  aliases > 0 and any next: Name {
+    could_have(zone, host, name, :alias(next), time)
+      and could_reach(zone, host, next, address, time, aliases - 1)
+  }
+}
+
+// Says whether `name` is any name in the zone's domain, and could lead to this visit from `start`
+// on.
+pub spec fn could_visit(zone: Zone, host: Host, start: Moment, name: Name, visit: Visit) -> Bool {
+  name.is_well_formed()
+    and name.is_within(zone.domain)
+    and start <= visit.time < end_of_time
+    and could_reach(zone, host, name, visit.address, visit.time, visit.aliases)
+}
+
+// Says whether no name in the domain could ever lead to a retired server.
+pub spec fn is_clear_of_retired(zone: Zone, host: Host, start: Moment) -> Bool {
+  every name: Name {
+    every visit: Visit {
+      if could_visit(zone, host, start, name, visit) {
+        not host.has_retired(visit.address, visit.time)
+      }
+    }
+  }
+}

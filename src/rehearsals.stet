@@ -19,6 +19,12 @@ pub type Rehearsal {
   pub readonly problems: List<Problem>,
 }
 
+pub spec fn shows(outlooks: [Outlook], name: Name, visit: Visit) -> Bool {
+  any outlook in outlooks {
+    outlook.name.stands_for(name) and accounts_for(outlook.journeys, visit.address, visit.time)
+  }
+}
+
 // Returns the time from which nothing changes any more.
 pub fn Rehearsal.settled_at(self, plan: Plan) -> Moment {
   var last = plan.edits.last()?.at else plan.start
@@ -32,6 +38,16 @@ pub fn Rehearsal.settled_at(self, plan: Plan) -> Moment {
 pub fn rehearse(plan: Plan, host: Host) -> Rehearsal {
   claim if succeeds and plan.current.is_sound() and host.is_sound() {
     result.verdict is :unsafe or is_clear_of_retired(plan.zone, host, plan.start)
+  }
+
+  claim if succeeds and plan.current.is_sound() and host.is_sound() {
+    every name: Name {
+      every visit: Visit {
+        if could_visit(plan.zone, host, plan.start, name, visit) {
+          shows(result.outlooks, name, visit)
+        }
+      }
+    }
   }
 
   var effort = Effort()
@@ -72,10 +88,15 @@ fn judge(
     every name in names { avoids_retired(world, name, start, host) }
   }
 
+  claim if succeeds {
+    every name in names { has_outlook(result.outlooks, world, name, start) }
+  }
+
   var outlooks = List<Outlook>(), problems = List<Problem>()
   for done, name in names {
     invariant has_danger(problems)
       or every i in 0..done { avoids_retired(world, names[i], start, host) }
+    invariant every i in 0..done { has_outlook(outlooks, world, names[i], start) }
 
     found = journeys.follow(world, [], name, Span { from: start }, edit effort)
     problems.append(problems_on(name, found, host))
@@ -97,6 +118,17 @@ spec fn avoids_retired(world: World, name: Name, start: Moment, host: Host) -> B
     if start <= visit.time < timelines.end_of_time
         and leads_to(world, name, visit.address, visit.time, visit.aliases) {
       not host.has_retired(visit.address, visit.time)
+    }
+  }
+}
+
+spec fn has_outlook(outlooks: [Outlook], world: World, name: Name, start: Moment) -> Bool {
+  every visit: Visit {
+    if start <= visit.time < timelines.end_of_time
+        and leads_to(world, name, visit.address, visit.time, visit.aliases) {
+      any outlook in outlooks {
+        outlook.name == name and accounts_for(outlook.journeys, visit.address, visit.time)
+      }
     }
   }
 }

@@ -1,13 +1,15 @@
 // A rehearsal as it's sent to the customer. An `until` that's left out means for good.
 import json { Json }
 import ./addresses { Address }
-import ./journeys { Journey }
+import ./journeys { Journey, accounts_for }
 import ./names { Name }
 import ./plans { Plan }
 import ./problems { Kind, Problem, Verdict }
 import ./records { Record }
 import ./rehearsals { Outlook, Rehearsal }
 import ./safer_timings { Suggestion }
+import ./visitors { Visit }
+import ./timelines
 
 pub data Report is Json {
   domain: Name,
@@ -46,8 +48,28 @@ pub data ProblemReport {
   until: Moment?,
 }
 
+// Says whether the visit's address is shown at its time, under `name` or a wildcard above it. A
+// chain that's shown as a loop or as too long could go on to any address.
+pub spec fn Report.shows(self, name: Name, visit: Visit) -> Bool {
+  any listed in @names { listed.name.stands_for(name) and listed.shows(visit) }
+}
+
+spec fn NameReport.shows(self, visit: Visit) -> Bool {
+  any shown in @destinations {
+    shown.from <= visit.time < (shown.until else timelines.end_of_time)
+      and ((shown.kind is :address and shown.address == visit.address)
+        or shown.kind is :alias_loop | :too_many_aliases)
+  }
+}
+
 pub fn report(plan: Plan, rehearsal: Rehearsal, suggestion: Suggestion?) -> Report {
   claim result.verdict == rehearsal.verdict
+  claim every name: Name {
+    every visit: Visit {
+      if rehearsals.shows(rehearsal.outlooks, name, visit) { result.shows(name, visit) }
+    }
+  }
+
   claim match suggestion {
     some(offered) => result.safer_timings is some(sent) and sent.is_just(offered)
     none => result.safer_timings is none
@@ -87,6 +109,11 @@ fn timings_report(suggestion: Suggestion) -> SaferTimings {
 }
 
 fn name_report(outlook: Outlook) -> NameReport {
+  claim result.name == outlook.name
+  claim every visit: Visit {
+    result.shows(visit) == accounts_for(outlook.journeys, visit.address, visit.time)
+  }
+
   destinations = outlook.journeys.map(destination).sorted_by(each => each.from)
   NameReport { name: outlook.name, destinations }
 }

@@ -7,10 +7,12 @@ import server/private_rows { Private }
 import server/saved_state { Tx }
 import server/verbs { Verbs }
 import ./access
+import ./memories { Answer, could_remember }
 import ./names { Name }
 import ./paging { Wanted }
 import ./records { PlainName, Record, Ttl }
-import ./state { DeletedDomain, State, database, no_owner }
+import ./state { DeletedDomain, State, database, no_owner, zone_in }
+import ./timelines { end_of_time }
 import ./zones { Zone }
 
 const max_records = 1_000
@@ -83,6 +85,41 @@ fn set(caller: Staff<Text>, request: Request, domain: PlainName, new: NewDomain)
   })
 }
 
+// Says whether a visitor could have `answer` at `time`, having asked `domain` before `now`.
+spec fn has_given(
+  state: State,
+  now: Moment,
+  domain: Text,
+  name: Name,
+  answer: Answer,
+  time: Moment,
+) -> Bool {
+  if state.domains.row(domain) is some(stored) {
+    return zone_in(stored) is some(zone) and could_remember(zone, name, answer, time, now)
+  }
+
+  state.deleted_domains.row(domain) is some(deleted)
+    and now < deleted.forgotten_at
+    and zone_in(deleted.zone) is some(zone)
+    and could_remember(zone, name, answer, time, min(deleted.silent_since(now), now))
+}
+
+// Says whether every answer that visitors may still have is on record after a change, in any
+// domain.
+spec fn loses_no_answer(before: State, after: State, now: Moment) -> Bool {
+  every domain: Text {
+    every name: Name {
+      every answer: Answer {
+        every time: Moment {
+          if now <= time < end_of_time and has_given(before, now, domain, name, answer, time) {
+            has_given(after, now, domain, name, answer, time)
+          }
+        }
+      }
+    }
+  }
+}
+
 pub fn put_domain(
   edit state: State,
   tx: Tx,
@@ -91,23 +128,59 @@ pub fn put_domain(
   missing_ttl: Ttl,
   records: [Record],
 ) {
-  if not state.domains.has(domain.text()) { check_not_nested(state, domain) }
-
-  zone = match earlier_zone(state, tx, domain) {
-    some((earlier, until)) => {
-      var changed = copy earlier
-      changed.replace(until, missing_ttl, records)
-      changed
-    }
-    none => Zone(domain, missing_ttl, records)
+  claim if succeeds and (old state).is_sound() {
+    state.is_sound()
+      and state.domains.row(domain.text()) is some(stored)
+      and stored.owner == owner_id
+      and zone_in(stored) is some(zone)
+      and zone.has_just(missing_ttl, records, end_of_time)
   }
 
+  claim if succeeds and (old state).is_sound() and not is_deleted_later(old state, domain, tx.now) {
+    loses_no_answer(old state, state, tx.now)
+  }
+
+  if not state.domains.has(domain.text()) { check_not_nested(state, domain) }
+
+  zone = next_zone(state, tx, domain, missing_ttl, records)
   if zone.size() > max_zone_size {
     fail error.conflict("the domain has too many names and recent changes", code: "too_large")
   }
 
   state.domains.put(domain.text(), Private(owner_id, zone))
   state.deleted_domains.remove(domain.text())
+}
+
+// This can be true only if the clock has stood still or gone back.
+spec fn is_deleted_later(state: State, domain: Name, now: Moment) -> Bool {
+  state.deleted_domains.row(domain.text()) is some(deleted) and deleted.silent_since(now) > now
+}
+
+fn next_zone(state: State, tx: Tx, domain: Name, missing_ttl: Ttl, records: [Record]) -> Zone {
+  claim if succeeds and state.is_sound() {
+    result.is_sound()
+      and result.domain == domain
+      and result.has_just(missing_ttl, records, end_of_time)
+  }
+
+  claim if succeeds and state.is_sound() and not is_deleted_later(state, domain, tx.now) {
+    every name: Name {
+      every answer: Answer {
+        every time: Moment {
+          if tx.now <= time and has_given(state, tx.now, domain.text(), name, answer, time) {
+            could_remember(result, name, answer, time, tx.now)
+          }
+        }
+      }
+    }
+  }
+
+  (earlier, until) = earlier_zone(state, tx, domain) else return Zone(domain, missing_ttl, records)
+  spec before = earlier
+  var changed = earlier
+  changed.replace(until, missing_ttl, records)
+  proof memories.live_replies_keep_memories(before, changed, until, tx.now)
+  changed
 }
 
 // Returns the zone whose answers visitors may still have, if there is one, and when it stops giving
@@ -118,7 +191,7 @@ fn earlier_zone(state: State, tx: Tx, domain: Name) -> (Zone, Moment)? {
 
   deleted = try state.deleted_domains.get(domain.text())
   if deleted.forgotten_at <= tx.now { return none }
-  (try access.read_zone(viewer, deleted.zone), deleted.silent_since(tx.now))
+  (error.found(access.read_zone(viewer, deleted.zone)), deleted.silent_since(tx.now))
 }
 
 fn check_records(domain: Name, records: [Record]) {
@@ -153,6 +226,10 @@ fn delete(caller: Staff<Text>, request: Request, domain: PlainName) -> Response 
 }
 
 pub fn remove_domain(edit state: State, tx: Tx, domain: Name) {
+  claim if succeeds and (old state).is_sound() {
+    state.is_sound() and loses_no_answer(old state, state, tx.now)
+  }
+
   zone = access.zone(state, access.writer_for(tx), domain)
   state.domains.remove(domain.text())
 

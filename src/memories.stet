@@ -171,3 +171,21 @@ pub proof fn same_replies_same_memory(zone: Zone, one: Name, other: Name) {
     }
   }
 }
+
+pub proof fn live_replies_keep_memories(
+  before: Zone,
+  after: Zone,
+  changed_at: Moment,
+  now: Moment,
+) {
+  require after.keeps_live_replies(before, changed_at)
+  claim every name: Name {
+    every answer: Answer {
+      every time: Moment {
+        if changed_at <= now <= time and could_remember(before, name, answer, time, changed_at) {
+          could_remember(after, name, answer, time, now)
+        }
+      }
+    }
+  }
+}

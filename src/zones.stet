@@ -183,6 +183,19 @@ fn Zone.count_in(edit self, parent: Name, added: Int, time: Moment) {
   node.is_parent.set(time, node.records_below > 0)
 }
 
+// Says whether the zone still has each reply that `before` gave and a visitor may remember at
+// `now`.
+pub spec fn Zone.keeps_live_replies(self, before: Zone, now: Moment) -> Bool {
+  every name: Name {
+    every asked: Moment {
+      if asked < before.next_change(now) and now <= asked + before.reply_ttl(name, asked) * 1s {
+        @reply(name, asked) == before.reply(name, asked)
+          and @reply_ttl(name, asked) == before.reply_ttl(name, asked)
+      }
+    }
+  }
+}
+
 // Makes these the zone's only records from now on.
 pub fn Zone.replace(edit self, now: Moment, missing_ttl: Ttl, records: [Record]) {
   spec change = (old self).next_change(now)
@@ -194,15 +207,7 @@ pub fn Zone.replace(edit self, now: Moment, missing_ttl: Ttl, records: [Record])
     }
   }
 
-  // No earlier reply is lost while a visitor may still remember it.
-  claim every name: Name {
-    every asked: Moment {
-      if asked < change and now <= asked + (old self).reply_ttl(name, asked) * 1s {
-        @reply(name, asked) == (old self).reply(name, asked)
-          and @reply_ttl(name, asked) == (old self).reply_ttl(name, asked)
-      }
-    }
-  }
+  claim @keeps_live_replies(old self, now)
 
   @switch_to(@next_change(now), missing_ttl, records)
   spec switched = self

@@ -3,9 +3,9 @@ import server/private_rows { Private }
 import ./addresses { Address }
 import ./house_rules { HouseRules }
 import ./memories { Answer, could_remember, eras_tell_what_is_remembered, lingers_from }
-import ./timelines { end_of_time }
 import ./names { Name }
 import ./state { State, zone_in }
+import ./timelines { end_of_time }
 import ./zones { Era, Zone }
 
 // It reads the tables themselves, so there's no copy to leave anything out of.
@@ -143,7 +143,6 @@ pub fn Host.former_names(self, domain: Name) -> List<Name> {
   var found = List<Name>()
   keys = @state.deleted_domains.all().keys()
   for done, key in keys {
-    invariant every name in found { name.is_within(domain) }
     invariant every i in 0..done {
       every name: Name {
         if @is_sound() and name.is_within(domain) and @once_had(keys[i], name) { found.has(name) }
@@ -168,6 +167,8 @@ fn open(stored: Private<Zone>) -> read Zone {
   stored.read(private_rows.read_as(stored.owner)) else panic("an owner can read their row")
 }
 
+// A deleted domain that never mentioned `name` left it the same answers as the wildcard beside it,
+// and as its parent if it never mentioned that either.
 pub proof fn unmentioned_name_has_like_past(
   host: Host,
   deleted: Name,
@@ -182,12 +183,9 @@ pub proof fn unmentioned_name_has_like_past(
   claim (name.is_within(deleted) and host.has_left(deleted, name, answer, time))
     == (other.is_within(deleted) and host.has_left(deleted, other, answer, time))
 
-  names.within_by_parent(name, deleted)
-  names.within_by_parent(other, deleted)
   if host.state.deleted_domains.row(deleted.text()) is some(row)
       and host.now < row.forgotten_at
       and zone_in(row.zone) is some(zone) {
-    prove zone.domain == deleted and name.is_within(deleted) == other.is_within(deleted)
     if name.is_within(deleted) {
       zones.unmentioned_name_is_like(zone, name, above, other)
       memories.same_replies_same_memory(zone, name, other)

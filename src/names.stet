@@ -61,7 +61,6 @@ pub fn Name.ancestors(self) -> List<Name> {
 
   var found = List<Name>(), next = @parent()
   while next is some(ancestor) {
-    invariant (if found.is_empty() { next } else { found.first() }) == @parent()
     invariant every i in 0..found.size {
       found[i].parent() == if i + 1 < found.size { some(found[i + 1]) } else { next }
     }
@@ -72,16 +71,6 @@ pub fn Name.ancestors(self) -> List<Name> {
 
     invariant every j in 0..found.size {
       every i in 0..j { found[i].size() > found[j].size() }
-    }
-
-    invariant every i in 0..found.size {
-      next is some(rest) and found[i].size() > rest.size() or next is none
-    }
-
-    prove every other: Name {
-      ancestor.is_within(other) == (ancestor == other or ancestor.is_below(other))
-    } by {
-      within_by_parent(ancestor, other)
     }
 
     found.push(ancestor)
@@ -95,9 +84,7 @@ pub fn Name.ancestors(self) -> List<Name> {
 pub fn Name.levels(self) -> List<Name> {
   claim result.first() == self
   claim every i in 0..result.size { result.get(i + 1) == result[i].parent() }
-  claim every other: Name { result.has(other) == @is_within(other) } by {
-    within_by_parent(self, other)
-  }
+  claim every other: Name { result.has(other) == @is_within(other) }
 
   [self] + @ancestors()
 }

@@ -79,10 +79,10 @@ pub fn Plan.new(take current: Zone, now: Moment, edits: [Edit]) -> Plan {
   start = current.next_change(now)
   order = List.filled_by(edits.size, index => index).sorted_by(index => edits[index].at)
   sorted = order.map(index => edits[index])
-  prove every i in 0..edits.size { order.has(i) }
   prove every planned: Edit { sorted.has(planned) == edits.has(planned) }
   var zone = copy current, edited_at = Map<Name, Moment>()
   for done, index in order {
+    // The zone has had just the edits so far.
     invariant is_edited(zone, current, sorted[..done])
     invariant every i in 0..done {
       edited_at.get(sorted[i].change.name()) is some(latest) and sorted[i].at <= latest
@@ -105,7 +105,6 @@ pub fn Plan.new(take current: Zone, now: Moment, edits: [Edit]) -> Plan {
     spec before = zone
     zone.put(at, name, change.record())
     proof one_more_edit(before, zone, current, sorted[..done], sorted[done])
-    prove sorted[..done + 1] == sorted[..done] + [sorted[done]]
     edited_at[name] = at
   }
 

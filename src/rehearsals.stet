@@ -96,7 +96,6 @@ fn judge(
   for done, name in names {
     invariant has_danger(problems)
       or every i in 0..done { avoids_retired(world, names[i], start, host) }
-    invariant every i in 0..done { has_outlook(outlooks, world, names[i], start) }
 
     found = journeys.follow(world, [], name, Span { from: start }, edit effort)
     problems.append(problems_on(name, found, host))

@@ -101,9 +101,8 @@ pub fn Zone.new(domain: Name, missing_ttl: Ttl, records: [Record]) -> Zone {
   claim every time: Moment { result.has_just(missing_ttl, records, time) }
 
   var zone = Zone { domain, missing_ttl: Timeline<Ttl>.new(missing_ttl) }
-  for done, record in records {
+  for record in records {
     invariant zone.is_sound() and zone.domain == domain
-    invariant every time: Moment { zone.has_just(missing_ttl, records[..done], time) }
 
     zone.put(dawn, record.name, record)
   }
@@ -151,7 +150,6 @@ pub fn Zone.put(edit self, time: Moment, name: Name, record: Record?) {
   spec changed = self
   ancestors = name.ancestors()
   for done, ancestor in ancestors {
-    invariant @has_records_of(changed)
     invariant every other: Name {
       if ancestors[..done].has(other) and other.is_within(@domain) {
         @has_counted(changed, other, added, time)
@@ -251,7 +249,6 @@ fn Zone.switch_to(edit self, time: Moment, missing_ttl: Ttl, records: [Record]) 
   }
 
   for done, record in records {
-    invariant @has_past_of(old self, time) and @changed_at <= time
     invariant every i in 0..done { @record_at(records[i].name, end_of_time) is not none }
     invariant if (old self).is_sound() {
       @is_sound() and every name: Name {
@@ -318,9 +315,7 @@ fn Node.longest_ttl(self) -> Ttl {
   claim @lasts_at_most(result)
 
   var longest: Ttl = 0
-  for done, step in @record.steps {
-    invariant every i in 0..done { (@record.steps[i].value?.ttl else 0) <= longest }
-
+  for step in @record.steps {
     if step.value is some(record) { longest = max(longest, record.ttl) }
   }
 
@@ -343,7 +338,6 @@ fn Zone.forget_before(edit self, time: Moment) {
   spec trimmed = self
   prove every name: Name { @nodes.has(name) == (old @nodes).has(name) }
   prove every name, node in @nodes { node.is_trimmed((old @nodes)[name], time) }
-  prove every name: Name { count_below(@nodes, name) == count_below(old @nodes, name) }
   @nodes.retain((_, node) => node.ever_exists())
   prove every name: Name {
     count_below(@nodes, name) == count_below(trimmed.nodes, name)
@@ -545,6 +539,7 @@ pub fn Zone.names_within(self, domain: Name) -> List<Name> {
   claim every name: Name {
     if @is_sound() and @mentions(name) and name.is_within(domain) { result.has(name) }
   } by {
+    // Two domains share a name only if one is inside the other.
     names.domains_of_a_name_nest(name, @domain, domain)
   }
 

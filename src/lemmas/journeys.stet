@@ -29,7 +29,6 @@ pub proof fn visit_is_in_world(
 
   stand_in_has_same_answers(world, zone, host, name)
   if stand_in(world, name) is some(gathered) {
-    prove could_reach(zone, host, gathered, visit.address, visit.time, visit.aliases)
     world_has_every_way(world, zone, host, gathered, visit.address, visit.time, visit.aliases)
   }
 }
@@ -84,8 +83,6 @@ proof fn stand_in_has_same_answers(world: World, zone: Zone, host: Host, name: N
   names.parent_has_a_wildcard(name)
   if name.parent() is some(above) and above.wildcard() is some(wildcard) {
     if world.has(above) {
-      names.within_by_parent(wildcard, zone.domain)
-      names.within_by_parent(above, above)
       unknown_name_is_like(zone, host, name, above, wildcard)
     } else {
       unknown_name_is_like(zone, host, name, above, above)

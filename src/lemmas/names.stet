@@ -6,10 +6,6 @@ pub proof fn within_by_parent(name: Name, domain: Name) {
   claim if name.is_below(domain) { domain.size() < name.size() }
 }
 
-pub proof fn within_is_transitive(name: Name, middle: Name, top: Name) {
-  claim if name.is_within(middle) and middle.is_within(top) { name.is_within(top) }
-}
-
 pub proof fn domains_of_a_name_nest(name: Name, one: Name, other: Name) {
   claim if name.is_within(one) and name.is_within(other) {
     one.is_within(other) or other.is_within(one)
@@ -28,9 +24,5 @@ proof fn label_follows_dot(text: [u8], at: Int) {
     text[at] != '.' and text[at] != '*'
   }
 
-  if 0 < at < text.size and text[at - 1] == '.' {
-    parts_join(text[..at - 1], '.', text[at..])
-    prove text == text[..at - 1] + ['.'] + text[at..]
-    prove text.parts('.').has(text[at..].parts('.')[0])
-  }
+  if 0 < at < text.size and text[at - 1] == '.' { parts_join(text[..at - 1], '.', text[at..]) }
 }

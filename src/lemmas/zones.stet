@@ -1,4 +1,4 @@
-// Why a zone stays sound as it's changed.
+// Why a zone stays sound as it's changed, and what its replies depend on.
 part of zones
 
 // The steps of `put`, each as what it leaves true of the zone before it.
@@ -102,8 +102,6 @@ proof fn put_keeps_sound(
     if when >= time and name.is_below(other) {
       count_finds_records(after, other)
       same_records_below(after, when, after, end_of_time, other)
-    } else {
-      same_records_below(after, when, before, when, other)
     }
   }
 }
@@ -200,14 +198,6 @@ proof fn later_change_keeps_sound(before: Zone, after: Zone) {
   require after.domain == before.domain and identical(after.nodes, before.nodes)
   require after.changed_at >= before.changed_at
   claim if before.is_sound() { after.is_sound() }
-
-  prove every name: Name {
-    every time: Moment {
-      after.has_record_below(name, time) == before.has_record_below(name, time)
-    }
-  } by {
-    same_records_below(after, time, before, time, name)
-  }
 }
 
 proof fn same_records_same_reply(one: Zone, other: Zone, name: Name, time: Moment) {
@@ -216,11 +206,7 @@ proof fn same_records_same_reply(one: Zone, other: Zone, name: Name, time: Momen
   claim one.reply(name, time) == other.reply(name, time)
   decreases name.size()
 
-  same_records_below(one, time, other, time, name)
-  if name.parent() is some(above) {
-    same_records_below(one, time, other, time, above)
-    same_records_same_reply(one, other, above, time)
-  }
+  if name.parent() is some(above) { same_records_same_reply(one, other, above, time) }
 }
 
 proof fn reply_is_a_record(zone: Zone, name: Name, time: Moment) {
@@ -245,13 +231,8 @@ pub proof fn unmentioned_name_is_like(zone: Zone, name: Name, above: Name, other
   names.within_by_parent(other, zone.domain)
   if other == above { return }
   names.within_by_parent(above, above)
-  names.within_by_parent(other, above)
-  prove every lower: Name {
-    if lower.is_below(other) { lower.is_below(above) }
-  } by {
-    if lower.parent() is some(middle) { names.within_is_transitive(middle, other, above) }
-  }
 
+  // A wildcard can't exist unless its parent does, so it has just what it would give `name`.
   prove every time: Moment {
     if zone.exists(other, time) { zone.exists(above, time) }
   }

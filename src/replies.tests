@@ -23,6 +23,7 @@ pub data Destination { kind: Text, address: Text?, via: List<Text>, from: Moment
 pub data Problem {
   kind: Text,
   verdict: Text,
+  message: Text,
   name: Text,
   address: Text?,
   via: List<Text>,

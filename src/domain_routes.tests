@@ -1,0 +1,37 @@
+import server/saved_state
+import ./replies { reply_to }
+import ./samples { at, name_of, record_of, state_with }
+import ./state { staff_role }
+
+fn staff_at(seconds: Int) -> Tx { saved_state.fake_tx("sam", at(seconds), role: staff_role) }
+
+test "a domain keeps at most 20,000 versions of its names" {
+  set_time_limit(120s)
+
+  // Each of these has 99 parents of its own, and the domain and its missing_ttl count as two more.
+  deep = List.filled_by(199, i => record_of("{"x.".repeat(99)}n{i}.a.test", 60, "192.0.2.1"))
+  flat = List.filled_by(99, i => record_of("m{i}.a.test", 60, "192.0.2.1"))
+  var fitting = state_with([]), overfull = state_with([])
+  put_domain(edit fitting, staff_at(0), name_of("a.test"), "ann", 30, deep + flat[..98])
+  expect put_domain(
+    edit overfull,
+    staff_at(0),
+    name_of("a.test"),
+    "ann",
+    30,
+    deep + flat,
+  ) fails error.Error { status: 409, .. }
+}
+
+test "a domain that an early release deleted counts until it's forgotten" {
+  zone = Zone(name_of("a.test"), 30, [record_of("shop.a.test", 3600, "192.0.2.1")])
+  var stored = state_with([("192.0.2.1", 0)])
+  stored.deleted_domains.put("a.test", DeletedDomain {
+    zone: Private(no_owner, zone),
+    forgotten_at: at(9000),
+  })
+
+  put_domain(edit stored, staff_at(6000), name_of("shop.a.test"), "ann", 30, [])
+  expect reply_to(stored, "shop.a.test", at(8999), []).verdict == "unsafe"
+  expect reply_to(stored, "shop.a.test", at(9000), []).verdict == "safe"
+}

@@ -6,6 +6,8 @@ import ./plans { BadEdit, Edit, Plan }
 import ./records { Record, Ttl, lifetime }
 
 fn with_edits(plan: Plan, edits: [Edit]) -> Plan? {
+  claim if result is some(retimed) { identical(retimed.current, plan.current) }
+
   Plan(copy plan.current, plan.start, edits) catch BadEdit(bad) {
     if bad.mistake is :too_many | :too_late { return none }
     panic("retiming keeps each name's edits in order")
@@ -14,6 +16,8 @@ fn with_edits(plan: Plan, edits: [Edit]) -> Plan? {
 
 // Moves every edit by `shift`. Those that would come before `earliest` bunch up there.
 pub fn shifted(plan: Plan, shift: Duration, earliest: Moment) -> Plan? {
+  claim if result is some(retimed) { identical(retimed.current, plan.current) }
+
   var edits = List<Edit>(), free_at = Map<Name, Moment>()
   for planned in plan.edits {
     name = planned.change.name()
@@ -28,6 +32,8 @@ pub fn shifted(plan: Plan, shift: Duration, earliest: Moment) -> Plan? {
 // Adds edits that cut the lifetimes of these names' current records to `ttl`, early enough for the
 // long lifetimes to have run out when the names change, or else at `earliest`.
 pub fn shortened(plan: Plan, names: Set<Name>, ttl: Ttl, earliest: Moment) -> Plan? {
+  claim if result is some(retimed) { identical(retimed.current, plan.current) }
+
   var edits = copy plan.edits, touched = Set<Name>()
   for planned in plan.edits {
     name = planned.change.name()
@@ -50,6 +56,8 @@ pub fn shortened(plan: Plan, names: Set<Name>, ttl: Ttl, earliest: Moment) -> Pl
 // Delays each new alias until the names that it leads through have settled, and each removal until
 // the old aliases that led through it are forgotten.
 pub fn ordered(plan: Plan) -> Plan? {
+  claim if result is some(retimed) { identical(retimed.current, plan.current) }
+
   var edits = List<Edit>()
   var delays = Map<Name, Duration>()
   var settled_at = Map<Name, Moment>()

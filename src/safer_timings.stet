@@ -23,6 +23,7 @@ table Remedy | shortens: Bool | orders: Bool {
 pub fn suggest(plan: Plan, rehearsal: Rehearsal, host: Host) -> Suggestion? {
   claim if result is some(offered) {
     offered.rehearsal.verdict is not :unsafe
+      and identical(offered.plan.current, plan.current)
       and identical(offered.rehearsal, rehearsals.rehearse(offered.plan, host))
   }
 
@@ -64,6 +65,7 @@ type Outcome = works(Suggestion) | overruns(Duration) | unusable
 fn Search.attempt(edit self, plan: Plan, remedy: Remedy, shift: Duration, host: Host) -> Outcome {
   claim if result is :works(offered) {
     offered.rehearsal.verdict is not :unsafe
+      and identical(offered.plan.current, plan.current)
       and identical(offered.rehearsal, rehearsals.rehearse(offered.plan, host))
   }
 
@@ -80,6 +82,8 @@ fn Search.attempt(edit self, plan: Plan, remedy: Remedy, shift: Duration, host: 
 }
 
 fn Search.arrange(self, plan: Plan, remedy: Remedy, shift: Duration, host: Host) -> Plan? {
+  claim if result is some(retimed) { identical(retimed.current, plan.current) }
+
   var arranged = try retiming.shifted(plan, shift, @earliest)
   if remedy.shortens {
     arranged = try retiming.shortened(arranged, @involved, host.rules().min_ttl, @earliest)

@@ -35,7 +35,8 @@
 - Staff's changes take effect when they're stored. Nothing is known of a name's answers from before
   the host first stored it, so none are counted.
 - A deleted domain stops answering at once. Its answers count for their lifetimes in any domain that
-  takes over its names, above it or below it, and for aliases that lead to it.
+  takes over its names, above it or below it, and for aliases that lead to it. If it was deleted by a
+  release that didn't save the time, they count until its longest lifetime has passed.
 - Staff's records needn't follow the house rules. A plan's records must, but one that keeps its current
   target is checked only for its lifetime. `max_aliases` applies to every name.
 - A plan is refused with 400 if it edits another domain, has a time that's past or after the year 9999,

@@ -78,21 +78,44 @@ Leave out `owner` for a domain that only aliases lead to, such as the host's own
 
 ## What's proved, and what's only tested
 
+Here a name *could* lead somewhere if, for each name on the way, a visitor may have asked at a time
+when the records gave that answer, and no more than its lifetime ago. That takes in wildcards, the
+plan's edits, staff's recent changes, other stored domains and deleted ones. src/visitors.stet says
+it exactly.
+
 Proved:
-- Given what the name server says about a name over time, an answer counts as possible from when it's
-  first given until its full lifetime has passed after it's last given, and at no other time.
-- Given those possible answers, if a name that's checked could lead to a retired server, at any time
-  from now on and by any number of aliases, no verdict but `unsafe` is given.
-- Only staff and its owner can open a stored domain. The two other ways to look inside one, which
-  are following an alias and the store's own rule on changes, are only tested.
+- Unless the verdict is `unsafe`, no name in the domain could lead to a retired server, at any time
+  from the rehearsal's start and by any number of aliases. That includes names that no record mentions.
+- Every address that a name could lead to is shown for as long as it could, under that name or a
+  wildcard above it, unless a loop or too long a chain is shown there at that time.
+- The plan that's rehearsed has just the edits that were sent, each from its time on.
+- Storing or deleting a domain keeps every answer that a visitor may still remember. This leaves out
+  storing a domain again when the clock has gone back to before its deletion.
+- Safer timings are sent with the very edits, times and verdict that were rehearsed, on the same
+  stored records.
+- Only staff and its owner can open or rehearse a stored domain.
+- No route lets anyone but staff change records, house rules or retirement dates. A customer can only
+  give up a domain of their own, with its records as they are. The compiler checks that a rehearsal
+  saves nothing.
+
+Where the proofs stop:
+- They begin with the request once it's read, and end with the reply before it's written as JSON. They
+  trust the server library to say who is calling and what the time is, and to keep what's stored.
+- They cover replies that have a verdict, and don't say that a plan gets one.
+- They need each stored domain's notes on which names have records below them to be right. Every
+  route is proved to keep them so, but data from before that proof isn't checked.
+- They take a name to be in the nearest stored domain, and a server to be its address's spelling.
 
 Checked on every call:
 - Safer timings are rehearsed, and are offered only if they aren't unsafe.
-- The store refuses a customer's change to records, house rules or retirement dates.
+- The store also refuses a customer's change to records, house rules or retirement dates.
 
 Only tested:
-- What the name server says (edits, wildcards and staff's recent changes), which names are checked,
-  that no destination, loop or dead end is missed or made up, and that a harmless plan is called
-  safe. These are compared with a slow model, second by second, on generated plans.
-- House rules, gaps, loading the stored dates, the JSON, and surviving crashes and disk faults.
-- That safer timings make the same edits, and are found for ordinary moves.
+- That no destination is made up, that loops, dead ends, gaps, `via` and `settled_at` are right, and
+  that a harmless plan is called safe. The reply's JSON is compared with a slow model, second by
+  second, on generated plans, while staff change, delete and store domains.
+- That safer timings make the same edits as the plan, and are found for ordinary moves.
+- That following an alias, or taking over part of a deleted domain, shows nothing of its other names,
+  and that a customer's list of domains has only their own.
+- That stored domains never nest, that an address has one spelling, and that a rehearsal starts now.
+- House rules, the limits, and surviving crashes and disk faults.

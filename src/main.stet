@@ -1,11 +1,13 @@
 // A service that rehearses changes to domain records. NOTES.md has the rules that must always hold.
 //
 // What must never happen, and what stops it:
-// - A plan that could lead to a retired server is called safe. See the claim on `rehearsals.judge`.
-// - An old answer is dropped too soon. See the claim on `memories.remember`.
-// - A customer reads another's domain. The claim below and those in access.stet rule that out.
-// - A customer changes a record, a rule or a retirement date. `State.rules` is proved for every
-//   route.
+// - A plan that could lead to a retired server is called safe, or an old answer is dropped too
+//   soon. See the claims on `rehearsal_routes.report_on`, whose terms are in visitors.stet.
+// - A staff change loses an answer that visitors still have. See the claims in domain_routes.stet.
+// - The timings that are offered aren't those that were rehearsed. See the claims on
+//   `safer_timings.suggest` and `reports.report`.
+// - A customer reads another's domain. The claims below and those in access.stet rule that out.
+// - A customer changes a record, a rule or a retirement date. `State.rules` is proved to hold.
 
 import cores
 import settings

@@ -113,9 +113,7 @@ pub spec fn Name.stands_for(self, name: Name) -> Bool {
 
 // This is true of any name that DNS allows, whether or not `read` would take it.
 pub spec fn Name.is_well_formed(self) -> Bool {
-  @spelling.size <= max_name_bytes
-    and not @spelling.starts_with(".")
-    and every i in 1..@spelling.size {
-      @spelling[i - 1] != '.' or (@spelling[i] != '.' and @spelling[i] != '*')
-    }
+  @spelling.size <= 253 and not @spelling.starts_with(".") and every i in 1..@spelling.size {
+    @spelling[i - 1] != '.' or (@spelling[i] != '.' and @spelling[i] != '*')
+  }
 }

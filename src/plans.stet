@@ -79,7 +79,6 @@ pub fn Plan.new(take current: Zone, now: Moment, edits: [Edit]) -> Plan {
   start = current.next_change(now)
   order = List.filled_by(edits.size, index => index).sorted_by(index => edits[index].at)
   sorted = order.map(index => edits[index])
-  prove every planned: Edit { sorted.has(planned) == edits.has(planned) }
   var zone = copy current, edited_at = Map<Name, Moment>()
   for done, index in order {
     // The zone has had just the edits so far.

@@ -101,11 +101,7 @@ pub fn Zone.new(domain: Name, missing_ttl: Ttl, records: [Record]) -> Zone {
   claim every time: Moment { result.has_just(missing_ttl, records, time) }
 
   var zone = Zone { domain, missing_ttl: Timeline<Ttl>.new(missing_ttl) }
-  for record in records {
-    invariant zone.is_sound() and zone.domain == domain
-
-    zone.put(dawn, record.name, record)
-  }
+  for record in records { zone.put(dawn, record.name, record) }
 
   zone
 }

@@ -226,9 +226,7 @@ pub proof fn unmentioned_name_is_like(zone: Zone, name: Name, above: Name, other
   claim other.is_within(zone.domain)
   claim every time: Moment { zone.reply(name, time) == zone.reply(other, time) }
 
-  nodes_show_what_exists(zone)
   names.within_by_parent(name, zone.domain)
-  names.within_by_parent(other, zone.domain)
   if other == above { return }
   names.within_by_parent(above, above)
 

@@ -343,6 +343,24 @@ test "a deleted domain's names aren't shown once its answers are forgotten" with
   })
 }
 
+test "a domain's next owner isn't shown names that visitors have forgotten" with scenarios {
+  is_deleted_first = each(false, true)
+  with_server(() => {
+    (boss, _, bo) = (log_in("boss"), sign_up("ann"), sign_up("bo"))
+    _ = store(boss, "a.test", "ann", [record_of("secret.a.test", 3600, "hidden.a.test")])
+    if is_deleted_first { _ = boss.delete("/domains/a.test") }
+    _ = store(boss, "a.test", "bo", [])
+    wait(59m)
+    expect rehearse(bo, "a.test", []).contains("secret")
+
+    // A long lifetime in the plan doesn't bring them back.
+    wait(2m)
+    lasting = json.object().put("set", record_of("a.test", 86_400, "192.0.2.2")).finish()
+    report = rehearse(bo, "a.test", [lasting])
+    expect report.int_at("names.size") == 1 and report.text_at("names.0.name") == "a.test"
+  })
+}
+
 test "a rehearsal uses the stored house rules" with scenarios {
   with_server(() => {
     (boss, ann) = (log_in("boss"), sign_up("ann"))

@@ -4,7 +4,8 @@
 import server/saved_state
 import ./domain_routes
 import ./house_rules { HouseRules }
-import ./replies { Edit, Reply, edit_of, reply_to }
+import ./records { Record }
+import ./replies { Destination, Edit, Reply, edit_of, reply_to }
 import ./samples { at, name_of, record_of, state_with }
 import ./state { State, staff_role }
 
@@ -284,4 +285,61 @@ test "a reply shows just what visitors could meet, and judges by that" (case: Ca
     }
 
   expect (reply.domain, reply.from, reply.settled_at) == (domain, at(0), settled_at)
+}
+
+// Makes `layout` and h.test the stored domains at `second`, with these records.
+fn store_only(edit state: State, second: Int, layout: Layout, rows: [Row]) {
+  tx = saved_state.fake_tx("sam", at(second), role: staff_role)
+  domains: List<Text> = match layout {
+    :all_of_it => ["a.test", "h.test"]
+    :w_alone => ["w.a.test", "h.test"]
+    :neither => ["h.test"]
+  }
+
+  for domain in state.domains.all().keys() {
+    if not domains.has(domain) { domain_routes.remove_domain(edit state, tx, name_of(domain)) }
+  }
+
+  var records = Map<Text, Record>()
+  for row in rows {
+    (name, to) = (owners[row.owner], targets[row.to])
+    if to != "" { records[name] = record_of(name, row.ttl, to) }
+  }
+
+  for domain in domains {
+    own = records.filter_map((name, record) => if is_in(name, domain) { record } else { none })
+    domain_routes.put_domain(edit state, tx, name_of(domain), "ann", 2, own)
+  }
+}
+
+// Returns each listed name with its destinations, in any order.
+fn listings(reply: Reply) -> Map<Text, Set<Destination>> {
+  Map.of(reply.names, listed => (listed.name, Set.of(listed.destinations)))
+}
+
+test "records that every visitor has forgotten leave no trace in a reply" (
+  long_ago: (Layout, [Row; 6]),
+  since: (Layout, [Row; 6]),
+  just_now: (Layout, [Row; 3])?,
+  planned: Row,
+) {
+  var with_past = state_with([("192.0.2.1", 0)]), without = state_with([("192.0.2.1", 0)])
+  store_only(edit with_past, -200, long_ago.0, long_ago.1)
+  store_only(edit with_past, -100, since.0, since.1)
+  store_only(edit without, -100, since.0, since.1)
+  if just_now is some((layout, rows)) {
+    store_only(edit with_past, -1, layout, rows)
+    store_only(edit without, -1, layout, rows)
+  }
+
+  for domain in without.domains.all().keys() {
+    // The plan's own lifetimes mustn't reach into the past.
+    (name, to) = (owners[planned.owner], targets[planned.to])
+    var edits = List<Edit>()
+    if is_in(name, domain) and to != "" { edits.push(edit_of(at(0), name, 86_400, to)) }
+
+    (one, other) =
+      (reply_to(with_past, domain, at(0), edits), reply_to(without, domain, at(0), edits))
+    expect listings(one) == listings(other) and Set.of(one.problems) == Set.of(other.problems)
+  }
 }

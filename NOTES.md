@@ -5,9 +5,9 @@
   it could be a retired server. Such a plan is called `unverified`, and never `safe`.
 - **May a rehearsal follow an alias into another customer's domain?** It has to, to find a retired
   server there. It shows only what anyone could learn by looking that one name up.
-- **May a domain's owner see what a deleted domain said about the same names?** It may have been
-  another customer's, but visitors still have its answers. So a rehearsal shows those for the names
-  within the owner's domain, until they're all forgotten.
+- **May a domain's owner see what its last owner's records said, or a deleted domain's?** Visitors
+  still have those answers. So a rehearsal shows them for the names within the owner's domain. A name
+  that's gone stays listed until the longest lifetime that its domain has on record has passed.
 - **Does a name that the plan doesn't touch count?** Yes. The spec says "a name", so a forgotten name
   on a retiring server makes the plan unsafe, however far off the retirement is.
 - **Which house rules are there?** The spec names none. README.md lists the ones that were chosen.

@@ -116,6 +116,7 @@ Only tested:
   second, on generated plans, while staff change, delete and store domains.
 - That safer timings make the same edits as the plan, and are found for ordinary moves.
 - That following an alias, or taking over part of a deleted domain, shows nothing of its other names,
-  and that a customer's list of domains has only their own.
+  that long-forgotten records leave no trace in a reply, and that a customer's list of domains has
+  only their own.
 - That stored domains never nest, that an address has one spelling, and that a rehearsal starts now.
 - House rules, the limits, and surviving crashes and disk faults.

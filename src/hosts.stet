@@ -124,19 +124,19 @@ fn Host.eras_left_by(self, domain: Name, name: Name) -> List<Era> {
 }
 
 // Says whether `name` is in a deleted domain that's kept under `key`, and isn't yet forgotten.
-pub spec fn Host.once_had(self, key: Text, name: Name) -> Bool {
+pub spec fn Host.once_had(self, key: Text, name: Name, start: Moment) -> Bool {
   @state.deleted_domains.row(key) is some(deleted)
     and @now < deleted.forgotten_at
     and zone_in(deleted.zone) is some(zone)
-    and zone.mentions(name)
+    and zone.mentions(name, start)
 }
 
-// Returns the names that deleted domains had within `domain`.
-pub fn Host.former_names(self, domain: Name) -> List<Name> {
+// Returns the names that deleted domains had within `domain`, if they may still matter at `start`.
+pub fn Host.former_names(self, domain: Name, start: Moment) -> List<Name> {
   claim every name in result { name.is_within(domain) }
   claim every key: Text {
     every name: Name {
-      if @is_sound() and name.is_within(domain) and @once_had(key, name) { result.has(name) }
+      if @is_sound() and name.is_within(domain) and @once_had(key, name, start) { result.has(name) }
     }
   }
 
@@ -145,7 +145,9 @@ pub fn Host.former_names(self, domain: Name) -> List<Name> {
   for done, key in keys {
     invariant every i in 0..done {
       every name: Name {
-        if @is_sound() and name.is_within(domain) and @once_had(keys[i], name) { found.has(name) }
+        if @is_sound() and name.is_within(domain) and @once_had(keys[i], name, start) {
+          found.has(name)
+        }
       }
     }
 
@@ -153,7 +155,7 @@ pub fn Host.former_names(self, domain: Name) -> List<Name> {
       if deleted.forgotten_at <= @now {
         List<Name>()
       } else {
-        open(deleted.zone).names_within(domain)
+        open(deleted.zone).names_within(domain, start)
       }
     })
 
@@ -176,10 +178,15 @@ pub proof fn unmentioned_name_has_like_past(
   above: Name,
   other: Name,
   answer: Answer,
+  start: Moment,
   time: Moment,
 ) {
-  require host.is_sound() and name.parent() == above and not host.once_had(deleted.text(), name)
-  require above.wildcard() == other or (other == above and not host.once_had(deleted.text(), above))
+  require start <= time
+  require host.is_sound()
+    and name.parent() == above
+    and not host.once_had(deleted.text(), name, start)
+  require above.wildcard() == other
+    or (other == above and not host.once_had(deleted.text(), above, start))
   claim (name.is_within(deleted) and host.has_left(deleted, name, answer, time))
     == (other.is_within(deleted) and host.has_left(deleted, other, answer, time))
 
@@ -187,8 +194,8 @@ pub proof fn unmentioned_name_has_like_past(
       and host.now < row.forgotten_at
       and zone_in(row.zone) is some(zone) {
     if name.is_within(deleted) {
-      zones.unmentioned_name_is_like(zone, name, above, other)
-      memories.same_replies_same_memory(zone, name, other)
+      zones.unmentioned_name_is_like(zone, name, above, other, start)
+      memories.same_replies_same_memory(zone, name, other, start)
     }
   }
 }

@@ -19,27 +19,33 @@ pub const max_aliases = 32
 // What could be remembered of some names, and of every name that their aliases lead to.
 pub type World = Map<Name, Memory>
 
-spec fn is_mentioned(zone: Zone, host: Host, name: Name) -> Bool {
-  zone.mentions(name) or any key: Text { host.once_had(key, name) }
+spec fn is_mentioned(zone: Zone, host: Host, start: Moment, name: Name) -> Bool {
+  zone.mentions(name, start) or any key: Text { host.once_had(key, name, start) }
 }
 
-spec fn is_memory_of(memory: Memory, zone: Zone, host: Host, name: Name) -> Bool {
+spec fn is_memory_of(memory: Memory, zone: Zone, host: Host, start: Moment, name: Name) -> Bool {
   every answer: Answer {
     every time: Moment {
-      time == end_of_time
+      not start <= time < end_of_time
         or memory.holds(answer, time) == could_have(zone, host, name, answer, time)
     }
   }
 }
 
 // Says whether `world` is right about the names that it has, and lacks none but those in `waiting`.
-pub spec fn is_gathered(world: World, zone: Zone, host: Host, waiting: [Name]) -> Bool {
+pub spec fn is_gathered(
+  world: World,
+  zone: Zone,
+  host: Host,
+  start: Moment,
+  waiting: [Name],
+) -> Bool {
   (every name: Name {
-    if name.is_within(zone.domain) and is_mentioned(zone, host, name) {
+    if name.is_within(zone.domain) and is_mentioned(zone, host, start, name) {
       world.has(name) or waiting.has(name)
     }
   })
-    and (every name, memory in world { is_memory_of(memory, zone, host, name) })
+    and (every name, memory in world { is_memory_of(memory, zone, host, start, name) })
     and (every name, _ in world {
       if name.is_within(zone.domain) and name.wildcard() is some(wildcard) {
         world.has(wildcard) or waiting.has(wildcard)
@@ -52,19 +58,23 @@ pub spec fn is_gathered(world: World, zone: Zone, host: Host, waiting: [Name]) -
     }
 }
 
-// Gathers names that between them stand for every name in the zone's domain. Any other name there
-// leads to the same places as the wildcard below its nearest gathered ancestor.
-pub fn gather(zone: Zone, host: Host, edit effort: Effort) -> World {
-  claim if succeeds and zone.is_sound() and host.is_sound() { is_gathered(result, zone, host, []) }
+// Gathers names that between them stand for every name in the zone's domain from `start` on. Any
+// other name there leads to the same places as the wildcard below its nearest gathered ancestor.
+pub fn gather(zone: Zone, host: Host, start: Moment, edit effort: Effort) -> World {
+  claim if succeeds and zone.is_sound() and host.is_sound() {
+    is_gathered(result, zone, host, start, [])
+  }
 
-  var world = World(), waiting = zone.names() + host.former_names(zone.domain)
+  var world = World(), waiting = zone.names(start) + host.former_names(zone.domain, start)
   while waiting.pop() is some(name) {
-    invariant if zone.is_sound() and host.is_sound() { is_gathered(world, zone, host, waiting) }
+    invariant if zone.is_sound() and host.is_sound() {
+      is_gathered(world, zone, host, start, waiting)
+    }
 
     if world.has(name) { continue }
 
     if name.is_within(zone.domain) and name.wildcard() is some(wildcard) { waiting.push(wildcard) }
-    memory = recall(zone, host, name, edit effort)
+    memory = recall(zone, host, start, name, edit effort)
     waiting.append(memory.alias_targets())
     world[name] = memory
   }
@@ -72,9 +82,9 @@ pub fn gather(zone: Zone, host: Host, edit effort: Effort) -> World {
   world
 }
 
-fn recall(zone: Zone, host: Host, name: Name, edit effort: Effort) -> Memory {
+fn recall(zone: Zone, host: Host, start: Moment, name: Name, edit effort: Effort) -> Memory {
   claim if succeeds and zone.is_sound() and host.is_sound() {
-    is_memory_of(result, zone, host, name)
+    is_memory_of(result, zone, host, start, name)
   }
 
   stored: List<Era>? = if name.is_within(zone.domain) {
@@ -94,7 +104,8 @@ fn recall(zone: Zone, host: Host, name: Name, edit effort: Effort) -> Memory {
 
   depth = name.ancestors().size
   effort.spend(eras.sum(era => depth + (era.record?.size() else 1)))
-  if stored is none { memories.outside(eras) } else { memories.remember(eras) }
+  live = memories.unforgotten(eras, start)
+  if stored is none { memories.outside(live) } else { memories.remember(live) }
 }
 
 pub type End = address(Address) | no_record | outside | circle | too_far

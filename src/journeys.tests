@@ -7,7 +7,7 @@ fn journeys_in(records: [Record], changes: [(Int, Record)] = []) -> List<Journey
   domain = name_of("a.test")
   var zone = Zone(domain, 30, records), effort = Effort()
   for (time, record) in changes { zone.put(at(time), record.name, record) }
-  world = gather(zone, Host(state_with([]), at(0)), edit effort)
+  world = gather(zone, Host(state_with([]), at(0)), at(0), edit effort)
   follow(world, [], domain, Span { from: at(0) }, edit effort)
 }
 
@@ -70,7 +70,7 @@ test "aliases that combine in too many ways are refused" {
 test "parents and aliases' targets are gathered, with a wildcard below each" {
   var effort = Effort()
   zone = Zone(name_of("a.test"), 30, [alias("app.eu.a.test", "x.a.test")])
-  expect gather(zone, Host(state_with([]), at(0)), edit effort)
+  expect gather(zone, Host(state_with([]), at(0)), at(0), edit effort)
       .keys()
       .sorted()
       .map(name => name.text())

@@ -84,6 +84,19 @@ pub fn merged(first: [Era], second: [Era]) -> List<Era> {
   (first + second).sorted_by(era => era.span.from)
 }
 
+// Leaves out the eras that every visitor has forgotten by `start`.
+pub fn unforgotten(eras: [Era], start: Moment) -> List<Era> {
+  claim every answer: Answer {
+    every time: Moment {
+      if start <= time < end_of_time {
+        lingers_from(result, answer, time) == lingers_from(eras, answer, time)
+      }
+    }
+  }
+
+  eras.filter(era => start < era.span.until + lifetime(era.ttl))
+}
+
 pub fn remember(eras: [Era]) -> Memory {
   claim every answer: Answer {
     every time: Moment {
@@ -160,13 +173,17 @@ fn Memory.add(edit self, answer: Answer, span: Span) {
   }
 }
 
-pub proof fn same_replies_same_memory(zone: Zone, one: Name, other: Name) {
-  require every time: Moment { zone.reply(one, time) == zone.reply(other, time) }
+pub proof fn same_replies_same_memory(zone: Zone, one: Name, other: Name, start: Moment) {
+  require every time: Moment {
+    if zone.still_matters(time, start) { zone.reply(one, time) == zone.reply(other, time) }
+  }
+
   claim every answer: Answer {
     every time: Moment {
       every end: Moment {
-        could_remember(zone, one, answer, time, end)
-          == could_remember(zone, other, answer, time, end)
+        time < start
+          or could_remember(zone, one, answer, time, end)
+            == could_remember(zone, other, answer, time, end)
       }
     }
   }

@@ -51,7 +51,7 @@ pub fn rehearse(plan: Plan, host: Host) -> Rehearsal {
   }
 
   var effort = Effort()
-  world = journeys.gather(plan.zone, host, edit effort)
+  world = journeys.gather(plan.zone, host, plan.start, edit effort)
   names = world.keys().filter(name => name.is_within(plan.zone.domain)).sorted()
   known = names.flat_map(name => absences(plan, name)) + host.rules().broken_by(plan)
   prove every name: Name {

@@ -85,12 +85,12 @@ pub spec fn none_between(times: [Moment], from: Moment, to: Moment) -> Bool {
   from <= to and every time in times { time <= from or to < time }
 }
 
-pub fn Timeline.always<T>(self, test: fn(T) -> Bool) -> Bool {
+pub fn Timeline.always<T>(self, since: Moment, test: fn(T) -> Bool) -> Bool {
   claim if result {
-    every time: Moment { test(@at(time)) }
+    every time: Moment { time < since or test(@at(time)) }
   }
 
-  @steps.all(step => test(step.value))
+  @steps[@position(since)..].all(step => test(step.value))
 }
 
 // Returns the span from each of these times to the next, and from the last one on.

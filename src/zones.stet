@@ -21,11 +21,13 @@ fn Node.exists_at(self, time: Moment) -> Bool {
 }
 
 fn Node.always_exists(self) -> Bool {
-  @record.always(record => record is not none) or @is_parent.always(is_parent => is_parent)
+  @record.always(dawn, record => record is not none)
+    or @is_parent.always(dawn, is_parent => is_parent)
 }
 
-fn Node.ever_exists(self) -> Bool {
-  not @record.always(record => record is none) or not @is_parent.always(is_parent => not is_parent)
+fn Node.ever_exists(self, since: Moment = dawn) -> Bool {
+  not @record.always(since, record => record is none)
+    or not @is_parent.always(since, is_parent => not is_parent)
 }
 
 pub type Zone {
@@ -278,10 +280,11 @@ pub fn Zone.forgotten_at(self, now: Moment) -> Moment {
   @next_change(now) + lifetime(@longest_ttl())
 }
 
-fn Zone.longest_ttl(self) -> Ttl {
+// Leaves out the records that are set after `by`.
+fn Zone.longest_ttl(self, by: Moment = end_of_time) -> Ttl {
   claim every time: Moment {
     @missing_ttl_at(time) <= result and every name: Name {
-      if @record_at(name, time) is some(record) { record.ttl <= result }
+      if time <= by and @record_at(name, time) is some(record) { record.ttl <= result }
     }
   }
 
@@ -295,24 +298,26 @@ fn Zone.longest_ttl(self) -> Ttl {
   spec longest_missing = longest
   for _, node in @nodes {
     invariant longest >= longest_missing
-    invariant every name, earlier in @nodes { _rest.has(name) or earlier.lasts_at_most(longest) }
+    invariant every name, earlier in @nodes {
+      _rest.has(name) or earlier.lasts_at_most(longest, by)
+    }
 
-    longest = max(longest, node.longest_ttl())
+    longest = max(longest, node.longest_ttl(by))
   }
 
   longest
 }
 
-spec fn Node.lasts_at_most(self, ttl: Int) -> Bool {
-  every step in @record.steps { (step.value?.ttl else 0) <= ttl }
+spec fn Node.lasts_at_most(self, ttl: Int, by: Moment) -> Bool {
+  every step in @record.steps { step.since > by or (step.value?.ttl else 0) <= ttl }
 }
 
-fn Node.longest_ttl(self) -> Ttl {
-  claim @lasts_at_most(result)
+fn Node.longest_ttl(self, by: Moment) -> Ttl {
+  claim @lasts_at_most(result, by)
 
   var longest: Ttl = 0
   for step in @record.steps {
-    if step.value is some(record) { longest = max(longest, record.ttl) }
+    if step.since <= by and step.value is some(record) { longest = max(longest, record.ttl) }
   }
 
   longest
@@ -523,24 +528,49 @@ fn Zone.times_that_affect(self, name: Name) -> List<Moment> {
   times
 }
 
-// Returns the domain, and each name in it that exists at any time.
-pub fn Zone.names(self) -> List<Name> {
-  claim every name: Name { result.has(name) == @mentions(name) }
+// Returns the domain, and each name in it that exists from one longest lifetime before `start` on.
+// Older names are nobody's business any more, and may have been another customer's.
+pub fn Zone.names(self, start: Moment) -> List<Name> {
+  claim if @is_sound() {
+    every name: Name {
+      if @mentions(name, start) { result.has(name) }
+    }
+  }
 
-  Set.of([@domain] + @nodes.keys()).keys()
+  // A plan's edits come no earlier than `start`, so their lifetimes have no say in this.
+  since = start - lifetime(@longest_ttl(by: start - 1us))
+  prove every asked: Moment {
+    every other: Name {
+      if start <= asked + @reply_ttl(other, asked) * 1s { since <= asked }
+    }
+  } by {
+    reply_is_a_record(self, other, asked)
+  }
+
+  proof nodes_show_what_exists(self)
+  recent = @nodes.filter_map((name, node) => if node.ever_exists(since) { name } else { none })
+  Set.of([@domain] + recent).keys()
 }
 
-pub fn Zone.names_within(self, domain: Name) -> List<Name> {
+pub fn Zone.names_within(self, domain: Name, start: Moment) -> List<Name> {
   claim every name in result { name.is_within(domain) }
   claim every name: Name {
-    if @is_sound() and @mentions(name) and name.is_within(domain) { result.has(name) }
+    if @is_sound() and @mentions(name, start) and name.is_within(domain) { result.has(name) }
   } by {
     // Two domains share a name only if one is inside the other.
     names.domains_of_a_name_nest(name, @domain, domain)
   }
 
   if not @domain.is_within(domain) and not domain.is_within(@domain) { return [] }
-  @names().filter(name => name.is_within(domain))
+  @names(start).filter(name => name.is_within(domain))
 }
 
-pub spec fn Zone.mentions(self, name: Name) -> Bool { name == @domain or @nodes.has(name) }
+// Says whether `name` is the domain, or exists at a time that still matters at `start`.
+pub spec fn Zone.mentions(self, name: Name, start: Moment) -> Bool {
+  name == @domain or any asked: Moment { @still_matters(asked, start) and @exists(name, asked) }
+}
+
+// Says whether some reply that's given at `asked` may be remembered at `start` or later.
+pub spec fn Zone.still_matters(self, asked: Moment, start: Moment) -> Bool {
+  any name: Name { start <= asked + @reply_ttl(name, asked) * 1s }
+}

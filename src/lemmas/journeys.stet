@@ -19,7 +19,7 @@ pub proof fn visit_is_in_world(
   name: Name,
   visit: Visit,
 ) {
-  require zone.is_sound() and host.is_sound() and is_gathered(world, zone, host, [])
+  require zone.is_sound() and host.is_sound() and is_gathered(world, zone, host, start, [])
   require visitors.could_visit(zone, host, start, name, visit)
   claim stand_in(world, name) is some(gathered)
     and world.has(gathered)
@@ -27,9 +27,11 @@ pub proof fn visit_is_in_world(
     and gathered.stands_for(name)
     and leads_to(world, gathered, visit.address, visit.time, visit.aliases)
 
-  stand_in_has_same_answers(world, zone, host, name)
+  stand_in_has_same_answers(world, zone, host, start, name)
   if stand_in(world, name) is some(gathered) {
-    world_has_every_way(world, zone, host, gathered, visit.address, visit.time, visit.aliases)
+    world_has_every_way(
+      world, zone, host, start, gathered, visit.address, visit.time, visit.aliases,
+    )
   }
 }
 
@@ -37,12 +39,15 @@ proof fn world_has_every_way(
   world: World,
   zone: Zone,
   host: Host,
+  start: Moment,
   name: Name,
   address: Address,
   time: Moment,
   aliases: Int,
 ) {
-  require is_gathered(world, zone, host, []) and world.has(name) and time < end_of_time
+  require is_gathered(world, zone, host, start, [])
+    and world.has(name)
+    and start <= time < end_of_time
   claim if could_reach(zone, host, name, address, time, aliases) {
     leads_to(world, name, address, time, aliases)
   }
@@ -56,26 +61,33 @@ proof fn world_has_every_way(
       leads_to(world, next, address, time, aliases - 1)
     }
   } by {
-    world_has_every_way(world, zone, host, next, address, time, aliases - 1)
+    world_has_every_way(world, zone, host, start, next, address, time, aliases - 1)
   }
 }
 
-spec fn have_same_answers(zone: Zone, host: Host, one: Name, other: Name) -> Bool {
+spec fn have_same_answers(zone: Zone, host: Host, start: Moment, one: Name, other: Name) -> Bool {
   every answer: Answer {
     every time: Moment {
-      could_have(zone, host, one, answer, time) == could_have(zone, host, other, answer, time)
+      time < start
+        or could_have(zone, host, one, answer, time) == could_have(zone, host, other, answer, time)
     }
   }
 }
 
-proof fn stand_in_has_same_answers(world: World, zone: Zone, host: Host, name: Name) {
-  require zone.is_sound() and host.is_sound() and is_gathered(world, zone, host, [])
+proof fn stand_in_has_same_answers(
+  world: World,
+  zone: Zone,
+  host: Host,
+  start: Moment,
+  name: Name,
+) {
+  require zone.is_sound() and host.is_sound() and is_gathered(world, zone, host, start, [])
   require name.is_well_formed() and name.is_within(zone.domain)
   claim stand_in(world, name) is some(gathered)
     and world.has(gathered)
     and gathered.is_within(zone.domain)
     and gathered.stands_for(name)
-    and have_same_answers(zone, host, name, gathered)
+    and have_same_answers(zone, host, start, name, gathered)
   decreases name.size()
 
   if world.has(name) { return }
@@ -83,10 +95,10 @@ proof fn stand_in_has_same_answers(world: World, zone: Zone, host: Host, name: N
   names.parent_has_a_wildcard(name)
   if name.parent() is some(above) and above.wildcard() is some(wildcard) {
     if world.has(above) {
-      unknown_name_is_like(zone, host, name, above, wildcard)
+      unknown_name_is_like(zone, host, start, name, above, wildcard)
     } else {
-      unknown_name_is_like(zone, host, name, above, above)
-      stand_in_has_same_answers(world, zone, host, above)
+      unknown_name_is_like(zone, host, start, name, above, above)
+      stand_in_has_same_answers(world, zone, host, start, above)
       if stand_in(world, above)?.parent() is some(nearest) {
         names.within_by_parent(above, nearest)
       }
@@ -96,24 +108,35 @@ proof fn stand_in_has_same_answers(world: World, zone: Zone, host: Host, name: N
 
 // A name that no zone mentions is like the wildcard beside it, and like its parent if no zone
 // mentions that either.
-proof fn unknown_name_is_like(zone: Zone, host: Host, name: Name, above: Name, other: Name) {
+proof fn unknown_name_is_like(
+  zone: Zone,
+  host: Host,
+  start: Moment,
+  name: Name,
+  above: Name,
+  other: Name,
+) {
   require zone.is_sound() and host.is_sound()
   require name.is_within(zone.domain)
     and name.parent() == above
-    and not is_mentioned(zone, host, name)
-  require above.wildcard() == other or (other == above and not is_mentioned(zone, host, above))
-  claim have_same_answers(zone, host, name, other)
+    and not is_mentioned(zone, host, start, name)
+  require above.wildcard() == other
+    or (other == above and not is_mentioned(zone, host, start, above))
+  claim have_same_answers(zone, host, start, name, other)
 
-  zones.unmentioned_name_is_like(zone, name, above, other)
-  memories.same_replies_same_memory(zone, name, other)
+  zones.unmentioned_name_is_like(zone, name, above, other, start)
+  memories.same_replies_same_memory(zone, name, other, start)
   prove every deleted: Name {
     every answer: Answer {
       every time: Moment {
-        (name.is_within(deleted) and host.has_left(deleted, name, answer, time))
-          == (other.is_within(deleted) and host.has_left(deleted, other, answer, time))
+        time < start
+          or (name.is_within(deleted) and host.has_left(deleted, name, answer, time))
+            == (other.is_within(deleted) and host.has_left(deleted, other, answer, time))
       }
     }
   } by {
-    hosts.unmentioned_name_has_like_past(host, deleted, name, above, other, answer, time)
+    if start <= time {
+      hosts.unmentioned_name_has_like_past(host, deleted, name, above, other, answer, start, time)
+    }
   }
 }

@@ -219,12 +219,20 @@ proof fn reply_is_a_record(zone: Zone, name: Name, time: Moment) {
   if name.parent() is some(above) { reply_is_a_record(zone, above, time) }
 }
 
-pub proof fn unmentioned_name_is_like(zone: Zone, name: Name, above: Name, other: Name) {
+pub proof fn unmentioned_name_is_like(
+  zone: Zone,
+  name: Name,
+  above: Name,
+  other: Name,
+  start: Moment,
+) {
   require zone.is_sound() and name.is_within(zone.domain)
-  require name.parent() == above and not zone.mentions(name)
-  require above.wildcard() == other or (other == above and not zone.mentions(above))
+  require name.parent() == above and not zone.mentions(name, start)
+  require above.wildcard() == other or (other == above and not zone.mentions(above, start))
   claim other.is_within(zone.domain)
-  claim every time: Moment { zone.reply(name, time) == zone.reply(other, time) }
+  claim every time: Moment {
+    if zone.still_matters(time, start) { zone.reply(name, time) == zone.reply(other, time) }
+  }
 
   names.within_by_parent(name, zone.domain)
   if other == above { return }

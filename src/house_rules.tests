@@ -2,9 +2,12 @@ import ./plans { Edit }
 import ./samples { at, name_of, record_of, remove, set }
 import ./zones { Zone }
 
+fn plan_of(edits: [Edit]) -> Plan {
+  Plan(Zone(name_of("a.test"), 30, [record_of("*.a.test", 3600, "10.0.0.1")]), at(0), edits)
+}
+
 fn broken(planned: Edit, rules: HouseRules = usual) -> List<Kind> {
-  zone = Zone(name_of("a.test"), 30, [record_of("*.a.test", 3600, "10.0.0.1")])
-  rules.broken_by(Plan(zone, at(0), [planned])).map(problem => problem.kind)
+  rules.broken_by(plan_of([planned])).map(problem => problem.kind)
 }
 
 fn strict() -> HouseRules {
@@ -39,4 +42,11 @@ test "a record that's older than a rule can be removed, or given another lifetim
   expect broken(each(remove(0, "*.a.test"), set(0, "*.a.test", 60, "10.0.0.1")), strict())
     .is_empty()
   expect broken(set(0, "*.a.test", 5, "10.0.0.1"), strict()) == [Kind.ttl_out_of_range]
+}
+
+test "a name that has left a forbidden address can't go back to it" {
+  plan = plan_of([set(0, "*.a.test", 60, "192.0.2.1"), set(9000, "*.a.test", 60, "10.0.0.1")])
+  rules = HouseRules { ..strict(), allows_wildcards: true }
+  expect rules.broken_by(plan).map(problem => (problem.kind, problem.span.from))
+    == [(Kind.address_forbidden, at(9000))]
 }

@@ -50,3 +50,43 @@ test "a name that has left a forbidden address can't go back to it" {
   expect rules.broken_by(plan).map(problem => (problem.kind, problem.span.from))
     == [(Kind.address_forbidden, at(9000))]
 }
+
+type Pick = Int where 0 <= it < 3
+type Choice = Int where 0 <= it < 5
+
+const some_names: [Str; 3] = ["a.test", "*.a.test", "w.a.test"]
+const some_targets: [Str; 5] = ["10.0.0.1", "h.test", "10.0.0.2", "192.0.2.1", ""]
+
+// Returns the strict rules that stand against pointing `name` to `to`.
+fn rules_against(name: Str, to: Str) -> List<Kind> {
+  var kinds = List<Kind>()
+  if to != "" and name == "*.a.test" { kinds.push(:wildcard_forbidden) }
+  if to == "h.test" and name == "a.test" { kinds.push(:apex_alias_forbidden) }
+  if to.starts_with("10.") { kinds.push(:address_forbidden) }
+  kinds
+}
+
+test "a record is let off only if its name has pointed there all along" (
+  name: Pick,
+  choices: [Choice; 5],
+) {
+  // The first is what's stored, and the plan has one of the rest in each second.
+  (owner, history) = (some_names[name], choices.map(choice => some_targets[choice]))
+  records: List<Record> = if history[0] == "" { [] } else { [record_of(owner, 60, history[0])] }
+  var edits = List<Edit>(), expected = List<(Moment, Kind)>()
+  for second in 1..history.size {
+    to = history[second]
+    if to != "" {
+      edits.push(set(second, owner, 60, to))
+    } else if history[second - 1] != "" {
+      edits.push(remove(second, owner))
+    }
+
+    if history[..second].any(earlier => earlier != to) {
+      expected.append(rules_against(owner, to).map(kind => (at(second), kind)))
+    }
+  }
+
+  plan = Plan(Zone(name_of("a.test"), 30, records), at(0), edits)
+  expect strict().broken_by(plan).map(problem => (problem.span.from, problem.kind)) == expected
+}

@@ -38,7 +38,8 @@
   takes over its names, above it or below it, and for aliases that lead to it. If it was deleted by a
   release that didn't save the time, they count until its longest lifetime has passed.
 - Staff's records needn't follow the house rules. A plan's records must, but one that keeps its current
-  target is checked only for its lifetime. `max_aliases` applies to every name.
+  target is checked only for its lifetime, unless the plan has already moved or removed it.
+  `max_aliases` applies to every name.
 - A plan is refused with 400 if it edits another domain, has a time that's past or after the year 9999,
   edits one name twice at one time, or removes a record that isn't there.
 - Safer timings begin at least five minutes from now. They may add edits that cut a current record's

@@ -35,16 +35,21 @@ pub const usual = HouseRules {
 
 // Returns the rules that the plan's edits break. Aliases in a row are counted as they're followed.
 pub fn HouseRules.broken_by(self, plan: Plan) -> List<Problem> {
-  var found = List<Problem>()
+  var found = List<Problem>(), moved = Set<Name>()
   for planned in plan.edits {
+    name = planned.change.name()
+    if planned.change.record()?.target != plan.current.latest_record(name)?.target {
+      moved.add(name)
+    }
+
     record = planned.change.record() else continue
     span = Span { from: planned.at }
     if not @min_ttl <= record.ttl <= @max_ttl {
-      found.push(Problem { kind: :ttl_out_of_range, name: record.name, span })
+      found.push(Problem { kind: :ttl_out_of_range, name, span })
     }
 
     // A record that's older than a rule can still be given a short lifetime, ready to be replaced.
-    if plan.current.latest_record(record.name)?.target != record.target {
+    if moved.has(name) {
       found.append(@broken_by_target(record, plan.zone.domain, span))
     }
   }

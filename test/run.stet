@@ -16,7 +16,7 @@ data Record is Json {
 }
 
 data Domain is Json { missing_ttl: Int = 300, records: List<Record> }
-data Edit is Json { at: Moment, set: Record }
+data Edit is Json { at: Moment, set: Record? = none, remove: Text? = none }
 data Plan is Json { edits: List<Edit> }
 data Report is Json { verdict: Text, safer_timings: Plan? }
 
@@ -95,6 +95,39 @@ fn try_largest_reply(api: web.Client, chains: Int, expected_status: u16) {
   if status != expected_status { panic("the chains got {status}") }
 }
 
+// Many edits lead through a chain of deep names, whose past is long. No timing mends the gap, so
+// the search tries every arrangement. It has to end within the 10 s that the client waits.
+fn try_longest_search(api: web.Client, at: Moment) {
+  domain = "s.test"
+  to: List<Text> = ["192.0.2.2"]
+  deep = List.filled_by(19, i => "x.".repeat(110) + name(domain, i))
+  store(api, domain, [Record { name: domain, addresses: to }])
+
+  var edits: List<Edit> = [
+    Edit { at, remove: domain },
+    Edit { at: at + 1s, set: Record { name: domain, addresses: to } },
+  ]
+  for i in 0..18 {
+    link = Record { name: "*.{name(domain, i)}", ttl: 60, alias: deep[i + 1] }
+    edits.push(Edit { at: at + 1h, set: link })
+    edits.push(Edit { at: at + 2h, set: Record { ..link, alias: none, addresses: to } })
+  }
+
+  for i in 0..200 {
+    edits.push(Edit {
+      at: at + i * 1s,
+      set: Record { name: "*.{domain}", ttl: 60 + i, addresses: to },
+    })
+
+    edits.push(Edit {
+      at: at + 1h + i * 1s,
+      set: Record { name: "www.{domain}", ttl: 60 + i, alias: deep[0] },
+    })
+  }
+
+  if rehearse(api, domain, Plan { edits }).verdict != "unsafe" { panic("the gap wasn't found") }
+}
+
 fn main() {
   url = settings.url("URL") else panic("URL isn't set")
   var api = web.Client { site: web.site(url) }, server = start()
@@ -117,6 +150,7 @@ fn main() {
   try_largest_move(api, domain, retires_at)
   try_largest_reply(api, 10, 200)
   try_largest_reply(api, 22, 422)
+  try_longest_search(api, retires_at)
 
   if exec.stop(server, :term, 10s) is not :exited(0) { panic("the server didn't stop cleanly") }
 }

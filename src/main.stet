@@ -8,6 +8,7 @@
 //   `safer_timings.suggest` and `reports.report`.
 // - A customer reads another's domain. The claims below and those in access.stet rule that out.
 // - A customer changes a record, a rule or a retirement date. `State.rules` is proved to hold.
+// - One plan keeps a core busy for long. Every lookup has to be paid for, by the claims below.
 
 import cores
 import settings
@@ -25,8 +26,10 @@ import ./hosts
 import ./house_rule_routes
 import ./journeys
 import ./rehearsal_routes
+import ./rehearsals
 import ./retirement_routes
 import ./state { admin_role, database, staff_role }
+import ./zones
 
 // These are the only ways to look inside a stored zone.
 claim never uses private_rows.read_as except [
@@ -41,6 +44,11 @@ claim never uses private_rows.read_as except [
 claim never uses hosts.Host.public_eras except [journeys.gather]
 claim never uses hosts.Host.former_eras except [journeys.gather]
 claim never uses hosts.Host.former_names except [journeys.gather]
+
+// Looking a name up is what takes time, so it's always paid for from an `Effort`. `absences` only
+// repeats, once, what `gather` has paid for.
+claim never uses zones.Zone.eras except [journeys.gather, rehearsals.absences]
+claim never uses zones.Zone.answering except [journeys.gather, rehearsals.absences]
 
 fn add_routes(edit router: http.Router<Text>) {
   accounts.add_routes(edit router)

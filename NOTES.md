@@ -43,8 +43,9 @@
 - A plan is refused with 400 if it edits another domain, has a time that's past or after the year 9999,
   edits one name twice at one time, or removes a record that isn't there.
 - Safer timings begin at least five minutes from now. They may add edits that cut a current record's
-  lifetime to `min_ttl`. The search tries only a few arrangements, so it may miss one that works, and
-  it offers none while the plan has a problem that no timing could mend.
+  lifetime to `min_ttl`. The search tries only a few arrangements, and skips any that takes too much
+  work, so it may miss one that works. It offers none while the plan has a problem that no timing
+  could mend.
 - Someone else's domain gets 404, as an unknown one does. One stored domain can't be inside another (409).
 - Anyone may sign up, but has no domains until staff give them one. If they leave, their domains stay,
   with no owner.

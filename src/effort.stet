@@ -1,5 +1,9 @@
-// A limit on one rehearsal's work. Aliases that change at overlapping times can combine in
-// exponentially many ways, and it's better to refuse such a plan than to check only part of it.
+// A limit on the work of one rehearsal, or of one retiming. Aliases that change at overlapping
+// times can combine in exponentially many ways, and it's better to refuse such a plan than to check
+// only part of it.
+import ./names { Name }
+import ./records { Record }
+import ./zones { Era, Zone }
 
 const max_steps = 2_000_000
 
@@ -12,4 +16,16 @@ pub fn Effort.new() -> Effort { Effort {} }
 pub fn Effort.spend(edit self, steps: Int) {
   if steps > @steps_left { fail TooTangled {} }
   @steps_left -= steps
+}
+
+// A lookup takes a step for each level of the name.
+pub fn Effort.answering(edit self, zone: Zone, name: Name, time: Moment) -> Record? {
+  @spend(name.levels().size)
+  zone.answering(name, time)
+}
+
+pub fn Effort.eras(edit self, zone: Zone, name: Name) -> List<Era> {
+  eras = zone.eras(name)
+  @spend(eras.size * name.levels().size)
+  eras
 }

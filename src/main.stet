@@ -22,6 +22,7 @@ import server/saved_state
 import ./access
 import ./accounts
 import ./domain_routes
+import ./effort
 import ./hosts
 import ./house_rule_routes
 import ./journeys
@@ -47,8 +48,14 @@ claim never uses hosts.Host.former_names except [journeys.gather]
 
 // Looking a name up is what takes time, so it's always paid for from an `Effort`. `absences` only
 // repeats, once, what `gather` has paid for.
-claim never uses zones.Zone.eras except [journeys.gather, rehearsals.absences]
-claim never uses zones.Zone.answering except [journeys.gather, rehearsals.absences]
+claim never uses zones.Zone.eras except [effort.Effort.eras, journeys.gather, rehearsals.absences]
+
+claim never uses zones.Zone.answering except [
+  effort.Effort.answering,
+  effort.Effort.eras,
+  journeys.gather,
+  rehearsals.absences,
+]
 
 fn add_routes(edit router: http.Router<Text>) {
   accounts.add_routes(edit router)

@@ -1,5 +1,7 @@
 // Ways to change when a plan's edits are made. Each only proposes, and safer_timings.stet checks.
-// Each returns none if the result would have too many edits or end too late to be a plan.
+// Each returns none if the result would have too many edits or end too late to be a plan, and fails
+// with TooTangled if it would take too much work.
+import ./effort { Effort }
 import ./journeys { max_aliases }
 import ./names { Name }
 import ./plans { BadEdit, Edit, Plan }
@@ -32,14 +34,14 @@ pub fn shifted(plan: Plan, shift: Duration, earliest: Moment) -> Plan? {
 // Adds edits that cut the lifetimes of these names' current records to `ttl`, early enough for the
 // long lifetimes to have run out when the names change, or else at `earliest`.
 pub fn shortened(plan: Plan, names: Set<Name>, ttl: Ttl, earliest: Moment) -> Plan? {
-  claim if result is some(retimed) { identical(retimed.current, plan.current) }
+  claim if succeeds and result is some(retimed) { identical(retimed.current, plan.current) }
 
-  var edits = copy plan.edits, touched = Set<Name>()
+  var edits = copy plan.edits, touched = Set<Name>(), effort = Effort()
   for planned in plan.edits {
     name = planned.change.name()
     if names.has(name)
         and planned.at > earliest
-        and plan.current.answering(name, plan.start) is some(record)
+        and effort.answering(plan.current, name, plan.start) is some(record)
         and record.ttl > ttl
         and not touched.has(record.name) {
       at = max(planned.at - lifetime(record.ttl), earliest)
@@ -56,33 +58,40 @@ pub fn shortened(plan: Plan, names: Set<Name>, ttl: Ttl, earliest: Moment) -> Pl
 // Delays each new alias until the names that it leads through have settled, and each removal until
 // the old aliases that led through it are forgotten.
 pub fn ordered(plan: Plan) -> Plan? {
-  claim if result is some(retimed) { identical(retimed.current, plan.current) }
+  claim if succeeds and result is some(retimed) { identical(retimed.current, plan.current) }
 
   var edits = List<Edit>()
   var delays = Map<Name, Duration>()
   var settled_at = Map<Name, Moment>()
   var needed_until = Map<Name, Moment>()
+  var effort = Effort()
   for round in rounds(plan.edits) {
     (before, after) = (just_before(round[0].at), round[round.size - 1].at)
 
     // An edit comes after those that it may have to wait for.
-    for planned in round.sorted_by(each => match each.change {
-      :set(record) => (0, chain(plan, record.name, after).size)
-      :remove(name) => (1, -chain(plan, name, before).size)
-    }) {
+    ranked = round.map(each => match each.change {
+      :set(record) => ((0, chain(plan, record.name, after, edit effort).size), each)
+      :remove(name) => ((1, -chain(plan, name, before, edit effort).size), each)
+    })
+
+    for (_, planned) in ranked.sorted_by(((rank, _)) => rank) {
       name = planned.change.name()
       var at = planned.at + (delays.get(name) else 0s)
       match planned.change {
-        :set(_) => for next in chain(plan, name, after) {
-          at = max(at, settled_at.get(next) else forgotten_at(plan, next, just_before(plan.start)))
+        :set(_) => for next in chain(plan, name, after, edit effort) {
+          at = max(
+            at,
+            settled_at.get(next)
+              else forgotten_at(plan, next, just_before(plan.start), edit effort),
+          )
         }
         :remove(_) => at = max(at, needed_until.get(name) else at)
       }
 
       delays[name] = at - planned.at
-      settled = forgotten_at(plan, name, planned.at) + delays[name]
+      settled = forgotten_at(plan, name, planned.at, edit effort) + delays[name]
       settled_at[name] = max(at, settled)
-      for next in chain(plan, name, before) {
+      for next in chain(plan, name, before, edit effort) {
         needed_until[next] = max(settled, needed_until.get(next) else settled)
       }
 
@@ -115,12 +124,12 @@ fn rounds(edits: [Edit]) -> List<List<Edit>> {
 
 // Returns the names in the domain that `name` leads through at `time`, and the wildcards that
 // answer for them.
-fn chain(plan: Plan, name: Name, time: Moment) -> List<Name> {
-  var found = List<Name>(), record = plan.zone.answering(name, time)
+fn chain(plan: Plan, name: Name, time: Moment, edit effort: Effort) -> List<Name> {
+  var found = List<Name>(), record = effort.answering(plan.zone, name, time)
   for _ in 0..max_aliases {
     some(:alias(next)) = record?.target else break
     if next == name or not next.is_within(plan.zone.domain) { break }
-    record = plan.zone.answering(next, time)
+    record = effort.answering(plan.zone, next, time)
     found.push_unique(next)
     if record is some(answering) and answering.name != name { found.push_unique(answering.name) }
   }
@@ -129,9 +138,9 @@ fn chain(plan: Plan, name: Name, time: Moment) -> List<Name> {
 }
 
 // Returns when the answers for `name` that were withdrawn by `time` are all forgotten.
-fn forgotten_at(plan: Plan, name: Name, time: Moment) -> Moment {
+fn forgotten_at(plan: Plan, name: Name, time: Moment, edit effort: Effort) -> Moment {
   var last = plan.start
-  for era in plan.zone.eras(name) {
+  for era in effort.eras(plan.zone, name) {
     if era.span.until <= time { last = max(last, era.span.until + lifetime(era.ttl)) }
   }
 

@@ -69,7 +69,8 @@ fn Search.attempt(edit self, plan: Plan, remedy: Remedy, shift: Duration, host: 
       and identical(offered.rehearsal, rehearsals.rehearse(offered.plan, host))
   }
 
-  candidate = @arrange(plan, remedy, shift, host) else return :unusable
+  arranged = @arrange(plan, remedy, shift, host) catch TooTangled(_) { return :unusable }
+  candidate = arranged else return :unusable
   if @overruns.get(candidate.edits) is some(known) { return :overruns(known) }
 
   rehearsal = rehearsals.rehearse(candidate, host) catch TooTangled(_) { return :unusable }
@@ -82,7 +83,7 @@ fn Search.attempt(edit self, plan: Plan, remedy: Remedy, shift: Duration, host: 
 }
 
 fn Search.arrange(self, plan: Plan, remedy: Remedy, shift: Duration, host: Host) -> Plan? {
-  claim if result is some(retimed) { identical(retimed.current, plan.current) }
+  claim if succeeds and result is some(retimed) { identical(retimed.current, plan.current) }
 
   var arranged = try retiming.shifted(plan, shift, @earliest)
   if remedy.shortens {

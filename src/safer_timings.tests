@@ -42,6 +42,17 @@ test "an alias that's turned around waits for the old one to be forgotten" {
     == [move(300, "x.a.test"), set(900, "y.a.test", 60, "x.a.test")]
 }
 
+test "the limit on work leaves room to order 500 edits, in the longest chains that are usual" {
+  set_time_limit(120s)
+  below = "{"x.".repeat(20)}a.test"
+  edits = List.filled_by(500, i => {
+    to = if i % 9 == 8 or i == 499 { "192.0.2.2" } else { "n{i + 1}.{below}" }
+    set(1000, "n{i}.{below}", 60, to)
+  })
+
+  expect suggested([], edits)?.size == 500
+}
+
 test "nothing is suggested if the plan is safe, or no timing can help" {
   old_site = on_old_server("a.test")
   expect suggested([old_site], [move(5400, "a.test")]) is none

@@ -4,13 +4,28 @@
 - **What if an alias leaves the domains that the host stores?** Nobody here can tell where it ends, so
   it could be a retired server. Such a plan is called `unverified`, and never `safe`.
 - **May a rehearsal follow an alias into another customer's domain?** It has to, to find a retired
-  server there. It shows only what anyone could learn by looking that one name up.
+  server there. It shows that one name's answers, including old ones that are still remembered. So a
+  customer can guess at another's names, 500 in a plan, and can tell that a domain is stored here.
+  The alternative is to hide where such an alias leads, and give only the verdict.
 - **May a domain's owner see what its last owner's records said, or a deleted domain's?** Visitors
   still have those answers. So a rehearsal shows them for the names within the owner's domain. A name
   that's gone stays listed until the longest lifetime that its domain has on record has passed.
 - **Does a name that the plan doesn't touch count?** Yes. The spec says "a name", so a forgotten name
   on a retiring server makes the plan unsafe, however far off the retirement is.
 - **Which house rules are there?** The spec names none. README.md lists the ones that were chosen.
+- **Do forbidden networks apply through an alias?** No, only to the addresses that a plan sets. A new
+  alias to a name that's already on one is allowed.
+- **Is a NAT64 or 6to4 address the same server as the IPv4 address inside it?** No. If the host
+  publishes such addresses, staff have to retire each one too.
+- **What if the machine's clock is wrong?** It's trusted. If it's set back after staff changed a
+  domain, that domain's rehearsals start at the time of the change. An alias from another domain
+  doesn't meet the new records until then, so a plan that drops the alias sooner can be called safe
+  though they're on a retired server. The alternative is to refuse such rehearsals meanwhile.
+- **Should staff name an owner by account name?** They do. Once a customer leaves, anyone can sign up
+  under that name, and would get the domain if staff stored it with the same `owner` again.
+- **How often may staff change a domain?** Replaced records count toward its limit until the longest
+  lifetime in the domain has passed. With one record of a day, 1,000 others can all change only 19
+  times a day, however short their lifetimes. The alternative is to drop each by its own lifetime.
 - **Are plans kept or carried out?** No. A kept verdict would go stale as soon as staff changed a
   record or a date, so each rehearsal is worked out afresh and saves nothing.
 
@@ -39,7 +54,7 @@
   release that didn't save the time, they count until its longest lifetime has passed.
 - Staff's records needn't follow the house rules. A plan's records must, but one that keeps its current
   target is checked only for its lifetime, unless the plan has already moved or removed it.
-  `max_aliases` applies to every name.
+  `max_aliases` applies to every name. Any other broken rule is shown from its edit's time, with no end.
 - A plan is refused with 400 if it edits another domain, has a time that's past or after the year 9999,
   edits one name twice at one time, or removes a record that isn't there.
 - Safer timings begin at least five minutes from now. They may add edits that cut a current record's
@@ -51,6 +66,6 @@
   with no owner.
 - Limits: 16 addresses in a record, 1,000 records in a domain, 500 edits in a plan, 100 forbidden
   networks, and 8 requests at once for an account (429). A domain keeps at most 20,000 versions of its
-  names, counting parents and replaced records that may still be remembered (409).
+  names, counting parents and replaced records (409).
 - A plan whose names could lead too many ways, which takes some 100,000 destinations or fewer with long
   chains, gets 422 and no verdict.

@@ -47,7 +47,8 @@ That plan is `unsafe`, since both names could lead to the retired server from 12
 | `GET /healthz` | anyone | Says that the server is up |
 
 A list takes `?limit=` and `?from=`, which is the last page's `next`. An error has an `error` code, a
-`message` and often a `field`. Times are RFC 3339.
+`message` and often a `field`. Times are RFC 3339, except that a year outside 0 to 9999 has a sign
+and six digits.
 
 **A record** has a full `name`, which may begin with `*.`, a `ttl` in seconds, and either `addresses`
 (IPv4 or IPv6) or an `alias`. A domain's `missing_ttl` is how long "no such name" may be remembered.
@@ -101,6 +102,7 @@ Proved:
 Where the proofs stop:
 - They begin with the request once it's read, and end with the reply before it's written as JSON. They
   trust the server library to say who is calling and what the time is, and to keep what's stored.
+  NOTES.md says how a clock that's set back can make a verdict wrong.
 - They cover replies that have a verdict, and don't say that a plan gets one.
 - They need each stored domain's notes on which names have records below them to be right. Every
   route is proved to keep them so, but data from before that proof isn't checked.
@@ -108,6 +110,8 @@ Where the proofs stop:
 
 Checked on every call:
 - Safer timings are rehearsed, and are offered only if they aren't unsafe.
+- A rehearsal and a retiming each stop at a limit on their work. The compiler checks that no other code
+  looks names up.
 - The store also refuses a customer's change to records, house rules or retirement dates.
 
 Only tested:

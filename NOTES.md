@@ -24,7 +24,7 @@
 - **Should staff name an owner by account name?** They do. Once a customer leaves, anyone can sign up
   under that name, and would get the domain if staff stored it with the same `owner` again.
 - **How often may staff change a domain?** Replaced records count toward its limit until the longest
-  lifetime in the domain has passed. With one record of a day, 1,000 others can all change only 19
+  lifetime in the domain has passed. With one record of a day, 999 others can all change only 19
   times a day, however short their lifetimes. The alternative is to drop each by its own lifetime.
 - **Are plans kept or carried out?** No. A kept verdict would go stale as soon as staff changed a
   record or a date, so each rehearsal is worked out afresh and saves nothing.

@@ -4,7 +4,9 @@ import json
 import tasks
 import server/access_test { Customer }
 import server/request_search
-import server/scenarios { Reply, TestClient, anonymous, as_user, day, kill, start, wait }
+import server/scenarios {
+  Reply, TestClient, anonymous, as_user, day, kill, move_clock, start, wait,
+}
 import server/two_worlds
 import ./records { Record }
 import ./samples { record_of }
@@ -358,6 +360,75 @@ test "a domain's next owner isn't shown names that visitors have forgotten" with
     lasting = json.object().put("set", record_of("a.test", 86_400, "192.0.2.2")).finish()
     report = rehearse(bo, "a.test", [lasting])
     expect report.int_at("names.size") == 1 and report.text_at("names.0.name") == "a.test"
+  })
+}
+
+fn set_clock(time: Str) {
+  move_clock(json.decode<Moment>(json.quote("2027-03-01T{time}Z")) - Clock.now())
+}
+
+// Stores a domain with one record. Every answer is remembered for a minute.
+fn store_brief(staff: TestClient, domain: Str, owner: Str?, name: Str, to: Str) {
+  records: List<Record> = [record_of(name, 60, to)]
+  body = json.object().put("owner", owner).put("missing_ttl", 60).put("records", records)
+  expect staff.put("/domains/{domain}", body.finish()).status() is 200 | 201
+}
+
+// Ann's a.test has an alias into host.test, and her b.test has none. 192.0.2.1 has retired.
+fn store_alias_to_host(boss: TestClient) {
+  _ = boss.put("/retirements/192.0.2.1", `{"retires_at":"2027-03-01T08:00:00Z"}`)
+  store_brief(boss, "a.test", "ann", "www.a.test", "web.host.test")
+  store_brief(boss, "host.test", none, "web.host.test", "192.0.2.2")
+  store_brief(boss, "b.test", "ann", "b.test", "192.0.2.2")
+}
+
+fn is_clock_behind(reply: Reply) -> Bool {
+  reply.status() == 409
+    and reply.text_at("error") == "clock_behind"
+    and not reply.contains("verdict")
+    and not reply.contains(".test")
+}
+
+test "a rehearsal is refused while the clock is behind a change that it needs" with scenarios {
+  with_server(() => {
+    (boss, ann) = (log_in("boss"), sign_up("ann"))
+    store_alias_to_host(boss)
+    set_clock("11:00:00")
+    store_brief(boss, "host.test", none, "web.host.test", "192.0.2.1")
+    set_clock("10:00:00")
+    drop_alias = [`{"set":{"name":"www.a.test","ttl":60,"addresses":["192.0.2.2"]}}`]
+    expect is_clock_behind(rehearse(ann, "a.test", drop_alias))
+
+    kill()
+    start([])
+    expect is_clock_behind(rehearse(ann, "a.test", drop_alias))
+    expect rehearse(ann, "b.test", []).text_at("verdict") == "safe"
+    expect is_clock_behind(rehearse(ann, "b.test", [
+      `{"at":"2027-03-01T12:00:00Z","set":{"name":"www.b.test","ttl":60,"alias":"web.host.test"}}`,
+    ]))
+    expect is_clock_behind(rehearse(boss, "host.test", []))
+    expect is_clock_behind(rehearse(boss, "host.test", [move("host", "10:30")]))
+    expect rehearse(ann, "host.test", []).status() == 404
+
+    set_clock("11:00:05.1")
+    report = rehearse(ann, "a.test", drop_alias)
+    expect report.text_at("verdict") == "unsafe"
+    expect report.text_at("problems.0.kind") == "retired_server"
+    expect report.text_at("problems.0.name") == "www.a.test"
+    expect report.text_at("problems.0.until").starts_with("2027-03-01T11:01:05")
+  })
+}
+
+test "a rehearsal is refused while the clock is behind a deletion that it needs" with scenarios {
+  with_server(() => {
+    (boss, ann) = (log_in("boss"), sign_up("ann"))
+    store_alias_to_host(boss)
+    set_clock("11:00:00")
+    expect boss.delete("/domains/host.test").status() == 204
+    set_clock("10:00:00")
+    expect is_clock_behind(rehearse(ann, "a.test", []))
+    set_clock("11:00:05.1")
+    expect rehearse(ann, "a.test", []).text_at("verdict") == "unverified"
   })
 }
 

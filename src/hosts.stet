@@ -42,6 +42,17 @@ pub spec fn Host.has_left(self, domain: Name, name: Name, answer: Answer, time: 
     and could_remember(zone, name, answer, time, deleted.silent_since(@now))
 }
 
+// Says whether the clock is a second or more behind a change to the domain that `name` is in, or to
+// a deleted one that it was in.
+pub spec fn Host.is_behind_on(self, name: Name) -> Bool {
+  (@zone_for(name) is some(zone) and zone.changed_at - @now >= 1s)
+    or any domain: Name { name.is_within(domain) and @is_behind_deletion(domain) }
+}
+
+spec fn Host.is_behind_deletion(self, domain: Name) -> Bool {
+  @state.deleted_domains.row(domain.text())?.deleted_at is some(time) and time - @now >= 1s
+}
+
 // Returns what anyone in the world would be told about one name, whoever owns it, or none if it's
 // in no stored domain. An alias can lead to a retired server through any of them.
 pub fn Host.public_eras(self, name: Name) -> List<Era>? {

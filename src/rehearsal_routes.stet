@@ -13,7 +13,7 @@ import ./rehearsals
 import ./reports { Report }
 import ./safer_timings
 import ./state { State, database }
-import ./visitors { Visit, could_visit, is_clear_of_retired }
+import ./visitors { Visit, could_visit, is_clear_of_retired, is_clock_caught_up }
 import ./zones { Zone }
 
 pub fn add_routes(edit router: http.Router<Text>) {
@@ -52,6 +52,12 @@ pub fn report_on(
   claim if succeeds and state.is_sound() and result.verdict is not :unsafe {
     plan = read_plan(access.zone(state, viewer, domain), now, sent)
     plan.zone.domain == domain and is_clear_of_retired(plan.zone, Host(state, now), plan.start)
+  }
+
+  // No verdict is given while the clock is behind a change that a visitor could meet.
+  claim if succeeds and state.is_sound() {
+    plan = read_plan(access.zone(state, viewer, domain), now, sent)
+    is_clock_caught_up(plan.zone, Host(state, now), plan.start)
   }
 
   // Every address that a name could lead to is shown, for as long as it could.

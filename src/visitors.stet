@@ -62,3 +62,39 @@ pub spec fn is_clear_of_retired(zone: Zone, host: Host, start: Moment) -> Bool {
     }
   }
 }
+
+// Says whether a visitor who looks up `name` at `time` could come to look up `other`.
+pub spec fn could_pass(
+  zone: Zone,
+  host: Host,
+  name: Name,
+  other: Name,
+  time: Moment,
+  aliases: Int,
+) -> Bool {
+  decreases aliases
+
+  aliases > 0 and any next: Name {
+    could_have(zone, host, name, :alias(next), time)
+      and (next == other or could_pass(zone, host, next, other, time, aliases - 1))
+  }
+}
+
+// A lookup of `name` at `time` that goes on to `target`, by at most `aliases` aliases.
+pub data Lookup { name: Name, time: Moment, target: Name, aliases: Int }
+
+// Says whether a visitor could make this lookup in the zone's domain, from `start` on.
+pub spec fn could_look_up(zone: Zone, host: Host, start: Moment, lookup: Lookup) -> Bool {
+  lookup.name.is_well_formed()
+    and lookup.name.is_within(zone.domain)
+    and start <= lookup.time < end_of_time
+    and could_pass(zone, host, lookup.name, lookup.target, lookup.time, lookup.aliases)
+}
+
+// Says whether the clock has caught up with the domain, and with all that its aliases could lead
+// into.
+pub spec fn is_clock_caught_up(zone: Zone, host: Host, start: Moment) -> Bool {
+  not host.is_behind_on(zone.domain) and every lookup: Lookup {
+    if could_look_up(zone, host, start, lookup) { not host.is_behind_on(lookup.target) }
+  }
+}

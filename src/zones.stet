@@ -34,7 +34,7 @@ pub type Zone {
   pub readonly domain: Name,
   missing_ttl: Timeline<Ttl>,  // how long it may be remembered that a name has no record
   nodes: Map<Name, Node> = Map(),
-  changed_at: Moment = dawn,
+  pub readonly changed_at: Moment = dawn,
 }
 
 pub Zone is store.Row

@@ -1,10 +1,9 @@
 # Notes
 
 ## Open questions about the spec
-- **What if the machine's clock is wrong?** It's trusted. If it's set back after staff changed a
-  domain, that domain's rehearsals start at the time of the change. An alias from another domain
-  doesn't meet the new records until then, so a plan that drops the alias sooner can be called safe
-  though they're on a retired server. The alternative is to refuse such rehearsals meanwhile.
+- **Should a clock that's behind a change to a retirement date or a house rule stop rehearsals too?**
+  It doesn't, since the ticket lists only domains. So with the clock an hour slow, a move can seem to
+  be in time for a server that has really retired.
 - **Should staff name an owner by account name?** They do. Once a customer leaves, anyone can sign up
   under that name, and would get the domain if staff stored it with the same `owner` again.
 
@@ -18,6 +17,8 @@
    one of my names shows them that name's answers, since anyone may look up one name. And whoever
    owns a domain sees the answers that are still remembered within it, even from when it was mine.
 6. Only staff change records, house rules and retirement dates. A rehearsal changes nothing.
+7. My plan is never called safe because the clock is behind a change that staff have already made to
+   a domain.
 
 ## Other rules
 - Names ignore case and a final dot, and have to be ASCII, so send others in their xn-- form. An
@@ -37,6 +38,11 @@
 - A plan is never kept or carried out. Each rehearsal is worked out afresh.
 - Staff's changes take effect when they're stored. Nothing is known of a name's answers from before
   the host first stored it, so none are counted.
+- A rehearsal needs its own domain, each one that a current, planned or remembered alias points into,
+  and each deleted one that held any of those names. A chain counts even if its aliases' times don't meet.
+- `clock_behind` comes after 404, and for the plan's own domain before 400. Storing a domain counts
+  even if no record changes. Earlier releases didn't save when a domain was first stored, or stored
+  again after its deletion, so those times don't count.
 - A deleted domain stops answering at once. Its answers count for their lifetimes in any domain that
   takes over its names, above it or below it, and for aliases that lead to it. If it was deleted by a
   release that didn't save the time, they count until its longest lifetime has passed.

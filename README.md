@@ -77,6 +77,10 @@ Leave out `owner` for a domain that only aliases lead to, such as the host's own
 | `outside` (an alias to a domain that isn't stored here) | unverified |
 | `goes_missing` (removed, or hidden from a wildcard by a new name) | safe |
 
+A rehearsal gets 409 `clock_behind`, and no verdict, while the server's clock is a second or more
+behind the latest storing or deletion of a domain that it needs. That's its own, one that its aliases
+could lead into, or a deleted one whose answers it counts. The clock is otherwise trusted.
+
 ## What's proved, and what's only tested
 
 Here a name *could* lead somewhere if, for each name on the way, a visitor may have asked at a time
@@ -89,6 +93,9 @@ Proved:
   from the rehearsal's start and by any number of aliases. That includes names that no record mentions.
 - Every address that a name could lead to is shown for as long as it could, under that name or a
   wildcard above it, unless a loop or too long a chain is shown there at that time.
+- There's no verdict while the clock is a second or more behind the saved time of a change to the
+  domain, to a deleted one above it, or to a stored or deleted one that an alias could lead into.
+  Storing or deleting a domain saves a time that's no earlier than the clock's.
 - The plan that's rehearsed has just the edits that were sent, each from its time on.
 - Storing or deleting a domain keeps every answer that a visitor may still remember. This leaves out
   storing a domain again when the clock has gone back to before its deletion.
@@ -102,7 +109,6 @@ Proved:
 Where the proofs stop:
 - They begin with the request once it's read, and end with the reply before it's written as JSON. They
   trust the server library to say who is calling and what the time is, and to keep what's stored.
-  NOTES.md says how a clock that's set back can make a verdict wrong.
 - They cover replies that have a verdict, and don't say that a plan gets one.
 - They need each stored domain's notes on which names have records below them to be right. Every
   route is proved to keep them so, but data from before that proof isn't checked.
@@ -118,6 +124,7 @@ Only tested:
 - That no destination is made up, that loops, dead ends, gaps, `via` and `settled_at` are right, and
   that a harmless plan is called safe. The reply's JSON is compared with a slow model, second by
   second, on generated plans, while staff change, delete and store domains.
+- That a deleted domain below the plan's own gives `clock_behind` too, and that unrelated ones don't.
 - That safer timings make the same edits as the plan, and are found for ordinary moves.
 - That following an alias, or taking over part of a deleted domain, shows nothing of its other names,
   that long-forgotten records leave no trace in a reply, and that a customer's list of domains has

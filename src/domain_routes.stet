@@ -134,6 +134,7 @@ pub fn put_domain(
       and stored.owner == owner_id
       and zone_in(stored) is some(zone)
       and zone.has_just(missing_ttl, records, end_of_time)
+      and zone.changed_at >= tx.now
   }
 
   claim if succeeds and (old state).is_sound() and not is_deleted_later(old state, domain, tx.now) {
@@ -161,6 +162,7 @@ fn next_zone(state: State, tx: Tx, domain: Name, missing_ttl: Ttl, records: [Rec
     result.is_sound()
       and result.domain == domain
       and result.has_just(missing_ttl, records, end_of_time)
+      and result.changed_at >= tx.now
   }
 
   claim if succeeds and state.is_sound() and not is_deleted_later(state, domain, tx.now) {
@@ -175,10 +177,16 @@ fn next_zone(state: State, tx: Tx, domain: Name, missing_ttl: Ttl, records: [Rec
     }
   }
 
-  (earlier, until) = earlier_zone(state, tx, domain) else return Zone(domain, missing_ttl, records)
+  (earlier, until) = earlier_zone(state, tx, domain) else {
+    var first = Zone(domain, missing_ttl, records)
+    first.mark_stored(tx.now)
+    return first
+  }
+
   spec before = earlier
   var changed = earlier
   changed.replace(until, missing_ttl, records)
+  changed.mark_stored(tx.now)
   proof memories.live_replies_keep_memories(before, changed, until, tx.now)
   changed
 }
@@ -228,6 +236,10 @@ fn delete(caller: Staff<Text>, request: Request, domain: PlainName) -> Response 
 pub fn remove_domain(edit state: State, tx: Tx, domain: Name) {
   claim if succeeds and (old state).is_sound() {
     state.is_sound() and loses_no_answer(old state, state, tx.now)
+  }
+
+  claim if succeeds {
+    state.deleted_domains.row(domain.text())?.deleted_at is some(time) and time >= tx.now
   }
 
   zone = access.zone(state, access.writer_for(tx), domain)

@@ -4,9 +4,12 @@ import ./addresses { Address }
 import ./house_rules { HouseRules }
 import ./memories { Answer, could_remember, eras_tell_what_is_remembered, lingers_from }
 import ./names { Name }
-import ./state { State, zone_in }
+import ./state { DeletedDomain, State, zone_in }
 import ./timelines { end_of_time }
 import ./zones { Era, Zone }
+
+// Changes that come together are put a millisecond apart, so a right clock can be a little behind.
+const max_lag = 1s
 
 // It reads the tables themselves, so there's no copy to leave anything out of.
 pub type Host { state: read State, now: Moment }
@@ -50,7 +53,36 @@ pub spec fn Host.is_behind_on(self, name: Name) -> Bool {
 }
 
 spec fn Host.is_behind_deletion(self, domain: Name) -> Bool {
-  @state.deleted_domains.row(domain.text())?.deleted_at is some(time) and time - @now >= 1s
+  @state.deleted_domains.row(domain.text()) is some(deleted)
+    and (deleted.deleted_at else zone_in(deleted.zone)?.changed_at) is some(time)
+    and time - @now >= 1s
+}
+
+// A rehearsal would take such a change to be still to come, though visitors already get it.
+pub fn Host.is_clock_behind(self, name: Name) -> Bool {
+  claim result == @is_behind_on(name)
+
+  levels = name.levels()
+  for done, level in levels {
+    invariant every i in 0..done { not @is_behind_deletion(levels[i]) }
+
+    if @state.deleted_domains.read(level.text(), it => last_change(it) - @now >= max_lag) == true {
+      return true
+    }
+  }
+
+  for done, level in levels {
+    invariant identical(
+      @zone_for(name),
+      if done < levels.size { @zone_for(levels[done]) } else { none },
+    )
+
+    if @state.domains.read(level.text(), stored => open(stored).changed_at) is some(changed_at) {
+      return changed_at - @now >= max_lag
+    }
+  }
+
+  false
 }
 
 // Returns what anyone in the world would be told about one name, whoever owns it, or none if it's
@@ -174,6 +206,11 @@ pub fn Host.former_names(self, domain: Name, start: Moment) -> List<Name> {
   }
 
   found
+}
+
+// An early release didn't save the time of a deletion.
+fn last_change(deleted: DeletedDomain) -> Moment {
+  deleted.deleted_at else open(deleted.zone).changed_at
 }
 
 fn open(stored: Private<Zone>) -> read Zone {

@@ -10,7 +10,7 @@ import ./hosts { Host }
 import ./memories { Answer, Memory }
 import ./names { Name }
 import ./timelines { Span, end_of_time }
-import ./visitors { Visit, could_have, could_reach }
+import ./visitors { Lookup, Visit, could_have, could_look_up, could_pass, could_reach }
 import ./zones { Era, Zone }
 
 // Resolvers give up well before this.

@@ -3,6 +3,8 @@
 // What must never happen, and what stops it:
 // - A plan that could lead to a retired server is called safe, or an old answer is dropped too
 //   soon. See the claims on `rehearsal_routes.report_on`, whose terms are in visitors.stet.
+// - A plan is called safe because the clock is behind a change to a domain. `report_on` has a claim
+//   for that too, and `domain_routes.put_domain` and `remove_domain` claim to save the time.
 // - A staff change loses an answer that visitors still have. See the claims in domain_routes.stet.
 // - The timings that are offered aren't those that were rehearsed. See the claims on
 //   `safer_timings.suggest` and `reports.report`.
@@ -38,6 +40,7 @@ claim never uses private_rows.read_as except [
   hosts.Host.public_eras,
   hosts.Host.former_eras,
   hosts.Host.former_names,
+  hosts.Host.is_clock_behind,
   state.State.rules,
 ]
 

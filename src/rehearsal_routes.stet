@@ -9,7 +9,7 @@ import ./hosts { Host }
 import ./names { Name }
 import ./plans { BadEdit, Change, Edit, Mistake, Plan }
 import ./records { PlainName, Record }
-import ./rehearsals
+import ./rehearsals { ClockBehind }
 import ./reports { Report }
 import ./safer_timings
 import ./state { State, database }
@@ -72,13 +72,27 @@ pub fn report_on(
     }
   }
 
-  plan = read_plan(access.zone(state, viewer, domain), now, sent)
+  zone = access.zone(state, viewer, domain)
   host = Host(state, now)
-  rehearsal = rehearsals.rehearse(plan, host) catch TooTangled(_) {
-    fail error.new(422, "the names could lead too many ways to check them all", code: "too_tangled")
+
+  // This comes first, since the edits' times are judged by the clock too.
+  if host.is_clock_behind(domain) { fail clock_behind() }
+
+  plan = read_plan(zone, now, sent)
+  rehearsal = rehearsals.rehearse(plan, host) catch e {
+    fail match e {
+      ClockBehind(_) => clock_behind()
+      TooTangled(_) =>
+        error.new(422, "the names could lead too many ways to check them all", code: "too_tangled")
+    }
   }
 
   reports.report(plan, rehearsal, safer_timings.suggest(plan, rehearsal, host))
+}
+
+// It names no domain, since the one that changed may be another customer's.
+fn clock_behind() -> error.Error {
+  error.conflict("the server's clock is behind a change that staff have made", code: "clock_behind")
 }
 
 spec fn SentEdit.asks_for(self, planned: Edit, start: Moment) -> Bool {

@@ -8,7 +8,9 @@ import ./plans { Plan }
 import ./problems { Kind, Problem, Verdict, verdict_for }
 import ./records { lifetime }
 import ./timelines { Span }
-import ./visitors { Visit, could_visit, is_clear_of_retired }
+import ./visitors { Visit, could_visit, is_clear_of_retired, is_clock_caught_up }
+
+pub data ClockBehind {}
 
 pub data Outlook { name: Name, journeys: List<Journey> }
 
@@ -50,8 +52,15 @@ pub fn rehearse(plan: Plan, host: Host) -> Rehearsal {
     }
   }
 
+  claim if succeeds and plan.current.is_sound() and host.is_sound() {
+    is_clock_caught_up(plan.zone, host, plan.start)
+  }
+
   var effort = Effort()
   world = journeys.gather(plan.zone, host, plan.start, edit effort)
+  if world.any((name, _) => host.is_clock_behind(name)) { fail ClockBehind {} }
+  proof journeys.lookups_are_in_world(world, plan.zone, host, plan.start)
+
   names = world.keys().filter(name => name.is_within(plan.zone.domain)).sorted()
   known = names.flat_map(name => absences(plan, name)) + host.rules().broken_by(plan)
   prove every name: Name {

@@ -4,7 +4,7 @@ import ./effort { TooTangled }
 import ./hosts { Host }
 import ./names { Name }
 import ./plans { Edit, Plan }
-import ./rehearsals { Rehearsal }
+import ./rehearsals { ClockBehind, Rehearsal }
 import ./retiming
 
 // The customer needs a moment to read the reply and act on it.
@@ -73,7 +73,9 @@ fn Search.attempt(edit self, plan: Plan, remedy: Remedy, shift: Duration, host: 
   candidate = arranged else return :unusable
   if @overruns.get(candidate.edits) is some(known) { return :overruns(known) }
 
-  rehearsal = rehearsals.rehearse(candidate, host) catch TooTangled(_) { return :unusable }
+  rehearsal = rehearsals.rehearse(candidate, host) catch TooTangled(_) | ClockBehind(_) {
+    return :unusable
+  }
 
   if rehearsal.verdict is not :unsafe { return :works(Suggestion { plan: candidate, rehearsal }) }
 

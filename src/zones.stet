@@ -128,6 +128,21 @@ pub fn Zone.latest_missing_ttl(self) -> Ttl { @missing_ttl.latest() }
 // stood still or gone back, when a change at `now` would wipe out answers that were really given.
 pub fn Zone.next_change(self, now: Moment) -> Moment { max(now, @changed_at + 1ms) }
 
+// Notes that staff stored the zone at `time`, though its records may count from earlier.
+pub fn Zone.mark_stored(edit self, time: Moment) {
+  claim @domain == old @domain and @changed_at >= time
+  claim if (old self).is_sound() { @is_sound() }
+  claim every when: Moment { @agrees_at(old self, when) }
+  claim every name: Name {
+    every asked: Moment { @reply(name, asked) == (old self).reply(name, asked) }
+  } by {
+    same_records_same_reply(self, old self, name, asked)
+  }
+
+  @changed_at = max(@changed_at, time)
+  proof later_change_keeps_sound(old self, self)
+}
+
 // Gives `name` this record, or none, from `time` on.
 pub fn Zone.put(edit self, time: Moment, name: Name, record: Record?) {
   require name.is_within(@domain) and time >= @changed_at

@@ -65,6 +65,49 @@ proof fn world_has_every_way(
   }
 }
 
+pub proof fn lookups_are_in_world(world: World, zone: Zone, host: Host, start: Moment) {
+  require if zone.is_sound() and host.is_sound() { is_gathered(world, zone, host, start, []) }
+  claim every lookup: Lookup {
+    if zone.is_sound() and host.is_sound() and could_look_up(zone, host, start, lookup) {
+      world.has(lookup.target)
+    }
+  } by {
+    stand_in_has_same_answers(world, zone, host, start, lookup.name)
+    if stand_in(world, lookup.name) is some(gathered) {
+      world_has_every_target(
+        world, zone, host, start, gathered, lookup.target, lookup.time, lookup.aliases,
+      )
+    }
+  }
+}
+
+proof fn world_has_every_target(
+  world: World,
+  zone: Zone,
+  host: Host,
+  start: Moment,
+  name: Name,
+  target: Name,
+  time: Moment,
+  aliases: Int,
+) {
+  require is_gathered(world, zone, host, start, [])
+    and world.has(name)
+    and start <= time < end_of_time
+  claim if could_pass(zone, host, name, target, time, aliases) { world.has(target) }
+  decreases aliases
+
+  if aliases <= 0 { return }
+  prove every next: Name {
+    if could_have(zone, host, name, :alias(next), time)
+        and could_pass(zone, host, next, target, time, aliases - 1) {
+      world.has(target)
+    }
+  } by {
+    world_has_every_target(world, zone, host, start, next, target, time, aliases - 1)
+  }
+}
+
 spec fn have_same_answers(zone: Zone, host: Host, start: Moment, one: Name, other: Name) -> Bool {
   every answer: Answer {
     every time: Moment {

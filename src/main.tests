@@ -15,9 +15,12 @@ fn with_server(scenario: fn()) {
   scenarios.run(main, settings: ["ADMIN_NAME=boss", "ADMIN_PASSWORD=boss password"], scenario)
 }
 
-fn sign_up(name: Str) -> TestClient {
-  as_user(name).with_login(anonymous().post("/join", "name={name}&password={name}+password", :form))
+fn join_as(name: Str) -> Reply {
+  sent = name.percent_encode()
+  anonymous().post("/join", "name={sent}&password={sent}+password", :form)
 }
+
+fn sign_up(name: Str) -> TestClient { as_user(name).with_login(join_as(name)) }
 
 fn log_in(name: Str) -> TestClient {
   as_user(name)
@@ -144,6 +147,28 @@ test "a customer who leaves loses their domain, and its records stay" with scena
     wait(1m)
     expect sign_up("ann").get("/domains/ann.test").status() == 404
     kept = boss.get("/domains/ann.test")
+    expect kept.int_at("records.size") == 1 and not kept.contains("owner")
+  })
+}
+
+test "nobody can sign up under a closed account's name, even after a crash" with scenarios {
+  with_server(() => {
+    (boss, ann) = (log_in("boss"), sign_up("ann"))
+    www = record_of("www.a.test", 60, "192.0.2.2")
+    _ = store(boss, "a.test", "ann", [www])
+    expect ann.delete("/me").status() == 204
+
+    kill()
+    start([])
+    for name in ["ann", "ANN"] {
+      refused = join_as(name)
+      expect refused.status() == 409 and refused.text_at("error") == "taken"
+    }
+
+    expect join_as("anna").status() == 200
+    given = store(boss, "a.test", "ann", [www])
+    expect given.status() == 400 and given.text_at("field") == "owner"
+    kept = boss.get("/domains/a.test")
     expect kept.int_at("records.size") == 1 and not kept.contains("owner")
   })
 }

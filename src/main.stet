@@ -15,6 +15,7 @@
 import cores
 import settings
 import system
+import server/account
 import server/auth
 import server/config
 import server/http
@@ -59,6 +60,14 @@ claim never uses zones.Zone.answering except [
   journeys.gather,
   rehearsals.absences,
 ]
+
+// An account is closed in just one place, which keeps its name.
+claim never uses members.delete_account
+claim never uses members.remove_account except [accounts.leave]
+
+// Only these add an account, so only they have to refuse a closed one's name.
+claim never uses account.sign_up_with_rules except [accounts.join]
+claim never uses members.add_account except [accounts.join, members.add_admin_from_env_with]
 
 fn add_routes(edit router: http.Router<Text>) {
   accounts.add_routes(edit router)

@@ -173,6 +173,46 @@ test "nobody can sign up under a closed account's name, even after a crash" with
   })
 }
 
+// Each row has three ways to write one letter, or what might be taken for it.
+const spellings: [[Str; 3]; 5] = [
+  ["a", "A", "á"],
+  ["é", "É", "e\u{301}"],
+  ["σ", "Σ", "ς"],
+  ["ß", "ẞ", "ss"],
+  ["i", "I", "İ"],
+]
+
+type Letter = Int where 0 <= it < 5
+type Spelling = Int where 0 <= it < 3
+
+test "a closed account keeps just the names that it had while it was open" (
+  letters: [(Letter, Spelling, Spelling); 2],
+) with scenarios {
+  first = letters.map(((letter, way, _)) => spellings[letter][way]).join("")
+  second = letters.map(((letter, _, way)) => spellings[letter][way]).join("")
+  with_server(() => {
+    expect join_as("open-{first}").status() == 200
+    expect as_user("leaver").with_login(join_as("closed-{first}")).delete("/me").status() == 204
+    move_clock(day * 4000)
+
+    (in_use, closed) = (join_as("open-{second}"), join_as("closed-{second}"))
+    expect closed.status() == in_use.status()
+    if in_use.status() != 200 { expect closed.body == in_use.body }
+  })
+}
+
+test "whatever fails, a name is never free while its account is being closed" with scenarios {
+  with_server(() => {
+    ann = sign_up("ann")
+    replies = simulate(() => tasks.map_index(2, i => {
+      if i == 0 { ann.delete("/me") } else { join_as("Ann") }
+    }))
+
+    expect replies[1].end is not :status(200)
+    expect join_as("ann").status() == 409
+  })
+}
+
 const strict_rules = `{"min_ttl":300,"max_ttl":3600,"max_aliases":2,"allows_wildcards":false,`
   + `"allows_apex_alias":false,"forbidden_networks":["10.0.0.0/8"]}`
 

@@ -4,8 +4,6 @@
 - **Should a clock that's behind a change to a retirement date or a house rule stop rehearsals too?**
   It doesn't, since the ticket lists only domains. So with the clock an hour slow, a move can seem to
   be in time for a server that has really retired.
-- **Should staff name an owner by account name?** They do. Once a customer leaves, anyone can sign up
-  under that name, and would get the domain if staff stored it with the same `owner` again.
 
 ## What must always hold
 1. My plan is never called safe if one of my names could lead to a retired server.
@@ -19,6 +17,7 @@
 6. Only staff change records, house rules and retirement dates. A rehearsal changes nothing.
 7. My plan is never called safe because the clock is behind a change that staff have already made to
    a domain.
+8. Nobody gets my domains by taking my name after I've left.
 
 ## Other rules
 - Names ignore case and a final dot, and have to be ASCII, so send others in their xn-- form. An
@@ -60,6 +59,8 @@
 - Someone else's domain gets 404, as an unknown one does. One stored domain can't be inside another (409).
 - Anyone may sign up, but has no domains until staff give them one. If they leave, their domains stay,
   with no owner.
+- A closed account's name can't be a new ADMIN_NAME either. Accounts that were closed before names
+  were kept left theirs free.
 - Limits: 16 addresses in a record, 1,000 records in a domain, 500 edits in a plan, 100 forbidden
   networks, and 8 requests at once for an account (429). A domain keeps at most 20,000 versions of its
   names, counting parents and replaced records (409). A replaced record counts until the longest

@@ -50,6 +50,9 @@ A list takes `?limit=` and `?from=`, which is the last page's `next`. An error h
 `message` and often a `field`. Times are RFC 3339, except that a year outside 0 to 9999 has a sign
 and six digits.
 
+**A closed account's name** stays taken for good, in any letter case, so signing up under it gets 409
+`taken`. It can't be a domain's `owner`.
+
 **A record** has a full `name`, which may begin with `*.`, a `ttl` in seconds, and either `addresses`
 (IPv4 or IPv6) or an `alias`. A domain's `missing_ttl` is how long "no such name" may be remembered.
 Leave out `owner` for a domain that only aliases lead to, such as the host's own.
@@ -105,6 +108,7 @@ Proved:
 - No route lets anyone but staff change records, house rules or retirement dates. A customer can only
   give up a domain of their own, with its records as they are. The compiler checks that a rehearsal
   saves nothing.
+- No route frees a name once it's been kept as closed.
 
 Where the proofs stop:
 - They begin with the request once it's read, and end with the reply before it's written as JSON. They
@@ -130,4 +134,6 @@ Only tested:
   that long-forgotten records leave no trace in a reply, and that a customer's list of domains has
   only their own.
 - That stored domains never nest, that an address has one spelling, and that a rehearsal starts now.
+- That closing an account keeps its name, and that signing up refuses it. The compiler checks that no
+  other route closes an account or adds one with a password.
 - House rules, the limits, and surviving crashes and disk faults.

@@ -1,10 +1,11 @@
 // Signing up, logging in, leaving, and who is on the staff.
 import error
+import unicode
 import server/account
 import server/http { Anyone, NoLimit, Request, Response, SignedIn, Staff }
 import server/members
 import server/verbs { Verbs }
-import ./state { admin_role, database, staff_role }
+import ./state { State, admin_role, database, staff_role }
 
 pub fn add_routes(edit router: http.Router<Text>) {
   router.write("POST /logout", log_out)
@@ -19,9 +20,30 @@ pub fn add_routes(edit router: http.Router<Text>) {
   })
 }
 
+pub fn add_admin() {
+  members.add_admin_from_env_with(
+    "ADMIN_NAME",
+    "ADMIN_PASSWORD",
+    database,
+    role: admin_role,
+    (draft, admin) => check_not_closed(draft.state, admin.name),
+  )
+}
+
+// Staff name a domain's owner by name, so a name never passes to someone else.
+fn check_not_closed(state: State, name: Str) {
+  if state.closed_names.has(unicode.name_key(name)) {
+    fail error.conflict("that's already taken", code: "taken")
+  }
+}
+
 // server/members limits these two itself.
 fn join(_: Anyone<NoLimit>, request: Request) -> Response {
-  members.sign_up_by_name(request, database)
+  login = members.login_in(request, "name")
+  members.sign_up_and_log_in(request, login, database, (draft, member) => {
+    check_not_closed(draft.state, member.name)
+    member.to_member().to_response()
+  })
 }
 
 fn log_in(_: Anyone<NoLimit>, request: Request) -> Response {
@@ -35,7 +57,15 @@ fn log_out(caller: SignedIn<Text>, request: Request) -> Response {
 // Ten minutes after logging in, a member has to send their password to do this.
 fn leave(caller: SignedIn<Text>, request: Request) -> Response {
   password = account.password_if_sent(request)
-  members.delete_account(request, caller, password, database, password_grace: 600s)
+  members.confirm_caller(request, caller, password, database, grace: 600s)
+
+  database.write(request, caller, (state, tx) => {
+    member = error.found(tx.members.get(tx.user_id))
+    tx.allow_when_full()
+    state.closed_names.put(unicode.name_key(member.name), ())
+    members.remove_account(edit tx, member.id, members.as_self(), database)
+    http.empty(204)
+  })
 }
 
 fn appoint(caller: Staff<Text>, request: Request, name: Str) -> Response {

@@ -10,6 +10,8 @@
 //   `safer_timings.suggest` and `reports.report`.
 // - A customer reads another's domain. The claims below and those in access.stet rule that out.
 // - A customer changes a record, a rule or a retirement date. `State.rules` is proved to hold.
+// - A stranger takes a departed customer's name. The claims below say where accounts are added and
+//   closed, and `State.rules` keeps a closed one's name for good.
 // - One plan keeps a core busy for long. Every lookup has to be paid for, by the claims below.
 
 import cores
@@ -67,7 +69,7 @@ claim never uses members.remove_account except [accounts.leave]
 
 // Only these add an account, so only they have to refuse a closed one's name.
 claim never uses account.sign_up_with_rules except [accounts.join]
-claim never uses members.add_account except [accounts.join, members.add_admin_from_env_with]
+claim never uses members.add_account except [accounts.join, accounts.add_admin]
 
 fn add_routes(edit router: http.Router<Text>) {
   accounts.add_routes(edit router)
@@ -93,7 +95,7 @@ fn main() {
   // Check the settings first, since opening the data may upgrade it, and that can't be undone.
   http_config.validate(host)
   with saved_state.Store = database.open() {
-    members.add_admin_from_env("ADMIN_NAME", "ADMIN_PASSWORD", database, role: admin_role)
+    accounts.add_admin()
     cores.each(config.core_count(port), _ => {
       http.serve(
         host,

@@ -145,7 +145,8 @@ test "a customer who leaves loses their domain, and its records stay" with scena
     _ = store_site(boss, "ann")
     expect ann.delete("/me").status() == 204
     wait(1m)
-    expect sign_up("ann").get("/domains/ann.test").status() == 404
+    expect ann.get("/domains/ann.test").status() == 401
+    expect join_as("ann").status() == 409
     kept = boss.get("/domains/ann.test")
     expect kept.int_at("records.size") == 1 and not kept.contains("owner")
   })

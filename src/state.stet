@@ -38,6 +38,9 @@ pub type State {
   pub retirements: store.Table<Text, Moment> = store.Table(),
 
   pub house_rules: HouseRules = house_rules.usual,
+
+  // The names of closed accounts, by `unicode.name_key`.
+  pub closed_names: store.Table<Text, ()> = store.Table(),
 }
 
 pub State is store.Tables
@@ -72,7 +75,7 @@ pub State is saved_state.Stored {
 
   fn rules(before: State, after: State, edit tx: Tx) {
     // A new table won't compile until it's listed here.
-    State { domains, deleted_domains, retirements, house_rules: rules } = after
+    State { domains, deleted_domains, retirements, house_rules: rules, closed_names } = after
     is_staff = tx.role >= staff_role
 
     domains_by_staff = domains.all_changes(before.domains, (_, old_row, new_row) => {
@@ -94,6 +97,10 @@ pub State is saved_state.Stored {
     rules_by_staff = is_staff or rules == before.house_rules
     kept_rules = tx.keeps_rule("only staff change the house rules", rules_by_staff)
     proved require kept_rules
+
+    names_stay = closed_names.all_changes(before.closed_names, (_, _, row) => row is not none)
+    kept_names = tx.keeps_rule("a closed account's name is kept for good", names_stay)
+    proved require kept_names
 
     // The proofs about rehearsals rest on this.
     if not tx.skips_proof {

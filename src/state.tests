@@ -10,6 +10,7 @@ fn is_allowed(user_id: Str, role: Int, make_edit: fn(edit State)) -> Bool {
   var before = State {}
   before.domains.put("ann.test", owned_by("ann"))
   before.retirements.put("192.0.2.1", Moment.epoch())
+  before.closed_names.put("cy", ())
   var after = copy before, tx = saved_state.fake_tx(user_id, Moment.epoch(), role: role)
   make_edit(edit after)
   saved_state.run_rules(before, after, edit tx)
@@ -45,4 +46,8 @@ test "only staff change the house rules" {
 test "only staff change what's kept of deleted domains" {
   deleted = DeletedDomain { zone: owned_by("ann"), forgotten_at: Moment.epoch() }
   expect is_only_for_staff(state => state.deleted_domains.put("ann.test", deleted))
+}
+
+test "not even an admin frees a closed account's name" {
+  expect not is_allowed("boss", admin_role, state => state.closed_names.remove("cy"))
 }

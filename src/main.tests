@@ -73,6 +73,17 @@ test "only an admin appoints and dismisses staff" with scenarios {
   })
 }
 
+test "the only admin can't leave, but staff can" with scenarios {
+  with_server(() => {
+    (boss, sam) = (log_in("boss"), sign_up("sam"))
+    refused = boss.delete("/me")
+    expect refused.status() == 409 and refused.text_at("error") == "last_admin"
+    expect boss.put("/staff/sam", "").status() == 204
+    expect boss.delete("/me").status() == 409
+    expect sam.delete("/me").status() == 204
+  })
+}
+
 fn store(staff: TestClient, domain: Str, owner: Str?, records: List<Record>) -> Reply {
   body = json.object().put("owner", owner).put("missing_ttl", 300).put("records", records)
   staff.put("/domains/{domain}", body.finish())

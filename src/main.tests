@@ -84,6 +84,31 @@ test "the only admin can't leave, but staff can" with scenarios {
   })
 }
 
+fn restart_with_admin(name: Str) {
+  kill()
+  start(["ADMIN_NAME={name}", "ADMIN_PASSWORD={name} password"])
+}
+
+test "if everyone leaves at once, just one admin stays, and can still choose staff" with scenarios {
+  more_admins = each(0..3)
+  with_server(() => {
+    names = ["boss", "al", "bea", "sam"]
+    for name in names[1..1 + more_admins] { restart_with_admin(name) }
+    people = List.filled_by(names.size, i => {
+      if i <= more_admins { log_in(names[i]) } else { sign_up(names[i]) }
+    })
+
+    expect people[0].put("/staff/sam", "").status() == 204
+    statuses =
+      simulate(only: [], () => tasks.map_index(people.size, i => people[i].delete("/me").status()))
+    expect statuses.sorted() == [204, 204, 204, 409]
+
+    stayed = people[statuses.find(409) else panic("one was refused")]
+    _ = sign_up("new")
+    expect stayed.put("/staff/new", "").status() == 204
+  })
+}
+
 fn store(staff: TestClient, domain: Str, owner: Str?, records: List<Record>) -> Reply {
   body = json.object().put("owner", owner).put("missing_ttl", 300).put("records", records)
   staff.put("/domains/{domain}", body.finish())

@@ -51,7 +51,8 @@ A list takes `?limit=` and `?from=`, which is the last page's `next`. An error h
 and six digits.
 
 **A closed account's name** stays taken for good, in any letter case, so signing up under it gets 409
-`taken`. It can't be a domain's `owner`.
+`taken`. It can't be a domain's `owner`. The only admin can't close their account, and gets 409
+`last_admin`. To add another, restart with a new `ADMIN_NAME`.
 
 **A record** has a full `name`, which may begin with `*.`, a `ttl` in seconds, and either `addresses`
 (IPv4 or IPv6) or an `alias`. A domain's `missing_ttl` is how long "no such name" may be remembered.

@@ -61,11 +61,19 @@ fn leave(caller: SignedIn<Text>, request: Request) -> Response {
 
   database.write(request, caller, (state, tx) => {
     member = error.found(tx.members.get(tx.user_id))
+    if member.role >= admin_role and not has_other_admin(tx.members, member.id) {
+      fail error.conflict("the only admin can't leave", code: "last_admin")
+    }
+
     tx.allow_when_full()
     state.closed_names.put(unicode.name_key(member.name), ())
     members.remove_account(edit tx, member.id, members.as_self(), database)
     http.empty(204)
   })
+}
+
+fn has_other_admin(everyone: members.Members, id: Str) -> Bool {
+  everyone.list().items.any(other => other.id != id and other.role >= admin_role)
 }
 
 fn appoint(caller: Staff<Text>, request: Request, name: Str) -> Response {

@@ -12,6 +12,7 @@
 // - A customer changes a record, a rule or a retirement date. `State.rules` is proved to hold.
 // - A stranger takes a departed customer's name. The claims below say where accounts are added and
 //   closed, and `State.rules` keeps a closed one's name for good.
+// - The last admin leaves. `accounts.leave` refuses that, in the change that closes an account.
 // - One plan keeps a core busy for long. Every lookup has to be paid for, by the claims below.
 
 import cores
@@ -63,7 +64,7 @@ claim never uses zones.Zone.answering except [
   rehearsals.absences,
 ]
 
-// An account is closed in just one place, which keeps its name.
+// An account is closed in just one place, which keeps its name and the last admin.
 claim never uses members.delete_account
 claim never uses members.remove_account except [accounts.leave]
 

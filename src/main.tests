@@ -104,8 +104,8 @@ test "if everyone leaves at once, just one admin stays, and can still choose sta
     expect statuses.sorted() == [204, 204, 204, 409]
 
     stayed = people[statuses.find(409) else panic("one was refused")]
-    _ = sign_up("new")
-    expect stayed.put("/staff/new", "").status() == 204
+    _ = sign_up("cy")
+    expect stayed.put("/staff/cy", "").status() == 204
   })
 }
 
@@ -207,6 +207,14 @@ test "nobody can sign up under a closed account's name, even after a crash" with
     expect given.status() == 400 and given.text_at("field") == "owner"
     kept = boss.get("/domains/a.test")
     expect kept.int_at("records.size") == 1 and not kept.contains("owner")
+  })
+}
+
+test "a new admin can't have a closed account's name either" with scenarios {
+  with_server(() => {
+    expect sign_up("ann").delete("/me").status() == 204
+    restart_with_admin("Ann")
+    expect store(log_in("boss"), "a.test", "ann", []).status() == 400
   })
 }
 

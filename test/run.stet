@@ -15,7 +15,7 @@ data Record is Json {
   alias: Text? = none,
 }
 
-data Domain is Json { missing_ttl: Int = 300, records: List<Record> }
+data Domain is Json { missing_ttl: Int, records: List<Record> }
 data Edit is Json { at: Moment, set: Record? = none, remove: Text? = none }
 data Plan is Json { edits: List<Edit> }
 data Report is Json { verdict: Text, safer_timings: Plan? }
@@ -47,8 +47,8 @@ fn addresses(network: Str) -> List<Text> {
 
 fn name(domain: Str, i: Int) -> Text { "n{i}.{domain}" }
 
-fn store(api: web.Client, domain: Str, records: List<Record>) {
-  body = json.encode(Domain { records })
+fn store(api: web.Client, domain: Str, records: List<Record>, missing_ttl: Int = 300) {
+  body = json.encode(Domain { missing_ttl, records })
   _ = api.request("/domains/{domain}", web.Request { method: "PUT", body: :json(body) })
 }
 
@@ -61,6 +61,10 @@ fn send_plan(api: web.Client, domain: Str, plan: Plan) -> web.Response {
 
 fn rehearse(api: web.Client, domain: Str, plan: Plan) -> Report {
   json.decode<Report>(send_plan(api, domain, plan).body)
+}
+
+fn is_too_tangled(response: web.Response) -> Bool {
+  response.status == 422 and response.body.contains(`"error":"too_tangled"`)
 }
 
 // Half of 1,000 names move too late, and the timings that come back are safe.
@@ -93,6 +97,36 @@ fn try_largest_reply(api: web.Client, chains: Int, expected_status: u16) {
 
   status = send_plan(api, domain, Plan { edits: [] }).status
   if status != expected_status { panic("the chains got {status}") }
+}
+
+// Returns a name of 249 characters.
+fn padded(label: Str, domain: Str = "a.test") -> Text {
+  rest = "." + "{"x".repeat(60)}.".repeat(3) + domain
+  "{label}-".pad_end(249 - rest.size, 'x') + rest
+}
+
+fn set_alias(at: Moment, from: Str, to: Str) -> Edit {
+  Edit { at, set: Record { name: from, ttl: 60, alias: to } }
+}
+
+// On a domain of one record, this plan's reply would be 58 MB.
+fn try_outsize_reply(api: web.Client, noon: Moment) {
+  store(api, "a.test", [Record { name: "a.test", ttl: 60, addresses: ["192.0.2.2"] }], 60)
+  edits = List.filled_by(16, i => set_alias(noon + i * 10m, padded("c0"), padded("t{i}", "b.test")))
+    + List.filled_by(19, i => set_alias(noon, padded("c{i + 1}"), padded("c{i}")))
+    + List.filled_by(200, i => set_alias(noon + 5m, padded("n{i}"), padded("c19")))
+  if not is_too_tangled(send_plan(api, "a.test", Plan { edits })) {
+    panic("a plan with a reply of 58 MB wasn't refused")
+  }
+}
+
+// A large but ordinary move gets its whole reply.
+fn try_ordinary_reply(api: web.Client, at: Moment) {
+  records = List.filled_by(1000, i => Record { name: name("m.test", i), addresses: addresses("1") })
+  store(api, "m.test", records)
+  edits = records[..500].map(it => Edit { at, set: Record { ..it, addresses: addresses("2") } })
+  reply = send_plan(api, "m.test", Plan { edits }).body.utf8_lossy()
+  if reply.count("2001:db8:") != 1500 * 16 { panic("an ordinary move's reply isn't whole") }
 }
 
 // Many edits lead through a chain of deep names, whose past is long. No timing mends the gap, so
@@ -150,6 +184,8 @@ fn main() {
   try_largest_move(api, domain, retires_at)
   try_largest_reply(api, 10, 200)
   try_largest_reply(api, 22, 422)
+  try_ordinary_reply(api, retires_at)
+  try_outsize_reply(api, retires_at)
   try_longest_search(api, retires_at)
 
   if exec.stop(server, :term, 10s) is not :exited(0) { panic("the server didn't stop cleanly") }

@@ -35,8 +35,14 @@ fn rehearse(
   now = Clock.now()
   database.read(request, state => {
     // A large report is encoded here, where that doesn't hold up other requests.
-    http.json_of(200, report_on(state, access.viewer_for(caller), domain, now, sent))
+    http.json(200, encode(report_on(state, access.viewer_for(caller), domain, now, sent)))
   })
+}
+
+fn encode(report: Report) -> Text {
+  claim if succeeds { result == json.encode(report) and result.size <= 20_000_000 }
+
+  json.encode(report)
 }
 
 pub fn report_on(

@@ -18,7 +18,7 @@ data Record is Json {
 data Domain is Json { missing_ttl: Int, records: List<Record> }
 data Edit is Json { at: Moment, set: Record? = none, remove: Text? = none }
 data Plan is Json { edits: List<Edit> }
-data Report is Json { verdict: Text, safer_timings: Plan? }
+data Report is Json { verdict: Text, from: Text, safer_timings: Plan? }
 
 // With "n999." before it, this is nearly as long as a name can be.
 fn long_domain(ending: Str) -> Text { "{"x".repeat(59)}.".repeat(4) + ending }
@@ -120,6 +120,56 @@ fn try_outsize_reply(api: web.Client, noon: Moment) {
   }
 }
 
+// What makes a reply large: addresses, retired ones, or aliases that end badly.
+type Bulk = ipv4 | retired | outside | dead_end
+
+// Each alias to one busy name adds as much to the reply, so two small replies give the size of any.
+fn try_reply_limit(api: web.Client, at: Moment, bulk: Bulk, has_long_names: Bool) {
+  domain = "{bulk.name}-{has_long_names}.test"
+  names = List.filled_by(1000, i => {
+    if has_long_names { padded("n{i}", domain) } else { name(domain, 1000 + i) }
+  })
+
+  busy = Record { name: names[0], ttl: 60 }
+  edits = List.filled_by(if bulk is :ipv4 | :retired { 30 } else { 200 }, i => Edit {
+    at: at + i * 10m,
+    set: match bulk {
+      :ipv4 => Record { ..busy, addresses: List.filled_by(16, j => "1.1.{i}.{j}") }
+      :retired => Record { ..busy, addresses: addresses(if i % 2 == 1 { "aaaa" } else { "1" }) }
+      :outside => Record { ..busy, alias: "t{i}.example" }
+      :dead_end => Record { ..busy, alias: "t{i}.{domain}" }
+    },
+  })
+
+  records = [Record { ..busy, addresses: ["192.0.2.2"] }]
+    + names[1..].map(it => Record { name: it, alias: busy.name })
+  plan = Plan { edits }
+  one = reply_on(api, domain, records[..2], plan).body.size
+  step = reply_on(api, domain, records[..3], plan).body.size - one
+
+  fitting = ((10 << 20) - one) / step
+  whole = reply_on(api, domain, records[..2 + fitting], plan)
+  if whole.body.size != one + fitting * step { panic("a plan lost its reply of 10 MB") }
+
+  too_many = (20_000_000 - one) / step + 1
+  if not is_too_tangled(reply_on(api, domain, records[..2 + too_many], plan)) {
+    panic("a plan got a reply of over 20 MB")
+  }
+}
+
+// Rehearses on these records. Nobody remembers that the new ones were missing.
+fn reply_on(api: web.Client, domain: Str, records: [Record], plan: Plan) -> web.Response {
+  store(api, domain, copy records, missing_ttl: 0)
+  loop {
+    response = send_plan(api, domain, plan)
+
+    // A start that falls on a whole millisecond is written with three digits fewer.
+    if response.status != 200 or json.decode<Report>(response.body).from.size == 27 {
+      return response
+    }
+  }
+}
+
 // A large but ordinary move gets its whole reply.
 fn try_ordinary_reply(api: web.Client, at: Moment) {
   records = List.filled_by(1000, i => Record { name: name("m.test", i), addresses: addresses("1") })
@@ -185,6 +235,10 @@ fn main() {
   try_largest_reply(api, 10, 200)
   try_largest_reply(api, 22, 422)
   try_ordinary_reply(api, retires_at)
+  for bulk in Bulk.all {
+    for has_long_names in [true, false] { try_reply_limit(api, retires_at, bulk, has_long_names) }
+  }
+
   try_outsize_reply(api, retires_at)
   try_longest_search(api, retires_at)
 

@@ -18,6 +18,7 @@
 7. My plan is never called safe because the clock is behind a change that staff have already made to
    a domain.
 8. Nobody gets my domains by taking my name after I've left.
+9. A reply that has a verdict is complete.
 
 ## Other rules
 - Names ignore case and a final dot, and have to be ASCII, so send others in their xn-- form. An
@@ -66,4 +67,5 @@
   names, counting parents and replaced records (409). A replaced record counts until the longest
   lifetime in its domain has passed.
 - A plan whose names could lead too many ways, which takes some 100,000 destinations or fewer with long
-  chains, gets 422 and no verdict.
+  chains, gets 422 and no verdict, whatever its reply's size. Safer timings are offered even if their
+  own reply would be too large.

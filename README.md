@@ -85,6 +85,9 @@ A rehearsal gets 409 `clock_behind`, and no verdict, while the server's clock is
 behind the latest storing or deletion of a domain that it needs. That's its own, one that its aliases
 could lead into, or a deleted one whose answers it counts. The clock is otherwise trusted.
 
+A reply is never over 20 MB, and is never shortened. A plan that would need more gets 422
+`too_tangled`, and so may one that needs over 10 MB, or whose names lead too many ways to check.
+
 ## What's proved, and what's only tested
 
 Here a name *could* lead somewhere if, for each name on the way, a visitor may have asked at a time
@@ -123,6 +126,7 @@ Checked on every call:
 - Safer timings are rehearsed, and are offered only if they aren't unsafe.
 - A rehearsal and a retiming each stop at a limit on their work. The compiler checks that no other code
   looks names up.
+- A reply is the whole report, in at most 20 MB.
 - The store also refuses a customer's change to records, house rules or retirement dates.
 
 Only tested:
@@ -137,4 +141,5 @@ Only tested:
 - That stored domains never nest, that an address has one spelling, and that a rehearsal starts now.
 - That closing an account keeps its name, and that signing up refuses it. The compiler checks that no
   other route closes an account or adds one with a password.
+- That a reply of up to 10 MB isn't refused for its size, and that the last admin stays.
 - House rules, the limits, and surviving crashes and disk faults.

@@ -9,9 +9,19 @@ const max_steps = 2_000_000
 
 pub data TooTangled {}
 
-pub type Effort { steps_left: Int = max_steps }
+// `room` is the bytes that are left for the reply, or none if the work isn't to be sent.
+pub type Effort { steps_left: Int = max_steps, room: Int? }
 
-pub fn Effort.new() -> Effort { Effort {} }
+pub fn Effort.new(room: Int? = none) -> Effort { Effort { room } }
+
+pub fn Effort.check_room(self, bytes: Int) {
+  if @room is some(left) and bytes > left { fail TooTangled {} }
+}
+
+pub fn Effort.use_room(edit self, bytes: Int) {
+  @check_room(bytes)
+  @room = @room.map(left => left - bytes)
+}
 
 pub fn Effort.spend(edit self, steps: Int) {
   if steps > @steps_left { fail TooTangled {} }

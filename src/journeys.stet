@@ -9,6 +9,7 @@ import ./effort { Effort }
 import ./hosts { Host }
 import ./memories { Answer, Memory }
 import ./names { Name }
+import ./reply_sizes
 import ./timelines { Span, end_of_time }
 import ./visitors { Lookup, Visit, could_have, could_look_up, could_pass, could_reach }
 import ./zones { Era, Zone }
@@ -66,6 +67,7 @@ pub fn gather(zone: Zone, host: Host, start: Moment, edit effort: Effort) -> Wor
   }
 
   var world = World(), waiting = zone.names(start) + host.former_names(zone.domain, start)
+  var least_reply = 0
   while waiting.pop() is some(name) {
     invariant if zone.is_sound() and host.is_sound() {
       is_gathered(world, zone, host, start, waiting)
@@ -75,6 +77,8 @@ pub fn gather(zone: Zone, host: Host, start: Moment, edit effort: Effort) -> Wor
 
     if name.is_within(zone.domain) and name.wildcard() is some(wildcard) { waiting.push(wildcard) }
     memory = recall(zone, host, start, name, edit effort)
+    if name.is_within(zone.domain) { least_reply += reply_sizes.of_memory(memory) }
+    effort.check_room(least_reply)
     waiting.append(memory.alias_targets())
     world[name] = memory
   }
@@ -235,7 +239,7 @@ fn follow_answer(
 }
 
 fn finish(path: [Name], end: End, span: Span, edit effort: Effort) -> Journey {
-  // A journey is kept and sent, so charging for its size keeps a reply within a request's memory.
+  // Charging for a journey's size limits the memory that they take, even if they aren't sent.
   effort.spend(path.sum(name => 10 + name.size() / 16))
   Journey { via: path[1..], end, span }
 }

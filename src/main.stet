@@ -14,6 +14,8 @@
 //   closed, and `State.rules` keeps a closed one's name for good.
 // - The last admin leaves. `accounts.leave` refuses that, in the change that closes an account.
 // - One plan keeps a core busy for long. Every lookup has to be paid for, by the claims below.
+// - One plan's reply takes the server's memory. A rehearsal counts its size as it goes, by
+//   reply_sizes.stet, and `rehearsal_routes.encode` sends all of it or none.
 
 import cores
 import settings

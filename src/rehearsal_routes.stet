@@ -10,6 +10,7 @@ import ./names { Name }
 import ./plans { BadEdit, Change, Edit, Mistake, Plan }
 import ./records { PlainName, Record }
 import ./rehearsals { ClockBehind }
+import ./reply_sizes
 import ./reports { Report }
 import ./safer_timings
 import ./state { State, database }
@@ -39,10 +40,13 @@ fn rehearse(
   })
 }
 
+// A rehearsal stops well before this limit, so long as `reply_sizes` agrees with the Report.
 fn encode(report: Report) -> Text {
   claim if succeeds { result == json.encode(report) and result.size <= 20_000_000 }
 
-  json.encode(report)
+  body = json.encode(report)
+  if body.size > reply_sizes.max_reply { fail too_tangled() }
+  body
 }
 
 pub fn report_on(
@@ -85,15 +89,18 @@ pub fn report_on(
   if host.is_clock_behind(domain) { fail clock_behind() }
 
   plan = read_plan(zone, now, sent)
-  rehearsal = rehearsals.rehearse(plan, host) catch e {
+  rehearsal = rehearsals.rehearse(plan, host, reply_sizes.max_counted) catch e {
     fail match e {
       ClockBehind(_) => clock_behind()
-      TooTangled(_) =>
-        error.new(422, "the names could lead too many ways to check them all", code: "too_tangled")
+      TooTangled(_) => too_tangled()
     }
   }
 
   reports.report(plan, rehearsal, safer_timings.suggest(plan, rehearsal, host))
+}
+
+fn too_tangled() -> error.Error {
+  error.new(422, "the names could lead too many ways to check them all", code: "too_tangled")
 }
 
 // It names no domain, since the one that changed may be another customer's.

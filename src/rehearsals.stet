@@ -7,6 +7,7 @@ import ./names { Name }
 import ./plans { Plan }
 import ./problems { Kind, Problem, Verdict, verdict_for }
 import ./records { lifetime }
+import ./reply_sizes
 import ./timelines { Span }
 import ./visitors { Visit, could_visit, is_clear_of_retired, is_clock_caught_up }
 
@@ -37,7 +38,8 @@ pub fn Rehearsal.settled_at(self, plan: Plan) -> Moment {
   last
 }
 
-pub fn rehearse(plan: Plan, host: Host) -> Rehearsal {
+// If the rehearsal is to be sent, `room` is how many bytes it may take.
+pub fn rehearse(plan: Plan, host: Host, room: Int? = none) -> Rehearsal {
   claim if succeeds and plan.current.is_sound() and host.is_sound() {
     result.verdict is :unsafe or is_clear_of_retired(plan.zone, host, plan.start)
   }
@@ -56,13 +58,13 @@ pub fn rehearse(plan: Plan, host: Host) -> Rehearsal {
     is_clock_caught_up(plan.zone, host, plan.start)
   }
 
-  var effort = Effort()
+  var effort = Effort(room)
   world = journeys.gather(plan.zone, host, plan.start, edit effort)
   if world.any((name, _) => host.is_clock_behind(name)) { fail ClockBehind {} }
   proof journeys.lookups_are_in_world(world, plan.zone, host, plan.start)
 
   names = world.keys().filter(name => name.is_within(plan.zone.domain)).sorted()
-  known = names.flat_map(name => absences(plan, name)) + host.rules().broken_by(plan)
+  known = plain_problems(plan, names, host.rules(), edit effort)
   prove every name: Name {
     every visit: Visit {
       if plan.current.is_sound()
@@ -82,7 +84,26 @@ pub fn rehearse(plan: Plan, host: Host) -> Rehearsal {
   judge(world, names, plan.start, host, known, edit effort)
 }
 
-// `known` is the problems that were found without following any alias.
+// Returns the problems that can be found without following any alias.
+fn plain_problems(
+  plan: Plan,
+  names: [Name],
+  rules: HouseRules,
+  edit effort: Effort,
+) -> List<Problem> {
+  var found = List<Problem>()
+  for name in names { keep(edit found, absences(plan, name), edit effort) }
+
+  keep(edit found, rules.broken_by(plan), edit effort)
+  found
+}
+
+fn keep(edit problems: List<Problem>, take found: List<Problem>, edit effort: Effort) {
+  effort.use_room(found.sum(reply_sizes.of_problem))
+  problems.append(found)
+}
+
+// `known` is the problems that have already been found.
 fn judge(
   world: World,
   names: [Name],
@@ -107,9 +128,11 @@ fn judge(
       or every i in 0..done { avoids_retired(world, names[i], start, host) }
 
     found = journeys.follow(world, [], name, Span { from: start }, edit effort)
-    problems.append(problems_on(name, found, host))
-    problems.append(long_chains(name, found, host.rules()))
-    if not is_unused_wildcard(name, found) { outlooks.push(Outlook { name, journeys: found }) }
+    is_shown = not is_unused_wildcard(name, found)
+    if is_shown { effort.use_room(found.sum(reply_sizes.of_journey)) }
+    keep(edit problems, problems_on(name, found, host), edit effort)
+    keep(edit problems, long_chains(name, found, host.rules()), edit effort)
+    if is_shown { outlooks.push(Outlook { name, journeys: found }) }
   }
 
   problems.extend(known)

@@ -232,7 +232,8 @@ fn main() {
   _ = exec.stop(server, :kill, 0s)
   server = start()
   try_largest_move(api, domain, retires_at)
-  try_largest_reply(api, 10, 200)
+  try_largest_reply(api, 1, 200)
+  try_largest_reply(api, 10, 422)
   try_largest_reply(api, 22, 422)
   try_ordinary_reply(api, retires_at)
   for bulk in Bulk.all {

@@ -104,8 +104,7 @@ Proved:
   domain, to a deleted one above it, or to a stored or deleted one that an alias could lead into.
   Storing or deleting a domain saves a time that's no earlier than the clock's.
 - The plan that's rehearsed has just the edits that were sent, each from its time on.
-- Storing or deleting a domain keeps every answer that a visitor may still remember. This leaves out
-  storing a domain again when the clock has gone back to before its deletion.
+- No route loses an answer that a visitor may still remember, in any stored or deleted domain.
 - Safer timings are sent with the very edits, times and verdict that were rehearsed, on the same
   stored records.
 - Only staff and its owner can open or rehearse a stored domain.

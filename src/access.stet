@@ -53,6 +53,14 @@ pub fn release_domains(edit state: State, edit tx: Tx, _member_id: Str) {
   viewer = writer_for(tx)
   before = copy state.domains
   for key in before.all_with_key(it => it.owner, tx.user_id).keys() {
+    invariant every domain: Text {
+      match before.row(domain) {
+        some(was) =>
+          state.domains.row(domain) is some(now) and identical(zone_in(now), zone_in(was))
+        none => state.domains.row(domain) is none
+      }
+    }
+
     stored = before.get(key) else panic("the index lists a domain that isn't stored")
     released = read_zone(viewer, stored) else panic("the index lists someone else's domain")
     state.domains.put(key, Private(no_owner, released))

@@ -11,7 +11,7 @@ import ./memories { Answer, could_remember }
 import ./names { Name }
 import ./paging { Wanted }
 import ./records { PlainName, Record, Ttl }
-import ./state { DeletedDomain, State, database, no_owner, zone_in }
+import ./state { DeletedDomain, State, database, has_given, loses_no_answer, no_owner, zone_in }
 import ./timelines { end_of_time }
 import ./zones { Zone }
 
@@ -85,41 +85,6 @@ fn set(caller: Staff<Text>, request: Request, domain: PlainName, new: NewDomain)
   })
 }
 
-// Says whether a visitor could have `answer` at `time`, having asked `domain` before `now`.
-spec fn has_given(
-  state: State,
-  now: Moment,
-  domain: Text,
-  name: Name,
-  answer: Answer,
-  time: Moment,
-) -> Bool {
-  if state.domains.row(domain) is some(stored) {
-    return zone_in(stored) is some(zone) and could_remember(zone, name, answer, time, now)
-  }
-
-  state.deleted_domains.row(domain) is some(deleted)
-    and now < deleted.forgotten_at
-    and zone_in(deleted.zone) is some(zone)
-    and could_remember(zone, name, answer, time, min(deleted.silent_since(now), now))
-}
-
-// Says whether every answer that visitors may still have is on record after a change, in any
-// domain.
-spec fn loses_no_answer(before: State, after: State, now: Moment) -> Bool {
-  every domain: Text {
-    every name: Name {
-      every answer: Answer {
-        every time: Moment {
-          if now <= time < end_of_time and has_given(before, now, domain, name, answer, time) {
-            has_given(after, now, domain, name, answer, time)
-          }
-        }
-      }
-    }
-  }
-}
-
 pub fn put_domain(
   edit state: State,
   tx: Tx,
@@ -137,9 +102,7 @@ pub fn put_domain(
       and zone.changed_at >= tx.now
   }
 
-  claim if succeeds and (old state).is_sound() and not is_deleted_later(old state, domain, tx.now) {
-    loses_no_answer(old state, state, tx.now)
-  }
+  claim if succeeds and (old state).is_sound() { loses_no_answer(old state, state, tx.now) }
 
   if not state.domains.has(domain.text()) { check_not_nested(state, domain) }
 
@@ -152,11 +115,6 @@ pub fn put_domain(
   state.deleted_domains.remove(domain.text())
 }
 
-// This can be true only if the clock has stood still or gone back.
-spec fn is_deleted_later(state: State, domain: Name, now: Moment) -> Bool {
-  state.deleted_domains.row(domain.text()) is some(deleted) and deleted.silent_since(now) > now
-}
-
 fn next_zone(state: State, tx: Tx, domain: Name, missing_ttl: Ttl, records: [Record]) -> Zone {
   claim if succeeds and state.is_sound() {
     result.is_sound()
@@ -165,7 +123,7 @@ fn next_zone(state: State, tx: Tx, domain: Name, missing_ttl: Ttl, records: [Rec
       and result.changed_at >= tx.now
   }
 
-  claim if succeeds and state.is_sound() and not is_deleted_later(state, domain, tx.now) {
+  claim if succeeds and state.is_sound() {
     every name: Name {
       every answer: Answer {
         every time: Moment {
@@ -185,9 +143,9 @@ fn next_zone(state: State, tx: Tx, domain: Name, missing_ttl: Ttl, records: [Rec
 
   spec before = earlier
   var changed = earlier
-  changed.replace(until, missing_ttl, records)
+  changed.replace(min(until, tx.now), missing_ttl, records, not_before: until)
   changed.mark_stored(tx.now)
-  proof memories.live_replies_keep_memories(before, changed, until, tx.now)
+  proof memories.live_replies_keep_memories(before, changed, min(until, tx.now), tx.now)
   changed
 }
 

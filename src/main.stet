@@ -5,7 +5,8 @@
 //   soon. See the claims on `rehearsal_routes.report_on`, whose terms are in visitors.stet.
 // - A plan is called safe because the clock is behind a change to a domain. `report_on` has a claim
 //   for that too, and `domain_routes.put_domain` and `remove_domain` claim to save the time.
-// - A staff change loses an answer that visitors still have. See the claims in domain_routes.stet.
+// - A staff change loses an answer that visitors still have. `State.rules` is proved to rule that
+//   out in every route.
 // - The timings that are offered aren't those that were rehearsed. See the claims on
 //   `safer_timings.suggest` and `reports.report`.
 // - A customer reads another's domain. The claims below and those in access.stet rule that out.

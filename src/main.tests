@@ -360,6 +360,23 @@ test "customers rehearse only their own domains, and only while they're theirs" 
   })
 }
 
+test "an answer that staff replaced counts for its full lifetime" with scenarios {
+  with_server(() => {
+    (boss, ann) = (log_in("boss"), sign_up("ann"))
+    _ = boss.put("/retirements/192.0.2.1", `{"retires_at":"2027-03-01T10:30:00Z"}`)
+    _ = store(boss, "a.test", "ann", [record_of("a.test", 3600, "192.0.2.1")])
+    set_clock("10:00:00.1")
+    store_brief(boss, "a.test", "ann", "a.test", "192.0.2.2")
+
+    set_clock("10:05:00")
+    report = rehearse(ann, "a.test", [])
+    expect report.text_at("verdict") == "unsafe"
+    expect report.text_at("problems.0.kind") == "retired_server"
+    expect report.text_at("problems.0.from") == "2027-03-01T10:30:00.000Z"
+    expect report.text_at("problems.0.until").starts_with("2027-03-01T11:00:00")
+  })
+}
+
 test "an answer that staff replaced in another domain still counts, even after a crash"
     with scenarios {
   with_server(() => {

@@ -3,7 +3,9 @@ import server/private_rows { Private }
 import server/saved_state { Tx }
 import server/store
 import ./house_rules { HouseRules }
+import ./memories { Answer, could_remember }
 import ./names { Name }
+import ./timelines { end_of_time }
 import ./zones { Zone }
 
 pub const staff_role = 1
@@ -68,6 +70,46 @@ spec fn is_zone_for(stored: Private<Zone>, key: Text) -> Bool {
 
 pub proof fn new_state_is_sound() { claim State {}.is_sound() }
 
+// Says whether a visitor could have `answer` at `time`, having asked `domain` before `now`.
+pub spec fn has_given(
+  state: State,
+  now: Moment,
+  domain: Text,
+  name: Name,
+  answer: Answer,
+  time: Moment,
+) -> Bool {
+  if state.domains.row(domain) is some(stored) {
+    return zone_in(stored) is some(zone) and could_remember(zone, name, answer, time, now)
+  }
+
+  state.deleted_domains.row(domain) is some(deleted)
+    and now < deleted.forgotten_at
+    and zone_in(deleted.zone) is some(zone)
+    and could_remember(zone, name, answer, time, min(deleted.silent_since(now), now))
+}
+
+// Says whether every answer that visitors may still have is on record after a change, in any
+// domain.
+pub spec fn loses_no_answer(before: State, after: State, now: Moment) -> Bool {
+  every domain: Text {
+    every name: Name {
+      every answer: Answer {
+        every time: Moment {
+          if now <= time < end_of_time and has_given(before, now, domain, name, answer, time) {
+            has_given(after, now, domain, name, answer, time)
+              and (is_forgotten(before, domain, time) or not is_forgotten(after, domain, time))
+          }
+        }
+      }
+    }
+  }
+}
+
+spec fn is_forgotten(state: State, domain: Text, time: Moment) -> Bool {
+  state.deleted_domains.row(domain) is some(deleted) and deleted.forgotten_at <= time
+}
+
 pub const database = saved_state.Database<State>.new()
 
 pub State is saved_state.Stored {
@@ -102,9 +144,10 @@ pub State is saved_state.Stored {
     kept_names = tx.keeps_rule("a closed account's name is kept for good", names_stay)
     proved require kept_names
 
-    // The proofs about rehearsals rest on this.
+    // The proofs about rehearsals rest on these.
     if not tx.skips_proof {
       proved require if before.is_sound() { after.is_sound() }
+      proved require if before.is_sound() { loses_no_answer(before, after, tx.now) }
     }
   }
 }

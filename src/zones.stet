@@ -207,9 +207,15 @@ pub spec fn Zone.keeps_live_replies(self, before: Zone, now: Moment) -> Bool {
   }
 }
 
-// Makes these the zone's only records from now on.
-pub fn Zone.replace(edit self, now: Moment, missing_ttl: Ttl, records: [Record]) {
-  spec change = (old self).next_change(now)
+// Makes these the zone's only records from now on, or from `not_before` if that's later.
+pub fn Zone.replace(
+  edit self,
+  now: Moment,
+  missing_ttl: Ttl,
+  records: [Record],
+  not_before: Moment = dawn,
+) {
+  spec change = (old self).next_change(max(now, not_before))
   claim @domain == old @domain
   claim if (old self).is_sound() { @is_sound() }
   claim if (old self).is_sound() {
@@ -220,7 +226,7 @@ pub fn Zone.replace(edit self, now: Moment, missing_ttl: Ttl, records: [Record])
 
   claim @keeps_live_replies(old self, now)
 
-  @switch_to(@next_change(now), missing_ttl, records)
+  @switch_to(@next_change(max(now, not_before)), missing_ttl, records)
   spec switched = self
   @forget_before(now - lifetime(@longest_ttl()))
   prove every name: Name {

@@ -3,7 +3,8 @@
 ## Open questions about the spec
 - **Should a clock that's behind a change to a retirement date or a house rule stop rehearsals too?**
   It doesn't, since the ticket lists only domains. So with the clock an hour slow, a move can seem to
-  be in time for a server that has really retired.
+  be in time for a server that has really retired. A clock that's under a second behind a domain is
+  trusted too, so a move that's too late by less than that can be called safe.
 
 ## What must always hold
 1. My plan is never called safe if one of my names could lead to a retired server.
@@ -16,7 +17,7 @@
    owns a domain sees the answers that are still remembered within it, even from when it was mine.
 6. Only staff change records, house rules and retirement dates. A rehearsal changes nothing.
 7. My plan is never called safe because the clock is behind a change that staff have already made to
-   a domain.
+   a domain, by a second or more.
 8. Nobody gets my domains by taking my name after I've left.
 9. A reply that has a verdict is complete.
 
@@ -42,7 +43,8 @@
   and each deleted one that held any of those names. A chain counts even if its aliases' times don't meet.
 - `clock_behind` comes after 404, and for the plan's own domain before 400. Storing a domain counts
   even if no record changes. Earlier releases didn't save when a domain was first stored, or stored
-  again after its deletion, so those times don't count.
+  again after its deletion, so those times don't count. Nor does a deletion whose answers had all run
+  out when staff deleted another domain.
 - A deleted domain stops answering at once. Its answers count for their lifetimes in any domain that
   takes over its names, above it or below it, and for aliases that lead to it. If it was deleted by a
   release that didn't save the time, they count until its longest lifetime has passed.

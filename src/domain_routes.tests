@@ -35,3 +35,30 @@ test "a domain that an early release deleted counts until it's forgotten" {
   expect reply_to(stored, "shop.a.test", at(8999), []).verdict == "unsafe"
   expect reply_to(stored, "shop.a.test", at(9000), []).verdict == "safe"
 }
+
+test "the clock has to have reached the last change to a domain that an early release deleted" {
+  var zone = Zone(name_of("b.test"), 30, []), stored = state_with([])
+  zone.replace(at(100), 30, [record_of("b.test", 60, "192.0.2.1")])
+  stored.deleted_domains.put("b.test", DeletedDomain {
+    zone: Private(no_owner, zone),
+    forgotten_at: at(200),
+  })
+
+  alias = record_of("www.a.test", 60, "b.test")
+  put_domain(edit stored, staff_at(0), name_of("a.test"), "ann", 30, [alias])
+  expect reply_to(stored, "a.test", at(99), []) fails error.Error { status: 409, .. }
+
+  // Visitors may still remember that b.test had no record.
+  expect reply_to(stored, "a.test", at(100), []).problems.map(it => it.kind)
+    == ["dead_end", "outside"]
+}
+
+test "an old alias needs its target's domain only until it's forgotten" {
+  var stored = state_with([])
+  alias = record_of("www.a.test", 60, "b.test")
+  put_domain(edit stored, staff_at(0), name_of("a.test"), "ann", 30, [alias])
+  put_domain(edit stored, staff_at(10), name_of("a.test"), "ann", 30, [])
+  put_domain(edit stored, staff_at(900), name_of("b.test"), "bo", 30, [])
+  expect reply_to(stored, "a.test", at(69), []) fails error.Error { status: 409, .. }
+  expect reply_to(stored, "a.test", at(70), []).verdict == "safe"
+}

@@ -78,6 +78,8 @@ pub fn rehearse(plan: Plan, host: Host, room: Int? = none) -> Rehearsal {
     }
   } by {
     journeys.visit_is_in_world(world, plan.zone, host, plan.start, name, visit)
+
+    // The gathered name that stands for this one is among those that are judged.
     prove journeys.stand_in(world, name) is some(gathered) and names.has(gathered)
   }
 

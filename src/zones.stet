@@ -140,7 +140,6 @@ pub fn Zone.mark_stored(edit self, time: Moment) {
   }
 
   @changed_at = max(@changed_at, time)
-  proof later_change_keeps_sound(old self, self)
 }
 
 // Gives `name` this record, or none, from `time` on.

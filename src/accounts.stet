@@ -32,10 +32,13 @@ pub fn add_admin() {
 
 // Staff name a domain's owner by name, so a name never passes to someone else.
 fn check_not_closed(state: State, name: Str) {
-  if state.closed_names.has(unicode.name_key(name)) {
+  if state.closed_names.has(name_key(name)) {
     fail error.conflict("that's already taken", code: "taken")
   }
 }
+
+// As in server/members, "ß" isn't "ss", which `unicode.name_key` would take it for.
+fn name_key(name: Str) -> Text { unicode.nfc(unicode.fold_simple(unicode.nfd(name))) }
 
 // server/members limits these two itself.
 fn join(_: Anyone<NoLimit>, request: Request) -> Response {
@@ -66,7 +69,7 @@ fn leave(caller: SignedIn<Text>, request: Request) -> Response {
     }
 
     tx.allow_when_full()
-    state.closed_names.put(unicode.name_key(member.name), ())
+    state.closed_names.put(name_key(member.name), ())
     members.remove_account(edit tx, member.id, members.as_self(), database)
     http.empty(204)
   })

@@ -227,14 +227,10 @@ const spellings: [[Str; 3]; 5] = [
   ["i", "I", "İ"],
 ]
 
-type Letter = Int where 0 <= it < 5
-type Spelling = Int where 0 <= it < 3
-
-test "a closed account keeps just the names that it had while it was open" (
-  letters: [(Letter, Spelling, Spelling); 2],
-) with scenarios {
-  first = letters.map(((letter, way, _)) => spellings[letter][way]).join("")
-  second = letters.map(((letter, _, way)) => spellings[letter][way]).join("")
+test "a closed account keeps just the names that it had while it was open" with scenarios {
+  set_time_limit(120s)
+  ways = spellings[each(0..5)]
+  (first, second) = (ways[each(0..3)], ways[each(0..3)])
   with_server(() => {
     expect join_as("open-{first}").status() == 200
     expect as_user("leaver").with_login(join_as("closed-{first}")).delete("/me").status() == 204

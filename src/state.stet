@@ -41,7 +41,7 @@ pub type State {
 
   pub house_rules: HouseRules = house_rules.usual,
 
-  // The names of closed accounts, by `unicode.name_key`.
+  // The names of closed accounts, by `accounts.name_key`.
   pub closed_names: store.Table<Text, ()> = store.Table(),
 }
 

@@ -104,7 +104,8 @@ Proved:
   domain, to a deleted one above it, or to a stored or deleted one that an alias could lead into.
   Storing or deleting a domain saves a time that's no earlier than the clock's.
 - The plan that's rehearsed has just the edits that were sent, each from its time on.
-- No route loses an answer that a visitor may still remember, in any stored or deleted domain.
+- No route loses an answer that a visitor may still remember, in any stored or deleted domain. That
+  goes by the clock at the time of the change.
 - Safer timings are sent with the very edits, times and verdict that were rehearsed, on the same
   stored records.
 - Only staff and its owner can open or rehearse a stored domain.
@@ -125,7 +126,7 @@ Checked on every call:
 - Safer timings are rehearsed, and are offered only if they aren't unsafe.
 - A rehearsal and a retiming each stop at a limit on their work. The compiler checks that no other code
   looks names up.
-- A reply is the whole report, in at most 20 MB.
+- A rehearsal's reply is at most 20 MB. A larger one is refused, and not cut short.
 - The store also refuses a customer's change to records, house rules or retirement dates.
 
 Only tested:

@@ -1,13 +1,11 @@
 # Notes
 
 ## Open questions about the spec
-- **Should a clock that's behind a change to a retirement date or a house rule stop rehearsals too?**
-  It doesn't, since the ticket lists only domains. So with the clock an hour slow, a move can seem to
-  be in time for a server that has really retired. A clock that's under a second behind a domain is
-  trusted too, so a move that's too late by less than that can be called safe.
+None.
 
 ## What must always hold
-1. My plan is never called safe if one of my names could lead to a retired server.
+1. My plan is never called safe if one of my names could lead to a retired server, in any domain that
+   the rehearsal covers.
 2. An old answer is shown as possible until its full lifetime has passed after the edit, whether the
    edit is in my plan or staff made it a moment ago.
 3. Every destination, loop and dead end that a visitor could meet is shown, and none that they couldn't.
@@ -19,7 +17,10 @@
 7. My plan is never called safe because the clock is behind a change that staff have already made to
    a domain, by a second or more.
 8. Nobody gets my domains by taking my name after I've left.
-9. A reply that has a verdict is complete.
+9. A reply that has a verdict is complete. No domain is left out to fit a limit.
+10. A joint plan is never called safe if its edits could send a name in any of my domains to a retired
+    server, a loop or a dead end, even in a domain that I didn't mention.
+11. No other customer is told of my domain merely because it points at theirs.
 
 ## Other rules
 - Names ignore case and a final dot, and have to be ASCII, so send others in their xn-- form. An
@@ -30,8 +31,10 @@
 - Each name in a chain is remembered by itself. A chain is followed for up to 32 aliases.
 - A server counts as retired from the very moment of its date. An old answer that runs out at that
   moment is in time.
-- A rehearsal covers all of its own domain's names, so one that the plan doesn't touch can make it
-  unsafe, however far off the retirement is. It doesn't report other domains' aliases to them.
+- A rehearsal covers all of its domains' names, so one that the plan doesn't touch can make it unsafe,
+  however far off the retirement is. Only a joint rehearsal reports other domains' aliases to them.
+- A joint rehearsal's `owner` is an account's name, in any letter case, and `edits` may be left out.
+  An owner with no domains, and no edits, is `safe` with no `domains`. A bad `owner` is refused first.
 - A plan with an alias that leaves the stored domains is `unverified` at best.
 - An alias into another customer's domain shows that name's remembered answers too, and that the
   domain is stored here.
@@ -39,9 +42,12 @@
 - A plan is never kept or carried out. Each rehearsal is worked out afresh.
 - Staff's changes take effect when they're stored. Nothing is known of a name's answers from before
   the host first stored it, so none are counted.
-- A rehearsal needs its own domain, each one that a current, planned or remembered alias points into,
-  and each deleted one that held any of those names. A chain counts even if its aliases' times don't meet.
-- `clock_behind` comes after 404, and for the plan's own domain before 400. Storing a domain counts
+- A rehearsal needs the domains that it covers, each one that a current, planned or remembered alias
+  leads into from them, and each deleted one that held any of those names. A chain counts even if its
+  aliases' times don't meet.
+- A clock that's behind only a retirement date or a house rule, or under a second behind a domain, is
+  trusted.
+- `clock_behind` comes after 404, and for the plan's own domains before 400. Storing a domain counts
   even if no record changes. Earlier releases didn't save when a domain was first stored, or stored
   again after its deletion, so those times don't count. Nor does a deletion whose answers had all run
   out when staff deleted another domain.

@@ -6,15 +6,21 @@ import ./memories { Answer, could_remember, eras_tell_what_is_remembered, linger
 import ./names { Name }
 import ./state { DeletedDomain, State, zone_in }
 import ./timelines { end_of_time }
+import ./zone_sets { ZoneSet }
 import ./zones { Era, Zone }
 
 // Changes that come together are put a millisecond apart, so a right clock can be a little behind.
 const max_lag = 1s
 
 // It reads the tables themselves, so there's no copy to leave anything out of.
-pub type Host { state: read State, now: Moment }
+pub type Host { state: read State, now: Moment, planned: ZoneSet }
 
-pub fn Host.new(state: State, now: Moment) -> Host { Host { state, now } }
+pub fn Host.new(state: State, now: Moment) -> Host { Host { state, now, planned: ZoneSet() } }
+
+// Returns the host as it would be if these zones answered in place of the stored ones.
+pub fn Host.with_planned(self, take planned: ZoneSet) -> Host {
+  Host { state: @state, now: @now, planned }
+}
 
 pub fn Host.rules(self) -> read HouseRules { @state.house_rules }
 
@@ -26,14 +32,18 @@ pub spec fn Host.has_retired(self, address: Address, time: Moment) -> Bool {
 
 pub spec fn Host.is_sound(self) -> Bool { @state.is_sound() }
 
-// Returns the stored zone that `name` is in.
+// Returns the zone that answers for `name`.
 pub spec fn Host.zone_for(self, name: Name) -> Zone? {
+  @planned.holding(name) else @stored_zone_for(name)
+}
+
+spec fn Host.stored_zone_for(self, name: Name) -> Zone? {
   decreases name.size()
 
   if @state.domains.row(name.text()) is some(stored) {
     zone_in(stored)
   } else {
-    @zone_for(try name.parent())
+    @stored_zone_for(try name.parent())
   }
 }
 
@@ -48,7 +58,7 @@ pub spec fn Host.has_left(self, domain: Name, name: Name, answer: Answer, time: 
 // Says whether the clock is a second or more behind a change to the domain that `name` is in, or to
 // a deleted one that it was in.
 pub spec fn Host.is_behind_on(self, name: Name) -> Bool {
-  (@zone_for(name) is some(zone) and zone.changed_at - @now >= 1s)
+  (@stored_zone_for(name) is some(zone) and zone.changed_at - @now >= 1s)
     or any domain: Name { name.is_within(domain) and @is_behind_deletion(domain) }
 }
 
@@ -73,8 +83,8 @@ pub fn Host.is_clock_behind(self, name: Name) -> Bool {
 
   for done, level in levels {
     invariant identical(
-      @zone_for(name),
-      if done < levels.size { @zone_for(levels[done]) } else { none },
+      @stored_zone_for(name),
+      if done < levels.size { @stored_zone_for(levels[done]) } else { none },
     )
 
     if @state.domains.read(level.text(), stored => open(stored).changed_at) is some(changed_at) {
@@ -95,11 +105,13 @@ pub fn Host.public_eras(self, name: Name) -> List<Era>? {
     }
   }
 
+  if @planned.holding(name) is some(zone) { return zone.eras(name) }
+
   levels = name.levels()
   for done, level in levels {
     invariant identical(
-      @zone_for(name),
-      if done < levels.size { @zone_for(levels[done]) } else { none },
+      @stored_zone_for(name),
+      if done < levels.size { @stored_zone_for(levels[done]) } else { none },
     )
 
     if @state.domains.read(level.text(), stored => open(stored).eras(name)) is some(eras) {

@@ -33,14 +33,15 @@ pub const usual = HouseRules {
   forbidden_networks: [],
 }
 
-// Returns the rules that the plan's edits break. Aliases in a row are counted as they're followed.
-pub fn HouseRules.broken_by(self, plan: Plan) -> List<Problem> {
+// Returns the rules that the plan's edits to `domain` break. Aliases in a row are counted as
+// they're followed.
+pub fn HouseRules.broken_by(self, plan: Plan, domain: Name) -> List<Problem> {
+  current = plan.current.get(domain) else return []
   var found = List<Problem>(), moved = Set<Name>()
   for planned in plan.edits {
     name = planned.change.name()
-    if planned.change.record()?.target != plan.current.latest_record(name)?.target {
-      moved.add(name)
-    }
+    if not name.is_within(domain) { continue }
+    if planned.change.record()?.target != current.latest_record(name)?.target { moved.add(name) }
 
     record = planned.change.record() else continue
     span = Span { from: planned.at }
@@ -49,9 +50,7 @@ pub fn HouseRules.broken_by(self, plan: Plan) -> List<Problem> {
     }
 
     // A record that's older than a rule can still be given a short lifetime, ready to be replaced.
-    if moved.has(name) {
-      found.append(@broken_by_target(record, plan.zone.domain, span))
-    }
+    if moved.has(name) { found.append(@broken_by_target(record, domain, span)) }
   }
 
   found

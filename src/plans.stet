@@ -1,7 +1,8 @@
-// A customer's timed edits to one domain.
+// A customer's timed edits to one domain, or to several.
 import time
 import ./names { Name }
 import ./records { Record }
+import ./zone_sets { ZoneSet }
 import ./zones { Zone }
 
 pub const max_edits = 500
@@ -33,12 +34,17 @@ pub data BadEdit { index: Int, mistake: Mistake }
 pub type Plan {
   pub readonly start: Moment,      // when the rehearsal begins
   pub readonly edits: List<Edit>,  // in order of time
-  pub readonly current: Zone,      // before the edits
-  pub readonly zone: Zone,         // with the edits made
+  pub readonly current: ZoneSet,   // before the edits
+  pub readonly zones: ZoneSet,     // with the edits made
 }
-  claim is_edited(@zone, @current, @edits)
+  claim every domain: Name {
+    match @current.get(domain) {
+      some(before) => @zones.get(domain) is some(after) and is_edited(after, before, @edits)
+      none => not @zones.has(domain)
+    }
+  }
 
-// Says whether `zone` is `current`, except that each name has what its latest edit gave it.
+// Says whether `zone` is `current`, except that each of its names has what its latest edit gave it.
 pub spec fn is_edited(zone: Zone, current: Zone, edits: [Edit]) -> Bool {
   opaque
 
@@ -48,12 +54,15 @@ pub spec fn is_edited(zone: Zone, current: Zone, edits: [Edit]) -> Bool {
     and (every name: Name {
       every time: Moment {
         zone.record_at(name, time) == current.record_at(name, time)
-          or any made in edits { made.change.name() == name and made.at <= time }
+          or (name.is_within(zone.domain)
+            and any made in edits { made.change.name() == name and made.at <= time })
       }
     })
     and every made in edits {
       every time: Moment {
-        if made.at <= time and not is_replaced(made, edits, time) {
+        if made.change.name().is_within(zone.domain)
+            and made.at <= time
+            and not is_replaced(made, edits, time) {
           zone.record_at(made.change.name(), time) == made.change.record()
         }
       }
@@ -67,10 +76,11 @@ spec fn is_replaced(made: Edit, edits: [Edit], time: Moment) -> Bool {
 }
 
 // The edits may be in any order.
-pub fn Plan.new(take current: Zone, now: Moment, edits: [Edit]) -> Plan {
+pub fn Plan.new(current: ZoneSet, now: Moment, edits: [Edit]) -> Plan {
   claim if succeeds {
-    identical(result.current, old current)
-      and result.start == (old current).next_change(now)
+    identical(result.current, current)
+      and result.start == current.next_change(now)
+      and (every planned in edits { current.holding(planned.change.name()) is not none })
       and every planned: Edit { result.edits.has(planned) == edits.has(planned) }
   }
 
@@ -79,39 +89,68 @@ pub fn Plan.new(take current: Zone, now: Moment, edits: [Edit]) -> Plan {
   start = current.next_change(now)
   order = List.filled_by(edits.size, index => index).sorted_by(index => edits[index].at)
   sorted = order.map(index => edits[index])
-  var zone = copy current, edited_at = Map<Name, Moment>()
+  var latest = Map<Name, Edit>()
   for done, index in order {
-    // The zone has had just the edits so far.
-    invariant is_edited(zone, current, sorted[..done])
+    invariant is_in_order(sorted[..done])
     invariant every i in 0..done {
-      edited_at.get(sorted[i].change.name()) is some(latest) and sorted[i].at <= latest
+      latest.get(sorted[i].change.name()) is some(last) and sorted[i].at <= last.at
     }
 
-    invariant every _, latest in edited_at {
-      every i in done..sorted.size { latest <= sorted[i].at }
+    invariant every _, last in latest {
+      every i in done..sorted.size { last.at <= sorted[i].at }
     }
 
     (at, change) = (sorted[done].at, sorted[done].change)
     name = change.name()
-    if not name.is_within(zone.domain) { fail BadEdit { index, mistake: :other_domain } }
+    zone = current.holding(name) else fail BadEdit { index, mistake: :other_domain }
     if at < start { fail BadEdit { index, mistake: :in_the_past } }
     if at > Moment.from_ms(time.max_millis) { fail BadEdit { index, mistake: :too_late } }
-    if edited_at.get(name) == at { fail BadEdit { index, mistake: :same_time } }
-    if change is :remove(_) and zone.latest_record(name) is none {
-      fail BadEdit { index, mistake: :nothing_to_remove }
+    if latest.get(name)?.at == at { fail BadEdit { index, mistake: :same_time } }
+    had = if latest.get(name) is some(last) {
+      last.change.record()
+    } else {
+      zone.latest_record(name)
     }
 
-    spec before = zone
-    zone.put(at, name, change.record())
-    proof one_more_edit(before, zone, current, sorted[..done], sorted[done])
-    edited_at[name] = at
+    if change is :remove(_) and had is none { fail BadEdit { index, mistake: :nothing_to_remove } }
+
+    latest[name] = sorted[done]
   }
 
-  Plan { start, edits: sorted, current, zone }
+  zones = ZoneSet(current.by_domain.map((_, zone) => edited(zone, sorted)))
+  Plan { start, edits: sorted, current, zones }
+}
+
+// Says whether each edit comes later than those before it to the same name.
+spec fn is_in_order(edits: [Edit]) -> Bool {
+  every j in 0..edits.size {
+    every i in 0..j {
+      edits[i].change.name() != edits[j].change.name() or edits[i].at < edits[j].at
+    }
+  }
+}
+
+// Makes the edits that are in the zone's domain.
+fn edited(current: Zone, edits: [Edit]) -> Zone {
+  proved require is_in_order(edits)
+  claim result.domain == current.domain and is_edited(result, current, edits)
+
+  var zone = copy current
+  for done, made in edits {
+    invariant is_edited(zone, current, edits[..done])
+
+    name = made.change.name()
+    if not name.is_within(zone.domain) { continue }
+    spec before = zone
+    zone.put(made.at, name, made.change.record())
+    proof one_more_edit(before, zone, current, edits[..done], made)
+  }
+
+  zone
 }
 
 proof fn one_more_edit(before: Zone, after: Zone, current: Zone, earlier: [Edit], made: Edit) {
-  require is_edited(before, current, earlier)
+  require is_edited(before, current, earlier) and made.change.name().is_within(before.domain)
   require every other in earlier {
     other.change.name() != made.change.name() or other.at < made.at
   }

@@ -1,15 +1,16 @@
-import ./samples { at, name_of, record_of, remove, set }
+import ./samples { at, name_of, record_of, remove, set, zones_of }
 
 fn plan_of(edits: [Edit]) -> Plan {
-  Plan(Zone(name_of("a.test"), 30, [record_of("a.test", 60, "192.0.2.1")]), at(0), edits)
+  Plan(zones_of(["a.test"], [record_of("a.test", 60, "192.0.2.1")]), at(0), edits)
 }
 
 test "edits are made in order of time" {
   (first, second) = (set(0, "www.a.test", 60, "a.test"), remove(10, "www.a.test"))
   plan = plan_of([second, first])
   expect plan.edits == [first, second]
-  expect plan.zone.answering(name_of("www.a.test"), at(9)) == first.change.record()
-  expect plan.zone.answering(name_of("www.a.test"), at(10)) is none
+  zone = plan.zones.get(name_of("a.test")) else panic("the plan has no zone")
+  expect zone.answering(name_of("www.a.test"), at(9)) == first.change.record()
+  expect zone.answering(name_of("www.a.test"), at(10)) is none
 }
 
 test "an edit that can't be made is named by its place in the request" {
@@ -29,4 +30,22 @@ test "a plan has at most 500 edits" {
   edits = List.filled_by(501, i => set(i, "a.test", 60, "192.0.2.2"))
   expect plan_of(edits[..500]).edits.size == 500
   expect plan_of(edits) fails BadEdit { mistake: :too_many, .. }
+}
+
+test "each edit is made in its own domain, once all of them can change" {
+  var recent = Zone(name_of("b.test"), 30, [])
+  recent.mark_stored(at(0))
+  current = ZoneSet([Zone(name_of("a.test"), 30, []), recent])
+  edits = [set(9, "www.b.test", 60, "a.test"), set(5, "a.test", 60, "192.0.2.1")]
+  plan = Plan(current, at(0), edits)
+  expect plan.start == at(0) + 1ms
+  for made in edits {
+    expect plan.zones.holding(made.change.name())?.latest_records().map(it => Change.set(it))
+      == [made.change]
+  }
+
+  expect Plan(current, at(0), edits + [remove(1, "b.test")]) fails BadEdit {
+    index: 2,
+    mistake: :nothing_to_remove,
+  }
 }

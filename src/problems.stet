@@ -33,6 +33,15 @@ pub fn verdict_for(problems: [Problem]) -> Verdict {
   claim (result is :safe) == problems.all(problem => problem.kind.verdict is :safe)
   claim (result is :unsafe) == problems.any(problem => problem.kind.verdict is :unsafe)
 
-  if problems.any(problem => problem.kind.verdict is :unsafe) { return :unsafe }
-  if problems.any(problem => problem.kind.verdict is :unverified) { :unverified } else { :safe }
+  worst(problems.map(problem => problem.kind.verdict))
+}
+
+pub fn worst(verdicts: [Verdict]) -> Verdict {
+  if verdicts.has(:unsafe) {
+    :unsafe
+  } else if verdicts.has(:unverified) {
+    :unverified
+  } else {
+    :safe
+  }
 }

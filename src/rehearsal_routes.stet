@@ -15,7 +15,7 @@ import ./reports { Report }
 import ./safer_timings
 import ./state { State, database }
 import ./visitors { Visit, could_visit, is_clear_of_retired, is_clock_caught_up }
-import ./zones { Zone }
+import ./zone_sets { ZoneSet }
 
 pub fn add_routes(edit router: http.Router<Text>) {
   router.with(http.Options { max_body: 1 << 20, cpu: 1s }, group => {
@@ -60,35 +60,37 @@ pub fn report_on(
 
   // Unless the customer is told that it's unsafe, no name could ever lead to a retired server.
   claim if succeeds and state.is_sound() and result.verdict is not :unsafe {
-    plan = read_plan(access.zone(state, viewer, domain), now, sent)
-    plan.zone.domain == domain and is_clear_of_retired(plan.zone, Host(state, now), plan.start)
+    plan = read_plan(ZoneSet([access.zone(state, viewer, domain)]), now, sent)
+    plan.zones.get(domain) is some(zone)
+      and is_clear_of_retired(zone, Host(state, now).with_planned(plan.zones), plan.start)
   }
 
   // No verdict is given while the clock is behind a change that a visitor could meet.
   claim if succeeds and state.is_sound() {
-    plan = read_plan(access.zone(state, viewer, domain), now, sent)
-    is_clock_caught_up(plan.zone, Host(state, now), plan.start)
+    plan = read_plan(ZoneSet([access.zone(state, viewer, domain)]), now, sent)
+    plan.zones.get(domain) is some(zone)
+      and is_clock_caught_up(zone, Host(state, now).with_planned(plan.zones), plan.start)
   }
 
   // Every address that a name could lead to is shown, for as long as it could.
   claim if succeeds and state.is_sound() {
-    plan = read_plan(access.zone(state, viewer, domain), now, sent)
-    every name: Name {
+    plan = read_plan(ZoneSet([access.zone(state, viewer, domain)]), now, sent)
+    plan.zones.get(domain) is some(zone) and every name: Name {
       every visit: Visit {
-        if could_visit(plan.zone, Host(state, now), plan.start, name, visit) {
+        if could_visit(zone, Host(state, now).with_planned(plan.zones), plan.start, name, visit) {
           result.shows(name, visit)
         }
       }
     }
   }
 
-  zone = access.zone(state, viewer, domain)
+  current = ZoneSet([access.zone(state, viewer, domain)])
   host = Host(state, now)
 
   // This comes first, since the edits' times are judged by the clock too.
   if host.is_clock_behind(domain) { fail clock_behind() }
 
-  plan = read_plan(zone, now, sent)
+  plan = read_plan(current, now, sent)
   rehearsal = rehearsals.rehearse(plan, host, reply_sizes.max_counted) catch e {
     fail match e {
       ClockBehind(_) => clock_behind()
@@ -96,7 +98,7 @@ pub fn report_on(
     }
   }
 
-  reports.report(plan, rehearsal, safer_timings.suggest(plan, rehearsal, host))
+  reports.report(domain, plan, rehearsal, safer_timings.suggest(plan, rehearsal, host))
 }
 
 fn too_tangled() -> error.Error {
@@ -115,10 +117,10 @@ spec fn SentEdit.asks_for(self, planned: Edit, start: Moment) -> Bool {
   }
 }
 
-fn read_plan(zone: Zone, now: Moment, sent: SentPlan) -> Plan {
+fn read_plan(current: ZoneSet, now: Moment, sent: SentPlan) -> Plan {
   claim if succeeds {
-    identical(result.current, zone)
-      and result.start == zone.next_change(now)
+    identical(result.current, current)
+      and result.start == current.next_change(now)
       and (every given in sent.edits {
         any planned in result.edits { given.asks_for(planned, result.start) }
       })
@@ -127,10 +129,11 @@ fn read_plan(zone: Zone, now: Moment, sent: SentPlan) -> Plan {
       }
   }
 
+  start = current.next_change(now)
   var edits = List<Edit>()
   for index, given in sent.edits {
     invariant edits.size == index
-    invariant every i in 0..index { sent.edits[i].asks_for(edits[i], zone.next_change(now)) }
+    invariant every i in 0..index { sent.edits[i].asks_for(edits[i], start) }
 
     change: Change = match (given.set, given.remove) {
       (some(record), none) => :set(record)
@@ -141,10 +144,10 @@ fn read_plan(zone: Zone, now: Moment, sent: SentPlan) -> Plan {
       )
     }
 
-    edits.push(Edit { at: given.at else zone.next_change(now), change })
+    edits.push(Edit { at: given.at else start, change })
   }
 
-  Plan(zone, now, edits) catch BadEdit(bad) { fail at_edit(bad.index, refusal(bad.mistake)) }
+  Plan(current, now, edits) catch BadEdit(bad) { fail at_edit(bad.index, refusal(bad.mistake)) }
 }
 
 fn at_edit(index: Int, take refused: error.Error) -> error.Error {

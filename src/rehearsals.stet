@@ -5,22 +5,39 @@ import ./house_rules { HouseRules }
 import ./journeys { Journey, World, accounts_for, leads_to }
 import ./names { Name }
 import ./plans { Plan }
-import ./problems { Kind, Problem, Verdict, verdict_for }
+import ./problems { Kind, Problem, Verdict, verdict_for, worst }
 import ./records { lifetime }
 import ./reply_sizes
 import ./timelines { Span }
 import ./visitors { Visit, could_visit, is_clear_of_retired, is_clock_caught_up }
+import ./zones { Zone }
 
 pub data ClockBehind {}
 
 pub data Outlook { name: Name, journeys: List<Journey> }
 
-// Only `judge` makes one, so every verdict has its claim behind it.
-pub type Rehearsal {
+// What was found in one domain. Only `judge` makes one, so every verdict has its claim behind it.
+pub type Findings {
   pub readonly verdict: Verdict,
   pub readonly outlooks: List<Outlook>,
   pub readonly problems: List<Problem>,
 }
+
+// Says whether the findings have all that a customer relies on them for.
+pub spec fn Findings.are_right(self, zone: Zone, host: Host, start: Moment) -> Bool {
+  (@verdict is :unsafe or is_clear_of_retired(zone, host, start))
+    and is_clock_caught_up(zone, host, start)
+    and every name: Name {
+      every visit: Visit {
+        if could_visit(zone, host, start, name, visit) { shows(@outlooks, name, visit) }
+      }
+    }
+}
+
+// Its domains are in order of name.
+pub type Rehearsal { pub readonly verdict: Verdict, pub readonly domains: Map<Name, Findings> }
+  claim (@verdict is :safe) == every _, found in @domains { found.verdict is :safe }
+  claim (@verdict is :unsafe) == any _, found in @domains { found.verdict is :unsafe }
 
 pub spec fn shows(outlooks: [Outlook], name: Name, visit: Visit) -> Bool {
   any outlook in outlooks {
@@ -31,8 +48,12 @@ pub spec fn shows(outlooks: [Outlook], name: Name, visit: Visit) -> Bool {
 // Returns the time from which nothing changes any more.
 pub fn Rehearsal.settled_at(self, plan: Plan) -> Moment {
   var last = plan.edits.last()?.at else plan.start
-  for outlook in @outlooks {
-    for journey in outlook.journeys { last = max(last, journey.span.end() else journey.span.from) }
+  for _, found in @domains {
+    for outlook in found.outlooks {
+      for journey in outlook.journeys {
+        last = max(last, journey.span.end() else journey.span.from)
+      }
+    }
   }
 
   last
@@ -40,36 +61,41 @@ pub fn Rehearsal.settled_at(self, plan: Plan) -> Moment {
 
 // If the rehearsal is to be sent, `room` is how many bytes it may take.
 pub fn rehearse(plan: Plan, host: Host, room: Int? = none) -> Rehearsal {
-  claim if succeeds and plan.current.is_sound() and host.is_sound() {
-    result.verdict is :unsafe or is_clear_of_retired(plan.zone, host, plan.start)
+  claim if succeeds {
+    every domain: Name { result.domains.has(domain) == plan.zones.has(domain) }
   }
 
   claim if succeeds and plan.current.is_sound() and host.is_sound() {
-    every name: Name {
-      every visit: Visit {
-        if could_visit(plan.zone, host, plan.start, name, visit) {
-          shows(result.outlooks, name, visit)
-        }
-      }
+    every domain, found in result.domains {
+      plan.zones.get(domain) is some(zone)
+        and found.are_right(zone, host.with_planned(plan.zones), plan.start)
     }
   }
 
-  claim if succeeds and plan.current.is_sound() and host.is_sound() {
-    is_clock_caught_up(plan.zone, host, plan.start)
+  planned = host.with_planned(plan.zones)
+  var domains = Map<Name, Findings>(), effort = Effort(room)
+  for domain in plan.zones.domains().sorted() {
+    zone = plan.zones.get(domain) else panic("a set has its domains")
+    domains[domain] = examine(zone, plan, planned, edit effort)
   }
 
-  var effort = Effort(room)
-  world = journeys.gather(plan.zone, host, plan.start, edit effort)
-  if world.any((name, _) => host.is_clock_behind(name)) { fail ClockBehind {} }
-  proof journeys.lookups_are_in_world(world, plan.zone, host, plan.start)
+  Rehearsal { verdict: worst(domains.map((_, found) => found.verdict)), domains }
+}
 
-  names = world.keys().filter(name => name.is_within(plan.zone.domain)).sorted()
-  known = plain_problems(plan, names, host.rules(), edit effort)
+fn examine(zone: Zone, plan: Plan, host: Host, edit effort: Effort) -> Findings {
+  claim if succeeds and zone.is_sound() and host.is_sound() {
+    result.are_right(zone, host, plan.start)
+  }
+
+  world = journeys.gather(zone, host, plan.start, edit effort)
+  if world.any((name, _) => host.is_clock_behind(name)) { fail ClockBehind {} }
+  proof journeys.lookups_are_in_world(world, zone, host, plan.start)
+
+  names = world.keys().filter(name => name.is_within(zone.domain)).sorted()
+  known = plain_problems(plan, zone.domain, names, host.rules(), edit effort)
   prove every name: Name {
     every visit: Visit {
-      if plan.current.is_sound()
-          and host.is_sound()
-          and could_visit(plan.zone, host, plan.start, name, visit) {
+      if zone.is_sound() and host.is_sound() and could_visit(zone, host, plan.start, name, visit) {
         any gathered in names {
           gathered.stands_for(name)
             and leads_to(world, gathered, visit.address, visit.time, visit.aliases)
@@ -77,7 +103,7 @@ pub fn rehearse(plan: Plan, host: Host, room: Int? = none) -> Rehearsal {
       }
     }
   } by {
-    journeys.visit_is_in_world(world, plan.zone, host, plan.start, name, visit)
+    journeys.visit_is_in_world(world, zone, host, plan.start, name, visit)
 
     // The gathered name that stands for this one is among those that are judged.
     prove journeys.stand_in(world, name) is some(gathered) and names.has(gathered)
@@ -86,17 +112,20 @@ pub fn rehearse(plan: Plan, host: Host, room: Int? = none) -> Rehearsal {
   judge(world, names, plan.start, host, known, edit effort)
 }
 
-// Returns the problems that can be found without following any alias.
+// Returns the problems with the plan's edits to `domain` that can be found without following any
+// alias.
 fn plain_problems(
   plan: Plan,
+  domain: Name,
   names: [Name],
   rules: HouseRules,
   edit effort: Effort,
 ) -> List<Problem> {
+  zone = plan.zones.get(domain) else return []
   var found = List<Problem>()
-  for name in names { keep(edit found, absences(plan, name), edit effort) }
+  for name in names { keep(edit found, absences(plan, zone, name), edit effort) }
 
-  keep(edit found, rules.broken_by(plan), edit effort)
+  keep(edit found, rules.broken_by(plan, domain), edit effort)
   found
 }
 
@@ -113,7 +142,7 @@ fn judge(
   host: Host,
   known: [Problem],
   edit effort: Effort,
-) -> Rehearsal {
+) -> Findings {
   // Unless it's called unsafe, no name could ever lead to a retired server, by any number of
   // aliases.
   claim if succeeds and result.verdict is not :unsafe {
@@ -138,7 +167,7 @@ fn judge(
   }
 
   problems.extend(known)
-  Rehearsal { verdict: verdict_for(problems), outlooks, problems }
+  Findings { verdict: verdict_for(problems), outlooks, problems }
 }
 
 // There's a wildcard among the names for each place where one could be, and most never answer.
@@ -206,8 +235,8 @@ fn long_chains(name: Name, found: [Journey], rules: HouseRules) -> List<Problem>
 
 // Returns the spans in which the plan takes a name's own answer away. That may be just what the
 // customer wants, unless they go on to give the name another.
-fn absences(plan: Plan, name: Name) -> List<Problem> {
-  eras = plan.zone.eras(name)
+fn absences(plan: Plan, zone: Zone, name: Name) -> List<Problem> {
+  eras = zone.eras(name)
   var found = List<Problem>(), lost_at: Moment? = none
   for i in 1..eras.size {
     (before, era) = (eras[i - 1], eras[i])

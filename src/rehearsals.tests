@@ -1,16 +1,18 @@
 import ./plans { Edit }
 import ./records { Record }
-import ./samples { at, name_of, record_of, remove, set, state_with }
+import ./samples { at, name_of, record_of, remove, set, state_with, zones_of }
 import ./zones { Zone }
 
 // 192.0.2.1 retires at 5,000 s, and old.host.test is another name for it.
-fn rehearsed(records: [Record], edits: [Edit]) -> Rehearsal {
+fn rehearsed(records: [Record], edits: [Edit]) -> Findings {
   hosts_zone = Zone(name_of("host.test"), 30, [record_of("old.host.test", 60, "192.0.2.1")])
   state = state_with([("192.0.2.1", 5000)], [hosts_zone])
-  rehearse(Plan(Zone(name_of("a.test"), 30, records), at(0), edits), Host(state, at(0)))
+  rehearse(Plan(zones_of(["a.test"], records), at(0), edits), Host(state, at(0))).domains[name_of(
+    "a.test"
+  )]
 }
 
-fn Rehearsal.summary(self) -> Text {
+fn Findings.summary(self) -> Text {
   lines = @problems.map(problem => {
     until = problem.span.end().map(end => "{end.seconds()}") else ""
     "{problem.kind.name} {problem.name} {problem.span.from.seconds()}..{until}"
@@ -87,4 +89,29 @@ test "a plan that breaks a house rule is unsafe" {
   expect rehearsed(chain, []).summary() == "safe: "
   expect rehearsed(chain, [set(9, "www.a.test", 60, "n0.a.test")]).summary()
     == "unsafe: too_many_aliases www.a.test 9.."
+}
+
+// Returns the verdict on a plan for a.test and b.test, and then a summary for each.
+fn rehearsed_together(records: [Record], edits: [Edit]) -> Text {
+  current = zones_of(["b.test", "a.test"], records)
+  state = state_with([], current.by_domain.values())
+  rehearsal = rehearse(Plan(current, at(0), edits), Host(state, at(0)))
+  "{rehearsal.verdict.name} / {rehearsal.domains.map((_, found) => found.summary()).join(" / ")}"
+}
+
+test "an alias into another of the plan's domains meets the planned records" {
+  edits = [set(9, "p.a.test", 60, "p.b.test"), set(9, "p.b.test", 60, "p.a.test")]
+  records = ["p.a.test", "p.b.test"].map(name => record_of(name, 60, "192.0.2.1"))
+  expect rehearsed_together(records, edits[..1]) == "safe / safe:  / safe: "
+  expect rehearsed_together(records, edits)
+    == "unsafe / unsafe: alias_loop p.a.test 9.. / unsafe: alias_loop p.b.test 9.."
+}
+
+test "the house rules apply to each edit in its own domain, and the worst verdict stands" {
+  edits = [set(9, "www.a.test", 60, "cdn.example"), set(9, "b.test", 60, "a.test")]
+  records = [record_of("a.test", 60, "192.0.2.1")]
+  expect rehearsed_together(records, edits[..1])
+    == "unverified / unverified: outside www.a.test 9.. / safe: "
+  expect rehearsed_together(records, edits)
+    == "unsafe / unverified: outside www.a.test 9.. / unsafe: apex_alias_forbidden b.test 9.."
 }

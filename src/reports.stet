@@ -62,11 +62,14 @@ spec fn NameReport.shows(self, visit: Visit) -> Bool {
   }
 }
 
-pub fn report(plan: Plan, rehearsal: Rehearsal, suggestion: Suggestion?) -> Report {
-  claim result.verdict == rehearsal.verdict
+pub fn report(domain: Name, plan: Plan, rehearsal: Rehearsal, suggestion: Suggestion?) -> Report {
+  require rehearsal.domains.has(domain)
+  claim result.verdict == rehearsal.domains[domain].verdict
   claim every name: Name {
     every visit: Visit {
-      if rehearsals.shows(rehearsal.outlooks, name, visit) { result.shows(name, visit) }
+      if rehearsals.shows(rehearsal.domains[domain].outlooks, name, visit) {
+        result.shows(name, visit)
+      }
     }
   }
 
@@ -75,13 +78,14 @@ pub fn report(plan: Plan, rehearsal: Rehearsal, suggestion: Suggestion?) -> Repo
     none => result.safer_timings is none
   }
 
+  found = rehearsal.domains[domain]
   Report {
-    domain: plan.zone.domain,
-    verdict: rehearsal.verdict,
+    domain,
+    verdict: found.verdict,
     from: plan.start,
     settled_at: rehearsal.settled_at(plan),
-    names: rehearsal.outlooks.map(name_report),
-    problems: rehearsal.problems.map(problem_report),
+    names: found.outlooks.map(name_report),
+    problems: found.problems.map(problem_report),
     safer_timings: suggestion.map(timings_report),
   }
 }

@@ -6,11 +6,13 @@ import ./journeys { max_aliases }
 import ./names { Name }
 import ./plans { BadEdit, Edit, Plan }
 import ./records { Record, Ttl, lifetime }
+import ./zone_sets { ZoneSet }
+import ./zones { Zone }
 
 fn with_edits(plan: Plan, edits: [Edit]) -> Plan? {
   claim if result is some(retimed) { identical(retimed.current, plan.current) }
 
-  Plan(copy plan.current, plan.start, edits) catch BadEdit(bad) {
+  Plan(plan.current, plan.start, edits) catch BadEdit(bad) {
     if bad.mistake is :too_many | :too_late { return none }
     panic("retiming keeps each name's edits in order")
   }
@@ -41,7 +43,7 @@ pub fn shortened(plan: Plan, names: Set<Name>, ttl: Ttl, earliest: Moment) -> Pl
     name = planned.change.name()
     if names.has(name)
         and planned.at > earliest
-        and effort.answering(plan.current, name, plan.start) is some(record)
+        and effort.answering(zone_of(plan.current, name), name, plan.start) is some(record)
         and record.ttl > ttl
         and not touched.has(record.name) {
       at = max(planned.at - lifetime(record.ttl), earliest)
@@ -122,14 +124,14 @@ fn rounds(edits: [Edit]) -> List<List<Edit>> {
   found.reversed()
 }
 
-// Returns the names in the domain that `name` leads through at `time`, and the wildcards that
-// answer for them.
+// Returns the names in the plan's domains that `name` leads through at `time`, and the wildcards
+// that answer for them.
 fn chain(plan: Plan, name: Name, time: Moment, edit effort: Effort) -> List<Name> {
-  var found = List<Name>(), record = effort.answering(plan.zone, name, time)
+  var found = List<Name>(), record = effort.answering(zone_of(plan.zones, name), name, time)
   for _ in 0..max_aliases {
     some(:alias(next)) = record?.target else break
-    if next == name or not next.is_within(plan.zone.domain) { break }
-    record = effort.answering(plan.zone, next, time)
+    if next == name { break }
+    record = effort.answering(plan.zones.holding(next) else break, next, time)
     found.push_unique(next)
     if record is some(answering) and answering.name != name { found.push_unique(answering.name) }
   }
@@ -140,9 +142,13 @@ fn chain(plan: Plan, name: Name, time: Moment, edit effort: Effort) -> List<Name
 // Returns when the answers for `name` that were withdrawn by `time` are all forgotten.
 fn forgotten_at(plan: Plan, name: Name, time: Moment, edit effort: Effort) -> Moment {
   var last = plan.start
-  for era in effort.eras(plan.zone, name) {
+  for era in effort.eras(zone_of(plan.zones, name), name) {
     if era.span.until <= time { last = max(last, era.span.until + lifetime(era.ttl)) }
   }
 
   last
+}
+
+fn zone_of(zones: ZoneSet, name: Name) -> read Zone {
+  zones.holding(name) else panic("the name is in one of the plan's domains")
 }

@@ -1,8 +1,7 @@
-import ./samples { at, name_of, record_of, remove, set }
-import ./zones { Zone }
+import ./samples { at, name_of, record_of, remove, set, zones_of }
 
 fn plan_of(records: [Record], edits: [Edit]) -> Plan {
-  Plan(Zone(name_of("a.test"), 30, records), at(0), edits)
+  Plan(zones_of(["a.test"], records), at(0), edits)
 }
 
 test "edits that are shifted too far keep their order for each name" {
@@ -77,7 +76,8 @@ test "however a plan is retimed, each name gets the same edits in the same order
   var edits = List<Edit>()
   for i, (pause, row, removes) in steps.first_items(20) {
     (time, record) = ((edits.last()?.at else at(0)) + pause * 50s + i * 1us, row.record())
-    has_record = plan_of(records, edits).zone.latest_record(record.name) is not none
+    has_record =
+      zone_of(plan_of(records, edits).zones, record.name).latest_record(record.name) is not none
     edits.push(Edit {
       at: time,
       change: if removes and has_record { :remove(record.name) } else { :set(record) },
@@ -94,7 +94,8 @@ test "however a plan is retimed, each name gets the same edits in the same order
     expect changes_to(moved, name) == wanted and changes_to(cut, name) == made
     if made == wanted { continue }
 
-    current = plan.current.latest_record(name) else panic("an edit was added or lost")
+    current =
+      zone_of(plan.current, name).latest_record(name) else panic("an edit was added or lost")
     expect current.ttl > 60
       and made[0] == :set(Record { ..current, ttl: 60 })
       and made[1..] == wanted

@@ -4,6 +4,7 @@ import ./effort { TooTangled }
 import ./hosts { Host }
 import ./names { Name }
 import ./plans { Edit, Plan }
+import ./problems { Problem }
 import ./rehearsals { ClockBehind, Rehearsal }
 import ./retiming
 
@@ -27,8 +28,12 @@ pub fn suggest(plan: Plan, rehearsal: Rehearsal, host: Host) -> Suggestion? {
       and identical(offered.rehearsal, rehearsals.rehearse(offered.plan, host))
   }
 
+  var dangers = List<Problem>()
+  for _, found in rehearsal.domains {
+    dangers.append(found.problems.filter(problem => problem.kind.verdict is :unsafe))
+  }
+
   // A problem that never ends is in the final records or in a house rule, whatever the times are.
-  dangers = rehearsal.problems.filter(problem => problem.kind.verdict is :unsafe)
   if dangers.is_empty() or dangers.any(problem => problem.span.end() is none) { return none }
 
   var search = Search { earliest: (plan.start + lead_time).round_up(1m) }
@@ -98,10 +103,12 @@ fn Search.arrange(self, plan: Plan, remedy: Remedy, shift: Duration, host: Host)
 // Returns the longest that any server is still in use after it has retired.
 fn overrun(rehearsal: Rehearsal, host: Host) -> Duration {
   var longest = 0s
-  for problem in rehearsal.problems {
-    if problem.kind is :retired_server and problem.address is some(address) {
-      retires_at = host.retires_at(address) else panic("a retired server has a date")
-      longest = max(longest, problem.span.until - retires_at)
+  for _, found in rehearsal.domains {
+    for problem in found.problems {
+      if problem.kind is :retired_server and problem.address is some(address) {
+        retires_at = host.retires_at(address) else panic("a retired server has a date")
+        longest = max(longest, problem.span.until - retires_at)
+      }
     }
   }
 

@@ -1,13 +1,13 @@
 import ./records { Record }
 import ./replies { reply_to }
-import ./samples { at, name_of, record_of, remove, set, state_with }
+import ./samples { at, name_of, record_of, remove, set, state_with, zones_of }
 import ./state { State }
 import ./zones { Zone }
 
 fn retiring() -> State { state_with([("192.0.2.1", 9000)]) }
 
 fn plan_of(records: [Record], edits: [Edit]) -> Plan {
-  Plan(Zone(name_of("a.test"), 30, records), at(0), edits)
+  Plan(zones_of(["a.test"], records), at(0), edits)
 }
 
 // Nothing is suggested before 300 s.
@@ -113,7 +113,8 @@ test "a move between working layouts can be timed safely, with the same edits" (
     made = sent_back.edits.map(each => each.change).filter(change => change.name() == name)
     if made == wanted { continue }
 
-    current = plan.current.latest_record(name) else panic("an edit was added or lost")
+    current =
+      plan.current.holding(name)?.latest_record(name) else panic("an edit was added or lost")
     expect made[0] == :set(Record { ..current, ttl: host.rules().min_ttl }) and made[1..] == wanted
   }
 }

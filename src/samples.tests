@@ -5,6 +5,7 @@ import ./names { Name }
 import ./plans { Edit }
 import ./records { Record, Target, Ttl }
 import ./state { State }
+import ./zone_sets { ZoneSet }
 import ./zones { Zone }
 
 pub fn name_of(text: Str) -> Name { Name.read(text) else panic("not a name") }
@@ -39,4 +40,13 @@ pub fn state_with(retirements: [(Str, Int)], zones: [Zone] = []) -> State {
   for zone in zones { state.domains.put(zone.domain.text(), Private("ann", zone)) }
 
   state
+}
+
+// Returns a zone with those of the records that are in `domain`.
+pub fn zone_of(domain: Str, records: [Record]) -> Zone {
+  Zone(name_of(domain), 30, records.filter(record => record.name.is_within(name_of(domain))))
+}
+
+pub fn zones_of(domains: [Str], records: [Record]) -> ZoneSet {
+  ZoneSet(domains.map(domain => zone_of(domain, records)))
 }

@@ -196,7 +196,7 @@ pub fn Host.former_names(self, domain: Name, start: Moment) -> List<Name> {
   }
 
   var found = List<Name>()
-  keys = @state.deleted_domains.all().keys()
+  keys = @overlapping_keys(domain)
   for done, key in keys {
     invariant every i in 0..done {
       every name: Name {
@@ -218,6 +218,24 @@ pub fn Host.former_names(self, domain: Name, start: Moment) -> List<Name> {
   }
 
   found
+}
+
+// Returns the keys under which a deleted domain could have had names within `domain`.
+fn Host.overlapping_keys(self, domain: Name) -> List<Text> {
+  claim every key: Text {
+    every name: Name {
+      if @is_sound()
+          and @state.deleted_domains.row(key) is some(deleted)
+          and zone_in(deleted.zone) is some(zone)
+          and name.is_within(zone.domain)
+          and name.is_within(domain) {
+        result.has(key)
+      }
+    }
+  }
+
+  domain.levels().map(level => level.text())
+    + @state.deleted_domains.all_with_key(it => it.ancestor, domain.text()).keys()
 }
 
 // An early release didn't save the time of a deletion.

@@ -31,10 +31,26 @@ pub data DeletedDomain { zone: Private<Zone>, forgotten_at: Moment, deleted_at: 
 // now.
 pub fn DeletedDomain.silent_since(self, now: Moment) -> Moment { @deleted_at else now }
 
+pub data DeletedIndexes { ancestor: store.Index<Text> }
+
+pub DeletedIndexes is store.Indexes<Text, DeletedDomain> {
+  fn add_keys(edit self, _domain: Text, deleted: DeletedDomain) {
+    claim every above: Name {
+      if zone_in(deleted.zone) is some(zone) and zone.domain.is_below(above) {
+        @ancestor.has(above.text())
+      }
+    }
+
+    ancestors = deleted.zone.read_for_index(@ancestor).domain.ancestors()
+    for ancestor in ancestors { @ancestor.add(ancestor.text()) }
+  }
+}
+
 pub type State {
   // By the text of each domain's Name. Only access.stet and hosts.stet can look inside a row.
   pub domains: store.Table<Text, Private<Zone>, store.InMemory, DomainIndexes> = store.Table(),
-  pub deleted_domains: store.Table<Text, DeletedDomain> = store.Table(),
+  pub deleted_domains: store.Table<Text, DeletedDomain, store.InMemory, DeletedIndexes> =
+    store.Table(),
 
   // When each old server stops serving, by the text of its Address.
   pub retirements: store.Table<Text, Moment> = store.Table(),

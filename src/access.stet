@@ -28,7 +28,7 @@ pub fn Viewer.customer(self) -> Text? {
   if @is_staff { none } else { @id }
 }
 
-pub fn read_zone(viewer: Viewer, stored: Private<Zone>) -> Zone? {
+pub fn read_zone(viewer: Viewer, stored: Private<Zone>) -> read Zone? {
   claim (result is not none) == (viewer.is_staff or stored.owner == viewer.id)
 
   stored.read(private_rows.read_as(if viewer.is_staff { stored.owner } else { viewer.id }))
@@ -45,7 +45,32 @@ pub fn zone(state: State, viewer: Viewer, domain: Name) -> Zone {
     state.domains.row(domain.text()) is some(stored) and identical(zone_in(stored), some(result))
   }
 
-  error.found(read_zone(viewer, error.found(state.domains.get(domain.text()))))
+  look_at(state, viewer, domain, found => copy found)
+}
+
+// This is like `zone`, but doesn't copy it.
+pub fn look_at<T: Owned>(state: State, viewer: Viewer, domain: Name, look: fn(Zone) -> T) -> T {
+  error.found(state.domains.read(domain.text(), stored => {
+    look(read_zone(viewer, stored) else fail error.not_found())
+  }))
+}
+
+// Returns the domains that `viewer` may open, or just those of them that are `owner_id`'s.
+pub fn domains(state: State, viewer: Viewer, owner_id: Text?) -> List<Name> {
+  claim every domain: Name {
+    if state.is_sound() {
+      result.has(domain)
+        == (viewer.may_open(state, domain)
+          and (owner_id is none or state.domains.row(domain.text())?.owner == owner_id))
+    }
+  }
+
+  keys = match owner_id {
+    some(id) => state.domains.all_with_key(it => it.owner, id).keys()
+    none => state.domains.all().keys()
+  }
+
+  keys.filter_map(key => try state.domains.read(key, stored => read_zone(viewer, stored)?.domain))
 }
 
 // A customer who leaves loses their domains, but the records stay, since visitors still get them.

@@ -220,6 +220,19 @@ pub fn Host.former_names(self, domain: Name, start: Moment) -> List<Name> {
   found
 }
 
+// Returns where deleted domains' aliases within `domain` pointed, if they may be remembered at
+// `start`.
+pub fn Host.former_targets(self, domain: Name, start: Moment) -> List<Name> {
+  @overlapping_keys(domain).flat_map(key => {
+    targets = @state.deleted_domains.read(key, deleted => {
+      if deleted.forgotten_at <= @now { return List<Name>() }
+      open(deleted.zone).alias_targets(domain, start, deleted.silent_since(@now))
+    })
+
+    targets else []
+  })
+}
+
 // Returns the keys under which a deleted domain could have had names within `domain`.
 fn Host.overlapping_keys(self, domain: Name) -> List<Text> {
   claim every key: Text {

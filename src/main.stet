@@ -30,6 +30,7 @@ import server/private_rows
 import server/saved_state
 import ./access
 import ./accounts
+import ./dependents
 import ./domain_routes
 import ./effort
 import ./hosts
@@ -47,20 +48,28 @@ claim never uses private_rows.read_as except [
   hosts.Host.public_eras,
   hosts.Host.former_eras,
   hosts.Host.former_names,
+  hosts.Host.former_targets,
   hosts.Host.is_clock_behind,
   state.State.rules,
 ]
 
-// Only a rehearsal looks into other domains, and only to follow its own domain's names.
-claim never uses hosts.Host.public_eras except [journeys.gather]
-claim never uses hosts.Host.former_eras except [journeys.gather]
+// Only a rehearsal looks into other domains, and only to follow its caller's names.
+claim never uses hosts.Host.public_eras except [journeys.gather, dependents.leads_in]
+claim never uses hosts.Host.former_eras except [journeys.gather, dependents.leads_in]
 claim never uses hosts.Host.former_names except [journeys.gather]
+claim never uses hosts.Host.former_targets except [dependents.find]
 
 // Looking a name up is what takes time, so it's always paid for from an `Effort`. `absences` only
 // repeats, once, what `gather` has paid for.
-claim never uses zones.Zone.eras except [effort.Effort.eras, journeys.gather, rehearsals.absences]
+claim never uses zones.Zone.eras except [
+  dependents.leads_in,
+  effort.Effort.eras,
+  journeys.gather,
+  rehearsals.absences,
+]
 
 claim never uses zones.Zone.answering except [
+  dependents.leads_in,
   effort.Effort.answering,
   effort.Effort.eras,
   journeys.gather,

@@ -97,6 +97,16 @@ pub fn unforgotten(eras: [Era], start: Moment) -> List<Era> {
   eras.filter(era => start < era.span.until + lifetime(era.ttl))
 }
 
+pub fn alias_targets(eras: [Era]) -> List<Name> {
+  claim every target: Name {
+    every time: Moment {
+      if lingers_from(eras, :alias(target), time) { result.has(target) }
+    }
+  }
+
+  eras.filter_map(era => if era.record?.target is some(:alias(target)) { target } else { none })
+}
+
 pub fn remember(eras: [Era]) -> Memory {
   claim every answer: Answer {
     every time: Moment {

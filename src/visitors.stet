@@ -5,6 +5,7 @@ import ./hosts { Host }
 import ./memories { Answer, could_remember }
 import ./names { Name }
 import ./timelines { end_of_time }
+import ./zone_sets { ZoneSet }
 import ./zones { Zone }
 
 // A visit at `time` that comes to `address`, by at most `aliases` aliases.
@@ -89,6 +90,13 @@ pub spec fn could_look_up(zone: Zone, host: Host, start: Moment, lookup: Lookup)
     and lookup.name.is_within(zone.domain)
     and start <= lookup.time < end_of_time
     and could_pass(zone, host, lookup.name, lookup.target, lookup.time, lookup.aliases)
+}
+
+// Says whether a name in the zone's domain could lead a visitor into one of `others`.
+pub spec fn could_lead_into(zone: Zone, host: Host, start: Moment, others: ZoneSet) -> Bool {
+  any lookup: Lookup {
+    could_look_up(zone, host, start, lookup) and others.holding(lookup.target) is not none
+  }
 }
 
 // Says whether the clock has caught up with the domain, and with all that its aliases could lead

@@ -585,6 +585,34 @@ pub fn Zone.names_within(self, domain: Name, start: Moment) -> List<Name> {
   @names(start).filter(name => name.is_within(domain))
 }
 
+// Returns where the aliases of names within `domain` point, if visitors who asked before `end` may
+// have them at `start` or later.
+pub fn Zone.alias_targets(
+  self,
+  domain: Name,
+  start: Moment,
+  end: Moment = end_of_time,
+) -> List<Name> {
+  var found = List<Name>()
+  for name, node in @nodes {
+    if name.is_within(domain) { found.append(node.alias_targets(start, end)) }
+  }
+
+  found
+}
+
+fn Node.alias_targets(self, start: Moment, end: Moment) -> List<Name> {
+  var found = List<Name>()
+  for i, step in @record.steps {
+    record = step.value else continue
+    :alias(target) = record.target else continue
+    until = min(@record.steps.get(i + 1)?.since else end, end)
+    if step.since < end and start < until + lifetime(record.ttl) { found.push(target) }
+  }
+
+  found
+}
+
 // Says whether `name` is the domain, or exists at a time that still matters at `start`.
 pub spec fn Zone.mentions(self, name: Name, start: Moment) -> Bool {
   name == @domain or any asked: Moment { @still_matters(asked, start) and @exists(name, asked) }

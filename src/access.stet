@@ -55,6 +55,13 @@ pub fn look_at<T: Owned>(state: State, viewer: Viewer, domain: Name, look: fn(Zo
   }))
 }
 
+// Returns the stored domain that `name` is in, if `viewer` may open it.
+pub fn domain_of(state: State, viewer: Viewer, name: Name) -> Name? {
+  name.levels().first_where(level => {
+    state.domains.read(level.text(), stored => read_zone(viewer, stored) is not none) == true
+  })
+}
+
 // Returns the domains that `viewer` may open, or just those of them that are `owner_id`'s.
 pub fn domains(state: State, viewer: Viewer, owner_id: Text?) -> List<Name> {
   claim every domain: Name {

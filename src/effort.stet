@@ -28,6 +28,11 @@ pub fn Effort.spend(edit self, steps: Int) {
   @steps_left -= steps
 }
 
+pub fn Effort.spent(self) -> Int { max_steps - @steps_left }
+
+// A copy takes a step for every 25 bytes, which is less than it takes to rehearse the same records.
+pub fn Effort.keep(edit self, zone: Zone) { @spend(zone.rough_bytes() / 25) }
+
 // A lookup takes a step for each level of the name.
 pub fn Effort.answering(edit self, zone: Zone, name: Name, time: Moment) -> Record? {
   @spend(name.levels().size)

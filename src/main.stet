@@ -35,6 +35,7 @@ import ./domain_routes
 import ./effort
 import ./hosts
 import ./house_rule_routes
+import ./joint_routes
 import ./journeys
 import ./rehearsal_routes
 import ./rehearsals
@@ -88,6 +89,7 @@ fn add_routes(edit router: http.Router<Text>) {
   accounts.add_routes(edit router)
   domain_routes.add_routes(edit router)
   house_rule_routes.add_routes(edit router)
+  joint_routes.add_routes(edit router)
   rehearsal_routes.add_routes(edit router)
   retirement_routes.add_routes(edit router)
   router.health("/healthz", () => true)

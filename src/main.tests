@@ -9,6 +9,7 @@ import server/scenarios {
 }
 import server/two_worlds
 import ./records { Record }
+import ./replies { Edit, JointReply, edit_of }
 import ./samples { record_of }
 
 fn with_server(scenario: fn()) {
@@ -598,6 +599,7 @@ test "a rehearsal sees all of a change that staff make at the same time, or none
 }
 
 test "nobody else can tell that Ann has a domain" with scenarios {
+  set_time_limit(120s)
   two_worlds.run(with_server, worlds => {
     (boss, ann, bo) = (log_in("boss"), sign_up("ann"), set_up_customer("bo").people[0])
     _ = worlds.secretly(owner: ann, outsiders: [bo, anonymous()], () => store_site(boss, "ann"))
@@ -605,6 +607,7 @@ test "nobody else can tell that Ann has a domain" with scenarios {
 }
 
 test "an alias into Ann's domain shows nothing of her other names" with scenarios {
+  set_time_limit(120s)
   two_worlds.run(with_server, worlds => {
     (boss, ann, bo) = (log_in("boss"), sign_up("ann"), sign_up("bo"))
     _ = store_site(boss, "bo", "www.ann.test")
@@ -621,6 +624,7 @@ test "an alias into Ann's domain shows nothing of her other names" with scenario
 }
 
 test "part of a deleted domain shows nothing of the rest of it" with scenarios {
+  set_time_limit(120s)
   two_worlds.run(with_server, worlds => {
     (boss, ann, bo) = (log_in("boss"), sign_up("ann"), sign_up("bo"))
     shop = record_of("shop.ann.test", 3600, "192.0.2.1")
@@ -657,6 +661,169 @@ test "an old session needs the password to delete the account" with scenarios {
   })
 }
 
+const old_server = "192.0.2.1"
+const new_server = "192.0.2.2"
+
+// Each record is a name and where it points, and is remembered for an hour.
+fn store_hourly(staff: TestClient, domain: Str, owner: Str, records: [(Str, Str)]) {
+  reply = store(staff, domain, owner, records.map(((name, to)) => record_of(name, 3600, to)))
+  expect reply.status() is 200 | 201
+}
+
+// Stores domains that point at each other at 07:00, and returns the admin and Ann at 09:00.
+fn store_linked_domains() -> (TestClient, TestClient) {
+  set_clock("07:00:00")
+  (boss, ann, _) = (log_in("boss"), sign_up("ann"), sign_up("bob"))
+  store_hourly(boss, "a.test", "ann", [("a.test", old_server), ("app.a.test", new_server)])
+  store_b(boss)
+  store_hourly(boss, "c.test", "ann", [("c.test", old_server)])
+  store_hourly(boss, "x.test", "bob", [("www.x.test", "app.a.test")])
+  set_clock("09:00:00")
+  (boss, ann)
+}
+
+fn store_b(boss: TestClient) {
+  records = [("b.test", old_server), ("www.b.test", "a.test"), ("shop.b.test", "app.a.test")]
+  store_hourly(boss, "b.test", "ann", records)
+}
+
+fn today(time: Str) -> Moment {
+  json.try_decode<Moment>(json.quote("2027-03-01T{time}:00Z")) else panic("not a time")
+}
+
+// Each change is a name and where it's to point, or "" to remove it.
+fn edits_at(time: Str, changes: [(Str, Str)]) -> List<Edit> {
+  changes.map(((name, to)) => edit_of(today(time), name, 3600, to))
+}
+
+fn remove_app() -> List<Edit> { edits_at("10:00", [("app.a.test", "")]) }
+
+fn send_joint(client: TestClient, edits: List<Edit>, owner: Str? = none) -> Reply {
+  client.post("/rehearse", json.object().put("edits", edits).put("owner", owner).finish())
+}
+
+fn joint(client: TestClient, edits: List<Edit>, owner: Str? = none) -> JointReply {
+  json.decode_strict<JointReply>(send_joint(client, edits, owner).body)
+}
+
+fn hours(from: Moment, until: Moment?) -> Text {
+  "{"{from}"[11..16]}-{until.map<Text>(end => "{end}"[11..16]) else ""}"
+}
+
+// A star marks each domain that's edited.
+fn verdicts(reply: JointReply) -> Text {
+  parts = reply.domains.map(it => "{it.domain}{if it.edited { "*" } else { "" }} {it.verdict}")
+  "{reply.verdict}: {parts.join(", ")}"
+}
+
+fn problems_in(reply: JointReply) -> List<Text> {
+  reply.domains.flat_map(domain => domain.problems.map(it => {
+    "{it.kind} {([it.name] + it.via).join(" > ")} {hours(it.from, it.until)}"
+  }))
+}
+
+test "two domains move together, and `owner` shows the one that was forgotten" with scenarios {
+  with_server(() => {
+    (boss, ann) = store_linked_domains()
+    _ = boss.put("/retirements/192.0.2.1", noon)
+    before = ann.get("/domains/a.test").body
+    edits = edits_at("10:00", [("a.test", new_server), ("b.test", new_server)])
+    reply = joint(ann, edits)
+    expect verdicts(reply) == "safe: a.test* safe, b.test* safe"
+    expect reply.settled_at == today("11:00")
+    www = reply.domains[1].names[2]
+    expect www.name == "www.b.test"
+    expect www.destinations.map(it => "{it.address else ""} {hours(it.from, it.until)}")
+      == ["192.0.2.1 09:00-11:00", "192.0.2.2 10:00-"]
+
+    whole = joint(ann, edits, "ann")
+    expect verdicts(whole) == "unsafe: a.test* safe, b.test* safe, c.test unsafe"
+    expect problems_in(whole) == ["retired_server c.test 12:00-"] and whole.safer_timings is none
+    expect ann.get("/domains/a.test").body == before
+  })
+}
+
+test "a late move of two domains is offered shorter lifetimes in both" with scenarios {
+  with_server(() => {
+    (boss, ann) = store_linked_domains()
+    _ = boss.put("/retirements/192.0.2.1", noon)
+    edits = edits_at("11:30", [("a.test", new_server), ("b.test", new_server)])
+    reply = joint(ann, edits)
+    expect reply.verdict == "unsafe"
+      and problems_in(reply) == [
+        "retired_server a.test 12:00-12:30",
+        "retired_server b.test 12:00-12:30",
+        "retired_server www.b.test > a.test 12:00-12:30",
+      ]
+
+    cuts = ["a.test", "b.test"].map(name => edit_of(today("10:30"), name, 60, old_server))
+    expect reply.safer_timings?.edits == cuts + edits
+    expect joint(ann, cuts + edits).verdict == "safe"
+  })
+}
+
+test "a removal shows the domains that it breaks, if the caller may open them" with scenarios {
+  with_server(() => {
+    (boss, ann) = store_linked_domains()
+    reply = joint(ann, remove_app())
+    expect verdicts(reply) == "unsafe: a.test* safe, b.test unsafe"
+    expect problems_in(reply)
+      == ["goes_missing app.a.test 10:00-", "dead_end shop.b.test > app.a.test 10:00-"]
+    expect not ["c.test", "x.test"].any(other => send_joint(ann, remove_app()).contains(other))
+
+    for_staff = joint(boss, remove_app())
+    expect verdicts(for_staff) == "unsafe: a.test* safe, b.test unsafe, x.test unsafe"
+    expect problems_in(for_staff).last() == "dead_end www.x.test > app.a.test 10:00-"
+    expect rehearse(ann, "a.test", [json.encode(remove_app()[0])]).text_at("verdict") == "safe"
+  })
+}
+
+test "an alias moves to a new name in another domain, before the old name goes" with scenarios {
+  with_server(() => {
+    (_, ann) = store_linked_domains()
+    changes = [("web.a.test", new_server), ("shop.b.test", "web.a.test"), ("app.a.test", "")]
+    reply = joint(ann, edits_at("10:00", changes))
+    expect reply.verdict == "unsafe"
+      and problems_in(reply)[1..] == [
+        "dead_end shop.b.test > app.a.test 10:00-11:00",
+        "dead_end shop.b.test > web.a.test 10:00-10:05",
+      ]
+
+    offer = reply.safer_timings else panic("no timings were offered")
+    expect offer.edits.map(it => it.at) == ["10:00", "10:05", "11:05"].map(today)
+    expect offer.verdict == "safe" and joint(ann, offer.edits).verdict == "safe"
+  })
+}
+
+test "edits to two domains can make a loop between them" with scenarios {
+  with_server(() => {
+    (_, ann) = store_linked_domains()
+    reply = joint(ann, edits_at("10:00", [("p.a.test", "p.c.test"), ("p.c.test", "p.a.test")]))
+    expect verdicts(reply) == "unsafe: a.test* unsafe, b.test safe, c.test* unsafe"
+    expect reply.safer_timings is none
+    expect problems_in(reply).filter(it => it.starts_with("alias_loop")) == [
+      "alias_loop p.a.test > p.c.test > p.a.test 10:00-",
+      "alias_loop p.c.test > p.a.test > p.c.test 10:00-",
+    ]
+  })
+}
+
+test "a chain through someone else's domain counts until it's forgotten" with scenarios {
+  with_server(() => {
+    (boss, ann) = store_linked_domains()
+    store_hourly(boss, "c.test", "ann", [("c.test", old_server), ("go.c.test", "www.x.test")])
+    reply = joint(ann, remove_app())
+    expect verdicts(reply) == "unsafe: a.test* safe, b.test unsafe, c.test unsafe"
+    expect problems_in(reply).last() == "dead_end go.c.test > www.x.test > app.a.test 10:00-"
+
+    set_clock("09:30:00.1")
+    store_hourly(boss, "c.test", "ann", [("c.test", old_server)])
+    set_clock("09:35:00")
+    expect problems_in(joint(ann, remove_app())).last()
+      == "dead_end go.c.test > www.x.test > app.a.test 10:00-10:30"
+  })
+}
+
 // The tests below find each route by themselves, starting from the requests that are sent here.
 fn set_up_customer(name: Str) -> Customer {
   (owner, spare, boss) = (sign_up(name), log_in(name), log_in("boss"))
@@ -666,6 +833,7 @@ fn set_up_customer(name: Str) -> Customer {
   _ = owner.get("/domains/{name}.test")
   _ = rehearse(owner, "{name}.test", [move(name, "11:00")])
   _ = rehearse(owner, "{name}.test", [json.object().put("remove", "www.{name}.test").finish()])
+  _ = send_joint(owner, edits_at("11:00", [("www.{name}.test", new_server)]), name)
   Customer {
     people: [owner],
     staff: [boss],

@@ -53,3 +53,10 @@ pub fn Record.size(self) -> Int {
     :alias(_) => 1
   }
 }
+
+pub fn Record.rough_bytes(self) -> Int {
+  @name.size() + match @target {
+    :addresses(addresses) => 64 * addresses.size
+    :alias(target) => target.size()
+  }
+}

@@ -1,4 +1,5 @@
-// The route that rehearses a plan. It saves nothing.
+// The route that rehearses a plan for one domain, and the parts that joint_routes.stet shares. It
+// saves nothing.
 import error
 import json { Json }
 import server/http { Request, Response, SignedIn }
@@ -16,11 +17,12 @@ import ./safer_timings
 import ./state { State, database }
 import ./visitors { Visit, could_visit, is_clear_of_retired, is_clock_caught_up }
 import ./zone_sets { ZoneSet }
+import ./zones { Zone }
+
+pub const options = http.Options { max_body: 1 << 20, cpu: 1s }
 
 pub fn add_routes(edit router: http.Router<Text>) {
-  router.with(http.Options { max_body: 1 << 20, cpu: 1s }, group => {
-    group.read("POST /domains/:domain/rehearse", rehearse)
-  })
+  router.with(options, group => { group.read("POST /domains/:domain/rehearse", rehearse) })
 }
 
 // An edit with no time is made at once.
@@ -40,8 +42,8 @@ fn rehearse(
   })
 }
 
-// A rehearsal stops well before this limit, so long as `reply_sizes` agrees with the Report.
-fn encode(report: Report) -> Text {
+// A rehearsal stops well before this limit, so long as `reply_sizes` agrees with the report.
+pub fn encode<T: Json>(report: T) -> Text {
   claim if succeeds { result == json.encode(report) and result.size <= 20_000_000 }
 
   body = json.encode(report)
@@ -60,21 +62,21 @@ pub fn report_on(
 
   // Unless the customer is told that it's unsafe, no name could ever lead to a retired server.
   claim if succeeds and state.is_sound() and result.verdict is not :unsafe {
-    plan = read_plan(ZoneSet([access.zone(state, viewer, domain)]), now, sent)
+    plan = plan_for(access.zone(state, viewer, domain), now, sent)
     plan.zones.get(domain) is some(zone)
       and is_clear_of_retired(zone, Host(state, now).with_planned(plan.zones), plan.start)
   }
 
   // No verdict is given while the clock is behind a change that a visitor could meet.
   claim if succeeds and state.is_sound() {
-    plan = read_plan(ZoneSet([access.zone(state, viewer, domain)]), now, sent)
+    plan = plan_for(access.zone(state, viewer, domain), now, sent)
     plan.zones.get(domain) is some(zone)
       and is_clock_caught_up(zone, Host(state, now).with_planned(plan.zones), plan.start)
   }
 
   // Every address that a name could lead to is shown, for as long as it could.
   claim if succeeds and state.is_sound() {
-    plan = read_plan(ZoneSet([access.zone(state, viewer, domain)]), now, sent)
+    plan = plan_for(access.zone(state, viewer, domain), now, sent)
     plan.zones.get(domain) is some(zone) and every name: Name {
       every visit: Visit {
         if could_visit(zone, Host(state, now).with_planned(plan.zones), plan.start, name, visit) {
@@ -84,14 +86,14 @@ pub fn report_on(
     }
   }
 
-  current = ZoneSet([access.zone(state, viewer, domain)])
+  current = access.zone(state, viewer, domain)
   host = Host(state, now)
 
   // This comes first, since the edits' times are judged by the clock too.
   if host.is_clock_behind(domain) { fail clock_behind() }
 
-  plan = read_plan(current, now, sent)
-  rehearsal = rehearsals.rehearse(plan, host, reply_sizes.max_counted) catch e {
+  plan = plan_for(current, now, sent)
+  rehearsal = rehearsals.rehearse(plan, host, room: reply_sizes.max_counted) catch e {
     fail match e {
       ClockBehind(_) => clock_behind()
       TooTangled(_) => too_tangled()
@@ -101,12 +103,16 @@ pub fn report_on(
   reports.report(domain, plan, rehearsal, safer_timings.suggest(plan, rehearsal, host))
 }
 
-fn too_tangled() -> error.Error {
+fn plan_for(take zone: Zone, now: Moment, sent: SentPlan) -> Plan {
+  read_plan(ZoneSet([zone]), now, sent.edits, "the name isn't in this domain")
+}
+
+pub fn too_tangled() -> error.Error {
   error.new(422, "the names could lead too many ways to check them all", code: "too_tangled")
 }
 
 // It names no domain, since the one that changed may be another customer's.
-fn clock_behind() -> error.Error {
+pub fn clock_behind() -> error.Error {
   error.conflict("the server's clock is behind a change that staff have made", code: "clock_behind")
 }
 
@@ -117,23 +123,29 @@ spec fn SentEdit.asks_for(self, planned: Edit, start: Moment) -> Bool {
   }
 }
 
-fn read_plan(current: ZoneSet, now: Moment, sent: SentPlan) -> Plan {
+// `if_elsewhere` is the message for an edit that's in none of these zones.
+pub fn read_plan(
+  current: ZoneSet,
+  now: Moment,
+  sent: [SentEdit],
+  if_elsewhere: error.Sentence,
+) -> Plan {
   claim if succeeds {
     identical(result.current, current)
       and result.start == current.next_change(now)
-      and (every given in sent.edits {
+      and (every given in sent {
         any planned in result.edits { given.asks_for(planned, result.start) }
       })
       and every planned in result.edits {
-        any given in sent.edits { given.asks_for(planned, result.start) }
+        any given in sent { given.asks_for(planned, result.start) }
       }
   }
 
   start = current.next_change(now)
   var edits = List<Edit>()
-  for index, given in sent.edits {
+  for index, given in sent {
     invariant edits.size == index
-    invariant every i in 0..index { sent.edits[i].asks_for(edits[i], start) }
+    invariant every i in 0..index { sent[i].asks_for(edits[i], start) }
 
     change: Change = match (given.set, given.remove) {
       (some(record), none) => :set(record)
@@ -147,17 +159,19 @@ fn read_plan(current: ZoneSet, now: Moment, sent: SentPlan) -> Plan {
     edits.push(Edit { at: given.at else start, change })
   }
 
-  Plan(current, now, edits) catch BadEdit(bad) { fail at_edit(bad.index, refusal(bad.mistake)) }
+  Plan(current, now, edits) catch BadEdit(bad) {
+    fail at_edit(bad.index, refusal(bad.mistake, if_elsewhere))
+  }
 }
 
 fn at_edit(index: Int, take refused: error.Error) -> error.Error {
   error.with_field(refused, "edits[{index}]")
 }
 
-fn refusal(mistake: Mistake) -> error.Error {
+fn refusal(mistake: Mistake, if_elsewhere: error.Sentence) -> error.Error {
   match mistake {
     :too_many => error.bad_request("a plan can have at most 500 edits", code: "too_many")
-    :other_domain => error.bad_request("the name isn't in this domain", code: "other_domain")
+    :other_domain => error.bad_request(if_elsewhere, code: "other_domain")
     :in_the_past => error.bad_request("the time has passed", code: "in_the_past")
     :too_late => error.bad_request("the time is after the year 9999", code: "too_late")
     :same_time => error.bad_request("the name has another edit at that time", code: "same_time")

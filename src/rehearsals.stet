@@ -10,6 +10,7 @@ import ./records { lifetime }
 import ./reply_sizes
 import ./timelines { Span }
 import ./visitors { Visit, could_visit, is_clear_of_retired, is_clock_caught_up }
+import ./zone_sets { ZoneSet }
 import ./zones { Zone }
 
 pub data ClockBehind {}
@@ -59,23 +60,34 @@ pub fn Rehearsal.settled_at(self, plan: Plan) -> Moment {
   last
 }
 
+// The domains that a rehearsal covers besides its plan's. The work of finding them counts toward
+// its limit.
+pub data Scope { others: ZoneSet = ZoneSet(), steps_to_find: Int = 0 }
+
+pub fn Scope.zone(self, plan: Plan, domain: Name) -> read Zone? {
+  plan.zones.get(domain) else @others.get(domain)
+}
+
 // If the rehearsal is to be sent, `room` is how many bytes it may take.
-pub fn rehearse(plan: Plan, host: Host, room: Int? = none) -> Rehearsal {
+pub fn rehearse(plan: Plan, host: Host, scope: Scope = Scope {}, room: Int? = none) -> Rehearsal {
   claim if succeeds {
-    every domain: Name { result.domains.has(domain) == plan.zones.has(domain) }
+    every domain: Name {
+      result.domains.has(domain) == (scope.zone(plan, domain) is not none)
+    }
   }
 
-  claim if succeeds and plan.current.is_sound() and host.is_sound() {
+  claim if succeeds and plan.current.is_sound() and scope.others.is_sound() and host.is_sound() {
     every domain, found in result.domains {
-      plan.zones.get(domain) is some(zone)
+      scope.zone(plan, domain) is some(zone)
         and found.are_right(zone, host.with_planned(plan.zones), plan.start)
     }
   }
 
   planned = host.with_planned(plan.zones)
   var domains = Map<Name, Findings>(), effort = Effort(room)
-  for domain in plan.zones.domains().sorted() {
-    zone = plan.zones.get(domain) else panic("a set has its domains")
+  effort.spend(scope.steps_to_find)
+  for domain in (plan.zones.domains() + scope.others.domains()).sorted() {
+    zone = scope.zone(plan, domain) else panic("a set has its domains")
     domains[domain] = examine(zone, plan, planned, edit effort)
   }
 

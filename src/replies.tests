@@ -17,6 +17,22 @@ pub data Reply is Json {
   safer_timings: Offer?,
 }
 
+pub data JointReply is Json {
+  verdict: Text,
+  from: Moment,
+  settled_at: Moment,
+  domains: List<Covered>,
+  safer_timings: Offer?,
+}
+
+pub data Covered {
+  domain: Text,
+  edited: Bool,
+  verdict: Text,
+  names: List<Listed>,
+  problems: List<Problem>,
+}
+
 pub data Listed { name: Text, destinations: List<Destination> }
 pub data Destination { kind: Text, address: Text?, via: List<Text>, from: Moment, until: Moment? }
 

@@ -6,7 +6,7 @@ import ./names { Name }
 import ./plans { Plan }
 import ./problems { Kind, Problem, Verdict }
 import ./records { Record }
-import ./rehearsals { Outlook, Rehearsal }
+import ./rehearsals { Findings, Outlook, Rehearsal }
 import ./safer_timings { Suggestion }
 import ./visitors { Visit }
 import ./timelines
@@ -19,6 +19,22 @@ pub data Report is Json {
   names: List<NameReport>,
   problems: List<ProblemReport>,
   safer_timings: SaferTimings?,
+}
+
+pub data JointReport is Json {
+  verdict: Verdict,
+  from: Moment,
+  settled_at: Moment,
+  domains: List<DomainReport>,
+  safer_timings: SaferTimings?,
+}
+
+pub data DomainReport {
+  domain: Name,
+  edited: Bool,
+  verdict: Verdict,
+  names: List<NameReport>,
+  problems: List<ProblemReport>,
 }
 
 // Its edits can be sent back as a plan.
@@ -87,6 +103,31 @@ pub fn report(domain: Name, plan: Plan, rehearsal: Rehearsal, suggestion: Sugges
     names: found.outlooks.map(name_report),
     problems: found.problems.map(problem_report),
     safer_timings: suggestion.map(timings_report),
+  }
+}
+
+pub fn joint_report(plan: Plan, rehearsal: Rehearsal, suggestion: Suggestion?) -> JointReport {
+  claim match suggestion {
+    some(offered) => result.safer_timings is some(sent) and sent.is_just(offered)
+    none => result.safer_timings is none
+  }
+
+  JointReport {
+    verdict: rehearsal.verdict,
+    from: plan.start,
+    settled_at: rehearsal.settled_at(plan),
+    domains: rehearsal.domains.map((domain, found) => domain_report(plan, domain, found)),
+    safer_timings: suggestion.map(timings_report),
+  }
+}
+
+fn domain_report(plan: Plan, domain: Name, found: Findings) -> DomainReport {
+  DomainReport {
+    domain,
+    edited: plan.zones.has(domain),
+    verdict: found.verdict,
+    names: found.outlooks.map(name_report),
+    problems: found.problems.map(problem_report),
   }
 }
 

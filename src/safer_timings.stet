@@ -5,7 +5,7 @@ import ./hosts { Host }
 import ./names { Name }
 import ./plans { Edit, Plan }
 import ./problems { Problem }
-import ./rehearsals { ClockBehind, Rehearsal }
+import ./rehearsals { ClockBehind, Rehearsal, Scope }
 import ./retiming
 
 // The customer needs a moment to read the reply and act on it.
@@ -21,11 +21,16 @@ table Remedy | shortens: Bool | orders: Bool {
 }
 
 // Returns none if the plan isn't unsafe, or if no timings were found that mend all of it.
-pub fn suggest(plan: Plan, rehearsal: Rehearsal, host: Host) -> Suggestion? {
+pub fn suggest(
+  plan: Plan,
+  rehearsal: Rehearsal,
+  host: Host,
+  scope: Scope = Scope {},
+) -> Suggestion? {
   claim if result is some(offered) {
     offered.rehearsal.verdict is not :unsafe
       and identical(offered.plan.current, plan.current)
-      and identical(offered.rehearsal, rehearsals.rehearse(offered.plan, host))
+      and identical(offered.rehearsal, rehearsals.rehearse(offered.plan, host, scope))
   }
 
   var dangers = List<Problem>()
@@ -36,7 +41,7 @@ pub fn suggest(plan: Plan, rehearsal: Rehearsal, host: Host) -> Suggestion? {
   // A problem that never ends is in the final records or in a house rule, whatever the times are.
   if dangers.is_empty() or dangers.any(problem => problem.span.end() is none) { return none }
 
-  var search = Search { earliest: (plan.start + lead_time).round_up(1m) }
+  var search = Search { scope, earliest: (plan.start + lead_time).round_up(1m) }
   for problem in dangers { search.involved.extend([problem.name] + problem.via) }
   search.overruns[plan.edits] = overrun(rehearsal, host)
 
@@ -60,6 +65,7 @@ pub fn suggest(plan: Plan, rehearsal: Rehearsal, host: Host) -> Suggestion? {
 }
 
 type Search {
+  scope: Scope,
   earliest: Moment,
   involved: Set<Name> = Set(),                  // the names that have a part in the plan's problems
   overruns: Map<List<Edit>, Duration> = Map(),  // for the edits that have been rehearsed
@@ -71,14 +77,14 @@ fn Search.attempt(edit self, plan: Plan, remedy: Remedy, shift: Duration, host: 
   claim if result is :works(offered) {
     offered.rehearsal.verdict is not :unsafe
       and identical(offered.plan.current, plan.current)
-      and identical(offered.rehearsal, rehearsals.rehearse(offered.plan, host))
+      and identical(offered.rehearsal, rehearsals.rehearse(offered.plan, host, @scope))
   }
 
   arranged = @arrange(plan, remedy, shift, host) catch TooTangled(_) { return :unusable }
   candidate = arranged else return :unusable
   if @overruns.get(candidate.edits) is some(known) { return :overruns(known) }
 
-  rehearsal = rehearsals.rehearse(candidate, host) catch TooTangled(_) | ClockBehind(_) {
+  rehearsal = rehearsals.rehearse(candidate, host, @scope) catch TooTangled(_) | ClockBehind(_) {
     return :unusable
   }
 

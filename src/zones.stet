@@ -396,6 +396,18 @@ pub fn Zone.size(self) -> Int {
   @nodes.map((_, node) => node.record.steps.size).sum() + @missing_ttl.steps.size
 }
 
+// Returns about how much memory a copy takes.
+pub fn Zone.rough_bytes(self) -> Int {
+  var bytes = 16 * @missing_ttl.steps.size
+  for name, node in @nodes {
+    bytes += 200
+      + name.size()
+      + node.record.steps.sum(step => 100 + (step.value?.rough_bytes() else 0))
+  }
+
+  bytes
+}
+
 // What the name server says, from the records alone. As in RFC 4592, a wildcard answers only for
 // names that don't exist, and only the one below the nearest name that does.
 pub spec fn Zone.reply(self, name: Name, time: Moment) -> Record? {

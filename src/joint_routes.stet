@@ -1,0 +1,105 @@
+// The route that rehearses a plan across several domains. It saves nothing.
+import error
+import json { Json }
+import server/http { Request, Response, SignedIn }
+import server/verbs { Verbs }
+import ./access { Viewer }
+import ./dependents
+import ./effort { Effort, TooTangled }
+import ./hosts { Host }
+import ./names { Name }
+import ./plans { Plan }
+import ./rehearsal_routes { SentEdit, clock_behind, encode, read_plan, too_tangled }
+import ./rehearsals { ClockBehind, Scope }
+import ./reply_sizes
+import ./reports { JointReport }
+import ./safer_timings
+import ./state { State, database }
+import ./zone_sets { ZoneSet }
+import ./zones { Zone }
+
+pub fn add_routes(edit router: http.Router<Text>) {
+  router.with(rehearsal_routes.options, group => group.read("POST /rehearse", rehearse))
+}
+
+// `owner` is the name of an account.
+data SentPlan is Json { edits: List<SentEdit> = [], owner: Text? }
+
+fn rehearse(caller: SignedIn<Text>, request: Request, sent: SentPlan) -> Response {
+  viewer = access.viewer_for(caller)
+  owner_id = sent.owner.map(name => id_of_owner(viewer, name))
+  if sent.edits.is_empty() and owner_id is none {
+    fail error.with_field(error.bad_request("a plan needs edits or an owner"), "edits")
+  }
+
+  now = Clock.now()
+  database.read(request, state => {
+    http.json(200, encode(report_on(state, viewer, owner_id, now, sent.edits)))
+  })
+}
+
+// A customer isn't told whether someone else has an account.
+fn id_of_owner(viewer: Viewer, name: Str) -> Text {
+  id = database.members().by_name(name)?.id
+  if viewer.customer() is some(own) and id != own {
+    fail error.forbidden("only staff rehearse someone else's domains")
+  }
+
+  error.check_field("owner", id, "has no account")
+}
+
+pub fn report_on(
+  state: State,
+  viewer: Viewer,
+  owner_id: Text?,
+  now: Moment,
+  sent: [SentEdit],
+) -> JointReport {
+  {
+    host = Host(state, now)
+    plan = plan_for(state, viewer, now, sent)
+    scope = scope_for(state, viewer, owner_id, now, plan)
+    rehearsal = rehearsals.rehearse(plan, host, scope, reply_sizes.max_counted)
+    reports.joint_report(plan, rehearsal, safer_timings.suggest(plan, rehearsal, host, scope))
+  } catch e {
+    fail match e {
+      ClockBehind(_) => clock_behind()
+      TooTangled(_) => too_tangled()
+      error.Error(refused) => refused
+    }
+  }
+}
+
+fn plan_for(state: State, viewer: Viewer, now: Moment, sent: [SentEdit]) -> Plan {
+  // Someone else's domain is left out, so an edit to it is refused as if it weren't stored.
+  names = sent.filter_map(given => given.set?.name else given.remove)
+  edited = Set.of(names.filter_map(name => access.domain_of(state, viewer, name))).keys()
+
+  // This comes first, since the edits' times are judged by the clock too.
+  host = Host(state, now)
+  if edited.any(domain => host.is_clock_behind(domain)) { fail ClockBehind {} }
+
+  read_plan(open(state, viewer, edited), now, sent, "the name isn't in any of your domains")
+}
+
+fn scope_for(state: State, viewer: Viewer, owner_id: Text?, now: Moment, plan: Plan) -> Scope {
+  var effort = Effort()
+  var covered = Set.of(dependents.find(state, viewer, now, plan, edit effort))
+  if owner_id is not none { covered.extend(access.domains(state, viewer, owner_id)) }
+
+  others = open(state, viewer, covered.keys().filter(domain => not plan.zones.has(domain)))
+  Scope { others, steps_to_find: effort.spent() }
+}
+
+// Zones that are too much work to copy would be more to rehearse, so they're refused before they
+// take the server's memory.
+fn open(state: State, viewer: Viewer, domains: [Name]) -> ZoneSet {
+  var zones = List<Zone>(), effort = Effort()
+  for domain in domains {
+    zone = access.zone(state, viewer, domain)
+    effort.keep(zone)
+    zones.push(zone)
+  }
+
+  ZoneSet(zones)
+}

@@ -824,6 +824,116 @@ test "a chain through someone else's domain counts until it's forgotten" with sc
   })
 }
 
+test "someone else's domain is refused just as one that isn't stored" with scenarios {
+  with_server(() => {
+    (boss, ann) = store_linked_domains()
+    refusals = ["nope.x.test", "www.x.test", "nope.z.test"].map(name => {
+      send_joint(ann, edits_at("10:00", [("b.test", new_server), (name, "")]))
+    })
+
+    expect refusals[0].text_at("error") == "other_domain"
+    expect refusals[0].text_at("field") == "edits[1]"
+    expect refusals.all(it => it.status() == 400 and it.body == refusals[0].body)
+    expect send_joint(boss, edits_at("10:00", [("www.x.test", "")])).status() == 200
+    expect send_joint(boss, edits_at("10:00", [("z.test", "")])).text_at("error") == "other_domain"
+  })
+}
+
+test "a joint plan's edits are counted as they were sent, whichever domains they're in"
+    with scenarios {
+  with_server(() => {
+    (_, ann) = store_linked_domains()
+    good = edits_at("11:00", [("b.test", new_server), ("a.test", new_server)])
+    for (bad, code) in [
+      (Edit { at: today("10:00") }, "no_change"),
+      (edit_of(today("08:00"), "b.test", 0, ""), "in_the_past"),
+      (edit_of(today("11:00"), "b.test", 0, ""), "same_time"),
+      (edit_of(today("10:00"), "nope.c.test", 0, ""), "nothing_to_remove"),
+    ] {
+      refused = send_joint(ann, good + [bad])
+      expect refused.status() == 400 and refused.text_at("error") == code
+      expect refused.text_at("field") == "edits[2]"
+    }
+
+    many = List.filled_by(
+      501,
+      i => edit_of(today("10:00"), "n{i}.{["a", "b"][i % 2]}.test", 60, new_server),
+    )
+    expect send_joint(ann, many[..500]).status() == 200
+    expect send_joint(ann, many).text_at("error") == "too_many"
+  })
+}
+
+test "only staff give someone else as the `owner`" with scenarios {
+  with_server(() => {
+    (boss, ann) = store_linked_domains()
+    expect send_joint(anonymous(), [], "ann").status() == 401
+    for empty in [send_joint(ann, []), boss.post("/rehearse", "\{}")] {
+      expect empty.status() == 400 and empty.text_at("field") == "edits"
+    }
+
+    forbidden = send_joint(ann, [], "bob")
+    expect forbidden.status() == 403
+    expect verdicts(joint(boss, [], "bob")) == "safe: x.test safe"
+    expect verdicts(joint(boss, [], "boss")) == "safe: "
+    expect ann.post("/rehearse", `{"owner":"ANN"}`).int_at("domains.size") == 3
+
+    expect log_in("bob").delete("/me").status() == 204
+    unknown_names: List<Text> = ["bob", "nobody", "", "(none)", "x".repeat(100_000)]
+    for unknown in unknown_names {
+      expect send_joint(ann, [], unknown).body == forbidden.body
+      refused = send_joint(boss, [], unknown)
+      expect refused.status() == 400 and refused.text_at("field") == "owner"
+    }
+  })
+}
+
+test "a joint rehearsal waits for the clock only if a covered domain needs it to" with scenarios {
+  with_server(() => {
+    (boss, ann) = store_linked_domains()
+    set_clock("09:30:00")
+    store_hourly(boss, "x.test", "bob", [("www.x.test", "app.a.test")])
+    set_clock("09:00:00")
+    expect joint(ann, remove_app()).verdict == "unsafe"
+    expect is_clock_behind(send_joint(boss, remove_app()))
+    expect send_joint(ann, edits_at("10:00", [("www.x.test", "")])).status() == 400
+
+    set_clock("09:30:00")
+    store_b(boss)
+    set_clock("09:00:00")
+    expect is_clock_behind(send_joint(ann, remove_app()))
+    expect joint(ann, edits_at("10:00", [("c.test", new_server)])).verdict == "safe"
+  })
+}
+
+test "edits with no time are all made at once, even just after staff's change" with scenarios {
+  with_server(() => {
+    (boss, ann) = store_linked_domains()
+    set_clock("09:00:00.5")
+    store_b(boss)
+    set_clock("09:00:00")
+    reply = ann.post("/rehearse", `{"edits":[{"remove":"c.test"},{"remove":"b.test"}]}`)
+    for i in 0..2 {
+      expect reply.text_at("domains.{i}.problems.0.from") == reply.text_at("from")
+    }
+  })
+}
+
+test "a joint rehearsal sees all of a change that staff make at the same time, or none"
+    with scenarios {
+  with_server(() => {
+    (boss, ann) = store_linked_domains()
+    bobs: List<Record> = [record_of("secret.b.test", 3600, "app.a.test")]
+    replies = simulate(only: [], () => tasks.map_index(2, i => {
+      if i == 0 { send_joint(ann, remove_app(), "ann") } else { store(boss, "b.test", "bob", bobs) }
+    }))
+
+    expect replies.all(reply => reply.status() == 200) and not replies[0].contains("secret")
+    expect verdicts(json.decode<JointReply>(replies[0].body)) is "safe: a.test* safe, c.test safe"
+      | "unsafe: a.test* safe, b.test unsafe, c.test safe"
+  })
+}
+
 // The tests below find each route by themselves, starting from the requests that are sent here.
 fn set_up_customer(name: Str) -> Customer {
   (owner, spare, boss) = (sign_up(name), log_in(name), log_in("boss"))

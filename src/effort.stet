@@ -1,6 +1,7 @@
 // A limit on the work of one rehearsal, or of one retiming. Aliases that change at overlapping
 // times can combine in exponentially many ways, and it's better to refuse such a plan than to check
 // only part of it.
+import ./hosts { Host }
 import ./names { Name }
 import ./records { Record }
 import ./zones { Era, Zone }
@@ -41,6 +42,13 @@ pub fn Effort.answering(edit self, zone: Zone, name: Name, time: Moment) -> Reco
 
 pub fn Effort.eras(edit self, zone: Zone, name: Name) -> List<Era> {
   eras = zone.eras(name)
+  @spend(eras.size * name.levels().size)
+  eras
+}
+
+// A name that's in no stored domain has none.
+pub fn Effort.public_eras(edit self, host: Host, name: Name) -> List<Era> {
+  eras = host.public_eras(name) else []
   @spend(eras.size * name.levels().size)
   eras
 }

@@ -88,7 +88,7 @@ fn scope_for(state: State, viewer: Viewer, owner_id: Text?, now: Moment, plan: P
   if owner_id is not none { covered.extend(access.domains(state, viewer, owner_id)) }
 
   others = open(state, viewer, covered.keys().filter(domain => not plan.zones.has(domain)))
-  Scope { others, steps_to_find: effort.spent() }
+  Scope { is_joint: true, others, steps_to_find: effort.spent() }
 }
 
 // Zones that are too much work to copy would be more to rehearse, so they're refused before they

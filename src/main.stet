@@ -39,6 +39,7 @@ import ./joint_routes
 import ./journeys
 import ./rehearsal_routes
 import ./rehearsals
+import ./retiming
 import ./retirement_routes
 import ./state { admin_role, database, staff_role }
 import ./zones
@@ -55,7 +56,12 @@ claim never uses private_rows.read_as except [
 ]
 
 // Only a rehearsal looks into other domains, and only to follow its caller's names.
-claim never uses hosts.Host.public_eras except [journeys.gather, dependents.leads_in]
+claim never uses hosts.Host.public_eras except [
+  journeys.gather,
+  dependents.leads_in,
+  retiming.ordered,
+]
+
 claim never uses hosts.Host.former_eras except [journeys.gather, dependents.leads_in]
 claim never uses hosts.Host.former_names except [journeys.gather]
 claim never uses hosts.Host.former_targets except [dependents.find]
@@ -65,6 +71,7 @@ claim never uses hosts.Host.former_targets except [dependents.find]
 claim never uses zones.Zone.eras except [
   dependents.leads_in,
   effort.Effort.eras,
+  effort.Effort.public_eras,
   journeys.gather,
   rehearsals.absences,
 ]
@@ -73,6 +80,7 @@ claim never uses zones.Zone.answering except [
   dependents.leads_in,
   effort.Effort.answering,
   effort.Effort.eras,
+  effort.Effort.public_eras,
   journeys.gather,
   rehearsals.absences,
 ]

@@ -62,7 +62,7 @@ pub fn Rehearsal.settled_at(self, plan: Plan) -> Moment {
 
 // The domains that a rehearsal covers besides its plan's. The work of finding them counts toward
 // its limit.
-pub data Scope { others: ZoneSet = ZoneSet(), steps_to_find: Int = 0 }
+pub data Scope { is_joint: Bool = false, others: ZoneSet = ZoneSet(), steps_to_find: Int = 0 }
 
 pub fn Scope.zone(self, plan: Plan, domain: Name) -> read Zone? {
   plan.zones.get(domain) else @others.get(domain)

@@ -3,6 +3,7 @@
 import json { Json }
 import server/saved_state
 import ./access
+import ./joint_routes
 import ./rehearsal_routes { SentPlan }
 import ./samples { name_of }
 import ./state { State }
@@ -64,6 +65,21 @@ pub fn reply_to(state: State, domain: Str, now: Moment, edits: List<Edit>) -> Re
   sent = json.decode<SentPlan>(json.object().put("edits", edits).finish())
   json.decode<Reply>(
     json.encode(rehearsal_routes.report_on(state, ann, name_of(domain), now, sent))
+  )
+}
+
+// Has Ann send these edits as a joint plan, with this role.
+pub fn joint_reply_to(
+  state: State,
+  now: Moment,
+  edits: List<Edit>,
+  owner_id: Text? = none,
+  role: Int = 0,
+) -> JointReply {
+  ann = access.writer_for(saved_state.fake_tx("ann", now, role: role))
+  sent = json.decode<SentPlan>(json.object().put("edits", edits).finish())
+  json.decode<JointReply>(
+    json.encode(joint_routes.report_on(state, ann, owner_id, now, sent.edits))
   )
 }
 

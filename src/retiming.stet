@@ -2,6 +2,7 @@
 // Each returns none if the result would have too many edits or end too late to be a plan, and fails
 // with TooTangled if it would take too much work.
 import ./effort { Effort }
+import ./hosts { Host }
 import ./journeys { max_aliases }
 import ./names { Name }
 import ./plans { BadEdit, Edit, Plan }
@@ -58,8 +59,9 @@ pub fn shortened(plan: Plan, names: Set<Name>, ttl: Ttl, earliest: Moment) -> Pl
 }
 
 // Delays each new alias until the names that it leads through have settled, and each removal until
-// the old aliases that led through it are forgotten.
-pub fn ordered(plan: Plan) -> Plan? {
+// the old aliases that led through it are forgotten. It follows aliases out of the plan's domains
+// only if it's given the host `beyond` them.
+pub fn ordered(plan: Plan, beyond: Host? = none) -> Plan? {
   claim if succeeds and result is some(retimed) { identical(retimed.current, plan.current) }
 
   var edits = List<Edit>()
@@ -72,28 +74,28 @@ pub fn ordered(plan: Plan) -> Plan? {
 
     // An edit comes after those that it may have to wait for.
     ranked = round.map(each => match each.change {
-      :set(record) => ((0, chain(plan, record.name, after, edit effort).size), each)
-      :remove(name) => ((1, -chain(plan, name, before, edit effort).size), each)
+      :set(record) => ((0, chain(plan, beyond, record.name, after, edit effort).size), each)
+      :remove(name) => ((1, -chain(plan, beyond, name, before, edit effort).size), each)
     })
 
     for (_, planned) in ranked.sorted_by(((rank, _)) => rank) {
       name = planned.change.name()
       var at = planned.at + (delays.get(name) else 0s)
       match planned.change {
-        :set(_) => for next in chain(plan, name, after, edit effort) {
+        :set(_) => for next in chain(plan, beyond, name, after, edit effort) {
           at = max(
             at,
             settled_at.get(next)
-              else forgotten_at(plan, next, just_before(plan.start), edit effort),
+              else forgotten_at(plan, beyond, next, just_before(plan.start), edit effort),
           )
         }
         :remove(_) => at = max(at, needed_until.get(name) else at)
       }
 
       delays[name] = at - planned.at
-      settled = forgotten_at(plan, name, planned.at, edit effort) + delays[name]
+      settled = forgotten_at(plan, beyond, name, planned.at, edit effort) + delays[name]
       settled_at[name] = max(at, settled)
-      for next in chain(plan, name, before, edit effort) {
+      for next in chain(plan, beyond, name, before, edit effort) {
         needed_until[next] = max(settled, needed_until.get(next) else settled)
       }
 
@@ -124,25 +126,43 @@ fn rounds(edits: [Edit]) -> List<List<Edit>> {
   found.reversed()
 }
 
-// Returns the names in the plan's domains that `name` leads through at `time`, and the wildcards
+// Returns the names that `name` leads through at `time`, and the wildcards in the plan's domains
 // that answer for them.
-fn chain(plan: Plan, name: Name, time: Moment, edit effort: Effort) -> List<Name> {
+fn chain(plan: Plan, beyond: Host?, name: Name, time: Moment, edit effort: Effort) -> List<Name> {
   var found = List<Name>(), record = effort.answering(zone_of(plan.zones, name), name, time)
   for _ in 0..max_aliases {
     some(:alias(next)) = record?.target else break
     if next == name { break }
-    record = effort.answering(plan.zones.holding(next) else break, next, time)
-    found.push_unique(next)
-    if record is some(answering) and answering.name != name { found.push_unique(answering.name) }
+    if plan.zones.holding(next) is some(zone) {
+      record = effort.answering(zone, next, time)
+      found.push_unique(next)
+      if record is some(answering) and answering.name != name { found.push_unique(answering.name) }
+    } else {
+      eras = effort.public_eras(beyond else break, next)
+      record = eras.first_where(era => era.span.covers(time))?.record
+      found.push_unique(next)
+    }
   }
 
   found
 }
 
 // Returns when the answers for `name` that were withdrawn by `time` are all forgotten.
-fn forgotten_at(plan: Plan, name: Name, time: Moment, edit effort: Effort) -> Moment {
+fn forgotten_at(
+  plan: Plan,
+  beyond: Host?,
+  name: Name,
+  time: Moment,
+  edit effort: Effort,
+) -> Moment {
+  eras = if beyond is some(host) and plan.zones.holding(name) is none {
+    effort.public_eras(host, name)
+  } else {
+    effort.eras(zone_of(plan.zones, name), name)
+  }
+
   var last = plan.start
-  for era in effort.eras(zone_of(plan.zones, name), name) {
+  for era in eras {
     if era.span.until <= time { last = max(last, era.span.until + lifetime(era.ttl)) }
   }
 

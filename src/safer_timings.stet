@@ -13,11 +13,15 @@ const lead_time = 5m
 
 pub data Suggestion { plan: Plan, rehearsal: Rehearsal }
 
-table Remedy | shortens: Bool | orders: Bool {
-  neither    | false          | false
-  ordering   | false          | true
-  shortening | true           | false
-  both       | true           | true
+// Only a joint rehearsal orders edits by the aliases that lie beyond its plan's domains. That comes
+// last, since it also waits for changes there that may be harmless.
+table Remedy      | shortens: Bool | orders: Bool | looks_beyond: Bool {
+  neither         | false          | false        | false
+  ordering        | false          | true         | false
+  shortening      | true           | false        | false
+  both            | true           | true         | false
+  ordering_beyond | false          | true         | true
+  both_beyond     | true           | true         | true
 }
 
 // Returns none if the plan isn't unsafe, or if no timings were found that mend all of it.
@@ -56,7 +60,8 @@ pub fn suggest(
   }
 
   // The last resort is to make every edit as soon as it can be made.
-  earlier.push((:ordering, search.earliest - (try plan.edits.last()).at))
+  soonest = search.earliest - (try plan.edits.last()).at
+  earlier.extend([(:ordering, soonest), (:ordering_beyond, soonest)])
   for (remedy, shift) in earlier {
     if search.attempt(plan, remedy, shift, host) is :works(suggestion) { return suggestion }
   }
@@ -98,12 +103,15 @@ fn Search.attempt(edit self, plan: Plan, remedy: Remedy, shift: Duration, host: 
 fn Search.arrange(self, plan: Plan, remedy: Remedy, shift: Duration, host: Host) -> Plan? {
   claim if succeeds and result is some(retimed) { identical(retimed.current, plan.current) }
 
+  if remedy.looks_beyond and not @scope.is_joint { return none }
+
   var arranged = try retiming.shifted(plan, shift, @earliest)
   if remedy.shortens {
     arranged = try retiming.shortened(arranged, @involved, host.rules().min_ttl, @earliest)
   }
 
-  if remedy.orders { retiming.ordered(arranged) } else { arranged }
+  if not remedy.orders { return arranged }
+  retiming.ordered(arranged, if remedy.looks_beyond { host } else { none })
 }
 
 // Returns the longest that any server is still in use after it has retired.

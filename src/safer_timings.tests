@@ -1,6 +1,7 @@
+import server/private_rows { Private }
 import ./records { Record }
-import ./replies { reply_to }
-import ./samples { at, name_of, record_of, remove, set, state_with, zones_of }
+import ./replies { edit_of, joint_reply_to, reply_to }
+import ./samples { at, name_of, record_of, remove, set, state_with, zone_of, zones_of }
 import ./state { State }
 import ./zones { Zone }
 
@@ -154,4 +155,74 @@ test "the offer that's sent is the one that was rehearsed" (
   expect sent.verdict
     == if ends_outside and not new_records.is_empty() { "unverified" } else { "safe" }
   expect (again.verdict, again.settled_at) == (sent.verdict, sent.settled_at)
+}
+
+// Ann has a domain for each of the four names, and Bo's x.test has an alias to each.
+fn split_up(records: [Record]) -> State {
+  domains = List.filled_by(4, i => "n{i}.a.test")
+  var state = state_with([("192.0.2.1", 9000)], domains.map(domain => zone_of(domain, records)))
+  relays = domains.map(domain => record_of("{domain}.x.test", 600, domain))
+  state.domains.put("x.test", Private("bo", zone_of("x.test", relays)))
+  state.house_rules.allows_apex_alias = true
+  state
+}
+
+fn relayed(record: Record) -> Record {
+  :alias(target) = record.target else return record
+  record_of(record.name.text(), record.ttl, "{target}.x.test")
+}
+
+test "a move can be timed safely across domains, even through someone else's" (
+  before: Layout,
+  after: Layout,
+  times: [Pick; 4],
+  is_relayed: Bool,
+) {
+  old_records = before.records("192.0.2.1").map(it => if is_relayed { relayed(it) } else { it })
+  new_records = after.records("192.0.2.2").map(it => if is_relayed { relayed(it) } else { it })
+  (state, edits) = (split_up(old_records), edits_between(old_records, new_records, times))
+  reply = joint_reply_to(state, at(0), edits.map(as_sent))
+  if reply.verdict == "safe" { return }
+
+  offer = reply.safer_timings else panic("nothing was suggested")
+  again = joint_reply_to(state, at(300), offer.edits)
+  expect (offer.verdict, again.verdict, again.settled_at) == ("safe", "safe", offer.settled_at)
+
+  // Times aside, it has the same edits, and perhaps cuts the lifetimes of the old records.
+  wanted = Set.of(edits.map(it => as_sent(Edit { ..it, at: at(0) })))
+  cuts = old_records.map(it => as_sent(Edit { at: at(0), change: :set(Record { ..it, ttl: 60 }) }))
+  made = Set.of(offer.edits.map(it => replies.Edit { ..it, at: at(0) }))
+  expect made.has_all(wanted) and made.difference(wanted).all(extra => cuts.has(extra))
+}
+
+// Staff pointed web.host.test at the new server just before second 0.
+fn after_host_change(earlier: [Record]) -> State {
+  var hosts_zone = Zone(name_of("host.test"), 2000, earlier)
+  hosts_zone.replace(at(-1), 2000, [record_of("web.host.test", 60, "192.0.2.2")])
+  state_with([("192.0.2.1", 9000)], [zone_of("a.test", [on_old_server("www.a.test")]), hosts_zone])
+}
+
+test "only a joint plan's alias waits for a name that staff have just made elsewhere" {
+  state = after_host_change([])
+  edits: List<replies.Edit> = [edit_of(at(400), "www.a.test", 60, "web.host.test")]
+  expect joint_reply_to(state, at(0), edits).safer_timings?.edits.map(it => it.at) == [at(1999)]
+  expect reply_to(state, "a.test", at(0), edits).safer_timings is none
+}
+
+test "a harmless change elsewhere doesn't cost a joint plan its offer" {
+  state = after_host_change([record_of("web.host.test", 86_400, "192.0.2.3")])
+  edits: List<replies.Edit> = [
+    edit_of(at(400), "new.a.test", 60, "web.host.test"),
+    edit_of(at(400), "www.a.test", 60, "new.a.test"),
+  ]
+  expect joint_reply_to(state, at(0), edits).safer_timings?.edits.map(it => it.at)
+    == [at(400), at(430)]
+}
+
+test "an offer has to mend the domains that the plan doesn't edit too" {
+  records = [on_old_server("a.test"), record_of("www.b.test", 60, "new.a.test")]
+  state = state_with([("192.0.2.1", 9000)], ["a.test", "b.test"].map(it => zone_of(it, records)))
+  edits = [move(8000, "a.test"), move(8000, "new.a.test")].map(as_sent)
+  expect reply_to(state, "a.test", at(0), edits).safer_timings is not none
+  expect joint_reply_to(state, at(0), edits).safer_timings is none
 }

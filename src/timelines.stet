@@ -7,7 +7,7 @@ pub const end_of_time = Moment.checked_from_micros(1 << 59) else panic("that's t
 // It includes `from`, and stops just short of `until`.
 pub data Span { from: Moment, until: Moment = end_of_time }
 
-pub spec fn Span.covers(self, time: Moment) -> Bool { @from <= time < @until }
+pub fn Span.covers(self, time: Moment) -> Bool { @from <= time < @until }
 
 pub fn Span.overlap(self, other: Span) -> Span? {
   both = Span { from: max(@from, other.from), until: min(@until, other.until) }

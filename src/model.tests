@@ -61,7 +61,7 @@ data Case {
   spare_aliases: Short,           // how far the host's limit is below 4
 }
 
-fn is_in(name: Str, domain: Str) -> Bool { name == domain or name.ends_with(".{domain}") }
+pub fn is_in(name: Str, domain: Str) -> Bool { name == domain or name.ends_with(".{domain}") }
 
 // Ann always has a domain in the end.
 fn Case.anns_domain(self, second: Int) -> Text? {
@@ -110,40 +110,51 @@ fn answer(records: Map<Text, (Int, Text)>, name: Str) -> (Int, Text)? {
 }
 
 // One way that a lookup could end.
-data Way { kind: Text, address: Text? = none, via: List<Text> }
+pub data Way { kind: Text, address: Text? = none, via: List<Text> }
 
-// Adds each way that a lookup of the last name in `path` could end. `history` has the records in
-// `second` and the four before it, latest first, and a visitor may have asked at the very end of
-// one.
-fn Case.visit(
-  self,
-  second: Int,
-  history: [Map<Text, (Int, Text)>],
-  path: List<Text>,
-  edit ways: Set<Way>,
-) {
+// What's stored during one second.
+pub data Snapshot { domains: List<Text>, records: Map<Text, (Int, Text)>, missing_ttl: Int }
+
+fn Snapshot.has(self, name: Str) -> Bool { @domains.any(domain => is_in(name, domain)) }
+
+fn Case.snapshot(self, second: Int) -> Snapshot {
+  Snapshot {
+    domains: @domains_at(second),
+    records: @records_at(second),
+    missing_ttl: @missing_ttl_at(second),
+  }
+}
+
+// `history` has one second and the four before it, latest first, and a visitor may have asked at
+// the very end of one.
+pub fn remembered(history: [Snapshot], name: Str) -> Set<Text> {
+  var answers = Set<Text>()
+  for age, stored in history {
+    if not stored.has(name) { continue }
+    (ttl, to) = answer(stored.records, name) else (stored.missing_ttl, "none")
+    if age <= ttl { answers.extend(to.words().map<Text>(word => word)) }
+  }
+
+  answers
+}
+
+// Adds each way that a lookup of the last name in `path` could end.
+pub fn visit(history: [Snapshot], path: List<Text>, edit ways: Set<Way>) {
   (name, via) = (path[path.size - 1], path[1..])
   if path.count(each => each == name) > 1 {
     ways.add(Way { kind: "alias_loop", via })
     return
   }
 
-  if not @is_stored(name, second) { ways.add(Way { kind: "outside", via }) }
+  if not history[0].has(name) { ways.add(Way { kind: "outside", via }) }
 
-  var answers = Set<Text>()
-  for age, records in history {
-    if not @is_stored(name, second - age) { continue }
-    (ttl, to) = answer(records, name) else (Int(@missing_ttl_at(second - age)), "none")
-    if age <= ttl { answers.extend(to.words().map<Text>(word => word)) }
-  }
-
-  for given in answers {
+  for given in remembered(history, name) {
     if given == "none" {
       ways.add(Way { kind: if via.is_empty() { "no_record" } else { "dead_end" }, via })
     } else if given.starts_with("192") {
       ways.add(Way { kind: "address", address: given, via })
     } else {
-      @visit(second, history, path + [given], edit ways)
+      visit(history, path + [given], edit ways)
     }
   }
 }
@@ -235,14 +246,14 @@ fn is_during(second: Int, from: Moment, until: Moment?) -> Bool {
 }
 
 // It's a list, so that a destination that's shown twice is noticed.
-fn shown_ways(reply: Reply, name: Str, second: Int) -> List<Way> {
+pub fn shown_ways(reply: Reply, name: Str, second: Int) -> List<Way> {
   listed = reply.listing_for(name) else return [Way { kind: "no_record", via: [] }]
   listed.destinations
     .filter(it => is_during(second, it.from, it.until))
     .map(it => Way { kind: it.kind, address: it.address, via: it.via })
 }
 
-fn shown_problems(reply: Reply, name: Str, second: Int) -> Set<Way> {
+pub fn shown_problems(reply: Reply, name: Str, second: Int) -> Set<Way> {
   listed = reply.listing_for(name) else return Set()
   found = reply.problems.filter(it => {
     it.name == listed.name
@@ -260,10 +271,10 @@ test "a reply shows just what visitors could meet, and judges by that" (case: Ca
   var met = Set<Text>(), latest = Map<Text, Set<Way>>()
   var settled_at = case.edits().last()?.at else at(0)
   for second in 0..=last_second {
-    history = List.filled_by(5, age => case.records_at(second - age))
+    history = List.filled_by(5, age => case.snapshot(second - age))
     for name in looked_up.filter(it => is_in(it, domain)) {
       var ways = Set<Way>()
-      case.visit(second, history, [name], edit ways)
+      visit(history, [name], edit ways)
       shown = shown_ways(reply, name, second)
       expect Set.of(shown) == ways and shown.size == ways.size
 

@@ -15,10 +15,13 @@ data Record is Json {
   alias: Text? = none,
 }
 
-data Domain is Json { missing_ttl: Int, records: List<Record> }
+data Domain is Json { owner: Text?, missing_ttl: Int, records: List<Record> }
 data Edit is Json { at: Moment, set: Record? = none, remove: Text? = none }
 data Plan is Json { edits: List<Edit> }
 data Report is Json { verdict: Text, from: Text, safer_timings: Plan? }
+data JointPlan is Json { edits: List<Edit> = [], owner: Text? = none }
+data Covered is Json { domain: Text }
+data JointReport is Json { verdict: Text, domains: List<Covered>, safer_timings: JointPlan? }
 
 // With "n999." before it, this is nearly as long as a name can be.
 fn long_domain(ending: Str) -> Text { "{"x".repeat(59)}.".repeat(4) + ending }
@@ -47,15 +50,28 @@ fn addresses(network: Str) -> List<Text> {
 
 fn name(domain: Str, i: Int) -> Text { "n{i}.{domain}" }
 
-fn store(api: web.Client, domain: Str, records: List<Record>, missing_ttl: Int = 300) {
-  body = json.encode(Domain { missing_ttl, records })
+fn store(
+  api: web.Client,
+  domain: Str,
+  records: List<Record>,
+  missing_ttl: Int = 300,
+  owner: Text? = none,
+) {
+  body = json.encode(Domain { owner, missing_ttl, records })
   _ = api.request("/domains/{domain}", web.Request { method: "PUT", body: :json(body) })
 }
 
 fn send_plan(api: web.Client, domain: Str, plan: Plan) -> web.Response {
-  body = json.encode(plan)
+  post(api, "/domains/{domain}/rehearse", json.encode(plan))
+}
+
+fn send_joint(api: web.Client, plan: JointPlan) -> web.Response {
+  post(api, "/rehearse", json.encode(plan))
+}
+
+fn post(api: web.Client, path: Url, body: Str) -> web.Response {
   request = web.Request { method: "POST", body: :json(body), max_body: 200 << 20 }
-  :response(response) = api.send("/domains/{domain}/rehearse", request) else panic("no response")
+  :response(response) = api.send(path, request) else panic("no response")
   response
 }
 
@@ -212,6 +228,73 @@ fn try_longest_search(api: web.Client, at: Moment) {
   if rehearse(api, domain, Plan { edits }).verdict != "unsafe" { panic("the gap wasn't found") }
 }
 
+fn sign_up(customer: Str) -> web.Client {
+  url = settings.url("URL") else panic("URL isn't set")
+  var api = web.Client { site: web.site(url) }
+  login = json.encode(Login { name: customer, password: "a long password" })
+  api.auth = web.bearer_from_secret(api.post_json<Session>("/join", login).token, url)
+  api
+}
+
+fn plain_records(domain: Str, count: Int) -> List<Record> {
+  List.filled_by(count, i => Record { name: name(domain, i), addresses: ["192.0.2.2"] })
+}
+
+// 200 of Ann's domains, and 1,000 of Bob's, have an alias to a name that she removes.
+fn try_many_dependents(api: web.Client, at: Moment) {
+  (ann, _) = (sign_up("ann"), sign_up("bob"))
+  store(api, "hub.test", plain_records("hub.test", 1), owner: "ann")
+  for i in 0..1200 {
+    domain = "d{i}.test"
+    records = plain_records(domain, 19) + [Record { name: "www.{domain}", alias: "n0.hub.test" }]
+    store(api, domain, records, owner: if i < 200 { "ann" } else { "bob" })
+  }
+
+  for (caller, broken) in [(ann, 200), (api, 1200)] {
+    reply = send_joint(caller, JointPlan { edits: [Edit { at, remove: "n0.hub.test" }] }).body
+    if json.decode<JointReport>(reply).domains.size != broken + 1
+        or reply.utf8_lossy().count(`"kind":"dead_end","verdict"`) != broken {
+      panic("a joint reply isn't whole")
+    }
+  }
+
+  // The same removal can wait until 499 of those domains have dropped their aliases.
+  for i in 499..1200 {
+    _ = api.request("/domains/d{i}.test", web.Request { method: "DELETE" })
+  }
+
+  edits = [Edit { at, remove: "n0.hub.test" }]
+    + List.filled_by(499, i => Edit { at, remove: "www.d{i}.test" })
+  early = json.decode<JointReport>(send_joint(api, JointPlan { edits }).body)
+  safer = early.safer_timings else panic("no timings were offered for 500 domains")
+  if json.decode<JointReport>(send_joint(api, safer).body).verdict != "safe" {
+    panic("the timings that were offered for 500 domains aren't safe")
+  }
+}
+
+// Each of a new customer's domains is well within the limits, but together they aren't.
+fn try_shared_limit(api: web.Client, owner: Str, count: Int, records_for: fn(Str) -> List<Record>) {
+  customer = sign_up(owner)
+  domains = List.filled_by(count, i => "{owner}{i}.test")
+  for domain in domains { store(api, domain, records_for(domain), owner: owner) }
+
+  if not is_too_tangled(send_joint(customer, JointPlan { owner })) {
+    panic("{owner}'s domains each had a limit of their own")
+  }
+
+  one = Edit { at: Clock.now() + 1h, remove: records_for(domains[0])[0].name }
+  if send_joint(customer, JointPlan { edits: [one] }).status != 200 {
+    panic("{owner}'s unrelated domains cost a plan its verdict")
+  }
+}
+
+// These make a reply of about 3 MB, for little work.
+fn wordy_records(domain: Str) -> List<Record> {
+  target = padded("t", domain)
+  [Record { name: target, addresses: addresses("aaaa") }]
+    + List.filled_by(160, i => Record { name: padded("n{i}", domain), alias: target })
+}
+
 fn main() {
   url = settings.url("URL") else panic("URL isn't set")
   var api = web.Client { site: web.site(url) }, server = start()
@@ -242,6 +325,9 @@ fn main() {
 
   try_outsize_reply(api, retires_at)
   try_longest_search(api, retires_at)
+  try_shared_limit(api, "wordy", 8, wordy_records)
+  try_shared_limit(api, "busy", 80, it => plain_records(it, 1000))
+  try_many_dependents(api, retires_at)
 
   if exec.stop(server, :term, 10s) is not :exited(0) { panic("the server didn't stop cleanly") }
 }

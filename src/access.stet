@@ -77,6 +77,11 @@ pub fn domains(state: State, viewer: Viewer, owner_id: Text?) -> List<Name> {
     none => state.domains.all().keys()
   }
 
+  prove every key: Text {
+    keys.has(key)
+      == (state.domains.row(key) is some(stored) and (owner_id is none or owner_id == stored.owner))
+  }
+
   keys.filter_map(key => try state.domains.read(key, stored => read_zone(viewer, stored)?.domain))
 }
 

@@ -2,14 +2,18 @@
 //
 // The search starts from the caller's own domains and follows their aliases, so others that point
 // at the plan's make no difference, even to the work that it takes.
+part lemmas/dependents
+
 import ./access { Viewer }
 import ./effort { Effort }
 import ./hosts { Host }
-import ./memories
+import ./memories { could_remember }
 import ./names { Name }
 import ./plans { Plan }
-import ./state { State, zone_in }
-import ./visitors { could_lead_into }
+import ./state { State }
+import ./timelines { end_of_time }
+import ./visitors { Lookup, could_have, could_lead_into, could_look_up, could_pass }
+import ./zones { Zone }
 
 // Returns those that `viewer` may open, apart from the plan's own.
 pub fn find(
@@ -19,11 +23,10 @@ pub fn find(
   plan: Plan,
   edit effort: Effort,
 ) -> List<Name> {
-  claim if succeeds and state.is_sound() and plan.current.is_sound() {
+  claim if succeeds and state.is_sound() and plan.zones.is_sound() {
     every domain: Name {
       if viewer.may_open(state, domain)
-          and state.domains.row(domain.text()) is some(stored)
-          and zone_in(stored) is some(zone)
+          and state.zone(domain) is some(zone)
           and could_lead_into(
             zone,
             Host(state, now).with_planned(plan.zones),
@@ -39,41 +42,127 @@ pub fn find(
 
   host = Host(state, now).with_planned(plan.zones)
   var found = List<Name>(), cleared = Set<Name>()
-  for domain in access.domains(state, viewer, viewer.customer()) {
-    if plan.zones.has(domain) { continue }
-    own = access.look_at(state, viewer, domain, zone => zone.alias_targets(domain, plan.start))
-    exits = (own + host.former_targets(domain, plan.start)).filter(it => not it.is_within(domain))
+  domains = access.domains(state, viewer, viewer.customer())
+  for done, domain in domains {
+    invariant if host.is_sound() { is_closed(cleared, plan, host) }
+    invariant every i in 0..done {
+      if host.is_sound()
+          and state.zone(domains[i]) is some(zone)
+          and could_lead_into(zone, host, plan.start, plan.zones) {
+        plan.zones.has(domains[i]) or found.has(domains[i])
+      }
+    }
 
-    // A wildcard in a deleted domain above this one gave its names the same answers as the domain.
-    if leads_in(exits + [domain], plan, host, edit cleared, edit effort) { found.push(domain) }
+    if plan.zones.has(domain) { continue }
+    exits = access.look_at(state, viewer, domain, zone => exits_of(zone, host, plan.start))
+    if leads_in(exits, plan, host, edit cleared, edit effort) {
+      found.push(domain)
+    } else {
+      prove if host.is_sound() and state.zone(domain) is some(zone) {
+        not could_lead_into(zone, host, plan.start, plan.zones)
+      } by {
+        if state.zone(domain) is some(zone) {
+          clear_exits_lead_nowhere(cleared, exits, zone, plan, host)
+        }
+      }
+    }
   }
 
   found
 }
 
+// Returns the names from which to search. They're read from the records, with no lookups, so a
+// large domain that points nowhere costs a plan almost nothing.
+fn exits_of(zone: Zone, host: Host, start: Moment) -> List<Name> {
+  claim if host.is_sound() { leaves_only_by(result, zone, host, start) }
+
+  targets = zone.alias_targets(zone.domain, start) + host.former_targets(zone.domain, start)
+  prove every name: Name {
+    every next: Name {
+      every time: Moment {
+        if host.is_sound()
+            and start <= time < end_of_time
+            and name.is_within(zone.domain)
+            and could_have(zone, host, name, :alias(next), time) {
+          targets.has(next) or could_point(host, start, zone.domain, next)
+        }
+      }
+    }
+  } by {
+    alias_has_a_source(zone, host, start, name, next, time)
+  }
+
+  // A wildcard in a deleted domain above this one gave its names the same answers as the domain.
+  targets.filter(target => not target.is_within(zone.domain)) + [zone.domain]
+}
+
 // Returns whether any of these names is in the plan's domains, or has aliases that lead there at
 // any times. `cleared` has the names that are already known not to.
 fn leads_in(
-  take waiting: List<Name>,
+  exits: [Name],
   plan: Plan,
   host: Host,
   edit cleared: Set<Name>,
   edit effort: Effort,
 ) -> Bool {
-  var seen = Set<Name>()
+  claim if succeeds and host.is_sound() and is_closed(old cleared, plan, host) {
+    is_closed(cleared, plan, host)
+      and (result or every exit in exits { is_clear(cleared, plan, host, exit) })
+  }
+
+  var seen = Set<Name>(), waiting = copy exits
   while waiting.pop() is some(name) {
+    invariant every exit in exits {
+      if host.is_sound() {
+        waiting.has(exit) or cleared.has(exit) or is_clear(seen, plan, host, exit)
+      }
+    }
+
+    invariant every earlier in seen {
+      not plan.zones.holds(earlier) and every next: Name {
+        if host.is_sound() and could_point(host, plan.start, earlier, next) {
+          waiting.has(next) or cleared.has(next) or is_clear(seen, plan, host, next)
+        }
+      }
+    }
+
     if cleared.has(name) or seen.has(name) { continue }
     if plan.zones.holding(name) is not none { return true }
 
-    // A name that was never stored here costs nothing, so it mustn't take up memory.
-    eras = memories.merged(host.former_eras(name), host.public_eras(name) else [])
-    if eras.is_empty() { continue }
-
-    effort.spend(eras.size * name.levels().size)
-    waiting.append(memories.alias_targets(memories.unforgotten(eras, plan.start)))
+    // A name that isn't stored here costs nothing, so it mustn't take up memory.
+    waiting.append(targets_of(name, host, plan.start, edit effort) else continue)
     seen.add(name)
   }
 
   cleared.add_all(seen)
   false
+}
+
+// Returns none if `name` is in no stored or deleted domain.
+fn targets_of(name: Name, host: Host, start: Moment, edit effort: Effort) -> List<Name>? {
+  claim every next: Name {
+    if succeeds and host.is_sound() and could_point(host, start, name, next) {
+      result is some(targets) and targets.has(next)
+    }
+  }
+
+  stored = host.public_eras(name) else []
+  prove every next: Name {
+    every time: Moment {
+      if host.is_sound() and time < end_of_time and host.zone_for(name) is some(zone) {
+        memories.lingers_from(stored, :alias(next), time)
+          == could_remember(zone, name, :alias(next), time, end_of_time)
+      }
+    }
+  } by {
+    if host.zone_for(name) is some(zone) {
+      memories.eras_tell_what_is_remembered(zone, name, stored, end_of_time)
+    }
+  }
+
+  eras = memories.merged(host.former_eras(name), stored)
+  if eras.is_empty() { return none }
+
+  effort.spend(eras.size * name.levels().size)
+  memories.alias_targets(memories.unforgotten(eras, start))
 }

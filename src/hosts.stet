@@ -30,11 +30,11 @@ pub spec fn Host.has_retired(self, address: Address, time: Moment) -> Bool {
   @state.retirements.row(address.text()) is some(retires_at) and retires_at <= time
 }
 
-pub spec fn Host.is_sound(self) -> Bool { @state.is_sound() }
+pub spec fn Host.is_sound(self) -> Bool { @state.is_sound() and @planned.is_sound() }
 
 // Returns the zone that answers for `name`.
 pub spec fn Host.zone_for(self, name: Name) -> Zone? {
-  @planned.holding(name) else @stored_zone_for(name)
+  @planned.zone_for(name) else @stored_zone_for(name)
 }
 
 spec fn Host.stored_zone_for(self, name: Name) -> Zone? {
@@ -220,17 +220,50 @@ pub fn Host.former_names(self, domain: Name, start: Moment) -> List<Name> {
   found
 }
 
-// Returns where deleted domains' aliases within `domain` pointed, if they may be remembered at
-// `start`.
+// Says whether the deleted domain that's kept under `key` had an alias from within `domain` to
+// `target`, which may be remembered at `start`.
+pub spec fn Host.once_had_alias(
+  self,
+  key: Text,
+  domain: Name,
+  target: Name,
+  start: Moment,
+) -> Bool {
+  @state.deleted_domains.row(key) is some(deleted)
+    and @now < deleted.forgotten_at
+    and zone_in(deleted.zone) is some(zone)
+    and zone.has_alias(domain, target, start, deleted.silent_since(@now))
+}
+
 pub fn Host.former_targets(self, domain: Name, start: Moment) -> List<Name> {
-  @overlapping_keys(domain).flat_map(key => {
+  claim every key: Text {
+    every target: Name {
+      if @is_sound() and start < end_of_time and @once_had_alias(key, domain, target, start) {
+        result.has(target)
+      }
+    }
+  }
+
+  var found = List<Name>()
+  keys = @overlapping_keys(domain)
+  for done, key in keys {
+    invariant every i in 0..done {
+      every target: Name {
+        if start < end_of_time and @once_had_alias(keys[i], domain, target, start) {
+          found.has(target)
+        }
+      }
+    }
+
     targets = @state.deleted_domains.read(key, deleted => {
       if deleted.forgotten_at <= @now { return List<Name>() }
       open(deleted.zone).alias_targets(domain, start, deleted.silent_since(@now))
     })
 
-    targets else []
-  })
+    found.append(targets else [])
+  }
+
+  found
 }
 
 // Returns the keys under which a deleted domain could have had names within `domain`.
@@ -288,5 +321,27 @@ pub proof fn unmentioned_name_has_like_past(
       zones.unmentioned_name_is_like(zone, name, above, other, start)
       memories.same_replies_same_memory(zone, name, other, start)
     }
+  }
+}
+
+pub proof fn former_alias_is_within(
+  host: Host,
+  deleted: Name,
+  domain: Name,
+  name: Name,
+  next: Name,
+  start: Moment,
+  time: Moment,
+) {
+  require host.is_sound() and name.is_within(domain) and start <= time
+  claim if host.has_left(deleted, name, :alias(next), time) {
+    host.once_had_alias(deleted.text(), domain, next, start)
+      or (domain.is_within(deleted) and host.has_left(deleted, domain, :alias(next), time))
+  }
+
+  names.within_by_parent(domain, deleted)
+  if host.state.deleted_domains.row(deleted.text()) is some(row)
+      and zone_in(row.zone) is some(zone) {
+    memories.alias_is_within(zone, domain, name, next, start, time, row.silent_since(host.now))
   }
 }

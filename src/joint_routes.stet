@@ -9,12 +9,13 @@ import ./effort { Effort, TooTangled }
 import ./hosts { Host }
 import ./names { Name }
 import ./plans { Plan }
-import ./rehearsal_routes { SentEdit, clock_behind, encode, read_plan, too_tangled }
+import ./rehearsal_routes { SentEdit, clock_behind, encode, is_as_sent, read_plan, too_tangled }
 import ./rehearsals { ClockBehind, Scope }
 import ./reply_sizes
 import ./reports { JointReport }
 import ./safer_timings
 import ./state { State, database }
+import ./visitors { could_lead_into }
 import ./zone_sets { ZoneSet }
 import ./zones { Zone }
 
@@ -55,6 +56,28 @@ pub fn report_on(
   now: Moment,
   sent: [SentEdit],
 ) -> JointReport {
+  claim if succeeds { result.has_worst_verdict() }
+
+  // Each domain is one that the caller may open, and is judged with all of the plan's edits made.
+  claim if succeeds and state.is_sound() {
+    plan = plan_for(state, viewer, now, sent)
+    every listed in result.domains {
+      viewer.may_open(state, listed.domain)
+        and (plan.zones.get(listed.domain) else state.zone(listed.domain)) is some(zone)
+        and listed.is_right(zone, Host(state, now).with_planned(plan.zones), plan.start)
+    }
+  }
+
+  // None of the caller's domains is left out if a visitor to it could meet an edit.
+  claim if succeeds and state.is_sound() {
+    plan = plan_for(state, viewer, now, sent)
+    every domain: Name {
+      if viewer.may_open(state, domain) and is_concerned(state, owner_id, now, plan, domain) {
+        result.covers(domain)
+      }
+    }
+  }
+
   {
     host = Host(state, now)
     plan = plan_for(state, viewer, now, sent)
@@ -70,7 +93,26 @@ pub fn report_on(
   }
 }
 
+spec fn is_concerned(state: State, owner_id: Text?, now: Moment, plan: Plan, domain: Name) -> Bool {
+  opaque
+
+  plan.zones.has(domain)
+    or (owner_id is not none and state.domains.row(domain.text())?.owner == owner_id)
+    or (state.zone(domain) is some(zone)
+      and could_lead_into(zone, Host(state, now).with_planned(plan.zones), plan.start, plan.zones))
+}
+
+// Says whether these are stored zones that `viewer` may open.
+spec fn are_open(zones: ZoneSet, state: State, viewer: Viewer) -> Bool {
+  zones.is_sound() and every domain, zone in zones.by_domain.value {
+    viewer.may_open(state, domain) and identical(state.zone(domain), some(zone))
+  }
+}
+
 fn plan_for(state: State, viewer: Viewer, now: Moment, sent: [SentEdit]) -> Plan {
+  claim if succeeds and state.is_sound() { are_open(result.current, state, viewer) }
+  claim if succeeds { is_as_sent(result, now, sent) }
+
   // Someone else's domain is left out, so an edit to it is refused as if it weren't stored.
   names = sent.filter_map(given => given.set?.name else given.remove)
   edited = Set.of(names.filter_map(name => access.domain_of(state, viewer, name))).keys()
@@ -83,6 +125,14 @@ fn plan_for(state: State, viewer: Viewer, now: Moment, sent: [SentEdit]) -> Plan
 }
 
 fn scope_for(state: State, viewer: Viewer, owner_id: Text?, now: Moment, plan: Plan) -> Scope {
+  claim if succeeds and state.is_sound() and plan.zones.is_sound() {
+    are_open(result.others, state, viewer) and every domain: Name {
+      if viewer.may_open(state, domain) and is_concerned(state, owner_id, now, plan, domain) {
+        plan.zones.has(domain) or result.others.has(domain)
+      }
+    }
+  }
+
   var effort = Effort()
   var covered = Set.of(dependents.find(state, viewer, now, plan, edit effort))
   if owner_id is not none { covered.extend(access.domains(state, viewer, owner_id)) }
@@ -94,8 +144,16 @@ fn scope_for(state: State, viewer: Viewer, owner_id: Text?, now: Moment, plan: P
 // Zones that are too much work to copy would be more to rehearse, so they're refused before they
 // take the server's memory.
 fn open(state: State, viewer: Viewer, domains: [Name]) -> ZoneSet {
+  claim if succeeds and state.is_sound() {
+    are_open(result, state, viewer) and every domain in domains { result.has(domain) }
+  }
+
   var zones = List<Zone>(), effort = Effort()
-  for domain in domains {
+  for done, domain in domains {
+    invariant zones.size == done and every i in 0..done {
+      viewer.may_open(state, domains[i]) and identical(state.zone(domains[i]), some(zones[i]))
+    }
+
     zone = access.zone(state, viewer, domain)
     effort.keep(zone)
     zones.push(zone)

@@ -58,18 +58,18 @@ claim never uses private_rows.read_as except [
 // Only a rehearsal looks into other domains, and only to follow its caller's names.
 claim never uses hosts.Host.public_eras except [
   journeys.gather,
-  dependents.leads_in,
+  dependents.targets_of,
   retiming.ordered,
 ]
 
-claim never uses hosts.Host.former_eras except [journeys.gather, dependents.leads_in]
+claim never uses hosts.Host.former_eras except [journeys.gather, dependents.targets_of]
 claim never uses hosts.Host.former_names except [journeys.gather]
 claim never uses hosts.Host.former_targets except [dependents.find]
 
 // Looking a name up is what takes time, so it's always paid for from an `Effort`. `absences` only
 // repeats, once, what `gather` has paid for.
 claim never uses zones.Zone.eras except [
-  dependents.leads_in,
+  dependents.targets_of,
   effort.Effort.eras,
   effort.Effort.public_eras,
   journeys.gather,
@@ -77,7 +77,7 @@ claim never uses zones.Zone.eras except [
 ]
 
 claim never uses zones.Zone.answering except [
-  dependents.leads_in,
+  dependents.targets_of,
   effort.Effort.answering,
   effort.Effort.eras,
   effort.Effort.public_eras,

@@ -216,3 +216,30 @@ pub proof fn live_replies_keep_memories(
     }
   }
 }
+
+pub proof fn alias_is_within(
+  zone: Zone,
+  domain: Name,
+  name: Name,
+  next: Name,
+  start: Moment,
+  time: Moment,
+  end: Moment,
+) {
+  require name.is_within(domain) and start <= time
+  claim if could_remember(zone, name, :alias(next), time, end) {
+    zone.has_alias(domain, next, start, end)
+      or (domain.is_below(zone.domain) and could_remember(zone, domain, :alias(next), time, end))
+  }
+
+  prove every asked: Moment {
+    if asked < end
+        and time <= asked + zone.reply_ttl(name, asked) * 1s
+        and gives(zone.reply(name, asked), :alias(next)) {
+      zone.has_alias(domain, next, start, end)
+        or (domain.is_below(zone.domain) and zone.reply(domain, asked) == zone.reply(name, asked))
+    }
+  } by {
+    zones.reply_is_within(zone, domain, name, asked)
+  }
+}

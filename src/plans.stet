@@ -37,6 +37,7 @@ pub type Plan {
   pub readonly current: ZoneSet,   // before the edits
   pub readonly zones: ZoneSet,     // with the edits made
 }
+  claim @zones.is_sound() or not @current.is_sound()
   claim every domain: Name {
     match @current.get(domain) {
       some(before) => @zones.get(domain) is some(after) and is_edited(after, before, @edits)
@@ -80,7 +81,7 @@ pub fn Plan.new(current: ZoneSet, now: Moment, edits: [Edit]) -> Plan {
   claim if succeeds {
     identical(result.current, current)
       and result.start == current.next_change(now)
-      and (every planned in edits { current.holding(planned.change.name()) is not none })
+      and (every planned in edits { current.holds(planned.change.name()) })
       and every planned: Edit { result.edits.has(planned) == edits.has(planned) }
   }
 

@@ -123,6 +123,18 @@ spec fn SentEdit.asks_for(self, planned: Edit, start: Moment) -> Bool {
   }
 }
 
+// Says whether the plan has just these edits, and a zone for each of them.
+pub spec fn is_as_sent(plan: Plan, now: Moment, sent: [SentEdit]) -> Bool {
+  plan.start == plan.current.next_change(now)
+    and (every given in sent {
+      any planned in plan.edits { given.asks_for(planned, plan.start) }
+    })
+    and every planned in plan.edits {
+      plan.current.holds(planned.change.name())
+        and any given in sent { given.asks_for(planned, plan.start) }
+    }
+}
+
 // `if_elsewhere` is the message for an edit that's in none of these zones.
 pub fn read_plan(
   current: ZoneSet,
@@ -131,14 +143,7 @@ pub fn read_plan(
   if_elsewhere: error.Sentence,
 ) -> Plan {
   claim if succeeds {
-    identical(result.current, current)
-      and result.start == current.next_change(now)
-      and (every given in sent {
-        any planned in result.edits { given.asks_for(planned, result.start) }
-      })
-      and every planned in result.edits {
-        any given in sent { given.asks_for(planned, result.start) }
-      }
+    identical(result.current, current) and is_as_sent(result, now, sent)
   }
 
   start = current.next_change(now)

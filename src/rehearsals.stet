@@ -26,6 +26,8 @@ pub type Findings {
 
 // Says whether the findings have all that a customer relies on them for.
 pub spec fn Findings.are_right(self, zone: Zone, host: Host, start: Moment) -> Bool {
+  opaque
+
   (@verdict is :unsafe or is_clear_of_retired(zone, host, start))
     and is_clock_caught_up(zone, host, start)
     and every name: Name {
@@ -76,7 +78,7 @@ pub fn rehearse(plan: Plan, host: Host, scope: Scope = Scope {}, room: Int? = no
     }
   }
 
-  claim if succeeds and plan.current.is_sound() and scope.others.is_sound() and host.is_sound() {
+  claim if succeeds and plan.zones.is_sound() and scope.others.is_sound() and host.is_sound() {
     every domain, found in result.domains {
       scope.zone(plan, domain) is some(zone)
         and found.are_right(zone, host.with_planned(plan.zones), plan.start)
@@ -86,7 +88,15 @@ pub fn rehearse(plan: Plan, host: Host, scope: Scope = Scope {}, room: Int? = no
   planned = host.with_planned(plan.zones)
   var domains = Map<Name, Findings>(), effort = Effort(room)
   effort.spend(scope.steps_to_find)
-  for domain in (plan.zones.domains() + scope.others.domains()).sorted() {
+  covered = (plan.zones.domains() + scope.others.domains()).sorted()
+  for done, domain in covered {
+    invariant every other: Name { domains.has(other) == covered[..done].has(other) }
+    invariant every other, found in domains {
+      if planned.is_sound() and scope.others.is_sound() {
+        scope.zone(plan, other) is some(its) and found.are_right(its, planned, plan.start)
+      }
+    }
+
     zone = scope.zone(plan, domain) else panic("a set has its domains")
     domains[domain] = examine(zone, plan, planned, edit effort)
   }

@@ -1,6 +1,7 @@
 // A rehearsal as it's sent to the customer. An `until` that's left out means for good.
 import json { Json }
 import ./addresses { Address }
+import ./hosts { Host }
 import ./journeys { Journey, accounts_for }
 import ./names { Name }
 import ./plans { Plan }
@@ -8,8 +9,9 @@ import ./problems { Kind, Problem, Verdict }
 import ./records { Record }
 import ./rehearsals { Findings, Outlook, Rehearsal }
 import ./safer_timings { Suggestion }
-import ./visitors { Visit }
+import ./visitors { Visit, could_visit, is_clear_of_retired, is_clock_caught_up }
 import ./timelines
+import ./zones { Zone }
 
 pub data Report is Json {
   domain: Name,
@@ -70,6 +72,31 @@ pub spec fn Report.shows(self, name: Name, visit: Visit) -> Bool {
   any listed in @names { listed.name.stands_for(name) and listed.shows(visit) }
 }
 
+// Says whether the report has all that a customer relies on it for. These are also the claims on a
+// report of one domain.
+pub spec fn DomainReport.is_right(self, zone: Zone, host: Host, start: Moment) -> Bool {
+  opaque
+
+  (@verdict is :unsafe or is_clear_of_retired(zone, host, start))
+    and is_clock_caught_up(zone, host, start)
+    and every name: Name {
+      every visit: Visit {
+        if could_visit(zone, host, start, name, visit) {
+          any listed in @names { listed.name.stands_for(name) and listed.shows(visit) }
+        }
+      }
+    }
+}
+
+pub spec fn JointReport.covers(self, domain: Name) -> Bool {
+  any listed in @domains { listed.domain == domain }
+}
+
+pub spec fn JointReport.has_worst_verdict(self) -> Bool {
+  (@verdict is :safe) == (every listed in @domains { listed.verdict is :safe })
+    and (@verdict is :unsafe) == any listed in @domains { listed.verdict is :unsafe }
+}
+
 spec fn NameReport.shows(self, visit: Visit) -> Bool {
   any shown in @destinations {
     shown.from <= visit.time < (shown.until else timelines.end_of_time)
@@ -107,6 +134,12 @@ pub fn report(domain: Name, plan: Plan, rehearsal: Rehearsal, suggestion: Sugges
 }
 
 pub fn joint_report(plan: Plan, rehearsal: Rehearsal, suggestion: Suggestion?) -> JointReport {
+  claim result.has_worst_verdict()
+  claim every domain: Name { result.covers(domain) == rehearsal.domains.has(domain) }
+  claim every listed in result.domains {
+    rehearsal.domains.get(listed.domain) is some(found) and listed.tells(found)
+  }
+
   claim match suggestion {
     some(offered) => result.safer_timings is some(sent) and sent.is_just(offered)
     none => result.safer_timings is none
@@ -121,7 +154,19 @@ pub fn joint_report(plan: Plan, rehearsal: Rehearsal, suggestion: Suggestion?) -
   }
 }
 
+spec fn DomainReport.tells(self, found: Findings) -> Bool {
+  every zone: Zone {
+    every host: Host {
+      every start: Moment {
+        if found.are_right(zone, host, start) { @is_right(zone, host, start) }
+      }
+    }
+  }
+}
+
 fn domain_report(plan: Plan, domain: Name, found: Findings) -> DomainReport {
+  claim result.domain == domain and result.verdict == found.verdict and result.tells(found)
+
   DomainReport {
     domain,
     edited: plan.zones.has(domain),

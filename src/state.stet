@@ -18,6 +18,10 @@ pub data DomainIndexes { owner: store.Index<Text>, ancestor: store.Index<Text> }
 
 pub DomainIndexes is store.Indexes<Text, Private<Zone>> {
   fn add_keys(edit self, domain: Text, stored: Private<Zone>) {
+    claim every id: Text {
+      @owner.has(id) == (id == stored.owner or (old @owner).has(id))
+    }
+
     @owner.add(stored.owner)
     name = Name.read(domain) else panic("a domain's key is its name")
     for ancestor in name.ancestors() { @ancestor.add(ancestor.text()) }
@@ -66,6 +70,8 @@ pub State is store.Tables
 pub spec fn zone_in(stored: Private<Zone>) -> Zone? {
   stored.read(private_rows.read_as(stored.owner))
 }
+
+pub spec fn State.zone(self, domain: Name) -> Zone? { zone_in(try @domains.row(domain.text())) }
 
 // Says whether each zone is sound, and is kept under its own domain, among the stored or the
 // deleted.

@@ -92,10 +92,13 @@ pub spec fn could_look_up(zone: Zone, host: Host, start: Moment, lookup: Lookup)
     and could_pass(zone, host, lookup.name, lookup.target, lookup.time, lookup.aliases)
 }
 
-// Says whether a name in the zone's domain could lead a visitor into one of `others`.
+// Says whether a name in the zone's domain could lead a visitor out of it, and into one of
+// `others`.
 pub spec fn could_lead_into(zone: Zone, host: Host, start: Moment, others: ZoneSet) -> Bool {
   any lookup: Lookup {
-    could_look_up(zone, host, start, lookup) and others.holding(lookup.target) is not none
+    could_look_up(zone, host, start, lookup)
+      and not lookup.target.is_within(zone.domain)
+      and others.holds(lookup.target)
   }
 }
 

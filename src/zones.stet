@@ -597,16 +597,49 @@ pub fn Zone.names_within(self, domain: Name, start: Moment) -> List<Name> {
   @names(start).filter(name => name.is_within(domain))
 }
 
-// Returns where the aliases of names within `domain` point, if visitors who asked before `end` may
-// have them at `start` or later.
+// Says whether a name within `domain` has an alias to `target` that a visitor who asks before `end`
+// may have at `start` or later.
+pub spec fn Zone.has_alias(self, domain: Name, target: Name, start: Moment, end: Moment) -> Bool {
+  any name: Name {
+    name.is_within(domain) and name.is_within(@domain) and any asked: Moment {
+      asked < end and is_live_alias(@record_at(name, asked), target, asked, start)
+    }
+  }
+}
+
+spec fn is_live_alias(given: Record?, target: Name, asked: Moment, start: Moment) -> Bool {
+  given is some(record)
+    and record.target is :alias(next)
+    and next == target
+    and start <= asked + record.ttl * 1s
+}
+
 pub fn Zone.alias_targets(
   self,
   domain: Name,
   start: Moment,
   end: Moment = end_of_time,
 ) -> List<Name> {
+  claim every target: Name {
+    if start < end_of_time and @has_alias(domain, target, start, end) { result.has(target) }
+  }
+
   var found = List<Name>()
   for name, node in @nodes {
+    invariant every earlier: Name {
+      every target: Name {
+        every asked: Moment {
+          if start < end_of_time
+              and asked < end
+              and earlier.is_within(domain)
+              and not _rest.has(earlier)
+              and is_live_alias(@record_at(earlier, asked), target, asked, start) {
+            found.has(target)
+          }
+        }
+      }
+    }
+
     if name.is_within(domain) { found.append(node.alias_targets(start, end)) }
   }
 
@@ -614,8 +647,28 @@ pub fn Zone.alias_targets(
 }
 
 fn Node.alias_targets(self, start: Moment, end: Moment) -> List<Name> {
+  claim every target: Name {
+    every asked: Moment {
+      if start < end_of_time
+          and asked < end
+          and is_live_alias(@record.at(asked), target, asked, start) {
+        result.has(target)
+      }
+    }
+  }
+
   var found = List<Name>()
   for i, step in @record.steps {
+    invariant every target: Name {
+      every asked: Moment {
+        if start < end_of_time
+            and asked < min(@record.steps.get(i)?.since else end, end)
+            and is_live_alias(@record.at(asked), target, asked, start) {
+          found.has(target)
+        }
+      }
+    }
+
     record = step.value else continue
     :alias(target) = record.target else continue
     until = min(@record.steps.get(i + 1)?.since else end, end)

@@ -243,3 +243,37 @@ pub proof fn unmentioned_name_is_like(
     if zone.exists(other, time) { zone.exists(above, time) }
   }
 }
+
+// A name within `domain` gets a record from within it too, unless a wildcard above answers for all
+// of the domain.
+pub proof fn reply_is_within(zone: Zone, domain: Name, name: Name, time: Moment) {
+  require name.is_within(domain)
+  claim if zone.reply(name, time) is some(record) {
+    (domain.is_below(zone.domain) and zone.reply(domain, time) == record) or any owner: Name {
+      owner.is_within(domain)
+        and owner.is_within(zone.domain)
+        and zone.record_at(owner, time) == record
+    }
+  }
+
+  decreases name.size()
+
+  wildcard_answers_below(zone, name, time)
+  if zone.exists(name, time) or name == domain { return }
+  names.within_by_parent(name, domain)
+  above = name.parent() else return
+  reply_is_within(zone, domain, above, time)
+  if above.wildcard() is some(wildcard) {
+    names.within_by_parent(wildcard, domain)
+    names.within_by_parent(wildcard, zone.domain)
+  }
+}
+
+proof fn wildcard_answers_below(zone: Zone, name: Name, time: Moment) {
+  claim zone.wildcard_reply(name, time) is none or name.is_below(zone.domain)
+  decreases name.size()
+
+  above = name.parent() else return
+  wildcard_answers_below(zone, above, time)
+  names.within_by_parent(above, zone.domain)
+}

@@ -11,7 +11,9 @@ import ./memories { Answer, Memory }
 import ./names { Name }
 import ./reply_sizes
 import ./timelines { Span, end_of_time }
-import ./visitors { Lookup, Visit, could_have, could_look_up, could_pass, could_reach }
+import ./visitors {
+  Lookup, Visit, could_be_stranded, could_have, could_look_up, could_pass, could_reach,
+}
 import ./zones { Era, Zone }
 
 // Resolvers give up well before this.
@@ -151,6 +153,39 @@ pub spec fn accounts_for(journeys: [Journey], address: Address, time: Moment) ->
   }
 }
 
+// This is `visitors.could_be_stranded`, in terms of what's been gathered.
+pub spec fn strands(world: World, name: Name, time: Moment, followed: Int) -> Bool {
+  decreases 33 - followed
+
+  if followed > 32 { return true }
+  memory = world.get(name) else return false
+  (followed > 0 and memory.holds(:no_record, time)) or any next: Name {
+    memory.holds(:alias(next), time) and strands(world, next, time, followed + 1)
+  }
+}
+
+pub spec fn never_strands(world: World, name: Name, start: Moment) -> Bool {
+  opaque
+
+  every time: Moment {
+    not (start <= time < end_of_time and strands(world, name, time, 0))
+  }
+}
+
+spec fn answer_strands(world: World, answer: Answer, time: Moment, followed: Int) -> Bool {
+  match answer {
+    :no_record => followed > 0
+    :alias(next) => strands(world, next, time, followed + 1)
+    :address(_) | :outside => false
+  }
+}
+
+pub spec fn has_broken_chain(journeys: [Journey]) -> Bool {
+  any journey in journeys {
+    journey.end is :circle | :too_far or (journey.end is :no_record and journey.via.size > 0)
+  }
+}
+
 // Returns the journeys that go on from `name` during `span`, for a visitor who has already looked
 // up the names in `passed`.
 // allow(may-not-terminate): each call adds a name to `passed`, and it stops at `max_aliases`.
@@ -171,6 +206,13 @@ pub fn follow(
     }
   }
 
+  // Nor is a loop or a dead end.
+  claim if succeeds and not has_broken_chain(result) {
+    every time: Moment {
+      not (span.covers(time) and strands(world, name, time, passed.size))
+    }
+  }
+
   path = passed + [name]
   if passed.has(name) { return [finish(path, :circle, span, edit effort)] }
   if passed.size > max_aliases { return [finish(path, :too_far, span, edit effort)] }
@@ -185,6 +227,14 @@ pub fn follow(
             and memory.holds(earlier, visit.time)
             and answer_leads_to(world, earlier, visit) {
           accounts_for(found, visit.address, visit.time)
+        }
+      }
+    }
+
+    invariant has_broken_chain(found) or every time: Moment {
+      every earlier: Answer {
+        if not _rest.has(earlier) and span.covers(time) and memory.holds(earlier, time) {
+          not answer_strands(world, earlier, time, passed.size)
         }
       }
     }
@@ -213,6 +263,14 @@ fn follow_answer(
     }
   }
 
+  claim if succeeds and not has_broken_chain(result) {
+    every time: Moment {
+      if span.covers(time) and remembered.any(each => each.covers(time)) {
+        not answer_strands(world, answer, time, path.size - 1)
+      }
+    }
+  }
+
   effort.spend(remembered.size)
   var found = List<Journey>()
   for done, known in remembered {
@@ -222,6 +280,14 @@ fn follow_answer(
             and remembered[i].covers(visit.time)
             and answer_leads_to(world, answer, visit) {
           accounts_for(found, visit.address, visit.time)
+        }
+      }
+    }
+
+    invariant has_broken_chain(found) or every time: Moment {
+      every i in 0..done {
+        if span.covers(time) and remembered[i].covers(time) {
+          not answer_strands(world, answer, time, path.size - 1)
         }
       }
     }

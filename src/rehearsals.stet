@@ -2,14 +2,14 @@
 import ./effort { Effort }
 import ./hosts { Host }
 import ./house_rules { HouseRules }
-import ./journeys { Journey, World, accounts_for, leads_to }
+import ./journeys { Journey, World, accounts_for, has_broken_chain, leads_to, never_strands }
 import ./names { Name }
 import ./plans { Plan }
 import ./problems { Kind, Problem, Verdict, verdict_for, worst }
 import ./records { lifetime }
 import ./reply_sizes
 import ./timelines { Span }
-import ./visitors { Visit, could_visit, is_clear_of_retired, is_clock_caught_up }
+import ./visitors { Visit, could_visit, is_clear_of_retired, is_clock_caught_up, strands_nobody }
 import ./zone_sets { ZoneSet }
 import ./zones { Zone }
 
@@ -28,7 +28,8 @@ pub type Findings {
 pub spec fn Findings.are_right(self, zone: Zone, host: Host, start: Moment) -> Bool {
   opaque
 
-  (@verdict is :unsafe or is_clear_of_retired(zone, host, start))
+  (@verdict is :unsafe
+      or (is_clear_of_retired(zone, host, start) and strands_nobody(zone, host, start)))
     and is_clock_caught_up(zone, host, start)
     and every name: Name {
       every visit: Visit {
@@ -112,6 +113,7 @@ fn examine(zone: Zone, plan: Plan, host: Host, edit effort: Effort) -> Findings 
   world = journeys.gather(zone, host, plan.start, edit effort)
   if world.any((name, _) => host.is_clock_behind(name)) { fail ClockBehind {} }
   proof journeys.lookups_are_in_world(world, zone, host, plan.start)
+  prove if zone.is_sound() and host.is_sound() { is_clock_caught_up(zone, host, plan.start) }
 
   names = world.keys().filter(name => name.is_within(zone.domain)).sorted()
   known = plain_problems(plan, zone.domain, names, host.rules(), edit effort)
@@ -131,7 +133,19 @@ fn examine(zone: Zone, plan: Plan, host: Host, edit effort: Effort) -> Findings 
     prove journeys.stand_in(world, name) is some(gathered) and names.has(gathered)
   }
 
-  judge(world, names, plan.start, host, known, edit effort)
+  proof journeys.gathered_names_show_stranding(world, names, zone, host, plan.start)
+  found = judge(world, names, plan.start, host, known, edit effort)
+
+  // The claim is proved much sooner in parts.
+  prove if zone.is_sound() and host.is_sound() and found.verdict is not :unsafe {
+    strands_nobody(zone, host, plan.start)
+  }
+
+  prove if zone.is_sound() and host.is_sound() and found.verdict is not :unsafe {
+    is_clear_of_retired(zone, host, plan.start)
+  }
+
+  found
 }
 
 // Returns the problems with the plan's edits to `domain` that can be found without following any
@@ -171,6 +185,10 @@ fn judge(
     every name in names { avoids_retired(world, name, start, host) }
   }
 
+  claim if succeeds and result.verdict is not :unsafe {
+    every name in names { never_strands(world, name, start) }
+  }
+
   claim if succeeds {
     every name in names { has_outlook(result.outlooks, world, name, start) }
   }
@@ -179,6 +197,7 @@ fn judge(
   for done, name in names {
     invariant has_danger(problems)
       or every i in 0..done { avoids_retired(world, names[i], start, host) }
+    invariant has_danger(problems) or every i in 0..done { never_strands(world, names[i], start) }
 
     found = journeys.follow(world, [], name, Span { from: start }, edit effort)
     is_shown = not is_unused_wildcard(name, found)
@@ -222,6 +241,7 @@ spec fn has_danger(problems: [Problem]) -> Bool {
 }
 
 fn problems_on(name: Name, found: [Journey], host: Host) -> List<Problem> {
+  claim has_danger(result) or not has_broken_chain(found)
   claim has_danger(result) or every visit: Visit {
     not (accounts_for(found, visit.address, visit.time)
       and host.has_retired(visit.address, visit.time))

@@ -9,7 +9,7 @@ import ./problems { Kind, Problem, Verdict }
 import ./records { Record }
 import ./rehearsals { Findings, Outlook, Rehearsal }
 import ./safer_timings { Suggestion }
-import ./visitors { Visit, could_visit, is_clear_of_retired, is_clock_caught_up }
+import ./visitors { Visit, could_visit, is_clear_of_retired, is_clock_caught_up, strands_nobody }
 import ./timelines
 import ./zones { Zone }
 
@@ -77,7 +77,8 @@ pub spec fn Report.shows(self, name: Name, visit: Visit) -> Bool {
 pub spec fn DomainReport.is_right(self, zone: Zone, host: Host, start: Moment) -> Bool {
   opaque
 
-  (@verdict is :unsafe or is_clear_of_retired(zone, host, start))
+  (@verdict is :unsafe
+      or (is_clear_of_retired(zone, host, start) and strands_nobody(zone, host, start)))
     and is_clock_caught_up(zone, host, start)
     and every name: Name {
       every visit: Visit {

@@ -64,6 +64,40 @@ pub spec fn is_clear_of_retired(zone: Zone, host: Host, start: Moment) -> Bool {
   }
 }
 
+// Says whether a visitor who has come to `name` by `followed` aliases could meet a dead end, or go
+// on for more than 32 aliases, as anyone in a loop could.
+pub spec fn could_be_stranded(
+  zone: Zone,
+  host: Host,
+  name: Name,
+  time: Moment,
+  followed: Int,
+) -> Bool {
+  decreases 33 - followed
+
+  if followed > 32 or (followed > 0 and could_have(zone, host, name, :no_record, time)) {
+    return true
+  }
+
+  any next: Name {
+    could_have(zone, host, name, :alias(next), time)
+      and could_be_stranded(zone, host, next, time, followed + 1)
+  }
+}
+
+// Says whether no name in the domain could ever lead to a loop or a dead end.
+pub spec fn strands_nobody(zone: Zone, host: Host, start: Moment) -> Bool {
+  opaque
+
+  every name: Name {
+    every time: Moment {
+      if name.is_well_formed() and name.is_within(zone.domain) and start <= time < end_of_time {
+        not could_be_stranded(zone, host, name, time, 0)
+      }
+    }
+  }
+}
+
 // Says whether a visitor who looks up `name` at `time` could come to look up `other`.
 pub spec fn could_pass(
   zone: Zone,

@@ -64,7 +64,8 @@ None.
 - Safer timings begin at least five minutes from now. They may add edits that cut a current record's
   lifetime to `min_ttl`. The search tries only a few arrangements, and skips any that takes too much
   work, so it may miss one that works. It offers none while the plan has a problem that no timing
-  could mend.
+  could mend. A removal waits only for aliases that the plan itself changes, and not for ones that
+  staff have just dropped. Only a joint rehearsal orders edits by chains that leave the plan's domains.
 - Someone else's domain gets 404, as an unknown one does. One stored domain can't be inside another (409).
 - Anyone may sign up, but has no domains until staff give them one. If they leave, their domains stay,
   with no owner.
@@ -77,3 +78,6 @@ None.
 - A plan whose names could lead too many ways, which takes some 100,000 destinations or fewer with long
   chains, gets 422 and no verdict, whatever its reply's size. Safer timings are offered even if their
   own reply would be too large.
+- A joint rehearsal's work includes following the aliases out of every domain that the caller may open.
+  Some 60 domains of 1,000 plain records fit. Edited domains that hold over about 50 MB, counting
+  replaced records, get 422 before their edits are checked, and so do the other covered ones afterward.

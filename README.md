@@ -31,6 +31,47 @@ It listens on `HOST` and `PORT` (127.0.0.1:8080), and keeps its data in `DATA` (
 That plan is `unsafe`, since both names could lead to the retired server from 12:00 to 12:30. Its
 `safer_timings` cut the old record's lifetime to a minute at 10:30, and still move at 11:30.
 
+## Rehearsing several domains together
+
+`POST /domains/DOMAIN/rehearse` judges one domain, so it can call a plan safe that breaks another.
+Prefer a joint rehearsal, `POST /rehearse`, whenever a move edits more than one domain, or other
+domains may point at the one that's edited. Add `owner` before a server retires, to find a domain
+that's been forgotten.
+
+    curl -X PUT $api/domains/shop.example --oauth2-bearer $boss --json '{
+      "owner": "ann", "missing_ttl": 300, "records": [
+        {"name": "shop.example", "ttl": 3600, "addresses": ["192.0.2.1"]},
+        {"name": "www.shop.example", "ttl": 3600, "alias": "ann.example"}]}'
+
+    curl $api/rehearse --oauth2-bearer $ann --json '{"owner": "ann", "edits": [
+      {"at": "2040-06-01T10:00:00Z",
+       "set": {"name": "ann.example", "ttl": 3600, "addresses": ["192.0.2.2"]}},
+      {"at": "2040-06-01T10:00:00Z",
+       "set": {"name": "shop.example", "ttl": 3600, "addresses": ["192.0.2.2"]}}]}'
+
+That's `safe`. By itself, shop.example's move would be `unsafe`, since its `www` leads to ann.example.
+
+A customer may edit any of their own domains, and staff any at all. The edits are one plan, and those
+with no time are made at the same moment. The rehearsal covers every name in:
+- Each domain that's edited.
+- Each other one that the caller may open, if it has a name that leads into an edited one. The chain
+  may use current or remembered aliases, whether or not their times meet, and may pass through
+  wildcards and anyone's domains, even deleted ones.
+- All of `owner`'s domains.
+
+The reply has `domains`, sorted by name, each with `domain`, `edited`, and its own `verdict`, `names`
+and `problems`. Its `verdict` is the worst of theirs, and `from`, `settled_at` and `safer_timings` are
+for the whole plan. Safer timings touch only the edited domains. Send them back with the same `owner`.
+
+| Refusal | When |
+|-|-|
+| 403 | A customer gives any `owner` but themselves |
+| 400, field `owner` | Staff give an `owner` who has no account |
+| 400, field `edits` | There are no edits and no `owner` |
+| 400 `other_domain` | An edit's domain is someone else's, or isn't stored |
+| 409 `clock_behind` | The clock is behind a domain that a covered one needs |
+| 400 `too_many`, 422 `too_tangled` | The request as a whole is over 500 edits, or the limit on work or size |
+
 ## Routes
 
 | Route | Who | What |
@@ -41,6 +82,7 @@ That plan is `unsafe`, since both names could lead to the retired server from 12
 | `PUT`, `DELETE /domains/DOMAIN` | staff | Store or delete a domain's owner and all of its records |
 | `GET /domains`, `GET /domains/DOMAIN` | its owner, staff | List domains, or show one |
 | `POST /domains/DOMAIN/rehearse` | its owner, staff | Rehearse a plan. Nothing is saved |
+| `POST /rehearse` | signed in | Rehearse a plan across several domains. Nothing is saved |
 | `PUT /rules` | staff | Replace all of the house rules |
 | `PUT`, `DELETE /retirements/ADDRESS` | staff | Set or cancel the time when a server retires |
 | `GET /rules`, `GET /retirements` | signed in | Show them |
@@ -93,11 +135,15 @@ A reply is never over 20 MB, and is never shortened. A plan that would need more
 Here a name *could* lead somewhere if, for each name on the way, a visitor may have asked at a time
 when the records gave that answer, and no more than its lifetime ago. That takes in wildcards, the
 plan's edits, staff's recent changes, other stored domains and deleted ones. src/visitors.stet says
-it exactly.
+it exactly. What's said of a domain holds for each one that a joint rehearsal shows.
 
 Proved:
-- Unless the verdict is `unsafe`, no name in the domain could lead to a retired server, at any time
-  from the rehearsal's start and by any number of aliases. That includes names that no record mentions.
+- Unless the verdict is `unsafe`, no name in the domain could lead to a retired server, a loop or a
+  dead end, at any time from the rehearsal's start and by any number of aliases. That includes names
+  that no record mentions.
+- A joint rehearsal shows only domains that the caller may open. Of those, it shows each one that's
+  edited, that's `owner`'s, or that has a name that could lead into an edited one. Each is judged with
+  all of the plan's edits made, and the whole gets the worst verdict.
 - Every address that a name could lead to is shown for as long as it could, under that name or a
   wildcard above it, unless a loop or too long a chain is shown there at that time.
 - There's no verdict while the clock is a second or more behind the saved time of a change to the
@@ -115,8 +161,9 @@ Proved:
 - No route frees a name once it's been kept as closed.
 
 Where the proofs stop:
-- They begin with the request once it's read, and end with the reply before it's written as JSON. They
-  trust the server library to say who is calling and what the time is, and to keep what's stored.
+- They begin with the request once it's read and its `owner` is looked up, and end with the reply before
+  it's written as JSON. They trust the server library to say who is calling and what the time is, and
+  to keep what's stored.
 - They cover replies that have a verdict, and don't say that a plan gets one.
 - They need each stored domain's notes on which names have records below them to be right. Every
   route is proved to keep them so, but data from before that proof isn't checked.
@@ -130,9 +177,12 @@ Checked on every call:
 - The store also refuses a customer's change to records, house rules or retirement dates.
 
 Only tested:
-- That no destination is made up, that loops, dead ends, gaps, `via` and `settled_at` are right, and
-  that a harmless plan is called safe. The reply's JSON is compared with a slow model, second by
-  second, on generated plans, while staff change, delete and store domains.
+- That no destination is made up, that each loop, dead end, gap, `via` and `settled_at` is shown
+  rightly, and that a harmless plan is called safe. The reply's JSON is compared with a slow model,
+  second by second, on generated plans, while staff change, delete and store domains.
+- That a joint rehearsal covers no more of the caller's domains than it should, and counts a chain
+  whose aliases' times don't meet. Also its `edited`, its order and its refusals, and that its safer
+  timings get their verdict when they're sent back.
 - That a deleted domain below the plan's own gives `clock_behind` too, and that unrelated ones don't.
 - That safer timings make the same edits as the plan, and are found for ordinary moves.
 - That following an alias, or taking over part of a deleted domain, shows nothing of its other names,

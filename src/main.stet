@@ -3,12 +3,14 @@
 // What must never happen, and what stops it:
 // - A plan that could lead to a retired server is called safe, or an old answer is dropped too
 //   soon. See the claims on `rehearsal_routes.report_on`, whose terms are in visitors.stet.
+// - A joint plan is called safe though it breaks a domain that it doesn't mention, or shows a
+//   customer someone else's. See the claims on `joint_routes.report_on`.
 // - A plan is called safe because the clock is behind a change to a domain. `report_on` has a claim
 //   for that too, and `domain_routes.put_domain` and `remove_domain` claim to save the time.
 // - A staff change loses an answer that visitors still have. `State.rules` is proved to rule that
 //   out in every route.
 // - The timings that are offered aren't those that were rehearsed. See the claims on
-//   `safer_timings.suggest` and `reports.report`.
+//   `safer_timings.suggest`, `reports.report` and `reports.joint_report`.
 // - A customer reads another's domain. The claims below and those in access.stet rule that out.
 // - A customer changes a record, a rule or a retirement date. `State.rules` is proved to hold.
 // - A stranger takes a departed customer's name. The claims below say where accounts are added and

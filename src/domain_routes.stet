@@ -93,6 +93,7 @@ pub fn put_domain(
   missing_ttl: Ttl,
   records: [Record],
 ) {
+  require records.all(record => record.name.is_within(domain))
   claim if succeeds and (old state).is_sound() {
     state.is_sound()
       and state.domains.row(domain.text()) is some(stored)

@@ -81,8 +81,11 @@ pub fn Plan.new(current: ZoneSet, now: Moment, edits: [Edit]) -> Plan {
   claim if succeeds {
     identical(result.current, current)
       and result.start == current.next_change(now)
-      and (every planned in edits { current.holds(planned.change.name()) })
       and every planned: Edit { result.edits.has(planned) == edits.has(planned) }
+  }
+
+  claim if succeeds {
+    every planned in result.edits { current.holds(planned.change.name()) }
   }
 
   if edits.size > max_edits { fail BadEdit { index: max_edits, mistake: :too_many } }
@@ -93,6 +96,7 @@ pub fn Plan.new(current: ZoneSet, now: Moment, edits: [Edit]) -> Plan {
   var latest = Map<Name, Edit>()
   for done, index in order {
     invariant is_in_order(sorted[..done])
+    invariant every i in 0..done { current.holds(sorted[i].change.name()) }
     invariant every i in 0..done {
       latest.get(sorted[i].change.name()) is some(last) and sorted[i].at <= last.at
     }

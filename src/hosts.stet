@@ -339,7 +339,6 @@ pub proof fn former_alias_is_within(
       or (domain.is_within(deleted) and host.has_left(deleted, domain, :alias(next), time))
   }
 
-  names.within_by_parent(domain, deleted)
   if host.state.deleted_domains.row(deleted.text()) is some(row)
       and zone_in(row.zone) is some(zone) {
     memories.alias_is_within(zone, domain, name, next, start, time, row.silent_since(host.now))

@@ -92,6 +92,8 @@ pub fn rehearse(plan: Plan, host: Host, scope: Scope = Scope {}, room: Int? = no
   covered = (plan.zones.domains() + scope.others.domains()).sorted()
   for done, domain in covered {
     invariant every other: Name { domains.has(other) == covered[..done].has(other) }
+
+    // Every domain is judged against the same host, which has all of the plan's edits made.
     invariant every other, found in domains {
       if planned.is_sound() and scope.others.is_sound() {
         scope.zone(plan, other) is some(its) and found.are_right(its, planned, plan.start)

@@ -14,9 +14,6 @@ pub fn ZoneSet.new(take zones: List<Zone> = []) -> ZoneSet {
   var by_domain = Map<Name, Zone>()
   for done, zone in take zones {
     invariant every i in 0..done { by_domain.has((old zones)[i].domain) }
-    invariant every domain, kept in by_domain {
-      kept.domain == domain and any i in 0..done { identical(kept, (old zones)[i]) }
-    }
 
     by_domain[copy zone.domain] = zone
   }
@@ -53,7 +50,6 @@ pub fn ZoneSet.holding(self, name: Name) -> read Zone? {
 
   levels = name.levels()
   for done, level in levels {
-    invariant every i in 0..done { not @has(levels[i]) }
     invariant identical(
       @zone_for(name),
       if done < levels.size { @zone_for(levels[done]) } else { none },

@@ -64,7 +64,6 @@ proof fn alias_has_a_source(
   }
 
   memories.alias_is_within(zone, zone.domain, name, next, start, time, end_of_time)
-  names.within_by_parent(zone.domain, zone.domain)
   prove every deleted: Name {
     if host.has_left(deleted, name, :alias(next), time) {
       host.once_had_alias(deleted.text(), zone.domain, next, start)

@@ -260,13 +260,8 @@ pub proof fn reply_is_within(zone: Zone, domain: Name, name: Name, time: Moment)
 
   wildcard_answers_below(zone, name, time)
   if zone.exists(name, time) or name == domain { return }
-  names.within_by_parent(name, domain)
   above = name.parent() else return
   reply_is_within(zone, domain, above, time)
-  if above.wildcard() is some(wildcard) {
-    names.within_by_parent(wildcard, domain)
-    names.within_by_parent(wildcard, zone.domain)
-  }
 }
 
 proof fn wildcard_answers_below(zone: Zone, name: Name, time: Moment) {
@@ -275,5 +270,4 @@ proof fn wildcard_answers_below(zone: Zone, name: Name, time: Moment) {
 
   above = name.parent() else return
   wildcard_answers_below(zone, above, time)
-  names.within_by_parent(above, zone.domain)
 }

@@ -1,7 +1,11 @@
 # Notes
 
 ## Open questions about the spec
-None.
+The ticket for `ignore` waives any problem of a listed name, except a house rule or `outside`. That
+clashes with two rules below that it doesn't mention, so they stand until the owner says otherwise.
+- Should `ignore` waive `retired_server`? SPEC.md and rule 1 say never, so it counts and isn't marked.
+- Should it waive a loop or a dead end that a joint plan's own edits bring about? Rule 10 says never,
+  so at `POST /rehearse` that counts and isn't marked. A rehearsal of one domain does waive it.
 
 ## What must always hold
 1. My plan is never called safe if one of my names could lead to a retired server, in any domain that
@@ -21,6 +25,8 @@ None.
 10. A joint plan is never called safe if its edits could send a name in any of my domains to a retired
     server, a loop or a dead end, even in a domain that I didn't mention.
 11. No other customer is told of my domain merely because it points at theirs.
+12. Ignoring a name hides nothing. I'm shown the same destinations and problems as without it.
+13. Ignoring one name never excuses a problem with another.
 
 ## Other rules
 - Names ignore case and a final dot, and have to be ASCII, so send others in their xn-- form. An
@@ -33,6 +39,8 @@ None.
   moment is in time.
 - A rehearsal covers all of its domains' names, so one that the plan doesn't touch can make it unsafe,
   however far off the retirement is. Only a joint rehearsal reports other domains' aliases to them.
+- A joint plan brings about a loop or a dead end unless, with no edits, visitors could meet it by the
+  same aliases for all of the time that it's shown. So one that the plan prolongs or reroutes counts.
 - A joint rehearsal's `owner` is an account's name, in any letter case, and `edits` may be left out.
   An owner with no domains, and no edits, is `safe` with no `domains`. A bad `owner` is refused first.
 - A plan with an alias that leaves the stored domains is `unverified` at best.
@@ -64,8 +72,11 @@ None.
 - Safer timings begin at least five minutes from now. They may add edits that cut a current record's
   lifetime to `min_ttl`. The search tries only a few arrangements, and skips any that takes too much
   work, so it may miss one that works. It offers none while the plan has a problem that no timing
-  could mend. A removal waits only for aliases that the plan itself changes, and not for ones that
-  staff have just dropped. Only a joint rehearsal orders edits by chains that leave the plan's domains.
+  could mend, unless that's ignored. A removal waits only for aliases that the plan itself changes, and
+  not for ones that staff have just dropped. Only a joint rehearsal orders edits by chains that leave
+  the plan's domains.
+- Safer timings may leave an ignored name with other problems than it had, but never break one that
+  had none.
 - Someone else's domain gets 404, as an unknown one does. One stored domain can't be inside another (409).
 - Anyone may sign up, but has no domains until staff give them one. If they leave, their domains stay,
   with no owner.

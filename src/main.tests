@@ -934,6 +934,147 @@ test "a joint rehearsal sees all of a change that staff make at the same time, o
   })
 }
 
+// Stores domains with leftovers at 07:00, and returns Ann at 09:00. `more` goes in a.test.
+fn store_leftovers(more: [(Str, Str)] = []) -> TestClient {
+  set_clock("07:00:00")
+  (boss, ann, _) = (log_in("boss"), sign_up("ann"), sign_up("bob"))
+  _ = boss.put("/retirements/192.0.2.1", noon)
+  store_hourly(
+    boss,
+    "a.test",
+    "ann",
+    more + [
+      ("a.test", old_server),
+      ("www.a.test", "a.test"),
+      ("tmp.a.test", new_server),
+      ("blog.a.test", "gone.a.test"),
+    ],
+  )
+  store_hourly(boss, "b.test", "ann", [
+    ("www.b.test", "a.test"),
+    ("p.b.test", "q.b.test"),
+    ("q.b.test", "p.b.test"),
+  ])
+  store_hourly(boss, "x.test", "bob", [("www.x.test", "gone.x.test")])
+  set_clock("09:00:00.1")
+  ann
+}
+
+fn move_a(time: Str) -> List<Edit> { edits_at(time, [("a.test", new_server)]) }
+
+const a_route = "/domains/a.test/rehearse"
+
+fn send_ignoring(client: TestClient, route: Str, edits: List<Edit>, ignore: List<Text>) -> Reply {
+  client.post(route, json.object().put("edits", edits).put("ignore", ignore).finish())
+}
+
+fn ignoring(client: TestClient, edits: List<Edit>, ignore: List<Text>) -> replies.Reply {
+  json.decode_strict<replies.Reply>(send_ignoring(client, a_route, edits, ignore).body)
+}
+
+fn marks(problems: [replies.Problem]) -> List<Text> {
+  problems.map(it => {
+    mark = it.ignored.map(value => " ignored={value}") else ""
+    "{it.kind} {it.name} {hours(it.from, it.until)}{mark}"
+  })
+}
+
+// Returns a rehearsal's JSON without the time of its start, which differs with each request.
+fn timeless(reply: Reply) -> Text { reply.body.replace(reply.text_at("from"), "") }
+
+const ignored_blog = "dead_end blog.a.test 09:00- ignored=true"
+
+test "an ignored leftover is still shown, but doesn't make a plan unsafe" with scenarios {
+  with_server(() => {
+    ann = store_leftovers()
+    sent = send_ignoring(ann, a_route, move_a("10:00"), ["Blog.A.test."])
+    reply = json.decode_strict<replies.Reply>(sent.body)
+    expect reply.verdict == "safe" and marks(reply.problems) == [ignored_blog]
+    expect reply.problems[0].verdict == "unsafe"
+
+    for body in [json.object(), json.object().put("ignore", List<Text>())] {
+      plain = ann.post(a_route, body.put("edits", move_a("10:00")).finish())
+      expect timeless(plain)
+        == timeless(sent).replace(`"safe"`, `"unsafe"`).replace(`,"ignored":true`, "")
+    }
+  })
+}
+
+test "an ignored leftover doesn't take away the safer timings" with scenarios {
+  with_server(() => {
+    ann = store_leftovers()
+    reply = ignoring(ann, move_a("11:30"), ["blog.a.test"])
+    expect reply.verdict == "unsafe"
+      and marks(reply.problems) == [
+        "retired_server a.test 12:00-12:30",
+        ignored_blog,
+        "retired_server www.a.test 12:00-12:30",
+      ]
+
+    offer = reply.safer_timings else panic("no timings were offered")
+    expect offer.edits == [edit_of(today("10:30"), "a.test", 60, old_server)] + move_a("11:30")
+    expect offer.verdict == "safe" and ignoring(ann, offer.edits, ["blog.a.test"]).verdict == "safe"
+    expect ignoring(ann, offer.edits, []).verdict == "unsafe"
+  })
+}
+
+test "ignoring a name doesn't excuse those below it, or those that lead through it" with scenarios {
+  with_server(() => {
+    ann = store_leftovers([("news.a.test", "blog.a.test")])
+    one = ignoring(ann, move_a("10:00"), ["blog.a.test"])
+    expect one.verdict == "unsafe"
+    expect marks(one.problems) == [ignored_blog, "dead_end news.a.test 09:00-"]
+    expect ignoring(ann, move_a("10:00"), ["blog.a.test", "news.a.test"]).verdict == "safe"
+
+    others = ignoring(ann, move_a("10:00"), ["gone.a.test", "*.a.test", "a.test"])
+    expect others.verdict == "unsafe" and others.problems.all(it => it.ignored is none)
+  })
+}
+
+test "a wildcard's problems are ignored only under that very wildcard" with scenarios {
+  with_server(() => {
+    ann = store_leftovers([("*.old.a.test", "gone.a.test")])
+    others = ignoring(ann, move_a("10:00"), ["blog.a.test", "x.old.a.test", "*.a.test"])
+    expect marks(others.problems) == ["dead_end *.old.a.test 09:00-", ignored_blog]
+    expect ignoring(ann, move_a("10:00"), ["blog.a.test", "*.old.a.test"]).verdict == "safe"
+  })
+}
+
+test "a gap can be ignored, and a name that goes missing is marked too" with scenarios {
+  with_server(() => {
+    (ann, ignore) = (store_leftovers(), ["blog.a.test", "tmp.a.test"].map<Text>(name => name))
+    removal = move_a("10:00") + edits_at("10:00", [("tmp.a.test", "")])
+    reply = ignoring(ann, removal + edits_at("10:10", [("tmp.a.test", new_server)]), ignore)
+    expect reply.verdict == "safe" and reply.safer_timings is none
+    expect marks(reply.problems) == [ignored_blog, "gap tmp.a.test 10:00-10:15 ignored=true"]
+    expect marks(ignoring(ann, removal, ignore).problems)
+      == [ignored_blog, "goes_missing tmp.a.test 10:00- ignored=true"]
+  })
+}
+
+test "a house rule, or an alias to the outside, can't be ignored" with scenarios {
+  (name, ttl, to, kind, verdict) = each(
+    ("tmp.a.test", 30, new_server, "ttl_out_of_range", "unsafe"),
+    ("tmp.a.test", 3600, "cdn.example", "outside", "unverified"),
+  )
+  with_server(() => {
+    edits = move_a("10:00") + [edit_of(today("10:00"), name, ttl, to)]
+    reply = ignoring(store_leftovers(), edits, ["blog.a.test", name])
+    expect reply.verdict == verdict
+    expect marks(reply.problems) == [ignored_blog, "{kind} {name} 10:00-"]
+  })
+}
+
+test "a retired server can't be ignored" with scenarios {
+  with_server(() => {
+    (ann, edits) = (store_leftovers(), move_a("11:30"))
+    reply = ignoring(ann, edits, ["blog.a.test", "a.test", "www.a.test"])
+    expect reply.verdict == "unsafe"
+    expect marks(reply.problems) == marks(ignoring(ann, edits, ["blog.a.test"]).problems)
+    expect reply.safer_timings?.verdict == "safe"
+  })
+}
+
 // The tests below find each route by themselves, starting from the requests that are sent here.
 fn set_up_customer(name: Str) -> Customer {
   (owner, spare, boss) = (sign_up(name), log_in(name), log_in("boss"))
@@ -943,6 +1084,7 @@ fn set_up_customer(name: Str) -> Customer {
   _ = owner.get("/domains/{name}.test")
   _ = rehearse(owner, "{name}.test", [move(name, "11:00")])
   _ = rehearse(owner, "{name}.test", [json.object().put("remove", "www.{name}.test").finish()])
+  _ = send_ignoring(owner, "/domains/{name}.test/rehearse", [], ["{name}.test", "www.{name}.test"])
   _ = send_joint(owner, edits_at("11:00", [("www.{name}.test", new_server)]), name)
   Customer {
     people: [owner],

@@ -10,12 +10,13 @@ import ./hosts { Host }
 import ./names { Name }
 import ./plans { BadEdit, Change, Edit, Mistake, Plan }
 import ./records { PlainName, Record }
-import ./rehearsals { ClockBehind }
+import ./rehearsals { ClockBehind, Scope }
 import ./reply_sizes
 import ./reports { Report }
 import ./safer_timings
 import ./state { State, database }
 import ./visitors { Visit, could_visit, is_clear_of_retired, is_clock_caught_up, strands_nobody }
+import ./waivers { IgnoreList }
 import ./zone_sets { ZoneSet }
 import ./zones { Zone }
 
@@ -27,7 +28,7 @@ pub fn add_routes(edit router: http.Router<Text>) {
 
 // An edit with no time is made at once.
 pub data SentEdit { at: Moment?, set: Record?, remove: Name? }
-pub data SentPlan is Json { edits: List<SentEdit> }
+pub data SentPlan is Json { edits: List<SentEdit>, ignore: IgnoreList = [] }
 
 fn rehearse(
   caller: SignedIn<Text>,
@@ -95,14 +96,15 @@ pub fn report_on(
   if host.is_clock_behind(domain) { fail clock_behind() }
 
   plan = plan_for(current, now, sent)
-  rehearsal = rehearsals.rehearse(plan, host, room: reply_sizes.max_counted) catch e {
+  scope = Scope { ignore: sent.ignore }
+  rehearsal = rehearsals.rehearse(plan, host, scope, reply_sizes.max_counted) catch e {
     fail match e {
       ClockBehind(_) => clock_behind()
       TooTangled(_) => too_tangled()
     }
   }
 
-  reports.report(domain, plan, rehearsal, safer_timings.suggest(plan, rehearsal, host))
+  reports.report(domain, plan, rehearsal, safer_timings.suggest(plan, rehearsal, host, scope))
 }
 
 fn plan_for(take zone: Zone, now: Moment, sent: SentPlan) -> Plan {

@@ -10,6 +10,7 @@ import ./records { lifetime }
 import ./reply_sizes
 import ./timelines { Span }
 import ./visitors { Visit, could_visit, is_clear_of_retired, is_clock_caught_up, strands_nobody }
+import ./waivers
 import ./zone_sets { ZoneSet }
 import ./zones { Zone }
 
@@ -17,7 +18,8 @@ pub data ClockBehind {}
 
 pub data Outlook { name: Name, journeys: List<Journey> }
 
-// What was found in one domain. Only `judge` makes one, so every verdict has its claim behind it.
+// What was found in one domain. Only this module makes one, so every verdict has its claim behind
+// it.
 pub type Findings {
   pub readonly verdict: Verdict,
   pub readonly outlooks: List<Outlook>,
@@ -63,9 +65,12 @@ pub fn Rehearsal.settled_at(self, plan: Plan) -> Moment {
   last
 }
 
-// The domains that a rehearsal covers besides its plan's. The work of finding them counts toward
-// its limit.
-pub data Scope { is_joint: Bool = false, others: ZoneSet = ZoneSet(), steps_to_find: Int = 0 }
+pub data Scope {
+  is_joint: Bool = false,
+  others: ZoneSet = ZoneSet(),  // the domains that a rehearsal covers besides its plan's
+  steps_to_find: Int = 0,       // the work of finding those, which counts toward its limit
+  ignore: List<Name> = [],      // the names whose problems the customer waives
+}
 
 pub fn Scope.zone(self, plan: Plan, domain: Name) -> read Zone? {
   plan.zones.get(domain) else @others.get(domain)
@@ -101,10 +106,16 @@ pub fn rehearse(plan: Plan, host: Host, scope: Scope = Scope {}, room: Int? = no
     }
 
     zone = scope.zone(plan, domain) else panic("a set has its domains")
-    domains[domain] = examine(zone, plan, planned, edit effort)
+    domains[domain] = waive(examine(zone, plan, planned, edit effort), scope)
   }
 
   Rehearsal { verdict: worst(domains.map((_, found) => found.verdict)), domains }
+}
+
+fn waive(take found: Findings, scope: Scope) -> Findings {
+  Findings { outlooks, problems, .. } = take found
+  marked = waivers.mark(problems, scope.ignore)
+  Findings { verdict: verdict_for(marked), outlooks, problems: marked }
 }
 
 fn examine(zone: Zone, plan: Plan, host: Host, edit effort: Effort) -> Findings {

@@ -4,12 +4,12 @@ import ./samples { at, name_of, record_of, remove, set, state_with, zones_of }
 import ./zones { Zone }
 
 // 192.0.2.1 retires at 5,000 s, and old.host.test is another name for it.
-fn rehearsed(records: [Record], edits: [Edit]) -> Findings {
+fn rehearsed(records: [Record], edits: [Edit], ignore: [Str] = []) -> Findings {
   hosts_zone = Zone(name_of("host.test"), 30, [record_of("old.host.test", 60, "192.0.2.1")])
   state = state_with([("192.0.2.1", 5000)], [hosts_zone])
-  rehearse(Plan(zones_of(["a.test"], records), at(0), edits), Host(state, at(0))).domains[name_of(
-    "a.test"
-  )]
+  plan = Plan(zones_of(["a.test"], records), at(0), edits)
+  scope = Scope { ignore: ignore.map(name_of) }
+  rehearse(plan, Host(state, at(0)), scope).domains[name_of("a.test")]
 }
 
 fn Findings.summary(self) -> Text {
@@ -89,6 +89,21 @@ test "a plan that breaks a house rule is unsafe" {
   expect rehearsed(chain, []).summary() == "safe: "
   expect rehearsed(chain, [set(9, "www.a.test", 60, "n0.a.test")]).summary()
     == "unsafe: too_many_aliases www.a.test 9.."
+}
+
+test "an ignored name's chain is still too long, even if it comes to a dead end" {
+  chain = List.filled_by(9, i => record_of("n{i}.a.test", 60, "n{i + 1}.a.test"))
+  names = chain.map(record => record.name.text())
+  found = rehearsed(chain, [], names.map(name => name[..]))
+  expect found.verdict is :unsafe
+  expect found.problems.filter(it => not it.is_ignored).map(it => it.kind) == [:too_many_aliases]
+}
+
+test "an ignored loop doesn't hide a retired server that it could lead on to" {
+  records = [record_of("p.a.test", 9000, "q.a.test"), record_of("q.a.test", 9000, "p.a.test")]
+  ignore = ["p.a.test", "q.a.test"]
+  expect rehearsed(records, [], ignore).verdict is :safe
+  expect rehearsed(records, [set(9, "q.a.test", 60, "old.host.test")], ignore).verdict is :unsafe
 }
 
 // Returns the verdict on a plan for a.test and b.test, and then a summary for each.

@@ -46,6 +46,7 @@ pub data Problem {
   via: List<Text>,
   from: Moment,
   until: Moment?,
+  ignored: Bool? = none,
 }
 
 pub data Offer { verdict: Text, settled_at: Moment, edits: List<Edit> }

@@ -64,6 +64,7 @@ pub data ProblemReport {
   via: List<Name>,
   from: Moment,
   until: Moment?,
+  ignored: Bool?,  // left out unless it's true
 }
 
 // Says whether the visit's address is shown at its time, under `name` or a wildcard above it. A
@@ -224,7 +225,7 @@ fn destination(journey: Journey) -> Destination {
 }
 
 fn problem_report(problem: Problem) -> ProblemReport {
-  Problem { kind, name, span, via, address } = problem
+  Problem { kind, name, span, via, address, is_ignored } = problem
   ProblemReport {
     kind,
     verdict: kind.verdict,
@@ -234,5 +235,6 @@ fn problem_report(problem: Problem) -> ProblemReport {
     via,
     from: span.from,
     until: span.end(),
+    ignored: if is_ignored { true } else { none },
   }
 }

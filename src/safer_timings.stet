@@ -39,7 +39,7 @@ pub fn suggest(
 
   var dangers = List<Problem>()
   for _, found in rehearsal.domains {
-    dangers.append(found.problems.filter(problem => problem.kind.verdict is :unsafe))
+    dangers.append(found.problems.filter(problem => problem.counts_as() is :unsafe))
   }
 
   // A problem that never ends is in the final records or in a house rule, whatever the times are.

@@ -16,6 +16,7 @@ import ./reports { JointReport }
 import ./safer_timings
 import ./state { State, database }
 import ./visitors { could_lead_into }
+import ./waivers { IgnoreList }
 import ./zone_sets { ZoneSet }
 import ./zones { Zone }
 
@@ -24,7 +25,7 @@ pub fn add_routes(edit router: http.Router<Text>) {
 }
 
 // `owner` is the name of an account.
-data SentPlan is Json { edits: List<SentEdit> = [], owner: Text? }
+data SentPlan is Json { edits: List<SentEdit> = [], owner: Text?, ignore: IgnoreList = [] }
 
 fn rehearse(caller: SignedIn<Text>, request: Request, sent: SentPlan) -> Response {
   viewer = access.viewer_for(caller)
@@ -35,7 +36,7 @@ fn rehearse(caller: SignedIn<Text>, request: Request, sent: SentPlan) -> Respons
 
   now = Clock.now()
   database.read(request, state => {
-    http.json(200, encode(report_on(state, viewer, owner_id, now, sent.edits)))
+    http.json(200, encode(report_on(state, viewer, owner_id, now, sent.edits, sent.ignore)))
   })
 }
 
@@ -55,6 +56,7 @@ pub fn report_on(
   owner_id: Text?,
   now: Moment,
   sent: [SentEdit],
+  ignore: [Name],
 ) -> JointReport {
   claim if succeeds { result.has_worst_verdict() }
 
@@ -81,7 +83,7 @@ pub fn report_on(
   {
     host = Host(state, now)
     plan = plan_for(state, viewer, now, sent)
-    scope = scope_for(state, viewer, owner_id, now, plan)
+    scope = Scope { ..scope_for(state, viewer, owner_id, now, plan), ignore }
     rehearsal = rehearsals.rehearse(plan, host, scope, reply_sizes.max_counted)
     reports.joint_report(plan, rehearsal, safer_timings.suggest(plan, rehearsal, host, scope))
   } catch e {

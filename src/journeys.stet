@@ -88,6 +88,20 @@ pub fn gather(zone: Zone, host: Host, start: Moment, edit effort: Effort) -> Wor
   world
 }
 
+// Gathers just these names, and not those that they lead to.
+pub fn gather_only(
+  names: [Name],
+  zone: Zone,
+  host: Host,
+  start: Moment,
+  edit effort: Effort,
+) -> World {
+  var world = World()
+  for name in names { world[name] = recall(zone, host, start, name, edit effort) }
+
+  world
+}
+
 fn recall(zone: Zone, host: Host, start: Moment, name: Name, edit effort: Effort) -> Memory {
   claim if succeeds and zone.is_sound() and host.is_sound() {
     is_memory_of(result, zone, host, start, name)

@@ -60,11 +60,17 @@ claim never uses private_rows.read_as except [
 // Only a rehearsal looks into other domains, and only to follow its caller's names.
 claim never uses hosts.Host.public_eras except [
   journeys.gather,
+  journeys.gather_only,
   dependents.targets_of,
   retiming.ordered,
 ]
 
-claim never uses hosts.Host.former_eras except [journeys.gather, dependents.targets_of]
+claim never uses hosts.Host.former_eras except [
+  journeys.gather,
+  journeys.gather_only,
+  dependents.targets_of,
+]
+
 claim never uses hosts.Host.former_names except [journeys.gather]
 claim never uses hosts.Host.former_targets except [dependents.find]
 
@@ -75,6 +81,7 @@ claim never uses zones.Zone.eras except [
   effort.Effort.eras,
   effort.Effort.public_eras,
   journeys.gather,
+  journeys.gather_only,
   rehearsals.absences,
 ]
 
@@ -84,6 +91,7 @@ claim never uses zones.Zone.answering except [
   effort.Effort.eras,
   effort.Effort.public_eras,
   journeys.gather,
+  journeys.gather_only,
   rehearsals.absences,
 ]
 

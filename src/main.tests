@@ -1075,6 +1075,87 @@ test "a retired server can't be ignored" with scenarios {
   })
 }
 
+fn jointly_ignoring(client: TestClient, edits: List<Edit>, ignore: List<Text>) -> JointReply {
+  json.decode_strict<JointReply>(send_ignoring(client, "/rehearse", edits, ignore).body)
+}
+
+const leftovers: List<Text> = ["blog.a.test", "p.b.test", "q.b.test"]
+
+test "a joint plan ignores leftovers in any domain that it covers" with scenarios {
+  with_server(() => {
+    ann = store_leftovers()
+    expect verdicts(jointly_ignoring(ann, move_a("10:00"), ["blog.a.test"]))
+      == "unsafe: a.test* safe, b.test unsafe"
+
+    reply = jointly_ignoring(ann, move_a("10:00"), leftovers)
+    expect verdicts(reply) == "safe: a.test* safe, b.test safe"
+    expect marks(reply.domains[1].problems)
+      == ["alias_loop p.b.test 09:00- ignored=true", "alias_loop q.b.test 09:00- ignored=true"]
+
+    offer = jointly_ignoring(ann, move_a("11:30"), leftovers).safer_timings
+    expect offer == ignoring(ann, move_a("11:30"), ["blog.a.test"]).safer_timings
+    expect jointly_ignoring(ann, offer?.edits else [], leftovers).verdict == "safe"
+  })
+}
+
+test "a joint plan can't ignore a retired server" with scenarios {
+  with_server(() => {
+    ignore = leftovers + ["a.test", "www.a.test", "www.b.test"]
+    expect verdicts(jointly_ignoring(store_leftovers(), move_a("11:30"), ignore))
+      == "unsafe: a.test* unsafe, b.test unsafe"
+  })
+}
+
+test "only a plan for one domain can ignore a loop or a dead end of its own making" with scenarios {
+  (name, to, problem) = each(
+    ("tmp.a.test", "gone.a.test", "dead_end tmp.a.test 10:00-"),
+    ("tmp.a.test", "tmp.a.test", "alias_loop tmp.a.test 10:00-"),
+    ("tmp.a.test", "blog.a.test", "dead_end tmp.a.test 10:00-"),
+    ("blog.a.test", "lost.a.test", "dead_end blog.a.test 10:00-"),
+  )
+  with_server(() => {
+    (ann, edits) = (store_leftovers(), move_a("10:00") + edits_at("10:00", [(name, to)]))
+    ignore = leftovers + ["tmp.a.test"]
+    reply = jointly_ignoring(ann, edits, ignore)
+    expect verdicts(reply) == "unsafe: a.test* unsafe, b.test safe"
+    expect marks(reply.domains[0].problems.filter(it => it.ignored is none)) == [problem]
+    expect ignoring(ann, edits, ignore).verdict == "safe"
+  })
+}
+
+test "a joint plan can ignore a leftover that it keeps, mends or removes" with scenarios {
+  change = each(("blog.a.test", "gone.a.test"), ("gone.a.test", new_server), ("blog.a.test", ""))
+  with_server(() => {
+    edits = move_a("10:00") + edits_at("10:00", [change])
+    expect jointly_ignoring(store_leftovers(), edits, leftovers).verdict == "safe"
+  })
+}
+
+test "names that are repeated, have no problem or aren't covered change nothing" with scenarios {
+  route = each(a_route, "/rehearse")
+  with_server(() => {
+    ann = store_leftovers()
+    alone = timeless(send_ignoring(ann, route, move_a("10:00"), ["blog.a.test"]))
+    more: List<Text> = ["blog.a.test", "blog.a.test", "www.x.test", "nope.z.test"]
+    expect timeless(send_ignoring(ann, route, move_a("10:00"), more)) == alone
+
+    hundred = more + List.filled_by(96, i => "n{i}.a.test")
+    expect timeless(send_ignoring(ann, route, move_a("10:00"), hundred)) == alone
+  })
+}
+
+test "a malformed name to ignore is refused, and so are more than 100" with scenarios {
+  route = each(a_route, "/rehearse")
+  with_server(() => {
+    ann = store_leftovers()
+    malformed = send_ignoring(ann, route, move_a("10:00"), ["blog.a.test", "not a name"])
+    expect malformed.status() == 400 and malformed.text_at("field") == "ignore[1]"
+
+    too_many = send_ignoring(ann, route, move_a("10:00"), List.filled(101, "blog.a.test"))
+    expect too_many.status() == 400 and too_many.text_at("field") == "ignore"
+  })
+}
+
 // The tests below find each route by themselves, starting from the requests that are sent here.
 fn set_up_customer(name: Str) -> Customer {
   (owner, spare, boss) = (sign_up(name), log_in(name), log_in("boss"))
@@ -1084,7 +1165,11 @@ fn set_up_customer(name: Str) -> Customer {
   _ = owner.get("/domains/{name}.test")
   _ = rehearse(owner, "{name}.test", [move(name, "11:00")])
   _ = rehearse(owner, "{name}.test", [json.object().put("remove", "www.{name}.test").finish()])
-  _ = send_ignoring(owner, "/domains/{name}.test/rehearse", [], ["{name}.test", "www.{name}.test"])
+  for route in ["/domains/{name}.test/rehearse", "/rehearse"] {
+    edits = edits_at("11:00", [("www.{name}.test", new_server)])
+    _ = send_ignoring(owner, route, edits, ["{name}.test", "www.{name}.test"])
+  }
+
   _ = send_joint(owner, edits_at("11:00", [("www.{name}.test", new_server)]), name)
   Customer {
     people: [owner],

@@ -31,6 +31,10 @@ pub data Problem {
   is_ignored: Bool = false,
 }
 
+pub fn Problem.path(self) -> List<Name> { [@name] + @via }
+
+pub fn Problem.is_broken_chain(self) -> Bool { @kind is :alias_loop | :dead_end }
+
 // Returns what it counts as toward its domain's verdict.
 pub fn Problem.counts_as(self) -> Verdict {
   if @is_ignored { :safe } else { @kind.verdict }

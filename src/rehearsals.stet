@@ -106,15 +106,27 @@ pub fn rehearse(plan: Plan, host: Host, scope: Scope = Scope {}, room: Int? = no
     }
 
     zone = scope.zone(plan, domain) else panic("a set has its domains")
-    domains[domain] = waive(examine(zone, plan, planned, edit effort), scope)
+    examined = examine(zone, plan, planned, edit effort)
+    domains[domain] = waive(examined, scope, plan.current.get(domain) else zone, host, plan.start)
   }
 
   Rehearsal { verdict: worst(domains.map((_, found) => found.verdict)), domains }
 }
 
-fn waive(take found: Findings, scope: Scope) -> Findings {
+// `zone` and `host` have none of the plan's edits.
+fn waive(take found: Findings, scope: Scope, zone: Zone, host: Host, start: Moment) -> Findings {
   Findings { outlooks, problems, .. } = take found
-  marked = waivers.mark(problems, scope.ignore)
+
+  // `examine` has paid as much for these names. A second charge could cost the plan its reply.
+  var effort = Effort()
+  unplanned: World? = if scope.is_joint {
+    chains = waivers.broken_chains(problems, scope.ignore)
+    journeys.gather_only(chains, zone, host, start, edit effort)
+  } else {
+    none
+  }
+
+  marked = waivers.mark(problems, scope.ignore, unplanned)
   Findings { verdict: verdict_for(marked), outlooks, problems: marked }
 }
 

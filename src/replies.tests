@@ -61,9 +61,15 @@ pub fn edit_of(at: Moment, name: Str, ttl: Int, to: Str) -> Edit {
 }
 
 // Has Ann send these edits.
-pub fn reply_to(state: State, domain: Str, now: Moment, edits: List<Edit>) -> Reply {
+pub fn reply_to(
+  state: State,
+  domain: Str,
+  now: Moment,
+  edits: List<Edit>,
+  ignore: List<Text> = [],
+) -> Reply {
   ann = access.writer_for(saved_state.fake_tx("ann", now))
-  sent = json.decode<SentPlan>(json.object().put("edits", edits).finish())
+  sent = json.decode<SentPlan>(json.object().put("edits", edits).put("ignore", ignore).finish())
   json.decode<Reply>(
     json.encode(rehearsal_routes.report_on(state, ann, name_of(domain), now, sent))
   )
@@ -76,11 +82,12 @@ pub fn joint_reply_to(
   edits: List<Edit>,
   owner_id: Text? = none,
   role: Int = 0,
+  ignore: List<Text> = [],
 ) -> JointReply {
   ann = access.writer_for(saved_state.fake_tx("ann", now, role: role))
-  sent = json.decode<SentPlan>(json.object().put("edits", edits).finish())
+  sent = json.decode<SentPlan>(json.object().put("edits", edits).put("ignore", ignore).finish())
   json.decode<JointReply>(
-    json.encode(joint_routes.report_on(state, ann, owner_id, now, sent.edits))
+    json.encode(joint_routes.report_on(state, ann, owner_id, now, sent.edits, sent.ignore))
   )
 }
 

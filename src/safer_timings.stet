@@ -46,7 +46,7 @@ pub fn suggest(
   if dangers.is_empty() or dangers.any(problem => problem.span.end() is none) { return none }
 
   var search = Search { scope, earliest: (plan.start + lead_time).round_up(1m) }
-  for problem in dangers { search.involved.extend([problem.name] + problem.via) }
+  for problem in dangers { search.involved.extend(problem.path()) }
   search.overruns[plan.edits] = overrun(rehearsal, host)
 
   delay = max(search.earliest - (try plan.edits.first()).at, 0s)

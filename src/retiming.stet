@@ -60,8 +60,8 @@ pub fn shortened(plan: Plan, names: Set<Name>, ttl: Ttl, earliest: Moment) -> Pl
 
 // Delays each new alias until the names that it leads through have settled, and each removal until
 // the old aliases that led through it are forgotten. It follows aliases out of the plan's domains
-// only if it's given the host `beyond` them.
-pub fn ordered(plan: Plan, beyond: Host? = none) -> Plan? {
+// only if it's given the host `beyond` them. Nothing waits for the sake of an `unheeded` alias.
+pub fn ordered(plan: Plan, beyond: Host? = none, unheeded: Set<Name> = Set()) -> Plan? {
   claim if succeeds and result is some(retimed) { identical(retimed.current, plan.current) }
 
   var edits = List<Edit>()
@@ -82,6 +82,7 @@ pub fn ordered(plan: Plan, beyond: Host? = none) -> Plan? {
       name = planned.change.name()
       var at = planned.at + (delays.get(name) else 0s)
       match planned.change {
+        :set(_) if unheeded.has(name) => {}
         :set(_) => for next in chain(plan, beyond, name, after, edit effort) {
           at = max(
             at,
@@ -95,8 +96,10 @@ pub fn ordered(plan: Plan, beyond: Host? = none) -> Plan? {
       delays[name] = at - planned.at
       settled = forgotten_at(plan, beyond, name, planned.at, edit effort) + delays[name]
       settled_at[name] = max(at, settled)
-      for next in chain(plan, beyond, name, before, edit effort) {
-        needed_until[next] = max(settled, needed_until.get(next) else settled)
+      if not unheeded.has(name) {
+        for next in chain(plan, beyond, name, before, edit effort) {
+          needed_until[next] = max(settled, needed_until.get(next) else settled)
+        }
       }
 
       edits.push(Edit { at, change: planned.change })

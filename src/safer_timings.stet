@@ -14,17 +14,20 @@ const lead_time = 5m
 pub data Suggestion { plan: Plan, rehearsal: Rehearsal }
 
 // Only a joint rehearsal orders edits by the aliases that lie beyond its plan's domains. That comes
-// last, since it also waits for changes there that may be harmless.
-table Remedy      | shortens: Bool | orders: Bool | looks_beyond: Bool {
-  neither         | false          | false        | false
-  ordering        | false          | true         | false
-  shortening      | true           | false        | false
-  both            | true           | true         | false
-  ordering_beyond | false          | true         | true
-  both_beyond     | true           | true         | true
+// after the rest, since it also waits for changes there that may be harmless. Waiting for an
+// ignored alias can make a plan too late, so the other route ends by ordering without those.
+table Remedy        | shortens: Bool | orders: Bool | looks_beyond: Bool | skips_ignored: Bool {
+  neither           | false          | false        | false              | false
+  ordering          | false          | true         | false              | false
+  shortening        | true           | false        | false              | false
+  both              | true           | true         | false              | false
+  ordering_beyond   | false          | true         | true               | false
+  both_beyond       | true           | true         | true               | false
+  ordering_the_rest | false          | true         | false              | true
+  both_for_the_rest | true           | true         | false              | true
 }
 
-// Returns none if the plan isn't unsafe, or if no timings were found that mend all of it.
+// Returns none if the plan isn't unsafe, or if no timings were found that mend all that counts.
 pub fn suggest(
   plan: Plan,
   rehearsal: Rehearsal,
@@ -47,6 +50,10 @@ pub fn suggest(
 
   var search = Search { scope, earliest: (plan.start + lead_time).round_up(1m) }
   for problem in dangers { search.involved.extend(problem.path()) }
+  for _, found in rehearsal.domains {
+    search.waived.extend(found.problems.map(it => it.name).filter(name => scope.ignore.has(name)))
+  }
+
   search.overruns[plan.edits] = overrun(rehearsal, host)
 
   delay = max(search.earliest - (try plan.edits.first()).at, 0s)
@@ -61,7 +68,7 @@ pub fn suggest(
 
   // The last resort is to make every edit as soon as it can be made.
   soonest = search.earliest - (try plan.edits.last()).at
-  earlier.extend([(:ordering, soonest), (:ordering_beyond, soonest)])
+  earlier.extend([(:ordering, soonest), (:ordering_beyond, soonest), (:ordering_the_rest, soonest)])
   for (remedy, shift) in earlier {
     if search.attempt(plan, remedy, shift, host) is :works(suggestion) { return suggestion }
   }
@@ -72,7 +79,8 @@ pub fn suggest(
 type Search {
   scope: Scope,
   earliest: Moment,
-  involved: Set<Name> = Set(),                  // the names that have a part in the plan's problems
+  involved: Set<Name> = Set(),  // the names that have a part in the problems to mend
+  waived: Set<Name> = Set(),  // the ignored names that have a problem in the plan
   overruns: Map<List<Edit>, Duration> = Map(),  // for the edits that have been rehearsed
 }
 
@@ -93,11 +101,20 @@ fn Search.attempt(edit self, plan: Plan, remedy: Remedy, shift: Duration, host: 
     return :unusable
   }
 
-  if rehearsal.verdict is not :unsafe { return :works(Suggestion { plan: candidate, rehearsal }) }
+  if rehearsal.verdict is not :unsafe and not @breaks_another(rehearsal) {
+    return :works(Suggestion { plan: candidate, rehearsal })
+  }
 
   late = overrun(rehearsal, host)
   @overruns[candidate.edits] = late
   :overruns(late)
+}
+
+// Ignoring a name that has no problem changes nothing, so it doesn't let an offer give it one.
+fn Search.breaks_another(self, rehearsal: Rehearsal) -> Bool {
+  rehearsal.domains.any((_, found) => {
+    found.problems.any(problem => problem.kind.verdict is :unsafe and not @waived.has(problem.name))
+  })
 }
 
 fn Search.arrange(self, plan: Plan, remedy: Remedy, shift: Duration, host: Host) -> Plan? {
@@ -105,13 +122,17 @@ fn Search.arrange(self, plan: Plan, remedy: Remedy, shift: Duration, host: Host)
 
   if remedy.looks_beyond and not @scope.is_joint { return none }
 
+  // Ordering prevents only the plan's own loops and dead ends, which a joint plan can't waive.
+  unheeded = if remedy.skips_ignored { @waived.difference(@involved) } else { Set<Name>() }
+  if remedy.skips_ignored and (@scope.is_joint or unheeded.is_empty()) { return none }
+
   var arranged = try retiming.shifted(plan, shift, @earliest)
   if remedy.shortens {
     arranged = try retiming.shortened(arranged, @involved, host.rules().min_ttl, @earliest)
   }
 
   if not remedy.orders { return arranged }
-  retiming.ordered(arranged, if remedy.looks_beyond { host } else { none })
+  retiming.ordered(arranged, if remedy.looks_beyond { host } else { none }, unheeded)
 }
 
 // Returns the longest that any server is still in use after it has retired.

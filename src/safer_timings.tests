@@ -12,10 +12,11 @@ fn plan_of(records: [Record], edits: [Edit]) -> Plan {
 }
 
 // Nothing is suggested before 300 s.
-fn suggested(records: [Record], edits: [Edit]) -> List<Edit>? {
+fn suggested(records: [Record], edits: [Edit], ignore: [Str] = []) -> List<Edit>? {
   state = retiring()
   (plan, host) = (plan_of(records, edits), Host(state, at(0)))
-  suggest(plan, rehearsals.rehearse(plan, host), host)?.plan.edits
+  scope = Scope { ignore: ignore.map(name_of) }
+  suggest(plan, rehearsals.rehearse(plan, host, scope), host, scope)?.plan.edits
 }
 
 fn on_old_server(name: Str) -> Record { record_of(name, 3600, "192.0.2.1") }
@@ -60,6 +61,64 @@ test "nothing is suggested if the plan is safe, or no timing can help" {
   expect suggested([old_site, on_old_server("mail.a.test")], [move(8000, "a.test")]) is none
   expect suggested([record_of("a.test", 9000, "192.0.2.1")], [move(1, "a.test")]) is none
   expect suggested([old_site], [remove(0, "a.test"), move(10, "a.test")]) is none
+}
+
+test "ignoring a name that has no problem doesn't let an offer break it" {
+  records = [on_old_server("a.test")]
+  edits = [
+    set(400, "new.a.test", 60, "192.0.2.2"),
+    set(500, "www.a.test", 60, "new.a.test"),
+    move(20_000, "a.test"),
+  ]
+  expect suggested(records, edits) is not none
+  expect suggested(records, edits, ["www.a.test"]) == suggested(records, edits)
+}
+
+test "an offer doesn't hold a removal back for an alias that's ignored" {
+  records = [on_old_server("old.a.test"), record_of("blog.a.test", 86_400, "old.a.test")]
+  drops: List<Edit> = [remove(400, "blog.a.test"), remove(400, "old.a.test")]
+  edits = drops + [move(400, "new.a.test"), set(400, "www.a.test", 60, "new.a.test")]
+  expect suggested(records, edits) is none
+  expect suggested(records, edits, ["blog.a.test"])
+    == [move(400, "new.a.test")] + drops + [set(430, "www.a.test", 60, "new.a.test")]
+}
+
+test "an offer doesn't keep an ignored name on its server until its new alias works" {
+  records = [on_old_server("blog.a.test"), record_of("shop.a.test", 86_400, "gone.a.test")]
+  edits = [
+    move(400, "shop.a.test"),
+    move(400, "new.a.test"),
+    set(400, "blog.a.test", 60, "shop.a.test"),
+    set(400, "www.a.test", 60, "new.a.test"),
+  ]
+  expect suggested(records, edits, ["blog.a.test", "shop.a.test"])
+    == edits[..3] + [set(430, "www.a.test", 60, "new.a.test")]
+}
+
+test "an ignored alias is still put in order if others would come to lead through it" {
+  records = [
+    record_of("x.a.test", 60, "192.0.2.1"),
+    record_of("y.a.test", 60, "x.a.test"),
+    record_of("z.a.test", 60, "y.a.test"),
+  ]
+  edits = [
+    set(8500, "y.a.test", 60, "z.a.test"),
+    set(8900, "x.a.test", 60, "z.a.test"),
+    move(8900, "z.a.test"),
+  ]
+  expect suggested(records, edits) is not none
+  expect suggested(records, edits, ["x.a.test"]) == suggested(records, edits)
+}
+
+test "an offer still waits for an ignored alias that another name leads through" {
+  records = [
+    record_of("old.a.test", 60, "192.0.2.2"),
+    record_of("blog.a.test", 600, "old.a.test"),
+    record_of("news.a.test", 60, "blog.a.test"),
+  ]
+  edits = [move(400, "blog.a.test"), remove(400, "old.a.test")]
+  expect suggested(records, edits, ["blog.a.test"])
+    == [move(400, "blog.a.test"), remove(1000, "old.a.test")]
 }
 
 // Some of these are just before the retirement, where only a shorter lifetime keeps the time.
@@ -155,6 +214,42 @@ test "the offer that's sent is the one that was rehearsed" (
   expect sent.verdict
     == if ends_outside and not new_records.is_empty() { "unverified" } else { "safe" }
   expect (again.verdict, again.settled_at) == (sent.verdict, sent.settled_at)
+}
+
+test "an offer is found whatever is ignored, and gets its verdict when it's sent back" (
+  before: Layout,
+  after: Layout,
+  times: [Pick; 4],
+  picks: List<Pick>,
+  is_joint: Bool,
+) {
+  old_records = before.records("192.0.2.1")
+  edits = edits_between(old_records, after.records("192.0.2.2"), times).map(as_sent)
+  leftover = record_of("blog.a.test", 60, "gone.a.test")
+  state = state_with([("192.0.2.1", 9000)], [zone_of("a.test", old_records + [leftover])])
+  ignore = picks.first_items(4).map(i => "n{i}.a.test") + ["blog.a.test"]
+  (verdict, found) = outcome(state, at(0), edits, ignore, is_joint)
+  if verdict == "safe" { return }
+
+  offer = found else panic("nothing was suggested")
+  expect offer.verdict == "safe"
+  expect outcome(state, at(300), offer.edits, ignore, is_joint) == ("safe", none)
+}
+
+fn outcome(
+  state: State,
+  now: Moment,
+  edits: List<replies.Edit>,
+  ignore: List<Text>,
+  is_joint: Bool,
+) -> (Text, replies.Offer?) {
+  if is_joint {
+    whole = joint_reply_to(state, now, edits, ignore: ignore)
+    return (whole.verdict, whole.safer_timings)
+  }
+
+  reply = reply_to(state, "a.test", now, edits, ignore)
+  (reply.verdict, reply.safer_timings)
 }
 
 // Ann has a domain for each of the four names, and Bo's x.test has an alias to each.

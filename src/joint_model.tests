@@ -3,8 +3,11 @@
 import server/saved_state
 import ./domain_routes
 import ./house_rules { HouseRules }
-import ./model { Snapshot, Way, is_in, remembered, shown_problems, shown_ways, visit }
-import ./replies { Covered, Edit, JointReply, Reply, edit_of, joint_reply_to }
+import ./model {
+  Snapshot, Way, is_during, is_in, is_waived, marked, remembered, shown_problems, shown_ways,
+  verdict_on, visit, worst,
+}
+import ./replies { Covered, Edit, JointReply, Problem, Reply, edit_of, joint_reply_to }
 import ./samples { at, name_of, record_of, state_with }
 import ./state { State, staff_role }
 
@@ -142,8 +145,9 @@ fn Case.edits(self) -> List<Edit> {
   edits
 }
 
-fn Case.reply(self) -> JointReply {
-  joint_reply_to(@state(), at(0), @edits(), @owner(), if @is_staff { staff_role } else { 0 })
+fn Case.reply(self, ignore: List<Text> = []) -> JointReply {
+  role = if @is_staff { staff_role } else { 0 }
+  joint_reply_to(@state(), at(0), @edits(), @owner(), role, ignore)
 }
 
 // Returns each domain that should be covered, and whether it's edited.
@@ -187,10 +191,6 @@ fn alone(reply: JointReply, covered: Covered) -> Reply {
   }
 }
 
-fn worst(verdicts: [Text]) -> Text {
-  ["unsafe", "unverified"].first_where(verdict => verdicts.has(verdict)) else "safe"
-}
-
 test "a joint rehearsal covers just the domains that it should" (cases: [Case; 4]) {
   set_time_limit(120s)
   for case in cases {
@@ -228,9 +228,39 @@ test "a joint reply shows just what visitors could meet in each domain" (case: C
   expect (whole.from, whole.settled_at) == (at(0), settled_at)
 }
 
+// Says whether it's a loop or a dead end that, at some second, only the plan's edits lead to.
+fn Case.brings_about(self, problem: Problem) -> Bool {
+  problem.kind is "alias_loop" | "dead_end"
+    and List.filled_by(last_second + 1, i => i).any(second => {
+      is_during(second, problem.from, problem.until)
+        and not ways_from(@history(second, has_plan: false), problem.name)
+          .has(Way { kind: problem.kind, via: problem.via })
+    })
+}
+
+fn every_name() -> List<Text> { (looked_up[..] + owners).map<Text>(name => name) }
+
+test "a joint plan ignores just its listed names' problems that it doesn't bring about" (
+  case: Case,
+  heeded: List<To>,
+) {
+  set_time_limit(120s)
+  ignore = every_name().filter(name => not heeded.any(i => looked_up[i] == name))
+  (plain, reply) = (case.reply(), case.reply(ignore))
+  domains = plain.domains.map(covered => {
+    problems =
+      covered.problems.map(it => marked(it, is_waived(it, ignore) and not case.brings_about(it)))
+    Covered { ..covered, problems, verdict: verdict_on(problems) }
+  })
+
+  verdict = worst(domains.map(it => it.verdict))
+  expect reply == JointReply { ..plain, domains, verdict, safer_timings: reply.safer_timings }
+}
+
 test "a joint plan that brings new harm to any of the caller's domains is unsafe" (case: Case) {
   set_time_limit(120s)
-  unsafe_domains = case.reply().domains.filter(it => it.verdict == "unsafe").map(it => it.domain)
+  reply = case.reply(ignore: if each(false, true) { every_name() } else { [] })
+  unsafe_domains = reply.domains.filter(it => it.verdict == "unsafe").map(it => it.domain)
   others = case.open_domains().filter(domain => not unsafe_domains.has(domain))
   for second in 0..=last_second {
     (planned, unplanned) = (case.history(second), case.history(second, has_plan: false))

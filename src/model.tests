@@ -5,7 +5,7 @@ import server/saved_state
 import ./domain_routes
 import ./house_rules { HouseRules }
 import ./records { Record }
-import ./replies { Destination, Edit, Reply, edit_of, reply_to }
+import ./replies { Destination, Edit, Problem, Reply, edit_of, reply_to }
 import ./samples { at, name_of, record_of, state_with }
 import ./state { State, staff_role }
 
@@ -241,7 +241,7 @@ fn Case.edits(self) -> List<Edit> {
   edits
 }
 
-fn is_during(second: Int, from: Moment, until: Moment?) -> Bool {
+pub fn is_during(second: Int, from: Moment, until: Moment?) -> Bool {
   from <= at(second) and not (until is some(end) and end <= at(second))
 }
 
@@ -296,6 +296,45 @@ test "a reply shows just what visitors could meet, and judges by that" (case: Ca
     }
 
   expect (reply.domain, reply.from, reply.settled_at) == (domain, at(0), settled_at)
+}
+
+// Says whether the ticket lets the problem be ignored. A retired server never is, by SPEC.md.
+pub fn is_waived(problem: Problem, ignore: [Text]) -> Bool {
+  ignore.has(problem.name) and problem.kind is "alias_loop" | "dead_end" | "gap" | "goes_missing"
+}
+
+pub fn marked(problem: Problem, is_ignored: Bool) -> Problem {
+  Problem { ..problem, ignored: if is_ignored { true } else { none } }
+}
+
+pub fn worst(verdicts: [Text]) -> Text {
+  ["unsafe", "unverified"].first_where(verdict => verdicts.has(verdict)) else "safe"
+}
+
+pub fn verdict_on(problems: [Problem]) -> Text {
+  worst(problems.filter(it => it.ignored is none).map(it => it.verdict))
+}
+
+// The test above checks the reply that ignores nothing.
+test "ignoring names marks just their problems, and judges by the rest" (
+  case: Case,
+  is_ignored: [Bool; 13],
+) {
+  set_time_limit(120s)
+  (state, domain) = (case.state(), case.anns_domain(0) else panic("Ann has a domain"))
+  ignore = List.filled_by(13, i => i).filter(i => is_ignored[i]).map<Text>(i => looked_up[i])
+  plain = reply_to(state, domain, at(0), case.edits())
+  reply = reply_to(state, domain, at(0), case.edits(), ignore)
+  problems = plain.problems.map(it => marked(it, is_waived(it, ignore)))
+  expect reply == Reply {
+    ..plain,
+    problems,
+    verdict: verdict_on(problems),
+    safer_timings: reply.safer_timings,
+  }
+
+  with_problems = ignore.filter(name => problems.any(it => it.name == name))
+  expect reply_to(state, domain, at(0), case.edits(), with_problems) == reply
 }
 
 // Makes `layout` and h.test the stored domains at `second`, with these records.

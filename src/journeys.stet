@@ -150,20 +150,32 @@ pub spec fn leads_to(
   }
 }
 
-spec fn answer_leads_to(world: World, answer: Answer, visit: Visit) -> Bool {
+// Says whether a visitor who has looked up the names in `passed` could go on from `name` to the
+// visit's address, or too far, without coming to any name twice.
+spec fn leads_straight_to(world: World, passed: [Name], name: Name, visit: Visit) -> Bool {
+  decreases 33 - passed.size
+
+  if passed.has(name) { return false }
+  if passed.size > 32 { return true }
+  memory = world.get(name) else return false
+  memory.holds(:address(visit.address), visit.time) or any next: Name {
+    memory.holds(:alias(next), visit.time)
+      and leads_straight_to(world, passed + [name], next, visit)
+  }
+}
+
+spec fn answer_leads_to(world: World, path: [Name], answer: Answer, visit: Visit) -> Bool {
   match answer {
     :address(address) => address == visit.address
-    :alias(next) =>
-      visit.aliases > 0 and leads_to(world, next, visit.address, visit.time, visit.aliases - 1)
+    :alias(next) => leads_straight_to(world, path, next, visit)
     :no_record | :outside => false
   }
 }
 
-// A journey that's cut short could have gone on to any address.
+// A journey that's cut short for its length could have gone on to any address.
 pub spec fn accounts_for(journeys: [Journey], address: Address, time: Moment) -> Bool {
   any journey in journeys {
-    journey.span.covers(time)
-      and (journey.end == :address(address) or journey.end is :circle | :too_far)
+    journey.span.covers(time) and (journey.end == :address(address) or journey.end is :too_far)
   }
 }
 
@@ -200,10 +212,35 @@ pub spec fn has_broken_chain(journeys: [Journey]) -> Bool {
   }
 }
 
+// Returns everywhere that `name` could lead from `start` on.
+pub fn from(world: World, name: Name, start: Moment, edit effort: Effort) -> List<Journey> {
+  // No address is missed, even one that's reached by going round a loop first.
+  claim if succeeds {
+    every visit: Visit {
+      if start <= visit.time < end_of_time
+          and leads_to(world, name, visit.address, visit.time, visit.aliases) {
+        accounts_for(result, visit.address, visit.time)
+      }
+    }
+  }
+
+  claim if succeeds and not has_broken_chain(result) { never_strands(world, name, start) }
+
+  prove every visit: Visit {
+    if leads_to(world, name, visit.address, visit.time, visit.aliases) {
+      leads_straight_to(world, [], name, visit)
+    }
+  } by {
+    shortest_way_is_straight(world, [], name, visit, visit.aliases)
+  }
+
+  follow(world, [], name, Span { from: start }, edit effort)
+}
+
 // Returns the journeys that go on from `name` during `span`, for a visitor who has already looked
 // up the names in `passed`.
 // allow(may-not-terminate): each call adds a name to `passed`, and it stops at `max_aliases`.
-pub fn follow(
+fn follow(
   world: World,
   passed: [Name],
   name: Name,
@@ -213,8 +250,7 @@ pub fn follow(
   // No address that the name could lead to is missed.
   claim if succeeds {
     every visit: Visit {
-      if span.covers(visit.time)
-          and leads_to(world, name, visit.address, visit.time, visit.aliases) {
+      if span.covers(visit.time) and leads_straight_to(world, passed, name, visit) {
         accounts_for(result, visit.address, visit.time)
       }
     }
@@ -239,7 +275,7 @@ pub fn follow(
         if not _rest.has(earlier)
             and span.covers(visit.time)
             and memory.holds(earlier, visit.time)
-            and answer_leads_to(world, earlier, visit) {
+            and answer_leads_to(world, path, earlier, visit) {
           accounts_for(found, visit.address, visit.time)
         }
       }
@@ -271,7 +307,7 @@ fn follow_answer(
     every visit: Visit {
       if span.covers(visit.time)
           and remembered.any(each => each.covers(visit.time))
-          and answer_leads_to(world, answer, visit) {
+          and answer_leads_to(world, path, answer, visit) {
         accounts_for(result, visit.address, visit.time)
       }
     }
@@ -292,7 +328,7 @@ fn follow_answer(
       every i in 0..done {
         if span.covers(visit.time)
             and remembered[i].covers(visit.time)
-            and answer_leads_to(world, answer, visit) {
+            and answer_leads_to(world, path, answer, visit) {
           accounts_for(found, visit.address, visit.time)
         }
       }

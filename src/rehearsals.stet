@@ -224,7 +224,7 @@ fn judge(
       or every i in 0..done { avoids_retired(world, names[i], start, host) }
     invariant has_danger(problems) or every i in 0..done { never_strands(world, names[i], start) }
 
-    found = journeys.follow(world, [], name, Span { from: start }, edit effort)
+    found = journeys.from(world, name, start, edit effort)
     is_shown = not is_unused_wildcard(name, found)
     if is_shown { effort.use_room(found.sum(reply_sizes.of_journey)) }
     keep(edit problems, problems_on(name, found, host), edit effort)

@@ -68,7 +68,7 @@ pub data ProblemReport {
 }
 
 // Says whether the visit's address is shown at its time, under `name` or a wildcard above it. A
-// chain that's shown as a loop or as too long could go on to any address.
+// chain that's shown as too long could go on to any address.
 pub spec fn Report.shows(self, name: Name, visit: Visit) -> Bool {
   any listed in @names { listed.name.stands_for(name) and listed.shows(visit) }
 }
@@ -103,7 +103,7 @@ spec fn NameReport.shows(self, visit: Visit) -> Bool {
   any shown in @destinations {
     shown.from <= visit.time < (shown.until else timelines.end_of_time)
       and ((shown.kind is :address and shown.address == visit.address)
-        or shown.kind is :alias_loop | :too_many_aliases)
+        or shown.kind is :too_many_aliases)
   }
 }
 

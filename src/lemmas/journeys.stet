@@ -65,6 +65,67 @@ proof fn world_has_every_way(
   }
 }
 
+// None of the names in `passed` is as near to the address, so a shortest way avoids them all.
+proof fn shortest_way_is_straight(
+  world: World,
+  passed: [Name],
+  name: Name,
+  visit: Visit,
+  aliases: Int,
+) {
+  require every other in passed {
+    not leads_to(world, other, visit.address, visit.time, aliases)
+  }
+
+  claim if leads_to(world, name, visit.address, visit.time, aliases) {
+    leads_straight_to(world, passed, name, visit)
+  }
+
+  decreases aliases
+
+  if aliases <= 0 { return }
+  prove every other in passed {
+    not leads_to(world, other, visit.address, visit.time, aliases - 1)
+  } by {
+    one_more_alias_is_enough(world, other, visit.address, visit.time, aliases - 1)
+  }
+
+  if leads_to(world, name, visit.address, visit.time, aliases - 1) {
+    shortest_way_is_straight(world, passed, name, visit, aliases - 1)
+  } else {
+    prove every next: Name {
+      if leads_to(world, next, visit.address, visit.time, aliases - 1) {
+        leads_straight_to(world, passed + [name], next, visit)
+      }
+    } by {
+      shortest_way_is_straight(world, passed + [name], next, visit, aliases - 1)
+    }
+  }
+}
+
+proof fn one_more_alias_is_enough(
+  world: World,
+  name: Name,
+  address: Address,
+  time: Moment,
+  aliases: Int,
+) {
+  claim if leads_to(world, name, address, time, aliases) {
+    leads_to(world, name, address, time, aliases + 1)
+  }
+
+  decreases aliases
+
+  if aliases <= 0 { return }
+  prove every next: Name {
+    if leads_to(world, next, address, time, aliases - 1) {
+      leads_to(world, next, address, time, aliases)
+    }
+  } by {
+    one_more_alias_is_enough(world, next, address, time, aliases - 1)
+  }
+}
+
 pub proof fn lookups_are_in_world(world: World, zone: Zone, host: Host, start: Moment) {
   require if zone.is_sound() and host.is_sound() { is_gathered(world, zone, host, start, []) }
   claim every lookup: Lookup {

@@ -15,7 +15,7 @@ import ./reply_sizes
 import ./reports { JointReport }
 import ./safer_timings
 import ./state { State, database }
-import ./visitors { could_lead_into }
+import ./visitors { could_lead_into, strands_nobody_new }
 import ./waivers { IgnoreList }
 import ./zone_sets { ZoneSet }
 import ./zones { Zone }
@@ -56,7 +56,7 @@ pub fn report_on(
   owner_id: Text?,
   now: Moment,
   sent: [SentEdit],
-  ignore: [Name],
+  ignore: List<Name>,
 ) -> JointReport {
   claim if succeeds { result.has_worst_verdict() }
 
@@ -66,7 +66,15 @@ pub fn report_on(
     every listed in result.domains {
       viewer.may_open(state, listed.domain)
         and (plan.zones.get(listed.domain) else state.zone(listed.domain)) is some(zone)
-        and listed.is_right(zone, Host(state, now).with_planned(plan.zones), plan.start)
+        and listed.is_right(zone, Host(state, now).with_planned(plan.zones), plan.start, ignore)
+    }
+  }
+
+  // Whatever is ignored, a domain is unsafe if the edits could lead it to a loop or a dead end.
+  claim if succeeds and state.is_sound() {
+    plan = plan_for(state, viewer, now, sent)
+    every listed in result.domains {
+      listed.verdict is :unsafe or is_unbroken(state, now, plan, listed.domain)
     }
   }
 
@@ -85,6 +93,13 @@ pub fn report_on(
     plan = plan_for(state, viewer, now, sent)
     scope = Scope { ..scope_for(state, viewer, owner_id, now, plan), ignore }
     rehearsal = rehearsals.rehearse(plan, host, scope, reply_sizes.max_counted)
+    prove every domain, found in rehearsal.domains {
+      if state.is_sound() and found.verdict is not :unsafe { is_unbroken(state, now, plan, domain) }
+    } by {
+      prove scope.breaks_nothing_in(domain, plan, host)
+      prove identical(plan.current.get(domain) else scope.zone(plan, domain), state.zone(domain))
+    }
+
     reports.joint_report(plan, rehearsal, safer_timings.suggest(plan, rehearsal, host, scope))
   } catch e {
     fail match e {
@@ -93,6 +108,14 @@ pub fn report_on(
       error.Error(refused) => refused
     }
   }
+}
+
+spec fn is_unbroken(state: State, now: Moment, plan: Plan, domain: Name) -> Bool {
+  opaque
+
+  current = state.zone(domain) else return false
+  (zone, host) = (plan.zones.get(domain) else current, Host(state, now))
+  strands_nobody_new(zone, host.with_planned(plan.zones), plan.start, current, host)
 }
 
 spec fn is_concerned(state: State, owner_id: Text?, now: Moment, plan: Plan, domain: Name) -> Bool {

@@ -13,6 +13,7 @@ import ./reply_sizes
 import ./timelines { Span, end_of_time }
 import ./visitors {
   Lookup, Visit, could_be_stranded, could_have, could_look_up, could_pass, could_reach,
+  could_strand, goes_by,
 }
 import ./zones { Era, Zone }
 
@@ -35,6 +36,10 @@ spec fn is_memory_of(memory: Memory, zone: Zone, host: Host, start: Moment, name
   }
 }
 
+pub spec fn remembers(world: World, zone: Zone, host: Host, start: Moment) -> Bool {
+  every name, memory in world { is_memory_of(memory, zone, host, start, name) }
+}
+
 // Says whether `world` is right about the names that it has, and lacks none but those in `waiting`.
 pub spec fn is_gathered(
   world: World,
@@ -48,7 +53,7 @@ pub spec fn is_gathered(
       world.has(name) or waiting.has(name)
     }
   })
-    and (every name, memory in world { is_memory_of(memory, zone, host, start, name) })
+    and remembers(world, zone, host, start)
     and (every name, _ in world {
       if name.is_within(zone.domain) and name.wildcard() is some(wildcard) {
         world.has(wildcard) or waiting.has(wildcard)
@@ -96,6 +101,8 @@ pub fn gather_only(
   start: Moment,
   edit effort: Effort,
 ) -> World {
+  claim if succeeds and zone.is_sound() and host.is_sound() { remembers(result, zone, host, start) }
+
   var world = World()
   for name in names { world[name] = recall(zone, host, start, name, edit effort) }
 
@@ -190,14 +197,6 @@ pub spec fn strands(world: World, name: Name, time: Moment, followed: Int) -> Bo
   }
 }
 
-pub spec fn never_strands(world: World, name: Name, start: Moment) -> Bool {
-  opaque
-
-  every time: Moment {
-    not (start <= time < end_of_time and strands(world, name, time, 0))
-  }
-}
-
 spec fn answer_strands(world: World, answer: Answer, time: Moment, followed: Int) -> Bool {
   match answer {
     :no_record => followed > 0
@@ -206,9 +205,11 @@ spec fn answer_strands(world: World, answer: Answer, time: Moment, followed: Int
   }
 }
 
-pub spec fn has_broken_chain(journeys: [Journey]) -> Bool {
+pub spec fn breaks_at(journeys: [Journey], time: Moment) -> Bool {
   any journey in journeys {
-    journey.end is :circle | :too_far or (journey.end is :no_record and journey.via.size > 0)
+    journey.span.covers(time)
+      and (journey.end is :circle | :too_far
+        or (journey.end is :no_record and journey.via.size > 0))
   }
 }
 
@@ -224,7 +225,11 @@ pub fn from(world: World, name: Name, start: Moment, edit effort: Effort) -> Lis
     }
   }
 
-  claim if succeeds and not has_broken_chain(result) { never_strands(world, name, start) }
+  claim if succeeds {
+    every time: Moment {
+      if start <= time < end_of_time and strands(world, name, time, 0) { breaks_at(result, time) }
+    }
+  }
 
   prove every visit: Visit {
     if leads_to(world, name, visit.address, visit.time, visit.aliases) {
@@ -257,9 +262,9 @@ fn follow(
   }
 
   // Nor is a loop or a dead end.
-  claim if succeeds and not has_broken_chain(result) {
+  claim if succeeds {
     every time: Moment {
-      not (span.covers(time) and strands(world, name, time, passed.size))
+      if span.covers(time) and strands(world, name, time, passed.size) { breaks_at(result, time) }
     }
   }
 
@@ -281,10 +286,10 @@ fn follow(
       }
     }
 
-    invariant has_broken_chain(found) or every time: Moment {
+    invariant every time: Moment {
       every earlier: Answer {
         if not _rest.has(earlier) and span.covers(time) and memory.holds(earlier, time) {
-          not answer_strands(world, earlier, time, passed.size)
+          breaks_at(found, time) or not answer_strands(world, earlier, time, passed.size)
         }
       }
     }
@@ -313,10 +318,10 @@ fn follow_answer(
     }
   }
 
-  claim if succeeds and not has_broken_chain(result) {
+  claim if succeeds {
     every time: Moment {
       if span.covers(time) and remembered.any(each => each.covers(time)) {
-        not answer_strands(world, answer, time, path.size - 1)
+        breaks_at(result, time) or not answer_strands(world, answer, time, path.size - 1)
       }
     }
   }
@@ -334,10 +339,10 @@ fn follow_answer(
       }
     }
 
-    invariant has_broken_chain(found) or every time: Moment {
+    invariant every time: Moment {
       every i in 0..done {
         if span.covers(time) and remembered[i].covers(time) {
-          not answer_strands(world, answer, time, path.size - 1)
+          breaks_at(found, time) or not answer_strands(world, answer, time, path.size - 1)
         }
       }
     }

@@ -5,6 +5,10 @@
 //   soon. See the claims on `rehearsal_routes.report_on`, whose terms are in visitors.stet.
 // - A joint plan is called safe though it breaks a domain that it doesn't mention, or shows a
 //   customer someone else's. See the claims on `joint_routes.report_on`.
+// - Ignoring a name excuses a retired server, another name's loop or dead end, or one that a joint
+//   plan brings about. The same claims rule those out.
+// - Ignoring a name hides something. `rehearsals.examine` isn't given the list, and `waivers.mark`
+//   claims to change only the marks.
 // - A plan is called safe because the clock is behind a change to a domain. `report_on` has a claim
 //   for that too, and `domain_routes.put_domain` and `remove_domain` claim to save the time.
 // - A staff change loses an answer that visitors still have. `State.rules` is proved to rule that

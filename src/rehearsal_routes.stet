@@ -15,7 +15,7 @@ import ./reply_sizes
 import ./reports { Report }
 import ./safer_timings
 import ./state { State, database }
-import ./visitors { Visit, could_visit, is_clear_of_retired, is_clock_caught_up, strands_nobody }
+import ./visitors { Visit, could_visit, is_clear_of_retired, is_clock_caught_up, strands_only }
 import ./waivers { IgnoreList }
 import ./zone_sets { ZoneSet }
 import ./zones { Zone }
@@ -61,13 +61,13 @@ pub fn report_on(
 ) -> Report {
   claim if succeeds { viewer.may_open(state, domain) }
 
-  // Unless the customer is told that it's unsafe, no name could ever lead to a retired server, a
-  // loop or a dead end.
+  // Unless the customer is told that it's unsafe, no name could ever lead to a retired server, and
+  // only those that they ignore could lead to a loop or a dead end.
   claim if succeeds and state.is_sound() and result.verdict is not :unsafe {
     plan = plan_for(access.zone(state, viewer, domain), now, sent)
     plan.zones.get(domain) is some(zone)
       and is_clear_of_retired(zone, Host(state, now).with_planned(plan.zones), plan.start)
-      and strands_nobody(zone, Host(state, now).with_planned(plan.zones), plan.start)
+      and strands_only(zone, Host(state, now).with_planned(plan.zones), plan.start, sent.ignore)
   }
 
   // No verdict is given while the clock is behind a change that a visitor could meet.

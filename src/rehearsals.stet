@@ -2,14 +2,17 @@
 import ./effort { Effort }
 import ./hosts { Host }
 import ./house_rules { HouseRules }
-import ./journeys { Journey, World, accounts_for, has_broken_chain, leads_to, never_strands }
+import ./journeys { Journey, World, accounts_for, breaks_at, leads_to, strands }
 import ./names { Name }
 import ./plans { Plan }
 import ./problems { Kind, Problem, Verdict, verdict_for, worst }
 import ./records { lifetime }
 import ./reply_sizes
 import ./timelines { Span }
-import ./visitors { Visit, could_visit, is_clear_of_retired, is_clock_caught_up, strands_nobody }
+import ./visitors {
+  Visit, could_be_stranded, could_strand, could_visit, goes_by, is_clear_of_retired,
+  is_clock_caught_up, strands_nobody_new, strands_only,
+}
 import ./waivers
 import ./zone_sets { ZoneSet }
 import ./zones { Zone }
@@ -18,8 +21,7 @@ pub data ClockBehind {}
 
 pub data Outlook { name: Name, journeys: List<Journey> }
 
-// What was found in one domain. Only this module makes one, so every verdict has its claim behind
-// it.
+// What was found in one domain. Only `judge` makes one, so every verdict has its claim behind it.
 pub type Findings {
   pub readonly verdict: Verdict,
   pub readonly outlooks: List<Outlook>,
@@ -27,11 +29,17 @@ pub type Findings {
 }
 
 // Says whether the findings have all that a customer relies on them for.
-pub spec fn Findings.are_right(self, zone: Zone, host: Host, start: Moment) -> Bool {
+pub spec fn Findings.are_right(
+  self,
+  zone: Zone,
+  host: Host,
+  start: Moment,
+  ignore: [Name],
+) -> Bool {
   opaque
 
   (@verdict is :unsafe
-      or (is_clear_of_retired(zone, host, start) and strands_nobody(zone, host, start)))
+      or (is_clear_of_retired(zone, host, start) and strands_only(zone, host, start, ignore)))
     and is_clock_caught_up(zone, host, start)
     and every name: Name {
       every visit: Visit {
@@ -76,6 +84,20 @@ pub fn Scope.zone(self, plan: Plan, domain: Name) -> read Zone? {
   plan.zones.get(domain) else @others.get(domain)
 }
 
+// Says whether the plan's edits lead no name in `domain` to a loop or a dead end.
+pub spec fn Scope.breaks_nothing_in(self, domain: Name, plan: Plan, host: Host) -> Bool {
+  opaque
+
+  @zone(plan, domain) is some(zone)
+    and strands_nobody_new(
+      zone,
+      host.with_planned(plan.zones),
+      plan.start,
+      plan.current.get(domain) else zone,
+      host,
+    )
+}
+
 // If the rehearsal is to be sent, `room` is how many bytes it may take.
 pub fn rehearse(plan: Plan, host: Host, scope: Scope = Scope {}, room: Int? = none) -> Rehearsal {
   claim if succeeds {
@@ -87,7 +109,17 @@ pub fn rehearse(plan: Plan, host: Host, scope: Scope = Scope {}, room: Int? = no
   claim if succeeds and plan.zones.is_sound() and scope.others.is_sound() and host.is_sound() {
     every domain, found in result.domains {
       scope.zone(plan, domain) is some(zone)
-        and found.are_right(zone, host.with_planned(plan.zones), plan.start)
+        and found.are_right(zone, host.with_planned(plan.zones), plan.start, scope.ignore)
+    }
+  }
+
+  claim if succeeds
+      and scope.is_joint
+      and plan.current.is_sound()
+      and scope.others.is_sound()
+      and host.is_sound() {
+    every domain, found in result.domains {
+      found.verdict is :unsafe or scope.breaks_nothing_in(domain, plan, host)
     }
   }
 
@@ -101,38 +133,135 @@ pub fn rehearse(plan: Plan, host: Host, scope: Scope = Scope {}, room: Int? = no
     // Every domain is judged against the same host, which has all of the plan's edits made.
     invariant every other, found in domains {
       if planned.is_sound() and scope.others.is_sound() {
-        scope.zone(plan, other) is some(its) and found.are_right(its, planned, plan.start)
+        scope.zone(plan, other) is some(its)
+          and found.are_right(its, planned, plan.start, scope.ignore)
+      }
+    }
+
+    invariant every other, found in domains {
+      if scope.is_joint
+          and plan.current.is_sound()
+          and scope.others.is_sound()
+          and host.is_sound() {
+        found.verdict is :unsafe or scope.breaks_nothing_in(other, plan, host)
       }
     }
 
     zone = scope.zone(plan, domain) else panic("a set has its domains")
-    examined = examine(zone, plan, planned, edit effort)
-    domains[domain] = waive(examined, scope, plan.current.get(domain) else zone, host, plan.start)
+    survey = examine(zone, plan, planned, edit effort)
+    domains[domain] = judge(survey, scope, plan.current.get(domain) else zone, host, plan.start)
   }
 
   Rehearsal { verdict: worst(domains.map((_, found) => found.verdict)), domains }
 }
 
-// `zone` and `host` have none of the plan's edits.
-fn waive(take found: Findings, scope: Scope, zone: Zone, host: Host, start: Moment) -> Findings {
-  Findings { outlooks, problems, .. } = take found
+// What visitors could meet in one domain. It's made without the list of names to ignore.
+data Survey { outlooks: List<Outlook>, problems: List<Problem> }
+
+spec fn Survey.is_complete(self, zone: Zone, host: Host, start: Moment) -> Bool {
+  opaque
+
+  (has_firm_danger(@problems) or is_clear_of_retired(zone, host, start))
+    and lists_every_break(@problems, zone, host, start)
+    and is_clock_caught_up(zone, host, start)
+    and every name: Name {
+      every visit: Visit {
+        if could_visit(zone, host, start, name, visit) { shows(@outlooks, name, visit) }
+      }
+    }
+}
+
+// Says whether there's a problem that makes the plan unsafe whatever is ignored.
+spec fn has_firm_danger(problems: [Problem]) -> Bool {
+  any problem in problems {
+    problem.kind.verdict is :unsafe and not problem.kind.can_be_ignored
+  }
+}
+
+spec fn lists_every_break(problems: [Problem], zone: Zone, host: Host, start: Moment) -> Bool {
+  opaque
+
+  every name: Name {
+    every time: Moment {
+      if could_strand(zone, host, start, name, time) {
+        any listed: Name {
+          goes_by(zone, start, name, listed) and lists_break(problems, listed, time)
+        }
+      }
+    }
+  }
+}
+
+spec fn lists_break(problems: [Problem], name: Name, time: Moment) -> Bool {
+  any problem in problems {
+    problem.name == name
+      and problem.span.covers(time)
+      and problem.kind is :alias_loop | :dead_end | :too_many_aliases
+  }
+}
+
+// `current` and `stored` have none of the plan's edits.
+fn judge(
+  take survey: Survey,
+  scope: Scope,
+  current: Zone,
+  stored: Host,
+  start: Moment,
+) -> Findings {
+  claim if succeeds {
+    every zone: Zone {
+      every host: Host {
+        if (old survey).is_complete(zone, host, start) {
+          result.are_right(zone, host, start, scope.ignore)
+        }
+      }
+    }
+  }
+
+  claim if succeeds and scope.is_joint and current.is_sound() and stored.is_sound() {
+    every zone: Zone {
+      every host: Host {
+        if (old survey).is_complete(zone, host, start) {
+          result.verdict is :unsafe or strands_nobody_new(zone, host, start, current, stored)
+        }
+      }
+    }
+  }
+
+  Survey { outlooks, problems } = take survey
 
   // `examine` has paid as much for these names. A second charge could cost the plan its reply.
   var effort = Effort()
   unplanned: World? = if scope.is_joint {
     chains = waivers.broken_chains(problems, scope.ignore)
-    journeys.gather_only(chains, zone, host, start, edit effort)
+    journeys.gather_only(chains, current, stored, start, edit effort)
   } else {
     none
+  }
+
+  prove every name: Name {
+    every time: Moment {
+      if unplanned is some(world)
+          and current.is_sound()
+          and stored.is_sound()
+          and start <= time < timelines.end_of_time
+          and strands(world, name, time, 0) {
+        could_be_stranded(current, stored, name, time, 0)
+      }
+    }
+  } by {
+    if unplanned is some(world) {
+      journeys.world_makes_up_no_stranding(world, current, stored, start, name, time, 0)
+    }
   }
 
   marked = waivers.mark(problems, scope.ignore, unplanned)
   Findings { verdict: verdict_for(marked), outlooks, problems: marked }
 }
 
-fn examine(zone: Zone, plan: Plan, host: Host, edit effort: Effort) -> Findings {
+fn examine(zone: Zone, plan: Plan, host: Host, edit effort: Effort) -> Survey {
   claim if succeeds and zone.is_sound() and host.is_sound() {
-    result.are_right(zone, host, plan.start)
+    result.is_complete(zone, host, plan.start)
   }
 
   world = journeys.gather(zone, host, plan.start, edit effort)
@@ -158,15 +287,27 @@ fn examine(zone: Zone, plan: Plan, host: Host, edit effort: Effort) -> Findings 
     prove journeys.stand_in(world, name) is some(gathered) and names.has(gathered)
   }
 
-  proof journeys.gathered_names_show_stranding(world, names, zone, host, plan.start)
-  found = judge(world, names, plan.start, host, known, edit effort)
+  found = follow_all(world, names, plan.start, host, known, edit effort)
 
   // The claim is proved much sooner in parts.
-  prove if zone.is_sound() and host.is_sound() and found.verdict is not :unsafe {
-    strands_nobody(zone, host, plan.start)
+  prove every name: Name {
+    every time: Moment {
+      if zone.is_sound() and host.is_sound() and could_strand(zone, host, plan.start, name, time) {
+        journeys.stand_in(world, name) is some(listed)
+          and names.has(listed)
+          and goes_by(zone, plan.start, name, listed)
+          and lists_break(found.problems, listed, time)
+      }
+    }
+  } by {
+    journeys.stranding_is_in_world(world, zone, host, plan.start, name, time)
   }
 
-  prove if zone.is_sound() and host.is_sound() and found.verdict is not :unsafe {
+  prove if zone.is_sound() and host.is_sound() {
+    lists_every_break(found.problems, zone, host, plan.start)
+  }
+
+  prove if zone.is_sound() and host.is_sound() and not has_firm_danger(found.problems) {
     is_clear_of_retired(zone, host, plan.start)
   }
 
@@ -196,22 +337,22 @@ fn keep(edit problems: List<Problem>, take found: List<Problem>, edit effort: Ef
 }
 
 // `known` is the problems that have already been found.
-fn judge(
+fn follow_all(
   world: World,
   names: [Name],
   start: Moment,
   host: Host,
   known: [Problem],
   edit effort: Effort,
-) -> Findings {
-  // Unless it's called unsafe, no name could ever lead to a retired server, by any number of
-  // aliases.
-  claim if succeeds and result.verdict is not :unsafe {
+) -> Survey {
+  // Unless it has to be called unsafe, no name could ever lead to a retired server, by any number
+  // of aliases.
+  claim if succeeds and not has_firm_danger(result.problems) {
     every name in names { avoids_retired(world, name, start, host) }
   }
 
-  claim if succeeds and result.verdict is not :unsafe {
-    every name in names { never_strands(world, name, start) }
+  claim if succeeds {
+    every name in names { lists_breaks_of(result.problems, world, name, start) }
   }
 
   claim if succeeds {
@@ -220,9 +361,9 @@ fn judge(
 
   var outlooks = List<Outlook>(), problems = List<Problem>()
   for done, name in names {
-    invariant has_danger(problems)
+    invariant has_firm_danger(problems)
       or every i in 0..done { avoids_retired(world, names[i], start, host) }
-    invariant has_danger(problems) or every i in 0..done { never_strands(world, names[i], start) }
+    invariant every i in 0..done { lists_breaks_of(problems, world, names[i], start) }
 
     found = journeys.from(world, name, start, edit effort)
     is_shown = not is_unused_wildcard(name, found)
@@ -233,7 +374,7 @@ fn judge(
   }
 
   problems.extend(known)
-  Findings { verdict: verdict_for(problems), outlooks, problems }
+  Survey { outlooks, problems }
 }
 
 // There's a wildcard among the names for each place where one could be, and most never answer.
@@ -261,13 +402,20 @@ spec fn has_outlook(outlooks: [Outlook], world: World, name: Name, start: Moment
   }
 }
 
-spec fn has_danger(problems: [Problem]) -> Bool {
-  any problem in problems { problem.kind.verdict is :unsafe }
+spec fn lists_breaks_of(problems: [Problem], world: World, name: Name, start: Moment) -> Bool {
+  every time: Moment {
+    if start <= time < timelines.end_of_time and strands(world, name, time, 0) {
+      lists_break(problems, name, time)
+    }
+  }
 }
 
 fn problems_on(name: Name, found: [Journey], host: Host) -> List<Problem> {
-  claim has_danger(result) or not has_broken_chain(found)
-  claim has_danger(result) or every visit: Visit {
+  claim every time: Moment {
+    if breaks_at(found, time) { lists_break(result, name, time) }
+  }
+
+  claim has_firm_danger(result) or every visit: Visit {
     not (accounts_for(found, visit.address, visit.time)
       and host.has_retired(visit.address, visit.time))
   }

@@ -9,7 +9,7 @@ import ./problems { Kind, Problem, Verdict }
 import ./records { Record }
 import ./rehearsals { Findings, Outlook, Rehearsal }
 import ./safer_timings { Suggestion }
-import ./visitors { Visit, could_visit, is_clear_of_retired, is_clock_caught_up, strands_nobody }
+import ./visitors { Visit, could_visit, is_clear_of_retired, is_clock_caught_up, strands_only }
 import ./timelines
 import ./zones { Zone }
 
@@ -75,11 +75,17 @@ pub spec fn Report.shows(self, name: Name, visit: Visit) -> Bool {
 
 // Says whether the report has all that a customer relies on it for. These are also the claims on a
 // report of one domain.
-pub spec fn DomainReport.is_right(self, zone: Zone, host: Host, start: Moment) -> Bool {
+pub spec fn DomainReport.is_right(
+  self,
+  zone: Zone,
+  host: Host,
+  start: Moment,
+  ignore: [Name],
+) -> Bool {
   opaque
 
   (@verdict is :unsafe
-      or (is_clear_of_retired(zone, host, start) and strands_nobody(zone, host, start)))
+      or (is_clear_of_retired(zone, host, start) and strands_only(zone, host, start, ignore)))
     and is_clock_caught_up(zone, host, start)
     and every name: Name {
       every visit: Visit {
@@ -139,7 +145,9 @@ pub fn joint_report(plan: Plan, rehearsal: Rehearsal, suggestion: Suggestion?) -
   claim result.has_worst_verdict()
   claim every domain: Name { result.covers(domain) == rehearsal.domains.has(domain) }
   claim every listed in result.domains {
-    rehearsal.domains.get(listed.domain) is some(found) and listed.tells(found)
+    rehearsal.domains.get(listed.domain) is some(found)
+      and listed.verdict == found.verdict
+      and listed.tells(found)
   }
 
   claim match suggestion {
@@ -160,7 +168,9 @@ spec fn DomainReport.tells(self, found: Findings) -> Bool {
   every zone: Zone {
     every host: Host {
       every start: Moment {
-        if found.are_right(zone, host, start) { @is_right(zone, host, start) }
+        every ignore: List<Name> {
+          if found.are_right(zone, host, start, ignore) { @is_right(zone, host, start, ignore) }
+        }
       }
     }
   }

@@ -85,14 +85,57 @@ pub spec fn could_be_stranded(
   }
 }
 
-// Says whether no name in the domain could ever lead to a loop or a dead end.
-pub spec fn strands_nobody(zone: Zone, host: Host, start: Moment) -> Bool {
+// Says whether a visitor to `name`, which is any name in the zone's domain, could meet a loop or a
+// dead end at `time`, which is from `start` on.
+pub spec fn could_strand(zone: Zone, host: Host, start: Moment, name: Name, time: Moment) -> Bool {
+  name.is_well_formed()
+    and name.is_within(zone.domain)
+    and start <= time < end_of_time
+    and could_be_stranded(zone, host, name, time, 0)
+}
+
+// Says whether `listed` is `name` itself, or else the zone doesn't mention `name`, and `listed` is
+// the wildcard below its nearest ancestor that's mentioned, or below a nearer one.
+pub spec fn goes_by(zone: Zone, start: Moment, name: Name, listed: Name) -> Bool {
+  decreases name.size()
+
+  name == listed
+    or (not zone.mentions(name, start)
+      and name.parent() is some(above)
+      and (above.wildcard() == listed or (listed != above and goes_by(zone, start, above, listed))))
+}
+
+// Says whether no name in the domain could ever lead to a loop or a dead end, except those that are
+// ignored.
+pub spec fn strands_only(zone: Zone, host: Host, start: Moment, ignore: [Name]) -> Bool {
   opaque
 
   every name: Name {
     every time: Moment {
-      if name.is_well_formed() and name.is_within(zone.domain) and start <= time < end_of_time {
-        not could_be_stranded(zone, host, name, time, 0)
+      if could_strand(zone, host, start, name, time) {
+        any listed in ignore { goes_by(zone, start, name, listed) }
+      }
+    }
+  }
+}
+
+// Says whether a name in the domain could lead to a loop or a dead end only when it could with
+// `current` and `stored`, which have none of the plan's edits.
+pub spec fn strands_nobody_new(
+  zone: Zone,
+  host: Host,
+  start: Moment,
+  current: Zone,
+  stored: Host,
+) -> Bool {
+  opaque
+
+  every name: Name {
+    every time: Moment {
+      if could_strand(zone, host, start, name, time) {
+        any listed: Name {
+          goes_by(zone, start, name, listed) and could_be_stranded(current, stored, listed, time, 0)
+        }
       }
     }
   }

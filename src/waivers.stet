@@ -1,5 +1,5 @@
 // Which problems a customer's list of names to ignore waives.
-import ./journeys { World }
+import ./journeys { World, strands }
 import ./memories { Answer }
 import ./names { Name }
 import ./problems { Problem }
@@ -16,6 +16,21 @@ pub fn mark(
   ignore: [Name],
   unplanned: World? = none,
 ) -> List<Problem> {
+  // Nothing is hidden, and no other name's problem is excused.
+  claim result.size == (old problems).size and every i, problem in result {
+    problem == Problem { ..(old problems)[i], is_ignored: problem.is_ignored }
+  }
+
+  claim every problem in result {
+    if problem.is_ignored { problem.kind.can_be_ignored and ignore.has(problem.name) }
+  }
+
+  claim every problem in result {
+    if problem.is_ignored and problem.is_broken_chain() and unplanned is some(world) {
+      is_stranded_in(world, problem.name, problem.span)
+    }
+  }
+
   for edit problem in problems {
     is_new =
       unplanned is some(world) and problem.is_broken_chain() and not is_met_in(world, problem)
@@ -37,16 +52,61 @@ pub fn broken_chains(problems: [Problem], ignore: [Name]) -> List<Name> {
 
 // Says whether `world` has this very loop or dead end, for as long.
 fn is_met_in(world: World, problem: Problem) -> Bool {
+  claim if result { is_stranded_in(world, problem.name, problem.span) }
+
   path = problem.path()
   last = path.size - 1
   for i in 0..last {
+    invariant every j in 0..i { lasts(world, path[j], :alias(path[j + 1]), problem.span) }
+
     if not lasts(world, path[i], :alias(path[i + 1]), problem.span) { return false }
   }
 
-  path[..last].has(path[last]) or (last > 0 and lasts(world, path[last], :no_record, problem.span))
+  is_loop = path[..last].has(path[last])
+  if not is_loop and not (last > 0 and lasts(world, path[last], :no_record, problem.span)) {
+    return false
+  }
+
+  prove every time: Moment {
+    if problem.span.covers(time) { strands(world, path[0], time, 0) }
+  } by {
+    broken_path_strands(world, path, time, 0, 0)
+  }
+
+  true
+}
+
+spec fn is_stranded_in(world: World, name: Name, span: Span) -> Bool {
+  every time: Moment {
+    if span.covers(time) { strands(world, name, time, 0) }
+  }
+}
+
+spec fn holds(world: World, name: Name, answer: Answer, time: Moment) -> Bool {
+  world.get(name) is some(memory) and memory.holds(answer, time)
+}
+
+proof fn broken_path_strands(world: World, path: [Name], time: Moment, at: Int, followed: Int) {
+  require 0 <= at < path.size and at <= followed
+  require every i in 0..path.size - 1 { holds(world, path[i], :alias(path[i + 1]), time) }
+  require path[..path.size - 1].has(path[path.size - 1])
+    or (path.size > 1 and holds(world, path[path.size - 1], :no_record, time))
+  claim strands(world, path[at], time, followed)
+  decreases 33 - followed
+
+  if followed > 32 { return }
+  if at < path.size - 1 {
+    broken_path_strands(world, path, time, at + 1, followed + 1)
+  } else if path[..at].find(path[at]) is some(earlier) {
+    broken_path_strands(world, path, time, earlier + 1, followed + 1)
+  }
 }
 
 fn lasts(world: World, name: Name, answer: Answer, span: Span) -> Bool {
+  claim every time: Moment {
+    if result and span.covers(time) { holds(world, name, answer, time) }
+  }
+
   world.get(name) is some(memory)
     and memory.spans.get(answer) is some(spans)
     and spans.any(known => known.from <= span.from and span.until <= known.until)

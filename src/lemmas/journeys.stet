@@ -169,39 +169,7 @@ proof fn world_has_every_target(
   }
 }
 
-pub proof fn gathered_names_show_stranding(
-  world: World,
-  judged: [Name],
-  zone: Zone,
-  host: Host,
-  start: Moment,
-) {
-  require if zone.is_sound() and host.is_sound() { is_gathered(world, zone, host, start, []) }
-  require every name, _ in world { judged.has(name) or not name.is_within(zone.domain) }
-  claim if zone.is_sound()
-      and host.is_sound()
-      and every name in judged { never_strands(world, name, start) } {
-    visitors.strands_nobody(zone, host, start)
-  }
-
-  if not (zone.is_sound() and host.is_sound()) { return }
-  prove every name: Name {
-    every time: Moment {
-      if name.is_well_formed()
-          and name.is_within(zone.domain)
-          and start <= time < end_of_time
-          and could_be_stranded(zone, host, name, time, 0) {
-        stand_in(world, name) is some(gathered)
-          and judged.has(gathered)
-          and not never_strands(world, gathered, start)
-      }
-    }
-  } by {
-    stranding_is_in_world(world, zone, host, start, name, time)
-  }
-}
-
-proof fn stranding_is_in_world(
+pub proof fn stranding_is_in_world(
   world: World,
   zone: Zone,
   host: Host,
@@ -210,11 +178,12 @@ proof fn stranding_is_in_world(
   time: Moment,
 ) {
   require zone.is_sound() and host.is_sound() and is_gathered(world, zone, host, start, [])
-  require name.is_well_formed() and name.is_within(zone.domain) and start <= time < end_of_time
+  require could_strand(zone, host, start, name, time)
   claim stand_in(world, name) is some(gathered)
     and world.has(gathered)
     and gathered.is_within(zone.domain)
-    and (strands(world, gathered, time, 0) or not could_be_stranded(zone, host, name, time, 0))
+    and goes_by(zone, start, name, gathered)
+    and strands(world, gathered, time, 0)
 
   stand_in_has_same_answers(world, zone, host, start, name)
   if stand_in(world, name) is some(gathered) {
@@ -251,6 +220,32 @@ proof fn world_has_every_stranding(
   }
 }
 
+pub proof fn world_makes_up_no_stranding(
+  world: World,
+  zone: Zone,
+  host: Host,
+  start: Moment,
+  name: Name,
+  time: Moment,
+  followed: Int,
+) {
+  require remembers(world, zone, host, start) and start <= time < end_of_time
+  claim if strands(world, name, time, followed) {
+    could_be_stranded(zone, host, name, time, followed)
+  }
+
+  decreases 33 - followed
+
+  if followed > 32 { return }
+  prove every next: Name {
+    if strands(world, next, time, followed + 1) {
+      could_be_stranded(zone, host, next, time, followed + 1)
+    }
+  } by {
+    world_makes_up_no_stranding(world, zone, host, start, next, time, followed + 1)
+  }
+}
+
 spec fn have_same_answers(zone: Zone, host: Host, start: Moment, one: Name, other: Name) -> Bool {
   every answer: Answer {
     every time: Moment {
@@ -273,6 +268,7 @@ proof fn stand_in_has_same_answers(
     and world.has(gathered)
     and gathered.is_within(zone.domain)
     and gathered.stands_for(name)
+    and goes_by(zone, start, name, gathered)
     and have_same_answers(zone, host, start, name, gathered)
   decreases name.size()
 

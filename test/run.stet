@@ -17,7 +17,7 @@ data Record is Json {
 
 data Domain is Json { owner: Text?, missing_ttl: Int, records: List<Record> }
 data Edit is Json { at: Moment, set: Record? = none, remove: Text? = none }
-data Plan is Json { edits: List<Edit> }
+data Plan is Json { edits: List<Edit>, ignore: List<Text> = [] }
 data Report is Json { verdict: Text, from: Text, safer_timings: Plan? }
 data JointPlan is Json { edits: List<Edit> = [], owner: Text? = none }
 data Covered is Json { domain: Text }
@@ -97,6 +97,38 @@ fn try_largest_move(api: web.Client, domain: Str, retires_at: Moment) {
   safer = late.safer_timings else panic("no timings were offered")
   if rehearse(api, domain, safer).verdict != "safe" {
     panic("the timings that were offered aren't safe")
+  }
+}
+
+// 100 long names are ignored, in the longest chains that the rules allow, while 500 move too late.
+fn try_most_ignored(api: web.Client, retires_at: Moment) {
+  domain = long_domain("left")
+  in_use = List.filled_by(900, i => {
+    Record { name: name(domain, i), addresses: addresses(if i < 500 { "aaaa" } else { "ffff" }) }
+  })
+
+  leftovers = List.filled_by(100, i => {
+    target = if i % 8 == 7 { "gone.{domain}" } else { name(domain, 901 + i) }
+    Record { name: name(domain, 900 + i), alias: target }
+  })
+
+  store(api, domain, in_use + leftovers)
+  edits = in_use[..500].map(it => {
+    Edit { at: retires_at, set: Record { ..it, addresses: addresses("ffff") } }
+  })
+
+  ignore = leftovers.map(it => it.name)
+  routes: List<Url> = ["/domains/{domain}/rehearse", "/rehearse"]
+  for route in routes {
+    late = post(api, route, json.encode(Plan { edits, ignore })).body
+    if late.utf8_lossy().count(`"ignored":true`) != 100 { panic("a leftover wasn't marked") }
+
+    safer =
+      json.decode<Report>(late).safer_timings else panic("the leftovers took the timings away")
+    again = post(api, route, json.encode(Plan { ..safer, ignore })).body
+    if json.decode<Report>(again).verdict != "safe" {
+      panic("the timings that were offered despite leftovers aren't safe")
+    }
   }
 }
 
@@ -226,6 +258,14 @@ fn try_longest_search(api: web.Client, at: Moment) {
   }
 
   if rehearse(api, domain, Plan { edits }).verdict != "unsafe" { panic("the gap wasn't found") }
+
+  // An ignored problem gives it more arrangements to try.
+  edits.push(Edit { at, set: Record { name: "x.{domain}", addresses: to } })
+  edits.push(Edit { at: at + 1s, remove: "x.{domain}" })
+  edits.push(Edit { at: at + 2s, set: Record { name: "x.{domain}", addresses: to } })
+  if rehearse(api, domain, Plan { edits, ignore: ["x.{domain}"] }).verdict != "unsafe" {
+    panic("ignoring one gap excused another")
+  }
 }
 
 fn sign_up(customer: Str) -> web.Client {
@@ -315,6 +355,7 @@ fn main() {
   _ = exec.stop(server, :kill, 0s)
   server = start()
   try_largest_move(api, domain, retires_at)
+  try_most_ignored(api, retires_at)
   try_largest_reply(api, 1, 200)
   try_largest_reply(api, 10, 422)
   try_largest_reply(api, 22, 422)

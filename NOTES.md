@@ -75,6 +75,8 @@ clashes with two rules below that it doesn't mention, so they stand until the ow
   could mend, unless that's ignored. A removal waits only for aliases that the plan itself changes, and
   not for ones that staff have just dropped. Only a joint rehearsal orders edits by chains that leave
   the plan's domains.
+- `ignore` may be left out, but can't be null. A list that's both too long and has a malformed name is
+  refused for the name.
 - Safer timings may leave an ignored name with other problems than it had, but never break one that
   had none.
 - Someone else's domain gets 404, as an unknown one does. One stored domain can't be inside another (409).

@@ -72,6 +72,33 @@ for the whole plan. Safer timings touch only the edited domains. Send them back 
 | 409 `clock_behind` | The clock is behind a domain that a covered one needs |
 | 400 `too_many`, 422 `too_tangled` | The request as a whole is over 500 edits, or the limit on work or size |
 
+## Ignoring names that nobody uses
+
+One leftover, such as an alias to a blog that closed years ago, makes every plan `unsafe` and takes
+away its safer timings. Both rehearsals take `ignore`, a list of up to 100 such names.
+
+    curl -X PUT $api/domains/old.example --oauth2-bearer $boss --json '{
+      "owner": "ann", "missing_ttl": 300, "records": [
+        {"name": "blog.old.example", "ttl": 3600, "alias": "gone.old.example"}]}'
+
+    curl $api/domains/old.example/rehearse --oauth2-bearer $ann --json '{
+      "ignore": ["blog.old.example"], "edits": [
+        {"set": {"name": "old.example", "ttl": 3600, "addresses": ["192.0.2.2"]}}]}'
+
+That's `safe`. The blog's `dead_end` is shown as before, and also has `"ignored": true`. It doesn't
+count toward any verdict, and safer timings needn't mend it. Send them back with the same `ignore`,
+since the list isn't saved.
+
+- Names match whole, apart from letter case and a final dot. A name doesn't match those below it or
+  those that lead through it, and a wildcard matches only the problems that are listed under it.
+- Only `alias_loop`, `dead_end`, `gap` and `goes_missing` can be ignored. A `retired_server`, a broken
+  house rule (such as `too_many_aliases`) and `outside` still count, and aren't marked.
+- At `POST /rehearse`, so does a loop or a dead end that the plan's own edits bring about.
+- A name that's repeated, has no problem or isn't in a covered domain changes nothing. The list doesn't
+  change which domains are covered.
+- A malformed name gets 400 with the field `ignore[N]`, counting from 0. More than 100 get 400 with the
+  field `ignore`.
+
 ## Routes
 
 | Route | Who | What |
@@ -107,13 +134,14 @@ Leave out `owner` for a domain that only aliases lead to, such as the host's own
 
 ## Reading a rehearsal
 
-- `verdict` is `safe`, `unsafe` or `unverified`: the worst of its problems' verdicts.
+- `verdict` is `safe`, `unsafe` or `unverified`: the worst verdict of the problems that aren't ignored.
 - `names` lists each name's `destinations`: a `kind`, an `address` if it has one, the aliases' targets
   on the way (`via`), and when it's possible. That's `from` a time up to but not including `until`,
   or for good if there's no `until`. A name that isn't listed behaves as the wildcard just below its
   nearest listed ancestor, and has no record if that isn't listed either.
 - `settled_at` is when nothing changes any more.
-- `problems` each have a `kind`, a `verdict`, a `message`, a `name`, and times as above.
+- `problems` each have a `kind`, a `verdict`, a `message`, a `name`, and times as above. One that's
+  ignored also has `"ignored": true`.
 - `safer_timings`, if any were found for an unsafe plan, has `edits` that can be sent back as a plan.
 
 | Problem | Verdict |
@@ -138,14 +166,17 @@ plan's edits, staff's recent changes, other stored domains and deleted ones. src
 it exactly. What's said of a domain holds for each one that a joint rehearsal shows.
 
 Proved:
-- Unless the verdict is `unsafe`, no name in the domain could lead to a retired server, a loop or a
-  dead end, at any time from the rehearsal's start and by any number of aliases. That includes names
-  that no record mentions.
+- Unless the verdict is `unsafe`, no name in the domain could lead to a retired server, whatever is
+  ignored. That's at any time from the rehearsal's start and by any number of aliases, and includes
+  names that no record mentions.
+- Nor could one lead to a loop or a dead end, unless it's ignored itself, or has no record and falls to
+  a wildcard that's ignored. In a joint rehearsal, that ignored name could then also lead to a loop or
+  a dead end at the same time with none of the plan's edits.
 - A joint rehearsal shows only domains that the caller may open. Of those, it shows each one that's
   edited, that's `owner`'s, or that has a name that could lead into an edited one. Each is judged with
   all of the plan's edits made, and the whole gets the worst verdict.
 - Every address that a name could lead to is shown for as long as it could, under that name or a
-  wildcard above it, unless a loop or too long a chain is shown there at that time.
+  wildcard above it, unless too long a chain is shown there at that time. That holds whatever is ignored.
 - There's no verdict while the clock is a second or more behind the saved time of a change to the
   domain, to a deleted one above it, or to a stored or deleted one that an alias could lead into.
   Storing or deleting a domain saves a time that's no earlier than the clock's.
@@ -184,6 +215,8 @@ Only tested:
   whose aliases' times don't meet. Also its `edited`, its order and its refusals, and that its safer
   timings get their verdict when they're sent back.
 - That a deleted domain below the plan's own gives `clock_behind` too, and that unrelated ones don't.
+- That `ignore` marks just the problems that it should, leaves the destinations, problems and covered
+  domains as they were, and doesn't stop safer timings from being offered.
 - That safer timings make the same edits as the plan, and are found for ordinary moves.
 - That following an alias, or taking over part of a deleted domain, shows nothing of its other names,
   that long-forgotten records leave no trace in a reply, and that a customer's list of domains has

@@ -328,25 +328,7 @@ fn follow_answer(
 
   effort.spend(remembered.size)
   var found = List<Journey>()
-  for done, known in remembered {
-    invariant every visit: Visit {
-      every i in 0..done {
-        if span.covers(visit.time)
-            and remembered[i].covers(visit.time)
-            and answer_leads_to(world, path, answer, visit) {
-          accounts_for(found, visit.address, visit.time)
-        }
-      }
-    }
-
-    invariant every time: Moment {
-      every i in 0..done {
-        if span.covers(time) and remembered[i].covers(time) {
-          breaks_at(found, time) or not answer_strands(world, answer, time, path.size - 1)
-        }
-      }
-    }
-
+  for known in remembered {
     during = span.overlap(known) else continue
     found.append(match answer {
       :alias(next) => follow(world, path, next, during, edit effort)

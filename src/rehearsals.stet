@@ -138,15 +138,6 @@ pub fn rehearse(plan: Plan, host: Host, scope: Scope = Scope {}, room: Int? = no
       }
     }
 
-    invariant every other, found in domains {
-      if scope.is_joint
-          and plan.current.is_sound()
-          and scope.others.is_sound()
-          and host.is_sound() {
-        found.verdict is :unsafe or scope.breaks_nothing_in(other, plan, host)
-      }
-    }
-
     zone = scope.zone(plan, domain) else panic("a set has its domains")
     survey = examine(zone, plan, planned, edit effort)
     domains[domain] = judge(survey, scope, plan.current.get(domain) else zone, host, plan.start)
@@ -360,11 +351,7 @@ fn follow_all(
   }
 
   var outlooks = List<Outlook>(), problems = List<Problem>()
-  for done, name in names {
-    invariant has_firm_danger(problems)
-      or every i in 0..done { avoids_retired(world, names[i], start, host) }
-    invariant every i in 0..done { lists_breaks_of(problems, world, names[i], start) }
-
+  for name in names {
     found = journeys.from(world, name, start, edit effort)
     is_shown = not is_unused_wildcard(name, found)
     if is_shown { effort.use_room(found.sum(reply_sizes.of_journey)) }

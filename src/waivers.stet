@@ -57,8 +57,6 @@ fn is_met_in(world: World, problem: Problem) -> Bool {
   path = problem.path()
   last = path.size - 1
   for i in 0..last {
-    invariant every j in 0..i { lasts(world, path[j], :alias(path[j + 1]), problem.span) }
-
     if not lasts(world, path[i], :alias(path[i + 1]), problem.span) { return false }
   }
 

@@ -117,18 +117,19 @@ fn try_most_ignored(api: web.Client, retires_at: Moment) {
     Edit { at: retires_at, set: Record { ..it, addresses: addresses("ffff") } }
   })
 
-  ignore = leftovers.map(it => it.name)
-  routes: List<Url> = ["/domains/{domain}/rehearse", "/rehearse"]
-  for route in routes {
-    late = post(api, route, json.encode(Plan { edits, ignore })).body
-    if late.utf8_lossy().count(`"ignored":true`) != 100 { panic("a leftover wasn't marked") }
+  plan = Plan { edits, ignore: leftovers.map(it => it.name) }
+  try_ignoring(api, "/domains/{domain}/rehearse", plan)
+  try_ignoring(api, "/rehearse", plan)
+}
 
-    safer =
-      json.decode<Report>(late).safer_timings else panic("the leftovers took the timings away")
-    again = post(api, route, json.encode(Plan { ..safer, ignore })).body
-    if json.decode<Report>(again).verdict != "safe" {
-      panic("the timings that were offered despite leftovers aren't safe")
-    }
+fn try_ignoring(api: web.Client, route: Url, plan: Plan) {
+  late = post(api, route, json.encode(plan)).body
+  if late.utf8_lossy().count(`"ignored":true`) != 100 { panic("a leftover wasn't marked") }
+
+  safer = json.decode<Report>(late).safer_timings else panic("the leftovers took the timings away")
+  again = post(api, route, json.encode(Plan { ..safer, ignore: plan.ignore })).body
+  if json.decode<Report>(again).verdict != "safe" {
+    panic("the timings that were offered despite leftovers aren't safe")
   }
 }
 

@@ -170,8 +170,8 @@ Proved:
   ignored. That's at any time from the rehearsal's start and by any number of aliases, and includes
   names that no record mentions.
 - Nor could one lead to a loop or a dead end, unless it's ignored itself, or has no record and falls to
-  a wildcard that's ignored. In a joint rehearsal, that ignored name could then also lead to a loop or
-  a dead end at the same time with none of the plan's edits.
+  a wildcard that's ignored. In a joint rehearsal even that's allowed only at times when the name, or a
+  wildcard that it falls to, could lead to a loop or a dead end with none of the plan's edits.
 - A joint rehearsal shows only domains that the caller may open. Of those, it shows each one that's
   edited, that's `owner`'s, or that has a name that could lead into an edited one. Each is judged with
   all of the plan's edits made, and the whole gets the worst verdict.

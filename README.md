@@ -163,18 +163,20 @@ A reply is never over 20 MB, and is never shortened. A plan that would need more
 Here a name *could* lead somewhere if, for each name on the way, a visitor may have asked at a time
 when the records gave that answer, and no more than its lifetime ago. That takes in wildcards, the
 plan's edits, staff's recent changes, other stored domains and deleted ones. src/visitors.stet says
-it exactly. What's said of a domain holds for each one that a joint rehearsal shows.
+it exactly. An alias that leaves the stored domains isn't followed, so nothing is proved about where it
+leads. What's said of a domain holds for each one that a joint rehearsal shows.
 
 Proved:
 - Unless the verdict is `unsafe`, no name in the domain could lead to a retired server, whatever is
   ignored. That's at any time from the rehearsal's start and by any number of aliases, and includes
   names that no record mentions.
-- Nor could one lead to a loop or a dead end, unless it's ignored itself, or has no record and falls to
-  a wildcard that's ignored. In a joint rehearsal even that's allowed only at times when the name, or a
-  wildcard that it falls to, could lead to a loop or a dead end with none of the plan's edits.
-- A joint rehearsal shows only domains that the caller may open. Of those, it shows each one that's
-  edited, that's `owner`'s, or that has a name that could lead into an edited one. Each is judged with
-  all of the plan's edits made, and the whole gets the worst verdict.
+- Unless the verdict is `unsafe`, only ignored names could lead to a loop or a dead end. Here an ignored
+  wildcard also stands for the names that have no record and fall to it.
+- Unless a joint rehearsal is `unsafe`, a name could lead to a loop or a dead end only at times when it,
+  or a wildcard that it falls to, could do so without the plan.
+- A joint rehearsal shows a customer only their own domains, and staff any. Of those, it shows each one
+  that's edited, that's `owner`'s, or that has a name that could lead into an edited one. Each is judged
+  with all of the plan's edits made, and the whole gets the worst verdict.
 - Every address that a name could lead to is shown for as long as it could, under that name or a
   wildcard above it, unless too long a chain is shown there at that time. That holds whatever is ignored.
 - There's no verdict while the clock is a second or more behind the saved time of a change to the
@@ -185,29 +187,35 @@ Proved:
   goes by the clock at the time of the change.
 - Safer timings are sent with the very edits, times and verdict that were rehearsed, on the same
   stored records.
-- Only staff and its owner can open or rehearse a stored domain.
+- Only staff and its owner can fetch or rehearse a stored domain. Another customer's alias to one of its
+  names still shows them that name's answers.
 - No route lets anyone but staff change records, house rules or retirement dates. A customer can only
   give up a domain of their own, with its records as they are. The compiler checks that a rehearsal
   saves nothing.
-- No route frees a name once it's been kept as closed.
+- No route takes a name off the list of closed accounts' names.
 
 Where the proofs stop:
 - They begin with the request once it's read and its `owner` is looked up, and end with the reply before
   it's written as JSON. They trust the server library to say who is calling and what the time is, and
   to keep what's stored.
 - They cover replies that have a verdict, and don't say that a plan gets one.
-- They need each stored domain's notes on which names have records below them to be right. Every
-  route is proved to keep them so, but data from before that proof isn't checked.
-- They take a name to be in the nearest stored domain, and a server to be its address's spelling.
+- They don't tell `safe` from `unverified`.
+- They rely on each domain's index of which names have records below them. Every route is proved to
+  keep it right, but data that was stored before that proof isn't checked.
+- They assume that no stored domain is inside another, and that an address has just one spelling. Both
+  are only tested.
 
 Checked on every call:
 - Safer timings are rehearsed, and are offered only if they aren't unsafe.
-- A rehearsal and a retiming each stop at a limit on their work. The compiler checks that no other code
-  looks names up.
+- A rehearsal stops at a limit on its work, and so does each try at safer timings. The compiler checks
+  that no other code looks names up.
 - A rehearsal's reply is at most 20 MB. A larger one is refused, and not cut short.
 - The store also refuses a customer's change to records, house rules or retirement dates.
 
 Only tested:
+- That a plan with an alias that leaves the stored domains is never `safe`, and that a `gap` makes a
+  plan `unsafe` unless it's ignored.
+- That a retirement date is saved as staff sent it, and that only the admin chooses the staff.
 - That no destination is made up, that each loop, dead end, gap, `via` and `settled_at` is shown
   rightly, and that a harmless plan is called safe. The reply's JSON is compared with a slow model,
   second by second, on generated plans, while staff change, delete and store domains.
@@ -221,8 +229,8 @@ Only tested:
 - That following an alias, or taking over part of a deleted domain, shows nothing of its other names,
   that long-forgotten records leave no trace in a reply, and that a customer's list of domains has
   only their own.
-- That stored domains never nest, that an address has one spelling, and that a rehearsal starts now.
-- That closing an account keeps its name, and that signing up refuses it. The compiler checks that no
-  other route closes an account or adds one with a password.
+- That a rehearsal starts now.
+- That closing an account puts its name on the closed list, and that signing up refuses those names.
+  The compiler checks that no other route closes an account or adds one with a password.
 - That a reply of up to 10 MB isn't refused for its size, and that the last admin stays.
 - House rules, the limits, and surviving crashes and disk faults.

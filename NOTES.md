@@ -1,11 +1,7 @@
 # Notes
 
 ## Open questions about the spec
-The ticket for `ignore` waives any problem of a listed name, except a house rule or `outside`. That
-clashes with two rules below that it doesn't mention, so they stand until the owner says otherwise.
-- Should `ignore` waive `retired_server`? SPEC.md and rule 1 say never, so it counts and isn't marked.
-- Should it waive a loop or a dead end that a joint plan's own edits bring about? Rule 10 says never,
-  so at `POST /rehearse` that counts and isn't marked. A rehearsal of one domain does waive it.
+None.
 
 ## What must always hold
 1. My plan is never called safe if one of my names could lead to a retired server, in any domain that
@@ -27,6 +23,8 @@ clashes with two rules below that it doesn't mention, so they stand until the ow
 11. No other customer is told of my domain merely because it points at theirs.
 12. Ignoring a name hides nothing. I'm shown the same destinations and problems as without it.
 13. Ignoring one name never excuses a problem with another.
+14. `ignore` never waives `retired_server`, nor a loop or a dead end that a joint plan's own edits bring
+    about. Those count, and aren't marked.
 
 ## Other rules
 - Names ignore case and a final dot, and have to be ASCII, so send others in their xn-- form. An

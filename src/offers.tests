@@ -1,4 +1,5 @@
 // What an offer may cost the customer. These tests judge it from the replies alone, at both routes.
+import random { Rng }
 import ./records { Record }
 import ./replies { Edit, Offer, Problem, edit_of, joint_reply_to, reply_to }
 import ./samples { at, name_of, record_of, state_with }
@@ -27,7 +28,8 @@ fn Move.outcome_of(self, edits: List<Edit>) -> Outcome {
     Zone(domain, @missing_ttl, @records.filter(record => record.name.is_within(domain)))
   })
 
-  state = state_with([(old_server, 3 * 3600)], zones)
+  var state = state_with([(old_server, 3 * 3600)], zones)
+  state.house_rules.allows_apex_alias = true
   if @is_joint {
     whole = joint_reply_to(state, today(9), edits, ignore: @ignore)
     problems = whole.domains.flat_map(domain => domain.problems)
@@ -64,5 +66,100 @@ test "ignoring a name that's only on a retired server doesn't let an offer break
   expect move.outcome_of(offered).problems == []
   for planned in move.edits {
     expect offered.any(made => made.set == planned.set and made.at < planned.at)
+  }
+}
+
+// Each is a record's name, and a name by which an alias can reach it. A joint plan has all of them.
+const drawn_names: [(Str, Str); 8] = [
+  ("a.test", "a.test"),
+  ("w.a.test", "w.a.test"),
+  ("x.a.test", "x.a.test"),
+  ("*.a.test", "q.a.test"),
+  ("*.s.a.test", "q.s.a.test"),
+  ("y.s.a.test", "y.s.a.test"),
+  ("w.b.test", "w.b.test"),
+  ("*.b.test", "q.b.test"),
+]
+
+fn pick<T: Copy>(edit rng: Rng, choices: [T]) -> T { choices[rng.below(choices.size)] }
+
+// Returns records for some of the names. Each is at one of `servers`, or is an alias to an earlier
+// one.
+fn draw_layout(edit rng: Rng, names: [(Str, Str)], servers: [Str]) -> List<Record> {
+  var made = List<Record>(), reachable = List<Text>()
+  for (name, reached_by) in rng.sample(names, rng.between(1, 4)) {
+    is_alias = not reachable.is_empty() and rng.chance(0.6)
+    to: Text = if is_alias { pick(edit rng, reachable) } else { pick(edit rng, servers) }
+    made.push(record_of(name, pick<records.Ttl>(edit rng, [60, 600, 3600, 7200]), to))
+    reachable.push(reached_by)
+  }
+
+  made
+}
+
+fn target_of(record: Record) -> Text {
+  match record.target {
+    :addresses(all) => all[0].text()
+    :alias(name) => name.text()
+  }
+}
+
+// Draws a move from one working layout to another, which ignores some of its problems' names.
+fn draw_move(edit rng: Rng) -> Move {
+  is_joint = rng.chance(0.5)
+  names = drawn_names[..if is_joint { 8 } else { 6 }]
+  before = draw_layout(edit rng, names, [old_server, old_server, new_server])
+  after = draw_layout(edit rng, names, [new_server])
+  times = rng.sample(
+    [today(9), today(10), today(11, 30), today(11, 49), today(14), today(9) + 29 * 24h],
+    rng.between(1, 3),
+  )
+
+  var edits = List<Edit>()
+  for (name, _) in names {
+    time = pick(edit rng, times)
+    was = before.first_where(record => record.name.text() == name)
+    if after.first_where(record => record.name.text() == name) is some(record) {
+      // Some names are first removed, or given a short lifetime.
+      is_prepared = was is not none and rng.chance(0.2)
+      if is_prepared and was is some(current) {
+        edits.push(edit_of(time, name, 60, if rng.chance(0.5) { target_of(current) } else { "" }))
+      }
+
+      pause = if is_prepared { 20m } else { 0m }
+      edits.push(edit_of(time + pause, name, record.ttl, target_of(record)))
+    } else if was is some(current) and (target_of(current) == old_server or rng.chance(0.4)) {
+      edits.push(edit_of(time, name, 0, ""))
+    }
+  }
+
+  missing_ttl = pick<records.Ttl>(edit rng, [300, 3600])
+  move = Move { domains: ["a.test", "b.test"], missing_ttl, records: before, edits, is_joint }
+  troubled = Set.of(move.outcome_of(edits).problems.map(problem => problem.name)).keys()
+  Move { ..move, ignore: troubled.filter(_ => rng.chance(0.4)) }
+}
+
+// Few moves bring out any one fault, so each seed gives many.
+fn draw_moves(seed: u64) -> List<Move> {
+  var rng = random.new(seed)
+  List.filled_by(40, _ => draw_move(edit rng))
+}
+
+fn is_break(problem: Problem) -> Bool { problem.kind is "alias_loop" | "dead_end" | "gap" }
+
+// Says whether these edits could be offered for a plan that has these problems.
+fn Move.can_offer(self, edits: List<Edit>, planned: [Problem]) -> Bool {
+  sent_back = @outcome_of(edits)
+  sent_back.verdict != "unsafe" and sent_back.problems.filter(is_break).all(left => {
+    planned.any(it => it.name == left.name and is_break(it) and it.ignored == true)
+  })
+}
+
+test "an offer breaks only names whose breaks the plan has ignored" (seed: u64) {
+  set_time_limit(120s)
+  for move in draw_moves(seed) {
+    planned = move.outcome_of(move.edits)
+    offer = planned.offer else continue
+    expect move.can_offer(offer.edits, planned.problems)
   }
 }

@@ -27,6 +27,22 @@ table Remedy        | shortens: Bool | orders: Bool | looks_beyond: Bool | skips
   both_for_the_rest | true           | true         | false              | true
 }
 
+spec fn is_broken_in(rehearsal: Rehearsal, name: Name) -> Bool {
+  any _, found in rehearsal.domains {
+    any problem in found.problems {
+      problem.name == name and problem.kind is :alias_loop | :dead_end | :gap
+    }
+  }
+}
+
+spec fn is_waived_in(rehearsal: Rehearsal, name: Name) -> Bool {
+  any _, found in rehearsal.domains {
+    any problem in found.problems {
+      problem.name == name and problem.kind is :alias_loop | :dead_end | :gap and problem.is_ignored
+    }
+  }
+}
+
 // Returns none if the plan isn't unsafe, or if no timings were found that mend all that counts.
 pub fn suggest(
   plan: Plan,
@@ -38,6 +54,13 @@ pub fn suggest(
     offered.rehearsal.verdict is not :unsafe
       and identical(offered.plan.current, plan.current)
       and identical(offered.rehearsal, rehearsals.rehearse(offered.plan, host, scope))
+  }
+
+  // An offer leaves a name broken only if the plan does too, and the customer has waived that.
+  claim if result is some(offered) {
+    every name: Name {
+      if is_broken_in(offered.rehearsal, name) { is_waived_in(rehearsal, name) }
+    }
   }
 
   var dangers = List<Problem>()

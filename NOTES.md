@@ -75,8 +75,8 @@ None.
   the plan's domains.
 - `ignore` may be left out, but can't be null. A list that's both too long and has a malformed name is
   refused for the name.
-- Safer timings may leave an ignored name with other problems than it had, but never break one that
-  had none.
+- Safer timings leave a listed name with a loop, a dead end or a gap only if it has one of those three,
+  marked as ignored, in the plan. It needn't be the same one.
 - Someone else's domain gets 404, as an unknown one does. One stored domain can't be inside another (409).
 - Anyone may sign up, but has no domains until staff give them one. If they leave, their domains stay,
   with no owner.

@@ -59,6 +59,20 @@ pub spec fn shows(outlooks: [Outlook], name: Name, visit: Visit) -> Bool {
   }
 }
 
+pub spec fn Rehearsal.has(self, problem: Problem) -> Bool {
+  any _, found in @domains { found.problems.has(problem) }
+}
+
+// Returns the problems in all of its domains.
+pub fn Rehearsal.problems(self) -> List<Problem> {
+  claim every problem: Problem { result.has(problem) == @has(problem) }
+
+  var all = List<Problem>()
+  for _, found in @domains { all.extend(found.problems) }
+
+  all
+}
+
 // Returns the time from which nothing changes any more.
 pub fn Rehearsal.settled_at(self, plan: Plan) -> Moment {
   var last = plan.edits.last()?.at else plan.start

@@ -28,18 +28,19 @@ table Remedy        | shortens: Bool | orders: Bool | looks_beyond: Bool | skips
 }
 
 spec fn is_broken_in(rehearsal: Rehearsal, name: Name) -> Bool {
-  any _, found in rehearsal.domains {
-    any problem in found.problems {
-      problem.name == name and problem.kind is :alias_loop | :dead_end | :gap
-    }
+  any problem: Problem {
+    rehearsal.has(problem)
+      and problem.name == name
+      and problem.kind is :alias_loop | :dead_end | :gap
   }
 }
 
 spec fn is_waived_in(rehearsal: Rehearsal, name: Name) -> Bool {
-  any _, found in rehearsal.domains {
-    any problem in found.problems {
-      problem.name == name and problem.kind is :alias_loop | :dead_end | :gap and problem.is_ignored
-    }
+  any problem: Problem {
+    rehearsal.has(problem)
+      and problem.name == name
+      and problem.kind is :alias_loop | :dead_end | :gap
+      and problem.is_ignored
   }
 }
 
@@ -63,18 +64,18 @@ pub fn suggest(
     }
   }
 
-  var dangers = List<Problem>()
-  for _, found in rehearsal.domains {
-    dangers.append(found.problems.filter(problem => problem.counts_as() is :unsafe))
-  }
+  problems = rehearsal.problems()
+  dangers = problems.filter(problem => problem.counts_as() is :unsafe)
 
   // A problem that never ends is in the final records or in a house rule, whatever the times are.
   if dangers.is_empty() or dangers.any(problem => problem.span.end() is none) { return none }
 
-  var search = Search { scope, earliest: (plan.start + lead_time).round_up(1m) }
-  for problem in dangers { search.involved.extend(problem.path()) }
-  for _, found in rehearsal.domains {
-    search.waived.extend(found.problems.map(it => it.name).filter(name => scope.ignore.has(name)))
+  var search = Search {
+    scope,
+    earliest: (plan.start + lead_time).round_up(1m),
+    involved: Set.of(dangers.flat_map(problem => problem.path())),
+    listed: Set.of(problems.map(it => it.name).filter(name => scope.ignore.has(name))),
+    waived: waived_names(rehearsal),
   }
 
   search.overruns[plan.edits] = overrun(rehearsal, host)
@@ -99,11 +100,21 @@ pub fn suggest(
   none
 }
 
+// Returns the names that an offer may leave with a loop, a dead end or a gap.
+fn waived_names(rehearsal: Rehearsal) -> Set<Name> {
+  claim every name in result { is_waived_in(rehearsal, name) }
+
+  waived =
+    rehearsal.problems().filter(it => it.is_ignored and it.kind is :alias_loop | :dead_end | :gap)
+  Set.of(waived.map(it => it.name))
+}
+
 type Search {
   scope: Scope,
   earliest: Moment,
-  involved: Set<Name> = Set(),  // the names that have a part in the problems to mend
-  waived: Set<Name> = Set(),  // the ignored names that have a problem in the plan
+  involved: Set<Name>,  // the names that have a part in the problems to mend
+  listed: Set<Name>,  // the names to ignore that have a problem in the plan
+  waived: Set<Name>,  // those of them that an offer may leave broken
   overruns: Map<List<Edit>, Duration> = Map(),  // for the edits that have been rehearsed
 }
 
@@ -114,6 +125,12 @@ fn Search.attempt(edit self, plan: Plan, remedy: Remedy, shift: Duration, host: 
     offered.rehearsal.verdict is not :unsafe
       and identical(offered.plan.current, plan.current)
       and identical(offered.rehearsal, rehearsals.rehearse(offered.plan, host, @scope))
+  }
+
+  claim if result is :works(offered) {
+    every name: Name {
+      if is_broken_in(offered.rehearsal, name) { @waived.has(name) }
+    }
   }
 
   arranged = @arrange(plan, remedy, shift, host) catch TooTangled(_) { return :unusable }
@@ -133,11 +150,9 @@ fn Search.attempt(edit self, plan: Plan, remedy: Remedy, shift: Duration, host: 
   :overruns(late)
 }
 
-// Ignoring a name that has no problem changes nothing, so it doesn't let an offer give it one.
+// Listing a name doesn't let an offer break it, unless the plan does.
 fn Search.breaks_another(self, rehearsal: Rehearsal) -> Bool {
-  rehearsal.domains.any((_, found) => {
-    found.problems.any(problem => problem.kind.verdict is :unsafe and not @waived.has(problem.name))
-  })
+  rehearsal.problems().any(it => it.kind.verdict is :unsafe and not @waived.has(it.name))
 }
 
 fn Search.arrange(self, plan: Plan, remedy: Remedy, shift: Duration, host: Host) -> Plan? {
@@ -146,7 +161,7 @@ fn Search.arrange(self, plan: Plan, remedy: Remedy, shift: Duration, host: Host)
   if remedy.looks_beyond and not @scope.is_joint { return none }
 
   // Ordering prevents only the plan's own loops and dead ends, which a joint plan can't waive.
-  unheeded = if remedy.skips_ignored { @waived.difference(@involved) } else { Set<Name>() }
+  unheeded = if remedy.skips_ignored { @listed.difference(@involved) } else { Set<Name>() }
   if remedy.skips_ignored and (@scope.is_joint or unheeded.is_empty()) { return none }
 
   var arranged = try retiming.shifted(plan, shift, @earliest)
@@ -161,12 +176,10 @@ fn Search.arrange(self, plan: Plan, remedy: Remedy, shift: Duration, host: Host)
 // Returns the longest that any server is still in use after it has retired.
 fn overrun(rehearsal: Rehearsal, host: Host) -> Duration {
   var longest = 0s
-  for _, found in rehearsal.domains {
-    for problem in found.problems {
-      if problem.kind is :retired_server and problem.address is some(address) {
-        retires_at = host.retires_at(address) else panic("a retired server has a date")
-        longest = max(longest, problem.span.until - retires_at)
-      }
+  for problem in rehearsal.problems() {
+    if problem.kind is :retired_server and problem.address is some(address) {
+      retires_at = host.retires_at(address) else panic("a retired server has a date")
+      longest = max(longest, problem.span.until - retires_at)
     }
   }
 

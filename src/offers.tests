@@ -69,6 +69,29 @@ test "ignoring a name that's only on a retired server doesn't let an offer break
   }
 }
 
+test "ignoring a wildcard doesn't take away the offer for a name that leads through it" {
+  move = Move {
+    domains: ["b.test"],
+    missing_ttl: 3600,
+    records: [
+      record_of("*.s.b.test", 7200, old_server),
+      record_of("www.b.test", 3600, "shop.s.b.test"),
+    ],
+    edits: [
+      edit_of(today(10), "new.b.test", 3600, new_server),
+      edit_of(today(10), "*.s.b.test", 3600, "new.b.test"),
+    ],
+    ignore: if each(false, true) { ["*.s.b.test"] } else { [] },
+    is_joint: each(false, true),
+  }
+
+  expect move.offered() == [
+    edit_of(today(9, 5), "*.s.b.test", 60, old_server),
+    move.edits[0],
+    edit_of(today(11), "*.s.b.test", 3600, "new.b.test"),
+  ]
+}
+
 // Each is a record's name, and a name by which an alias can reach it. A joint plan has all of them.
 const drawn_names: [(Str, Str); 8] = [
   ("a.test", "a.test"),

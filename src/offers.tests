@@ -186,3 +186,33 @@ test "an offer breaks only names whose breaks the plan has ignored" (seed: u64) 
     expect move.can_offer(offer.edits, planned.problems)
   }
 }
+
+// Draws a move whose edits are all made at once, with little time to spare.
+fn draw_tight_move(edit rng: Rng) -> Move {
+  move = draw_move(edit rng)
+  time = today(10)
+  final = Map.of(move.edits, made => (name_in(made), Edit { ..made, at: time }))
+  records = move.records.map(record => Record { ..record, ttl: 7200 })
+  Move { ..move, missing_ttl: 3600, records, edits: final.values(), ignore: [] }
+}
+
+fn name_in(made: Edit) -> Text {
+  made.set?.name else (made.remove else panic("an edit has a name"))
+}
+
+test "a plan that has an offer keeps one whatever it ignores, unless that makes it safe" (
+  seed: u64,
+) {
+  set_time_limit(120s)
+  var rng = random.new(seed)
+  for move in draw_moves(seed) + List.filled_by(40, _ => draw_tight_move(edit rng)) {
+    plain = Move { ..move, ignore: [] }.outcome_of(move.edits)
+    if plain.offer is none { continue }
+
+    broken = Set.of(plain.problems.filter(is_break).map(problem => problem.name)).keys()
+    for ignore in [move.ignore] + broken.map<List<Text>>(name => [name]) {
+      outcome = Move { ..move, ignore }.outcome_of(move.edits)
+      expect outcome.verdict == "safe" or outcome.offer is not none
+    }
+  }
+}

@@ -75,6 +75,7 @@ None.
   the plan's domains.
 - `ignore` may be left out, but can't be null. A list that's both too long and has a malformed name is
   refused for the name.
+- A plan that's still `unsafe` with `ignore` gets safer timings whenever it gets them without.
 - Safer timings leave a listed name with a loop, a dead end or a gap only if it has one of those three,
   marked as ignored, in the plan. It needn't be the same one.
 - Someone else's domain gets 404, as an unknown one does. One stored domain can't be inside another (409).

@@ -64,40 +64,23 @@ pub fn suggest(
     }
   }
 
-  problems = rehearsal.problems()
-  dangers = problems.filter(problem => problem.counts_as() is :unsafe)
+  if rehearsal.verdict is not :unsafe { return none }
 
-  // A problem that never ends is in the final records or in a house rule, whatever the times are.
-  if dangers.is_empty() or dangers.any(problem => problem.span.end() is none) { return none }
-
+  dangers = rehearsal.problems().filter(problem => problem.kind.verdict is :unsafe)
   var search = Search {
     scope,
     earliest: (plan.start + lead_time).round_up(1m),
-    involved: Set.of(dangers.flat_map(problem => problem.path())),
-    listed: Set.of(problems.map(it => it.name).filter(name => scope.ignore.has(name))),
+    listed: Set.of(rehearsal.problems().map(it => it.name).filter(name => scope.ignore.has(name))),
     waived: waived_names(rehearsal),
   }
 
   search.overruns[plan.edits] = overrun(rehearsal, host)
+  found = search.mend(plan, dangers.filter(problem => not problem.is_ignored), host)
+  if found is not none or search.waived.is_empty() { return found }
 
-  delay = max(search.earliest - (try plan.edits.first()).at, 0s)
-  var earlier = List<(Remedy, Duration)>()
-  for remedy in Remedy.all {
-    match search.attempt(plan, remedy, delay, host) {
-      :works(suggestion) => return suggestion
-      :overruns(by_how_much) => earlier.push((remedy, delay - by_how_much))
-      :unusable => {}
-    }
-  }
-
-  // The last resort is to make every edit as soon as it can be made.
-  soonest = search.earliest - (try plan.edits.last()).at
-  earlier.extend([(:ordering, soonest), (:ordering_beyond, soonest), (:ordering_the_rest, soonest)])
-  for (remedy, shift) in earlier {
-    if search.attempt(plan, remedy, shift, host) is :works(suggestion) { return suggestion }
-  }
-
-  none
+  // Mending an ignored name may be what mends the others. This tries all that would be tried if
+  // nothing were ignored, so the list never costs a plan its offer.
+  search.mend(plan, dangers, host)
 }
 
 // Returns the names that an offer may leave with a loop, a dead end or a gap.
@@ -112,7 +95,7 @@ fn waived_names(rehearsal: Rehearsal) -> Set<Name> {
 type Search {
   scope: Scope,
   earliest: Moment,
-  involved: Set<Name>,  // the names that have a part in the problems to mend
+  involved: Set<Name> = Set(),  // the names that have a part in the problems to mend
   listed: Set<Name>,  // the names to ignore that have a problem in the plan
   waived: Set<Name>,  // those of them that an offer may leave broken
   overruns: Map<List<Edit>, Duration> = Map(),  // for the edits that have been rehearsed
@@ -120,17 +103,48 @@ type Search {
 
 type Outcome = works(Suggestion) | overruns(Duration) | unusable
 
-fn Search.attempt(edit self, plan: Plan, remedy: Remedy, shift: Duration, host: Host) -> Outcome {
-  claim if result is :works(offered) {
-    offered.rehearsal.verdict is not :unsafe
-      and identical(offered.plan.current, plan.current)
+spec fn Search.can_offer(self, offered: Suggestion, plan: Plan) -> Bool {
+  offered.rehearsal.verdict is not :unsafe
+    and identical(offered.plan.current, plan.current)
+    and every name: Name {
+      if is_broken_in(offered.rehearsal, name) { @waived.has(name) }
+    }
+}
+
+fn Search.mend(edit self, plan: Plan, dangers: [Problem], host: Host) -> Suggestion? {
+  claim if result is some(offered) {
+    @can_offer(offered, plan)
       and identical(offered.rehearsal, rehearsals.rehearse(offered.plan, host, @scope))
   }
 
-  claim if result is :works(offered) {
-    every name: Name {
-      if is_broken_in(offered.rehearsal, name) { @waived.has(name) }
+  // A problem that never ends is in the final records or in a house rule, whatever the times are.
+  if dangers.any(problem => problem.span.end() is none) { return none }
+
+  @involved = Set.of(dangers.flat_map(problem => problem.path()))
+  delay = max(@earliest - (try plan.edits.first()).at, 0s)
+  var earlier = List<(Remedy, Duration)>()
+  for remedy in Remedy.all {
+    match @attempt(plan, remedy, delay, host) {
+      :works(suggestion) => return suggestion
+      :overruns(by_how_much) => earlier.push((remedy, delay - by_how_much))
+      :unusable => {}
     }
+  }
+
+  // The last resort is to make every edit as soon as it can be made.
+  soonest = @earliest - (try plan.edits.last()).at
+  earlier.extend([(:ordering, soonest), (:ordering_beyond, soonest), (:ordering_the_rest, soonest)])
+  for (remedy, shift) in earlier {
+    if @attempt(plan, remedy, shift, host) is :works(suggestion) { return suggestion }
+  }
+
+  none
+}
+
+fn Search.attempt(edit self, plan: Plan, remedy: Remedy, shift: Duration, host: Host) -> Outcome {
+  claim if result is :works(offered) {
+    @can_offer(offered, plan)
+      and identical(offered.rehearsal, rehearsals.rehearse(offered.plan, host, @scope))
   }
 
   arranged = @arrange(plan, remedy, shift, host) catch TooTangled(_) { return :unusable }

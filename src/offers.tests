@@ -92,6 +92,38 @@ test "ignoring a wildcard doesn't take away the offer for a name that leads thro
   ]
 }
 
+fn name_in(made: Edit) -> Text {
+  made.set?.name else (made.remove else panic("an edit has a name"))
+}
+
+// Returns the records once all of these edits are made.
+fn Move.records_after(self, edits: [Edit]) -> Map<Text, replies.Record> {
+  stored = @records.map(it => edit_of(today(6), it.name.text(), it.ttl, target_of(it)))
+  var records = Map<Text, replies.Record>()
+  for made in (stored + edits).sorted_by(it => it.at) {
+    match made.set {
+      some(record) => records[record.name] = record
+      none => _ = records.swap_remove(name_in(made))
+    }
+  }
+
+  records
+}
+
+test "an offer doesn't leave the lifetime cut on a wildcard that the plan never edits" {
+  move = Move {
+    domains: ["w.test"],
+    records: [record_of("w.test", 1200, old_server), record_of("*.a.w.test", 600, "w.test")],
+    edits: [
+      edit_of(today(11, 30), "c.b.a.w.test", 600, "w.test"),
+      edit_of(today(11, 49), "w.test", 1200, new_server),
+    ],
+    is_joint: each(false, true),
+  }
+
+  expect move.records_after(move.offered())["*.a.w.test"].ttl == 600
+}
+
 // Each is a record's name, and a name by which an alias can reach it. A joint plan has all of them.
 const drawn_names: [(Str, Str); 8] = [
   ("a.test", "a.test"),
@@ -194,10 +226,6 @@ fn draw_tight_move(edit rng: Rng) -> Move {
   final = Map.of(move.edits, made => (name_in(made), Edit { ..made, at: time }))
   records = move.records.map(record => Record { ..record, ttl: 7200 })
   Move { ..move, missing_ttl: 3600, records, edits: final.values(), ignore: [] }
-}
-
-fn name_in(made: Edit) -> Text {
-  made.set?.name else (made.remove else panic("an edit has a name"))
 }
 
 test "a plan that has an offer keeps one whatever it ignores, unless that makes it safe" (

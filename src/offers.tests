@@ -244,3 +244,11 @@ test "a plan that has an offer keeps one whatever it ignores, unless that makes 
     }
   }
 }
+
+test "an offer leaves the records just as the plan would" (seed: u64) {
+  set_time_limit(120s)
+  for move in draw_moves(seed) {
+    offer = move.outcome_of(move.edits).offer else continue
+    expect move.records_after(offer.edits) == move.records_after(move.edits)
+  }
+}

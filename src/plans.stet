@@ -2,6 +2,7 @@
 import time
 import ./names { Name }
 import ./records { Record }
+import ./timelines { end_of_time }
 import ./zone_sets { ZoneSet }
 import ./zones { Zone }
 
@@ -73,6 +74,18 @@ pub spec fn is_edited(zone: Zone, current: Zone, edits: [Edit]) -> Bool {
 spec fn is_replaced(made: Edit, edits: [Edit], time: Moment) -> Bool {
   any later in edits {
     later.change.name() == made.change.name() and made.at < later.at <= time
+  }
+}
+
+// Says whether the two plans leave the same records, lifetimes included.
+pub spec fn Plan.ends_as(self, other: Plan) -> Bool {
+  opaque
+
+  every domain: Name {
+    every name: Name {
+      @zones.get(domain)?.record_at(name, end_of_time)
+        == other.zones.get(domain)?.record_at(name, end_of_time)
+    }
   }
 }
 

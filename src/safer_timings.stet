@@ -57,6 +57,8 @@ pub fn suggest(
       and identical(offered.rehearsal, rehearsals.rehearse(offered.plan, host, scope))
   }
 
+  claim if result is some(offered) { offered.plan.ends_as(plan) }
+
   // An offer leaves a name broken only if the plan does too, and the customer has waived that.
   claim if result is some(offered) {
     every name: Name {

@@ -25,6 +25,7 @@ None.
 13. Ignoring one name never excuses a problem with another.
 14. `ignore` never waives `retired_server`, nor a loop or a dead end that a joint plan's own edits bring
     about. Those count, and aren't marked.
+15. Safer timings leave my records just as my plan would, lifetimes included.
 
 ## Other rules
 - Names ignore case and a final dot, and have to be ASCII, so send others in their xn-- form. An
@@ -73,6 +74,8 @@ None.
   could mend, unless that's ignored. A removal waits only for aliases that the plan itself changes, and
   not for ones that staff have just dropped. Only a joint rehearsal orders edits by chains that leave
   the plan's domains.
+- If safer timings cut a wildcard that the plan never edits, they put its lifetime back once the last
+  name has left it. They leave it alone if that would break `max_ttl` or the limit of 500 edits.
 - `ignore` may be left out, but can't be null. A list that's both too long and has a malformed name is
   refused for the name.
 - A plan that's still `unsafe` with `ignore` gets safer timings whenever it gets them without.

@@ -89,6 +89,19 @@ pub spec fn Plan.ends_as(self, other: Plan) -> Bool {
   }
 }
 
+pub fn Plan.edited_names(self) -> Set<Name> { Set.of(@edits.map(made => made.change.name())) }
+
+// For two plans for the same records.
+pub fn Plan.has_outcome_of(self, other: Plan) -> Bool {
+  claim if result and identical(@current, other.current) { @ends_as(other) }
+
+  names = (@edits + other.edits).map(made => made.change.name())
+  @zones.by_domain.all((domain, zone) => {
+    other.zones.get(domain) is some(theirs)
+      and names.all(name => zone.latest_record(name) == theirs.latest_record(name))
+  })
+}
+
 // The edits may be in any order.
 pub fn Plan.new(current: ZoneSet, now: Moment, edits: [Edit]) -> Plan {
   claim if succeeds {

@@ -3,10 +3,11 @@
 // with TooTangled if it would take too much work.
 import ./effort { Effort }
 import ./hosts { Host }
+import ./house_rules { HouseRules }
 import ./journeys { max_aliases }
 import ./names { Name }
 import ./plans { BadEdit, Edit, Plan }
-import ./records { Record, Ttl, lifetime }
+import ./records { Record, lifetime }
 import ./zone_sets { ZoneSet }
 import ./zones { Zone }
 
@@ -34,28 +35,62 @@ pub fn shifted(plan: Plan, shift: Duration, earliest: Moment) -> Plan? {
   with_edits(plan, edits)
 }
 
-// Adds edits that cut the lifetimes of these names' current records to `ttl`, early enough for the
-// long lifetimes to have run out when the names change, or else at `earliest`.
-pub fn shortened(plan: Plan, names: Set<Name>, ttl: Ttl, earliest: Moment) -> Plan? {
+// Adds edits that cut the lifetimes of these names' current records to the least that's allowed,
+// early enough for the long lifetimes to have run out when the names change, or else at `earliest`.
+// A wildcard that the plan never edits is cut only if `restored` can put its lifetime back.
+pub fn shortened(plan: Plan, names: Set<Name>, rules: HouseRules, earliest: Moment) -> Plan? {
   claim if succeeds and result is some(retimed) { identical(retimed.current, plan.current) }
 
-  var edits = copy plan.edits, touched = Set<Name>(), effort = Effort()
+  edited = plan.edited_names()
+  var edits = copy plan.edits, to_restore = List<Edit>(), touched = Set<Name>(), effort = Effort()
   for planned in plan.edits {
     name = planned.change.name()
     if names.has(name)
         and planned.at > earliest
         and effort.answering(zone_of(plan.current, name), name, plan.start) is some(record)
-        and record.ttl > ttl
+        and record.ttl > rules.min_ttl
         and not touched.has(record.name) {
       at = max(planned.at - lifetime(record.ttl), earliest)
-      edits.push(Edit { at, change: :set(Record { ..record, ttl }) })
+      cut = Edit { at, change: :set(Record { ..record, ttl: rules.min_ttl }) }
+      if edited.has(record.name) {
+        edits.push(cut)
+      } else if record.ttl <= rules.max_ttl {
+        to_restore.push(cut)
+      }
+
       touched.add(record.name)
     }
 
     touched.add(name)
   }
 
+  if edits.size + 2 * to_restore.size <= plans.max_edits { edits.append(to_restore) }
   with_edits(plan, edits)
+}
+
+// Adds edits that put back the wildcards that `retimed` cuts and `plan` never edits. Each comes
+// once the last name has left its wildcard, when a long lifetime can do no more harm.
+pub fn restored(retimed: Plan, plan: Plan) -> Plan? {
+  claim if succeeds and result is some(whole) { identical(whole.current, retimed.current) }
+
+  edited = plan.edited_names()
+  cuts = retimed.edits.filter(made => not edited.has(made.change.name()))
+  if cuts.is_empty() { return retimed }
+
+  var times = Map.of(cuts, cut => (cut.change.name(), cut.at + 1s)), effort = Effort()
+  for made in retimed.edits {
+    name = made.change.name()
+    left = effort.answering(zone_of(retimed.zones, name), name, just_before(made.at)) else continue
+    if edit times.get(left.name) is some(at) { at = max(at, made.at) }
+  }
+
+  with_edits(
+    retimed,
+    retimed.edits + times.map((name, at) => {
+      record = zone_of(plan.current, name).latest_record(name) else panic("only a record is cut")
+      Edit { at, change: :set(record) }
+    }),
+  )
 }
 
 // Delays each new alias until the names that it leads through have settled, and each removal until

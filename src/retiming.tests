@@ -1,3 +1,4 @@
+import ./house_rules { usual }
 import ./samples { at, name_of, record_of, remove, set, zones_of }
 
 fn plan_of(records: [Record], edits: [Edit]) -> Plan {
@@ -20,12 +21,32 @@ test "a lifetime is cut one lifetime ahead, or as soon as it can be" {
   edits = [set(5000, "www.a.test", 3600, "192.0.2.2")]
   plan = plan_of([record_of("*.a.test", 3600, "192.0.2.1")], edits)
   names = Set.of([name_of("www.a.test")])
-  expect shortened(plan, names, 60, at(0))?.edits
+  expect shortened(plan, names, usual, at(0))?.edits
     == [set(1400, "*.a.test", 60, "192.0.2.1"), edits[0]]
-  expect shortened(plan, names, 60, at(2000))?.edits
+  expect shortened(plan, names, usual, at(2000))?.edits
     == [set(2000, "*.a.test", 60, "192.0.2.1"), edits[0]]
-  expect shortened(plan, names, 60, at(5000))?.edits == edits
-  expect shortened(plan, Set(), 60, at(0))?.edits == edits
+  expect shortened(plan, names, usual, at(5000))?.edits == edits
+  expect shortened(plan, Set(), usual, at(0))?.edits == edits
+}
+
+test "a wildcard's lifetime is put back once the last name has left it" {
+  edits = [
+    set(5000, "www.a.test", 60, "192.0.2.2"),
+    set(6000, "shop.a.test", 60, "192.0.2.2"),
+    set(9000, "www.a.test", 60, "192.0.2.3"),
+  ]
+  plan = plan_of([record_of("*.a.test", 3600, "192.0.2.1")], edits)
+  cut = shortened(plan, plan.edited_names(), usual, at(0)) else panic("it wasn't shortened")
+  expect restored(cut, plan)?.edits
+    == cut.edits[..3] + [set(6000, "*.a.test", 3600, "192.0.2.1"), edits[2]]
+}
+
+test "a wildcard is left alone if a house rule or the limit on edits would keep it cut" {
+  (ttl, count, added) = each((86_400, 498, 2), (86_401, 498, 0), (86_400, 499, 0))
+  edits = List.filled_by(count, i => set(5000, "n{i}.a.test", 60, "192.0.2.2"))
+  plan = plan_of([record_of("*.a.test", ttl, "192.0.2.1")], edits)
+  cut = shortened(plan, plan.edited_names(), usual, at(0)) else panic("it wasn't shortened")
+  expect restored(cut, plan)?.edits.size == count + added
 }
 
 test "a new name comes first, then the alias to it, and then the old name's removal" {
@@ -86,7 +107,7 @@ test "however a plan is retimed, each name gets the same edits in the same order
 
   (plan, names) = (plan_of(records, edits), some_names.map(name_of))
   moved = shifted(plan, (shift - 2) * 150s, at(10)) else panic("it wasn't shifted")
-  cut = shortened(moved, Set.of(names), 60, at(10)) else panic("it wasn't shortened")
+  cut = shortened(moved, Set.of(names), usual, at(10)) else panic("it wasn't shortened")
   retimed = ordered(cut) else panic("it wasn't ordered")
   expect retimed.current == plan.current and retimed.edits.all(each => each.at >= at(10))
   for name in names {

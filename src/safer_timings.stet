@@ -108,6 +108,7 @@ type Outcome = works(Suggestion) | overruns(Duration) | unusable
 spec fn Search.can_offer(self, offered: Suggestion, plan: Plan) -> Bool {
   offered.rehearsal.verdict is not :unsafe
     and identical(offered.plan.current, plan.current)
+    and offered.plan.ends_as(plan)
     and every name: Name {
       if is_broken_in(offered.rehearsal, name) { @waived.has(name) }
     }
@@ -157,7 +158,9 @@ fn Search.attempt(edit self, plan: Plan, remedy: Remedy, shift: Duration, host: 
     return :unusable
   }
 
-  if rehearsal.verdict is not :unsafe and not @breaks_another(rehearsal) {
+  if rehearsal.verdict is not :unsafe
+      and not @breaks_another(rehearsal)
+      and candidate.has_outcome_of(plan) {
     return :works(Suggestion { plan: candidate, rehearsal })
   }
 
@@ -182,11 +185,15 @@ fn Search.arrange(self, plan: Plan, remedy: Remedy, shift: Duration, host: Host)
 
   var arranged = try retiming.shifted(plan, shift, @earliest)
   if remedy.shortens {
-    arranged = try retiming.shortened(arranged, @involved, host.rules().min_ttl, @earliest)
+    arranged = try retiming.shortened(arranged, @involved, host.rules(), @earliest)
   }
 
-  if not remedy.orders { return arranged }
-  retiming.ordered(arranged, if remedy.looks_beyond { host } else { none }, unheeded)
+  if remedy.orders {
+    arranged =
+      try retiming.ordered(arranged, if remedy.looks_beyond { host } else { none }, unheeded)
+  }
+
+  retiming.restored(arranged, plan)
 }
 
 // Returns the longest that any server is still in use after it has retired.

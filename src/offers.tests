@@ -124,6 +124,55 @@ test "an offer doesn't leave the lifetime cut on a wildcard that the plan never 
   expect move.records_after(move.offered())["*.a.w.test"].ttl == 600
 }
 
+fn in_days(days: Int) -> Moment { today(9) + days * 24h }
+
+// The plan removes these names in 29 days, moves n.test in 30, and moves mail.n.test in 31.
+fn late_move(removed: [Record], is_joint: Bool) -> Move {
+  kept = [record_of("n.test", 3600, old_server), record_of("mail.n.test", 3600, new_server)]
+  edits = removed.map(record => edit_of(in_days(29), record.name.text(), 0, "")) + [
+    edit_of(in_days(30), "n.test", 3600, new_server),
+    edit_of(in_days(31), "mail.n.test", 3600, "192.0.2.3"),
+  ]
+
+  Move { domains: ["n.test"], records: removed + kept, edits, is_joint }
+}
+
+fn times_in(edits: [Edit]) -> Map<Text, Moment> { Map.of(edits, made => (name_in(made), made.at)) }
+
+test "edits that have no part in the problem keep their times" {
+  set_time_limit(120s)
+  (shop, more) = each((new_server, 0), ("n.test", 0), (new_server, 400))
+  removed = [record_of("shop.n.test", 3600, shop)]
+    + List.filled_by(more, i => record_of("h{i}.n.test", 3600, new_server))
+  move = late_move(removed, each(false, true))
+  expect move.offered()
+    == [edit_of(today(11), "n.test", 3600, new_server)]
+      + move.edits.filter(made => name_in(made) != "n.test")
+}
+
+test "a name on a retiring server is removed no sooner than its lifetime needs" {
+  move = late_move([record_of("shop.n.test", 3600, old_server)], each(false, true))
+  expect times_in(move.offered()) == Map.of_pairs([
+    ("shop.n.test", today(11)),
+    ("n.test", today(11)),
+    ("mail.n.test", in_days(31)),
+  ])
+}
+
+test "a wildcard comes forward with the removal that would otherwise leave a gap" {
+  move = Move {
+    domains: ["f.test"],
+    records: [record_of("f.test", 3600, new_server), record_of("www.f.test", 3600, old_server)],
+    edits: [
+      edit_of(today(14), "*.f.test", 3600, new_server),
+      edit_of(today(14), "www.f.test", 0, ""),
+    ],
+    is_joint: each(false, true),
+  }
+
+  expect move.offered() == move.edits.map(made => Edit { ..made, at: today(11) })
+}
+
 // Each is a record's name, and a name by which an alias can reach it. A joint plan has all of them.
 const drawn_names: [(Str, Str); 8] = [
   ("a.test", "a.test"),

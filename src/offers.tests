@@ -301,3 +301,46 @@ test "an offer leaves the records just as the plan would" (seed: u64) {
     expect move.records_after(offer.edits) == move.records_after(move.edits)
   }
 }
+
+// Returns the place in `offered` of each edit that comes early, and its planned time. A name's cut
+// comes before the plan's edits to it.
+fn Move.early_edits(self, offered: [Edit]) -> List<(Int, Moment)> {
+  var found = List<(Int, Moment)>()
+  for name in Set.of(@edits.map(name_in)) {
+    planned = @edits.filter(made => name_in(made) == name).sorted_by(made => made.at)
+    places = List.filled_by(offered.size, i => i).filter(i => name_in(offered[i]) == name)
+    for i, place in places.last_items(planned.size) {
+      expect Edit { ..offered[place], at: planned[i].at } == planned[i]
+      if offered[place].at < planned[i].at { found.push((place, planned[i].at)) }
+    }
+  }
+
+  found
+}
+
+// Says whether an offer would still stand with the edit in this place put off until `time`.
+fn Move.could_wait(self, offered: [Edit], place: Int, time: Moment, planned: [Problem]) -> Bool {
+  name = name_in(offered[place])
+  if offered[place + 1..].any(later => name_in(later) == name and later.at <= time) { return false }
+
+  var edits = copy offered
+  edits[place].at = time
+  @can_offer(edits, planned)
+}
+
+test "no edit comes forward for nothing, or leaves a retiring server too soon" (seed: u64) {
+  set_time_limit(120s)
+  for move in draw_moves(seed) {
+    planned = move.outcome_of(move.edits)
+    offered = planned.offer?.edits else continue
+    retiring = planned.problems.filter(it => it.kind == "retired_server").map(it => it.name)
+    for (place, planned_at) in move.early_edits(offered) {
+      expect not move.could_wait(offered, place, planned_at, planned.problems)
+
+      // Only its lifetime, or an edit that waits for it, may keep it from coming later.
+      if retiring.has(name_in(offered[place])) {
+        expect not move.could_wait(offered, place, offered[place].at + 1s, planned.problems)
+      }
+    }
+  }
+}

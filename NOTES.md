@@ -26,6 +26,9 @@ None.
 14. `ignore` never waives `retired_server`, nor a loop or a dead end that a joint plan's own edits bring
     about. Those count, and aren't marked.
 15. Safer timings leave my records just as my plan would, lifetimes included.
+16. Safer timings never bring one of my edits forward for nothing, up to the limit in README.md. An edit
+    comes early only if, with that one edit left at its planned time, the offer would be unsafe,
+    reorder one name's edits or break another of these rules.
 
 ## Other rules
 - Names ignore case and a final dot, and have to be ASCII, so send others in their xn-- form. An
@@ -74,6 +77,8 @@ None.
   could mend, unless that's ignored. A removal waits only for aliases that the plan itself changes, and
   not for ones that staff have just dropped. Only a joint rehearsal orders edits by chains that leave
   the plan's domains.
+- An edit that safer timings bring forward to take a name off a retiring server comes no earlier than
+  its lifetime needs, unless another edit waits for it. Safer timings may delay any edit.
 - If safer timings cut a wildcard that the plan never edits, they put its lifetime back once the last
   name has left it. They leave it alone if that would break `max_ttl` or the limit of 500 edits.
 - `ignore` may be left out, but can't be null. A list that's both too long and has a malformed name is

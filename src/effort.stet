@@ -6,7 +6,7 @@ import ./names { Name }
 import ./records { Record }
 import ./zones { Era, Zone }
 
-const max_steps = 2_000_000
+pub const max_steps = 2_000_000
 
 pub data TooTangled {}
 
@@ -32,7 +32,9 @@ pub fn Effort.spend(edit self, steps: Int) {
 pub fn Effort.spent(self) -> Int { max_steps - @steps_left }
 
 // A copy takes a step for every 25 bytes, which is less than it takes to rehearse the same records.
-pub fn Effort.keep(edit self, zone: Zone) { @spend(zone.rough_bytes() / 25) }
+pub fn steps_to_copy(zone: Zone) -> Int { zone.rough_bytes() / 25 }
+
+pub fn Effort.keep(edit self, zone: Zone) { @spend(steps_to_copy(zone)) }
 
 // A lookup takes a step for each level of the name.
 pub fn Effort.answering(edit self, zone: Zone, name: Name, time: Moment) -> Record? {

@@ -159,6 +159,41 @@ test "a name on a retiring server is removed no sooner than its lifetime needs" 
   ])
 }
 
+test "each of the most edits that a plan can have gets its own time, even beside a wildcard" {
+  set_time_limit(120s)
+  removed = List.filled_by(498, i => {
+    record_of("h{i}.eu.n.test", 600 + i, if i % 2 == 0 { old_server } else { new_server })
+  })
+
+  plain = late_move(removed, each(false, true))
+  kept = ["*.n.test", "eu.n.test"].map(name => record_of(name, 60, new_server))
+  move = Move { ..plain, records: plain.records + kept }
+  times = times_in(move.offered())
+  for i, record in removed {
+    expect times[record.name.text()]
+      == if i % 2 == 0 { today(12) - record.ttl * 1s } else { in_days(29) }
+  }
+}
+
+test "removals that would leave a gap if they were apart are put off together" {
+  plain = late_move(
+    [record_of("x.eu.n.test", 3600, old_server), record_of("y.eu.n.test", 3600, new_server)],
+    each(false, true),
+  )
+  move = Move { ..plain, records: plain.records + [record_of("*.n.test", 60, new_server)] }
+  times = times_in(move.offered())
+  expect (times["x.eu.n.test"], times["y.eu.n.test"]) == (today(11), today(11))
+}
+
+test "an alias comes forward only as far as the name that it leads to needs" {
+  move = late_move(
+    [record_of("www.n.test", 600, "shop.n.test"), record_of("shop.n.test", 3600, old_server)],
+    each(false, true),
+  )
+  times = times_in(move.offered())
+  expect (times["www.n.test"], times["shop.n.test"]) == (today(10, 50), today(11))
+}
+
 test "a wildcard comes forward with the removal that would otherwise leave a gap" {
   move = Move {
     domains: ["f.test"],
@@ -338,7 +373,8 @@ test "no edit comes forward for nothing, or leaves a retiring server too soon" (
       expect not move.could_wait(offered, place, planned_at, planned.problems)
 
       // Only its lifetime, or an edit that waits for it, may keep it from coming later.
-      if retiring.has(name_in(offered[place])) {
+      name = name_in(offered[place])
+      if retiring.has(name) and move.records_after(offered[..place]).has(name) {
         expect not move.could_wait(offered, place, offered[place].at + 1s, planned.problems)
       }
     }

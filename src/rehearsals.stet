@@ -48,8 +48,11 @@ pub spec fn Findings.are_right(
     }
 }
 
-// Its domains are in order of name.
-pub type Rehearsal { pub readonly verdict: Verdict, pub readonly domains: Map<Name, Findings> }
+pub type Rehearsal {
+  pub readonly verdict: Verdict,
+  pub readonly domains: Map<Name, Findings>,  // in order of name
+  pub readonly steps: Int,                    // the work that it took
+}
   claim (@verdict is :safe) == every _, found in @domains { found.verdict is :safe }
   claim (@verdict is :unsafe) == any _, found in @domains { found.verdict is :unsafe }
 
@@ -157,7 +160,8 @@ pub fn rehearse(plan: Plan, host: Host, scope: Scope = Scope {}, room: Int? = no
     domains[domain] = judge(survey, scope, plan.current.get(domain) else zone, host, plan.start)
   }
 
-  Rehearsal { verdict: worst(domains.map((_, found) => found.verdict)), domains }
+  verdict = worst(domains.map((_, found) => found.verdict))
+  Rehearsal { verdict, domains, steps: effort.spent() }
 }
 
 // What visitors could meet in one domain. It's made without the list of names to ignore.

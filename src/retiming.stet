@@ -11,7 +11,7 @@ import ./records { Record, lifetime }
 import ./zone_sets { ZoneSet }
 import ./zones { Zone }
 
-fn with_edits(plan: Plan, edits: [Edit]) -> Plan? {
+pub fn with_edits(plan: Plan, edits: [Edit]) -> Plan? {
   claim if result is some(retimed) { identical(retimed.current, plan.current) }
 
   Plan(plan.current, plan.start, edits) catch BadEdit(bad) {
@@ -207,6 +207,6 @@ fn forgotten_at(
   last
 }
 
-fn zone_of(zones: ZoneSet, name: Name) -> read Zone {
+pub fn zone_of(zones: ZoneSet, name: Name) -> read Zone {
   zones.holding(name) else panic("the name is in one of the plan's domains")
 }

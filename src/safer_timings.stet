@@ -1,12 +1,15 @@
 // Looks for times at which an unsafe plan's edits would do no harm. It tries a few arrangements,
-// the ones that keep closest to the customer's times first, and rehearses each.
+// the ones that keep closest to the customer's times first, and rehearses each. Then it puts off
+// whatever the first that works has brought forward for nothing.
 import ./effort { TooTangled }
 import ./hosts { Host }
 import ./names { Name }
 import ./plans { Edit, Plan }
+import ./postponing
 import ./problems { Problem }
 import ./rehearsals { ClockBehind, Rehearsal, Scope }
 import ./retiming
+import ./waivers
 
 // The customer needs a moment to read the reply and act on it.
 const lead_time = 5m
@@ -128,7 +131,7 @@ fn Search.mend(edit self, plan: Plan, dangers: [Problem], host: Host) -> Suggest
   var earlier = List<(Remedy, Duration)>()
   for remedy in Remedy.all {
     match @attempt(plan, remedy, delay, host) {
-      :works(suggestion) => return suggestion
+      :works(suggestion) => return @postpone(suggestion, plan, host)
       :overruns(by_how_much) => earlier.push((remedy, delay - by_how_much))
       :unusable => {}
     }
@@ -138,7 +141,9 @@ fn Search.mend(edit self, plan: Plan, dangers: [Problem], host: Host) -> Suggest
   soonest = @earliest - (try plan.edits.last()).at
   earlier.extend([(:ordering, soonest), (:ordering_beyond, soonest), (:ordering_the_rest, soonest)])
   for (remedy, shift) in earlier {
-    if @attempt(plan, remedy, shift, host) is :works(suggestion) { return suggestion }
+    if @attempt(plan, remedy, shift, host) is :works(suggestion) {
+      return @postpone(suggestion, plan, host)
+    }
   }
 
   none
@@ -151,7 +156,26 @@ fn Search.attempt(edit self, plan: Plan, remedy: Remedy, shift: Duration, host: 
   }
 
   arranged = @arrange(plan, remedy, shift, host) catch TooTangled(_) { return :unusable }
-  candidate = arranged else return :unusable
+  @check(arranged else return :unusable, plan, host)
+}
+
+fn Search.postpone(edit self, take found: Suggestion, plan: Plan, host: Host) -> Suggestion {
+  claim identical(result, old found)
+    or (@can_offer(result, plan)
+      and identical(result.rehearsal, rehearsals.rehearse(result.plan, host, @scope)))
+
+  later = postponing.postponed(found.plan, plan, host, @scope, @waived) else return found
+  :works(offered) = @check(later, plan, host) else panic("postponing keeps only what stands")
+  offered
+}
+
+fn Search.check(edit self, take candidate: Plan, plan: Plan, host: Host) -> Outcome {
+  proved require identical(candidate.current, plan.current)
+  claim if result is :works(offered) {
+    @can_offer(offered, plan)
+      and identical(offered.rehearsal, rehearsals.rehearse(offered.plan, host, @scope))
+  }
+
   if @overruns.get(candidate.edits) is some(known) { return :overruns(known) }
 
   rehearsal = rehearsals.rehearse(candidate, host, @scope) catch TooTangled(_) | ClockBehind(_) {
@@ -159,7 +183,7 @@ fn Search.attempt(edit self, plan: Plan, remedy: Remedy, shift: Duration, host: 
   }
 
   if rehearsal.verdict is not :unsafe
-      and not @breaks_another(rehearsal)
+      and waivers.unexcused(rehearsal.problems(), @waived).is_empty()
       and candidate.has_outcome_of(plan) {
     return :works(Suggestion { plan: candidate, rehearsal })
   }
@@ -167,11 +191,6 @@ fn Search.attempt(edit self, plan: Plan, remedy: Remedy, shift: Duration, host: 
   late = overrun(rehearsal, host)
   @overruns[candidate.edits] = late
   :overruns(late)
-}
-
-// Listing a name doesn't let an offer break it, unless the plan does.
-fn Search.breaks_another(self, rehearsal: Rehearsal) -> Bool {
-  rehearsal.problems().any(it => it.kind.verdict is :unsafe and not @waived.has(it.name))
 }
 
 fn Search.arrange(self, plan: Plan, remedy: Remedy, shift: Duration, host: Host) -> Plan? {

@@ -35,7 +35,7 @@ test "a move that's too late comes forward just as far as it has to" {
 test "edits that are too far apart are brought together" {
   records = [on_old_server("a.test"), on_old_server("www.a.test")]
   expect suggested(records, [move(1000, "a.test"), move(50_000, "www.a.test")])
-    == [move(300, "a.test"), move(5400, "www.a.test")]
+    == [move(1000, "a.test"), move(5400, "www.a.test")]
 }
 
 test "an alias that's turned around waits for the old one to be forgotten" {

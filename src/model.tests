@@ -2,12 +2,19 @@
 // world. The model is written from the spec and RFC 4592, on plain text and numbers, and shares no
 // code.
 import server/saved_state
+import ./access
+import ./dependents
 import ./domain_routes
+import ./effort { Effort }
+import ./hosts { Host }
 import ./house_rules { HouseRules }
+import ./plans { Plan }
 import ./records { Record }
+import ./rehearsals
 import ./replies { Destination, Edit, Problem, Reply, edit_of, reply_to }
-import ./samples { at, name_of, record_of, state_with }
+import ./samples { at, name_of, record_of, set, state_with }
 import ./state { State, staff_role }
+import ./zone_sets { ZoneSet }
 
 // Staff have made the changes before second 0, and the plan has the rest.
 type Second = Int where -6 <= it <= 8
@@ -391,5 +398,41 @@ test "records that every visitor has forgotten leave no trace in a reply" (
     (one, other) =
       (reply_to(with_past, domain, at(0), edits), reply_to(without, domain, at(0), edits))
     expect listings(one) == listings(other) and Set.of(one.problems) == Set.of(other.problems)
+  }
+}
+
+// Returns the work of finding the domains that lead into this one, and that of rehearsing it.
+fn work_for(state: State, domain: Str, planned: [Row]) -> (Int, Int) {
+  var edits = List<plans.Edit>(), effort = Effort()
+  for second, row in planned {
+    (name, to) = (owners[row.owner], targets[row.to])
+    if is_in(name, domain) and to != "" { edits.push(set(second, name, 86_400, to)) }
+  }
+
+  ann = access.writer_for(saved_state.fake_tx("ann", at(0)))
+  plan = Plan(ZoneSet([access.zone(state, ann, name_of(domain))]), at(0), edits)
+  _ = dependents.find(state, ann, at(0), plan, edit effort)
+  (effort.spent(), rehearsals.rehearse(plan, Host(state, at(0))).steps)
+}
+
+// A past that takes no work can't bring any plan to the limit, however long it is.
+test "records that every visitor has forgotten take none of a rehearsal's work" (
+  long_ago: [(Layout, [Row; 6]); 3],
+  since: (Layout, [Row; 6]),
+  just_now: (Layout, [Row; 3])?,
+  planned: [Row; 3],
+) {
+  var with_past = state_with([]), without = state_with([])
+  for (layout, rows) in long_ago { store_only(edit with_past, -100, layout, rows) }
+
+  store_only(edit with_past, -100, since.0, since.1)
+  store_only(edit without, -100, since.0, since.1)
+  if just_now is some((layout, rows)) {
+    store_only(edit with_past, -1, layout, rows)
+    store_only(edit without, -1, layout, rows)
+  }
+
+  for domain in without.domains.all().keys() {
+    expect work_for(with_past, domain, planned) == work_for(without, domain, planned)
   }
 }

@@ -29,6 +29,9 @@ None.
 16. Safer timings never bring one of my edits forward for nothing, up to the limit in README.md. An edit
     comes early only if, with that one edit left at its planned time, the offer would be unsafe,
     reorder one name's edits or break another of these rules.
+17. Records that nobody can still remember never cost me a verdict. Once the longest lifetime that a
+    domain has on record has passed since a record was replaced, that record is never why a plan is
+    refused, in any domain. It still counts toward the 50 MB below, until the domain is stored again.
 
 ## Other rules
 - Names ignore case and a final dot, and have to be ASCII, so send others in their xn-- form. An

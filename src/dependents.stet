@@ -146,21 +146,21 @@ fn targets_of(name: Name, host: Host, start: Moment, edit effort: Effort) -> Lis
     }
   }
 
-  stored = host.public_eras(name) else []
+  stored = host.public_eras(name, start) else []
   prove every next: Name {
     every time: Moment {
-      if host.is_sound() and time < end_of_time and host.zone_for(name) is some(zone) {
+      if host.is_sound() and start <= time < end_of_time and host.zone_for(name) is some(zone) {
         memories.lingers_from(stored, :alias(next), time)
           == could_remember(zone, name, :alias(next), time, end_of_time)
       }
     }
   } by {
     if host.zone_for(name) is some(zone) {
-      memories.eras_tell_what_is_remembered(zone, name, stored, end_of_time)
+      memories.eras_tell_what_is_remembered(zone, name, stored, start, end_of_time)
     }
   }
 
-  eras = memories.merged(host.former_eras(name), stored)
+  eras = memories.merged(host.former_eras(name, start), stored)
   if eras.is_empty() { return none }
 
   effort.spend(eras.size * name.levels().size)

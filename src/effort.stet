@@ -42,15 +42,15 @@ pub fn Effort.answering(edit self, zone: Zone, name: Name, time: Moment) -> Reco
   zone.answering(name, time)
 }
 
-pub fn Effort.eras(edit self, zone: Zone, name: Name) -> List<Era> {
-  eras = zone.eras(name)
+pub fn Effort.eras(edit self, zone: Zone, name: Name, start: Moment) -> List<Era> {
+  eras = zone.eras(name, start)
   @spend(eras.size * name.levels().size)
   eras
 }
 
 // A name that's in no stored domain has none.
-pub fn Effort.public_eras(edit self, host: Host, name: Name) -> List<Era> {
-  eras = host.public_eras(name) else []
+pub fn Effort.public_eras(edit self, host: Host, name: Name, start: Moment) -> List<Era> {
+  eras = host.public_eras(name, start) else []
   @spend(eras.size * name.levels().size)
   eras
 }

@@ -97,15 +97,15 @@ pub fn Host.is_clock_behind(self, name: Name) -> Bool {
 
 // Returns what anyone in the world would be told about one name, whoever owns it, or none if it's
 // in no stored domain. An alias can lead to a retired server through any of them.
-pub fn Host.public_eras(self, name: Name) -> List<Era>? {
+pub fn Host.public_eras(self, name: Name, start: Moment) -> List<Era>? {
   claim if @is_sound() {
     match @zone_for(name) {
-      some(zone) => result is some(eras) and zone.is_told_by(name, eras, end_of_time)
+      some(zone) => result is some(eras) and zone.is_told_by(name, eras, start, end_of_time)
       none => result is none
     }
   }
 
-  if @planned.holding(name) is some(zone) { return zone.eras(name) }
+  if @planned.holding(name) is some(zone) { return zone.eras(name, start) }
 
   levels = name.levels()
   for done, level in levels {
@@ -114,7 +114,7 @@ pub fn Host.public_eras(self, name: Name) -> List<Era>? {
       if done < levels.size { @stored_zone_for(levels[done]) } else { none },
     )
 
-    if @state.domains.read(level.text(), stored => open(stored).eras(name)) is some(eras) {
+    if @state.domains.read(level.text(), stored => open(stored).eras(name, start)) is some(eras) {
       return eras
     }
   }
@@ -124,10 +124,10 @@ pub fn Host.public_eras(self, name: Name) -> List<Era>? {
 
 // Returns what deleted domains used to say about one name. Visitors may still have those answers,
 // whichever domain the name is in now.
-pub fn Host.former_eras(self, name: Name) -> List<Era> {
+pub fn Host.former_eras(self, name: Name, start: Moment) -> List<Era> {
   claim every answer: Answer {
     every time: Moment {
-      if @is_sound() and time < end_of_time {
+      if @is_sound() and start <= time < end_of_time {
         lingers_from(result, answer, time) == any domain: Name {
           name.is_within(domain) and @has_left(domain, name, answer, time)
         }
@@ -142,23 +142,23 @@ pub fn Host.former_eras(self, name: Name) -> List<Era> {
   for done, level in levels {
     invariant every answer: Answer {
       every time: Moment {
-        if @is_sound() and time < end_of_time {
+        if @is_sound() and start <= time < end_of_time {
           lingers_from(found, answer, time)
             == any i in 0..done { @has_left(levels[i], name, answer, time) }
         }
       }
     }
 
-    found.append(@eras_left_by(level, name))
+    found.append(@eras_left_by(level, name, start))
   }
 
   found
 }
 
-fn Host.eras_left_by(self, domain: Name, name: Name) -> List<Era> {
+fn Host.eras_left_by(self, domain: Name, name: Name, start: Moment) -> List<Era> {
   claim every answer: Answer {
     every time: Moment {
-      if @is_sound() and time < end_of_time {
+      if @is_sound() and start <= time < end_of_time {
         lingers_from(result, answer, time) == @has_left(domain, name, answer, time)
       }
     }
@@ -166,13 +166,13 @@ fn Host.eras_left_by(self, domain: Name, name: Name) -> List<Era> {
     if @state.deleted_domains.row(domain.text()) is some(deleted)
         and @now < deleted.forgotten_at
         and zone_in(deleted.zone) is some(zone) {
-      eras_tell_what_is_remembered(zone, name, result, deleted.silent_since(@now))
+      eras_tell_what_is_remembered(zone, name, result, start, deleted.silent_since(@now))
     }
   }
 
   eras = @state.deleted_domains.read(domain.text(), deleted => {
     if deleted.forgotten_at <= @now { return List<Era>() }
-    open(deleted.zone).eras_before(name, deleted.silent_since(@now))
+    open(deleted.zone).eras_before(name, start, deleted.silent_since(@now))
   })
 
   eras else []

@@ -115,17 +115,18 @@ fn recall(zone: Zone, host: Host, start: Moment, name: Name, edit effort: Effort
   }
 
   stored: List<Era>? = if name.is_within(zone.domain) {
-    zone.eras(name)
+    zone.eras(name, start)
   } else {
-    host.public_eras(name)
+    host.public_eras(name, start)
   }
 
-  eras = memories.merged(host.former_eras(name), stored else [])
+  eras = memories.merged(host.former_eras(name, start), stored else [])
   spec answering = if name.is_within(zone.domain) { some(zone) } else { host.zone_for(name) }
   proof memories.eras_tell_what_is_remembered(
     answering else zone,
     name,
     stored else [],
+    start,
     end_of_time,
   )
 

@@ -487,6 +487,25 @@ test "a domain's next owner isn't shown names that visitors have forgotten" with
   })
 }
 
+test "a wildcard's forgotten changes don't get a plan refused after a restart either"
+    with scenarios {
+  set_time_limit(120s)
+  with_server(() => {
+    (boss, ann) = (log_in("boss"), sign_up("ann"))
+    for i in 0..300 {
+      _ = store(boss, "a.test", "ann", [record_of("*.a.test", 5, "192.0.2.{2 + i % 2}")])
+    }
+
+    names = List.filled_by(998, i => "h{i}.a.test") + ["a.test", "*.a.test"]
+    _ = store(boss, "a.test", "ann", names.map(name => record_of(name, 5, new_server)))
+    wait(301s)  // The `missing_ttl` is this domain's longest lifetime.
+    kill()
+    start([])
+    expect rehearse(ann, "a.test", []).text_at("verdict") == "safe"
+    expect joint(ann, [], "ann").verdict == "safe"
+  })
+}
+
 fn set_clock(time: Str) {
   move_clock(json.decode<Moment>(json.quote("2027-03-01T{time}Z")) - Clock.now())
 }

@@ -56,10 +56,16 @@ pub spec fn lingers_from(eras: [Era], answer: Answer, time: Moment) -> Bool {
   any era in eras { lingers(era, answer, time) }
 }
 
-pub proof fn eras_tell_what_is_remembered(zone: Zone, name: Name, eras: [Era], end: Moment) {
+pub proof fn eras_tell_what_is_remembered(
+  zone: Zone,
+  name: Name,
+  eras: [Era],
+  start: Moment,
+  end: Moment,
+) {
   claim every answer: Answer {
     every time: Moment {
-      if zone.is_told_by(name, eras, end) and time < end_of_time {
+      if zone.is_told_by(name, eras, start, end) and start <= time < end_of_time {
         lingers_from(eras, answer, time) == could_remember(zone, name, answer, time, end)
       }
     }

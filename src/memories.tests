@@ -10,7 +10,7 @@ fn memory_after(changes: [(Int, Ttl, Str)]) -> Memory {
     zone.put(at(time), name, if to == "" { none } else { record_of("a.test", ttl, to) })
   }
 
-  remember(zone.eras(name))
+  remember(zone.eras(name, dawn))
 }
 
 fn spans_of(memory: Memory, address: Str) -> List<Span> {

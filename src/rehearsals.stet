@@ -456,7 +456,7 @@ fn long_chains(name: Name, found: [Journey], rules: HouseRules) -> List<Problem>
 // Returns the spans in which the plan takes a name's own answer away. That may be just what the
 // customer wants, unless they go on to give the name another.
 fn absences(plan: Plan, zone: Zone, name: Name) -> List<Problem> {
-  eras = zone.eras(name)
+  eras = zone.eras(name, plan.start)
   var found = List<Problem>(), lost_at: Moment? = none
   for i in 1..eras.size {
     (before, era) = (eras[i - 1], eras[i])

@@ -176,7 +176,7 @@ fn chain(plan: Plan, beyond: Host?, name: Name, time: Moment, edit effort: Effor
       found.push_unique(next)
       if record is some(answering) and answering.name != name { found.push_unique(answering.name) }
     } else {
-      eras = effort.public_eras(beyond else break, next)
+      eras = effort.public_eras(beyond else break, next, plan.start)
       record = eras.first_where(era => era.span.covers(time))?.record
       found.push_unique(next)
     }
@@ -194,9 +194,9 @@ fn forgotten_at(
   edit effort: Effort,
 ) -> Moment {
   eras = if beyond is some(host) and plan.zones.holding(name) is none {
-    effort.public_eras(host, name)
+    effort.public_eras(host, name, plan.start)
   } else {
-    effort.eras(zone_of(plan.zones, name), name)
+    effort.eras(zone_of(plan.zones, name), name, plan.start)
   }
 
   var last = plan.start

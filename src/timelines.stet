@@ -68,16 +68,37 @@ pub fn Timeline.forget_before<T>(edit self, time: Moment) {
   @steps[0].since = dawn
 }
 
-// Returns dawn, and then each time that the value changes.
-pub fn Timeline.times<T>(self) -> List<Moment> {
-  claim result.has(dawn)
+// Returns each time after `since` that the value changes.
+pub fn Timeline.times_after<T>(self, since: Moment) -> List<Moment> {
+  claim every time in result { since < time }
   claim every from: Moment {
     every to: Moment {
-      if none_between(result, from, to) { identical(@at(from), @at(to)) }
+      if since <= from and none_between(result, from, to) { identical(@at(from), @at(to)) }
     }
   }
 
-  @steps.map(step => step.since)
+  @steps[@position(since) + 1..].map(step => step.since)
+}
+
+// Returns the first time whose value may still be remembered at `start`.
+pub fn Timeline.remembered_since<T>(self, start: Moment, lifetime_of: fn(T) -> Duration) -> Moment {
+  claim result <= start
+  claim every asked: Moment {
+    if asked < result { asked + lifetime_of(@at(asked)) < start }
+  }
+
+  for i, step in @steps {
+    invariant every asked: Moment {
+      if asked < min(@steps.get(i)?.since else start, start) {
+        asked + lifetime_of(@at(asked)) < start
+      }
+    }
+
+    first = max(step.since, start - lifetime_of(step.value))
+    if first < (@steps.get(i + 1)?.since else start) { return min(first, start) }
+  }
+
+  start
 }
 
 // Says whether `to` is at or after `from`, and comes before the next of these times.
@@ -95,15 +116,17 @@ pub fn Timeline.always<T>(self, since: Moment, test: fn(T) -> Bool) -> Bool {
 
 // Returns the span from each of these times to the next, and from the last one on.
 pub fn spans_between(times: [Moment]) -> List<Span> {
-  proved require times.first() == dawn and every i in 1..times.size { times[i - 1] < times[i] }
+  proved require times.size > 0 and every i in 1..times.size { times[i - 1] < times[i] }
   claim every time: Moment {
-    time == end_of_time or any span in result { span.covers(time) }
+    time < times[0] or time == end_of_time or any span in result { span.covers(time) }
   }
 
   claim every span in result {
-    (span.from < span.until or span.from == end_of_time) and every time: Moment {
-      if span.covers(time) { none_between(times, span.from, time) }
-    }
+    span.from >= times[0]
+      and (span.from < span.until or span.from == end_of_time)
+      and every time: Moment {
+        if span.covers(time) { none_between(times, span.from, time) }
+      }
   }
 
   prove every j in 0..times.size {
@@ -116,10 +139,10 @@ pub fn spans_between(times: [Moment]) -> List<Span> {
   })
 
   prove every time: Moment {
-    time == end_of_time or any span in spans { span.covers(time) }
+    time < times[0] or time == end_of_time or any span in spans { span.covers(time) }
   } by {
     spec next = times.find_where(start => start > time) else times.size
-    prove next > 0 and (time == end_of_time or spans[next - 1].covers(time))
+    prove time < times[0] or time == end_of_time or (next > 0 and spans[next - 1].covers(time))
   }
 
   spans

@@ -20,9 +20,9 @@ fn Node.exists_at(self, time: Moment) -> Bool {
   @record.at(time) is not none or @is_parent.at(time)
 }
 
-fn Node.always_exists(self) -> Bool {
-  @record.always(dawn, record => record is not none)
-    or @is_parent.always(dawn, is_parent => is_parent)
+fn Node.always_exists(self, since: Moment) -> Bool {
+  @record.always(since, record => record is not none)
+    or @is_parent.always(since, is_parent => is_parent)
 }
 
 fn Node.ever_exists(self, since: Moment = dawn) -> Bool {
@@ -461,26 +461,74 @@ pub fn Zone.answering(self, name: Name, time: Moment) -> Record? {
 // A span in which the name server gives one reply for a name, to be remembered for `ttl`.
 pub data Era { span: Span, record: Record?, ttl: Ttl }
 
-// Says whether these eras cover all the time before `end`, each with the reply that's given in it.
-pub spec fn Zone.is_told_by(self, name: Name, eras: [Era], end: Moment) -> Bool {
+// Says whether these eras cover each time before `end` whose reply may be remembered at `start` or
+// later, and each has the reply that's given in it.
+pub spec fn Zone.is_told_by(self, name: Name, eras: [Era], start: Moment, end: Moment) -> Bool {
   (every time: Moment {
-    (time < end) == any era in eras { era.span.covers(time) }
+    if time < end and start <= time + @reply_ttl(name, time) * 1s {
+      any era in eras { era.span.covers(time) }
+    }
   })
     and every era in eras {
       (era.span.from < era.span.until or era.span.from == end_of_time) and every time: Moment {
         if era.span.covers(time) {
-          era.record == @reply(name, time) and era.ttl == @reply_ttl(name, time)
+          time < end and era.record == @reply(name, time) and era.ttl == @reply_ttl(name, time)
         }
       }
     }
 }
 
-// Returns the eras of `name`, in order and from dawn to the end of time.
-pub fn Zone.eras(self, name: Name) -> List<Era> {
-  claim if @is_sound() { @is_told_by(name, result, end_of_time) }
+// Returns the eras of `name` in order, from before `start` to the end of time. They go back only as
+// far as visitors may remember at `start`, so a forgotten past costs a rehearsal nothing.
+pub fn Zone.eras(self, name: Name, start: Moment) -> List<Era> {
+  claim if @is_sound() { @is_told_by(name, result, start, end_of_time) }
 
-  spans = timelines.spans_between(@times_that_affect(name))
+  since = min(@remembered_since(name, start), start - 1us)
+  spans = timelines.spans_between(@times_that_affect(name, since))
   spans.map(span => @era(name, span))
+}
+
+// Returns a time before which every reply for `name` is forgotten by `start`. It's at most the
+// zone's longest lifetime before `start`.
+fn Zone.remembered_since(self, name: Name, start: Moment) -> Moment {
+  claim every asked: Moment {
+    if asked < result { asked + @reply_ttl(name, asked) * 1s < start }
+  } by {
+    reply_has_a_source(self, name, asked)
+  }
+
+  var since = @missing_ttl.remembered_since(start, ttl => lifetime(ttl))
+  since = min(since, @record_remembered_since(name, start))
+  ancestors = name.ancestors()
+  for done, ancestor in ancestors {
+    invariant every asked: Moment {
+      if asked < since {
+        asked + @missing_ttl_at(asked) * 1s < start
+          and @is_forgotten(name, asked, start)
+          and every i in 0..done {
+            if ancestors[i].wildcard() is some(wildcard) { @is_forgotten(wildcard, asked, start) }
+          }
+      }
+    }
+
+    since = min(since, @record_remembered_since(ancestor.wildcard() else continue, start))
+  }
+
+  since
+}
+
+fn Zone.record_remembered_since(self, owner: Name, start: Moment) -> Moment {
+  claim every asked: Moment {
+    if asked < result { @is_forgotten(owner, asked, start) }
+  }
+
+  node = @nodes.get(owner) else return start
+  node.record.remembered_since(start, record => lifetime(record?.ttl else 0))
+}
+
+// Says whether any record that `owner` had at `asked` has run out before `start`.
+spec fn Zone.is_forgotten(self, owner: Name, asked: Moment, start: Moment) -> Bool {
+  if @record_at(owner, asked) is some(record) { asked + record.ttl * 1s < start }
 }
 
 fn Zone.era(self, name: Name, span: Span) -> Era {
@@ -494,36 +542,36 @@ fn Zone.era(self, name: Name, span: Span) -> Era {
 }
 
 // Returns the eras of `name` in a zone that stopped answering at `end`.
-pub fn Zone.eras_before(self, name: Name, end: Moment) -> List<Era> {
-  claim if @is_sound() { @is_told_by(name, result, end) }
+pub fn Zone.eras_before(self, name: Name, start: Moment, end: Moment) -> List<Era> {
+  claim if @is_sound() { @is_told_by(name, result, start, end) }
 
-  @eras(name)
+  @eras(name, start)
     .filter_map(era => Era { ..era, span: try era.span.overlap(Span { from: dawn, until: end }) })
 }
 
-spec fn Zone.changes_only_at(self, name: Name, times: [Moment]) -> Bool {
+spec fn Zone.changes_only_at(self, name: Name, since: Moment, times: [Moment]) -> Bool {
   every from: Moment {
     every to: Moment {
-      if none_between(times, from, to) {
+      if since <= from and none_between(times, from, to) {
         @reply(name, from) == @reply(name, to) and @missing_ttl_at(from) == @missing_ttl_at(to)
       }
     }
   }
 }
 
-fn Zone.times_that_affect(self, name: Name) -> List<Moment> {
-  claim result.first() == dawn and every i in 1..result.size { result[i - 1] < result[i] }
-  claim if @is_sound() { @changes_only_at(name, result) }
+fn Zone.times_that_affect(self, name: Name, since: Moment) -> List<Moment> {
+  claim result.first() == since and every i in 1..result.size { result[i - 1] < result[i] }
+  claim if @is_sound() { @changes_only_at(name, since, result) }
 
   proof nodes_show_what_exists(self)
-  var times = @missing_ttl.times()
+  var times = [since] + @missing_ttl.times_after(since)
   levels = name.levels()
   for done, level in levels {
-    invariant times.has(dawn)
+    invariant times.has(since) and every time in times { since <= time }
     invariant if @is_sound() {
       every from: Moment {
         every to: Moment {
-          if none_between(times, from, to) {
+          if since <= from and none_between(times, from, to) {
             @missing_ttl_at(from) == @missing_ttl_at(to)
               and (done == 0
                 or @reply(name, from) == @reply(name, to)
@@ -538,15 +586,15 @@ fn Zone.times_that_affect(self, name: Name) -> List<Moment> {
     if level != name
         and level.wildcard() is some(wildcard)
         and @nodes.get(wildcard) is some(found) {
-      times.append(found.record.times())
+      times.append(found.record.times_after(since))
     }
 
-    if level == name { times.append(node.record.times()) }
-    if node.always_exists() { break }  // Nothing above it can answer.
-    times.append(node.record.times() + node.is_parent.times())
+    if level == name { times.append(node.record.times_after(since)) }
+    if node.always_exists(since) { break }  // Nothing above it can answer.
+    times.append(node.record.times_after(since) + node.is_parent.times_after(since))
   }
 
-  prove if @is_sound() { @changes_only_at(name, times) }
+  prove if @is_sound() { @changes_only_at(name, since, times) }
   spec unsorted = times
   times.sort()
   times.dedup()

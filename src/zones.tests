@@ -25,7 +25,7 @@ test "a record hides a wildcard from its parent for as long as it's there" {
   zone.put(at(10), name_of("app.eu.a.test"), record_of("app.eu.a.test", 60, "192.0.2.3"))
   zone.put(at(20), name_of("app.eu.a.test"), none)
 
-  expect zone.eras(name_of("eu.a.test")) == [
+  expect zone.eras(name_of("eu.a.test"), dawn) == [
     Era { span: Span { from: dawn, until: at(10) }, record: wildcard, ttl: 60 },
     Era { span: Span { from: at(10), until: at(20) }, record: none, ttl: 30 },
     Era { span: Span { from: at(20) }, record: wildcard, ttl: 60 },
@@ -51,11 +51,11 @@ test "no version is lost if the clock stands still or goes back" {
     zone.replace(at(now), 30, [record_of("a.test", 60, "192.0.2.{i}")])
   }
 
-  expect zone.eras(name_of("a.test")).count(era => era.record is not none) == 3
+  expect zone.eras(name_of("a.test"), dawn).count(era => era.record is not none) == 3
 }
 
 test "an absence keeps the lifetime that it was given with" {
   var zone = zone_of([])
   zone.replace(at(10), 5, [])
-  expect zone.eras(name_of("www.a.test")).map(era => Int(era.ttl)) == [30, 5]
+  expect zone.eras(name_of("www.a.test"), dawn).map(era => Int(era.ttl)) == [30, 5]
 }

@@ -219,6 +219,21 @@ proof fn reply_is_a_record(zone: Zone, name: Name, time: Moment) {
   if name.parent() is some(above) { reply_is_a_record(zone, above, time) }
 }
 
+// A name gets its own record, or that of a wildcard below one of its ancestors.
+proof fn reply_has_a_source(zone: Zone, name: Name, time: Moment) {
+  claim if zone.wildcard_reply(name, time) is some(record) {
+    any above: Name {
+      name.is_below(above)
+        and above.wildcard() is some(wildcard)
+        and zone.record_at(wildcard, time) == record
+    }
+  }
+
+  decreases name.size()
+
+  if name.parent() is some(above) { reply_has_a_source(zone, above, time) }
+}
+
 pub proof fn unmentioned_name_is_like(
   zone: Zone,
   name: Name,

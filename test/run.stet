@@ -83,7 +83,8 @@ fn is_too_tangled(response: web.Response) -> Bool {
   response.status == 422 and response.body.contains(`"error":"too_tangled"`)
 }
 
-// Half of 1,000 names move too late, and the timings that come back are safe.
+// Half of 1,000 names move too late, and the timings that come back are safe, and no sooner than
+// they have to be.
 fn try_largest_move(api: web.Client, domain: Str, retires_at: Moment) {
   edits = List.filled_by(500, i => {
     Edit {
@@ -98,6 +99,25 @@ fn try_largest_move(api: web.Client, domain: Str, retires_at: Moment) {
   if rehearse(api, domain, safer).verdict != "safe" {
     panic("the timings that were offered aren't safe")
   }
+
+  if safer.edits.any(it => it.at != retires_at - 1h) { panic("a name moves too soon") }
+}
+
+// Any of these removals could leave a gap in another's name, so it's too much work to settle each
+// one by itself. They still get an offer.
+fn try_most_tangled_offer(api: web.Client, retires_at: Moment) {
+  domain = "t.test"
+  removed = List.filled_by(499, i => {
+    Record { name: name("eu.{domain}", i), ttl: 600 + i, addresses: addresses("aaaa")[..1] }
+  })
+
+  apex = Record { name: domain, addresses: addresses("aaaa") }
+  wildcard = Record { name: "*.{domain}", addresses: ["192.0.2.2"] }
+  store(api, domain, removed + plain_records(domain, 499) + [apex, wildcard])
+  edits = removed.map(it => Edit { at: retires_at + 24h, remove: it.name })
+    + [Edit { at: retires_at + 48h, set: Record { ..apex, addresses: addresses("ffff") } }]
+  safer = rehearse(api, domain, Plan { edits }).safer_timings else panic("a tangle lost its offer")
+  if rehearse(api, domain, safer).verdict != "safe" { panic("a tangle's offer isn't safe") }
 }
 
 // 100 long names are ignored, in the longest chains that the rules allow, while 500 move too late.
@@ -356,6 +376,7 @@ fn main() {
   _ = exec.stop(server, :kill, 0s)
   server = start()
   try_largest_move(api, domain, retires_at)
+  try_most_tangled_offer(api, retires_at)
   try_most_ignored(api, retires_at)
   try_largest_reply(api, 1, 200)
   try_largest_reply(api, 10, 422)

@@ -87,7 +87,9 @@ away its safer timings. Both rehearsals take `ignore`, a list of up to 100 such 
 
 That's `safe`. The blog's `dead_end` is shown as before, and also has `"ignored": true`. It doesn't
 count toward any verdict, and safer timings needn't mend it. Send them back with the same `ignore`,
-since the list isn't saved.
+since the list isn't saved. They leave a listed name with a loop, a dead end or a gap only if it has
+one of those, marked as ignored, in the plan. A plan that's still `unsafe` gets them whenever it would
+without the list.
 
 - Names match whole, apart from letter case and a final dot. A name doesn't match those below it or
   those that lead through it, and a wildcard matches only the problems that are listed under it.
@@ -151,12 +153,24 @@ Leave out `owner` for a domain that only aliases lead to, such as the host's own
 | `outside` (an alias to a domain that isn't stored here) | unverified |
 | `goes_missing` (removed, or hidden from a wildcard by a new name) | safe |
 
+**Safer timings** make the plan's edits at other times, and leave just the records that the plan would.
+They may delay an edit, or cut a lifetime for a while. They bring an edit forward only if they couldn't
+stand with it left at its planned time, and one that takes a name off a retiring server comes no
+earlier than its lifetime needs, unless another edit waits for it.
+
+Settling that stops after 1,000 trial rehearsals, or once they've taken five times the work that one
+rehearsal may take. That's some 200 trials for a domain of 1,000 plain records, and five for the largest
+joint rehearsal. Edits that don't affect each other are tried together, so even 500 usually need under
+ten. At the limit the offer is still made, and has its verdict, but some edits may come earlier than
+they have to.
+
 A rehearsal gets 409 `clock_behind`, and no verdict, while the server's clock is a second or more
 behind the latest storing or deletion of a domain that it needs. That's its own, one that its aliases
 could lead into, or a deleted one whose answers it counts. The clock is otherwise trusted.
 
 A reply is never over 20 MB, and is never shortened. A plan that would need more gets 422
-`too_tangled`, and so may one that needs over 10 MB, or whose names lead too many ways to check.
+`too_tangled`, and so may one that needs over 10 MB, or whose names lead too many ways to check. A
+replaced record has no part in that once its domain's longest lifetime has passed.
 
 ## What's proved, and what's only tested
 
@@ -206,9 +220,11 @@ Where the proofs stop:
   are only tested.
 
 Checked on every call:
-- Safer timings are rehearsed, and are offered only if they aren't unsafe.
+- Safer timings are rehearsed, and are offered only if they aren't unsafe, leave the same records as
+  the plan, and show a loop, a dead end or a gap only for names that have one ignored in the plan.
 - A rehearsal stops at a limit on its work, and so does each try at safer timings. The compiler checks
-  that no other code looks names up.
+  that no other code looks names up. Passing over forgotten records isn't counted, and adds up to
+  about 0.1 ms to a lookup.
 - A rehearsal's reply is at most 20 MB. A larger one is refused, and not cut short.
 - The store also refuses a customer's change to records, house rules or retirement dates.
 
@@ -225,7 +241,9 @@ Only tested:
 - That a deleted domain below the plan's own gives `clock_behind` too, and that unrelated ones don't.
 - That `ignore` marks just the problems that it should, leaves the destinations, problems and covered
   domains as they were, and doesn't stop safer timings from being offered.
-- That safer timings make the same edits as the plan, and are found for ordinary moves.
+- That safer timings make the same edits as the plan, are found for ordinary moves, and bring no edit
+  forward for nothing.
+- That long-forgotten records take none of the work that a rehearsal is allowed.
 - That following an alias, or taking over part of a deleted domain, shows nothing of its other names,
   that long-forgotten records leave no trace in a reply, and that a customer's list of domains has
   only their own.

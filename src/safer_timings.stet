@@ -71,11 +71,12 @@ pub fn suggest(
 
   if rehearsal.verdict is not :unsafe { return none }
 
-  dangers = rehearsal.problems().filter(problem => problem.kind.verdict is :unsafe)
+  problems = rehearsal.problems()
+  dangers = problems.filter(problem => problem.kind.verdict is :unsafe)
   var search = Search {
     scope,
     earliest: (plan.start + lead_time).round_up(1m),
-    listed: Set.of(rehearsal.problems().map(it => it.name).filter(name => scope.ignore.has(name))),
+    listed: Set.of(problems.map(it => it.name).filter(name => scope.ignore.has(name))),
     waived: waived_names(rehearsal),
   }
 

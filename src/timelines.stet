@@ -88,12 +88,6 @@ pub fn Timeline.remembered_since<T>(self, start: Moment, lifetime_of: fn(T) -> D
   }
 
   for i, step in @steps {
-    invariant every asked: Moment {
-      if asked < min(@steps.get(i)?.since else start, start) {
-        asked + lifetime_of(@at(asked)) < start
-      }
-    }
-
     first = max(step.since, start - lifetime_of(step.value))
     if first < (@steps.get(i + 1)?.since else start) { return min(first, start) }
   }

@@ -1,11 +1,10 @@
 // Compares the refusals for a clock that's behind with a plain model. Staff's changes come at any
 // times, in any order, and their lifetimes are so long that nothing is forgotten.
 import error
-import server/saved_state
-import ./domain_routes
+import ./model { is_in }
 import ./replies { Edit, edit_of, reply_to }
-import ./samples { at, name_of, record_of, state_with }
-import ./state { staff_role }
+import ./samples { at, record_of, state_with }
+import ./staff
 
 type Second = Int where 0 <= it <= 6
 type Pick = Int where 0 <= it < 5
@@ -15,8 +14,6 @@ const domains: [Str; 5] = ["a.test", "b.test", "c.test", "w.a.test", "w.b.test"]
 
 type Action = address | alias(Pick) | delete
 data Step { second: Second, domain: Pick, action: Action }
-
-fn is_in(name: Str, domain: Str) -> Bool { name == domain or name.ends_with(".{domain}") }
 
 // Returns the names in `domain`, and all that their aliases lead to.
 fn names_needed(domain: Str, known: [Text], aliases: [(Text, Text)]) -> Set<Text> {
@@ -37,16 +34,14 @@ test "a plan gets a verdict unless the clock is a second behind a domain that it
   var state = state_with([]), changed = Map<Text, Int>(), aliases = List<(Text, Text)>()
   for step in steps {
     domain = domains[step.domain]
-    tx = saved_state.fake_tx("sam", at(step.second), role: staff_role)
     others = state.domains.all().keys().filter(other => other != domain)
     if step.action is :delete {
       if not state.domains.has(domain) { continue }
-      domain_routes.remove_domain(edit state, tx, name_of(domain))
+      staff.delete(edit state, step.second, domain)
     } else {
       if others.any(other => is_in(other, domain) or is_in(domain, other)) { continue }
       to: Text = if step.action is :alias(pick) { "www.{domains[pick]}" } else { "192.0.2.2" }
-      record = record_of("www.{domain}", 3600, to)
-      domain_routes.put_domain(edit state, tx, name_of(domain), "ann", 3600, [record])
+      staff.store(edit state, step.second, domain, [record_of("www.{domain}", 3600, to)], 3600)
       if step.action is :alias(_) { aliases.push(("www.{domain}", to)) }
     }
 

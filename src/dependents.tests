@@ -1,23 +1,15 @@
 import server/saved_state
-import ./domain_routes
 import ./samples { at, name_of, record_of, state_with }
+import ./staff
 import ./state { staff_role }
 import ./zone_sets { ZoneSet }
 
-// Staff store a domain of one record, which is remembered for a minute.
-fn store(edit state: State, second: Int, owner: Str, domain: Str, name: Str, to: Str) {
-  tx = saved_state.fake_tx("sam", at(second), role: staff_role)
-  domain_routes.put_domain(edit state, tx, name_of(domain), owner, 60, [record_of(name, 60, to)])
-}
-
-fn delete(edit state: State, second: Int, domain: Str) {
-  tx = saved_state.fake_tx("sam", at(second), role: staff_role)
-  domain_routes.remove_domain(edit state, tx, name_of(domain))
-}
+// Every lifetime here is a minute.
+const ttl = 60
 
 fn with_anns_domain() -> State {
   var state = state_with([])
-  store(edit state, 0, "ann", "a.test", "a.test", "192.0.2.1")
+  staff.store(edit state, 0, "a.test", [record_of("a.test", ttl, "192.0.2.1")], ttl)
   state
 }
 
@@ -31,25 +23,25 @@ fn found_at(state: State, second: Int, role: Int = 0) -> Text {
 
 test "a chain may pass through anyone's wildcard, but only staff are told of that domain" {
   var state = with_anns_domain()
-  store(edit state, 0, "bo", "x.test", "*.x.test", "missing.a.test")
-  store(edit state, 0, "ann", "b.test", "*.b.test", "any.x.test")
-  store(edit state, 0, "ann", "c.test", "www.c.test", "x.test")
-  store(edit state, 0, "ann", "d.test", "www.d.test", "any.x.test")
+  staff.store(edit state, 0, "x.test", [record_of("*.x.test", ttl, "missing.a.test")], ttl, "bo")
+  staff.store(edit state, 0, "b.test", [record_of("*.b.test", ttl, "any.x.test")], ttl)
+  staff.store(edit state, 0, "c.test", [record_of("www.c.test", ttl, "x.test")], ttl)
+  staff.store(edit state, 0, "d.test", [record_of("www.d.test", ttl, "any.x.test")], ttl)
   expect found_at(state, 1) == "b.test d.test"
   expect found_at(state, 1, staff_role) == "b.test d.test x.test"
 }
 
 test "a loop among other domains leads nowhere" {
   var state = with_anns_domain()
-  store(edit state, 0, "ann", "b.test", "www.b.test", "www.c.test")
-  store(edit state, 0, "ann", "c.test", "www.c.test", "www.b.test")
+  staff.store(edit state, 0, "b.test", [record_of("www.b.test", ttl, "www.c.test")], ttl)
+  staff.store(edit state, 0, "c.test", [record_of("www.c.test", ttl, "www.b.test")], ttl)
   expect found_at(state, 1) == ""
 }
 
 test "a replaced alias counts until it's forgotten" {
   var state = with_anns_domain()
-  store(edit state, 0, "ann", "b.test", "www.b.test", "a.test")
-  store(edit state, 10, "ann", "b.test", "www.b.test", "192.0.2.1")
+  staff.store(edit state, 0, "b.test", [record_of("www.b.test", ttl, "a.test")], ttl)
+  staff.store(edit state, 10, "b.test", [record_of("www.b.test", ttl, "192.0.2.1")], ttl)
   expect (found_at(state, 69), found_at(state, 70)) == ("b.test", "")
 }
 
@@ -61,8 +53,8 @@ test "a deleted domain's alias counts in the domain that takes over its name" {
     ("b.test", "www.b.test", "eu.b.test", ""),
   )
   var state = with_anns_domain()
-  store(edit state, 0, "bo", deleted, name, "a.test")
-  delete(edit state, 10, deleted)
-  store(edit state, 20, "ann", stored, stored, "192.0.2.1")
+  staff.store(edit state, 0, deleted, [record_of(name, ttl, "a.test")], ttl, "bo")
+  staff.delete(edit state, 10, deleted)
+  staff.store(edit state, 20, stored, [record_of(stored, ttl, "192.0.2.1")], ttl)
   expect found_at(state, 69) == expected and found_at(state, 70) == ""
 }

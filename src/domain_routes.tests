@@ -1,9 +1,6 @@
-import server/saved_state
 import ./replies { reply_to }
 import ./samples { at, name_of, record_of, state_with }
-import ./state { staff_role }
-
-fn staff_at(seconds: Int) -> Tx { saved_state.fake_tx("sam", at(seconds), role: staff_role) }
+import ./staff
 
 test "a domain keeps at most 20,000 versions of its names" {
   set_time_limit(120s)
@@ -12,15 +9,8 @@ test "a domain keeps at most 20,000 versions of its names" {
   deep = List.filled_by(199, i => record_of("{"x.".repeat(99)}n{i}.a.test", 60, "192.0.2.1"))
   flat = List.filled_by(99, i => record_of("m{i}.a.test", 60, "192.0.2.1"))
   var fitting = state_with([]), overfull = state_with([])
-  put_domain(edit fitting, staff_at(0), name_of("a.test"), "ann", 30, deep + flat[..98])
-  expect put_domain(
-    edit overfull,
-    staff_at(0),
-    name_of("a.test"),
-    "ann",
-    30,
-    deep + flat,
-  ) fails error.Error { status: 409, .. }
+  staff.store(edit fitting, 0, "a.test", deep + flat[..98])
+  expect staff.store(edit overfull, 0, "a.test", deep + flat) fails error.Error { status: 409, .. }
 }
 
 test "a domain that an early release deleted counts until it's forgotten" {
@@ -31,7 +21,7 @@ test "a domain that an early release deleted counts until it's forgotten" {
     forgotten_at: at(9000),
   })
 
-  put_domain(edit stored, staff_at(6000), name_of("shop.a.test"), "ann", 30, [])
+  staff.store(edit stored, 6000, "shop.a.test", [])
   expect reply_to(stored, "shop.a.test", at(8999), []).verdict == "unsafe"
   expect reply_to(stored, "shop.a.test", at(9000), []).verdict == "safe"
 }
@@ -45,7 +35,7 @@ test "the clock has to have reached the last change to a domain that an early re
   })
 
   alias = record_of("www.a.test", 60, "b.test")
-  put_domain(edit stored, staff_at(0), name_of("a.test"), "ann", 30, [alias])
+  staff.store(edit stored, 0, "a.test", [alias])
   expect reply_to(stored, "a.test", at(99), []) fails error.Error { status: 409, .. }
 
   // Visitors may still remember that b.test had no record.
@@ -56,9 +46,9 @@ test "the clock has to have reached the last change to a domain that an early re
 test "an old alias needs its target's domain only until it's forgotten" {
   var stored = state_with([])
   alias = record_of("www.a.test", 60, "b.test")
-  put_domain(edit stored, staff_at(0), name_of("a.test"), "ann", 30, [alias])
-  put_domain(edit stored, staff_at(10), name_of("a.test"), "ann", 30, [])
-  put_domain(edit stored, staff_at(900), name_of("b.test"), "bo", 30, [])
+  staff.store(edit stored, 0, "a.test", [alias])
+  staff.store(edit stored, 10, "a.test", [])
+  staff.store(edit stored, 900, "b.test", [], owner: "bo")
   expect reply_to(stored, "a.test", at(69), []) fails error.Error { status: 409, .. }
   expect reply_to(stored, "a.test", at(70), []).verdict == "safe"
 }

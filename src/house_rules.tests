@@ -1,12 +1,10 @@
 import ./plans { Edit }
-import ./samples { at, name_of, record_of, remove, set, zones_of }
+import ./samples { at, name_of, plan_of, record_of, remove, set }
 
-fn plan_of(edits: [Edit]) -> Plan {
-  Plan(zones_of(["a.test"], [record_of("*.a.test", 3600, "10.0.0.1")]), at(0), edits)
-}
+fn stored() -> List<Record> { [record_of("*.a.test", 3600, "10.0.0.1")] }
 
 fn broken(planned: Edit, rules: HouseRules = usual) -> List<Kind> {
-  rules.broken_by(plan_of([planned]), name_of("a.test")).map(problem => problem.kind)
+  rules.broken_by(plan_of(stored(), [planned]), name_of("a.test")).map(problem => problem.kind)
 }
 
 fn strict() -> HouseRules {
@@ -44,7 +42,8 @@ test "a record that's older than a rule can be removed, or given another lifetim
 }
 
 test "a name that has left a forbidden address can't go back to it" {
-  plan = plan_of([set(0, "*.a.test", 60, "192.0.2.1"), set(9000, "*.a.test", 60, "10.0.0.1")])
+  plan =
+    plan_of(stored(), [set(0, "*.a.test", 60, "192.0.2.1"), set(9000, "*.a.test", 60, "10.0.0.1")])
   rules = HouseRules { ..strict(), allows_wildcards: true }
   expect rules.broken_by(plan, name_of("a.test")).map(problem => (problem.kind, problem.span.from))
     == [(Kind.address_forbidden, at(9000))]
@@ -86,7 +85,7 @@ test "a record is let off only if its name has pointed there all along" (
     }
   }
 
-  plan = Plan(zones_of(["a.test"], records), at(0), edits)
+  plan = plan_of(records, edits)
   expect strict()
       .broken_by(plan, name_of("a.test"))
       .map(problem => (problem.span.from, problem.kind))

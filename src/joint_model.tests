@@ -1,14 +1,13 @@
 // Compares a joint rehearsal's reply with the slow model in model.tests, in a world of four
 // domains. Which of them it should cover is worked out from README.md's words.
-import server/saved_state
-import ./domain_routes
 import ./house_rules { HouseRules }
 import ./model {
   Snapshot, Way, is_during, is_in, is_waived, marked, remembered, shown_problems, shown_ways,
   verdict_on, visit, worst,
 }
 import ./replies { Covered, Edit, JointReply, Problem, Reply, edit_of, joint_reply_to }
-import ./samples { at, name_of, record_of, state_with }
+import ./samples { at, state_with }
+import ./staff
 import ./state { State, staff_role }
 
 // Staff have made the changes before second 0, and the plan has the rest.
@@ -109,21 +108,8 @@ fn Case.state(self) -> State {
   }
 
   for second in -6..0 {
-    (stored, tx) = (@snapshot(second), saved_state.fake_tx("sam", at(second), role: staff_role))
-    for domain in state.domains.all().keys() {
-      if not stored.domains.has(domain) {
-        domain_routes.remove_domain(edit state, tx, name_of(domain))
-      }
-    }
-
-    for domain in stored.domains {
-      records = stored.records.filter_map((name, (ttl, to)) => {
-        if is_in(name, domain) { record_of(name, ttl, to) } else { none }
-      })
-
-      owner = owner_of(domain)
-      domain_routes.put_domain(edit state, tx, name_of(domain), owner, @missing_ttl, records)
-    }
+    stored = @snapshot(second)
+    staff.store_only(edit state, second, stored.domains, stored.listed(), @missing_ttl, "x.test")
   }
 
   state

@@ -1,35 +1,27 @@
 // Compares the customer's reply with a slow model, which tries each second and each name in a small
 // world. The model is written from the spec and RFC 4592, on plain text and numbers, and shares no
 // code.
-import server/saved_state
-import ./access
-import ./dependents
-import ./domain_routes
-import ./effort { Effort }
-import ./hosts { Host }
 import ./house_rules { HouseRules }
-import ./plans { Plan }
 import ./records { Record }
-import ./rehearsals
-import ./replies { Destination, Edit, Problem, Reply, edit_of, reply_to }
-import ./samples { at, name_of, record_of, set, state_with }
-import ./state { State, staff_role }
-import ./zone_sets { ZoneSet }
+import ./replies { Edit, Problem, Reply, edit_of, reply_to }
+import ./samples { at, record_of, state_with }
+import ./staff
+import ./state { State }
 
 // Staff have made the changes before second 0, and the plan has the rest.
 type Second = Int where -6 <= it <= 8
-type Short = Int where 0 <= it <= 4
+pub type Short = Int where 0 <= it <= 4
 const last_second = 14
 
-type Pick = Int where 0 <= it < 8
+pub type Pick = Int where 0 <= it < 8
 
-const owners: [Str; 8] = [
+pub const owners: [Str; 8] = [
   "a.test", "w.a.test", "w.a.test", "y.a.test", "x.w.a.test", "*.a.test", "*.w.a.test", "h.test",
 ]
 
-type To = Int where 0 <= it < 12
+pub type To = Int where 0 <= it < 12
 
-const targets: [Str; 12] = [
+pub const targets: [Str; 12] = [
   "192.0.2.1",
   "192.0.2.2",
   "192.0.2.1 192.0.2.3",
@@ -52,10 +44,10 @@ const looked_up: [Str; 13] = [
   "q.w.a.test", "z.z.w.a.test", "z.y.a.test", "z.x.w.a.test", "*.a.test", "*.w.a.test",
 ]
 
-data Row { owner: Pick, ttl: Short, to: To }
+pub data Row { owner: Pick, ttl: Short, to: To }
 
 // Which of Ann's names staff have stored.
-type Layout = all_of_it | w_alone | neither
+pub type Layout = all_of_it | w_alone | neither
 type Past = Int where -7 <= it < 0
 
 data Case {
@@ -123,6 +115,10 @@ pub data Way { kind: Text, address: Text? = none, via: List<Text> }
 pub data Snapshot { domains: List<Text>, records: Map<Text, (Int, Text)>, missing_ttl: Int }
 
 fn Snapshot.has(self, name: Str) -> Bool { @domains.any(domain => is_in(name, domain)) }
+
+pub fn Snapshot.listed(self) -> List<Record> {
+  @records.map((name, (ttl, to)) => record_of(name, ttl, to))
+}
 
 fn Case.snapshot(self, second: Int) -> Snapshot {
   Snapshot {
@@ -205,28 +201,8 @@ fn Case.state(self) -> State {
   }
 
   for second in -7..0 {
-    tx = saved_state.fake_tx("sam", at(second), role: staff_role)
-    for domain in state.domains.all().keys() {
-      if not @domains_at(second).has(domain) {
-        domain_routes.remove_domain(edit state, tx, name_of(domain))
-      }
-    }
-
-    for domain in @domains_at(second) {
-      owner = if domain == "h.test" { "bo" } else { "ann" }
-      records = @records_at(second).filter_map((name, (ttl, to)) => {
-        if is_in(name, domain) { record_of(name, ttl, to) } else { none }
-      })
-
-      domain_routes.put_domain(
-        edit state,
-        tx,
-        name_of(domain),
-        owner,
-        @missing_ttl_at(second),
-        records,
-      )
-    }
+    (stored, missing_ttl) = (@snapshot(second), @missing_ttl_at(second))
+    staff.store_only(edit state, second, stored.domains, stored.listed(), missing_ttl, "h.test")
   }
 
   state
@@ -305,7 +281,7 @@ test "a reply shows just what visitors could meet, and judges by that" (case: Ca
   expect (reply.domain, reply.from, reply.settled_at) == (domain, at(0), settled_at)
 }
 
-// Says whether the ticket lets the problem be ignored. A retired server never is, by SPEC.md.
+// Says whether README.md lets the problem be ignored. A retired server never is, by SPEC.md.
 pub fn is_waived(problem: Problem, ignore: [Text]) -> Bool {
   ignore.has(problem.name) and problem.kind is "alias_loop" | "dead_end" | "gap" | "goes_missing"
 }
@@ -342,97 +318,4 @@ test "ignoring names marks just their problems, and judges by the rest" (
 
   with_problems = ignore.filter(name => problems.any(it => it.name == name))
   expect reply_to(state, domain, at(0), case.edits(), with_problems) == reply
-}
-
-// Makes `layout` and h.test the stored domains at `second`, with these records.
-fn store_only(edit state: State, second: Int, layout: Layout, rows: [Row]) {
-  tx = saved_state.fake_tx("sam", at(second), role: staff_role)
-  domains: List<Text> = match layout {
-    :all_of_it => ["a.test", "h.test"]
-    :w_alone => ["w.a.test", "h.test"]
-    :neither => ["h.test"]
-  }
-
-  for domain in state.domains.all().keys() {
-    if not domains.has(domain) { domain_routes.remove_domain(edit state, tx, name_of(domain)) }
-  }
-
-  var records = Map<Text, Record>()
-  for row in rows {
-    (name, to) = (owners[row.owner], targets[row.to])
-    if to != "" { records[name] = record_of(name, row.ttl, to) }
-  }
-
-  for domain in domains {
-    own = records.filter_map((name, record) => if is_in(name, domain) { record } else { none })
-    domain_routes.put_domain(edit state, tx, name_of(domain), "ann", 2, own)
-  }
-}
-
-// Returns each listed name with its destinations, in any order.
-fn listings(reply: Reply) -> Map<Text, Set<Destination>> {
-  Map.of(reply.names, listed => (listed.name, Set.of(listed.destinations)))
-}
-
-test "records that every visitor has forgotten leave no trace in a reply" (
-  long_ago: (Layout, [Row; 6]),
-  since: (Layout, [Row; 6]),
-  just_now: (Layout, [Row; 3])?,
-  planned: Row,
-) {
-  var with_past = state_with([("192.0.2.1", 0)]), without = state_with([("192.0.2.1", 0)])
-  store_only(edit with_past, -200, long_ago.0, long_ago.1)
-  store_only(edit with_past, -100, since.0, since.1)
-  store_only(edit without, -100, since.0, since.1)
-  if just_now is some((layout, rows)) {
-    store_only(edit with_past, -1, layout, rows)
-    store_only(edit without, -1, layout, rows)
-  }
-
-  for domain in without.domains.all().keys() {
-    // The plan's own lifetimes mustn't reach into the past.
-    (name, to) = (owners[planned.owner], targets[planned.to])
-    var edits = List<Edit>()
-    if is_in(name, domain) and to != "" { edits.push(edit_of(at(0), name, 86_400, to)) }
-
-    (one, other) =
-      (reply_to(with_past, domain, at(0), edits), reply_to(without, domain, at(0), edits))
-    expect listings(one) == listings(other) and Set.of(one.problems) == Set.of(other.problems)
-  }
-}
-
-// Returns the work of finding the domains that lead into this one, and that of rehearsing it.
-fn work_for(state: State, domain: Str, planned: [Row]) -> (Int, Int) {
-  var edits = List<plans.Edit>(), effort = Effort()
-  for second, row in planned {
-    (name, to) = (owners[row.owner], targets[row.to])
-    if is_in(name, domain) and to != "" { edits.push(set(second, name, 86_400, to)) }
-  }
-
-  ann = access.writer_for(saved_state.fake_tx("ann", at(0)))
-  plan = Plan(ZoneSet([access.zone(state, ann, name_of(domain))]), at(0), edits)
-  _ = dependents.find(state, ann, at(0), plan, edit effort)
-  (effort.spent(), rehearsals.rehearse(plan, Host(state, at(0))).steps)
-}
-
-// A past that takes no work can't bring any plan to the limit, however long it is.
-test "records that every visitor has forgotten take none of a rehearsal's work" (
-  long_ago: [(Layout, [Row; 6]); 3],
-  since: (Layout, [Row; 6]),
-  just_now: (Layout, [Row; 3])?,
-  planned: [Row; 3],
-) {
-  var with_past = state_with([]), without = state_with([])
-  for (layout, rows) in long_ago { store_only(edit with_past, -100, layout, rows) }
-
-  store_only(edit with_past, -100, since.0, since.1)
-  store_only(edit without, -100, since.0, since.1)
-  if just_now is some((layout, rows)) {
-    store_only(edit with_past, -1, layout, rows)
-    store_only(edit without, -1, layout, rows)
-  }
-
-  for domain in without.domains.all().keys() {
-    expect work_for(with_past, domain, planned) == work_for(without, domain, planned)
-  }
 }

@@ -1,12 +1,10 @@
-import ./samples { at, name_of, record_of, remove, set, zones_of }
+import ./samples { at, name_of, plan_of, record_of, remove, set }
 
-fn plan_of(edits: [Edit]) -> Plan {
-  Plan(zones_of(["a.test"], [record_of("a.test", 60, "192.0.2.1")]), at(0), edits)
-}
+fn stored() -> List<Record> { [record_of("a.test", 60, "192.0.2.1")] }
 
 test "edits are made in order of time" {
   (first, second) = (set(0, "www.a.test", 60, "a.test"), remove(10, "www.a.test"))
-  plan = plan_of([second, first])
+  plan = plan_of(stored(), [second, first])
   expect plan.edits == [first, second]
   zone = plan.zones.get(name_of("a.test")) else panic("the plan has no zone")
   expect zone.answering(name_of("www.a.test"), at(9)) == first.change.record()
@@ -23,13 +21,13 @@ test "an edit that can't be made is named by its place in the request" {
     (remove(5, "www.a.test"), Mistake.nothing_to_remove),
     (remove(20, "a.test"), Mistake.nothing_to_remove),
   )
-  expect plan_of([remove(10, "a.test"), bad]) fails BadEdit { index: 1, mistake }
+  expect plan_of(stored(), [remove(10, "a.test"), bad]) fails BadEdit { index: 1, mistake }
 }
 
 test "a plan has at most 500 edits" {
   edits = List.filled_by(501, i => set(i, "a.test", 60, "192.0.2.2"))
-  expect plan_of(edits[..500]).edits.size == 500
-  expect plan_of(edits) fails BadEdit { mistake: :too_many, .. }
+  expect plan_of(stored(), edits[..500]).edits.size == 500
+  expect plan_of(stored(), edits) fails BadEdit { mistake: :too_many, .. }
 }
 
 test "each edit is made in its own domain, once all of them can change" {

@@ -1,13 +1,13 @@
 import ./plans { Edit }
 import ./records { Record }
-import ./samples { at, name_of, record_of, remove, set, state_with, zones_of }
+import ./samples { at, name_of, plan_of, record_of, remove, set, state_with, zones_of }
 import ./zones { Zone }
 
 // 192.0.2.1 retires at 5,000 s, and old.host.test is another name for it.
 fn rehearsed(records: [Record], edits: [Edit], ignore: [Str] = []) -> Findings {
   hosts_zone = Zone(name_of("host.test"), 30, [record_of("old.host.test", 60, "192.0.2.1")])
   state = state_with([("192.0.2.1", 5000)], [hosts_zone])
-  plan = Plan(zones_of(["a.test"], records), at(0), edits)
+  plan = plan_of(records, edits)
   scope = Scope { ignore: ignore.map(name_of) }
   rehearse(plan, Host(state, at(0)), scope).domains[name_of("a.test")]
 }

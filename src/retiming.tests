@@ -1,9 +1,5 @@
 import ./house_rules { usual }
-import ./samples { at, name_of, record_of, remove, set, zones_of }
-
-fn plan_of(records: [Record], edits: [Edit]) -> Plan {
-  Plan(zones_of(["a.test"], records), at(0), edits)
-}
+import ./samples { at, name_of, plan_of, record_of, remove, set }
 
 test "edits that are shifted too far keep their order for each name" {
   plan = plan_of(

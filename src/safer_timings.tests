@@ -1,15 +1,11 @@
 import server/private_rows { Private }
 import ./records { Record }
 import ./replies { edit_of, joint_reply_to, reply_to }
-import ./samples { at, name_of, record_of, remove, set, state_with, zone_of, zones_of }
+import ./samples { at, name_of, plan_of, record_of, remove, set, state_with, zone_of }
 import ./state { State }
 import ./zones { Zone }
 
 fn retiring() -> State { state_with([("192.0.2.1", 9000)]) }
-
-fn plan_of(records: [Record], edits: [Edit]) -> Plan {
-  Plan(zones_of(["a.test"], records), at(0), edits)
-}
 
 // Nothing is suggested before 300 s.
 fn suggested(records: [Record], edits: [Edit], ignore: [Str] = []) -> List<Edit>? {

@@ -2,7 +2,7 @@
 import server/private_rows { Private }
 import ./addresses { Address }
 import ./names { Name }
-import ./plans { Edit }
+import ./plans { Edit, Plan }
 import ./records { Record, Target, Ttl }
 import ./state { State }
 import ./zone_sets { ZoneSet }
@@ -49,4 +49,9 @@ pub fn zone_of(domain: Str, records: [Record]) -> Zone {
 
 pub fn zones_of(domains: [Str], records: [Record]) -> ZoneSet {
   ZoneSet(domains.map(domain => zone_of(domain, records)))
+}
+
+// Returns a plan for a.test, which has these records, that starts at second 0.
+pub fn plan_of(records: [Record], edits: [Edit]) -> Plan {
+  Plan(zones_of(["a.test"], records), at(0), edits)
 }

@@ -1,6 +1,4 @@
-import ./samples { at, name_of, record_of }
-
-fn zone_of(records: [Record]) -> Zone { Zone(name_of("a.test"), 30, records) }
+import ./samples { at, name_of, record_of, zone_of }
 
 // Returns the name of the record that answers.
 fn answerer(zone: Zone, name: Str, seconds: Int = 0) -> Text? {
@@ -8,7 +6,7 @@ fn answerer(zone: Zone, name: Str, seconds: Int = 0) -> Text? {
 }
 
 test "a wildcard answers only below the nearest name that exists" {
-  zone = zone_of([
+  zone = zone_of("a.test", [
     record_of("*.a.test", 60, "192.0.2.1"),
     record_of("www.a.test", 60, "192.0.2.2"),
     record_of("app.eu.a.test", 60, "192.0.2.3"),
@@ -21,7 +19,7 @@ test "a wildcard answers only below the nearest name that exists" {
 
 test "a record hides a wildcard from its parent for as long as it's there" {
   wildcard = record_of("*.a.test", 60, "192.0.2.1")
-  var zone = zone_of([wildcard])
+  var zone = zone_of("a.test", [wildcard])
   zone.put(at(10), name_of("app.eu.a.test"), record_of("app.eu.a.test", 60, "192.0.2.3"))
   zone.put(at(20), name_of("app.eu.a.test"), none)
 
@@ -33,7 +31,7 @@ test "a record hides a wildcard from its parent for as long as it's there" {
 }
 
 test "a replaced record is kept until its lifetime has passed" {
-  var zone = zone_of([record_of("old.a.test", 3600, "192.0.2.1")])
+  var zone = zone_of("a.test", [record_of("old.a.test", 3600, "192.0.2.1")])
   current = [record_of("www.a.test", 60, "192.0.2.2")]
   zone.replace(at(100), 30, current)
   zone.replace(at(3699), 30, current)
@@ -42,11 +40,11 @@ test "a replaced record is kept until its lifetime has passed" {
     and answerer(zone, "old.a.test", 100) is none
 
   zone.replace(at(3700), 30, current)
-  expect zone.size() == zone_of(current).size()
+  expect zone.size() == zone_of("a.test", current).size()
 }
 
 test "no version is lost if the clock stands still or goes back" {
-  var zone = zone_of([])
+  var zone = zone_of("a.test", [])
   for i, now in [100, 100, 50] {
     zone.replace(at(now), 30, [record_of("a.test", 60, "192.0.2.{i}")])
   }
@@ -55,7 +53,7 @@ test "no version is lost if the clock stands still or goes back" {
 }
 
 test "an absence keeps the lifetime that it was given with" {
-  var zone = zone_of([])
+  var zone = zone_of("a.test", [])
   zone.replace(at(10), 5, [])
   expect zone.eras(name_of("www.a.test"), dawn).map(era => Int(era.ttl)) == [30, 5]
 }

@@ -9,13 +9,11 @@ import ./plans { Plan }
 import ./records { Record }
 import ./rehearsals
 import ./replies { Destination, Edit, Reply, edit_of, joint_reply_to, reply_to }
-import ./samples { at, name_of, record_of, set, state_with }
+import ./samples { at, name_of, new_server, record_of, set, state_with }
 import ./staff
 import ./state { State, staff_role }
 import ./zone_sets { ZoneSet }
 import ./zones { Zone }
-
-const new_server = "192.0.2.2"
 
 fn change_wildcard(edit state: State, domain: Str, times: Int) {
   for i in 0..times {

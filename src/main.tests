@@ -9,26 +9,18 @@ import server/scenarios {
 }
 import server/two_worlds
 import ./records { Record }
-import ./replies { Edit, JointReply, edit_of }
-import ./samples { record_of }
+import ./replies {
+  Edit, JointReply, Route, edit_of, edits_at, hours, marks, move, problems_in, verdicts,
+}
+import ./samples { hourly, new_server, old_server, record_of, today }
+import ./scenes/steps {
+  is_clock_behind, join_as, joint_report_for, log_in, noon, rehearse, report_for, retire, set_clock,
+  sign_up, store, strict_rules, try_store,
+}
 
 fn with_server(scenario: fn()) {
   scenarios.run(main, settings: ["ADMIN_NAME=boss", "ADMIN_PASSWORD=boss password"], scenario)
 }
-
-fn join_as(name: Str) -> Reply {
-  sent = name.percent_encode()
-  anonymous().post("/join", "name={sent}&password={sent}+password", :form)
-}
-
-fn sign_up(name: Str) -> TestClient { as_user(name).with_login(join_as(name)) }
-
-fn log_in(name: Str) -> TestClient {
-  as_user(name)
-    .with_login(anonymous().post("/login", "name={name}&password={name}+password", :form))
-}
-
-const noon = `{"retires_at":"2027-03-01T12:00:00Z"}`
 
 test "staff set a retirement date, which survives a crash" with scenarios {
   with_server(() => {
@@ -46,7 +38,7 @@ test "staff set a retirement date, which survives a crash" with scenarios {
 test "customers see the retirement dates, a page at a time, until one is canceled" with scenarios {
   with_server(() => {
     (boss, ann) = (log_in("boss"), sign_up("ann"))
-    for last in 1..=3 { _ = boss.put("/retirements/192.0.2.{last}", noon) }
+    for last in 1..=3 { retire(boss, "12:00", "192.0.2.{last}") }
     first = ann.get("/retirements?limit=2")
     expect first.int_at("retirements.size") == 2
     rest = ann.get("/retirements?from={first.text_at("next")}")
@@ -110,23 +102,13 @@ test "if everyone leaves at once, just one admin stays, and can still choose sta
   })
 }
 
-fn store(staff: TestClient, domain: Str, owner: Str?, records: List<Record>) -> Reply {
-  body = json.object().put("owner", owner).put("missing_ttl", 300).put("records", records)
-  staff.put("/domains/{domain}", body.finish())
-}
-
-// Stores NAME.test for the customer NAME, with one record, which is remembered for an hour.
-fn store_site(staff: TestClient, name: Str, to: Str = "192.0.2.1") -> Reply {
-  store(staff, "{name}.test", name, [record_of("www.{name}.test", 3600, to)])
-}
-
 test "a domain is shown to its owner and to staff, and survives a crash" with scenarios {
   with_server(() => {
     (boss, ann, bo) = (log_in("boss"), sign_up("ann"), sign_up("bo"))
-    expect store_site(ann, "ann").status() == 403
-    expect store_site(boss, "ann").status() == 201
-    expect store_site(boss, "ann", "192.0.2.2").status() == 200
-    expect store(boss, "host.test", none, []).status() == 201
+    expect try_store(ann, "ann.test", "ann", [hourly("www.ann.test", old_server)]).status() == 403
+    expect try_store(boss, "ann.test", "ann", [hourly("www.ann.test", old_server)]).status() == 201
+    expect try_store(boss, "ann.test", "ann", [hourly("www.ann.test", new_server)]).status() == 200
+    expect try_store(boss, "host.test", none, []).status() == 201
 
     kill()
     start([])
@@ -149,10 +131,10 @@ test "a domain is shown to its owner and to staff, and survives a crash" with sc
 test "a domain that makes no sense is refused" with scenarios {
   with_server(() => {
     (boss, www) = (log_in("boss"), record_of("www.a.test", 60, "192.0.2.1"))
-    expect store(boss, "a.test", "nobody", []).text_at("field") == "owner"
-    expect store(boss, "b.test", none, [www]).text_at("field") == "records[0].name"
-    expect store(boss, "a.test", none, [www, www]).text_at("field") == "records[1].name"
-    expect store(boss, "*.test", none, []).status() == 404
+    expect try_store(boss, "a.test", "nobody", []).text_at("field") == "owner"
+    expect try_store(boss, "b.test", none, [www]).text_at("field") == "records[0].name"
+    expect try_store(boss, "a.test", none, [www, www]).text_at("field") == "records[1].name"
+    expect try_store(boss, "*.test", none, []).status() == 404
     expect boss.get("/domains").json_at("domains") == "[]"
   })
 }
@@ -160,8 +142,10 @@ test "a domain that makes no sense is refused" with scenarios {
 test "of two domains that would nest, only the first is stored" with scenarios {
   with_server(() => {
     (boss, domains) = (log_in("boss"), ["a.test", "shop.eu.a.test"])
-    statuses =
-      simulate(only: [], () => tasks.map_index(2, i => store(boss, domains[i], none, []).status()))
+    statuses = simulate(
+      only: [],
+      () => tasks.map_index(2, i => try_store(boss, domains[i], none, []).status()),
+    )
     expect statuses.sorted() == [201, 409]
   })
 }
@@ -169,7 +153,7 @@ test "of two domains that would nest, only the first is stored" with scenarios {
 test "whatever fails, a domain that was acknowledged is kept" with scenarios {
   with_server(() => {
     boss = log_in("boss")
-    replies = simulate(() => tasks.map_index(2, i => store(boss, "site{i}.test", none, [])))
+    replies = simulate(() => tasks.map_index(2, i => try_store(boss, "site{i}.test", none, [])))
     for i, reply in replies {
       if reply.end is :status(201) { expect boss.get("/domains/site{i}.test").status() == 200 }
     }
@@ -179,7 +163,7 @@ test "whatever fails, a domain that was acknowledged is kept" with scenarios {
 test "a customer who leaves loses their domain, and its records stay" with scenarios {
   with_server(() => {
     (boss, ann) = (log_in("boss"), sign_up("ann"))
-    _ = store_site(boss, "ann")
+    store(boss, "ann.test", "ann", [hourly("www.ann.test", old_server)])
     expect ann.delete("/me").status() == 204
     wait(1m)
     expect ann.get("/domains/ann.test").status() == 401
@@ -193,7 +177,7 @@ test "nobody can sign up under a closed account's name, even after a crash" with
   with_server(() => {
     (boss, ann) = (log_in("boss"), sign_up("ann"))
     www = record_of("www.a.test", 60, "192.0.2.2")
-    _ = store(boss, "a.test", "ann", [www])
+    store(boss, "a.test", "ann", [www])
     expect ann.delete("/me").status() == 204
 
     kill()
@@ -204,7 +188,7 @@ test "nobody can sign up under a closed account's name, even after a crash" with
     }
 
     expect join_as("anna").status() == 200
-    given = store(boss, "a.test", "ann", [www])
+    given = try_store(boss, "a.test", "ann", [www])
     expect given.status() == 400 and given.text_at("field") == "owner"
     kept = boss.get("/domains/a.test")
     expect kept.int_at("records.size") == 1 and not kept.contains("owner")
@@ -215,7 +199,7 @@ test "a new admin can't have a closed account's name either" with scenarios {
   with_server(() => {
     expect sign_up("ann").delete("/me").status() == 204
     restart_with_admin("Ann")
-    expect store(log_in("boss"), "a.test", "ann", []).status() == 400
+    expect try_store(log_in("boss"), "a.test", "ann", []).status() == 400
   })
 }
 
@@ -255,9 +239,6 @@ test "whatever fails, a name is never free while its account is being closed" wi
   })
 }
 
-const strict_rules = `{"min_ttl":300,"max_ttl":3600,"max_aliases":2,"allows_wildcards":false,`
-  + `"allows_apex_alias":false,"forbidden_networks":["10.0.0.0/8"]}`
-
 test "staff set the house rules, which customers can read after a crash" with scenarios {
   with_server(() => {
     (boss, ann) = (log_in("boss"), sign_up("ann"))
@@ -273,23 +254,13 @@ test "staff set the house rules, which customers can read after a crash" with sc
   })
 }
 
-fn rehearse(client: TestClient, domain: Str, edits: [Str]) -> Reply {
-  client.post("/domains/{domain}/rehearse", `{"edits":[` + edits.join(",") + "]}")
-}
-
-// An edit that points www.NAME.test at the new server, at this time today.
-fn move(name: Str, time: Str) -> Text {
-  record = record_of("www.{name}.test", 3600, "192.0.2.2")
-  json.object().put("at", "2027-03-01T{time}:00Z").put("set", record).finish()
-}
-
 test "a rehearsal shows old and new answers, and changes nothing" with scenarios {
   with_server(() => {
     (boss, ann) = (log_in("boss"), sign_up("ann"))
-    before = store_site(boss, "ann").body
-    _ = boss.put("/retirements/192.0.2.1", noon)
+    before = try_store(boss, "ann.test", "ann", [hourly("www.ann.test", old_server)]).body
+    retire(boss, "12:00")
 
-    report = rehearse(ann, "ann.test", [move("ann", "11:00")])
+    report = rehearse(ann, :domain("ann.test"), [move("www.ann.test", "11:00")])
     expect report.text_at("verdict") == "safe" and report.json_at("problems") == "[]"
     expect report.text_at("settled_at") == "2027-03-01T12:00:00.000Z"
     expect report.text_at("names.1.name") == "www.ann.test"
@@ -298,7 +269,7 @@ test "a rehearsal shows old and new answers, and changes nothing" with scenarios
     expect report.json_at("names.1.destinations.1")
       == `{"kind":"address","address":"192.0.2.2","via":[],"from":"2027-03-01T11:00:00.000Z"}`
 
-    late = rehearse(ann, "ann.test", [move("ann", "11:30")])
+    late = rehearse(ann, :domain("ann.test"), [move("www.ann.test", "11:30")])
     expect late.text_at("verdict") == "unsafe"
     expect late.text_at("problems.0.kind") == "retired_server"
     expect late.text_at("problems.0.from") == "2027-03-01T12:00:00.000Z"
@@ -310,12 +281,14 @@ test "a rehearsal shows old and new answers, and changes nothing" with scenarios
 test "every retirement date counts, each for its own server" with scenarios {
   with_server(() => {
     (boss, ann) = (log_in("boss"), sign_up("ann"))
-    _ = store_site(boss, "ann", "192.0.2.1 192.0.2.2 192.0.2.3 2001:db8::1")
+    store(boss, "ann.test", "ann", [
+      hourly("www.ann.test", "192.0.2.1 192.0.2.2 192.0.2.3 2001:db8::1"),
+    ])
     for (address, hour) in [("192.0.2.1", 13), ("::ffff:192.0.2.3", 11), ("2001:DB8:0::1", 12)] {
-      _ = boss.put("/retirements/{address}", noon.replace("T12", "T{hour}"))
+      retire(boss, "{hour}:00", address)
     }
 
-    report = rehearse(ann, "ann.test", [])
+    report = rehearse(ann, :domain("ann.test"))
     found = List.filled_by(report.int_at("problems.size"), i => {
       "{report.text_at("problems.{i}.address")} {report.text_at("problems.{i}.from")[11..16]}"
     })
@@ -327,15 +300,15 @@ test "every retirement date counts, each for its own server" with scenarios {
 test "safer timings can be sent back as a plan" with scenarios {
   with_server(() => {
     (boss, ann) = (log_in("boss"), sign_up("ann"))
-    _ = (store_site(boss, "ann"), boss.put("/retirements/192.0.2.1", noon))
-    late = rehearse(ann, "ann.test", [move("ann", "11:30")])
+    store(boss, "ann.test", "ann", [hourly("www.ann.test", old_server)])
+    retire(boss, "12:00")
+    late = rehearse(ann, :domain("ann.test"), [move("www.ann.test", "11:30")])
     expect late.text_at("safer_timings.edits.0.at") == "2027-03-01T10:30:00.000Z"
     expect late.text_at("safer_timings.settled_at") == "2027-03-01T11:31:00.000Z"
 
-    again = ann.post(
-      "/domains/ann.test/rehearse",
-      `{"edits":` + late.json_at("safer_timings.edits") + "}",
-    )
+    offer =
+      json.decode<replies.Reply>(late.body).safer_timings else panic("no timings were offered")
+    again = rehearse(ann, :domain("ann.test"), offer.edits)
     expect again.text_at("verdict") == "safe" and not again.contains("safer_timings")
   })
 }
@@ -343,30 +316,32 @@ test "safer timings can be sent back as a plan" with scenarios {
 test "customers rehearse only their own domains, and only while they're theirs" with scenarios {
   with_server(() => {
     (boss, ann, bo) = (log_in("boss"), sign_up("ann"), sign_up("bo"))
-    _ = (store_site(boss, "ann"), store_site(boss, "bo"))
-    edits = [move("ann", "11:00")[..]]
-    expect rehearse(anonymous(), "ann.test", edits).status() == 401
-    expect rehearse(bo, "ann.test", edits).status() == 404
-    expect rehearse(bo, "ann.test", edits).body == rehearse(bo, "unknown.test", edits).body
-    expect rehearse(bo, "bo.test", edits).text_at("error") == "other_domain"
-    expect rehearse(boss, "ann.test", edits).status() == 200
+    store(boss, "ann.test", "ann", [hourly("www.ann.test", old_server)])
+    store(boss, "bo.test", "bo", [hourly("www.bo.test", old_server)])
+    edits = [move("www.ann.test", "11:00")]
+    expect rehearse(anonymous(), :domain("ann.test"), edits).status() == 401
+    expect rehearse(bo, :domain("ann.test"), edits).status() == 404
+    expect rehearse(bo, :domain("ann.test"), edits).body
+      == rehearse(bo, :domain("unknown.test"), edits).body
+    expect rehearse(bo, :domain("bo.test"), edits).text_at("error") == "other_domain"
+    expect rehearse(boss, :domain("ann.test"), edits).status() == 200
 
-    _ = store(boss, "ann.test", "bo", [])
-    expect rehearse(ann, "ann.test", edits).status() == 404
-    expect rehearse(bo, "ann.test", edits).status() == 200
+    store(boss, "ann.test", "bo", [])
+    expect rehearse(ann, :domain("ann.test"), edits).status() == 404
+    expect rehearse(bo, :domain("ann.test"), edits).status() == 200
   })
 }
 
 test "an answer that staff replaced counts for its full lifetime" with scenarios {
   with_server(() => {
     (boss, ann) = (log_in("boss"), sign_up("ann"))
-    _ = boss.put("/retirements/192.0.2.1", `{"retires_at":"2027-03-01T10:30:00Z"}`)
-    _ = store(boss, "a.test", "ann", [record_of("a.test", 3600, "192.0.2.1")])
+    retire(boss, "10:30")
+    store(boss, "a.test", "ann", [hourly("a.test", old_server)])
     set_clock("10:00:00.1")
-    store_brief(boss, "a.test", "ann", "a.test", "192.0.2.2")
+    store(boss, "a.test", "ann", [record_of("a.test", 60, new_server)], missing_ttl: 60)
 
-    set_clock("10:05:00")
-    report = rehearse(ann, "a.test", [])
+    set_clock("10:05")
+    report = rehearse(ann, :domain("a.test"))
     expect report.text_at("verdict") == "unsafe"
     expect report.text_at("problems.0.kind") == "retired_server"
     expect report.text_at("problems.0.from") == "2027-03-01T10:30:00.000Z"
@@ -378,19 +353,20 @@ test "an answer that staff replaced in another domain still counts, even after a
     with scenarios {
   with_server(() => {
     (boss, ann, _) = (log_in("boss"), sign_up("ann"), sign_up("bo"))
-    _ = (store_site(boss, "ann", "www.bo.test"), store_site(boss, "bo"))
-    _ = boss.put("/retirements/192.0.2.1", `{"retires_at":"2027-03-01T09:30:00Z"}`)
-    _ = store_site(boss, "bo", "192.0.2.2")
+    store(boss, "ann.test", "ann", [hourly("www.ann.test", "www.bo.test")])
+    store(boss, "bo.test", "bo", [hourly("www.bo.test", old_server)])
+    retire(boss, "09:30")
+    store(boss, "bo.test", "bo", [hourly("www.bo.test", new_server)])
 
     kill()
     start([])
     wait(55m)
-    report = rehearse(ann, "ann.test", [])
+    report = rehearse(ann, :domain("ann.test"))
     expect report.text_at("verdict") == "unsafe"
     expect report.json_at("problems.0.via") == `["www.bo.test"]`
 
     wait(5m)
-    expect rehearse(ann, "ann.test", []).text_at("verdict") == "safe"
+    expect rehearse(ann, :domain("ann.test")).text_at("verdict") == "safe"
   })
 }
 
@@ -398,22 +374,23 @@ test "deleting a domain and storing it again doesn't hide its old answers" with 
   (pause, verdict) = each((59m, "unsafe"), (61m, "safe"))
   with_server(() => {
     (boss, ann) = (log_in("boss"), sign_up("ann"))
-    _ = (store_site(boss, "ann"), store(boss, "other.test", none, []))
-    _ = boss.put("/retirements/192.0.2.1", `{"retires_at":"2027-03-01T09:00:00Z"}`)
+    store(boss, "ann.test", "ann", [hourly("www.ann.test", old_server)])
+    store(boss, "other.test", none, [])
+    retire(boss, "09:00")
     expect boss.delete("/domains/ann.test").status() == 204
 
     wait(pause)
     expect boss.delete("/domains/other.test").status() == 204
-    expect store_site(boss, "ann", "192.0.2.2").status() == 201
-    expect rehearse(ann, "ann.test", []).text_at("verdict") == verdict
+    expect try_store(boss, "ann.test", "ann", [hourly("www.ann.test", new_server)]).status() == 201
+    expect rehearse(ann, :domain("ann.test")).text_at("verdict") == verdict
   })
 }
 
 // Stores a domain with one record on a server that retires at 09:01, and deletes it just after
 // 09:00.
 fn store_and_delete(boss: TestClient, domain: Str, name: Str) {
-  _ = boss.put("/retirements/192.0.2.1", `{"retires_at":"2027-03-01T09:01:00Z"}`)
-  expect store(boss, domain, none, [record_of(name, 3600, "192.0.2.1")]).status() == 201
+  retire(boss, "09:01")
+  expect try_store(boss, domain, none, [hourly(name, old_server)]).status() == 201
   expect boss.delete("/domains/{domain}").status() == 204
 }
 
@@ -431,29 +408,29 @@ test "a deleted domain's answers count for one lifetime, in any domain that take
     (boss, ann) = (log_in("boss"), sign_up("ann"))
     store_and_delete(boss, deleted, old_name)
     wait(30m)
-    _ = store(boss, stored, "ann", [record_of("shop.a.test", 3600, "192.0.2.2")])
+    store(boss, stored, "ann", [hourly("shop.a.test", new_server)])
 
     kill()
     start([])
-    report = rehearse(ann, stored, [])
+    report = rehearse(ann, :domain(stored))
     expect report.text_at("verdict") == "unsafe"
     expect report.text_at("problems.0.name") == shown_as
     expect report.text_at("problems.0.until").starts_with("2027-03-01T10:00:")
 
     wait(31m)
-    expect rehearse(ann, stored, []).text_at("verdict") == "safe"
+    expect rehearse(ann, :domain(stored)).text_at("verdict") == "safe"
   })
 }
 
 test "an alias into a deleted domain can still meet its old answers" with scenarios {
   with_server(() => {
     (boss, ann) = (log_in("boss"), sign_up("ann"))
-    _ = store_site(boss, "ann", "www.gone.test")
+    store(boss, "ann.test", "ann", [hourly("www.ann.test", "www.gone.test")])
     store_and_delete(boss, "gone.test", "www.gone.test")
-    expect rehearse(ann, "ann.test", []).text_at("verdict") == "unsafe"
+    expect rehearse(ann, :domain("ann.test")).text_at("verdict") == "unsafe"
 
     wait(61m)
-    expect rehearse(ann, "ann.test", []).text_at("verdict") == "unverified"
+    expect rehearse(ann, :domain("ann.test")).text_at("verdict") == "unverified"
   })
 }
 
@@ -461,11 +438,11 @@ test "a deleted domain's names aren't shown once its answers are forgotten" with
   with_server(() => {
     (boss, ann) = (log_in("boss"), sign_up("ann"))
     store_and_delete(boss, "a.test", "old.shop.a.test")
-    _ = store(boss, "shop.a.test", "ann", [])
-    expect rehearse(ann, "shop.a.test", []).contains("old.shop")
+    store(boss, "shop.a.test", "ann", [])
+    expect rehearse(ann, :domain("shop.a.test")).contains("old.shop")
 
     wait(61m)
-    expect not rehearse(ann, "shop.a.test", []).contains("old.shop")
+    expect not rehearse(ann, :domain("shop.a.test")).contains("old.shop")
   })
 }
 
@@ -473,16 +450,16 @@ test "a domain's next owner isn't shown names that visitors have forgotten" with
   is_deleted_first = each(false, true)
   with_server(() => {
     (boss, _, bo) = (log_in("boss"), sign_up("ann"), sign_up("bo"))
-    _ = store(boss, "a.test", "ann", [record_of("secret.a.test", 3600, "hidden.a.test")])
+    store(boss, "a.test", "ann", [hourly("secret.a.test", "hidden.a.test")])
     if is_deleted_first { _ = boss.delete("/domains/a.test") }
-    _ = store(boss, "a.test", "bo", [])
+    store(boss, "a.test", "bo", [])
     wait(59m)
-    expect rehearse(bo, "a.test", []).contains("secret")
+    expect rehearse(bo, :domain("a.test")).contains("secret")
 
     // A long lifetime in the plan doesn't bring them back.
     wait(2m)
-    lasting = json.object().put("set", record_of("a.test", 86_400, "192.0.2.2")).finish()
-    report = rehearse(bo, "a.test", [lasting])
+    lasting = edit_of(none, "a.test", 86_400, new_server)
+    report = rehearse(bo, :domain("a.test"), [lasting])
     expect report.int_at("names.size") == 1 and report.text_at("names.0.name") == "a.test"
   })
 }
@@ -493,68 +470,49 @@ test "a wildcard's forgotten changes don't get a plan refused after a restart ei
   with_server(() => {
     (boss, ann) = (log_in("boss"), sign_up("ann"))
     for i in 0..300 {
-      _ = store(boss, "a.test", "ann", [record_of("*.a.test", 5, "192.0.2.{2 + i % 2}")])
+      store(boss, "a.test", "ann", [record_of("*.a.test", 5, "192.0.2.{2 + i % 2}")])
     }
 
     names = List.filled_by(998, i => "h{i}.a.test") + ["a.test", "*.a.test"]
-    _ = store(boss, "a.test", "ann", names.map(name => record_of(name, 5, new_server)))
+    store(boss, "a.test", "ann", names.map(name => record_of(name, 5, new_server)))
     wait(301s)  // The `missing_ttl` is this domain's longest lifetime.
     kill()
     start([])
-    expect rehearse(ann, "a.test", []).text_at("verdict") == "safe"
-    expect joint(ann, [], "ann").verdict == "safe"
+    expect rehearse(ann, :domain("a.test")).text_at("verdict") == "safe"
+    expect joint_report_for(ann, owner: "ann").verdict == "safe"
   })
-}
-
-fn set_clock(time: Str) {
-  move_clock(json.decode<Moment>(json.quote("2027-03-01T{time}Z")) - Clock.now())
-}
-
-// Stores a domain with one record. Every answer is remembered for a minute.
-fn store_brief(staff: TestClient, domain: Str, owner: Str?, name: Str, to: Str) {
-  records: List<Record> = [record_of(name, 60, to)]
-  body = json.object().put("owner", owner).put("missing_ttl", 60).put("records", records)
-  expect staff.put("/domains/{domain}", body.finish()).status() is 200 | 201
 }
 
 // Ann's a.test has an alias into host.test, and her b.test has none. 192.0.2.1 has retired.
 fn store_alias_to_host(boss: TestClient) {
-  _ = boss.put("/retirements/192.0.2.1", `{"retires_at":"2027-03-01T08:00:00Z"}`)
-  store_brief(boss, "a.test", "ann", "www.a.test", "web.host.test")
-  store_brief(boss, "host.test", none, "web.host.test", "192.0.2.2")
-  store_brief(boss, "b.test", "ann", "b.test", "192.0.2.2")
-}
-
-fn is_clock_behind(reply: Reply) -> Bool {
-  reply.status() == 409
-    and reply.text_at("error") == "clock_behind"
-    and not reply.contains("verdict")
-    and not reply.contains(".test")
+  retire(boss, "08:00")
+  store(boss, "a.test", "ann", [record_of("www.a.test", 60, "web.host.test")], missing_ttl: 60)
+  store(boss, "host.test", none, [record_of("web.host.test", 60, new_server)], missing_ttl: 60)
+  store(boss, "b.test", "ann", [record_of("b.test", 60, new_server)], missing_ttl: 60)
 }
 
 test "a rehearsal is refused while the clock is behind a change that it needs" with scenarios {
   with_server(() => {
     (boss, ann) = (log_in("boss"), sign_up("ann"))
     store_alias_to_host(boss)
-    set_clock("11:00:00")
-    store_brief(boss, "host.test", none, "web.host.test", "192.0.2.1")
-    set_clock("10:00:00")
-    drop_alias = [`{"set":{"name":"www.a.test","ttl":60,"addresses":["192.0.2.2"]}}`]
-    expect is_clock_behind(rehearse(ann, "a.test", drop_alias))
+    set_clock("11:00")
+    store(boss, "host.test", none, [record_of("web.host.test", 60, old_server)], missing_ttl: 60)
+    set_clock("10:00")
+    drop_alias = [edit_of(none, "www.a.test", 60, new_server)]
+    expect is_clock_behind(rehearse(ann, :domain("a.test"), drop_alias))
 
     kill()
     start([])
-    expect is_clock_behind(rehearse(ann, "a.test", drop_alias))
-    expect rehearse(ann, "b.test", []).text_at("verdict") == "safe"
-    expect is_clock_behind(rehearse(ann, "b.test", [
-      `{"at":"2027-03-01T12:00:00Z","set":{"name":"www.b.test","ttl":60,"alias":"web.host.test"}}`,
-    ]))
-    expect is_clock_behind(rehearse(boss, "host.test", []))
-    expect is_clock_behind(rehearse(boss, "host.test", [move("host", "10:30")]))
-    expect rehearse(ann, "host.test", []).status() == 404
+    expect is_clock_behind(rehearse(ann, :domain("a.test"), drop_alias))
+    expect rehearse(ann, :domain("b.test")).text_at("verdict") == "safe"
+    add_alias = edit_of(today("12:00"), "www.b.test", 60, "web.host.test")
+    expect is_clock_behind(rehearse(ann, :domain("b.test"), [add_alias]))
+    expect is_clock_behind(rehearse(boss, :domain("host.test")))
+    expect is_clock_behind(rehearse(boss, :domain("host.test"), [move("www.host.test", "10:30")]))
+    expect rehearse(ann, :domain("host.test")).status() == 404
 
     set_clock("11:00:05.1")
-    report = rehearse(ann, "a.test", drop_alias)
+    report = rehearse(ann, :domain("a.test"), drop_alias)
     expect report.text_at("verdict") == "unsafe"
     expect report.text_at("problems.0.kind") == "retired_server"
     expect report.text_at("problems.0.name") == "www.a.test"
@@ -566,37 +524,38 @@ test "a rehearsal is refused while the clock is behind a deletion that it needs"
   with_server(() => {
     (boss, ann) = (log_in("boss"), sign_up("ann"))
     store_alias_to_host(boss)
-    set_clock("11:00:00")
+    set_clock("11:00")
     expect boss.delete("/domains/host.test").status() == 204
-    set_clock("10:00:00")
-    expect is_clock_behind(rehearse(ann, "a.test", []))
+    set_clock("10:00")
+    expect is_clock_behind(rehearse(ann, :domain("a.test")))
     set_clock("11:00:05.1")
-    expect rehearse(ann, "a.test", []).text_at("verdict") == "unverified"
+    expect rehearse(ann, :domain("a.test")).text_at("verdict") == "unverified"
   })
 }
 
 test "a rehearsal uses the stored house rules" with scenarios {
   with_server(() => {
     (boss, ann) = (log_in("boss"), sign_up("ann"))
-    _ = store_site(boss, "ann")
-    edits = [`{"set":{"name":"ann.test","ttl":300,"addresses":["10.0.0.1"]}}`]
-    expect rehearse(ann, "ann.test", edits).text_at("verdict") == "safe"
+    store(boss, "ann.test", "ann", [hourly("www.ann.test", old_server)])
+    edits = [edit_of(none, "ann.test", 300, "10.0.0.1")]
+    expect rehearse(ann, :domain("ann.test"), edits).text_at("verdict") == "safe"
     _ = boss.put("/rules", strict_rules)
-    expect rehearse(ann, "ann.test", edits).text_at("problems.0.kind") == "address_forbidden"
+    expect rehearse(ann, :domain("ann.test"), edits).text_at("problems.0.kind")
+      == "address_forbidden"
   })
 }
 
 test "a bad edit is refused, with its place and the reason" with scenarios {
   with_server(() => {
     (boss, ann) = (log_in("boss"), sign_up("ann"))
-    _ = store_site(boss, "ann")
+    store(boss, "ann.test", "ann", [hourly("www.ann.test", old_server)])
     for (bad, code) in [
-      ("\{}", "no_change"),
-      (move("ann", "08:00")[..], "in_the_past"),
-      (move("ann", "11:00")[..], "same_time"),
-      (`{"remove":"shop.ann.test"}`, "nothing_to_remove"),
+      (Edit {}, "no_change"),
+      (move("www.ann.test", "08:00"), "in_the_past"),
+      (move("www.ann.test", "11:00"), "same_time"),
+      (Edit { remove: "shop.ann.test" }, "nothing_to_remove"),
     ] {
-      refused = rehearse(ann, "ann.test", [move("ann", "11:00"), bad])
+      refused = rehearse(ann, :domain("ann.test"), [move("www.ann.test", "11:00"), bad])
       expect refused.status() == 400 and refused.text_at("error") == code
       expect refused.text_at("field") == "edits[1]"
     }
@@ -606,10 +565,14 @@ test "a bad edit is refused, with its place and the reason" with scenarios {
 test "a rehearsal sees all of a change that staff make at the same time, or none" with scenarios {
   with_server(() => {
     (boss, ann) = (log_in("boss"), sign_up("ann"))
-    _ = store(boss, "ann.test", "ann", [])
+    store(boss, "ann.test", "ann", [])
     records = ["ann.test", "www.ann.test"].map(name => record_of(name, 60, "192.0.2.2"))
     replies = simulate(only: [], () => tasks.map_index(2, i => {
-      if i == 0 { rehearse(ann, "ann.test", []) } else { store(boss, "ann.test", "ann", records) }
+      if i == 0 {
+        rehearse(ann, :domain("ann.test"))
+      } else {
+        try_store(boss, "ann.test", "ann", records)
+      }
     }))
 
     expect replies.all(reply => reply.status() == 200)
@@ -621,7 +584,11 @@ test "nobody else can tell that Ann has a domain" with scenarios {
   set_time_limit(120s)
   two_worlds.run(with_server, worlds => {
     (boss, ann, bo) = (log_in("boss"), sign_up("ann"), set_up_customer("bo").people[0])
-    _ = worlds.secretly(owner: ann, outsiders: [bo, anonymous()], () => store_site(boss, "ann"))
+    _ = worlds.secretly(
+      owner: ann,
+      outsiders: [bo, anonymous()],
+      () => try_store(boss, "ann.test", "ann", [hourly("www.ann.test", old_server)]),
+    )
   })
 }
 
@@ -629,16 +596,19 @@ test "an alias into Ann's domain shows nothing of her other names" with scenario
   set_time_limit(120s)
   two_worlds.run(with_server, worlds => {
     (boss, ann, bo) = (log_in("boss"), sign_up("ann"), sign_up("bo"))
-    _ = store_site(boss, "bo", "www.ann.test")
-    www = record_of("www.ann.test", 3600, "192.0.2.1")
+    store(boss, "bo.test", "bo", [hourly("www.bo.test", "www.ann.test")])
+    www = hourly("www.ann.test", old_server)
     _ = worlds.secretly_either(
       owner: ann,
       outsiders: [bo, anonymous()],
-      () => store(boss, "ann.test", "ann", [www]),
-      () => store(boss, "ann.test", "ann", [www, record_of("secret.ann.test", 60, "192.0.2.9")]),
+      () => try_store(boss, "ann.test", "ann", [www]),
+      () => try_store(boss, "ann.test", "ann", [
+        www,
+        record_of("secret.ann.test", 60, "192.0.2.9"),
+      ]),
     )
 
-    expect rehearse(bo, "bo.test", []).contains("192.0.2.1")
+    expect rehearse(bo, :domain("bo.test")).contains("192.0.2.1")
   })
 }
 
@@ -646,27 +616,31 @@ test "part of a deleted domain shows nothing of the rest of it" with scenarios {
   set_time_limit(120s)
   two_worlds.run(with_server, worlds => {
     (boss, ann, bo) = (log_in("boss"), sign_up("ann"), sign_up("bo"))
-    shop = record_of("shop.ann.test", 3600, "192.0.2.1")
+    shop = hourly("shop.ann.test", old_server)
     _ = worlds.secretly_either(
       owner: ann,
       outsiders: [bo, anonymous()],
-      () => store(boss, "ann.test", "ann", [shop]),
-      () => store(boss, "ann.test", "ann", [shop, record_of("secret.ann.test", 60, "192.0.2.9")]),
+      () => try_store(boss, "ann.test", "ann", [shop]),
+      () => try_store(boss, "ann.test", "ann", [
+        shop,
+        record_of("secret.ann.test", 60, "192.0.2.9"),
+      ]),
     )
 
     expect ann.get("/domains/ann.test").status() == 200
-    _ = (boss.delete("/domains/ann.test"), store(boss, "shop.ann.test", "bo", []))
-    expect rehearse(bo, "shop.ann.test", []).contains("192.0.2.1")
+    _ = boss.delete("/domains/ann.test")
+    store(boss, "shop.ann.test", "bo", [])
+    expect rehearse(bo, :domain("shop.ann.test")).contains("192.0.2.1")
   })
 }
 
 test "a session that has ended can't open a domain" with scenarios {
   with_server(() => {
     (boss, ann) = (log_in("boss"), sign_up("ann"))
-    _ = store_site(boss, "ann")
-    expect rehearse(ann, "ann.test", []).status() == 200
+    store(boss, "ann.test", "ann", [hourly("www.ann.test", old_server)])
+    expect rehearse(ann, :domain("ann.test")).status() == 200
     _ = ann.post("/logout", "")
-    expect rehearse(ann, "ann.test", []).status() == 401
+    expect rehearse(ann, :domain("ann.test")).status() == 401
     expect ann.get("/domains/ann.test").status() == 401
   })
 }
@@ -680,74 +654,36 @@ test "an old session needs the password to delete the account" with scenarios {
   })
 }
 
-const old_server = "192.0.2.1"
-const new_server = "192.0.2.2"
-
-// Each record is a name and where it points, and is remembered for an hour.
-fn store_hourly(staff: TestClient, domain: Str, owner: Str, records: [(Str, Str)]) {
-  reply = store(staff, domain, owner, records.map(((name, to)) => record_of(name, 3600, to)))
-  expect reply.status() is 200 | 201
-}
-
 // Stores domains that point at each other at 07:00, and returns the admin and Ann at 09:00.
 fn store_linked_domains() -> (TestClient, TestClient) {
-  set_clock("07:00:00")
+  set_clock("07:00")
   (boss, ann, _) = (log_in("boss"), sign_up("ann"), sign_up("bob"))
-  store_hourly(boss, "a.test", "ann", [("a.test", old_server), ("app.a.test", new_server)])
+  store(boss, "a.test", "ann", [hourly("a.test", old_server), hourly("app.a.test", new_server)])
   store_b(boss)
-  store_hourly(boss, "c.test", "ann", [("c.test", old_server)])
-  store_hourly(boss, "x.test", "bob", [("www.x.test", "app.a.test")])
-  set_clock("09:00:00")
+  store(boss, "c.test", "ann", [hourly("c.test", old_server)])
+  store(boss, "x.test", "bob", [hourly("www.x.test", "app.a.test")])
+  set_clock("09:00")
   (boss, ann)
 }
 
 fn store_b(boss: TestClient) {
-  records = [("b.test", old_server), ("www.b.test", "a.test"), ("shop.b.test", "app.a.test")]
-  store_hourly(boss, "b.test", "ann", records)
-}
-
-fn today(time: Str) -> Moment {
-  json.try_decode<Moment>(json.quote("2027-03-01T{time}:00Z")) else panic("not a time")
-}
-
-// Each change is a name and where it's to point, or "" to remove it.
-fn edits_at(time: Str, changes: [(Str, Str)]) -> List<Edit> {
-  changes.map(((name, to)) => edit_of(today(time), name, 3600, to))
+  records = [
+    hourly("b.test", old_server),
+    hourly("www.b.test", "a.test"),
+    hourly("shop.b.test", "app.a.test"),
+  ]
+  store(boss, "b.test", "ann", records)
 }
 
 fn remove_app() -> List<Edit> { edits_at("10:00", [("app.a.test", "")]) }
 
-fn send_joint(client: TestClient, edits: List<Edit>, owner: Str? = none) -> Reply {
-  client.post("/rehearse", json.object().put("edits", edits).put("owner", owner).finish())
-}
-
-fn joint(client: TestClient, edits: List<Edit>, owner: Str? = none) -> JointReply {
-  json.decode_strict<JointReply>(send_joint(client, edits, owner).body)
-}
-
-fn hours(from: Moment, until: Moment?) -> Text {
-  "{"{from}"[11..16]}-{until.map<Text>(end => "{end}"[11..16]) else ""}"
-}
-
-// A star marks each domain that's edited.
-fn verdicts(reply: JointReply) -> Text {
-  parts = reply.domains.map(it => "{it.domain}{if it.edited { "*" } else { "" }} {it.verdict}")
-  "{reply.verdict}: {parts.join(", ")}"
-}
-
-fn problems_in(reply: JointReply) -> List<Text> {
-  reply.domains.flat_map(domain => domain.problems.map(it => {
-    "{it.kind} {([it.name] + it.via).join(" > ")} {hours(it.from, it.until)}"
-  }))
-}
-
 test "two domains move together, and `owner` shows the one that was forgotten" with scenarios {
   with_server(() => {
     (boss, ann) = store_linked_domains()
-    _ = boss.put("/retirements/192.0.2.1", noon)
+    retire(boss, "12:00")
     before = ann.get("/domains/a.test").body
     edits = edits_at("10:00", [("a.test", new_server), ("b.test", new_server)])
-    reply = joint(ann, edits)
+    reply = joint_report_for(ann, edits)
     expect verdicts(reply) == "safe: a.test* safe, b.test* safe"
     expect reply.settled_at == today("11:00")
     www = reply.domains[1].names[2]
@@ -755,7 +691,7 @@ test "two domains move together, and `owner` shows the one that was forgotten" w
     expect www.destinations.map(it => "{it.address else ""} {hours(it.from, it.until)}")
       == ["192.0.2.1 09:00-11:00", "192.0.2.2 10:00-"]
 
-    whole = joint(ann, edits, "ann")
+    whole = joint_report_for(ann, edits, owner: "ann")
     expect verdicts(whole) == "unsafe: a.test* safe, b.test* safe, c.test unsafe"
     expect problems_in(whole) == ["retired_server c.test 12:00-"] and whole.safer_timings is none
     expect ann.get("/domains/a.test").body == before
@@ -765,9 +701,9 @@ test "two domains move together, and `owner` shows the one that was forgotten" w
 test "a late move of two domains is offered shorter lifetimes in both" with scenarios {
   with_server(() => {
     (boss, ann) = store_linked_domains()
-    _ = boss.put("/retirements/192.0.2.1", noon)
+    retire(boss, "12:00")
     edits = edits_at("11:30", [("a.test", new_server), ("b.test", new_server)])
-    reply = joint(ann, edits)
+    reply = joint_report_for(ann, edits)
     expect reply.verdict == "unsafe"
       and problems_in(reply) == [
         "retired_server a.test 12:00-12:30",
@@ -777,23 +713,24 @@ test "a late move of two domains is offered shorter lifetimes in both" with scen
 
     cuts = ["a.test", "b.test"].map(name => edit_of(today("10:30"), name, 60, old_server))
     expect reply.safer_timings?.edits == cuts + edits
-    expect joint(ann, cuts + edits).verdict == "safe"
+    expect joint_report_for(ann, cuts + edits).verdict == "safe"
   })
 }
 
 test "a removal shows the domains that it breaks, if the caller may open them" with scenarios {
   with_server(() => {
     (boss, ann) = store_linked_domains()
-    reply = joint(ann, remove_app())
+    reply = joint_report_for(ann, remove_app())
     expect verdicts(reply) == "unsafe: a.test* safe, b.test unsafe"
     expect problems_in(reply)
       == ["goes_missing app.a.test 10:00-", "dead_end shop.b.test > app.a.test 10:00-"]
-    expect not ["c.test", "x.test"].any(other => send_joint(ann, remove_app()).contains(other))
+    sent = rehearse(ann, :joint, remove_app())
+    expect not sent.contains("c.test") and not sent.contains("x.test")
 
-    for_staff = joint(boss, remove_app())
+    for_staff = joint_report_for(boss, remove_app())
     expect verdicts(for_staff) == "unsafe: a.test* safe, b.test unsafe, x.test unsafe"
     expect problems_in(for_staff).last() == "dead_end www.x.test > app.a.test 10:00-"
-    expect rehearse(ann, "a.test", [json.encode(remove_app()[0])]).text_at("verdict") == "safe"
+    expect rehearse(ann, :domain("a.test"), remove_app()).text_at("verdict") == "safe"
   })
 }
 
@@ -801,7 +738,7 @@ test "an alias moves to a new name in another domain, before the old name goes" 
   with_server(() => {
     (_, ann) = store_linked_domains()
     changes = [("web.a.test", new_server), ("shop.b.test", "web.a.test"), ("app.a.test", "")]
-    reply = joint(ann, edits_at("10:00", changes))
+    reply = joint_report_for(ann, edits_at("10:00", changes))
     expect reply.verdict == "unsafe"
       and problems_in(reply)[1..] == [
         "dead_end shop.b.test > app.a.test 10:00-11:00",
@@ -809,15 +746,16 @@ test "an alias moves to a new name in another domain, before the old name goes" 
       ]
 
     offer = reply.safer_timings else panic("no timings were offered")
-    expect offer.edits.map(it => it.at) == ["10:00", "10:05", "11:05"].map(today)
-    expect offer.verdict == "safe" and joint(ann, offer.edits).verdict == "safe"
+    expect offer.edits.map(it => it.time()) == ["10:00", "10:05", "11:05"].map(today)
+    expect offer.verdict == "safe" and joint_report_for(ann, offer.edits).verdict == "safe"
   })
 }
 
 test "edits to two domains can make a loop between them" with scenarios {
   with_server(() => {
     (_, ann) = store_linked_domains()
-    reply = joint(ann, edits_at("10:00", [("p.a.test", "p.c.test"), ("p.c.test", "p.a.test")]))
+    reply =
+      joint_report_for(ann, edits_at("10:00", [("p.a.test", "p.c.test"), ("p.c.test", "p.a.test")]))
     expect verdicts(reply) == "unsafe: a.test* unsafe, b.test safe, c.test* unsafe"
     expect reply.safer_timings is none
     expect problems_in(reply).filter(it => it.starts_with("alias_loop")) == [
@@ -830,15 +768,15 @@ test "edits to two domains can make a loop between them" with scenarios {
 test "a chain through someone else's domain counts until it's forgotten" with scenarios {
   with_server(() => {
     (boss, ann) = store_linked_domains()
-    store_hourly(boss, "c.test", "ann", [("c.test", old_server), ("go.c.test", "www.x.test")])
-    reply = joint(ann, remove_app())
+    store(boss, "c.test", "ann", [hourly("c.test", old_server), hourly("go.c.test", "www.x.test")])
+    reply = joint_report_for(ann, remove_app())
     expect verdicts(reply) == "unsafe: a.test* safe, b.test unsafe, c.test unsafe"
     expect problems_in(reply).last() == "dead_end go.c.test > www.x.test > app.a.test 10:00-"
 
     set_clock("09:30:00.1")
-    store_hourly(boss, "c.test", "ann", [("c.test", old_server)])
-    set_clock("09:35:00")
-    expect problems_in(joint(ann, remove_app())).last()
+    store(boss, "c.test", "ann", [hourly("c.test", old_server)])
+    set_clock("09:35")
+    expect problems_in(joint_report_for(ann, remove_app())).last()
       == "dead_end go.c.test > www.x.test > app.a.test 10:00-10:30"
   })
 }
@@ -847,14 +785,15 @@ test "someone else's domain is refused just as one that isn't stored" with scena
   with_server(() => {
     (boss, ann) = store_linked_domains()
     refusals = ["nope.x.test", "www.x.test", "nope.z.test"].map(name => {
-      send_joint(ann, edits_at("10:00", [("b.test", new_server), (name, "")]))
+      rehearse(ann, :joint, edits_at("10:00", [("b.test", new_server), (name, "")]))
     })
 
     expect refusals[0].text_at("error") == "other_domain"
     expect refusals[0].text_at("field") == "edits[1]"
     expect refusals.all(it => it.status() == 400 and it.body == refusals[0].body)
-    expect send_joint(boss, edits_at("10:00", [("www.x.test", "")])).status() == 200
-    expect send_joint(boss, edits_at("10:00", [("z.test", "")])).text_at("error") == "other_domain"
+    expect rehearse(boss, :joint, edits_at("10:00", [("www.x.test", "")])).status() == 200
+    expect rehearse(boss, :joint, edits_at("10:00", [("z.test", "")])).text_at("error")
+      == "other_domain"
   })
 }
 
@@ -869,7 +808,7 @@ test "a joint plan's edits are counted as they were sent, whichever domains they
       (edit_of(today("11:00"), "b.test", 0, ""), "same_time"),
       (edit_of(today("10:00"), "nope.c.test", 0, ""), "nothing_to_remove"),
     ] {
-      refused = send_joint(ann, good + [bad])
+      refused = rehearse(ann, :joint, good + [bad])
       expect refused.status() == 400 and refused.text_at("error") == code
       expect refused.text_at("field") == "edits[2]"
     }
@@ -878,30 +817,31 @@ test "a joint plan's edits are counted as they were sent, whichever domains they
       501,
       i => edit_of(today("10:00"), "n{i}.{["a", "b"][i % 2]}.test", 60, new_server),
     )
-    expect send_joint(ann, many[..500]).status() == 200
-    expect send_joint(ann, many).text_at("error") == "too_many"
+    expect rehearse(ann, :joint, many[..500]).status() == 200
+    expect rehearse(ann, :joint, many).text_at("error") == "too_many"
   })
 }
 
 test "only staff give someone else as the `owner`" with scenarios {
   with_server(() => {
     (boss, ann) = store_linked_domains()
-    expect send_joint(anonymous(), [], "ann").status() == 401
-    for empty in [send_joint(ann, []), boss.post("/rehearse", "\{}")] {
+    expect rehearse(anonymous(), :joint, owner: "ann").status() == 401
+    nulls = ann.post("/rehearse", `{"edits":[],"owner":null}`)
+    for empty in [rehearse(ann, :joint), nulls, boss.post("/rehearse", "\{}")] {
       expect empty.status() == 400 and empty.text_at("field") == "edits"
     }
 
-    forbidden = send_joint(ann, [], "bob")
+    forbidden = rehearse(ann, :joint, owner: "bob")
     expect forbidden.status() == 403
-    expect verdicts(joint(boss, [], "bob")) == "safe: x.test safe"
-    expect verdicts(joint(boss, [], "boss")) == "safe: "
+    expect verdicts(joint_report_for(boss, owner: "bob")) == "safe: x.test safe"
+    expect verdicts(joint_report_for(boss, owner: "boss")) == "safe: "
     expect ann.post("/rehearse", `{"owner":"ANN"}`).int_at("domains.size") == 3
 
     expect log_in("bob").delete("/me").status() == 204
     unknown_names: List<Text> = ["bob", "nobody", "", "(none)", "x".repeat(100_000)]
     for unknown in unknown_names {
-      expect send_joint(ann, [], unknown).body == forbidden.body
-      refused = send_joint(boss, [], unknown)
+      expect rehearse(ann, :joint, owner: unknown).body == forbidden.body
+      refused = rehearse(boss, :joint, owner: unknown)
       expect refused.status() == 400 and refused.text_at("field") == "owner"
     }
   })
@@ -910,18 +850,18 @@ test "only staff give someone else as the `owner`" with scenarios {
 test "a joint rehearsal waits for the clock only if a covered domain needs it to" with scenarios {
   with_server(() => {
     (boss, ann) = store_linked_domains()
-    set_clock("09:30:00")
-    store_hourly(boss, "x.test", "bob", [("www.x.test", "app.a.test")])
-    set_clock("09:00:00")
-    expect joint(ann, remove_app()).verdict == "unsafe"
-    expect is_clock_behind(send_joint(boss, remove_app()))
-    expect send_joint(ann, edits_at("10:00", [("www.x.test", "")])).status() == 400
+    set_clock("09:30")
+    store(boss, "x.test", "bob", [hourly("www.x.test", "app.a.test")])
+    set_clock("09:00")
+    expect joint_report_for(ann, remove_app()).verdict == "unsafe"
+    expect is_clock_behind(rehearse(boss, :joint, remove_app()))
+    expect rehearse(ann, :joint, edits_at("10:00", [("www.x.test", "")])).status() == 400
 
-    set_clock("09:30:00")
+    set_clock("09:30")
     store_b(boss)
-    set_clock("09:00:00")
-    expect is_clock_behind(send_joint(ann, remove_app()))
-    expect joint(ann, edits_at("10:00", [("c.test", new_server)])).verdict == "safe"
+    set_clock("09:00")
+    expect is_clock_behind(rehearse(ann, :joint, remove_app()))
+    expect joint_report_for(ann, [move("c.test", "10:00")]).verdict == "safe"
   })
 }
 
@@ -930,8 +870,8 @@ test "edits with no time are all made at once, even just after staff's change" w
     (boss, ann) = store_linked_domains()
     set_clock("09:00:00.5")
     store_b(boss)
-    set_clock("09:00:00")
-    reply = ann.post("/rehearse", `{"edits":[{"remove":"c.test"},{"remove":"b.test"}]}`)
+    set_clock("09:00")
+    reply = rehearse(ann, :joint, [Edit { remove: "c.test" }, Edit { remove: "b.test" }])
     for i in 0..2 {
       expect reply.text_at("domains.{i}.problems.0.from") == reply.text_at("from")
     }
@@ -942,9 +882,13 @@ test "a joint rehearsal sees all of a change that staff make at the same time, o
     with scenarios {
   with_server(() => {
     (boss, ann) = store_linked_domains()
-    bobs: List<Record> = [record_of("secret.b.test", 3600, "app.a.test")]
+    bobs: List<Record> = [hourly("secret.b.test", "app.a.test")]
     replies = simulate(only: [], () => tasks.map_index(2, i => {
-      if i == 0 { send_joint(ann, remove_app(), "ann") } else { store(boss, "b.test", "bob", bobs) }
+      if i == 0 {
+        rehearse(ann, :joint, remove_app(), owner: "ann")
+      } else {
+        try_store(boss, "b.test", "bob", bobs)
+      }
     }))
 
     expect replies.all(reply => reply.status() == 200) and not replies[0].contains("secret")
@@ -954,49 +898,32 @@ test "a joint rehearsal sees all of a change that staff make at the same time, o
 }
 
 // Stores domains with leftovers at 07:00, and returns Ann at 09:00. `more` goes in a.test.
-fn store_leftovers(more: [(Str, Str)] = []) -> TestClient {
-  set_clock("07:00:00")
+fn store_leftovers(more: List<Record> = []) -> TestClient {
+  set_clock("07:00")
   (boss, ann, _) = (log_in("boss"), sign_up("ann"), sign_up("bob"))
-  _ = boss.put("/retirements/192.0.2.1", noon)
-  store_hourly(
+  retire(boss, "12:00")
+  store(
     boss,
     "a.test",
     "ann",
     more + [
-      ("a.test", old_server),
-      ("www.a.test", "a.test"),
-      ("tmp.a.test", new_server),
-      ("blog.a.test", "gone.a.test"),
+      hourly("a.test", old_server),
+      hourly("www.a.test", "a.test"),
+      hourly("tmp.a.test", new_server),
+      hourly("blog.a.test", "gone.a.test"),
     ],
   )
-  store_hourly(boss, "b.test", "ann", [
-    ("www.b.test", "a.test"),
-    ("p.b.test", "q.b.test"),
-    ("q.b.test", "p.b.test"),
+  store(boss, "b.test", "ann", [
+    hourly("www.b.test", "a.test"),
+    hourly("p.b.test", "q.b.test"),
+    hourly("q.b.test", "p.b.test"),
   ])
-  store_hourly(boss, "x.test", "bob", [("www.x.test", "gone.x.test")])
+  store(boss, "x.test", "bob", [hourly("www.x.test", "gone.x.test")])
   set_clock("09:00:00.1")
   ann
 }
 
-fn move_a(time: Str) -> List<Edit> { edits_at(time, [("a.test", new_server)]) }
-
-const a_route = "/domains/a.test/rehearse"
-
-fn send_ignoring(client: TestClient, route: Str, edits: List<Edit>, ignore: List<Text>) -> Reply {
-  client.post(route, json.object().put("edits", edits).put("ignore", ignore).finish())
-}
-
-fn ignoring(client: TestClient, edits: List<Edit>, ignore: List<Text>) -> replies.Reply {
-  json.decode_strict<replies.Reply>(send_ignoring(client, a_route, edits, ignore).body)
-}
-
-fn marks(problems: [replies.Problem]) -> List<Text> {
-  problems.map(it => {
-    mark = it.ignored.map(value => " ignored={value}") else ""
-    "{it.kind} {it.name} {hours(it.from, it.until)}{mark}"
-  })
-}
+fn move_a(time: Str) -> List<Edit> { [move("a.test", time)] }
 
 // Returns a rehearsal's JSON without the time of its start, which differs with each request.
 fn timeless(reply: Reply) -> Text { reply.body.replace(reply.text_at("from"), "") }
@@ -1006,13 +933,13 @@ const ignored_blog = "dead_end blog.a.test 09:00- ignored=true"
 test "an ignored leftover is still shown, but doesn't make a plan unsafe" with scenarios {
   with_server(() => {
     ann = store_leftovers()
-    sent = send_ignoring(ann, a_route, move_a("10:00"), ["Blog.A.test."])
+    sent = rehearse(ann, :domain("a.test"), move_a("10:00"), ignore: ["Blog.A.test."])
     reply = json.decode_strict<replies.Reply>(sent.body)
     expect reply.verdict == "safe" and marks(reply.problems) == [ignored_blog]
     expect reply.problems[0].verdict == "unsafe"
 
-    for body in [json.object(), json.object().put("ignore", List<Text>())] {
-      plain = ann.post(a_route, body.put("edits", move_a("10:00")).finish())
+    for nothing in [none, some(List<Text>())] {
+      plain = rehearse(ann, :domain("a.test"), move_a("10:00"), ignore: nothing)
       expect timeless(plain)
         == timeless(sent).replace(`"safe"`, `"unsafe"`).replace(`,"ignored":true`, "")
     }
@@ -1022,7 +949,7 @@ test "an ignored leftover is still shown, but doesn't make a plan unsafe" with s
 test "an ignored leftover doesn't take away the safer timings" with scenarios {
   with_server(() => {
     ann = store_leftovers()
-    reply = ignoring(ann, move_a("11:30"), ["blog.a.test"])
+    reply = report_for(ann, "a.test", move_a("11:30"), ignore: ["blog.a.test"])
     expect reply.verdict == "unsafe"
       and marks(reply.problems) == [
         "retired_server a.test 12:00-12:30",
@@ -1032,30 +959,36 @@ test "an ignored leftover doesn't take away the safer timings" with scenarios {
 
     offer = reply.safer_timings else panic("no timings were offered")
     expect offer.edits == [edit_of(today("10:30"), "a.test", 60, old_server)] + move_a("11:30")
-    expect offer.verdict == "safe" and ignoring(ann, offer.edits, ["blog.a.test"]).verdict == "safe"
-    expect ignoring(ann, offer.edits, []).verdict == "unsafe"
+    expect offer.verdict == "safe"
+      and report_for(ann, "a.test", offer.edits, ignore: ["blog.a.test"]).verdict == "safe"
+    expect report_for(ann, "a.test", offer.edits, ignore: []).verdict == "unsafe"
   })
 }
 
 test "ignoring a name doesn't excuse those below it, or those that lead through it" with scenarios {
   with_server(() => {
-    ann = store_leftovers([("news.a.test", "blog.a.test")])
-    one = ignoring(ann, move_a("10:00"), ["blog.a.test"])
+    ann = store_leftovers([hourly("news.a.test", "blog.a.test")])
+    one = report_for(ann, "a.test", move_a("10:00"), ignore: ["blog.a.test"])
     expect one.verdict == "unsafe"
     expect marks(one.problems) == [ignored_blog, "dead_end news.a.test 09:00-"]
-    expect ignoring(ann, move_a("10:00"), ["blog.a.test", "news.a.test"]).verdict == "safe"
+    both = report_for(ann, "a.test", move_a("10:00"), ignore: ["blog.a.test", "news.a.test"])
+    expect both.verdict == "safe"
 
-    others = ignoring(ann, move_a("10:00"), ["gone.a.test", "*.a.test", "a.test"])
+    others =
+      report_for(ann, "a.test", move_a("10:00"), ignore: ["gone.a.test", "*.a.test", "a.test"])
     expect others.verdict == "unsafe" and others.problems.all(it => it.ignored is none)
   })
 }
 
 test "a wildcard's problems are ignored only under that very wildcard" with scenarios {
   with_server(() => {
-    ann = store_leftovers([("*.old.a.test", "gone.a.test")])
-    others = ignoring(ann, move_a("10:00"), ["blog.a.test", "x.old.a.test", "*.a.test"])
+    ann = store_leftovers([hourly("*.old.a.test", "gone.a.test")])
+    others = report_for(ann, "a.test", move_a("10:00"), ignore: [
+      "blog.a.test", "x.old.a.test", "*.a.test",
+    ])
     expect marks(others.problems) == ["dead_end *.old.a.test 09:00-", ignored_blog]
-    expect ignoring(ann, move_a("10:00"), ["blog.a.test", "*.old.a.test"]).verdict == "safe"
+    itself = report_for(ann, "a.test", move_a("10:00"), ignore: ["blog.a.test", "*.old.a.test"])
+    expect itself.verdict == "safe"
   })
 }
 
@@ -1063,10 +996,10 @@ test "a gap can be ignored, and a name that goes missing is marked too" with sce
   with_server(() => {
     (ann, ignore) = (store_leftovers(), ["blog.a.test", "tmp.a.test"].map<Text>(name => name))
     removal = move_a("10:00") + edits_at("10:00", [("tmp.a.test", "")])
-    reply = ignoring(ann, removal + edits_at("10:10", [("tmp.a.test", new_server)]), ignore)
+    reply = report_for(ann, "a.test", removal + [move("tmp.a.test", "10:10")], ignore)
     expect reply.verdict == "safe" and reply.safer_timings is none
     expect marks(reply.problems) == [ignored_blog, "gap tmp.a.test 10:00-10:15 ignored=true"]
-    expect marks(ignoring(ann, removal, ignore).problems)
+    expect marks(report_for(ann, "a.test", removal, ignore).problems)
       == [ignored_blog, "goes_missing tmp.a.test 10:00- ignored=true"]
   })
 }
@@ -1078,7 +1011,7 @@ test "a house rule, or an alias to the outside, can't be ignored" with scenarios
   )
   with_server(() => {
     edits = move_a("10:00") + [edit_of(today("10:00"), name, ttl, to)]
-    reply = ignoring(store_leftovers(), edits, ["blog.a.test", name])
+    reply = report_for(store_leftovers(), "a.test", edits, ignore: ["blog.a.test", name])
     expect reply.verdict == verdict
     expect marks(reply.problems) == [ignored_blog, "{kind} {name} 10:00-"]
   })
@@ -1087,15 +1020,12 @@ test "a house rule, or an alias to the outside, can't be ignored" with scenarios
 test "a retired server can't be ignored" with scenarios {
   with_server(() => {
     (ann, edits) = (store_leftovers(), move_a("11:30"))
-    reply = ignoring(ann, edits, ["blog.a.test", "a.test", "www.a.test"])
+    reply = report_for(ann, "a.test", edits, ignore: ["blog.a.test", "a.test", "www.a.test"])
     expect reply.verdict == "unsafe"
-    expect marks(reply.problems) == marks(ignoring(ann, edits, ["blog.a.test"]).problems)
+    expect marks(reply.problems)
+      == marks(report_for(ann, "a.test", edits, ignore: ["blog.a.test"]).problems)
     expect reply.safer_timings?.verdict == "safe"
   })
-}
-
-fn jointly_ignoring(client: TestClient, edits: List<Edit>, ignore: List<Text>) -> JointReply {
-  json.decode_strict<JointReply>(send_ignoring(client, "/rehearse", edits, ignore).body)
 }
 
 const leftovers: List<Text> = ["blog.a.test", "p.b.test", "q.b.test"]
@@ -1103,24 +1033,25 @@ const leftovers: List<Text> = ["blog.a.test", "p.b.test", "q.b.test"]
 test "a joint plan ignores leftovers in any domain that it covers" with scenarios {
   with_server(() => {
     ann = store_leftovers()
-    expect verdicts(jointly_ignoring(ann, move_a("10:00"), ["blog.a.test"]))
+    expect verdicts(joint_report_for(ann, move_a("10:00"), ignore: ["blog.a.test"]))
       == "unsafe: a.test* safe, b.test unsafe"
 
-    reply = jointly_ignoring(ann, move_a("10:00"), leftovers)
+    reply = joint_report_for(ann, move_a("10:00"), ignore: leftovers)
     expect verdicts(reply) == "safe: a.test* safe, b.test safe"
     expect marks(reply.domains[1].problems)
       == ["alias_loop p.b.test 09:00- ignored=true", "alias_loop q.b.test 09:00- ignored=true"]
 
-    offer = jointly_ignoring(ann, move_a("11:30"), leftovers).safer_timings
-    expect offer == ignoring(ann, move_a("11:30"), ["blog.a.test"]).safer_timings
-    expect jointly_ignoring(ann, offer?.edits else [], leftovers).verdict == "safe"
+    offer = joint_report_for(ann, move_a("11:30"), ignore: leftovers).safer_timings
+    expect offer
+      == report_for(ann, "a.test", move_a("11:30"), ignore: ["blog.a.test"]).safer_timings
+    expect joint_report_for(ann, offer?.edits else [], ignore: leftovers).verdict == "safe"
   })
 }
 
 test "a joint plan can't ignore a retired server" with scenarios {
   with_server(() => {
     ignore = leftovers + ["a.test", "www.a.test", "www.b.test"]
-    expect verdicts(jointly_ignoring(store_leftovers(), move_a("11:30"), ignore))
+    expect verdicts(joint_report_for(store_leftovers(), move_a("11:30"), ignore: ignore))
       == "unsafe: a.test* unsafe, b.test unsafe"
   })
 }
@@ -1135,10 +1066,10 @@ test "only a plan for one domain can ignore a loop or a dead end of its own maki
   with_server(() => {
     (ann, edits) = (store_leftovers(), move_a("10:00") + edits_at("10:00", [(name, to)]))
     ignore = leftovers + ["tmp.a.test"]
-    reply = jointly_ignoring(ann, edits, ignore)
+    reply = joint_report_for(ann, edits, ignore: ignore)
     expect verdicts(reply) == "unsafe: a.test* unsafe, b.test safe"
     expect marks(reply.domains[0].problems.filter(it => it.ignored is none)) == [problem]
-    expect ignoring(ann, edits, ignore).verdict == "safe"
+    expect report_for(ann, "a.test", edits, ignore).verdict == "safe"
   })
 }
 
@@ -1146,31 +1077,31 @@ test "a joint plan can ignore a leftover that it keeps, mends or removes" with s
   change = each(("blog.a.test", "gone.a.test"), ("gone.a.test", new_server), ("blog.a.test", ""))
   with_server(() => {
     edits = move_a("10:00") + edits_at("10:00", [change])
-    expect jointly_ignoring(store_leftovers(), edits, leftovers).verdict == "safe"
+    expect joint_report_for(store_leftovers(), edits, ignore: leftovers).verdict == "safe"
   })
 }
 
 test "names that are repeated, have no problem or aren't covered change nothing" with scenarios {
-  route = each(a_route, "/rehearse")
+  route = each(Route.domain("a.test"), Route.joint)
   with_server(() => {
     ann = store_leftovers()
-    alone = timeless(send_ignoring(ann, route, move_a("10:00"), ["blog.a.test"]))
+    alone = timeless(rehearse(ann, route, move_a("10:00"), ignore: ["blog.a.test"]))
     more: List<Text> = ["blog.a.test", "blog.a.test", "www.x.test", "nope.z.test"]
-    expect timeless(send_ignoring(ann, route, move_a("10:00"), more)) == alone
+    expect timeless(rehearse(ann, route, move_a("10:00"), ignore: more)) == alone
 
     hundred = more + List.filled_by(96, i => "n{i}.a.test")
-    expect timeless(send_ignoring(ann, route, move_a("10:00"), hundred)) == alone
+    expect timeless(rehearse(ann, route, move_a("10:00"), ignore: hundred)) == alone
   })
 }
 
 test "a malformed name to ignore is refused, and so are more than 100" with scenarios {
-  route = each(a_route, "/rehearse")
+  route = each(Route.domain("a.test"), Route.joint)
   with_server(() => {
     ann = store_leftovers()
-    malformed = send_ignoring(ann, route, move_a("10:00"), ["blog.a.test", "not a name"])
+    malformed = rehearse(ann, route, move_a("10:00"), ignore: ["blog.a.test", "not a name"])
     expect malformed.status() == 400 and malformed.text_at("field") == "ignore[1]"
 
-    too_many = send_ignoring(ann, route, move_a("10:00"), List.filled(101, "blog.a.test"))
+    too_many = rehearse(ann, route, move_a("10:00"), ignore: List.filled(101, "blog.a.test"))
     expect too_many.status() == 400 and too_many.text_at("field") == "ignore"
   })
 }
@@ -1178,18 +1109,18 @@ test "a malformed name to ignore is refused, and so are more than 100" with scen
 // The tests below find each route by themselves, starting from the requests that are sent here.
 fn set_up_customer(name: Str) -> Customer {
   (owner, spare, boss) = (sign_up(name), log_in(name), log_in("boss"))
-  _ = boss.put("/retirements/192.0.2.1", noon)
+  retire(boss, "12:00")
   _ = boss.put("/rules", strict_rules)
-  _ = store_site(boss, name)
+  store(boss, "{name}.test", name, [hourly("www.{name}.test", old_server)])
   _ = owner.get("/domains/{name}.test")
-  _ = rehearse(owner, "{name}.test", [move(name, "11:00")])
-  _ = rehearse(owner, "{name}.test", [json.object().put("remove", "www.{name}.test").finish()])
-  for route in ["/domains/{name}.test/rehearse", "/rehearse"] {
-    edits = edits_at("11:00", [("www.{name}.test", new_server)])
-    _ = send_ignoring(owner, route, edits, ["{name}.test", "www.{name}.test"])
+  _ = rehearse(owner, :domain("{name}.test"), [move("www.{name}.test", "11:00")])
+  _ = rehearse(owner, :domain("{name}.test"), [Edit { remove: "www.{name}.test" }])
+  for route in [Route.domain("{name}.test"), :joint] {
+    edits = [move("www.{name}.test", "11:00")]
+    _ = rehearse(owner, route, edits, ignore: ["{name}.test", "www.{name}.test"])
   }
 
-  _ = send_joint(owner, edits_at("11:00", [("www.{name}.test", new_server)]), name)
+  _ = rehearse(owner, :joint, [move("www.{name}.test", "11:00")], owner: name)
   Customer {
     people: [owner],
     staff: [boss],

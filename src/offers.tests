@@ -2,16 +2,11 @@
 import random { Rng }
 import ./records { Record }
 import ./replies { Edit, Offer, Problem, edit_of, joint_reply_to, reply_to }
-import ./samples { at, name_of, record_of, state_with }
+import ./samples { name_of, new_server, old_server, record_of, state_with, today }
 import ./zones { Zone }
 
-const old_server = "192.0.2.1"  // It retires at 12:00.
-const new_server = "192.0.2.2"
-
-// The clock says 09:00.
-fn today(hour: Int, minute: Int = 0) -> Moment { at(0) + (hour - 9) * 1h + minute * 1m }
-
-// Ann has these domains. A plan that isn't joint is for the first.
+// Ann has these domains. A plan that isn't joint is for the first. The clock says 09:00, and the
+// old server retires at 12:00.
 data Move {
   domains: List<Text>,
   missing_ttl: records.Ttl = 300,
@@ -28,15 +23,16 @@ fn Move.outcome_of(self, edits: List<Edit>) -> Outcome {
     Zone(domain, @missing_ttl, @records.filter(record => record.name.is_within(domain)))
   })
 
-  var state = state_with([(old_server, 3 * 3600)], zones)
+  var state = state_with([], zones)
+  state.retirements.put(old_server, today("12:00"))
   state.house_rules.allows_apex_alias = true
   if @is_joint {
-    whole = joint_reply_to(state, today(9), edits, ignore: @ignore)
+    whole = joint_reply_to(state, today("09:00"), edits, ignore: @ignore)
     problems = whole.domains.flat_map(domain => domain.problems)
     return Outcome { verdict: whole.verdict, problems, offer: whole.safer_timings }
   }
 
-  reply = reply_to(state, @domains[0], today(9), edits, @ignore)
+  reply = reply_to(state, @domains[0], today("09:00"), edits, @ignore)
   Outcome { verdict: reply.verdict, problems: reply.problems, offer: reply.safer_timings }
 }
 
@@ -55,8 +51,8 @@ test "ignoring a name that's only on a retired server doesn't let an offer break
     missing_ttl: 3600,
     records: [record_of("www.c.test", 7200, old_server)],
     edits: [
-      edit_of(today(13), "new.c.test", 3600, new_server),
-      edit_of(today(14), "www.c.test", 3600, "new.c.test"),
+      edit_of(today("13:00"), "new.c.test", 3600, new_server),
+      edit_of(today("14:00"), "www.c.test", 3600, "new.c.test"),
     ],
     ignore: ["www.c.test"],
     is_joint: each(false, true),
@@ -65,7 +61,7 @@ test "ignoring a name that's only on a retired server doesn't let an offer break
   offered = move.offered()
   expect move.outcome_of(offered).problems == []
   for planned in move.edits {
-    expect offered.any(made => made.set == planned.set and made.at < planned.at)
+    expect offered.any(made => made.set == planned.set and made.time() < planned.time())
   }
 }
 
@@ -78,17 +74,17 @@ test "ignoring a wildcard doesn't take away the offer for a name that leads thro
       record_of("www.b.test", 3600, "shop.s.b.test"),
     ],
     edits: [
-      edit_of(today(10), "new.b.test", 3600, new_server),
-      edit_of(today(10), "*.s.b.test", 3600, "new.b.test"),
+      edit_of(today("10:00"), "new.b.test", 3600, new_server),
+      edit_of(today("10:00"), "*.s.b.test", 3600, "new.b.test"),
     ],
     ignore: if each(false, true) { ["*.s.b.test"] } else { [] },
     is_joint: each(false, true),
   }
 
   expect move.offered() == [
-    edit_of(today(9, 5), "*.s.b.test", 60, old_server),
+    edit_of(today("09:05"), "*.s.b.test", 60, old_server),
     move.edits[0],
-    edit_of(today(11), "*.s.b.test", 3600, "new.b.test"),
+    edit_of(today("11:00"), "*.s.b.test", 3600, "new.b.test"),
   ]
 }
 
@@ -98,9 +94,9 @@ fn name_in(made: Edit) -> Text {
 
 // Returns the records once all of these edits are made.
 fn Move.records_after(self, edits: [Edit]) -> Map<Text, replies.Record> {
-  stored = @records.map(it => edit_of(today(6), it.name.text(), it.ttl, target_of(it)))
+  stored = @records.map(it => edit_of(today("06:00"), it.name.text(), it.ttl, target_of(it)))
   var records = Map<Text, replies.Record>()
-  for made in (stored + edits).sorted_by(it => it.at) {
+  for made in (stored + edits).sorted_by(it => it.time()) {
     match made.set {
       some(record) => records[record.name] = record
       none => _ = records.swap_remove(name_in(made))
@@ -115,8 +111,8 @@ test "an offer doesn't leave the lifetime cut on a wildcard that the plan never 
     domains: ["w.test"],
     records: [record_of("w.test", 1200, old_server), record_of("*.a.w.test", 600, "w.test")],
     edits: [
-      edit_of(today(11, 30), "c.b.a.w.test", 600, "w.test"),
-      edit_of(today(11, 49), "w.test", 1200, new_server),
+      edit_of(today("11:30"), "c.b.a.w.test", 600, "w.test"),
+      edit_of(today("11:49"), "w.test", 1200, new_server),
     ],
     is_joint: each(false, true),
   }
@@ -124,7 +120,7 @@ test "an offer doesn't leave the lifetime cut on a wildcard that the plan never 
   expect move.records_after(move.offered())["*.a.w.test"].ttl == 600
 }
 
-fn in_days(days: Int) -> Moment { today(9) + days * 24h }
+fn in_days(days: Int) -> Moment { today("09:00") + days * 24h }
 
 // The plan removes these names in 29 days, moves n.test in 30, and moves mail.n.test in 31.
 fn late_move(removed: [Record], is_joint: Bool) -> Move {
@@ -137,7 +133,9 @@ fn late_move(removed: [Record], is_joint: Bool) -> Move {
   Move { domains: ["n.test"], records: removed + kept, edits, is_joint }
 }
 
-fn times_in(edits: [Edit]) -> Map<Text, Moment> { Map.of(edits, made => (name_in(made), made.at)) }
+fn times_in(edits: [Edit]) -> Map<Text, Moment> {
+  Map.of(edits, made => (name_in(made), made.time()))
+}
 
 test "edits that have no part in the problem keep their times" {
   set_time_limit(120s)
@@ -146,15 +144,15 @@ test "edits that have no part in the problem keep their times" {
     + List.filled_by(more, i => record_of("h{i}.n.test", 3600, new_server))
   move = late_move(removed, each(false, true))
   expect move.offered()
-    == [edit_of(today(11), "n.test", 3600, new_server)]
+    == [edit_of(today("11:00"), "n.test", 3600, new_server)]
       + move.edits.filter(made => name_in(made) != "n.test")
 }
 
 test "a name on a retiring server is removed no sooner than its lifetime needs" {
   move = late_move([record_of("shop.n.test", 3600, old_server)], each(false, true))
   expect times_in(move.offered()) == Map.of_pairs([
-    ("shop.n.test", today(11)),
-    ("n.test", today(11)),
+    ("shop.n.test", today("11:00")),
+    ("n.test", today("11:00")),
     ("mail.n.test", in_days(31)),
   ])
 }
@@ -171,7 +169,7 @@ test "each of the most edits that a plan can have gets its own time, even beside
   times = times_in(move.offered())
   for i, record in removed {
     expect times[record.name.text()]
-      == if i % 2 == 0 { today(12) - record.ttl * 1s } else { in_days(29) }
+      == if i % 2 == 0 { today("12:00") - record.ttl * 1s } else { in_days(29) }
   }
 }
 
@@ -182,7 +180,7 @@ test "removals that would leave a gap if they were apart are put off together" {
   )
   move = Move { ..plain, records: plain.records + [record_of("*.n.test", 60, new_server)] }
   times = times_in(move.offered())
-  expect (times["x.eu.n.test"], times["y.eu.n.test"]) == (today(11), today(11))
+  expect (times["x.eu.n.test"], times["y.eu.n.test"]) == (today("11:00"), today("11:00"))
 }
 
 test "an alias comes forward only as far as the name that it leads to needs" {
@@ -191,7 +189,7 @@ test "an alias comes forward only as far as the name that it leads to needs" {
     each(false, true),
   )
   times = times_in(move.offered())
-  expect (times["www.n.test"], times["shop.n.test"]) == (today(10, 50), today(11))
+  expect (times["www.n.test"], times["shop.n.test"]) == (today("10:50"), today("11:00"))
 }
 
 test "a wildcard comes forward with the removal that would otherwise leave a gap" {
@@ -199,13 +197,13 @@ test "a wildcard comes forward with the removal that would otherwise leave a gap
     domains: ["f.test"],
     records: [record_of("f.test", 3600, new_server), record_of("www.f.test", 3600, old_server)],
     edits: [
-      edit_of(today(14), "*.f.test", 3600, new_server),
-      edit_of(today(14), "www.f.test", 0, ""),
+      edit_of(today("14:00"), "*.f.test", 3600, new_server),
+      edit_of(today("14:00"), "www.f.test", 0, ""),
     ],
     is_joint: each(false, true),
   }
 
-  expect move.offered() == move.edits.map(made => Edit { ..made, at: today(11) })
+  expect move.offered() == move.edits.map(made => Edit { ..made, at: today("11:00") })
 }
 
 // Each is a record's name, and a name by which an alias can reach it. A joint plan has all of them.
@@ -250,7 +248,14 @@ fn draw_move(edit rng: Rng) -> Move {
   before = draw_layout(edit rng, names, [old_server, old_server, new_server])
   after = draw_layout(edit rng, names, [new_server])
   times = rng.sample(
-    [today(9), today(10), today(11, 30), today(11, 49), today(14), today(9) + 29 * 24h],
+    [
+      today("09:00"),
+      today("10:00"),
+      today("11:30"),
+      today("11:49"),
+      today("14:00"),
+      today("09:00") + 29 * 24h,
+    ],
     rng.between(1, 3),
   )
 
@@ -306,7 +311,7 @@ test "an offer breaks only names whose breaks the plan has ignored" (seed: u64) 
 // Draws a move whose edits are all made at once, with little time to spare.
 fn draw_tight_move(edit rng: Rng) -> Move {
   move = draw_move(edit rng)
-  time = today(10)
+  time = today("10:00")
   final = Map.of(move.edits, made => (name_in(made), Edit { ..made, at: time }))
   records = move.records.map(record => Record { ..record, ttl: 7200 })
   Move { ..move, missing_ttl: 3600, records, edits: final.values(), ignore: [] }
@@ -342,11 +347,11 @@ test "an offer leaves the records just as the plan would" (seed: u64) {
 fn Move.early_edits(self, offered: [Edit]) -> List<(Int, Moment)> {
   var found = List<(Int, Moment)>()
   for name in Set.of(@edits.map(name_in)) {
-    planned = @edits.filter(made => name_in(made) == name).sorted_by(made => made.at)
+    planned = @edits.filter(made => name_in(made) == name).sorted_by(made => made.time())
     places = List.filled_by(offered.size, i => i).filter(i => name_in(offered[i]) == name)
     for i, place in places.last_items(planned.size) {
       expect Edit { ..offered[place], at: planned[i].at } == planned[i]
-      if offered[place].at < planned[i].at { found.push((place, planned[i].at)) }
+      if offered[place].time() < planned[i].time() { found.push((place, planned[i].time())) }
     }
   }
 
@@ -356,7 +361,9 @@ fn Move.early_edits(self, offered: [Edit]) -> List<(Int, Moment)> {
 // Says whether an offer would still stand with the edit in this place put off until `time`.
 fn Move.could_wait(self, offered: [Edit], place: Int, time: Moment, planned: [Problem]) -> Bool {
   name = name_in(offered[place])
-  if offered[place + 1..].any(later => name_in(later) == name and later.at <= time) { return false }
+  if offered[place + 1..].any(later => name_in(later) == name and later.time() <= time) {
+    return false
+  }
 
   var edits = copy offered
   edits[place].at = time
@@ -375,7 +382,7 @@ test "no edit comes forward for nothing, or leaves a retiring server too soon" (
       // Only its lifetime, or an edit that waits for it, may keep it from coming later.
       name = name_in(offered[place])
       if retiring.has(name) and move.records_after(offered[..place]).has(name) {
-        expect not move.could_wait(offered, place, offered[place].at + 1s, planned.problems)
+        expect not move.could_wait(offered, place, offered[place].time() + 1s, planned.problems)
       }
     }
   }

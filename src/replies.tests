@@ -5,8 +5,19 @@ import server/saved_state
 import ./access
 import ./joint_routes
 import ./rehearsal_routes { SentPlan }
-import ./samples { name_of }
+import ./samples { name_of, new_server, today }
 import ./state { State }
+
+pub type Route = domain(Text) | joint
+
+pub fn Route.path(self) -> Text {
+  match self {
+    :domain(domain) => "/domains/{domain}/rehearse"
+    :joint => "/rehearse"
+  }
+}
+
+pub data Plan is Json { edits: List<Edit>, owner: Text? = none, ignore: List<Text>? = none }
 
 pub data Reply is Json {
   domain: Text,
@@ -50,15 +61,24 @@ pub data Problem {
 }
 
 pub data Offer { verdict: Text, settled_at: Moment, edits: List<Edit> }
-pub data Edit is Json { at: Moment, set: Record? = none, remove: Text? = none }
+pub data Edit is Json { at: Moment? = none, set: Record? = none, remove: Text? = none }
 pub data Record { name: Text, ttl: Int, addresses: List<Text>? = none, alias: Text? = none }
 
-// `to` is an alias's target, or IPv4 addresses with spaces between them, or "" to remove the name.
-pub fn edit_of(at: Moment, name: Str, ttl: Int, to: Str) -> Edit {
+// `to` is an alias's target, or addresses with spaces between them, or "" to remove the name.
+pub fn edit_of(at: Moment?, name: Str, ttl: Int, to: Str) -> Edit {
   if to == "" { return Edit { at, remove: name } }
-  if not to.starts_with("192") { return Edit { at, set: Record { name, ttl, alias: to } } }
+  if not to[0].is_digit() { return Edit { at, set: Record { name, ttl, alias: to } } }
   Edit { at, set: Record { name, ttl, addresses: to.words().map<Text>(word => word) } }
 }
+
+// Each change is a name and where it's to point, with a lifetime of an hour, or "" to remove it.
+pub fn edits_at(time: Str, changes: [(Str, Str)]) -> List<Edit> {
+  changes.map(((name, to)) => edit_of(today(time), name, 3600, to))
+}
+
+pub fn move(name: Str, time: Str) -> Edit { edit_of(today(time), name, 3600, new_server) }
+
+pub fn Edit.time(self) -> Moment { @at else panic("the edit has no time") }
 
 // Has Ann send these edits.
 pub fn reply_to(
@@ -69,7 +89,7 @@ pub fn reply_to(
   ignore: List<Text> = [],
 ) -> Reply {
   ann = access.writer_for(saved_state.fake_tx("ann", now))
-  sent = json.decode<SentPlan>(json.object().put("edits", edits).put("ignore", ignore).finish())
+  sent = json.decode<SentPlan>(json.encode(Plan { edits, ignore }))
   json.decode<Reply>(
     json.encode(rehearsal_routes.report_on(state, ann, name_of(domain), now, sent))
   )
@@ -85,7 +105,7 @@ pub fn joint_reply_to(
   ignore: List<Text> = [],
 ) -> JointReply {
   ann = access.writer_for(saved_state.fake_tx("ann", now, role: role))
-  sent = json.decode<SentPlan>(json.object().put("edits", edits).put("ignore", ignore).finish())
+  sent = json.decode<SentPlan>(json.encode(Plan { edits, ignore }))
   json.decode<JointReply>(
     json.encode(joint_routes.report_on(state, ann, owner_id, now, sent.edits, sent.ignore))
   )
@@ -100,4 +120,27 @@ pub fn Reply.listing_for(self, name: Str) -> Listed? {
 
   wanted = if nearest == name { nearest } else { "*.{nearest}" }
   @names.first_where(listed => listed.name == wanted)
+}
+
+pub fn hours(from: Moment, until: Moment?) -> Text {
+  "{"{from}"[11..16]}-{until.map<Text>(end => "{end}"[11..16]) else ""}"
+}
+
+// A star marks each domain that's edited.
+pub fn verdicts(reply: JointReply) -> Text {
+  parts = reply.domains.map(it => "{it.domain}{if it.edited { "*" } else { "" }} {it.verdict}")
+  "{reply.verdict}: {parts.join(", ")}"
+}
+
+pub fn problems_in(reply: JointReply) -> List<Text> {
+  reply.domains.flat_map(domain => domain.problems.map(it => {
+    "{it.kind} {([it.name] + it.via).join(" > ")} {hours(it.from, it.until)}"
+  }))
+}
+
+pub fn marks(problems: [Problem]) -> List<Text> {
+  problems.map(it => {
+    mark = it.ignored.map(value => " ignored={value}") else ""
+    "{it.kind} {it.name} {hours(it.from, it.until)}{mark}"
+  })
 }

@@ -296,7 +296,7 @@ fn after_host_change(earlier: [Record]) -> State {
 test "only a joint plan's alias waits for a name that staff have just made elsewhere" {
   state = after_host_change([])
   edits: List<replies.Edit> = [edit_of(at(400), "www.a.test", 60, "web.host.test")]
-  expect joint_reply_to(state, at(0), edits).safer_timings?.edits.map(it => it.at) == [at(1999)]
+  expect joint_reply_to(state, at(0), edits).safer_timings?.edits.map(it => it.time()) == [at(1999)]
   expect reply_to(state, "a.test", at(0), edits).safer_timings is none
 }
 
@@ -306,7 +306,7 @@ test "a harmless change elsewhere doesn't cost a joint plan its offer" {
     edit_of(at(400), "new.a.test", 60, "web.host.test"),
     edit_of(at(400), "www.a.test", 60, "new.a.test"),
   ]
-  expect joint_reply_to(state, at(0), edits).safer_timings?.edits.map(it => it.at)
+  expect joint_reply_to(state, at(0), edits).safer_timings?.edits.map(it => it.time())
     == [at(400), at(430)]
 }
 

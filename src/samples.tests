@@ -1,4 +1,5 @@
 // Short ways to write test data.
+import time
 import server/private_rows { Private }
 import ./addresses { Address }
 import ./names { Name }
@@ -7,6 +8,9 @@ import ./records { Record, Target, Ttl }
 import ./state { State }
 import ./zone_sets { ZoneSet }
 import ./zones { Zone }
+
+pub const old_server = "192.0.2.1"
+pub const new_server = "192.0.2.2"
 
 pub fn name_of(text: Str) -> Name { Name.read(text) else panic("not a name") }
 
@@ -20,6 +24,15 @@ pub fn record_of(name: Str, ttl: Ttl, to: Str) -> Record {
   }
 
   Record { name: name_of(name), ttl, target }
+}
+
+// Returns a record that's remembered for an hour.
+pub fn hourly(name: Str, to: Str) -> Record { record_of(name, 3600, to) }
+
+// Reads a time such as "11:30" or "11:30:00.5", on the day when a scene begins.
+pub fn today(clock: Str) -> Moment {
+  seconds = if clock.count(":") == 1 { ":00" } else { "" }
+  time.parse("2027-03-01T{clock}{seconds}Z") else panic("not a time")
 }
 
 // Returns the time that's this many seconds into a test.

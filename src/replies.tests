@@ -111,6 +111,26 @@ pub fn joint_reply_to(
   )
 }
 
+// What a reply from either route says of the whole plan.
+pub data Outcome { verdict: Text, problems: List<Problem>, offer: Offer? }
+
+pub fn outcome_at(
+  state: State,
+  route: Route,
+  now: Moment,
+  edits: List<Edit>,
+  ignore: List<Text>,
+) -> Outcome {
+  if route is :domain(domain) {
+    reply = reply_to(state, domain, now, edits, ignore)
+    return Outcome { verdict: reply.verdict, problems: reply.problems, offer: reply.safer_timings }
+  }
+
+  whole = joint_reply_to(state, now, edits, ignore: ignore)
+  problems = whole.domains.flat_map(domain => domain.problems)
+  Outcome { verdict: whole.verdict, problems, offer: whole.safer_timings }
+}
+
 // Returns the listed name that `name` behaves as, or none if it has no record.
 pub fn Reply.listing_for(self, name: Str) -> Listed? {
   var nearest: Text = name

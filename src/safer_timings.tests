@@ -1,50 +1,57 @@
+// Whether safer timings are found, and which. offers.tests checks what they may cost, and
+// postponing.tests that no edit comes early for nothing.
+import random
 import server/private_rows { Private }
+import ./moves { Move, draw_moves, draw_tight_move, is_break }
 import ./records { Record }
-import ./replies { edit_of, joint_reply_to, reply_to }
-import ./samples { at, name_of, plan_of, record_of, remove, set, state_with, zone_of }
+import ./replies { Route, edit_of, joint_reply_to, outcome_at, reply_to }
+import ./samples {
+  at, hourly, name_of, new_server, old_server, plan_of, record_of, remove, set, state_with, today,
+  zone_of,
+}
 import ./state { State }
 import ./zones { Zone }
 
-fn retiring() -> State { state_with([("192.0.2.1", 9000)]) }
+fn retiring() -> State { state_with([(old_server, 9000)]) }
 
 // Nothing is suggested before 300 s.
-fn suggested(records: [Record], edits: [Edit], ignore: [Str] = []) -> List<Edit>? {
+pub fn suggested(records: [Record], edits: [Edit], ignore: [Str] = []) -> List<Edit>? {
   state = retiring()
   (plan, host) = (plan_of(records, edits), Host(state, at(0)))
   scope = Scope { ignore: ignore.map(name_of) }
   suggest(plan, rehearsals.rehearse(plan, host, scope), host, scope)?.plan.edits
 }
 
-fn on_old_server(name: Str) -> Record { record_of(name, 3600, "192.0.2.1") }
+fn on_old_server(name: Str) -> Record { hourly(name, old_server) }
 
-fn move(seconds: Int, name: Str) -> Edit { set(seconds, name, 3600, "192.0.2.2") }
+fn moved(seconds: Int, name: Str) -> Edit { set(seconds, name, 3600, new_server) }
 
 test "the customer keeps their time if a shorter lifetime is enough" {
-  expect suggested([on_old_server("a.test")], [move(8000, "a.test")])
-    == [set(4400, "a.test", 60, "192.0.2.1"), move(8000, "a.test")]
+  expect suggested([on_old_server("a.test")], [moved(8000, "a.test")])
+    == [set(4400, "a.test", 60, old_server), moved(8000, "a.test")]
 }
 
 test "a move that's too late comes forward just as far as it has to" {
-  expect suggested([on_old_server("a.test")], [move(20_000, "a.test")]) == [move(5400, "a.test")]
+  expect suggested([on_old_server("a.test")], [moved(20_000, "a.test")]) == [moved(5400, "a.test")]
 }
 
 test "edits that are too far apart are brought together" {
   records = [on_old_server("a.test"), on_old_server("www.a.test")]
-  expect suggested(records, [move(1000, "a.test"), move(50_000, "www.a.test")])
-    == [move(1000, "a.test"), move(5400, "www.a.test")]
+  expect suggested(records, [moved(1000, "a.test"), moved(50_000, "www.a.test")])
+    == [moved(1000, "a.test"), moved(5400, "www.a.test")]
 }
 
 test "an alias that's turned around waits for the old one to be forgotten" {
-  records = [record_of("x.a.test", 600, "y.a.test"), record_of("y.a.test", 60, "192.0.2.2")]
-  expect suggested(records, [set(0, "y.a.test", 60, "x.a.test"), move(0, "x.a.test")])
-    == [move(300, "x.a.test"), set(900, "y.a.test", 60, "x.a.test")]
+  records = [record_of("x.a.test", 600, "y.a.test"), record_of("y.a.test", 60, new_server)]
+  expect suggested(records, [set(0, "y.a.test", 60, "x.a.test"), moved(0, "x.a.test")])
+    == [moved(300, "x.a.test"), set(900, "y.a.test", 60, "x.a.test")]
 }
 
 test "the limit on work leaves room to order 500 edits, in the longest chains that are usual" {
   set_time_limit(120s)
   below = "{"x.".repeat(20)}a.test"
   edits = List.filled_by(500, i => {
-    to = if i % 9 == 8 or i == 499 { "192.0.2.2" } else { "n{i + 1}.{below}" }
+    to = if i % 9 == 8 or i == 499 { new_server } else { "n{i + 1}.{below}" }
     set(1000, "n{i}.{below}", 60, to)
   })
 
@@ -53,37 +60,26 @@ test "the limit on work leaves room to order 500 edits, in the longest chains th
 
 test "nothing is suggested if the plan is safe, or no timing can help" {
   old_site = on_old_server("a.test")
-  expect suggested([old_site], [move(5400, "a.test")]) is none
-  expect suggested([old_site, on_old_server("mail.a.test")], [move(8000, "a.test")]) is none
-  expect suggested([record_of("a.test", 9000, "192.0.2.1")], [move(1, "a.test")]) is none
-  expect suggested([old_site], [remove(0, "a.test"), move(10, "a.test")]) is none
-}
-
-test "ignoring a name that has no problem doesn't let an offer break it" {
-  records = [on_old_server("a.test")]
-  edits = [
-    set(400, "new.a.test", 60, "192.0.2.2"),
-    set(500, "www.a.test", 60, "new.a.test"),
-    move(20_000, "a.test"),
-  ]
-  expect suggested(records, edits) is not none
-  expect suggested(records, edits, ["www.a.test"]) == suggested(records, edits)
+  expect suggested([old_site], [moved(5400, "a.test")]) is none
+  expect suggested([old_site, on_old_server("mail.a.test")], [moved(8000, "a.test")]) is none
+  expect suggested([record_of("a.test", 9000, old_server)], [moved(1, "a.test")]) is none
+  expect suggested([old_site], [remove(0, "a.test"), moved(10, "a.test")]) is none
 }
 
 test "an offer doesn't hold a removal back for an alias that's ignored" {
   records = [on_old_server("old.a.test"), record_of("blog.a.test", 86_400, "old.a.test")]
   drops: List<Edit> = [remove(400, "blog.a.test"), remove(400, "old.a.test")]
-  edits = drops + [move(400, "new.a.test"), set(400, "www.a.test", 60, "new.a.test")]
+  edits = drops + [moved(400, "new.a.test"), set(400, "www.a.test", 60, "new.a.test")]
   expect suggested(records, edits) is none
   expect suggested(records, edits, ["blog.a.test"])
-    == [move(400, "new.a.test")] + drops + [set(430, "www.a.test", 60, "new.a.test")]
+    == [moved(400, "new.a.test")] + drops + [set(430, "www.a.test", 60, "new.a.test")]
 }
 
 test "an offer doesn't keep an ignored name on its server until its new alias works" {
   records = [on_old_server("blog.a.test"), record_of("shop.a.test", 86_400, "gone.a.test")]
   edits = [
-    move(400, "shop.a.test"),
-    move(400, "new.a.test"),
+    moved(400, "shop.a.test"),
+    moved(400, "new.a.test"),
     set(400, "blog.a.test", 60, "shop.a.test"),
     set(400, "www.a.test", 60, "new.a.test"),
   ]
@@ -93,14 +89,14 @@ test "an offer doesn't keep an ignored name on its server until its new alias wo
 
 test "an ignored alias is still put in order if others would come to lead through it" {
   records = [
-    record_of("x.a.test", 60, "192.0.2.1"),
+    record_of("x.a.test", 60, old_server),
     record_of("y.a.test", 60, "x.a.test"),
     record_of("z.a.test", 60, "y.a.test"),
   ]
   edits = [
     set(8500, "y.a.test", 60, "z.a.test"),
     set(8900, "x.a.test", 60, "z.a.test"),
-    move(8900, "z.a.test"),
+    moved(8900, "z.a.test"),
   ]
   expect suggested(records, edits) is not none
   expect suggested(records, edits, ["x.a.test"]) == suggested(records, edits)
@@ -108,13 +104,53 @@ test "an ignored alias is still put in order if others would come to lead throug
 
 test "an offer still waits for an ignored alias that another name leads through" {
   records = [
-    record_of("old.a.test", 60, "192.0.2.2"),
+    record_of("old.a.test", 60, new_server),
     record_of("blog.a.test", 600, "old.a.test"),
     record_of("news.a.test", 60, "blog.a.test"),
   ]
-  edits = [move(400, "blog.a.test"), remove(400, "old.a.test")]
+  edits = [moved(400, "blog.a.test"), remove(400, "old.a.test")]
   expect suggested(records, edits, ["blog.a.test"])
-    == [move(400, "blog.a.test"), remove(1000, "old.a.test")]
+    == [moved(400, "blog.a.test"), remove(1000, "old.a.test")]
+}
+
+test "ignoring a wildcard doesn't take away the offer for a name that leads through it" {
+  move = Move {
+    domains: ["b.test"],
+    missing_ttl: 3600,
+    records: [
+      record_of("*.s.b.test", 7200, old_server),
+      record_of("www.b.test", 3600, "shop.s.b.test"),
+    ],
+    edits: [
+      edit_of(today("10:00"), "new.b.test", 3600, new_server),
+      edit_of(today("10:00"), "*.s.b.test", 3600, "new.b.test"),
+    ],
+    ignore: if each(false, true) { ["*.s.b.test"] } else { [] },
+    is_joint: each(false, true),
+  }
+
+  expect move.offered() == [
+    edit_of(today("09:05"), "*.s.b.test", 60, old_server),
+    move.edits[0],
+    edit_of(today("11:00"), "*.s.b.test", 3600, "new.b.test"),
+  ]
+}
+
+test "a plan that has an offer keeps one whatever it ignores, unless that makes it safe" (
+  seed: u64,
+) {
+  set_time_limit(120s)
+  var rng = random.new(seed)
+  for move in draw_moves(seed) + List.filled_by(40, _ => draw_tight_move(edit rng)) {
+    plain = Move { ..move, ignore: [] }.outcome_of(move.edits)
+    if plain.offer is none { continue }
+
+    broken = Set.of(plain.problems.filter(is_break).map(problem => problem.name)).keys()
+    for ignore in [move.ignore] + broken.map<List<Text>>(name => [name]) {
+      outcome = Move { ..move, ignore }.outcome_of(move.edits)
+      expect outcome.verdict == "safe" or outcome.offer is not none
+    }
+  }
 }
 
 // Some of these are just before the retirement, where only a shorter lifetime keeps the time.
@@ -154,8 +190,8 @@ test "a move between working layouts can be timed safely, with the same edits" (
   after: Layout,
   times: [Pick; 4],
 ) {
-  old_records = before.records("192.0.2.1")
-  edits = edits_between(old_records, after.records("192.0.2.2"), times)
+  old_records = before.records(old_server)
+  edits = edits_between(old_records, after.records(new_server), times)
   state = retiring()
   (plan, host) = (plan_of(old_records, edits), Host(state, at(0)))
   if rehearsals.rehearse(plan, host).verdict is :safe { return }
@@ -196,12 +232,12 @@ test "the offer that's sent is the one that was rehearsed" (
   times: [Pick; 4],
   ends_outside: Bool,
 ) {
-  old_records = before.records("192.0.2.1")
-  new_records = after.records(if ends_outside { "cdn.example" } else { "192.0.2.2" })
+  old_records = before.records(old_server)
+  new_records = after.records(if ends_outside { "cdn.example" } else { new_server })
 
   // A time that the JSON rounded wouldn't be the one that was rehearsed.
   edits = edits_between(old_records, new_records, times).map(it => Edit { ..it, at: it.at + 7us })
-  state = state_with([("192.0.2.1", 9000)], [Zone(name_of("a.test"), 30, old_records)])
+  state = state_with([(old_server, 9000)], [Zone(name_of("a.test"), 30, old_records)])
   offer = reply_to(state, "a.test", at(0), edits.map(as_sent)).safer_timings
   expect offer?.edits == suggested(old_records, edits).map(found => found.map(as_sent))
 
@@ -219,39 +255,25 @@ test "an offer is found whatever is ignored, and gets its verdict when it's sent
   picks: List<Pick>,
   is_joint: Bool,
 ) {
-  old_records = before.records("192.0.2.1")
-  edits = edits_between(old_records, after.records("192.0.2.2"), times).map(as_sent)
+  old_records = before.records(old_server)
+  edits = edits_between(old_records, after.records(new_server), times).map(as_sent)
   leftover = record_of("blog.a.test", 60, "gone.a.test")
-  state = state_with([("192.0.2.1", 9000)], [zone_of("a.test", old_records + [leftover])])
+  state = state_with([(old_server, 9000)], [zone_of("a.test", old_records + [leftover])])
   ignore = picks.first_items(4).map(i => "n{i}.a.test") + ["blog.a.test"]
-  (verdict, found) = outcome(state, at(0), edits, ignore, is_joint)
-  if verdict == "safe" { return }
+  route: Route = if is_joint { :joint } else { :domain("a.test") }
+  planned = outcome_at(state, route, at(0), edits, ignore)
+  if planned.verdict == "safe" { return }
 
-  offer = found else panic("nothing was suggested")
+  offer = planned.offer else panic("nothing was suggested")
   expect offer.verdict == "safe"
-  expect outcome(state, at(300), offer.edits, ignore, is_joint) == ("safe", none)
-}
-
-fn outcome(
-  state: State,
-  now: Moment,
-  edits: List<replies.Edit>,
-  ignore: List<Text>,
-  is_joint: Bool,
-) -> (Text, replies.Offer?) {
-  if is_joint {
-    whole = joint_reply_to(state, now, edits, ignore: ignore)
-    return (whole.verdict, whole.safer_timings)
-  }
-
-  reply = reply_to(state, "a.test", now, edits, ignore)
-  (reply.verdict, reply.safer_timings)
+  sent_back = outcome_at(state, route, at(300), offer.edits, ignore)
+  expect sent_back.verdict == "safe" and sent_back.offer is none
 }
 
 // Ann has a domain for each of the four names, and Bo's x.test has an alias to each.
 fn split_up(records: [Record]) -> State {
   domains = List.filled_by(4, i => "n{i}.a.test")
-  var state = state_with([("192.0.2.1", 9000)], domains.map(domain => zone_of(domain, records)))
+  var state = state_with([(old_server, 9000)], domains.map(domain => zone_of(domain, records)))
   relays = domains.map(domain => record_of("{domain}.x.test", 600, domain))
   state.domains.put("x.test", Private("bo", zone_of("x.test", relays)))
   state.house_rules.allows_apex_alias = true
@@ -269,8 +291,8 @@ test "a move can be timed safely across domains, even through someone else's" (
   times: [Pick; 4],
   is_relayed: Bool,
 ) {
-  old_records = before.records("192.0.2.1").map(it => if is_relayed { relayed(it) } else { it })
-  new_records = after.records("192.0.2.2").map(it => if is_relayed { relayed(it) } else { it })
+  old_records = before.records(old_server).map(it => if is_relayed { relayed(it) } else { it })
+  new_records = after.records(new_server).map(it => if is_relayed { relayed(it) } else { it })
   (state, edits) = (split_up(old_records), edits_between(old_records, new_records, times))
   reply = joint_reply_to(state, at(0), edits.map(as_sent))
   if reply.verdict == "safe" { return }
@@ -289,8 +311,8 @@ test "a move can be timed safely across domains, even through someone else's" (
 // Staff pointed web.host.test at the new server just before second 0.
 fn after_host_change(earlier: [Record]) -> State {
   var hosts_zone = Zone(name_of("host.test"), 2000, earlier)
-  hosts_zone.replace(at(-1), 2000, [record_of("web.host.test", 60, "192.0.2.2")])
-  state_with([("192.0.2.1", 9000)], [zone_of("a.test", [on_old_server("www.a.test")]), hosts_zone])
+  hosts_zone.replace(at(-1), 2000, [record_of("web.host.test", 60, new_server)])
+  state_with([(old_server, 9000)], [zone_of("a.test", [on_old_server("www.a.test")]), hosts_zone])
 }
 
 test "only a joint plan's alias waits for a name that staff have just made elsewhere" {
@@ -312,8 +334,8 @@ test "a harmless change elsewhere doesn't cost a joint plan its offer" {
 
 test "an offer has to mend the domains that the plan doesn't edit too" {
   records = [on_old_server("a.test"), record_of("www.b.test", 60, "new.a.test")]
-  state = state_with([("192.0.2.1", 9000)], ["a.test", "b.test"].map(it => zone_of(it, records)))
-  edits = [move(8000, "a.test"), move(8000, "new.a.test")].map(as_sent)
+  state = state_with([(old_server, 9000)], ["a.test", "b.test"].map(it => zone_of(it, records)))
+  edits = [moved(8000, "a.test"), moved(8000, "new.a.test")].map(as_sent)
   expect reply_to(state, "a.test", at(0), edits).safer_timings is not none
   expect joint_reply_to(state, at(0), edits).safer_timings is none
 }

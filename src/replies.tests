@@ -114,6 +114,15 @@ pub fn joint_reply_to(
 // What a reply from either route says of the whole plan.
 pub data Outcome { verdict: Text, problems: List<Problem>, offer: Offer? }
 
+pub fn Reply.outcome(self) -> Outcome {
+  Outcome { verdict: @verdict, problems: @problems, offer: @safer_timings }
+}
+
+pub fn JointReply.outcome(self) -> Outcome {
+  problems = @domains.flat_map(domain => domain.problems)
+  Outcome { verdict: @verdict, problems, offer: @safer_timings }
+}
+
 pub fn outcome_at(
   state: State,
   route: Route,
@@ -121,14 +130,10 @@ pub fn outcome_at(
   edits: List<Edit>,
   ignore: List<Text>,
 ) -> Outcome {
-  if route is :domain(domain) {
-    reply = reply_to(state, domain, now, edits, ignore)
-    return Outcome { verdict: reply.verdict, problems: reply.problems, offer: reply.safer_timings }
+  match route {
+    :domain(domain) => reply_to(state, domain, now, edits, ignore).outcome()
+    :joint => joint_reply_to(state, now, edits, ignore: ignore).outcome()
   }
-
-  whole = joint_reply_to(state, now, edits, ignore: ignore)
-  problems = whole.domains.flat_map(domain => domain.problems)
-  Outcome { verdict: whole.verdict, problems, offer: whole.safer_timings }
 }
 
 // Returns the listed name that `name` behaves as, or none if it has no record.

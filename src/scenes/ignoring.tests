@@ -3,9 +3,11 @@ import json
 import server/scenarios { Reply, TestClient }
 import ../main { with_server }
 import ../records { Record }
-import ../replies { Edit, Route, edit_of, edits_at, marks, move, verdicts }
+import ../replies { Edit, edit_of, edits_at, marks, move, verdicts }
 import ../samples { hourly, new_server, old_server, today }
-import ./steps { joint_report_for, log_in, rehearse, report_for, retire, set_clock, sign_up, store }
+import ./steps {
+  each_route, joint_report_for, log_in, rehearse, report_for, retire, set_clock, sign_up, store,
+}
 
 // Stores domains with leftovers at 07:00, and returns Ann at 09:00. `more` goes in a.test.
 fn store_leftovers(more: List<Record> = []) -> TestClient {
@@ -192,7 +194,7 @@ test "a joint plan can ignore a leftover that it keeps, mends or removes" with s
 }
 
 test "names that are repeated, have no problem or aren't covered change nothing" with scenarios {
-  route = each(Route.domain("a.test"), Route.joint)
+  route = each_route()
   with_server(() => {
     ann = store_leftovers()
     alone = timeless(rehearse(ann, route, move_a("10:00"), ignore: ["blog.a.test"]))
@@ -205,7 +207,7 @@ test "names that are repeated, have no problem or aren't covered change nothing"
 }
 
 test "a malformed name to ignore is refused, and so are more than 100" with scenarios {
-  route = each(Route.domain("a.test"), Route.joint)
+  route = each_route()
   with_server(() => {
     ann = store_leftovers()
     malformed = rehearse(ann, route, move_a("10:00"), ignore: ["blog.a.test", "not a name"])

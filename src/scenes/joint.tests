@@ -5,9 +5,10 @@ import server/scenarios { TestClient, anonymous }
 import ../main { with_server }
 import ../records { Record }
 import ../replies { Edit, JointReply, edit_of, edits_at, hours, move, problems_in, verdicts }
-import ../samples { hourly, new_server, old_server, today }
+import ../samples { hourly, new_server, old_server, record_of, today }
 import ./steps {
-  is_clock_behind, joint_report_for, log_in, rehearse, retire, set_clock, sign_up, store, try_store,
+  is_clock_behind, joint_report_for, log_in, open_with, rehearse, retire, set_clock, sign_up, store,
+  try_store,
 }
 
 // Stores domains that point at each other at 07:00, and returns the admin and Ann at 09:00.
@@ -70,6 +71,25 @@ test "a late move of two domains is offered shorter lifetimes in both" with scen
     cuts = ["a.test", "b.test"].map(name => edit_of(today("10:30"), name, 60, old_server))
     expect reply.safer_timings?.edits == cuts + edits
     expect joint_report_for(ann, cuts + edits).verdict == "safe"
+  })
+}
+
+test "each domain's move comes forward only as far as its own lifetime needs" with scenarios {
+  with_server(() => {
+    ann = open_with(
+      ["a.test", "b.test"],
+      [
+        hourly("a.test", old_server),
+        record_of("b.test", 600, old_server),
+        hourly("shop.b.test", new_server),
+      ],
+    )
+    removal = edits_at("15:00", [("shop.b.test", "")])
+    reply = joint_report_for(ann, [move("a.test", "14:00"), move("b.test", "14:00")] + removal)
+    offer = reply.safer_timings else panic("no timings were offered")
+    expect (reply.verdict, offer.verdict) == ("unsafe", "safe")
+    expect offer.edits == [move("a.test", "11:00"), move("b.test", "11:50")] + removal
+    expect joint_report_for(ann, offer.edits).verdict == "safe"
   })
 }
 
@@ -200,6 +220,20 @@ test "only staff give someone else as the `owner`" with scenarios {
       refused = rehearse(boss, :joint, owner: unknown)
       expect refused.status() == 400 and refused.text_at("field") == "owner"
     }
+  })
+}
+
+test "a bad `owner` is refused before a bad edit" with scenarios {
+  with_server(() => {
+    (ann, _) = (open_with(["a.test"], [hourly("a.test", new_server)]), sign_up("bob"))
+    past = edits_at("08:00", [("a.test", "")])
+    expect rehearse(ann, :joint, past, owner: "bob").status() == 403
+
+    unknown = rehearse(log_in("boss"), :joint, past, owner: "nobody")
+    expect unknown.status() == 400 and unknown.text_at("field") == "owner"
+
+    own = rehearse(ann, :joint, past, owner: "ann")
+    expect own.status() == 400 and own.text_at("error") == "in_the_past"
   })
 }
 

@@ -4,7 +4,7 @@ import json
 import server/scenarios { Reply, TestClient, anonymous, as_user, move_clock }
 import ../records { Record, Ttl }
 import ../replies { Edit, JointReply, Route }
-import ../samples { old_server, today }
+import ../samples { name_of, old_server, today }
 
 pub fn set_clock(time: Str) { move_clock(today(time) - Clock.now()) }
 
@@ -51,6 +51,21 @@ pub fn store(
 ) {
   expect try_store(staff, domain, owner, records, missing_ttl).status() is 200 | 201
 }
+
+// Gives Ann these domains at 06:00, and returns her at 09:00. The old server retires at 12:00.
+pub fn open_with(domains: [Str], records: List<Record>) -> TestClient {
+  set_clock("06:00")
+  (boss, ann) = (log_in("boss"), sign_up("ann"))
+  retire(boss, "12:00")
+  for domain in domains {
+    store(boss, domain, "ann", records.filter(record => record.name.is_within(name_of(domain))))
+  }
+
+  set_clock("09:00")
+  ann
+}
+
+pub fn each_route() -> Route { each(Route.domain("a.test"), Route.joint) }
 
 pub fn rehearse(
   client: TestClient,

@@ -1,19 +1,17 @@
 // Puts off the edits that an offer brings forward: each to its planned time if the offer still
-// stands, and else for as long as it can. Like retiming.stet, it only proposes.
+// stands, and else for as long as it can.
 //
 // A rehearsal for each edit would be too slow for a large plan, so many are tried at once. A
 // problem that only one of them could have a part in shows that this one can't wait so long.
 import ./effort { Effort, TooTangled }
-import ./hosts { Host }
 import ./influences { Influences }
 import ./names { Name }
+import ./offers { Offer, Terms }
 import ./plans { Edit, Plan }
 import ./problems { Problem }
 import ./records { lifetime }
-import ./rehearsals { ClockBehind, Scope }
 import ./retiming { with_edits, zone_of }
 import ./timelines { dawn, end_of_time }
-import ./waivers
 
 // README.md gives these limits.
 const max_trials = 1_000
@@ -23,27 +21,27 @@ const max_steps = 5 * effort.max_steps
 type Times = Map<Int, Moment>
 
 type Postponer {
-  plan: read Plan,
-  host: read Host,
-  scope: read Scope,
-  waived: read Set<Name>,  // the names that the offer may leave broken
-  wildcards: Set<Name>,    // those that the plan's domains have, or will have
-  edits: List<Edit>,       // They keep their places, and always stand as an offer.
+  terms: read Terms,
+  offer: Offer,
+  wildcards: Set<Name>,  // those that the plan's domains have, or will have
+  edits: List<Edit>,     // They keep their places, and always stand as an offer.
   trials: Int = 0,
   steps: Int = 0,
 }
+  claim @terms.are_met_by(@offer)
 
-// Returns none if no edit can be put off. At a limit, it returns what it has settled so far.
-pub fn postponed(offer: Plan, plan: Plan, host: Host, scope: Scope, waived: Set<Name>) -> Plan? {
-  claim if result is some(later) { identical(later.current, plan.current) }
+// At a limit, it returns what it has settled so far.
+pub fn postponed(take offer: Offer, terms: Terms) -> Offer {
+  proved require terms.are_met_by(offer)
+  claim terms.are_met_by(result)
 
-  early = early_edits(offer, plan)
-  if early.is_empty() { return none }
+  early = early_edits(offer.plan, terms.plan)
+  if early.is_empty() { return offer }
 
-  wildcards = wildcards_in(plan)
-  var postponer = Postponer { plan, host, scope, waived, wildcards, edits: offer.edits }
+  (wildcards, edits) = (wildcards_in(terms.plan), copy offer.plan.edits)
+  var postponer = Postponer { terms, offer, wildcards, edits }
   postponer.settle(early) catch TooTangled(_) {}
-  if postponer.edits == offer.edits { none } else { with_edits(plan, postponer.edits) }
+  take postponer.offer
 }
 
 // Returns the planned times of the edits that the offer brings forward.
@@ -156,20 +154,26 @@ fn Blame.suspect(edit self, places: [Int]) {
 fn Postponer.try_out(edit self, edits: [Edit], moved: [Int]) -> Blame? {
   if @trials == max_trials or @steps >= max_steps { fail TooTangled {} }
   @trials += 1
-  @steps += @plan.current.by_domain.map((_, zone) => effort.steps_to_copy(zone)).sum()
+  @steps += @terms.plan.current.by_domain.map((_, zone) => effort.steps_to_copy(zone)).sum()
 
   var blame = Blame {}, work = Effort()
-  trial = with_edits(@plan, edits) else panic("no edit is put off past its planned time")
-  rehearsal = rehearsals.rehearse(trial, @host, @scope) catch TooTangled(_) | ClockBehind(_) {
-    @steps += effort.max_steps
-    blame.suspect(moved)
-    return blame
+  candidate = with_edits(@terms.plan, edits) else panic("no edit is put off past its planned time")
+  rejection = match @terms.judge(candidate) {
+    :stands(offer) => {
+      @steps += offer.rehearsal.steps - @terms.scope.steps_to_find
+      @offer = offer
+      return none
+    }
+    :falls(rejected) => rejected
+    :unchecked => {
+      @steps += effort.max_steps
+      blame.suspect(moved)
+      return blame
+    }
   }
 
-  @steps += rehearsal.steps - @scope.steps_to_find
-  faults = waivers.unexcused(rehearsal.problems(), @waived)
-  if faults.is_empty() { return none }
-
+  @steps += rejection.steps - @terms.scope.steps_to_find
+  (trial, faults) = (rejection.plan, rejection.faults)
   influences =
     Influences(trial, @wildcards, moved.map(place => (place, edits[place].change.name())))
   for fault in faults {

@@ -4,11 +4,11 @@ import ./addresses { Address }
 import ./hosts { Host }
 import ./journeys { Journey, accounts_for }
 import ./names { Name }
+import ./offers { Offer }
 import ./plans { Plan }
 import ./problems { Kind, Problem, Verdict }
 import ./records { Record }
 import ./rehearsals { Findings, Outlook, Rehearsal }
-import ./safer_timings { Suggestion }
 import ./visitors { Visit, could_visit, is_clear_of_retired, is_clock_caught_up, strands_only }
 import ./timelines
 import ./zones { Zone }
@@ -113,7 +113,7 @@ spec fn NameReport.shows(self, visit: Visit) -> Bool {
   }
 }
 
-pub fn report(domain: Name, plan: Plan, rehearsal: Rehearsal, suggestion: Suggestion?) -> Report {
+pub fn report(domain: Name, plan: Plan, rehearsal: Rehearsal, offer: Offer?) -> Report {
   require rehearsal.domains.has(domain)
   claim result.verdict == rehearsal.domains[domain].verdict
   claim every name: Name {
@@ -124,7 +124,7 @@ pub fn report(domain: Name, plan: Plan, rehearsal: Rehearsal, suggestion: Sugges
     }
   }
 
-  claim match suggestion {
+  claim match offer {
     some(offered) => result.safer_timings is some(sent) and sent.is_just(offered)
     none => result.safer_timings is none
   }
@@ -137,11 +137,11 @@ pub fn report(domain: Name, plan: Plan, rehearsal: Rehearsal, suggestion: Sugges
     settled_at: rehearsal.settled_at(plan),
     names: found.outlooks.map(name_report),
     problems: found.problems.map(problem_report),
-    safer_timings: suggestion.map(timings_report),
+    safer_timings: offer.map(timings_report),
   }
 }
 
-pub fn joint_report(plan: Plan, rehearsal: Rehearsal, suggestion: Suggestion?) -> JointReport {
+pub fn joint_report(plan: Plan, rehearsal: Rehearsal, offer: Offer?) -> JointReport {
   claim result.has_worst_verdict()
   claim every domain: Name { result.covers(domain) == rehearsal.domains.has(domain) }
   claim every listed in result.domains {
@@ -150,7 +150,7 @@ pub fn joint_report(plan: Plan, rehearsal: Rehearsal, suggestion: Suggestion?) -
       and listed.tells(found)
   }
 
-  claim match suggestion {
+  claim match offer {
     some(offered) => result.safer_timings is some(sent) and sent.is_just(offered)
     none => result.safer_timings is none
   }
@@ -160,7 +160,7 @@ pub fn joint_report(plan: Plan, rehearsal: Rehearsal, suggestion: Suggestion?) -
     from: plan.start,
     settled_at: rehearsal.settled_at(plan),
     domains: rehearsal.domains.map((domain, found) => domain_report(plan, domain, found)),
-    safer_timings: suggestion.map(timings_report),
+    safer_timings: offer.map(timings_report),
   }
 }
 
@@ -189,7 +189,7 @@ fn domain_report(plan: Plan, domain: Name, found: Findings) -> DomainReport {
 }
 
 // Says whether these are the edits that were rehearsed, at their times, with the verdict they got.
-pub spec fn SaferTimings.is_just(self, offered: Suggestion) -> Bool {
+pub spec fn SaferTimings.is_just(self, offered: Offer) -> Bool {
   @verdict == offered.rehearsal.verdict
     and @edits.size == offered.plan.edits.size
     and every i, planned in offered.plan.edits {
@@ -200,8 +200,8 @@ pub spec fn SaferTimings.is_just(self, offered: Suggestion) -> Bool {
     }
 }
 
-fn timings_report(suggestion: Suggestion) -> SaferTimings {
-  Suggestion { plan, rehearsal } = suggestion
+fn timings_report(offer: Offer) -> SaferTimings {
+  Offer { plan, rehearsal } = offer
   edits = plan.edits.map(planned => match planned.change {
     :set(record) => EditReport { at: planned.at, set: record }
     :remove(name) => EditReport { at: planned.at, remove: name }

@@ -40,11 +40,6 @@ pub fn mark(
   problems
 }
 
-// Returns the problems that rule out an offer, if it may leave only the `waived` names broken.
-pub fn unexcused(problems: [Problem], waived: Set<Name>) -> List<Problem> {
-  problems.filter(it => it.kind.verdict is :unsafe and not (it.is_ignored and waived.has(it.name)))
-}
-
 // Returns the names on the way from those that are ignored to a loop or a dead end.
 pub fn broken_chains(problems: [Problem], ignore: [Name]) -> List<Name> {
   var found = Set<Name>()

@@ -1,4 +1,4 @@
-// Ways to change when a plan's edits are made. Each only proposes, and safer_timings.stet checks.
+// Ways to change when a plan's edits are made. Each only proposes, and offers.stet decides.
 // Each returns none if the result would have too many edits or end too late to be a plan, and fails
 // with TooTangled if it would take too much work.
 import ./effort { Effort }
@@ -11,6 +11,45 @@ import ./records { Record, lifetime }
 import ./zone_sets { ZoneSet }
 import ./zones { Zone }
 
+// Which aliases an edit waits for.
+pub type Ordering =
+  | within_plan  // those in the plan's domains
+  | beyond_plan  // those in any stored domain
+  | heeded_only  // those in the plan's domains, apart from the unheeded
+
+pub data Remedy { shortens: Bool = false, ordering: Ordering? = none }
+
+pub data Focus {
+  involved: Set<Name>,  // the names with a part in the problems to mend, which may be shortened
+  unheeded: Set<Name>,  // the ignored names whose problems needn't be mended
+}
+
+// No edit that it proposes comes before `earliest`.
+pub data Retimer { plan: read Plan, host: read Host, focus: read Focus, earliest: Moment }
+
+// Returns the plan with its edits moved by `shift`, and then the remedy applied.
+pub fn Retimer.retimed(self, shift: Duration, remedy: Remedy) -> Plan? {
+  claim if succeeds and result is some(whole) { identical(whole.current, @plan.current) }
+
+  moved = try shifted(@plan, shift, @earliest)
+  if not remedy.shortens { return @in_order(moved, remedy.ordering) }
+
+  // Ordering may delay a name's leaving a wildcard, so the lifetime is put back only after that.
+  cut = try shortened(moved, @focus.involved, @host.rules(), @earliest)
+  restored(try @in_order(cut, remedy.ordering), @plan)
+}
+
+fn Retimer.in_order(self, take plan: Plan, ordering: Ordering?) -> Plan? {
+  claim if succeeds and result is some(retimed) { identical(retimed.current, (old plan).current) }
+
+  match ordering {
+    none => plan
+    some(:within_plan) => ordered(plan)
+    some(:beyond_plan) => ordered(plan, beyond: @host)
+    some(:heeded_only) => ordered(plan, unheeded: @focus.unheeded)
+  }
+}
+
 pub fn with_edits(plan: Plan, edits: [Edit]) -> Plan? {
   claim if result is some(retimed) { identical(retimed.current, plan.current) }
 
@@ -21,7 +60,7 @@ pub fn with_edits(plan: Plan, edits: [Edit]) -> Plan? {
 }
 
 // Moves every edit by `shift`. Those that would come before `earliest` bunch up there.
-pub fn shifted(plan: Plan, shift: Duration, earliest: Moment) -> Plan? {
+fn shifted(plan: Plan, shift: Duration, earliest: Moment) -> Plan? {
   claim if result is some(retimed) { identical(retimed.current, plan.current) }
 
   var edits = List<Edit>(), free_at = Map<Name, Moment>()
@@ -38,7 +77,7 @@ pub fn shifted(plan: Plan, shift: Duration, earliest: Moment) -> Plan? {
 // Adds edits that cut the lifetimes of these names' current records to the least that's allowed,
 // early enough for the long lifetimes to have run out when the names change, or else at `earliest`.
 // A wildcard that the plan never edits is cut only if `restored` can put its lifetime back.
-pub fn shortened(plan: Plan, names: Set<Name>, rules: HouseRules, earliest: Moment) -> Plan? {
+fn shortened(plan: Plan, names: Set<Name>, rules: HouseRules, earliest: Moment) -> Plan? {
   claim if succeeds and result is some(retimed) { identical(retimed.current, plan.current) }
 
   edited = plan.edited_names()
@@ -70,7 +109,7 @@ pub fn shortened(plan: Plan, names: Set<Name>, rules: HouseRules, earliest: Mome
 
 // Adds edits that put back the wildcards that `retimed` cuts and `plan` never edits. Each comes
 // once the last name has left its wildcard, when a long lifetime can do no more harm.
-pub fn restored(retimed: Plan, plan: Plan) -> Plan? {
+fn restored(retimed: Plan, plan: Plan) -> Plan? {
   claim if succeeds and result is some(whole) { identical(whole.current, retimed.current) }
 
   edited = plan.edited_names()
@@ -96,7 +135,7 @@ pub fn restored(retimed: Plan, plan: Plan) -> Plan? {
 // Delays each new alias until the names that it leads through have settled, and each removal until
 // the old aliases that led through it are forgotten. It follows aliases out of the plan's domains
 // only if it's given the host `beyond` them. Nothing waits for the sake of an `unheeded` alias.
-pub fn ordered(plan: Plan, beyond: Host? = none, unheeded: Set<Name> = Set()) -> Plan? {
+fn ordered(plan: Plan, beyond: Host? = none, unheeded: Set<Name> = Set()) -> Plan? {
   claim if succeeds and result is some(retimed) { identical(retimed.current, plan.current) }
 
   var edits = List<Edit>()

@@ -1,5 +1,5 @@
 import ./house_rules { usual }
-import ./samples { at, name_of, plan_of, record_of, remove, set }
+import ./samples { at, name_of, plan_of, record_of, remove, set, state_with }
 
 test "edits that are shifted too far keep their order for each name" {
   plan = plan_of(
@@ -35,6 +35,17 @@ test "a wildcard's lifetime is put back once the last name has left it" {
   cut = shortened(plan, plan.edited_names(), usual, at(0)) else panic("it wasn't shortened")
   expect restored(cut, plan)?.edits
     == cut.edits[..3] + [set(6000, "*.a.test", 3600, "192.0.2.1"), edits[2]]
+}
+
+test "no remedy leaves a wildcard cut" {
+  plan =
+    plan_of([record_of("*.a.test", 3600, "192.0.2.1")], [set(5000, "www.a.test", 60, "192.0.2.2")])
+  (state, focus) = (state_with([]), Focus { involved: plan.edited_names(), unheeded: Set() })
+  host = Host(state, at(0))
+  ordering = if each(false, true) { some(each(Ordering.all)) } else { none }
+  retimer = Retimer { plan, host, focus, earliest: at(0) }
+  retimed = retimer.retimed(0s, Remedy { shortens: true, ordering }) else panic("it wasn't retimed")
+  expect retimed.edits.size == 3 and retimed.has_outcome_of(plan)
 }
 
 test "a wildcard is left alone if a house rule or the limit on edits would keep it cut" {

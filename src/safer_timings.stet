@@ -1,6 +1,5 @@
-// Looks for times at which an unsafe plan's edits would do no harm. It tries a few arrangements,
-// the ones that keep closest to the customer's times first, and rehearses each. Then it puts off
-// whatever the first that works has brought forward for nothing.
+// Looks for times at which an unsafe plan's edits would do no harm. It makes each of `attempts` in
+// turn, and then puts off whatever the first that stands has brought forward for nothing.
 import ./effort { TooTangled }
 import ./hosts { Host }
 import ./names { Name }
@@ -9,23 +8,43 @@ import ./plans { Edit, Plan }
 import ./postponing
 import ./problems { Problem }
 import ./rehearsals { Rehearsal, Scope }
-import ./retiming
+import ./retiming { Focus, Ordering, Remedy, Retimer }
 
 // The customer needs a moment to read the reply and act on it.
 const lead_time = 5m
 
-// Only a joint rehearsal orders edits by the aliases that lie beyond its plan's domains. That comes
-// after the rest, since it also waits for changes there that may be harmless. Waiting for an
-// ignored alias can make a plan too late, so the other route ends by ordering without those.
-table Remedy        | shortens: Bool | orders: Bool | looks_beyond: Bool | skips_ignored: Bool {
-  neither           | false          | false        | false              | false
-  ordering          | false          | true         | false              | false
-  shortening        | true           | false        | false              | false
-  both              | true           | true         | false              | false
-  ordering_beyond   | false          | true         | true               | false
-  both_beyond       | true           | true         | true               | false
-  ordering_the_rest | false          | true         | false              | true
-  both_for_the_rest | true           | true         | false              | true
+// How far an attempt shifts the plan's edits.
+type Timing =
+  | as_planned    // only later, and only if the first edit would come too soon to act on
+  | less_overrun  // earlier than that, by as long as the same remedy kept a retired server in use
+  | soonest       // until every edit is as soon as it can be
+
+// Returns all that's tried, in order. What keeps closest to the customer's times comes first.
+fn attempts(last_ordering: Ordering?) -> List<(Timing, Remedy)> {
+  var remedies: List<Remedy> = [
+    Remedy {},
+    Remedy { ordering: :within_plan },
+    Remedy { shortens: true },
+    Remedy { shortens: true, ordering: :within_plan },
+  ]
+  if last_ordering is some(ordering) {
+    remedies.extend([Remedy { ordering }, Remedy { shortens: true, ordering }])
+  }
+
+  orderings = remedies.filter(it => it.ordering is not none and not it.shortens)
+  remedies.map(it => (Timing.as_planned, it))
+    + remedies.map(it => (Timing.less_overrun, it))
+    + orderings.map(it => (Timing.soonest, it))
+}
+
+// Returns the route's own way to order edits, which is tried after the one that both routes share.
+fn last_ordering_for(scope: Scope, focus: Focus) -> Ordering? {
+  // This also waits for changes in other domains, which may be harmless.
+  if scope.is_joint { return :beyond_plan }
+
+  // Waiting for an ignored alias can make a plan too late. Ordering prevents only the plan's own
+  // loops and dead ends, so this is no use to a joint plan, which can't ignore those.
+  if focus.unheeded.is_empty() { none } else { :heeded_only }
 }
 
 // Returns none if the plan isn't unsafe, or if no timings were found that mend all that counts.
@@ -47,68 +66,65 @@ pub fn suggest(plan: Plan, rehearsal: Rehearsal, host: Host, scope: Scope = Scop
 
   if rehearsal.verdict is not :unsafe { return none }
 
-  problems = rehearsal.problems()
-  dangers = problems.filter(problem => problem.kind.verdict is :unsafe)
-  terms = Terms(plan, rehearsal, host, scope)
-  var search = Search {
-    terms,
-    earliest: (plan.start + lead_time).round_up(1m),
-    listed: Set.of(problems.map(it => it.name).filter(name => scope.ignore.has(name))),
-  }
-
+  (terms, problems) = (Terms(plan, rehearsal, host, scope), rehearsal.problems())
+  var search = Search { terms }
   search.overruns[plan.edits] = overrun(problems, host)
-  found = search.mend(dangers.filter(problem => not problem.is_ignored))
-  if found is not none or terms.waived.is_empty() { return found }
+
+  listed = Set.of(problems.map(it => it.name).filter(name => scope.ignore.has(name)))
+  dangers = problems.filter(it => it.kind.verdict is :unsafe)
+  var found = search.mend(dangers.filter(it => not it.is_ignored), listed)
 
   // Mending an ignored name may be what mends the others. This tries all that would be tried if
   // nothing were ignored, so the list never costs a plan its offer.
-  search.mend(dangers)
+  if found is none and dangers.any(it => it.is_ignored) { found = search.mend(dangers, listed) }
+
+  postponing.postponed(try found, terms)
 }
 
 type Search {
   terms: read Terms,
-  earliest: Moment,
-  involved: Set<Name> = Set(),  // the names that have a part in the problems to mend
-  listed: Set<Name>,  // the names to ignore that have a problem in the plan
-  overruns: Map<List<Edit>, Duration> = Map(),  // for the edits that have been rehearsed
+  overruns: Map<List<Edit>, Duration> = Map(),  // for the edits that have been rejected
 }
 
 type Outcome = works(Offer) | overruns(Duration) | unusable
 
-fn Search.mend(edit self, dangers: [Problem]) -> Offer? {
+// `listed` is the names to ignore that have a problem in the plan.
+fn Search.mend(edit self, dangers: [Problem], listed: Set<Name>) -> Offer? {
   claim if result is some(offered) { @terms.are_met_by(offered) }
 
   // A problem that never ends is in the final records or in a house rule, whatever the times are.
   if dangers.any(problem => problem.span.end() is none) { return none }
 
-  @involved = Set.of(dangers.flat_map(problem => problem.path()))
-  delay = max(@earliest - (try @terms.plan.edits.first()).at, 0s)
-  var earlier = List<(Remedy, Duration)>()
-  for remedy in Remedy.all {
-    match @attempt(remedy, delay) {
-      :works(suggestion) => return postponing.postponed(suggestion, @terms)
-      :overruns(by_how_much) => earlier.push((remedy, delay - by_how_much))
-      :unusable => {}
-    }
-  }
+  involved = Set.of(dangers.flat_map(problem => problem.path()))
+  focus = Focus { unheeded: listed.difference(involved), involved }
+  (plan, earliest) = (@terms.plan, (@terms.plan.start + lead_time).round_up(1m))
+  retimer = Retimer { plan, host: @terms.host, focus, earliest }
+  delay = max(earliest - (try plan.edits.first()).at, 0s)
 
-  // The last resort is to make every edit as soon as it can be made.
-  soonest = @earliest - (try @terms.plan.edits.last()).at
-  earlier.extend([(:ordering, soonest), (:ordering_beyond, soonest), (:ordering_the_rest, soonest)])
-  for (remedy, shift) in earlier {
-    if @attempt(remedy, shift) is :works(suggestion) {
-      return postponing.postponed(suggestion, @terms)
+  var late_by = Map<Remedy, Duration>()
+  for (timing, remedy) in attempts(last_ordering_for(@terms.scope, focus)) {
+    shift = match timing {
+      :as_planned => delay
+      :less_overrun => delay - (late_by.get(remedy) else continue)
+      :soonest => earliest - (try plan.edits.last()).at
+    }
+
+    candidate = retimer.retimed(shift, remedy) catch TooTangled(_) { none }
+    match @check(candidate else continue) {
+      :works(offer) => return offer
+      :overruns(late) => late_by[remedy] = late
+      :unusable => {}
     }
   }
 
   none
 }
 
-fn Search.attempt(edit self, remedy: Remedy, shift: Duration) -> Outcome {
+// Different attempts often come to the same edits, which are rehearsed only once.
+fn Search.check(edit self, take candidate: Plan) -> Outcome {
+  proved require identical(candidate.current, @terms.plan.current)
   claim if result is :works(offered) { @terms.are_met_by(offered) }
 
-  arranged = @arrange(@terms.plan, remedy, shift, @terms.host) catch TooTangled(_) { none }
-  candidate = arranged else return :unusable
   if @overruns.get(candidate.edits) is some(known) { return :overruns(known) }
 
   match @terms.judge(candidate) {
@@ -120,28 +136,6 @@ fn Search.attempt(edit self, remedy: Remedy, shift: Duration) -> Outcome {
     }
     :unchecked => :unusable
   }
-}
-
-fn Search.arrange(self, plan: Plan, remedy: Remedy, shift: Duration, host: Host) -> Plan? {
-  claim if succeeds and result is some(retimed) { identical(retimed.current, plan.current) }
-
-  if remedy.looks_beyond and not @terms.scope.is_joint { return none }
-
-  // Ordering prevents only the plan's own loops and dead ends, which a joint plan can't waive.
-  unheeded = if remedy.skips_ignored { @listed.difference(@involved) } else { Set<Name>() }
-  if remedy.skips_ignored and (@terms.scope.is_joint or unheeded.is_empty()) { return none }
-
-  var arranged = try retiming.shifted(plan, shift, @earliest)
-  if remedy.shortens {
-    arranged = try retiming.shortened(arranged, @involved, host.rules(), @earliest)
-  }
-
-  if remedy.orders {
-    arranged =
-      try retiming.ordered(arranged, if remedy.looks_beyond { host } else { none }, unheeded)
-  }
-
-  retiming.restored(arranged, plan)
 }
 
 // Returns the longest that any server is still in use after it has retired.

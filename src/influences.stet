@@ -1,42 +1,42 @@
 // Which of some edits could change what a name answers. It may name too many, but never too few.
 import ./names { Name }
 import ./plans { Plan }
+import ./schedules { EditId }
 import ./timelines { end_of_time }
 
-// The edits are known by numbers that the caller gives them.
 pub type Influences {
   plan: read Plan,
   wildcards: read Set<Name>,
   removed_at: Map<Name, Moment> = Map(),  // when the plan first removes each name
-  by_name: Map<Name, List<Int>> = Map(),
-  by_branch: Map<Name, List<Int>> = Map(),
+  by_name: Map<Name, List<EditId>> = Map(),
+  by_branch: Map<Name, List<EditId>> = Map(),
 }
 
 // `wildcards` has each one that the plan's domains have, or will have.
-pub fn Influences.new(plan: Plan, wildcards: Set<Name>, edits: [(Int, Name)]) -> Influences {
+pub fn Influences.new(plan: Plan, wildcards: Set<Name>, edits: [(EditId, Name)]) -> Influences {
   var made = Influences { plan, wildcards }
   for planned in reverse plan.edits {
     if planned.change is :remove(name) { made.removed_at[name] = planned.at }
   }
 
-  for (number, name) in edits {
+  for (id, name) in edits {
     branch = made.branch_of(name)
-    made.by_name.get_or_insert(name, []).push(number)
-    made.by_branch.get_or_insert(branch, []).push(number)
+    made.by_name.get_or_insert(name, []).push(id)
+    made.by_branch.get_or_insert(branch, []).push(id)
   }
 
   made
 }
 
 // Returns the edits whose times could decide what `name` answers, up to and including `time`.
-pub fn Influences.on(self, name: Name, time: Moment) -> List<Int> {
+pub fn Influences.on(self, name: Name, time: Moment) -> List<EditId> {
   zone = @plan.current.holding(name) else return []
   if zone.latest_record(name) is not none and time < (@removed_at.get(name) else end_of_time) {
     return @by_name.get(name) else []
   }
 
   branch = @branch_of(name)
-  var found: List<Int> = @by_branch.get(branch) else []
+  var found: List<EditId> = @by_branch.get(branch) else []
   if wildcard_beside(branch) is some(wildcard) { found.extend(@by_name.get(wildcard) else []) }
   found
 }

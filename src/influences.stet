@@ -12,7 +12,18 @@ pub type Influences {
   by_branch: Map<Name, List<EditId>> = Map(),
 }
 
-// `wildcards` has each one that the plan's domains have, or will have.
+// Returns the wildcards that the plan's domains have, or will have.
+pub fn wildcards_in(plan: Plan) -> Set<Name> {
+  var names = plan.edited_names()
+  for _, zone in plan.current.by_domain.value {
+    names.extend(zone.latest_records().map(record => record.name))
+  }
+
+  names.retain(name => name.is_wildcard())
+  names
+}
+
+// `wildcards` is `wildcards_in(plan)`, which is the same however the plan is timed.
 pub fn Influences.new(plan: Plan, wildcards: Set<Name>, edits: [(EditId, Name)]) -> Influences {
   var made = Influences { plan, wildcards }
   for planned in reverse plan.edits {

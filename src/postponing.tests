@@ -1,7 +1,7 @@
 // An offer brings no edit forward for nothing, at either route.
 import ./moves { Move, draw_moves, name_in }
 import ./records { Record }
-import ./replies { edit_of }
+import ./replies { Edit, Problem, edit_of }
 import ./samples { new_server, old_server, record_of, today }
 
 fn in_days(days: Int) -> Moment { today("09:00") + days * 24h }
@@ -17,7 +17,7 @@ fn late_move(removed: [Record], is_joint: Bool) -> Move {
   Move { domains: ["n.test"], records: removed + kept, edits, is_joint }
 }
 
-fn times_in(edits: [replies.Edit]) -> Map<Text, Moment> {
+fn times_in(edits: [Edit]) -> Map<Text, Moment> {
   Map.of(edits, made => (name_in(made), made.time()))
 }
 
@@ -87,18 +87,18 @@ test "a wildcard comes forward with the removal that would otherwise leave a gap
     is_joint: each(false, true),
   }
 
-  expect move.offered() == move.edits.map(made => replies.Edit { ..made, at: today("11:00") })
+  expect move.offered() == move.edits.map(made => Edit { ..made, at: today("11:00") })
 }
 
 // Returns the place in `offered` of each edit that comes early, and its planned time. A name's cut
 // comes before the plan's edits to it.
-fn Move.early_edits(self, offered: [replies.Edit]) -> List<(Int, Moment)> {
+fn Move.early_edits(self, offered: [Edit]) -> List<(Int, Moment)> {
   var found = List<(Int, Moment)>()
   for name in Set.of(@edits.map(name_in)) {
     planned = @edits.filter(made => name_in(made) == name).sorted_by(made => made.time())
     places = List.filled_by(offered.size, i => i).filter(i => name_in(offered[i]) == name)
     for i, place in places.last_items(planned.size) {
-      expect replies.Edit { ..offered[place], at: planned[i].at } == planned[i]
+      expect Edit { ..offered[place], at: planned[i].at } == planned[i]
       if offered[place].time() < planned[i].time() { found.push((place, planned[i].time())) }
     }
   }
@@ -107,13 +107,7 @@ fn Move.early_edits(self, offered: [replies.Edit]) -> List<(Int, Moment)> {
 }
 
 // Says whether an offer would still stand with the edit in this place put off until `time`.
-fn Move.could_wait(
-  self,
-  offered: [replies.Edit],
-  place: Int,
-  time: Moment,
-  planned: [replies.Problem],
-) -> Bool {
+fn Move.could_wait(self, offered: [Edit], place: Int, time: Moment, planned: [Problem]) -> Bool {
   name = name_in(offered[place])
   if offered[place + 1..].any(later => name_in(later) == name and later.time() <= time) {
     return false

@@ -2,6 +2,7 @@
 // to try for them next.
 import ./effort { Effort }
 import ./influences { Influences }
+import ./lookups
 import ./names { Name }
 import ./offers { Rejection }
 import ./plans { Plan }
@@ -90,7 +91,7 @@ fn in_time_for(
   begins = fault.span.from
   if fault.kind is not :retired_server and begins < too_late { return begins }
 
-  eras = work.eras(zone_of(trial.zones, name), name, trial.start)
+  eras = lookups.eras(zone_of(trial.zones, name), name, trial.start, edit work)
   replaced = eras.last_where(era => era.span.from < too_late) else panic("a name always has an era")
   limit = begins - lifetime(replaced.ttl)
   if replaced.span.from < limit < too_late { limit } else { replaced.span.from }

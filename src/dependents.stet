@@ -7,6 +7,7 @@ part lemmas/dependents
 import ./access { Viewer }
 import ./effort { Effort }
 import ./hosts { Host }
+import ./lookups
 import ./memories { could_remember }
 import ./names { Name }
 import ./plans { Plan }
@@ -146,23 +147,6 @@ fn targets_of(name: Name, host: Host, start: Moment, edit effort: Effort) -> Lis
     }
   }
 
-  stored = host.public_eras(name, start) else []
-  prove every next: Name {
-    every time: Moment {
-      if host.is_sound() and start <= time < end_of_time and host.zone_for(name) is some(zone) {
-        memories.lingers_from(stored, :alias(next), time)
-          == could_remember(zone, name, :alias(next), time, end_of_time)
-      }
-    }
-  } by {
-    if host.zone_for(name) is some(zone) {
-      memories.eras_tell_what_is_remembered(zone, name, stored, start, end_of_time)
-    }
-  }
-
-  eras = memories.merged(host.former_eras(name, start), stored)
-  if eras.is_empty() { return none }
-
-  effort.spend(eras.size * name.levels().size)
-  memories.alias_targets(memories.unforgotten(eras, start))
+  found = try lookups.history(name, none, host, start, :follow_aliases, edit effort)
+  memories.alias_targets(found.eras)
 }

@@ -1,10 +1,7 @@
 // A limit on the work of one rehearsal, or of one retiming. Aliases that change at overlapping
 // times can combine in exponentially many ways, and it's better to refuse such a plan than to check
-// only part of it.
-import ./hosts { Host }
-import ./names { Name }
-import ./records { Record }
-import ./zones { Era, Zone }
+// only part of it. lookups.stet has the price of looking a name up.
+import ./zones { Zone }
 
 pub const max_steps = 2_000_000
 
@@ -35,22 +32,3 @@ pub fn Effort.spent(self) -> Int { max_steps - @steps_left }
 pub fn steps_to_copy(zone: Zone) -> Int { zone.rough_bytes() / 25 }
 
 pub fn Effort.keep(edit self, zone: Zone) { @spend(steps_to_copy(zone)) }
-
-// A lookup takes a step for each level of the name.
-pub fn Effort.answering(edit self, zone: Zone, name: Name, time: Moment) -> Record? {
-  @spend(name.levels().size)
-  zone.answering(name, time)
-}
-
-pub fn Effort.eras(edit self, zone: Zone, name: Name, start: Moment) -> List<Era> {
-  eras = zone.eras(name, start)
-  @spend(eras.size * name.levels().size)
-  eras
-}
-
-// A name that's in no stored domain has none.
-pub fn Effort.public_eras(edit self, host: Host, name: Name, start: Moment) -> List<Era> {
-  eras = host.public_eras(name, start) else []
-  @spend(eras.size * name.levels().size)
-  eras
-}

@@ -7,6 +7,7 @@ part lemmas/journeys
 import ./addresses { Address }
 import ./effort { Effort }
 import ./hosts { Host }
+import ./lookups
 import ./memories { Answer, Memory }
 import ./names { Name }
 import ./reply_sizes
@@ -15,7 +16,7 @@ import ./visitors {
   Lookup, Visit, could_be_stranded, could_have, could_look_up, could_pass, could_reach,
   could_strand, goes_by,
 }
-import ./zones { Era, Zone }
+import ./zones { Zone }
 
 // Resolvers give up well before this.
 pub const max_aliases = 32
@@ -114,26 +115,10 @@ fn recall(zone: Zone, host: Host, start: Moment, name: Name, edit effort: Effort
     is_memory_of(result, zone, host, start, name)
   }
 
-  stored: List<Era>? = if name.is_within(zone.domain) {
-    zone.eras(name, start)
-  } else {
-    host.public_eras(name, start)
-  }
-
-  eras = memories.merged(host.former_eras(name, start), stored else [])
-  spec answering = if name.is_within(zone.domain) { some(zone) } else { host.zone_for(name) }
-  proof memories.eras_tell_what_is_remembered(
-    answering else zone,
-    name,
-    stored else [],
-    start,
-    end_of_time,
-  )
-
-  depth = name.ancestors().size
-  effort.spend(eras.sum(era => depth + (era.record?.size() else 1)))
-  live = memories.unforgotten(eras, start)
-  if stored is none { memories.outside(live) } else { memories.remember(live) }
+  own: read Zone? = if name.is_within(zone.domain) { zone } else { none }
+  found = lookups.history(name, own, host, start, :keep_every_answer, edit effort)
+    else return memories.outside([])
+  if found.is_stored { memories.remember(found.eras) } else { memories.outside(found.eras) }
 }
 
 pub type End = address(Address) | no_record | outside | circle | too_far

@@ -25,7 +25,8 @@
 // - A stranger takes a departed customer's name. The claims below say where accounts are added and
 //   closed, and `State.rules` keeps a closed one's name for good.
 // - The last admin leaves. `accounts.leave` refuses that, in the change that closes an account.
-// - One plan keeps a core busy for long. Every lookup has to be paid for, by the claims below.
+// - One plan keeps a core busy for long. Each era that a lookup finds is paid for, by the claims
+//   below.
 // - One plan's reply takes the server's memory. A rehearsal counts its size as it goes, by
 //   reply_sizes.stet, and `rehearsal_routes.encode` sends all of it or none.
 
@@ -43,11 +44,11 @@ import ./access
 import ./accounts
 import ./dependents
 import ./domain_routes
-import ./effort
 import ./hosts
 import ./house_rule_routes
 import ./joint_routes
 import ./journeys
+import ./lookups
 import ./rehearsal_routes
 import ./rehearsals
 import ./retiming
@@ -83,24 +84,21 @@ claim never uses hosts.Host.former_eras except [
 claim never uses hosts.Host.former_names except [journeys.gather]
 claim never uses hosts.Host.former_targets except [dependents.find]
 
-// Looking a name up is what takes time, so it's always paid for from an `Effort`. `absences` only
-// repeats, once, what `gather` has paid for.
+// Looking a name up is what takes time, so it goes through lookups.stet, which charges an `Effort`
+// for each era that it finds. Passing over older versions on the way isn't charged, so that they
+// can't get a plan refused. `absences` only repeats, once, what `gather` has paid for.
 claim never uses zones.Zone.eras except [
-  dependents.targets_of,
-  effort.Effort.eras,
-  effort.Effort.public_eras,
-  journeys.gather,
-  journeys.gather_only,
+  lookups.eras,
+  lookups.history,
+  lookups.public_eras,
   rehearsals.absences,
 ]
 
 claim never uses zones.Zone.answering except [
-  dependents.targets_of,
-  effort.Effort.answering,
-  effort.Effort.eras,
-  effort.Effort.public_eras,
-  journeys.gather,
-  journeys.gather_only,
+  lookups.answering,
+  lookups.eras,
+  lookups.history,
+  lookups.public_eras,
   rehearsals.absences,
 ]
 

@@ -5,6 +5,7 @@ import ./effort { Effort }
 import ./hosts { Host }
 import ./house_rules { HouseRules }
 import ./journeys { max_aliases }
+import ./lookups
 import ./names { Name }
 import ./plans { BadEdit, Edit, Plan }
 import ./records { Record, lifetime }
@@ -86,7 +87,8 @@ fn shortened(plan: Plan, names: Set<Name>, rules: HouseRules, earliest: Moment) 
     name = planned.change.name()
     if names.has(name)
         and planned.at > earliest
-        and effort.answering(zone_of(plan.current, name), name, plan.start) is some(record)
+        and lookups.answering(zone_of(plan.current, name), name, plan.start, edit effort)
+          is some(record)
         and record.ttl > rules.min_ttl
         and not touched.has(record.name) {
       at = max(planned.at - lifetime(record.ttl), earliest)
@@ -119,7 +121,8 @@ fn restored(retimed: Plan, plan: Plan) -> Plan? {
   var times = Map.of(cuts, cut => (cut.change.name(), cut.at + 1s)), effort = Effort()
   for made in retimed.edits {
     name = made.change.name()
-    left = effort.answering(zone_of(retimed.zones, name), name, just_before(made.at)) else continue
+    left = lookups.answering(zone_of(retimed.zones, name), name, just_before(made.at), edit effort)
+      else continue
     if edit times.get(left.name) is some(at) { at = max(at, made.at) }
   }
 
@@ -206,16 +209,17 @@ fn rounds(edits: [Edit]) -> List<List<Edit>> {
 // Returns the names that `name` leads through at `time`, and the wildcards in the plan's domains
 // that answer for them.
 fn chain(plan: Plan, beyond: Host?, name: Name, time: Moment, edit effort: Effort) -> List<Name> {
-  var found = List<Name>(), record = effort.answering(zone_of(plan.zones, name), name, time)
+  var found = List<Name>()
+  var record = lookups.answering(zone_of(plan.zones, name), name, time, edit effort)
   for _ in 0..max_aliases {
     some(:alias(next)) = record?.target else break
     if next == name { break }
     if plan.zones.holding(next) is some(zone) {
-      record = effort.answering(zone, next, time)
+      record = lookups.answering(zone, next, time, edit effort)
       found.push_unique(next)
       if record is some(answering) and answering.name != name { found.push_unique(answering.name) }
     } else {
-      eras = effort.public_eras(beyond else break, next, plan.start)
+      eras = lookups.public_eras(beyond else break, next, plan.start, edit effort)
       record = eras.first_where(era => era.span.covers(time))?.record
       found.push_unique(next)
     }
@@ -233,9 +237,9 @@ fn forgotten_at(
   edit effort: Effort,
 ) -> Moment {
   eras = if beyond is some(host) and plan.zones.holding(name) is none {
-    effort.public_eras(host, name, plan.start)
+    lookups.public_eras(host, name, plan.start, edit effort)
   } else {
-    effort.eras(zone_of(plan.zones, name), name, plan.start)
+    lookups.eras(zone_of(plan.zones, name), name, plan.start, edit effort)
   }
 
   var last = plan.start

@@ -478,8 +478,9 @@ pub spec fn Zone.is_told_by(self, name: Name, eras: [Era], start: Moment, end: M
     }
 }
 
-// Returns the eras of `name` in order, from before `start` to the end of time. They go back only as
-// far as visitors may remember at `start`, so a forgotten past costs a rehearsal nothing.
+// Returns the eras of `name` in order, with no gaps, from before `start` to the end of time. They
+// begin when any reply that it could have had may still be remembered at `start`, so there are none
+// for an older past. A later era may be forgotten all the same, if its lifetime was shorter.
 pub fn Zone.eras(self, name: Name, start: Moment) -> List<Era> {
   claim if @is_sound() { @is_told_by(name, result, start, end_of_time) }
 

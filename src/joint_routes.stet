@@ -5,15 +5,16 @@ import server/http { Request, Response, SignedIn }
 import server/verbs { Verbs }
 import ./access { Viewer }
 import ./dependents
-import ./effort { Effort, TooTangled }
+import ./effort { Effort }
 import ./hosts { Host }
 import ./names { Name }
 import ./plans { Plan }
-import ./rehearsal_routes { SentEdit, clock_behind, encode, is_as_sent, read_plan, too_tangled }
-import ./rehearsals { ClockBehind, Scope }
+import ./rehearsals { Scope }
 import ./reply_sizes
 import ./reports { JointReport }
+import ./responses
 import ./safer_timings
+import ./sent_plans { SentEdit, SentPlan, check_clock, is_as_sent, read_plan }
 import ./state { State, database }
 import ./visitors { could_lead_into, strands_nobody_new }
 import ./waivers { IgnoreList }
@@ -21,23 +22,21 @@ import ./zone_sets { ZoneSet }
 import ./zones { Zone }
 
 pub fn add_routes(edit router: http.Router<Text>) {
-  router.with(rehearsal_routes.options, group => group.read("POST /rehearse", rehearse))
+  router.with(responses.options, group => group.read("POST /rehearse", rehearse))
 }
 
-// `owner` is the name of an account.
-data SentPlan is Json { edits: List<SentEdit> = [], owner: Text?, ignore: IgnoreList = [] }
+// This is a `SentPlan` whose edits may be left out, and the name of an account.
+data Body is Json { edits: List<SentEdit> = [], owner: Text?, ignore: IgnoreList = [] }
 
-fn rehearse(caller: SignedIn<Text>, request: Request, sent: SentPlan) -> Response {
+fn rehearse(caller: SignedIn<Text>, request: Request, take body: Body) -> Response {
   viewer = access.viewer_for(caller)
-  owner_id = sent.owner.map(name => id_of_owner(viewer, name))
-  if sent.edits.is_empty() and owner_id is none {
+  owner_id = body.owner.map(name => id_of_owner(viewer, name))
+  if body.edits.is_empty() and owner_id is none {
     fail error.with_field(error.bad_request("a plan needs edits or an owner"), "edits")
   }
 
-  now = Clock.now()
-  database.read(request, state => {
-    http.json(200, encode(report_on(state, viewer, owner_id, now, sent.edits, sent.ignore)))
-  })
+  sent = SentPlan { edits: body.edits, ignore: body.ignore }
+  responses.respond(request, (state, now) => report_on(state, viewer, owner_id, now, sent))
 }
 
 // A customer isn't told whether someone else has an account.
@@ -55,8 +54,7 @@ pub fn report_on(
   viewer: Viewer,
   owner_id: Text?,
   now: Moment,
-  sent: [SentEdit],
-  ignore: List<Name>,
+  sent: SentPlan,
 ) -> JointReport {
   claim if succeeds { result.has_worst_verdict() }
 
@@ -66,7 +64,12 @@ pub fn report_on(
     every listed in result.domains {
       viewer.may_open(state, listed.domain)
         and (plan.zones.get(listed.domain) else state.zone(listed.domain)) is some(zone)
-        and listed.is_right(zone, Host(state, now).with_planned(plan.zones), plan.start, ignore)
+        and listed.is_right(
+          zone,
+          Host(state, now).with_planned(plan.zones),
+          plan.start,
+          sent.ignore,
+        )
     }
   }
 
@@ -88,26 +91,18 @@ pub fn report_on(
     }
   }
 
-  {
-    host = Host(state, now)
-    plan = plan_for(state, viewer, now, sent)
-    scope = Scope { ..scope_for(state, viewer, owner_id, now, plan), ignore }
-    rehearsal = rehearsals.rehearse(plan, host, scope, reply_sizes.max_counted)
-    prove every domain, found in rehearsal.domains {
-      if state.is_sound() and found.verdict is not :unsafe { is_unbroken(state, now, plan, domain) }
-    } by {
-      prove scope.breaks_nothing_in(domain, plan, host)
-      prove identical(plan.current.get(domain) else scope.zone(plan, domain), state.zone(domain))
-    }
-
-    reports.joint_report(plan, rehearsal, safer_timings.suggest(plan, rehearsal, host, scope))
-  } catch e {
-    fail match e {
-      ClockBehind(_) => clock_behind()
-      TooTangled(_) => too_tangled()
-      error.Error(refused) => refused
-    }
+  host = Host(state, now)
+  plan = plan_for(state, viewer, now, sent)
+  scope = Scope { ..scope_for(state, viewer, owner_id, now, plan), ignore: sent.ignore }
+  rehearsal = rehearsals.rehearse(plan, host, scope, reply_sizes.max_counted)
+  prove every domain, found in rehearsal.domains {
+    if state.is_sound() and found.verdict is not :unsafe { is_unbroken(state, now, plan, domain) }
+  } by {
+    prove scope.breaks_nothing_in(domain, plan, host)
+    prove identical(plan.current.get(domain) else scope.zone(plan, domain), state.zone(domain))
   }
+
+  reports.joint_report(plan, rehearsal, safer_timings.suggest(plan, rehearsal, host, scope))
 }
 
 spec fn is_unbroken(state: State, now: Moment, plan: Plan, domain: Name) -> Bool {
@@ -134,19 +129,15 @@ spec fn are_open(zones: ZoneSet, state: State, viewer: Viewer) -> Bool {
   }
 }
 
-fn plan_for(state: State, viewer: Viewer, now: Moment, sent: [SentEdit]) -> Plan {
+fn plan_for(state: State, viewer: Viewer, now: Moment, sent: SentPlan) -> Plan {
   claim if succeeds and state.is_sound() { are_open(result.current, state, viewer) }
-  claim if succeeds { is_as_sent(result, now, sent) }
+  claim if succeeds { is_as_sent(result, now, sent.edits) }
 
   // Someone else's domain is left out, so an edit to it is refused as if it weren't stored.
-  names = sent.filter_map(given => given.set?.name else given.remove)
+  names = sent.edits.filter_map(given => given.set?.name else given.remove)
   edited = Set.of(names.filter_map(name => access.domain_of(state, viewer, name))).keys()
-
-  // This comes first, since the edits' times are judged by the clock too.
-  host = Host(state, now)
-  if edited.any(domain => host.is_clock_behind(domain)) { fail ClockBehind {} }
-
-  read_plan(open(state, viewer, edited), now, sent, "the name isn't in any of your domains")
+  check_clock(Host(state, now), edited)
+  read_plan(open(state, viewer, edited), now, sent.edits, "the name isn't in any of your domains")
 }
 
 fn scope_for(state: State, viewer: Viewer, owner_id: Text?, now: Moment, plan: Plan) -> Scope {

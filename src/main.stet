@@ -2,7 +2,7 @@
 //
 // What must never happen, and what stops it:
 // - A plan that could lead to a retired server is called safe, or an old answer is dropped too
-//   soon. See the claims on `rehearsal_routes.report_on`, whose terms are in visitors.stet.
+//   soon. See the claims on `single_routes.report_on`, whose terms are in visitors.stet.
 // - A joint plan is called safe though it breaks a domain that it doesn't mention, or shows a
 //   customer someone else's. See the claims on `joint_routes.report_on`.
 // - Ignoring a name excuses a retired server, another name's loop or dead end, or one that a joint
@@ -28,7 +28,7 @@
 // - One plan keeps a core busy for long. Each era that a lookup finds is paid for, by the claims
 //   below.
 // - One plan's reply takes the server's memory. A rehearsal counts its size as it goes, by
-//   reply_sizes.stet, and `rehearsal_routes.encode` sends all of it or none.
+//   reply_sizes.stet, and `responses.encode` sends all of it or none.
 
 import cores
 import settings
@@ -49,10 +49,10 @@ import ./house_rule_routes
 import ./joint_routes
 import ./journeys
 import ./lookups
-import ./rehearsal_routes
 import ./rehearsals
 import ./retiming
 import ./retirement_routes
+import ./single_routes
 import ./state { admin_role, database, staff_role }
 import ./zones
 
@@ -115,7 +115,7 @@ fn add_routes(edit router: http.Router<Text>) {
   domain_routes.add_routes(edit router)
   house_rule_routes.add_routes(edit router)
   joint_routes.add_routes(edit router)
-  rehearsal_routes.add_routes(edit router)
+  single_routes.add_routes(edit router)
   retirement_routes.add_routes(edit router)
   router.health("/healthz", () => true)
 }

@@ -4,8 +4,10 @@ import json { Json }
 import server/saved_state
 import ./access
 import ./joint_routes
-import ./rehearsal_routes { SentPlan }
+import ./responses
 import ./samples { name_of, new_server, today }
+import ./sent_plans { SentPlan }
+import ./single_routes
 import ./state { State }
 
 pub type Route = domain(Text) | joint
@@ -91,7 +93,7 @@ pub fn reply_to(
   ann = access.writer_for(saved_state.fake_tx("ann", now))
   sent = json.decode<SentPlan>(json.encode(Plan { edits, ignore }))
   json.decode<Reply>(
-    json.encode(rehearsal_routes.report_on(state, ann, name_of(domain), now, sent))
+    responses.body_of(() => single_routes.report_on(state, ann, name_of(domain), now, sent))
   )
 }
 
@@ -107,7 +109,7 @@ pub fn joint_reply_to(
   ann = access.writer_for(saved_state.fake_tx("ann", now, role: role))
   sent = json.decode<SentPlan>(json.encode(Plan { edits, ignore }))
   json.decode<JointReply>(
-    json.encode(joint_routes.report_on(state, ann, owner_id, now, sent.edits, sent.ignore))
+    responses.body_of(() => joint_routes.report_on(state, ann, owner_id, now, sent))
   )
 }
 

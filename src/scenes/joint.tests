@@ -194,7 +194,8 @@ test "a joint plan's edits are counted as they were sent, whichever domains they
       i => edit_of(today("10:00"), "n{i}.{["a", "b"][i % 2]}.test", 60, new_server),
     )
     expect rehearse(ann, :joint, many[..500]).status() == 200
-    expect rehearse(ann, :joint, many).text_at("error") == "too_many"
+    refused = rehearse(ann, :joint, many)
+    expect refused.text_at("error") == "too_many" and refused.contains("at most 500 edits")
   })
 }
 

@@ -183,11 +183,6 @@ proof fn nodes_show_what_exists(zone: Zone) {
   }
 }
 
-spec fn Zone.agrees_at(self, other: Zone, time: Moment) -> Bool {
-  @missing_ttl_at(time) == other.missing_ttl_at(time)
-    and every name: Name { @record_at(name, time) == other.record_at(name, time) }
-}
-
 spec fn Zone.has_past_of(self, before: Zone, time: Moment) -> Bool {
   @domain == before.domain and every when: Moment {
     if when < time { @agrees_at(before, when) }

@@ -16,10 +16,10 @@
 // - The timings that are offered aren't those that were rehearsed. See the claims on
 //   `safer_timings.suggest`, `reports.report` and `reports.joint_report`.
 // - An offer costs a customer something that their plan didn't. `safer_timings.suggest` claims to
-//   leave the same records and to break no other name, and offers.tests checks that no edit comes
-//   early for nothing.
-// - Forgotten records cost a plan its verdict. `zones.Zone.eras` passes over them, and model.tests
-//   checks that they take none of its work.
+//   leave the same records and to break no other name, and postponing.tests checks that no edit
+//   comes early for nothing.
+// - Forgotten records cost a plan its verdict. `zones.Zone.eras` passes over them, and
+//   forgetting.tests checks that they take none of its work.
 // - A customer reads another's domain. The claims below and those in access.stet rule that out.
 // - A customer changes a record, a rule or a retirement date. `State.rules` is proved to hold.
 // - A stranger takes a departed customer's name. The claims below say where accounts are added and

@@ -164,14 +164,14 @@ fn ordered(plan: Plan, beyond: Host? = none, unheeded: Set<Name> = Set()) -> Pla
           at = max(
             at,
             settled_at.get(next)
-              else forgotten_at(plan, beyond, next, just_before(plan.start), edit effort),
+              else old_answers_last_until(plan, beyond, next, just_before(plan.start), edit effort),
           )
         }
         :remove(_) => at = max(at, needed_until.get(name) else at)
       }
 
       delays[name] = at - planned.at
-      settled = forgotten_at(plan, beyond, name, planned.at, edit effort) + delays[name]
+      settled = old_answers_last_until(plan, beyond, name, planned.at, edit effort) + delays[name]
       settled_at[name] = max(at, settled)
       if not unheeded.has(name) {
         for next in chain(plan, beyond, name, before, edit effort) {
@@ -229,7 +229,7 @@ fn chain(plan: Plan, beyond: Host?, name: Name, time: Moment, edit effort: Effor
 }
 
 // Returns when the answers for `name` that were withdrawn by `time` are all forgotten.
-fn forgotten_at(
+fn old_answers_last_until(
   plan: Plan,
   beyond: Host?,
   name: Name,

@@ -49,9 +49,9 @@ fn Zone.remembered_since(self, name: Name, start: Moment) -> Moment {
     invariant every asked: Moment {
       if asked < since {
         asked + @missing_ttl_at(asked) * 1s < start
-          and @is_forgotten(name, asked, start)
+          and @has_expired(name, asked, start)
           and every i in 0..done {
-            if ancestors[i].wildcard() is some(wildcard) { @is_forgotten(wildcard, asked, start) }
+            if ancestors[i].wildcard() is some(wildcard) { @has_expired(wildcard, asked, start) }
           }
       }
     }
@@ -64,7 +64,7 @@ fn Zone.remembered_since(self, name: Name, start: Moment) -> Moment {
 
 fn Zone.record_remembered_since(self, owner: Name, start: Moment) -> Moment {
   claim every asked: Moment {
-    if asked < result { @is_forgotten(owner, asked, start) }
+    if asked < result { @has_expired(owner, asked, start) }
   }
 
   node = @nodes.get(owner) else return start

@@ -104,7 +104,7 @@ spec fn Node.lasts_at_most(self, ttl: Int, by: Moment) -> Bool {
 }
 
 // Says whether any record that `owner` had at `asked` has run out before `start`.
-spec fn Zone.is_forgotten(self, owner: Name, asked: Moment, start: Moment) -> Bool {
+spec fn Zone.has_expired(self, owner: Name, asked: Moment, start: Moment) -> Bool {
   if @record_at(owner, asked) is some(record) { asked + record.ttl * 1s < start }
 }
 

@@ -33,11 +33,12 @@ type Postponer {
   schedule: Schedule,  // its edits
   budget: Budget,
 }
-  claim @terms.are_met_by(@offer)
 
 // The first round guesses, so as to move edits that can only move together. Putting off one edit
 // may free another, so the rounds go on until one has tried each edit by itself, and moved none.
 fn Postponer.settle(edit self, early: Times) {
+  claim identical(@offer, old @offer) or @terms.are_met_by(@offer)
+
   @round(early, :allowed)
   loop {
     before = copy @schedule
@@ -47,12 +48,16 @@ fn Postponer.settle(edit self, early: Times) {
 }
 
 fn Postponer.round(edit self, early: Times, guess: Guess) {
+  claim identical(@offer, old @offer) or @terms.are_met_by(@offer)
+
   var waiting = copy early
   while not waiting.is_empty() { waiting = @advance(Batch { wanted: waiting, guess }) }
 }
 
 // Puts off the batch's edits as far as it can. Returns those that it set aside for another batch.
 fn Postponer.advance(edit self, take batch: Batch) -> Times {
+  claim identical(@offer, old @offer) or @terms.are_met_by(@offer)
+
   loop {
     trial = @schedule.put_off(batch.wanted)
     batch.wanted.retain((id, _) => trial.time_of(id) > @schedule.time_of(id))

@@ -11,7 +11,7 @@ import ./reply_sizes
 import ./reports { Report }
 import ./responses
 import ./safer_timings
-import ./sent_plans { SentPlan, check_clock, read_plan }
+import ./sent_plans { SentPlan, check_clock, is_as_sent, read_plan }
 import ./state { State }
 import ./visitors { Visit, could_visit, is_clear_of_retired, is_clock_caught_up, strands_only }
 import ./zone_sets { ZoneSet }
@@ -77,6 +77,11 @@ pub fn report_on(
 }
 
 fn plan_for(state: State, viewer: Viewer, domain: Name, now: Moment, sent: SentPlan) -> Plan {
+  claim if succeeds {
+    identical(result.current, ZoneSet([access.zone(state, viewer, domain)]))
+      and is_as_sent(result, now, sent.edits)
+  }
+
   current = access.zone(state, viewer, domain)
   check_clock(Host(state, now), [domain])
   read_plan(ZoneSet([current]), now, sent.edits, "the name isn't in this domain")
